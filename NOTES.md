@@ -1,0 +1,43 @@
+# Notes
+
+## Open questions
+The brief is silent on each of these. The app does what's written here until the owner says otherwise.
+- **Is a stretch that nobody has ruled on safe?** It counts as safe for every age. So a new stretch beside an unsafe one is walked until it's challenged, even if it's really part of the same road.
+- **How is age counted?** It's the number that the officer enters, and doesn't change on a birthday.
+- **Should a committee member stand aside when their own child is affected?** They only have to when they made the challenge.
+- **Does a family that loses a ride get a period of grace?** No. A ruling applies at once.
+
+## Rules that always hold
+Who may see and do what:
+
+| | Parent | Committee member | Officer | Admin |
+|-|-|-|-|-|
+| See the roads, the limits and every ruling | yes | yes | yes | yes |
+| See a pupil's route and result | their own children's | all | all | all |
+| See a challenge | their own | all | all | all |
+| Challenge a stretch | if they have a child on the register | the same | the same | the same |
+| Rule on a stretch | no | yes | no | no |
+| Change the roads, schools, limits and pupils, and see parents' addresses | no | no | yes | yes |
+| Invite people, give roles and disable accounts | no | no | no | yes |
+
+Walks and rides:
+- A child's walk never uses a stretch that's ruled unsafe for their age, or one that's closed.
+- A child's walk is the shortest safe one from their home corner to their school.
+- A child with no safe walk always gets a ride.
+- Any other child gets a ride just when their walk is longer than the limit for their age. A walk of exactly the limit gets none.
+- A ruling applies to every pupil, whether or not their parent challenged the stretch.
+
+Rulings:
+- Only a committee member's ruling changes who may walk a stretch.
+- Nobody rules without having been shown who would gain or lose a ride. If that has changed since, the ruling is refused.
+- A ruling is never edited or erased. A later one replaces it, and both stay on record.
+- A stretch that has been ruled on can't be removed, moved to other corners or listed twice.
+- Nobody rules on their own challenge.
+
+Families:
+- A parent sees only their own children's routes and results, and can't tell who else has challenged a stretch.
+- Nobody challenges in someone else's name, and only its author withdraws a challenge.
+
+## Other rules
+- A pupil's parents are whoever signs in with an email address that the officer put on the pupil's record.
+- A stretch is walked both ways, and only one stretch joins any two corners.
