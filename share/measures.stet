@@ -9,3 +9,24 @@ pub type Down = Int where 0 <= it <= map_height, "Enter a number from 0 to 700."
 
 pub type Name = Text
   where not it.is_blank() and it.char_count() <= 100, "Enter a name of up to 100 characters."
+
+pub type Age = Int where 3 <= it <= 21, "Enter an age from 3 to 21."
+pub type Meters = Int where 1 <= it <= 50_000, "Enter a whole number of meters, from 1 to 50,000."
+
+// Who may walk a stretch of road.
+pub type Walkers = any_age | from_age(Age) | nobody
+
+pub fn Walkers.include(self, age: Age) -> Bool {
+  match self {
+    :any_age => true
+    :from_age(youngest) => age >= youngest
+    :nobody => false
+  }
+}
+
+// The age that a ruling names may walk, and anyone younger may not.
+claim every youngest: Age {
+  every age: Age { Walkers.from_age(youngest).include(age) == not (age < youngest) }
+}
+
+claim every age: Age { Walkers.any_age.include(age) and not Walkers.nobody.include(age) }

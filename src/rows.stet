@@ -1,6 +1,27 @@
 // The kinds of row that the server saves. state.stet has the tables, and the rules for changing
 // them.
-import ../share/measures { Across, Down, Name }
+import ../share/measures { Across, Down, Meters, Name, Walkers }
 
 // `x` and `y` only say where the map draws it. A walk is measured by its stretches' lengths.
 pub data Corner { name: Name, x: Across, y: Down }
+
+// A stretch is walked both ways, so the order of its corners means nothing.
+pub data Stretch {
+  id: Int,
+  road: Name,
+  from: Int,
+  to: Int,
+  meters: Meters,
+  is_closed: Bool = false,
+  walkers: Walkers = :any_age,
+}
+  where from != to
+
+pub fn Stretch.touches(self, corner: Int) -> Bool { @from == corner or @to == corner }
+
+pub fn Stretch.other_end(self, corner: Int) -> Int {
+  claim if corner == @from { result == @to }
+  claim if corner == @to { result == @from }
+
+  if corner == @from { @to } else { @from }
+}

@@ -1,0 +1,200 @@
+// Finding the shortest safe walk to school, with the proof that it's both.
+import ../share/measures { Age }
+import ./rows { Stretch }
+
+// ## What a safe walk is
+
+pub fn is_safe(stretch: Stretch, age: Age) -> Bool {
+  claim result == (not stretch.is_closed and stretch.walkers.include(age))
+
+  if stretch.is_closed { false } else { stretch.walkers.include(age) }
+}
+
+// Whether `steps` lead from one corner to the other, each starting where the last one ended, by
+// stretches that are on the map and safe at this age.
+pub spec fn is_safe_walk(map: [Stretch], age: Age, from: Int, to: Int, steps: [Stretch]) -> Bool {
+  first = steps.first() else return from == to
+  map.has(first)
+    and is_safe(first, age)
+    and first.touches(from)
+    and is_safe_walk(map, age, first.other_end(from), to, steps[1..])
+}
+
+pub spec fn length(steps: [Stretch]) -> Int { steps.sum(step => step.meters) }
+
+// ## The search
+
+// How far a corner is from the school, and the position in the map of the stretch to leave it by.
+data Way { meters: Size, first: Size }
+
+// The ways to one school for children of one age. One search serves every home.
+pub type Search {
+  pub readonly map: [Stretch],
+  pub readonly age: Age,
+  pub readonly school: Int,
+  ways: Map<Int, Way>,
+}
+  claim @ways.get(@school)?.meters == 0
+  claim every corner, _ in @ways { leads_closer(@map, @age, @school, @ways, corner) }
+  claim every corner, _ in @ways { has_no_shortcut(@map, @age, @ways, corner) }
+
+// The corner's way begins with a safe stretch, to a corner that's nearer by at least that much.
+spec fn leads_closer(
+  map: [Stretch],
+  age: Age,
+  school: Int,
+  ways: Map<Int, Way>,
+  corner: Int,
+) -> Bool {
+  corner == school
+    or (ways.get(corner) is some(way)
+      and map.get(way.first) is some(stretch)
+      and is_safe(stretch, age)
+      and stretch.touches(corner)
+      and ways.get(stretch.other_end(corner)) is some(rest)
+      and rest.meters + stretch.meters <= way.meters)
+}
+
+// No neighbor of the corner would do better by going through it.
+spec fn has_no_shortcut(map: [Stretch], age: Age, ways: Map<Int, Way>, corner: Int) -> Bool {
+  every at in 0..map.size { is_no_shortcut(map[at], age, ways, corner) }
+}
+
+spec fn is_no_shortcut(stretch: Stretch, age: Age, ways: Map<Int, Way>, corner: Int) -> Bool {
+  if is_safe(stretch, age) and stretch.touches(corner) and ways.get(corner) is some(way) {
+    ways.get(stretch.other_end(corner)) is some(neighbor)
+      and neighbor.meters <= way.meters + stretch.meters
+  }
+}
+
+// This is Dijkstra's algorithm, outward from the school.
+pub fn Search.new(map: [Stretch], age: Age, school: Int) -> Search {
+  from map
+  claim result.map == map and result.age == age and result.school == school
+
+  exits = exits_by_corner(map)
+  var ways = Map<Int, Way>(), waiting: List<Int> = [school]
+  ways[school] = Way { meters: 0, first: 0 }
+  loop {
+    invariant ways.get(school)?.meters == 0
+    invariant every it in waiting { ways.has(it) }
+    invariant every it, _ in ways { leads_closer(map, age, school, ways, it) }
+    invariant every it, _ in ways { waiting.has(it) or has_no_shortcut(map, age, ways, it) }
+
+    corner = waiting.min_by(it => ways[it].meters) else break
+    waiting.retain(it => it != corner)
+    so_far = ways[corner].meters
+    positions = exits.get(corner) else continue
+    for done, at in positions {
+      invariant ways.get(school)?.meters == 0 and ways.get(corner)?.meters == so_far
+      invariant every it in waiting { ways.has(it) }
+      invariant every it, _ in ways { leads_closer(map, age, school, ways, it) }
+      invariant every it, _ in ways {
+        it == corner or waiting.has(it) or has_no_shortcut(map, age, ways, it)
+      }
+
+      invariant every i in 0..done { is_no_shortcut(map[positions[i]], age, ways, corner) }
+
+      stretch = map[at]
+      if not is_safe(stretch, age) { continue }
+      (neighbor, meters) = (stretch.other_end(corner), so_far + stretch.meters)
+      if ways.get(neighbor) is some(known) and known.meters <= meters { continue }
+      ways[neighbor] = Way { meters, first: at }
+      waiting.push(neighbor)
+    }
+  }
+
+  Search { map, age, school, ways }
+}
+
+// The positions of the stretches that meet at each corner.
+fn exits_by_corner(map: [Stretch]) -> Map<Int, List<Size>> {
+  claim every corner, positions in result {
+    every at in positions { at < map.size and map[at].touches(corner) }
+  }
+
+  claim every at in 0..map.size {
+    lists(result, map[at].from, at) and lists(result, map[at].to, at)
+  }
+
+  var exits = Map<Int, List<Size>>()
+  for at, stretch in map {
+    exits.get_or_insert(stretch.from, []).push(at)
+    exits.get_or_insert(stretch.to, []).push(at)
+  }
+
+  exits
+}
+
+spec fn lists(exits: Map<Int, List<Size>>, corner: Int, at: Int) -> Bool {
+  exits.get(corner) is some(positions) and positions.any(it => it == at)
+}
+
+// ## Reading off a walk
+
+// Returns the stretches from `home` to the school, or none if there's no safe way.
+pub fn Search.walk_from(self, home: Int) -> List<Stretch>? {
+  claim if result is some(steps) { is_safe_walk(@map, @age, home, @school, steps) }
+  claim every other: [Stretch] {
+    if is_safe_walk(@map, @age, home, @school, other) {
+      result is some(steps) and length(steps) <= length(other)
+    }
+  }
+
+  // The harm that must never happen, said without `is_safe_walk`.
+  claim if result is some(steps) {
+    every step in steps {
+      @map.has(step) and step.walkers.include(@age) and not step.is_closed
+    }
+  }
+
+  prove every other: [Stretch] {
+    if is_safe_walk(@map, @age, home, @school, other) {
+      @ways.get(home) is some(way) and way.meters <= length(other)
+    }
+  } by {
+    no_walk_is_shorter(self, home, other)
+  }
+
+  if not @ways.has(home) { return none }
+  var steps = List<Stretch>(), corner = home
+  while corner != @school {
+    invariant @ways.has(corner) and length(steps) + @ways[corner].meters <= @ways[home].meters
+    invariant is_safe_walk(@map, @age, home, corner, steps)
+    invariant every step in steps { @map.has(step) and is_safe(step, @age) }
+
+    step = @map[@ways[corner].first]
+    proof one_more_step(@map, @age, home, corner, steps, step)
+    steps.push(step)
+    corner = step.other_end(corner)
+  }
+
+  steps
+}
+
+proof fn no_walk_is_shorter(search: Search, from: Int, steps: [Stretch]) {
+  claim if is_safe_walk(search.map, search.age, from, search.school, steps) {
+    search.ways.get(from) is some(way) and way.meters <= length(steps)
+  }
+
+  if steps.size > 0 {
+    no_walk_is_shorter(search, steps[0].other_end(from), steps[1..])
+  }
+}
+
+proof fn one_more_step(
+  map: [Stretch],
+  age: Age,
+  from: Int,
+  to: Int,
+  steps: [Stretch],
+  step: Stretch,
+) {
+  require is_safe_walk(map, age, from, to, steps)
+  require map.has(step) and is_safe(step, age) and step.touches(to)
+  claim is_safe_walk(map, age, from, step.other_end(to), steps + [step])
+
+  if steps.size > 0 {
+    one_more_step(map, age, steps[0].other_end(from), to, steps[1..], step)
+  }
+}
