@@ -26,7 +26,11 @@ pub fn Walkers.include(self, age: Age) -> Bool {
 
 // The age that a ruling names may walk, and anyone younger may not.
 claim every youngest: Age {
-  every age: Age { Walkers.from_age(youngest).include(age) == not (age < youngest) }
+  every age: Age {
+    Walkers.from_age(youngest).include(age) == not (age < youngest)
+  }
 }
 
-claim every age: Age { Walkers.any_age.include(age) and not Walkers.nobody.include(age) }
+claim every age: Age {
+  Walkers.any_age.include(age) and not Walkers.nobody.include(age)
+}

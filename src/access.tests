@@ -4,6 +4,7 @@ import server/two_worlds
 import ./account { joined, signed_in }
 import ./main { play }
 import ./people { invited }
+import ./village { add_corner, add_stretch }
 
 // This fails if a user can see or change what's another's, or use what's only for staff. It finds
 // each export by itself. What the app is meant to share is listed here.
@@ -12,7 +13,7 @@ test "each route keeps users apart" with scenarios {
   access_test.run(play, set_up_users, [
     :shared("/_calls/account/join"),
     :shared("/_calls/reset/*"),
-    :shared("/_calls/corners/list"),
+    :shared("/_calls/road_map/whole"),
   ])
 }
 
@@ -31,13 +32,13 @@ test "only an admin can tell what a member's email address is" with scenarios {
   })
 }
 
-const only_for_staff: List<Text> = ["/_calls/people/*", "/_calls/corners/add"]
+const only_for_staff: List<Text> = ["/_calls/people/*", "/_calls/corners/*", "/_calls/stretches/*"]
 
 // These list what a role may use after `except`, so that a route that's added later is refused too.
 const not_for_officers = "/_calls/people/*"
 const not_for_the_committee = """
   /_calls/* except /_calls/account/* /_calls/reset/* /_calls/session /_calls/sign_out
-  /_calls/corners/list
+  /_calls/road_map/whole
   """
 
 // This is called for each of two parents, on one server.
@@ -47,6 +48,9 @@ fn set_up_users(name: Str) -> Customer {
   (officer, _) = invited("officer-{name}", :officer)
   (member, _) = invited("member-{name}", :committee)
   (leaver, leaver_id) = invited("left-{name}", :officer)
+  home = add_corner(officer, "Home of {name.size}{name[0]}")
+  gate = add_corner(officer, "Gate of {name.size}{name[0]}")
+  _ = add_stretch(officer, "Main Street", home, gate, 900)
   Customer {
     people: [parent],
     staff: [copy admin, copy officer, copy member],  // They may see every family's data.

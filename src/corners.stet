@@ -1,5 +1,5 @@
-// The named corners that stretches of road run between.
-import calls
+// How the office lists the named corners that stretches of road run between.
+import calls { Edit, Seen }
 import server/backend { User }
 import ../share/measures { Across, Down, Name }
 import ./access
@@ -8,25 +8,65 @@ import ./rows { Corner }
 import ./state { State }
 
 pub data CornerDetails { name: Name, x: Across, y: Down }
-pub data MapCorner { key id: Int, name: Text, x: Int, y: Int }
 
-export query list(_user: User, db: State) -> List<MapCorner> {
-  db.corners.all().to_list().map(((id, it)) => MapCorner { id, name: it.name, x: it.x, y: it.y })
+export query details(user: User, db: State, id: Int) -> CornerDetails {
+  access.permit(user, :keep_records)
+  details_of(db, id)
 }
 
 export mutation add(user: User, edit db: State, corner: CornerDetails) -> Int {
   access.permit(user, :keep_records)
-  if named(db, corner.name) is not none {
-    fail calls.invalid("Another corner has that name.", field: "name")
-  }
-
   id = db.new_number()
-  db.corners.insert(id, Corner { name: corner.name, x: corner.x, y: corner.y })
+  save(edit db, id, corner)
   id
 }
 
-// Finds a corner by its name, whatever its case or spacing.
-pub fn named(db: State, name: Str) -> Int? {
-  wanted = names.key(name)
-  db.corners.all().to_list().first_where(((_, it)) => names.key(it.name) == wanted)?.0
+export mutation update(
+  user: User,
+  edit db: State,
+  id: Int,
+  change: Edit<CornerDetails>,
+) -> CornerDetails {
+  access.permit(user, :keep_records)
+  corner = change.over(details_of(db, id))
+  save(edit db, id, corner)
+  corner
+}
+
+export mutation remove(user: User, edit db: State, id: Int, seen: Seen<CornerDetails>) {
+  access.permit(user, :keep_records)
+  seen.check_unchanged(details_of(db, id))
+  if db.uses_corner(id) {
+    fail calls.invalid(
+      "A corner can't be removed while it has a stretch, a school or a pupil's home."
+    )
+  }
+
+  db.corners.remove(id)
+}
+
+fn details_of(db: State, id: Int) -> CornerDetails {
+  Corner { name, x, y } =
+    db.corners.get(id) else fail calls.not_found("That corner isn't on the map.")
+  CornerDetails { name, x, y }
+}
+
+fn save(edit db: State, id: Int, corner: CornerDetails) {
+  if ids_by_name(db).get(names.key(corner.name)) is some(other) and other != id {
+    fail calls.invalid("Another corner has that name.", field: "name")
+  }
+
+  db.corners.put(id, Corner { name: corner.name, x: corner.x, y: corner.y })
+}
+
+// Each corner's id, under its name's `names.key`.
+pub fn ids_by_name(db: State) -> Map<Text, Int> {
+  Map.of(db.corners.all().to_list(), ((id, corner)) => (names.key(corner.name), id))
+}
+
+// Refuses a corner that was removed while a form was open.
+pub fn check_exists(db: State, id: Int, field: Str) {
+  if not db.corners.has(id) {
+    fail calls.invalid("That corner isn't on the map.", field: field)
+  }
 }

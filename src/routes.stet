@@ -6,7 +6,9 @@ import ./account_mail
 import ./corners
 import ./people
 import ./reset
+import ./road_map
 import ./state { database }
+import ./stretches
 
 // To keep one user from filling the server, add `calls_per_tenant` (`stet doc OVERLOAD`).
 pub fn config() -> http.Config {
@@ -19,6 +21,8 @@ pub fn config() -> http.Config {
 pub fn add(edit router: backend.Router) {
   account.add_routes(edit router)
   corners.add_routes(edit router)
+  road_map.add_routes(edit router)
+  stretches.add_routes(edit router)
   people.add_routes(edit router)
   reset.add_routes(edit router)
   backend.add_sign_out(edit router, database)

@@ -14,8 +14,7 @@ pub data Stretch {
   meters: Meters,
   is_closed: Bool = false,
   walkers: Walkers = :any_age,
-}
-  where from != to
+} where from != to
 
 pub fn Stretch.touches(self, corner: Int) -> Bool { @from == corner or @to == corner }
 
@@ -25,3 +24,6 @@ pub fn Stretch.other_end(self, corner: Int) -> Int {
 
   if corner == @from { @to } else { @from }
 }
+
+// A pair of corners, which is the same whichever comes first.
+pub fn ends(from: Int, to: Int) -> (Int, Int) { (min(from, to), max(from, to)) }

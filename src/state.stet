@@ -6,7 +6,8 @@ import server/store
 import ../share/measures { Name }
 import ./roles
 import ./roles { Role }
-import ./rows { Corner }
+import ./rows
+import ./rows { Corner, Stretch }
 
 pub type State {
   // By user id. Show these to others, and not email addresses.
@@ -15,6 +16,18 @@ pub type State {
   // What's on the map is public, so it's numbered from a counter.
   last_number: Int = 0,
   pub corners: store.Table<Int, Corner> = store.Table(),
+  pub stretches: store.Table<Int, Stretch, store.InMemory, StretchIndexes> = store.Table(),
+}
+
+pub data StretchIndexes { ends: store.Index<(Int, Int)>, corner: store.Index<Int> }
+
+pub StretchIndexes is store.Indexes<Int, Stretch> {
+  fn add_keys(edit self, _id: Int, stretch: Stretch) {
+    // A second stretch between the same corners would be a way around a ruling on the first.
+    @ends.add_unique(rows.ends(stretch.from, stretch.to))
+    @corner.add(stretch.from)
+    @corner.add(stretch.to)
+  }
 }
 
 pub fn State.new_number(edit self) -> Int {
@@ -45,7 +58,7 @@ pub State is saved_state.Stored {
   // This runs after every change, whichever mutation, job or sign-up made it. If a rule is broken,
   // nothing is saved. Each `proved require` shows that no mutation can break its rule.
   fn rules(before: State, after: State, edit tx: saved_state.Tx) {
-    State { names, last_number: _, corners } = after
+    State { names, last_number: _, corners, stretches } = after
     role = roles.with_rank(tx.role)
 
     only_own_name = names.all_changes(before.names, (member_id, _, _) => member_id == tx.user_id)
@@ -55,8 +68,38 @@ pub State is saved_state.Stored {
     )
 
     same_records = corners.all_changes(before.corners, (_, _, _) => false)
+      and stretches.all_changes(before.stretches, (_, _, _) => false)
     kept_records =
       tx.keeps_rule("only the office changes the records", same_records or role.may(:keep_records))
     proved require kept_records
+
+    stays_put = stretches.all_changes(before.stretches, (_, was, now) => match (was, now) {
+      (some(a), some(b)) => a.from == b.from and a.to == b.to
+      else => true
+    })
+
+    kept_in_place = tx.keeps_rule("a stretch is never moved to other corners", stays_put)
+    proved require kept_in_place
+  }
+
+  // A release also tests these on the rows that it starts with.
+  fn invariants(before: State, after: State, edit checks: saved_state.Checks) {
+    State { corners, stretches, .. } = after
+
+    has_own_id = stretches.all_changes(before.stretches, (id, _, now) => (now?.id else id) == id)
+    checks.guard_rule("a stretch is saved under its own id", has_own_id)
+
+    corners_exist = stretches.all_new_values(
+      before.stretches,
+      stretch => (stretch.from, stretch.to),
+      ((from, to)) => corners.has(from) and corners.has(to),
+    )
+      and corners.all_changes(
+        before.corners,
+        (id, _, _) => corners.has(id) or not after.uses_corner(id),
+      )
+    checks.guard_rule("every corner that's in use is on the map", corners_exist)
   }
 }
+
+pub fn State.uses_corner(self, id: Int) -> Bool { @stretches.count_by(it => it.corner, id) > 0 }

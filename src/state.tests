@@ -7,7 +7,12 @@ fn sample_state() -> State {
     sample.corners.insert(id, Corner { name: "Corner {id}", x: 0, y: 0 })
   }
 
+  sample.stretches.insert(10, main_street())
   sample
+}
+
+fn main_street() -> Stretch {
+  Stretch { id: 10, road: "Main Street", from: 1, to: 2, meters: 500 }
 }
 
 // Returns whether the rules let Ann make this edit to the sample, if she has this role.
@@ -28,4 +33,23 @@ test "only an admin can set someone else's name" {
 test "only the office changes the records" (role: Role) {
   is_office = role is :officer | :admin
   expect is_allowed(role, db => db.corners.remove(3)) == is_office
+  expect is_allowed(role, db => db.stretches.put(10, Stretch { ..main_street(), meters: 9 }))
+    == is_office
+}
+
+test "a stretch is never moved to other corners" {
+  expect not is_allowed(:officer, db => db.stretches.put(10, Stretch { ..main_street(), to: 3 }))
+}
+
+test "a stretch is saved under its own id" {
+  expect not is_allowed(:officer, db => db.stretches.put(10, Stretch { ..main_street(), id: 11 }))
+}
+
+test "every corner that's in use is on the map" {
+  expect not is_allowed(:officer, db => db.corners.remove(each(1, 2)))
+  expect not is_allowed(:officer, db => db.stretches.put(11, Stretch {
+    ..main_street(),
+    id: 11,
+    to: 99,
+  }))
 }

@@ -1,12 +1,12 @@
 // The district's roads.
-import ../../src/corners
+import ../../src/road_map
 import ./layout { Shell }
 
 view RoadsScreen() at "/" in Shell {
-  live listed = await Server.corners.list()
+  live listed = await Server.road_map.whole()
 
   <h1>"Roads"</h1>
   <ul class="list">
-    for it in @listed { <li>{it.name}</li> }
+    for it in @listed.corners { <li>{it.name}</li> }
   </ul>
 }

@@ -1,0 +1,36 @@
+// The map of the district, which everyone who is signed in may see. It says nothing about pupils.
+import server/backend { User }
+import ../share/measures { Walkers }
+import ./rows { Stretch }
+import ./state { State }
+
+pub data MapCorner { key id: Int, name: Text, x: Int, y: Int }
+
+pub data MapStretch {
+  key id: Int,
+  road: Text,
+  from: MapCorner,
+  to: MapCorner,
+  meters: Int,
+  is_closed: Bool,
+  walkers: Walkers,
+}
+
+pub data RoadMap { corners: List<MapCorner>, stretches: List<MapStretch> }
+
+export query whole(_user: User, db: State) -> RoadMap {
+  RoadMap {
+    corners: db.corners.all().keys().map(id => corner(db, id)),
+    stretches: db.stretches.all().values().map(saved => stretch(db, saved)),
+  }
+}
+
+pub fn corner(db: State, id: Int) -> MapCorner {
+  saved = db.corners.get(id) else panic("a corner that's in use is on the map")
+  MapCorner { id, name: saved.name, x: saved.x, y: saved.y }
+}
+
+pub fn stretch(db: State, saved: Stretch) -> MapStretch {
+  Stretch { id, road, from, to, meters, is_closed, walkers } = saved
+  MapStretch { id, road, from: corner(db, from), to: corner(db, to), meters, is_closed, walkers }
+}
