@@ -7,6 +7,11 @@
   --radius: 10px;
   --bus: #ffc629;
   --on-bus: #2b2100;
+  --land: light-dark(#eef2e6, #1b221d);
+  --road: light-dark(#b9bdb4, #566058);
+  --route: light-dark(#2563c9, #6ea8ff);
+  --limited: #ec8a12;
+  --barred: #d92d20;
 }
 
 .logo {
@@ -24,10 +29,13 @@
 .account small { display: block; color: var(--muted-foreground) }
 
 /* A wide column, with a narrow one beside it where there's room. */
-.beside { display: grid; grid-template-columns: minmax(0, 1fr); gap: 1.5rem; align-items: start }
+.beside { display: grid; grid-template-columns: minmax(0, 1fr); gap: 1.5rem; align-items: start; max-width: none }
 @media (min-width: 60rem) { .beside { grid-template-columns: minmax(0, 1fr) 23rem } }
 
 .form-card { max-width: 30rem }
+.overview-map { width: 100%; max-width: 56rem; margin-inline: auto }
+footer > .start { margin-inline-end: auto }
+label [role=combobox] { width: 100% }
 .list select { width: auto }
 
 /* Signing in */
@@ -53,3 +61,8 @@
 .sign-in-again > .row { order: -1 }
 .sign-in-again::backdrop { background: var(--background) }
 fieldset[name=code] { display: contents }
+
+/* Placing a corner */
+.placing { width: 100%; cursor: crosshair; background: var(--land); border-radius: var(--radius) }
+.placed { fill: var(--route); stroke: var(--card); stroke-width: 4 }
+.pair { display: grid; grid-template-columns: repeat(2, minmax(0, 1fr)); gap: 1rem }

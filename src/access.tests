@@ -13,7 +13,7 @@ test "each route keeps users apart" with scenarios {
   access_test.run(play, set_up_users, [
     :shared("/_calls/account/join"),
     :shared("/_calls/reset/*"),
-    :shared("/_calls/road_map/whole"),
+    :shared("/_calls/road_map/*"),
   ])
 }
 
@@ -38,7 +38,7 @@ const only_for_staff: List<Text> = ["/_calls/people/*", "/_calls/corners/*", "/_
 const not_for_officers = "/_calls/people/*"
 const not_for_the_committee = """
   /_calls/* except /_calls/account/* /_calls/reset/* /_calls/session /_calls/sign_out
-  /_calls/road_map/whole
+  /_calls/road_map/*
   """
 
 // This is called for each of two parents, on one server.

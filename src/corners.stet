@@ -9,9 +9,11 @@ import ./state { State }
 
 pub data CornerDetails { name: Name, x: Across, y: Down }
 
-export query details(user: User, db: State, id: Int) -> CornerDetails {
+pub data ListedCorner { key id: Int, details: CornerDetails }
+
+export query list(user: User, db: State) -> List<ListedCorner> {
   access.permit(user, :keep_records)
-  details_of(db, id)
+  db.corners.all().keys().map(id => ListedCorner { id, details: details_of(db, id) })
 }
 
 export mutation add(user: User, edit db: State, corner: CornerDetails) -> Int {

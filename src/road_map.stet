@@ -3,6 +3,7 @@ import server/backend { User }
 import ../share/measures { Walkers }
 import ./rows { Stretch }
 import ./state { State }
+import ./stretches
 
 pub data MapCorner { key id: Int, name: Text, x: Int, y: Int }
 
@@ -23,6 +24,10 @@ export query whole(_user: User, db: State) -> RoadMap {
     corners: db.corners.all().keys().map(id => corner(db, id)),
     stretches: db.stretches.all().values().map(saved => stretch(db, saved)),
   }
+}
+
+export query one_stretch(_user: User, db: State, id: Int) -> MapStretch {
+  stretch(db, stretches.find(db, id))
 }
 
 pub fn corner(db: State, id: Int) -> MapCorner {

@@ -1,4 +1,6 @@
+import test_tabs { css }
 import server/scenarios
+import ./account { joined }
 import ./main { play }
 import ./village { Village, add_stretch }
 
@@ -32,5 +34,51 @@ test "a screen that's out of date can't overwrite or remove a stretch" {
     expect office.send(Server.stretches.remove(mill_lane, Seen.of(was))) fails e
       and e.code == "changed_elsewhere"
     expect office.send(Server.stretches.details(mill_lane)).meters == 750
+  })
+}
+
+test "the office adds, corrects, closes and removes a stretch" with test_tabs {
+  play(() => {
+    tab = village.build().office.open_tab("/roads")
+    tab.click("Add a stretch")
+    tab.type("Road", "Back Path")
+    tab.type("From", "Farm")
+    tab.type("To", "Church")
+    tab.type("Length in meters", "0")
+    tab.click("Add")
+    expect tab.is_visible("Enter a whole number of meters, from 1 to 50,000.")
+    tab.type("Length in meters", "1200")
+    tab.click("Add")
+    tab.click("Done")
+    expect tab.texts(css("tbody tr:first-child td"))
+      == ["Back Path", "Farm to Church", "1,200 m", "Any age"]
+
+    tab.click("Back Path")
+    tab.click("Edit")
+    tab.type("Length in meters", "1250")
+    tab.click("Closed, so that no walk uses it")
+    tab.click("Save")
+    expect tab.is_visible("Farm to Church · 1,250 m")
+      and tab.count(css(".road.closed.highlighted")) == 1
+    tab.click("Edit")
+    tab.click("Remove")
+    tab.click("Remove it")
+    expect tab.address() == "/roads" and tab.count(css(".road")) == 4
+  })
+}
+
+test "a parent sees every road drawn between its corners, and can't change one" with test_tabs {
+  play(() => {
+    Village { mill_lane, farm, gate, .. } = village.build()
+    ann = joined("ann")
+    tab = ann.open_tab("/roads")
+    expect tab.texts(css("tbody a")) == ["Church Walk", "Farm Track", "High Street", "Mill Lane"]
+
+    // The village is 800 wide and is drawn 820 wide, so Gate is at 910 and Mill at 397.5.
+    line = css("[data-stretch='{mill_lane}'] .surface")
+    ends = ["x1", "x2"].map(name => tab.attribute(line, name)?.to_float()?.round())
+    expect ends[0] == 910.0 and (ends[1] == 397.0 or ends[1] == 398.0)
+    expect not tab.is_visible("Add a stretch")
+    expect add_stretch(ann, "Shortcut", farm, gate, 1) fails e and e.kind is :forbidden
   })
 }

@@ -3,9 +3,12 @@ import calls { CallError }
 import site
 import ./layout { Layout }
 import ./account_screen
+import ./corners_screen
+import ./home_screen
 import ./people_screen
 import ./reset_screens
 import ./roads_screen
+import ./stretch_screen
 import ./welcome { Welcome }
 
 const config = site.Config {}

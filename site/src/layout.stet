@@ -38,6 +38,7 @@ pub view Shell(children: view()) in Layout {
       </a>
       <nav>
         <NavLink section="" href="/"><Icon name={icons.house}/>"Home"</NavLink>
+        <NavLink section="roads" href="/roads"><Icon name={icons.map}/>"Roads"</NavLink>
         if @me.powers.has(:manage_people) {
           <NavLink section="people" href="/people"><Icon name={icons.users}/>"People"</NavLink>
         }

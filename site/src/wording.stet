@@ -1,4 +1,6 @@
 // The words for things that several screens show.
+import ../../share/measures { Walkers }
+import ../../src/road_map { MapStretch }
 import ../../src/roles { Role }
 
 pub table role(held: Role) -> Str {
@@ -6,4 +8,21 @@ pub table role(held: Role) -> Str {
   :committee => "Committee member"
   :officer   => "Transportation officer"
   :admin     => "Admin"
+}
+
+pub fn ends(it: MapStretch) -> Text { "{it.from.name} to {it.to.name}" }
+
+// A road may have many stretches, so this gives the corners too.
+pub fn stretch(it: MapStretch) -> Text { "{it.road}, {ends(it)}" }
+
+pub fn walkers(allowed: Walkers) -> Text {
+  match allowed {
+    :any_age => "Any age"
+    :from_age(age) => "Age {age} and up"
+    :nobody => "Unsafe at every age"
+  }
+}
+
+pub fn standing(it: MapStretch) -> Text {
+  if it.is_closed { "Closed" } else { walkers(it.walkers) }
 }
