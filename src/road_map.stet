@@ -17,12 +17,14 @@ pub data MapStretch {
   walkers: Walkers,
 }
 
-pub data RoadMap { corners: List<MapCorner>, stretches: List<MapStretch> }
+pub data MapSchool { key id: Int, name: Text, corner: MapCorner }
+pub data RoadMap { corners: List<MapCorner>, stretches: List<MapStretch>, schools: List<MapSchool> }
 
 export query whole(_user: User, db: State) -> RoadMap {
   RoadMap {
     corners: db.corners.all().keys().map(id => corner(db, id)),
     stretches: db.stretches.all().values().map(saved => stretch(db, saved)),
+    schools: db.schools.all().keys().map(id => school(db, id)),
   }
 }
 
@@ -33,6 +35,11 @@ export query one_stretch(_user: User, db: State, id: Int) -> MapStretch {
 pub fn corner(db: State, id: Int) -> MapCorner {
   saved = db.corners.get(id) else panic("a corner that's in use is on the map")
   MapCorner { id, name: saved.name, x: saved.x, y: saved.y }
+}
+
+pub fn school(db: State, id: Int) -> MapSchool {
+  saved = db.schools.get(id) else panic("a school that has pupils is on the map")
+  MapSchool { id, name: saved.name, corner: corner(db, saved.corner) }
 }
 
 pub fn stretch(db: State, saved: Stretch) -> MapStretch {

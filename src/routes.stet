@@ -7,6 +7,7 @@ import ./corners
 import ./people
 import ./reset
 import ./road_map
+import ./schools
 import ./state { database }
 import ./stretches
 
@@ -22,6 +23,7 @@ pub fn add(edit router: backend.Router) {
   account.add_routes(edit router)
   corners.add_routes(edit router)
   road_map.add_routes(edit router)
+  schools.add_routes(edit router)
   stretches.add_routes(edit router)
   people.add_routes(edit router)
   reset.add_routes(edit router)

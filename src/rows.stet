@@ -5,6 +5,8 @@ import ../share/measures { Across, Down, Meters, Name, Walkers }
 // `x` and `y` only say where the map draws it. A walk is measured by its stretches' lengths.
 pub data Corner { name: Name, x: Across, y: Down }
 
+pub data School { name: Name, corner: Int }
+
 // A stretch is walked both ways, so the order of its corners means nothing.
 pub data Stretch {
   id: Int,

@@ -3,11 +3,12 @@
 import server/members
 import server/saved_state
 import server/store
+import ../share/limits { Limits, usual_limits }
 import ../share/measures { Name }
 import ./roles
 import ./roles { Role }
 import ./rows
-import ./rows { Corner, Stretch }
+import ./rows { Corner, School, Stretch }
 
 pub type State {
   // By user id. Show these to others, and not email addresses.
@@ -17,6 +18,8 @@ pub type State {
   last_number: Int = 0,
   pub corners: store.Table<Int, Corner> = store.Table(),
   pub stretches: store.Table<Int, Stretch, store.InMemory, StretchIndexes> = store.Table(),
+  pub schools: store.Table<Int, School> = store.Table(),
+  pub limits: Limits = usual_limits,
 }
 
 pub data StretchIndexes { ends: store.Index<(Int, Int)>, corner: store.Index<Int> }
@@ -58,7 +61,7 @@ pub State is saved_state.Stored {
   // This runs after every change, whichever mutation, job or sign-up made it. If a rule is broken,
   // nothing is saved. Each `proved require` shows that no mutation can break its rule.
   fn rules(before: State, after: State, edit tx: saved_state.Tx) {
-    State { names, last_number: _, corners, stretches } = after
+    State { names, last_number: _, corners, stretches, schools, limits } = after
     role = roles.with_rank(tx.role)
 
     only_own_name = names.all_changes(before.names, (member_id, _, _) => member_id == tx.user_id)
@@ -69,6 +72,8 @@ pub State is saved_state.Stored {
 
     same_records = corners.all_changes(before.corners, (_, _, _) => false)
       and stretches.all_changes(before.stretches, (_, _, _) => false)
+      and schools.all_changes(before.schools, (_, _, _) => false)
+      and limits == before.limits
     kept_records =
       tx.keeps_rule("only the office changes the records", same_records or role.may(:keep_records))
     proved require kept_records
@@ -84,7 +89,7 @@ pub State is saved_state.Stored {
 
   // A release also tests these on the rows that it starts with.
   fn invariants(before: State, after: State, edit checks: saved_state.Checks) {
-    State { corners, stretches, .. } = after
+    State { corners, stretches, schools, .. } = after
 
     has_own_id = stretches.all_changes(before.stretches, (id, _, now) => (now?.id else id) == id)
     checks.guard_rule("a stretch is saved under its own id", has_own_id)
@@ -94,6 +99,7 @@ pub State is saved_state.Stored {
       stretch => (stretch.from, stretch.to),
       ((from, to)) => corners.has(from) and corners.has(to),
     )
+      and schools.all_new_values(before.schools, school => school.corner, id => corners.has(id))
       and corners.all_changes(
         before.corners,
         (id, _, _) => corners.has(id) or not after.uses_corner(id),
@@ -102,4 +108,7 @@ pub State is saved_state.Stored {
   }
 }
 
-pub fn State.uses_corner(self, id: Int) -> Bool { @stretches.count_by(it => it.corner, id) > 0 }
+pub fn State.uses_corner(self, id: Int) -> Bool {
+  @stretches.count_by(it => it.corner, id) > 0
+    or @schools.all().values().any(school => school.corner == id)
+}

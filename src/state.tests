@@ -3,11 +3,12 @@
 
 fn sample_state() -> State {
   var sample = State {}
-  for id in 1..=3 {
+  for id in 1..=5 {
     sample.corners.insert(id, Corner { name: "Corner {id}", x: 0, y: 0 })
   }
 
   sample.stretches.insert(10, main_street())
+  sample.schools.insert(20, School { name: "School", corner: 4 })
   sample
 }
 
@@ -33,6 +34,8 @@ test "only an admin can set someone else's name" {
 test "only the office changes the records" (role: Role) {
   is_office = role is :officer | :admin
   expect is_allowed(role, db => db.corners.remove(3)) == is_office
+  expect is_allowed(role, db => db.schools.put(21, School { name: "New", corner: 1 })) == is_office
+  expect is_allowed(role, db => { db.limits.older = 5000 }) == is_office
   expect is_allowed(role, db => db.stretches.put(10, Stretch { ..main_street(), meters: 9 }))
     == is_office
 }
@@ -46,7 +49,8 @@ test "a stretch is saved under its own id" {
 }
 
 test "every corner that's in use is on the map" {
-  expect not is_allowed(:officer, db => db.corners.remove(each(1, 2)))
+  expect not is_allowed(:officer, db => db.corners.remove(each(1, 2, 4)))
+  expect not is_allowed(:officer, db => db.schools.put(20, School { name: "School", corner: 99 }))
   expect not is_allowed(:officer, db => db.stretches.put(11, Stretch {
     ..main_street(),
     id: 11,

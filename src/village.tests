@@ -1,11 +1,12 @@
 // A district that's small enough to work out by hand, which most scenes start from.
 //
-//   Farm ──900── Mill ─────700 (Mill Lane)───── Gate
+//   Farm ──900── Mill ─────700 (Mill Lane)───── Gate, where the school is
 //                  └──600── Church ──────800──────┘
 import server/scenarios { TestClient }
 import ../share/measures { Meters, Name }
 import ./account { signed_in }
 import ./corners { CornerDetails }
+import ./schools { SchoolDetails }
 import ./stretches
 
 pub data Village {
@@ -18,6 +19,7 @@ pub data Village {
   mill_lane: Int,
   church_walk: Int,
   high_street: Int,
+  school: Int,
 }
 
 pub fn build() -> Village {
@@ -28,7 +30,19 @@ pub fn build() -> Village {
   mill_lane = add_stretch(office, "Mill Lane", gate, mill, 700)
   church_walk = add_stretch(office, "Church Walk", mill, church, 600)
   high_street = add_stretch(office, "High Street", church, gate, 800)
-  Village { office, farm, mill, church, gate, farm_track, mill_lane, church_walk, high_street }
+  school = add_school(office, "Village School", "Gate")
+  Village {
+    office,
+    farm,
+    mill,
+    church,
+    gate,
+    farm_track,
+    mill_lane,
+    church_walk,
+    high_street,
+    school,
+  }
 }
 
 pub fn add_corner(office: TestClient, name: Name, x: Int = 0, y: Int = 0) -> Int {
@@ -37,4 +51,8 @@ pub fn add_corner(office: TestClient, name: Name, x: Int = 0, y: Int = 0) -> Int
 
 pub fn add_stretch(office: TestClient, road: Name, from: Int, to: Int, meters: Meters) -> Int {
   office.send(Server.stretches.add(road, from, to, meters))
+}
+
+pub fn add_school(office: TestClient, name: Name, corner: Str) -> Int {
+  office.send(Server.schools.add(SchoolDetails { name, corner }))
 }

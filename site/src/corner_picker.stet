@@ -1,4 +1,5 @@
-// A field for choosing a corner by typing part of its name.
+// Fields for choosing a corner by typing part of its name.
+import editing { Draft }
 import locale
 import text_search
 import widgets/combobox { Option }
@@ -6,7 +7,7 @@ import ../../src/road_map { MapCorner }
 
 const most_offered = 50
 
-pub fn matching(corners: [MapCorner], typed: Str) -> List<MapCorner> {
+fn matching(corners: [MapCorner], typed: Str) -> List<MapCorner> {
   var found = corners.filter(corner => text_search.contains(corner.name, typed.trim()))
   locale.sort_by(edit found, corner => corner.name)
 
@@ -17,12 +18,7 @@ pub fn matching(corners: [MapCorner], typed: Str) -> List<MapCorner> {
 }
 
 // The form is given the corner's id.
-pub view CornerPicker(
-  label: Str,
-  name: HtmlName,
-  corners: List<MapCorner>,
-  initial: MapCorner? = none,
-) {
+pub view CornerPicker(label: Str, name: HtmlName, corners: List<MapCorner>) {
   var typed = ""
 
   <div>
@@ -30,8 +26,7 @@ pub view CornerPicker(
       {label}
       <combobox.SearchableSelect
         name={name}
-        options={matching(corners, @typed).map(option)}
-        initial={initial.map(option)}
+        options={matching(corners, @typed).map(it => Option { value: "{it.id}", label: it.name })}
         not_an_option="Choose one of the corners on the map."
         required
         on.search={@typed = value}
@@ -40,4 +35,28 @@ pub view CornerPicker(
   </div>
 }
 
-fn option(corner: MapCorner) -> Option { Option { value: "{corner.id}", label: corner.name } }
+// The draft is given the corner's name.
+pub view CornerField(
+  label: Str,
+  edit chosen: Draft<Text?>,
+  saved: Text?,
+  corners: List<MapCorner>,
+) {
+  var typed = ""
+
+  <div>
+    <label>
+      {label}
+      <combobox.SelectField
+        value={edit @chosen}
+        options={matching(corners, @typed).map(it => named(it.name))}
+        saved={saved.map(name => named(name))}
+        not_an_option="Choose one of the corners on the map."
+        required
+        on.search={@typed = value}
+      />
+    </label>
+  </div>
+}
+
+fn named(name: Str) -> Option { Option { value: name, label: name } }

@@ -39,6 +39,11 @@ pub view Shell(children: view()) in Layout {
       <nav>
         <NavLink section="" href="/"><Icon name={icons.house}/>"Home"</NavLink>
         <NavLink section="roads" href="/roads"><Icon name={icons.map}/>"Roads"</NavLink>
+        if @me.powers.has(:keep_records) {
+          <NavLink section="district" href="/district">
+            <Icon name={icons.school}/>"District"
+          </NavLink>
+        }
         if @me.powers.has(:manage_people) {
           <NavLink section="people" href="/people"><Icon name={icons.users}/>"People"</NavLink>
         }

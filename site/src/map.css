@@ -11,7 +11,7 @@ a:hover .verge { stroke: color-mix(in srgb, var(--route) 20%, transparent) }
 .highlighted .verge, a:hover .highlighted .verge { stroke: var(--route); stroke-width: 18 }
 .highlighted.open .surface { stroke: var(--route) }
 
-.sign, .corner { pointer-events: none }
+.sign, .corner, .pin { pointer-events: none }
 .sign .age { fill: #fff; stroke: var(--limited); stroke-width: 5 }
 .sign text { fill: #1c1917; font-size: 15px; font-weight: 700; text-anchor: middle; dominant-baseline: central }
 .sign .no-entry { fill: var(--barred); stroke: #fff; stroke-width: 2 }
@@ -27,6 +27,9 @@ a:hover .verge { stroke: color-mix(in srgb, var(--route) 20%, transparent) }
   stroke-linejoin: round;
   paint-order: stroke;
 }
+.pin { fill: var(--route) }
+.pin.school { fill: var(--foreground) }
+.pin text { fill: var(--card); font-size: 17px; font-weight: 600; text-anchor: middle; dominant-baseline: central }
 @media (max-width: 40rem) { .corner text { font-size: 25px } }
 
 figcaption { display: flex; flex-wrap: wrap; gap: .25rem 1rem; margin: 0; padding: .5rem .75rem; font-size: .8rem; color: var(--muted-foreground) }

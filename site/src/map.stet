@@ -22,6 +22,9 @@ pub view DistrictMap(map: RoadMap, frame: Frame, highlighted: List<Int> = [], ch
         }
         for stretch in map.stretches { <RoadSign stretch={stretch} frame={frame}/> }
         for corner in map.corners { <CornerDot corner={corner} frame={frame}/> }
+        for school in map.schools {
+          <Pin corner={school.corner} frame={frame} label={school.name} is_school={true}/>
+        }
         children()
       </svg>
     </Zoomable>
@@ -79,5 +82,17 @@ pub view CornerDot(corner: MapCorner, frame: Frame) {
   <g class="corner" transform="translate({at.x} {at.y})">
     <circle r="7"/>
     <text y="34">{corner.name}</text>
+  </g>
+}
+
+// A label that points down at a corner.
+pub view Pin(corner: MapCorner, frame: Frame, label: Str, is_school: Bool = false) {
+  at = frame.place(corner)
+  width = 24.0 + 9.5 * F64(label.char_count())
+
+  <g class="pin" class.school={is_school} transform="translate({at.x} {at.y})">
+    <rect x={-width / 2.0} y="-48" width={width} height="30" rx="8"/>
+    <path d="M -8 -19 L 0 -9 L 8 -19 Z"/>
+    <text y="-33">{label}</text>
   </g>
 }

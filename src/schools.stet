@@ -1,0 +1,72 @@
+// The district's schools, and its limits on walking.
+import calls { Edit, Seen }
+import server/backend { User }
+import ../share/limits { Limits }
+import ../share/measures { Name }
+import ./access
+import ./corners
+import ./names
+import ./road_map
+import ./rows { School }
+import ./state { State }
+
+export query walking_limits(_user: User, db: State) -> Limits { db.limits }
+
+export mutation set_limits(user: User, edit db: State, change: Edit<Limits>) -> Limits {
+  access.permit(user, :keep_records)
+  db.limits = change.over(db.limits)
+  db.limits
+}
+
+// `corner` is a corner's name, or none if its field was left blank.
+pub data SchoolDetails { name: Name, corner: Text? }
+pub data ListedSchool { key id: Int, details: SchoolDetails }
+
+export query list(_user: User, db: State) -> List<ListedSchool> {
+  db.schools.all().keys().map(id => ListedSchool { id, details: details_of(db, id) })
+}
+
+export mutation add(user: User, edit db: State, school: SchoolDetails) -> Int {
+  access.permit(user, :keep_records)
+  id = db.new_number()
+  save(edit db, id, school)
+  id
+}
+
+export mutation update(
+  user: User,
+  edit db: State,
+  id: Int,
+  change: Edit<SchoolDetails>,
+) -> SchoolDetails {
+  access.permit(user, :keep_records)
+  save(edit db, id, change.over(details_of(db, id)))
+  details_of(db, id)
+}
+
+export mutation remove(user: User, edit db: State, seen: Seen<ListedSchool>) {
+  access.permit(user, :keep_records)
+  id = seen.value.id
+  seen.check_unchanged(ListedSchool { id, details: details_of(db, id) })
+  db.schools.remove(id)
+}
+
+fn details_of(db: State, id: Int) -> SchoolDetails {
+  school = db.schools.get(id) else fail calls.not_found("That school has been removed.")
+  SchoolDetails { name: school.name, corner: road_map.corner(db, school.corner).name }
+}
+
+fn save(edit db: State, id: Int, school: SchoolDetails) {
+  if ids_by_name(db).get(names.key(school.name)) is some(other) and other != id {
+    fail calls.invalid("Another school has that name.", field: "name")
+  }
+
+  corner = corners.ids_by_name(db).get(names.key(school.corner else ""))
+    else fail calls.invalid("Choose one of the corners on the map.", field: "corner")
+  db.schools.put(id, School { name: school.name, corner })
+}
+
+// Each school's id, under its name's `names.key`.
+pub fn ids_by_name(db: State) -> Map<Text, Int> {
+  Map.of(db.schools.all().to_list(), ((id, school)) => (names.key(school.name), id))
+}
