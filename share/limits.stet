@@ -5,7 +5,6 @@ import ./measures { Age, Meters }
 // Children from the age `older_from` get the second limit.
 pub data Limits { younger: Meters, older_from: Age, older: Meters }
 
-// allow(mass-assignment): All of it is public, and the office may set all of it.
 pub Limits is Json
 
 // What a new district starts with, which is about one mile and two.

@@ -12,6 +12,7 @@ import ./state { State }
 
 export query walking_limits(_user: User, db: State) -> Limits { db.limits }
 
+// allow(mass-assignment): The office may set every part of the limits.
 export mutation set_limits(user: User, edit db: State, change: Edit<Limits>) -> Limits {
   access.permit(user, :keep_records)
   db.limits = change.over(db.limits)

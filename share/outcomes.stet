@@ -1,0 +1,13 @@
+// Whether a child gets the bus, and why.
+
+// The numbers are the length of the child's shortest safe walk, in meters.
+pub type Outcome = walks(Int) | too_far(Int) | no_safe_walk
+
+pub fn Outcome.has_ride(self) -> Bool { self is not :walks(_) }
+
+pub fn Outcome.meters(self) -> Int? {
+  match self {
+    :walks(meters) | :too_far(meters) => meters
+    :no_safe_walk => none
+  }
+}

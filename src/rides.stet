@@ -1,0 +1,69 @@
+// Deciding who gets a ride. No result is saved, so none can be out of date: each is worked out from
+// the map as it is when someone asks.
+import ../share/limits { Limits }
+import ../share/measures { Age }
+import ../share/outcomes { Outcome }
+import ./rows { Stretch }
+import ./walks { Search, is_safe_walk, length }
+
+// All that a ride depends on, about one child. `home` and `school` are corners.
+pub data Trip { age: Age, home: Int, school: Int }
+
+// `steps` is empty if there's no safe walk.
+pub data Plan { steps: List<Stretch>, outcome: Outcome }
+
+// Plans many trips on one map. Children of the same age at the same school share a search.
+pub type Planner {
+  pub readonly map: [Stretch],
+  pub readonly limits: Limits,
+  searches: Map<(Int, Int), Search> = Map(),
+}
+  claim every key, search in @searches {
+    search.map == @map and search.age == key.0 and search.school == key.1
+  }
+
+pub fn Planner.new(map: [Stretch], limits: Limits) -> Planner {
+  from map
+
+  Planner { map, limits }
+}
+
+pub fn Planner.plan(edit self, trip: Trip) -> Plan {
+  claim @map == old @map and @limits == old @limits
+
+  // The walk that's given is safe, its length is the one that's reported, and none is shorter.
+  claim if result.outcome.meters() is some(meters) {
+    can_walk(@map, trip, result.steps) and meters == length(result.steps)
+  }
+
+  claim every other: [Stretch] {
+    if can_walk(@map, trip, other) {
+      result.outcome.meters() is some(meters) and meters <= length(other)
+    }
+  }
+
+  // A child rides just when there's no safe walk that's within their limit.
+  claim result.outcome.has_ride() == (every other: [Stretch] {
+    if can_walk(@map, trip, other) { length(other) > @limits.at(trip.age) }
+  })
+
+  // The harms: a child is sent down an unsafe road, or is left with no walk and no bus.
+  claim every step in result.steps {
+    @map.has(step) and step.walkers.include(trip.age) and not step.is_closed
+  }
+
+  claim if result.steps.is_empty() and trip.home != trip.school { result.outcome.has_ride() }
+
+  key: (Int, Int) = (trip.age, trip.school)
+  if not @searches.has(key) { @searches[key] = Search(@map, trip.age, trip.school) }
+  steps = @searches[key].walk_from(trip.home) else return Plan { steps: [], outcome: :no_safe_walk }
+  meters: Int = steps.sum(step => step.meters)
+  Plan {
+    steps,
+    outcome: if meters > @limits.at(trip.age) { :too_far(meters) } else { :walks(meters) },
+  }
+}
+
+spec fn can_walk(map: [Stretch], trip: Trip, steps: [Stretch]) -> Bool {
+  is_safe_walk(map, trip.age, trip.home, trip.school, steps)
+}
