@@ -3,8 +3,11 @@
 
 import calls
 import server/backend { User }
+import server/private_rows { Private }
 import ./roles
 import ./roles { Power }
+import ./rows { Pupil }
+import ./state { State }
 
 pub fn has_power(user: User, power: Power) -> Bool { roles.with_rank(user.role).may(power) }
 
@@ -19,4 +22,38 @@ table refusal(power: Power) -> Str {
   :keep_records  => "Only the transportation office can do that."
   :rule          => "Only a committee member can rule on a stretch."
   :manage_people => "Only an admin can do that."
+}
+
+// ## Pupils
+
+// This is the only way to look inside a pupil's record, as main.stet claims.
+pub fn read_pupil(db: State, user: User, stored: Private<Pupil>) -> Pupil? {
+  claim if result is some(found) and roles.with_rank(user.role) is :parent {
+    db.addresses.row(user.id) is some(own_address) and found.parents.has(own_address)
+  }
+
+  claim if roles.with_rank(user.role) is not :parent { result is not none }
+
+  saved = try stored.read(private_rows.read_as(stored.owner))
+  is_own_child = db.addresses.get(user.id) is some(address) and saved.parents.has(address)
+  if is_own_child or has_power(user, :review) { saved } else { none }
+}
+
+// Someone else's child gets the same answer as one who doesn't exist.
+pub fn pupil(db: State, user: User, id: Str) -> Pupil {
+  if db.pupils.get(id) is some(stored) and read_pupil(db, user, stored) is some(found) {
+    return found
+  }
+
+  fail calls.not_found("That pupil isn't on the register, or isn't your child.")
+}
+
+pub fn all_pupils(db: State, user: User) -> List<(Text, Pupil)> {
+  permit(user, :review)
+  db.pupils.all().keys().map(id => (id, pupil(db, user, id)))
+}
+
+pub fn own_children(db: State, user: User) -> List<(Text, Pupil)> {
+  address = db.addresses.get(user.id) else return []
+  db.pupils.all_with_key(it => it.parent, address).keys().map(id => (id, pupil(db, user, id)))
 }

@@ -4,7 +4,7 @@ import server/two_worlds
 import ./account { joined, signed_in }
 import ./main { play }
 import ./people { invited }
-import ./village { add_corner, add_school, add_stretch }
+import ./village { add_corner, add_pupil, add_school, add_stretch }
 
 // This fails if a user can see or change what's another's, or use what's only for staff. It finds
 // each export by itself. What the app is meant to share is listed here.
@@ -35,8 +35,9 @@ test "only an admin can tell what a member's email address is" with scenarios {
 }
 
 const only_for_staff: List<Text> = [
-  "/_calls/people/*", "/_calls/corners/*", "/_calls/stretches/*", "/_calls/schools/add",
-  "/_calls/schools/update", "/_calls/schools/remove", "/_calls/schools/set_limits",
+  "/_calls/people/*", "/_calls/corners/*", "/_calls/pupils/*", "/_calls/results/everyone",
+  "/_calls/stretches/*", "/_calls/schools/add", "/_calls/schools/update", "/_calls/schools/remove",
+  "/_calls/schools/set_limits",
 ]
 
 // These list what a role may use after `except`, so that a route that's added later is refused too.
@@ -44,6 +45,7 @@ const not_for_officers = "/_calls/people/*"
 const not_for_the_committee = """
   /_calls/* except /_calls/account/* /_calls/reset/* /_calls/session /_calls/sign_out
   /_calls/road_map/* /_calls/schools/list /_calls/schools/walking_limits
+  /_calls/results/*
   """
 
 // This is called for each of two parents, on one server.
@@ -57,6 +59,14 @@ fn set_up_users(name: Str) -> Customer {
   (home, gate) = (add_corner(officer, "Home {place}"), add_corner(officer, "Gate {place}"))
   _ = add_stretch(officer, "Main Street", home, gate, 900)
   _ = add_school(officer, "School {place}", "Gate {place}")
+  _ = add_pupil(
+    officer,
+    "Child of {name}",
+    7,
+    "Home {place}",
+    parent: name,
+    school: "School {place}",
+  )
   Customer {
     people: [parent],
     staff: [copy admin, copy officer, copy member],  // They may see every family's data.

@@ -3,7 +3,7 @@ import calls { Edit, Seen }
 import server/backend { User }
 import ../share/measures { Across, Down, Name }
 import ./access
-import ./names
+import ./spelling
 import ./rows { Corner }
 import ./state { State }
 
@@ -54,16 +54,16 @@ fn details_of(db: State, id: Int) -> CornerDetails {
 }
 
 fn save(edit db: State, id: Int, corner: CornerDetails) {
-  if ids_by_name(db).get(names.key(corner.name)) is some(other) and other != id {
+  if ids_by_name(db).get(spelling.key(corner.name)) is some(other) and other != id {
     fail calls.invalid("Another corner has that name.", field: "name")
   }
 
   db.corners.put(id, Corner { name: corner.name, x: corner.x, y: corner.y })
 }
 
-// Each corner's id, under its name's `names.key`.
+// Each corner's id, under its name's `spelling.key`.
 pub fn ids_by_name(db: State) -> Map<Text, Int> {
-  Map.of(db.corners.all().to_list(), ((id, corner)) => (names.key(corner.name), id))
+  Map.of(db.corners.all().to_list(), ((id, corner)) => (spelling.key(corner.name), id))
 }
 
 // Refuses a corner that was removed while a form was open.

@@ -5,7 +5,9 @@ import ./account
 import ./account_mail
 import ./corners
 import ./people
+import ./pupils
 import ./reset
+import ./results
 import ./road_map
 import ./schools
 import ./state { database }
@@ -26,6 +28,8 @@ pub fn add(edit router: backend.Router) {
   schools.add_routes(edit router)
   stretches.add_routes(edit router)
   people.add_routes(edit router)
+  pupils.add_routes(edit router)
+  results.add_routes(edit router)
   reset.add_routes(edit router)
   backend.add_sign_out(edit router, database)
   router.background(() => account_mail.send_codes(database))

@@ -1,6 +1,6 @@
 // The kinds of row that the server saves. state.stet has the tables, and the rules for changing
 // them.
-import ../share/measures { Across, Down, Meters, Name, Walkers }
+import ../share/measures { Across, Age, Down, Meters, Name, Walkers }
 
 // `x` and `y` only say where the map draws it. A walk is measured by its stretches' lengths.
 pub data Corner { name: Name, x: Across, y: Down }
@@ -29,3 +29,6 @@ pub fn Stretch.other_end(self, corner: Int) -> Int {
 
 // A pair of corners, which is the same whichever comes first.
 pub fn ends(from: Int, to: Int) -> (Int, Int) { (min(from, to), max(from, to)) }
+
+// `home` is a corner, and `parents` are email addresses.
+pub data Pupil { name: Name, age: Age, home: Int, school: Int, parents: List<Text> }

@@ -5,7 +5,7 @@ import ../share/limits { Limits }
 import ../share/measures { Name }
 import ./access
 import ./corners
-import ./names
+import ./spelling
 import ./road_map
 import ./rows { School }
 import ./state { State }
@@ -49,6 +49,10 @@ export mutation remove(user: User, edit db: State, seen: Seen<ListedSchool>) {
   access.permit(user, :keep_records)
   id = seen.value.id
   seen.check_unchanged(ListedSchool { id, details: details_of(db, id) })
+  if db.has_pupils_at(id) {
+    fail calls.invalid("A school can't be removed while it has pupils.")
+  }
+
   db.schools.remove(id)
 }
 
@@ -58,16 +62,16 @@ fn details_of(db: State, id: Int) -> SchoolDetails {
 }
 
 fn save(edit db: State, id: Int, school: SchoolDetails) {
-  if ids_by_name(db).get(names.key(school.name)) is some(other) and other != id {
+  if ids_by_name(db).get(spelling.key(school.name)) is some(other) and other != id {
     fail calls.invalid("Another school has that name.", field: "name")
   }
 
-  corner = corners.ids_by_name(db).get(names.key(school.corner else ""))
+  corner = corners.ids_by_name(db).get(spelling.key(school.corner else ""))
     else fail calls.invalid("Choose one of the corners on the map.", field: "corner")
   db.schools.put(id, School { name: school.name, corner })
 }
 
-// Each school's id, under its name's `names.key`.
+// Each school's id, under its name's `spelling.key`.
 pub fn ids_by_name(db: State) -> Map<Text, Int> {
-  Map.of(db.schools.all().to_list(), ((id, school)) => (names.key(school.name), id))
+  Map.of(db.schools.all().to_list(), ((id, school)) => (spelling.key(school.name), id))
 }

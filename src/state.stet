@@ -1,18 +1,23 @@
 // What the server saves, and the rules that it follows. Rows are held in memory, and each change is
 // synced to a log on disk before the reply is sent.
 import server/members
+import server/private_rows { Private }
 import server/saved_state
 import server/store
 import ../share/limits { Limits, usual_limits }
 import ../share/measures { Name }
+import ./spelling
 import ./roles
 import ./roles { Role }
 import ./rows
-import ./rows { Corner, School, Stretch }
+import ./rows { Corner, Pupil, School, Stretch }
 
 pub type State {
   // By user id. Show these to others, and not email addresses.
   pub names: store.Table<Text, Name> = store.Table(),
+
+  // The address that each account signs in with, which is how a parent is matched to a pupil.
+  pub addresses: store.Table<Text, Text> = store.Table(),
 
   // What's on the map is public, so it's numbered from a counter.
   last_number: Int = 0,
@@ -20,6 +25,9 @@ pub type State {
   pub stretches: store.Table<Int, Stretch, store.InMemory, StretchIndexes> = store.Table(),
   pub schools: store.Table<Int, School> = store.Table(),
   pub limits: Limits = usual_limits,
+
+  // Only access.stet can look inside these. A pupil may have two parents, so is their own owner.
+  pub pupils: store.Table<Text, Private<Pupil>, store.InMemory, PupilIndexes> = store.Table(),
 }
 
 pub data StretchIndexes { ends: store.Index<(Int, Int)>, corner: store.Index<Int> }
@@ -31,6 +39,25 @@ pub StretchIndexes is store.Indexes<Int, Stretch> {
     @corner.add(stretch.from)
     @corner.add(stretch.to)
   }
+}
+
+pub data PupilIndexes {
+  parent: store.Index<Text>,
+  home: store.Index<Int>,
+  school: store.Index<Int>,
+}
+
+pub PupilIndexes is store.Indexes<Text, Private<Pupil>> {
+  fn add_keys(edit self, _id: Text, stored: Private<Pupil>) {
+    for address in stored.read_for_index(@parent).parents { @parent.add(address) }
+    @home.add(stored.read_for_index(@home).home)
+    @school.add(stored.read_for_index(@school).school)
+  }
+}
+
+pub fn State.add_person(edit self, id: Str, name: Name, address: Str) {
+  @names.put(id, name)
+  @addresses.put(id, spelling.address(address))
 }
 
 pub fn State.new_number(edit self) -> Int {
@@ -61,18 +88,25 @@ pub State is saved_state.Stored {
   // This runs after every change, whichever mutation, job or sign-up made it. If a rule is broken,
   // nothing is saved. Each `proved require` shows that no mutation can break its rule.
   fn rules(before: State, after: State, edit tx: saved_state.Tx) {
-    State { names, last_number: _, corners, stretches, schools, limits } = after
+    State { names, addresses, last_number: _, corners, stretches, schools, limits, pupils } = after
     role = roles.with_rank(tx.role)
 
     only_own_name = names.all_changes(before.names, (member_id, _, _) => member_id == tx.user_id)
+      and addresses.all_changes(before.addresses, (member_id, _, _) => member_id == tx.user_id)
     tx.guard_rule(
-      "only an admin can set someone else's name",
+      "only an admin can set someone else's name or address",
       only_own_name or role.may(:manage_people),
     )
+
+    // Changing it would show someone another family's children.
+    same_address =
+      addresses.all_changes(before.addresses, (_, was, now) => was is none or now is none)
+    tx.guard_rule("an account's address never changes", same_address)
 
     same_records = corners.all_changes(before.corners, (_, _, _) => false)
       and stretches.all_changes(before.stretches, (_, _, _) => false)
       and schools.all_changes(before.schools, (_, _, _) => false)
+      and pupils.all_changes(before.pupils, (_, _, _) => false)
       and limits == before.limits
     kept_records =
       tx.keeps_rule("only the office changes the records", same_records or role.may(:keep_records))
@@ -89,7 +123,7 @@ pub State is saved_state.Stored {
 
   // A release also tests these on the rows that it starts with.
   fn invariants(before: State, after: State, edit checks: saved_state.Checks) {
-    State { corners, stretches, schools, .. } = after
+    State { corners, stretches, schools, pupils, .. } = after
 
     has_own_id = stretches.all_changes(before.stretches, (id, _, now) => (now?.id else id) == id)
     checks.guard_rule("a stretch is saved under its own id", has_own_id)
@@ -105,10 +139,26 @@ pub State is saved_state.Stored {
         (id, _, _) => corners.has(id) or not after.uses_corner(id),
       )
     checks.guard_rule("every corner that's in use is on the map", corners_exist)
+
+    places_exist = pupils.all_changes(before.pupils, (_, _, now) => {
+      stored = now else return true
+      pupil = stored.read(private_rows.read_as(stored.owner)) else return false
+      corners.has(pupil.home) and schools.has(pupil.school)
+    })
+      and schools.all_changes(
+        before.schools,
+        (id, _, _) => schools.has(id) or not after.has_pupils_at(id),
+      )
+    checks.guard_rule("a pupil's home and school are on the map", places_exist)
   }
 }
 
 pub fn State.uses_corner(self, id: Int) -> Bool {
   @stretches.count_by(it => it.corner, id) > 0
+    or @pupils.count_by(it => it.home, id) > 0
     or @schools.all().values().any(school => school.corner == id)
+}
+
+pub fn State.has_pupils_at(self, school: Int) -> Bool {
+  @pupils.count_by(it => it.school, school) > 0
 }

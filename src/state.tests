@@ -9,7 +9,13 @@ fn sample_state() -> State {
 
   sample.stretches.insert(10, main_street())
   sample.schools.insert(20, School { name: "School", corner: 4 })
+  sample.pupils.insert("ada", pupil_at(5, 20))
+  sample.addresses.insert("ann", "ann@example.com")
   sample
+}
+
+fn pupil_at(home: Int, school: Int) -> Private<Pupil> {
+  Private("ada", Pupil { name: "Ada", age: 7, home, school, parents: ["ann@example.com"] })
 }
 
 fn main_street() -> Stretch {
@@ -25,7 +31,8 @@ fn is_allowed(role: Role, make_edit: fn(edit State)) -> Bool {
   tx.broken_rule is none
 }
 
-test "only an admin can set someone else's name" {
+test "only an admin can set someone else's name or address" {
+  expect not is_allowed(:officer, db => db.addresses.put("bo", "bo@example.com"))
   expect is_allowed(:parent, db => db.names.put("ann", "Ann"))
   expect is_allowed(:admin, db => db.names.put("bo", "Bo"))
   expect not is_allowed(each(:parent, :committee, :officer), db => db.names.put("bo", "Bo"))
@@ -34,6 +41,7 @@ test "only an admin can set someone else's name" {
 test "only the office changes the records" (role: Role) {
   is_office = role is :officer | :admin
   expect is_allowed(role, db => db.corners.remove(3)) == is_office
+  expect is_allowed(role, db => db.pupils.put("ada", pupil_at(1, 20))) == is_office
   expect is_allowed(role, db => db.schools.put(21, School { name: "New", corner: 1 })) == is_office
   expect is_allowed(role, db => { db.limits.older = 5000 }) == is_office
   expect is_allowed(role, db => db.stretches.put(10, Stretch { ..main_street(), meters: 9 }))
@@ -49,11 +57,21 @@ test "a stretch is saved under its own id" {
 }
 
 test "every corner that's in use is on the map" {
-  expect not is_allowed(:officer, db => db.corners.remove(each(1, 2, 4)))
+  expect not is_allowed(:officer, db => db.corners.remove(each(1, 2, 4, 5)))
   expect not is_allowed(:officer, db => db.schools.put(20, School { name: "School", corner: 99 }))
   expect not is_allowed(:officer, db => db.stretches.put(11, Stretch {
     ..main_street(),
     id: 11,
     to: 99,
   }))
+}
+
+test "an account's address never changes" {
+  expect not is_allowed(each(:parent, :admin), db => db.addresses.put("ann", "bo@example.com"))
+}
+
+test "a pupil's home and school are on the map" {
+  expect not is_allowed(:officer, db => db.pupils.put("ada", pupil_at(99, 20)))
+  expect not is_allowed(:officer, db => db.pupils.put("ada", pupil_at(5, 99)))
+  expect not is_allowed(:officer, db => db.schools.remove(20))
 }

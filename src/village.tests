@@ -2,10 +2,12 @@
 //
 //   Farm ──900── Mill ─────700 (Mill Lane)───── Gate, where the school is
 //                  └──600── Church ──────800──────┘
+import email { Email }
 import server/scenarios { TestClient }
-import ../share/measures { Meters, Name }
+import ../share/measures { Age, Meters, Name }
 import ./account { signed_in }
 import ./corners { CornerDetails }
+import ./pupils { PupilDetails }
 import ./schools { SchoolDetails }
 import ./stretches
 
@@ -55,4 +57,24 @@ pub fn add_stretch(office: TestClient, road: Name, from: Int, to: Int, meters: M
 
 pub fn add_school(office: TestClient, name: Name, corner: Str) -> Int {
   office.send(Server.schools.add(SchoolDetails { name, corner }))
+}
+
+// `parent` is the name that the parent joins with.
+pub fn add_pupil(
+  office: TestClient,
+  name: Name,
+  age: Age,
+  home: Str,
+  parent: Str = "nobody",
+  school: Str = "Village School",
+) -> Text {
+  address = Email.read("{parent}@example.com")
+  office.send(Server.pupils.add(PupilDetails {
+    name,
+    age,
+    home,
+    school,
+    parent: address,
+    other_parent: none,
+  }))
 }
