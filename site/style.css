@@ -32,6 +32,7 @@
 .beside { display: grid; grid-template-columns: minmax(0, 1fr); gap: 1.5rem; align-items: start; max-width: none }
 @media (min-width: 60rem) { .beside { grid-template-columns: minmax(0, 1fr) 23rem } }
 
+.badge.rides { background: var(--bus); color: var(--on-bus) }
 .form-card { max-width: 30rem }
 .overview-map { width: 100%; max-width: 56rem; margin-inline: auto }
 footer > .start { margin-inline-end: auto }

@@ -1,3 +1,4 @@
+import test_tabs { css }
 import server/scenarios { TestClient, anonymous }
 import ./account { joined }
 import ./main { play }
@@ -83,5 +84,33 @@ test "each pupil walks to their own school, under the limit for their own age" {
     _ = office.send(Server.schools.set_limits(Edit.of(was, lowered)))
     outcomes = office.send(Server.results.everyone()).map(it => it.outcome)
     expect outcomes == [:too_far(1600), :walks(1500), :walks(1600)]
+  })
+}
+
+test "the office adds a pupil, and the register shows each result" with test_tabs {
+  play(() => {
+    office = village.build().office
+    _ = village.add_corner(office, "Island")
+    _ = add_pupil(office, "Cal", 12, "Island")
+    _ = add_pupil(office, "Ben", 9, "Farm")
+    tab = office.open_tab("/pupils")
+    tab.click("Add a pupil")
+    tab.type("Name", "Ada")
+    tab.type("Age", "2")
+    tab.type("Home corner", "Mill")
+    tab.type("School", "Village School")
+    tab.type("Parent's email", "ann@example.com")
+    tab.click("Save")
+    expect tab.is_visible("Enter an age from 3 to 21.")
+    tab.type("Age", "7")
+    tab.click("Save")
+
+    expect tab.is_visible("1 of 3 pupils on the bus")
+    expect tab.texts(css("tbody td")).chunks(7).map(cells => cells.join(" | ")) == [
+      "Ada | 7 | Mill | Village School | 700 m | 1,600 m | Walks",
+      "Ben | 9 | Farm | Village School | 1,600 m | 3,200 m | Walks",
+      "Cal | 12 | Island | Village School | None | 3,200 m | Bus: no safe walk",
+    ]
+    expect children_of(joined("ann")) == ["Ada"]
   })
 }

@@ -7,6 +7,7 @@ import ./corners_screen
 import ./district_screen
 import ./home_screen
 import ./people_screen
+import ./pupils_screen
 import ./reset_screens
 import ./roads_screen
 import ./stretch_screen

@@ -38,6 +38,9 @@ pub view Shell(children: view()) in Layout {
       </a>
       <nav>
         <NavLink section="" href="/"><Icon name={icons.house}/>"Home"</NavLink>
+        if @me.powers.has(:review) {
+          <NavLink section="pupils" href="/pupils"><Icon name={icons.backpack}/>"Pupils"</NavLink>
+        }
         <NavLink section="roads" href="/roads"><Icon name={icons.map}/>"Roads"</NavLink>
         if @me.powers.has(:keep_records) {
           <NavLink section="district" href="/district">

@@ -1,4 +1,6 @@
 // Small views that several screens use.
+import icons { Icon }
+import ../../share/outcomes { Outcome }
 import ../../src/road_map { MapStretch }
 import ./wording
 
@@ -14,4 +16,15 @@ pub view WalkersBadge(stretch: MapStretch) {
   >
     {wording.standing(stretch)}
   </span>
+}
+
+pub view OutcomeBadge(outcome: Outcome) {
+  <span class="badge" class.rides={outcome.has_ride()}>
+    <OutcomeIcon outcome={outcome}/>
+    {wording.outcome(outcome)}
+  </span>
+}
+
+pub view OutcomeIcon(outcome: Outcome) {
+  if outcome.has_ride() { <Icon name={icons.bus}/> } else { <Icon name={icons.footprints}/> }
 }

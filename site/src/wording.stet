@@ -1,5 +1,6 @@
 // The words for things that several screens show.
 import ../../share/measures { Walkers }
+import ../../share/outcomes { Outcome }
 import ../../src/road_map { MapStretch }
 import ../../src/roles { Role }
 
@@ -25,4 +26,10 @@ pub fn walkers(allowed: Walkers) -> Text {
 
 pub fn standing(it: MapStretch) -> Text {
   if it.is_closed { "Closed" } else { walkers(it.walkers) }
+}
+
+pub table outcome(decided: Outcome) -> Str {
+  :walks(_)     => "Walks"
+  :too_far(_)   => "Bus: too far"
+  :no_safe_walk => "Bus: no safe walk"
 }
