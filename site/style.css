@@ -33,6 +33,8 @@
 @media (min-width: 60rem) { .beside { grid-template-columns: minmax(0, 1fr) 23rem } }
 
 .badge.rides { background: var(--bus); color: var(--on-bus) }
+.cards { display: grid; grid-template-columns: repeat(auto-fill, minmax(min(26rem, 100%), 1fr)); gap: 1rem }
+.cards:empty { display: none }
 .form-card { max-width: 30rem }
 .overview-map { width: 100%; max-width: 56rem; margin-inline: auto }
 footer > .start { margin-inline-end: auto }

@@ -45,7 +45,7 @@ const not_for_officers = "/_calls/people/*"
 const not_for_the_committee = """
   /_calls/* except /_calls/account/* /_calls/reset/* /_calls/session /_calls/sign_out
   /_calls/road_map/* /_calls/schools/list /_calls/schools/walking_limits
-  /_calls/results/*
+  /_calls/results/* /_calls/directions/*
   """
 
 // This is called for each of two parents, on one server.

@@ -12,11 +12,12 @@ import ./state { database, State }
 pub fn name_of(db: State, user_id: Str) -> Text { db.names.get(user_id) else "" }
 
 // The page goes by `powers` to offer only what the server would allow.
-pub data Me { name: Text, role: Role, powers: List<Power> }
+pub data Me { name: Text, address: Text, role: Role, powers: List<Power> }
 
 export query me(user: User, db: State) -> Me {
   Me {
     name: name_of(db, user.id),
+    address: db.addresses.get(user.id) else "",
     role: roles.with_rank(user.role),
     powers: Power.all.filter(power => access.has_power(user, power)),
   }

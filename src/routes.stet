@@ -4,6 +4,7 @@ import server/http
 import ./account
 import ./account_mail
 import ./corners
+import ./directions
 import ./people
 import ./pupils
 import ./reset
@@ -27,6 +28,7 @@ pub fn add(edit router: backend.Router) {
   road_map.add_routes(edit router)
   schools.add_routes(edit router)
   stretches.add_routes(edit router)
+  directions.add_routes(edit router)
   people.add_routes(edit router)
   pupils.add_routes(edit router)
   results.add_routes(edit router)

@@ -2,6 +2,7 @@
 //
 //   Farm ──900── Mill ─────700 (Mill Lane)───── Gate, where the school is
 //                  └──600── Church ──────800──────┘
+import calls { Edit }
 import email { Email }
 import server/scenarios { TestClient }
 import ../share/measures { Age, Meters, Name }
@@ -9,7 +10,7 @@ import ./account { signed_in }
 import ./corners { CornerDetails }
 import ./pupils { PupilDetails }
 import ./schools { SchoolDetails }
-import ./stretches
+import ./stretches { StretchDetails }
 
 pub data Village {
   office: TestClient,
@@ -77,4 +78,12 @@ pub fn add_pupil(
     parent: address,
     other_parent: none,
   }))
+}
+
+pub fn close(office: TestClient, stretch: Int) {
+  was = office.send(Server.stretches.details(stretch))
+  _ = office.send(Server.stretches.update(stretch, Edit.of(was, StretchDetails {
+    ..was,
+    is_closed: true,
+  })))
 }

@@ -11,6 +11,7 @@ import ./pupils_screen
 import ./reset_screens
 import ./roads_screen
 import ./stretch_screen
+import ./walk_screen
 import ./welcome { Welcome }
 
 const config = site.Config {}

@@ -1,9 +1,30 @@
-// The first screen.
+// The first screen, which has a parent's children.
 import ../../src/account
+import ../../src/results { PupilResult }
 import ./layout { Shell }
+import ./result_card { ResultCard }
 
 view HomeScreen() at "/" in Shell {
   live me = await Server.account.me()
+  live own = await Server.results.my_children()
 
-  <h1>"Hello, {@me.name}"</h1>
+  <h1>"Your children"</h1>
+  if @own.is_empty() {
+    <p class="empty">
+      "No pupil is linked to {@me.address} yet. Ask the transportation office to put that address on your child's record."
+    </p>
+  }
+  <ChildCards pupils={@own}/>
+}
+
+view ChildCards(pupils: List<PupilResult>) {
+  <div class="cards">
+    for child in pupils {
+      <ResultCard pupil={child}>
+        <a class="button" href="/pupils/{child.id}" aria-label="See the route for {child.name}">
+          "See the route"
+        </a>
+      </ResultCard>
+    }
+  </div>
 }

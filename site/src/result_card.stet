@@ -1,0 +1,49 @@
+// A pupil's result, in words and as a bar beside their limit.
+import ../../share/distances { meters }
+import ../../src/results { PupilResult }
+import ./parts { OutcomeIcon }
+
+pub view ResultCard(pupil: PupilResult, children: view()) {
+  <article class="result" class.rides={pupil.outcome.has_ride()}>
+    <div class="verdict">
+      <span class="emblem"><OutcomeIcon outcome={pupil.outcome}/></span>
+      <div>
+        <h2>
+          if pupil.outcome.has_ride() {
+            "{pupil.name} gets the bus"
+          } else {
+            "{pupil.name} walks to school"
+          }
+        </h2>
+        <p>{reason(pupil)}</p>
+      </div>
+    </div>
+    if pupil.outcome.meters() is some(walk) { <Gauge walk={walk} limit={pupil.limit}/> }
+    children()
+  </article>
+}
+
+fn reason(pupil: PupilResult) -> Text {
+  limit = "the limit at age {pupil.age}"
+  match pupil.outcome {
+    :no_safe_walk => "There's no safe walk to {pupil.school.name} at age {pupil.age}."
+    :too_far(walk) => "The shortest safe walk is {meters(walk - pupil.limit)} over {limit}."
+    :walks(walk) if walk == pupil.limit => "The shortest safe walk is exactly {limit}."
+    :walks(walk) => "The shortest safe walk is {meters(pupil.limit - walk)} under {limit}."
+  }
+}
+
+view Gauge(walk: Int, limit: Int) {
+  longest = max(walk, limit)
+
+  <div class="gauge">
+    <div class="track" aria-hidden="true">
+      <div class="walked" style.width="{walk * 100 / longest}%"></div>
+      <div class="limit" style.left="{limit * 100 / longest}%"></div>
+    </div>
+    <p>
+      <span>"Walk " <strong>{meters(walk)}</strong></span>
+      <span>"Limit " <strong>{meters(limit)}</strong></span>
+    </p>
+  </div>
+}
