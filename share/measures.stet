@@ -34,3 +34,6 @@ claim every youngest: Age {
 claim every age: Age {
   Walkers.any_age.include(age) and not Walkers.nobody.include(age)
 }
+
+pub type Reason = Text
+  where not it.is_blank() and it.char_count() <= 2_000, "Give a reason, in up to 2,000 characters."

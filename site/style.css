@@ -35,6 +35,9 @@
 .badge.rides { background: var(--bus); color: var(--on-bus) }
 .cards { display: grid; grid-template-columns: repeat(auto-fill, minmax(min(26rem, 100%), 1fr)); gap: 1rem }
 .cards:empty { display: none }
+.written { white-space: pre-line; overflow-wrap: anywhere }
+.challenge { align-content: start }
+.challenge > .link { justify-self: start; align-self: start }
 .form-card { max-width: 30rem }
 .overview-map { width: 100%; max-width: 56rem; margin-inline: auto }
 footer > .start { margin-inline-end: auto }

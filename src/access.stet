@@ -6,7 +6,7 @@ import server/backend { User }
 import server/private_rows { Private }
 import ./roles
 import ./roles { Power }
-import ./rows { Pupil }
+import ./rows { Challenge, ChallengeKey, Pupil }
 import ./state { State }
 
 pub fn has_power(user: User, power: Power) -> Bool { roles.with_rank(user.role).may(power) }
@@ -56,4 +56,19 @@ pub fn all_pupils(db: State, user: User) -> List<(Text, Pupil)> {
 pub fn own_children(db: State, user: User) -> List<(Text, Pupil)> {
   address = db.addresses.get(user.id) else return []
   db.pupils.all_with_key(it => it.parent, address).keys().map(id => (id, pupil(db, user, id)))
+}
+
+// ## Challenges
+
+pub fn may_challenge(db: State, user: User) -> Bool { not own_children(db, user).is_empty() }
+
+// This is the only way to look inside a challenge.
+pub fn challenge(db: State, user: User, key: ChallengeKey) -> Challenge {
+  claim if succeeds and roles.with_rank(user.role) is :parent {
+    db.challenges.row(key)?.owner == user.id
+  }
+
+  stored = db.challenges.get(key) else fail calls.not_found()
+  reader = private_rows.read_as(if has_power(user, :review) { stored.owner } else { user.id })
+  stored.read(reader) else fail calls.not_found()
 }

@@ -45,7 +45,7 @@ const not_for_officers = "/_calls/people/*"
 const not_for_the_committee = """
   /_calls/* except /_calls/account/* /_calls/reset/* /_calls/session /_calls/sign_out
   /_calls/road_map/* /_calls/schools/list /_calls/schools/walking_limits
-  /_calls/results/* /_calls/directions/*
+  /_calls/results/* /_calls/directions/* /_calls/challenges/*
   """
 
 // This is called for each of two parents, on one server.
@@ -57,7 +57,7 @@ fn set_up_users(name: Str) -> Customer {
   (leaver, leaver_id) = invited("left-{name}", :officer)
   place = "{name[0]}"  // The map is public, so it mustn't have the parent's name in it.
   (home, gate) = (add_corner(officer, "Home {place}"), add_corner(officer, "Gate {place}"))
-  _ = add_stretch(officer, "Main Street", home, gate, 900)
+  street = add_stretch(officer, "Main Street", home, gate, 900)
   _ = add_school(officer, "School {place}", "Gate {place}")
   _ = add_pupil(
     officer,
@@ -67,6 +67,7 @@ fn set_up_users(name: Str) -> Customer {
     parent: name,
     school: "School {place}",
   )
+  village.challenge(parent, street, reason: "Seen by {name}")
   Customer {
     people: [parent],
     staff: [copy admin, copy officer, copy member],  // They may see every family's data.

@@ -15,6 +15,7 @@ pub data MapStretch {
   meters: Int,
   is_closed: Bool,
   walkers: Walkers,
+  rulings_made: Int,
 }
 
 pub data MapSchool { key id: Int, name: Text, corner: MapCorner }
@@ -43,6 +44,15 @@ pub fn school(db: State, id: Int) -> MapSchool {
 }
 
 pub fn stretch(db: State, saved: Stretch) -> MapStretch {
-  Stretch { id, road, from, to, meters, is_closed, walkers } = saved
-  MapStretch { id, road, from: corner(db, from), to: corner(db, to), meters, is_closed, walkers }
+  Stretch { id, road, from, to, meters, is_closed, walkers, rulings_made } = saved
+  MapStretch {
+    id,
+    road,
+    from: corner(db, from),
+    to: corner(db, to),
+    meters,
+    is_closed,
+    walkers,
+    rulings_made,
+  }
 }

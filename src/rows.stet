@@ -1,6 +1,7 @@
 // The kinds of row that the server saves. state.stet has the tables, and the rules for changing
 // them.
-import ../share/measures { Across, Age, Down, Meters, Name, Walkers }
+import ../share/hazards { Hazard }
+import ../share/measures { Across, Age, Down, Meters, Name, Reason, Walkers }
 
 // `x` and `y` only say where the map draws it. A walk is measured by its stretches' lengths.
 pub data Corner { name: Name, x: Across, y: Down }
@@ -15,7 +16,8 @@ pub data Stretch {
   to: Int,
   meters: Meters,
   is_closed: Bool = false,
-  walkers: Walkers = :any_age,
+  walkers: Walkers = :any_age,  // as the latest ruling says
+  rulings_made: Int = 0,
 } where from != to
 
 pub fn Stretch.touches(self, corner: Int) -> Bool { @from == corner or @to == corner }
@@ -32,3 +34,9 @@ pub fn ends(from: Int, to: Int) -> (Int, Int) { (min(from, to), max(from, to)) }
 
 // `home` is a corner, and `parents` are email addresses.
 pub data Pupil { name: Name, age: Age, home: Int, school: Int, parents: List<Text> }
+
+// The stretch, how many rulings it had when it was challenged, and the parent's id. So the next
+// ruling on a stretch answers all the challenges that are waiting, without editing any of them.
+pub type ChallengeKey = (Int, Int, Text)
+
+pub data Challenge { hazard: Hazard, reason: Reason, made_at: Moment }

@@ -10,7 +10,7 @@ import ./spelling
 import ./roles
 import ./roles { Role }
 import ./rows
-import ./rows { Corner, Pupil, School, Stretch }
+import ./rows { Challenge, ChallengeKey, Corner, Pupil, School, Stretch }
 
 pub type State {
   // By user id. Show these to others, and not email addresses.
@@ -28,6 +28,8 @@ pub type State {
 
   // Only access.stet can look inside these. A pupil may have two parents, so is their own owner.
   pub pupils: store.Table<Text, Private<Pupil>, store.InMemory, PupilIndexes> = store.Table(),
+  pub challenges: store.Table<ChallengeKey, Private<Challenge>, store.InMemory, ChallengeIndexes> =
+    store.Table(),
 }
 
 pub data StretchIndexes { ends: store.Index<(Int, Int)>, corner: store.Index<Int> }
@@ -52,6 +54,14 @@ pub PupilIndexes is store.Indexes<Text, Private<Pupil>> {
     for address in stored.read_for_index(@parent).parents { @parent.add(address) }
     @home.add(stored.read_for_index(@home).home)
     @school.add(stored.read_for_index(@school).school)
+  }
+}
+
+pub data ChallengeIndexes { author: store.Index<Text> }
+
+pub ChallengeIndexes is store.Indexes<ChallengeKey, Private<Challenge>> {
+  fn add_keys(edit self, _key: ChallengeKey, stored: Private<Challenge>) {
+    @author.add(stored.owner)
   }
 }
 
@@ -88,7 +98,18 @@ pub State is saved_state.Stored {
   // This runs after every change, whichever mutation, job or sign-up made it. If a rule is broken,
   // nothing is saved. Each `proved require` shows that no mutation can break its rule.
   fn rules(before: State, after: State, edit tx: saved_state.Tx) {
-    State { names, addresses, last_number: _, corners, stretches, schools, limits, pupils } = after
+    State {
+      names,
+      addresses,
+      last_number: _,
+      corners,
+      stretches,
+      schools,
+      limits,
+      pupils,
+      challenges,
+    } = after
+
     role = roles.with_rank(tx.role)
 
     only_own_name = names.all_changes(before.names, (member_id, _, _) => member_id == tx.user_id)
@@ -119,6 +140,29 @@ pub State is saved_state.Stored {
 
     kept_in_place = tx.keeps_rule("a stretch is never moved to other corners", stays_put)
     proved require kept_in_place
+
+    own_challenges = challenges.all_changes(before.challenges, (key, _, now) => {
+      key.2 == tx.user_id and (now is none or now?.owner == tx.user_id)
+    })
+
+    kept_own_challenges =
+      tx.keeps_rule("only its author makes or withdraws a challenge", own_challenges)
+    proved require kept_own_challenges
+
+    is_waiting = challenges.all_changes(before.challenges, (key, _, _) => {
+      stretches.get(key.0)?.rulings_made == key.1
+    })
+
+    kept_answered = tx.keeps_rule("a challenge that has been answered never changes", is_waiting)
+    proved require kept_answered
+
+    has_no_history = stretches.all_changes(before.stretches, (id, was, now) => {
+      now is not none or (was?.rulings_made == 0 and challenges.count_under(id) == 0)
+    })
+
+    kept_history =
+      tx.keeps_rule("a stretch that's been challenged or ruled on isn't removed", has_no_history)
+    proved require kept_history
   }
 
   // A release also tests these on the rows that it starts with.

@@ -11,7 +11,12 @@ fn sample_state() -> State {
   sample.schools.insert(20, School { name: "School", corner: 4 })
   sample.pupils.insert("ada", pupil_at(5, 20))
   sample.addresses.insert("ann", "ann@example.com")
+  sample.challenges.insert((10, 0, "bo"), challenge_by("bo"))
   sample
+}
+
+fn challenge_by(author: Str) -> Private<Challenge> {
+  Private(author, Challenge { hazard: :traffic, reason: "Speeding.", made_at: Moment.epoch() })
 }
 
 fn pupil_at(home: Int, school: Int) -> Private<Pupil> {
@@ -74,4 +79,19 @@ test "a pupil's home and school are on the map" {
   expect not is_allowed(:officer, db => db.pupils.put("ada", pupil_at(99, 20)))
   expect not is_allowed(:officer, db => db.pupils.put("ada", pupil_at(5, 99)))
   expect not is_allowed(:officer, db => db.schools.remove(20))
+}
+
+test "only its author makes or withdraws a challenge" (role: Role) {
+  expect is_allowed(role, db => db.challenges.put((10, 0, "ann"), challenge_by("ann")))
+  expect not is_allowed(role, db => db.challenges.put((10, 0, "cy"), challenge_by("cy")))
+  expect not is_allowed(role, db => db.challenges.put((10, 0, "ann"), challenge_by("cy")))
+  expect not is_allowed(role, db => db.challenges.remove((10, 0, "bo")))
+}
+
+test "a challenge is only made in a stretch's current round" {
+  expect not is_allowed(:parent, db => db.challenges.put((10, 1, "ann"), challenge_by("ann")))
+}
+
+test "a stretch that's been challenged isn't removed" {
+  expect not is_allowed(:officer, db => db.stretches.remove(10))
 }

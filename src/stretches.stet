@@ -59,7 +59,14 @@ export query details(user: User, db: State, id: Int) -> StretchDetails {
 
 export mutation remove(user: User, edit db: State, id: Int, seen: Seen<StretchDetails>) {
   access.permit(user, :keep_records)
-  seen.check_unchanged(details_of(find(db, id)))
+  saved = find(db, id)
+  seen.check_unchanged(details_of(saved))
+  if saved.rulings_made != 0 or db.challenges.count_under(id) > 0 {
+    fail calls.invalid(
+      "A stretch that has been challenged or ruled on stays on record. Close it instead."
+    )
+  }
+
   db.stretches.remove(id)
 }
 

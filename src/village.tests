@@ -2,13 +2,15 @@
 //
 //   Farm ──900── Mill ─────700 (Mill Lane)───── Gate, where the school is
 //                  └──600── Church ──────800──────┘
-import calls { Edit }
+import calls { Edit, Seen }
 import email { Email }
 import server/scenarios { TestClient }
-import ../share/measures { Age, Meters, Name }
-import ./account { signed_in }
+import ../share/measures { Age, Meters, Name, Reason }
+import ./account { joined, signed_in }
+import ./challenges
 import ./corners { CornerDetails }
 import ./pupils { PupilDetails }
+import ./road_map
 import ./schools { SchoolDetails }
 import ./stretches { StretchDetails }
 
@@ -86,4 +88,15 @@ pub fn close(office: TestClient, stretch: Int) {
     ..was,
     is_closed: true,
   })))
+}
+
+// Puts a child on the register, and has their parent join.
+pub fn parent_of(office: TestClient, name: Str, child: Name, age: Age, home: Str) -> TestClient {
+  _ = add_pupil(office, child, age, home, parent: name)
+  joined(name)
+}
+
+pub fn challenge(parent: TestClient, stretch: Int, reason: Reason = "It has no sidewalk.") {
+  seen = Seen.of(parent.send(Server.road_map.one_stretch(stretch)).rulings_made)
+  parent.send(Server.challenges.make(stretch, seen, :no_sidewalk, reason))
 }

@@ -1,12 +1,15 @@
 // The first screen, which has a parent's children.
 import ../../src/account
+import ../../src/challenges
 import ../../src/results { PupilResult }
+import ./challenge_parts { ChallengeCard }
 import ./layout { Shell }
 import ./result_card { ResultCard }
 
 view HomeScreen() at "/" in Shell {
   live me = await Server.account.me()
   live own = await Server.results.my_children()
+  live challenged = await Server.challenges.mine()
 
   <h1>"Your children"</h1>
   if @own.is_empty() {
@@ -15,6 +18,21 @@ view HomeScreen() at "/" in Shell {
     </p>
   }
   <ChildCards pupils={@own}/>
+  if @challenged.may_challenge or not @challenged.made.is_empty() {
+    <section>
+      <h2>"Your challenges"</h2>
+      if @challenged.made.is_empty() {
+        <p class="empty">
+          "If part of a route is dangerous, open the route and challenge that stretch."
+        </p>
+      }
+      <div class="cards">
+        for challenge in @challenged.made key (challenge.stretch.id, challenge.round) {
+          <ChallengeCard challenge={challenge}/>
+        }
+      </div>
+    </section>
+  }
 }
 
 view ChildCards(pupils: List<PupilResult>) {

@@ -2,9 +2,11 @@
 import icons { Icon }
 import ../../share/distances
 import ../../src/account
+import ../../src/challenges { OwnChallenges }
 import ../../src/directions { Directions }
 import ../../src/pupils
 import ../../src/road_map { MapCorner, MapStretch }
+import ./challenge_parts { ChallengeButton }
 import ./layout { Shell }
 import ./map { DistrictMap, Pin }
 import ./map_frame
@@ -17,6 +19,7 @@ view WalkScreen(id: Text) at "/pupils/{id}" in Shell {
   live me = await Server.account.me()
   live roads = await Server.road_map.whole()
   live walk = await Server.directions.for_pupil(id)
+  live own = await Server.challenges.mine()
   live pupil = @walk.result
   live frame = map_frame.around(corners_passed(@walk))
   var is_editing = false
@@ -39,7 +42,7 @@ view WalkScreen(id: Text) at "/pupils/{id}" in Shell {
       }
     </DistrictMap>
     <div class="stack">
-      <Route walk={@walk}/>
+      <Route walk={@walk} own={@own}/>
       if not @walk.avoided.is_empty() { <Avoided stretches={@walk.avoided} age={@pupil.age}/> }
     </div>
   </div>
@@ -51,7 +54,7 @@ fn corners_passed(walk: Directions) -> List<MapCorner> {
   ends + [walk.result.home, walk.result.school.corner]
 }
 
-view Route(walk: Directions) {
+view Route(walk: Directions, own: OwnChallenges) {
   <div class="card stack">
     <h2>"The shortest safe walk"</h2>
     if walk.result.outcome is :no_safe_walk {
@@ -71,6 +74,7 @@ view Route(walk: Directions) {
               <a href="/roads/{step.id}">{step.road}</a>
               <small>{distances.meters(step.meters)}</small>
             </div>
+            <ChallengeButton stretch={step} own={own} is_small={true}/>
           </li>
           <li class="stop">{step.to.name}</li>
         }

@@ -1,0 +1,79 @@
+// A parent's challenges.
+import calls { Seen }
+import server/backend { Tx, User }
+import server/private_rows { Private }
+import ../share/hazards { Hazard }
+import ../share/measures { Reason }
+import ./access
+import ./road_map
+import ./road_map { MapStretch }
+import ./rows { Challenge }
+import ./state { State }
+import ./stretches
+
+// `round` is how many rulings the stretch had when it was challenged.
+pub data OwnChallenge {
+  stretch: MapStretch,
+  round: Int,
+  hazard: Hazard,
+  reason: Text,
+  made_at: Moment,
+}
+
+pub data OwnChallenges { may_challenge: Bool, made: List<OwnChallenge> }
+
+// Gives the newest first.
+export query mine(user: User, db: State) -> OwnChallenges {
+  var made = List<OwnChallenge>()
+  for key in db.challenges.all_with_key(it => it.author, user.id).keys() {
+    Challenge { hazard, reason, made_at } = access.challenge(db, user, key)
+    stretch = road_map.stretch(db, stretches.find(db, key.0))
+    made.push(OwnChallenge { stretch, round: key.1, hazard, reason, made_at })
+  }
+
+  OwnChallenges {
+    may_challenge: access.may_challenge(db, user),
+    made: made.sorted_by(it => it.made_at).reversed(),
+  }
+}
+
+// A parent who hasn't seen the latest ruling is shown it first, since it may be all that they want.
+export mutation make(
+  user: User,
+  edit db: State,
+  edit tx: Tx,
+  stretch_id: Int,
+  seen_rulings: Seen<Int>,
+  hazard: Hazard,
+  reason: Reason,
+) {
+  if not access.may_challenge(db, user) {
+    fail calls.forbidden("Only the parent of a pupil on the register can challenge a stretch.")
+  }
+
+  stretch = stretches.find(db, stretch_id)
+  seen_rulings.check_unchanged(
+    stretch.rulings_made,
+    message: "The committee has just ruled on this stretch. Read the ruling first.",
+  )
+  if stretch.walkers is :nobody {
+    fail calls.invalid("That stretch is already ruled unsafe at every age.")
+  }
+
+  key = (stretch_id, stretch.rulings_made, user.id)
+  if db.challenges.has(key) {
+    fail calls.invalid("You've already challenged that stretch.")
+  }
+
+  db.challenges.insert(key, Private(user.id, Challenge { hazard, reason, made_at: tx.now }))
+}
+
+export mutation withdraw(user: User, edit db: State, stretch_id: Int, round: Int) {
+  key = (stretch_id, round, user.id)
+  if not db.challenges.has(key) { fail calls.not_found("You have no such challenge.") }
+  if stretches.find(db, stretch_id).rulings_made != round {
+    fail calls.invalid("The committee has already ruled on that challenge.")
+  }
+
+  db.challenges.remove(key)
+}
