@@ -35,9 +35,9 @@ test "only an admin can tell what a member's email address is" with scenarios {
 }
 
 const only_for_staff: List<Text> = [
-  "/_calls/people/*", "/_calls/corners/*", "/_calls/pupils/*", "/_calls/results/everyone",
-  "/_calls/stretches/*", "/_calls/schools/add", "/_calls/schools/update", "/_calls/schools/remove",
-  "/_calls/schools/set_limits",
+  "/_calls/people/*", "/_calls/appeals/*", "/_calls/corners/*", "/_calls/pupils/*",
+  "/_calls/results/everyone", "/_calls/stretches/*", "/_calls/schools/add",
+  "/_calls/schools/update", "/_calls/schools/remove", "/_calls/schools/set_limits",
 ]
 
 // These list what a role may use after `except`, so that a route that's added later is refused too.
@@ -45,7 +45,7 @@ const not_for_officers = "/_calls/people/*"
 const not_for_the_committee = """
   /_calls/* except /_calls/account/* /_calls/reset/* /_calls/session /_calls/sign_out
   /_calls/road_map/* /_calls/schools/list /_calls/schools/walking_limits
-  /_calls/results/* /_calls/directions/* /_calls/challenges/*
+  /_calls/results/* /_calls/directions/* /_calls/challenges/* /_calls/appeals/*
   """
 
 // This is called for each of two parents, on one server.

@@ -3,6 +3,7 @@ import server/backend
 import server/http
 import ./account
 import ./account_mail
+import ./appeals
 import ./challenges
 import ./corners
 import ./directions
@@ -25,6 +26,7 @@ pub fn config() -> http.Config {
 // A file's add_routes serves its queries and mutations.
 pub fn add(edit router: backend.Router) {
   account.add_routes(edit router)
+  appeals.add_routes(edit router)
   challenges.add_routes(edit router)
   corners.add_routes(edit router)
   road_map.add_routes(edit router)

@@ -1,0 +1,141 @@
+// What the committee reads before it rules.
+import codec
+import json { Json }
+import sha256
+import server/backend { User }
+import ../share/hazards { Hazard }
+import ../share/stakes { Stake }
+import ./access
+import ./account
+import ./previews
+import ./results
+import ./results { PupilResult }
+import ./rides { Planner }
+import ./road_map
+import ./road_map { MapStretch }
+import ./rows { Challenge, Stretch }
+import ./state { State }
+import ./stretches
+
+// ## The queue
+
+// `walked_by` counts the pupils who have no ride, and whose route uses the stretch.
+pub data Appeal { stretch: MapStretch, challenges: List<Submission>, walked_by: Int }
+
+// The stretches that have a challenge waiting, starting with the one that has waited longest.
+export query waiting(user: User, db: State) -> List<Appeal> {
+  on_foot = walkers_by_stretch(db, user)
+  var queue = List<Appeal>()
+  for saved in db.stretches.all().values() {
+    challenges = submissions(db, user, saved).filter(it => it.is_waiting)
+    if challenges.is_empty() { continue }
+    queue.push(Appeal {
+      stretch: road_map.stretch(db, saved),
+      challenges,
+      walked_by: on_foot.get(saved.id) else 0,
+    })
+  }
+
+  queue.sorted_by(appeal => appeal.challenges[0].made_at)
+}
+
+fn walkers_by_stretch(db: State, user: User) -> Map<Int, Int> {
+  map = db.stretches.all().values()
+  var planner = Planner(map, db.limits), counts = Map<Int, Int>()
+  for (_, pupil) in access.all_pupils(db, user) {
+    plan = planner.plan(results.trip_of(db, pupil))
+    if plan.outcome.has_ride() { continue }
+    for step in plan.steps { counts.get_or_insert(step.id, 0) += 1 }
+  }
+
+  counts
+}
+
+// ## One stretch's case
+
+// A challenge, as the committee reads it.
+pub data Submission {
+  parent: Text,
+  hazard: Hazard,
+  reason: Text,
+  made_at: Moment,
+  is_waiting: Bool,
+}
+
+// A pupil whose result depends on whether they may walk the stretch.
+pub data Dependent { pupil: PupilResult, stake: Stake }
+
+// A ruling has to bring back `fingerprint`, which changes if the evidence does.
+pub data Case {
+  stretch: MapStretch,
+  challenges: List<Submission>,
+  dependents: List<Dependent>,
+  fingerprint: Text,
+}
+
+export query case_for(user: User, db: State, stretch_id: Int) -> Case {
+  build_case(db, user, stretch_id)
+}
+
+pub fn build_case(db: State, user: User, stretch_id: Int) -> Case {
+  access.permit(user, :review)
+  saved = stretches.find(db, stretch_id)
+  (challenges, dependents) = (submissions(db, user, saved), dependents_on(db, user, saved))
+  fingerprint = fingerprint_of(saved, challenges, dependents)
+  Case { stretch: road_map.stretch(db, saved), challenges, dependents, fingerprint }
+}
+
+// Gives the oldest first.
+fn submissions(db: State, user: User, stretch: Stretch) -> List<Submission> {
+  var found = List<Submission>()
+  for key in db.challenges.all().under(stretch.id).keys() {
+    Challenge { hazard, reason, made_at } = access.challenge(db, user, key)
+    parent = account.name_of(db, key.2)
+    found.push(Submission {
+      parent,
+      hazard,
+      reason,
+      made_at,
+      is_waiting: key.1 == stretch.rulings_made,
+    })
+  }
+
+  found.sorted_by(it => it.made_at)
+}
+
+fn dependents_on(db: State, user: User, stretch: Stretch) -> List<Dependent> {
+  pupils = access.all_pupils(db, user)
+  trips = pupils.map(((_, pupil)) => results.trip_of(db, pupil))
+  var found = List<Dependent>()
+  for at, stake in previews.stakes_in(db.stretches.all().values(), db.limits, stretch.id, trips) {
+    if stake.if_allowed == stake.if_barred { continue }
+    (id, pupil) = pupils[at]
+    found.push(Dependent {
+      pupil: results.describe(db, id, pupil, stake.under(stretch.walkers)),
+      stake,
+    })
+  }
+
+  found
+}
+
+// What a ruling rests on. Whatever can change harmlessly is left out, such as a corner's name.
+data Evidence {
+  stretch: Int,
+  rulings_made: Int,
+  challenges: List<Submission>,
+  stakes: List<(Text, Stake)>,
+}
+
+Evidence is Json
+
+fn fingerprint_of(stretch: Stretch, challenges: [Submission], dependents: [Dependent]) -> Text {
+  evidence = Evidence {
+    stretch: stretch.id,
+    rulings_made: stretch.rulings_made,
+    challenges,
+    stakes: dependents.map(it => (it.pupil.id, it.stake)),
+  }
+
+  codec.hex(sha256.sha256(json.encode(evidence)))
+}
