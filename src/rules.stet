@@ -1,0 +1,139 @@
+// What every change has to obey, whichever mutation, job or sign-up makes it. If a rule is broken,
+// nothing is saved. Each `proved require` also shows that no mutation can break its rule.
+part of state
+
+pub State is saved_state.Stored {
+  keeps_members = true
+  keeps_jobs = true
+  staff_role = Role.admin.rank()  // The lowest rank for an export that takes `Staff`.
+
+  fn rules(before: State, after: State, edit tx: saved_state.Tx) {
+    // A new table won't compile until it's listed here, as a reminder to give it a rule.
+    State {
+      names: _,
+      addresses: _,
+      last_number: _,
+      corners: _,
+      stretches: _,
+      schools: _,
+      limits: _,
+      pupils: _,
+      challenges: _,
+    } = after
+
+    (user_id, role) = (copy tx.user_id, roles.with_rank(tx.role))
+
+    tx.guard_rule(
+      "only an admin can set someone else's name or address",
+      role.may(:manage_people) or only_own_account_changes(before, after, user_id),
+    )
+    tx.guard_rule("an account's address never changes", addresses_stay(before, after))
+
+    by_office = role.may(:keep_records) or records_stay(before, after)
+    kept_by_office = tx.keeps_rule("only the office changes the records", by_office)
+    proved require kept_by_office
+
+    kept_in_place =
+      tx.keeps_rule("a stretch is never moved to other corners", stretches_stay_put(before, after))
+    proved require kept_in_place
+
+    kept_history = tx.keeps_rule(
+      "a stretch that's been challenged or ruled on isn't removed",
+      only_fresh_stretches_go(before, after),
+    )
+    proved require kept_history
+
+    kept_authors = tx.keeps_rule(
+      "only its author makes or withdraws a challenge",
+      only_own_challenges_change(before, after, user_id),
+    )
+    proved require kept_authors
+
+    kept_answered = tx.keeps_rule(
+      "a challenge that has been answered never changes",
+      only_waiting_challenges_change(before, after),
+    )
+    proved require kept_answered
+  }
+
+  // A release also tests these on the rows that it starts with.
+  fn invariants(before: State, after: State, edit checks: saved_state.Checks) {
+    State { corners, stretches, schools, pupils, .. } = after
+
+    has_own_id = stretches.all_changes(before.stretches, (id, _, now) => (now?.id else id) == id)
+    checks.guard_rule("a stretch is saved under its own id", has_own_id)
+    checks.guard_rule("every corner that's in use is on the map", corners_exist(before, after))
+
+    places_exist = pupils.all_changes(before.pupils, (_, _, now) => {
+      stored = now else return true
+      pupil = stored.read(private_rows.read_as(stored.owner)) else return false
+      corners.has(pupil.home) and schools.has(pupil.school)
+    })
+
+    schools_stay = schools.all_changes(
+      before.schools,
+      (id, _, _) => schools.has(id) or not after.has_pupils_at(id),
+    )
+    checks.guard_rule("a pupil's home and school are on the map", places_exist and schools_stay)
+  }
+}
+
+// ## Accounts
+
+fn only_own_account_changes(before: State, after: State, user_id: Str) -> Bool {
+  after.names.all_changes(before.names, (id, _, _) => id == user_id)
+    and after.addresses.all_changes(before.addresses, (id, _, _) => id == user_id)
+}
+
+// Changing one would show someone another family's children.
+fn addresses_stay(before: State, after: State) -> Bool {
+  after.addresses.all_changes(before.addresses, (_, was, now) => was is none or now is none)
+}
+
+// ## The office's records
+
+fn records_stay(before: State, after: State) -> Bool {
+  after.corners.all_changes(before.corners, (_, _, _) => false)
+    and after.stretches.all_changes(before.stretches, (_, _, _) => false)
+    and after.schools.all_changes(before.schools, (_, _, _) => false)
+    and after.pupils.all_changes(before.pupils, (_, _, _) => false)
+    and after.limits == before.limits
+}
+
+fn stretches_stay_put(before: State, after: State) -> Bool {
+  after.stretches.all_changes(before.stretches, (_, was, now) => match (was, now) {
+    (some(a), some(b)) => a.from == b.from and a.to == b.to
+    else => true
+  })
+}
+
+fn only_fresh_stretches_go(before: State, after: State) -> Bool {
+  after.stretches.all_changes(before.stretches, (id, was, now) => {
+    now is not none or (was?.rulings_made == 0 and after.challenges.count_under(id) == 0)
+  })
+}
+
+fn corners_exist(before: State, after: State) -> Bool {
+  State { corners, stretches, schools, .. } = after
+  stretches.all_new_values(before.stretches, stretch => stretch.from, id => corners.has(id))
+    and stretches.all_new_values(before.stretches, stretch => stretch.to, id => corners.has(id))
+    and schools.all_new_values(before.schools, school => school.corner, id => corners.has(id))
+    and corners.all_changes(
+      before.corners,
+      (id, _, now) => now is not none or not after.uses_corner(id),
+    )
+}
+
+// ## Challenges
+
+fn only_own_challenges_change(before: State, after: State, user_id: Str) -> Bool {
+  after.challenges.all_changes(before.challenges, ((_, _, author), _, now) => {
+    author == user_id and (now is none or now?.owner == user_id)
+  })
+}
+
+fn only_waiting_challenges_change(before: State, after: State) -> Bool {
+  after.challenges.all_changes(before.challenges, ((stretch_id, round, _), _, _) => {
+    after.stretches.get(stretch_id)?.rulings_made == round
+  })
+}
