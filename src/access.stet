@@ -6,7 +6,7 @@ import server/backend { User }
 import server/private_rows { Private }
 import ./roles
 import ./roles { Power }
-import ./rows { Challenge, ChallengeKey, Pupil }
+import ./rows { Challenge, ChallengeKey, Pupil, Stretch }
 import ./state { State }
 
 pub fn has_power(user: User, power: Power) -> Bool { roles.with_rank(user.role).may(power) }
@@ -71,4 +71,16 @@ pub fn challenge(db: State, user: User, key: ChallengeKey) -> Challenge {
   stored = db.challenges.get(key) else fail calls.not_found()
   reader = private_rows.read_as(if has_power(user, :review) { stored.owner } else { user.id })
   stored.read(reader) else fail calls.not_found()
+}
+
+// ## Rulings
+
+// Returns why this user may not rule on the stretch, or none if they may.
+pub fn ruling_refusal(db: State, user: User, stretch: Stretch) -> Str? {
+  if not has_power(user, :rule) { return refusal(:rule) }
+  if db.challenges.has((stretch.id, stretch.rulings_made, user.id)) {
+    return "You challenged this stretch, so another member has to rule on it."
+  }
+
+  none
 }

@@ -14,8 +14,13 @@ test "each route keeps users apart" with scenarios {
     :shared("/_calls/account/join"),
     :shared("/_calls/reset/*"),
     :shared("/_calls/road_map/*"),
+    :shared("/_calls/rulings/in_force"),
+    :shared("/_calls/rulings/on_stretch"),
     :shared("/_calls/schools/list"),
     :shared("/_calls/schools/walking_limits"),
+
+    // The roads are nobody's own, so any parent may challenge any stretch.
+    :shared_input("POST /_calls/challenges/make", "stretch_id"),
   ])
 }
 
@@ -35,17 +40,18 @@ test "only an admin can tell what a member's email address is" with scenarios {
 }
 
 const only_for_staff: List<Text> = [
-  "/_calls/people/*", "/_calls/appeals/*", "/_calls/corners/*", "/_calls/pupils/*",
-  "/_calls/results/everyone", "/_calls/stretches/*", "/_calls/schools/add",
+  "/_calls/people/*", "/_calls/appeals/*", "/_calls/corners/*", "/_calls/rulings/make",
+  "/_calls/pupils/*", "/_calls/results/everyone", "/_calls/stretches/*", "/_calls/schools/add",
   "/_calls/schools/update", "/_calls/schools/remove", "/_calls/schools/set_limits",
 ]
 
 // These list what a role may use after `except`, so that a route that's added later is refused too.
-const not_for_officers = "/_calls/people/*"
+const not_for_officers = "/_calls/people/* /_calls/rulings/make"
 const not_for_the_committee = """
   /_calls/* except /_calls/account/* /_calls/reset/* /_calls/session /_calls/sign_out
   /_calls/road_map/* /_calls/schools/list /_calls/schools/walking_limits
   /_calls/results/* /_calls/directions/* /_calls/challenges/* /_calls/appeals/*
+  /_calls/rulings/*
   """
 
 // This is called for each of two parents, on one server.
@@ -68,6 +74,8 @@ fn set_up_users(name: Str) -> Customer {
     school: "School {place}",
   )
   village.challenge(parent, street, reason: "Seen by {name}")
+  village.rule(member, street, :from_age(6))
+  village.challenge(parent, street, reason: "Seen again by {name}")
   Customer {
     people: [parent],
     staff: [copy admin, copy officer, copy member],  // They may see every family's data.
@@ -75,6 +83,7 @@ fn set_up_users(name: Str) -> Customer {
     refused: [
       (signed_out, "/_calls/account/me"),
       (officer, not_for_officers),
+      (copy admin, "/_calls/rulings/make"),
       (member, not_for_the_committee),
     ],
     leavers: [(leaver, admin.new_call(Server.people.set_disabled(leaver_id, true)))],

@@ -71,6 +71,7 @@ pub data Case {
   challenges: List<Submission>,
   dependents: List<Dependent>,
   fingerprint: Text,
+  refusal: Text?,  // why this reader may not rule
 }
 
 export query case_for(user: User, db: State, stretch_id: Int) -> Case {
@@ -82,7 +83,8 @@ pub fn build_case(db: State, user: User, stretch_id: Int) -> Case {
   saved = stretches.find(db, stretch_id)
   (challenges, dependents) = (submissions(db, user, saved), dependents_on(db, user, saved))
   fingerprint = fingerprint_of(saved, challenges, dependents)
-  Case { stretch: road_map.stretch(db, saved), challenges, dependents, fingerprint }
+  refusal = access.ruling_refusal(db, user, saved).map(it => Text(it))
+  Case { stretch: road_map.stretch(db, saved), challenges, dependents, fingerprint, refusal }
 }
 
 // Gives the oldest first.

@@ -8,6 +8,8 @@ import ./access
 import ./road_map
 import ./road_map { MapStretch }
 import ./rows { Challenge }
+import ./rulings
+import ./rulings { PublicRuling }
 import ./state { State }
 import ./stretches
 
@@ -18,6 +20,7 @@ pub data OwnChallenge {
   hazard: Hazard,
   reason: Text,
   made_at: Moment,
+  answer: PublicRuling?,
 }
 
 pub data OwnChallenges { may_challenge: Bool, made: List<OwnChallenge> }
@@ -28,7 +31,8 @@ export query mine(user: User, db: State) -> OwnChallenges {
   for key in db.challenges.all_with_key(it => it.author, user.id).keys() {
     Challenge { hazard, reason, made_at } = access.challenge(db, user, key)
     stretch = road_map.stretch(db, stretches.find(db, key.0))
-    made.push(OwnChallenge { stretch, round: key.1, hazard, reason, made_at })
+    answer = rulings.find(db, key.0, key.1 + 1)
+    made.push(OwnChallenge { stretch, round: key.1, hazard, reason, made_at, answer })
   }
 
   OwnChallenges {

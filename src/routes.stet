@@ -12,6 +12,7 @@ import ./pupils
 import ./reset
 import ./results
 import ./road_map
+import ./rulings
 import ./schools
 import ./state { database }
 import ./stretches
@@ -30,6 +31,7 @@ pub fn add(edit router: backend.Router) {
   challenges.add_routes(edit router)
   corners.add_routes(edit router)
   road_map.add_routes(edit router)
+  rulings.add_routes(edit router)
   schools.add_routes(edit router)
   stretches.add_routes(edit router)
   directions.add_routes(edit router)

@@ -35,6 +35,12 @@ pub fn ends(from: Int, to: Int) -> (Int, Int) { (min(from, to), max(from, to)) }
 // `home` is a corner, and `parents` are email addresses.
 pub data Pupil { name: Name, age: Age, home: Int, school: Int, parents: List<Text> }
 
+// The stretch, and the ruling's number among those on it, from 1.
+pub type RulingKey = (Int, Int)
+
+// `member` is the id of the committee member who made it.
+pub data Ruling { walkers: Walkers, reason: Reason, member: Text, made_at: Moment }
+
 // The stretch, how many rulings it had when it was challenged, and the parent's id. So the next
 // ruling on a stretch answers all the challenges that are waiting, without editing any of them.
 pub type ChallengeKey = (Int, Int, Text)

@@ -17,6 +17,7 @@ pub State is saved_state.Stored {
       stretches: _,
       schools: _,
       limits: _,
+      rulings: _,
       pupils: _,
       challenges: _,
     } = after
@@ -54,6 +55,23 @@ pub State is saved_state.Stored {
       only_waiting_challenges_change(before, after),
     )
     proved require kept_answered
+
+    by_committee = only_own_rulings_are_added(before, after, user_id, tx.now, role)
+    kept_by_committee =
+      tx.keeps_rule("rulings are only added, by a committee member in their own name", by_committee)
+    proved require kept_by_committee
+
+    kept_in_step = tx.keeps_rule(
+      "who may walk a stretch changes just as a new ruling says",
+      stretches_follow_rulings(before, after),
+    )
+    proved require kept_in_step
+
+    kept_impartial = tx.keeps_rule(
+      "nobody rules on their own challenge",
+      no_own_challenge_is_answered(before, after, user_id),
+    )
+    proved require kept_impartial
   }
 
   // A release also tests these on the rows that it starts with.
@@ -92,9 +110,13 @@ fn addresses_stay(before: State, after: State) -> Bool {
 
 // ## The office's records
 
+// A ruling changes two of a stretch's fields, which have a rule of their own.
 fn records_stay(before: State, after: State) -> Bool {
   after.corners.all_changes(before.corners, (_, _, _) => false)
-    and after.stretches.all_changes(before.stretches, (_, _, _) => false)
+    and after.stretches.all_changes(before.stretches, (_, was, now) => match (was, now) {
+      (some(a), some(b)) => b == Stretch { ..a, walkers: b.walkers, rulings_made: b.rulings_made }
+      else => false
+    })
     and after.schools.all_changes(before.schools, (_, _, _) => false)
     and after.pupils.all_changes(before.pupils, (_, _, _) => false)
     and after.limits == before.limits
@@ -135,5 +157,49 @@ fn only_own_challenges_change(before: State, after: State, user_id: Str) -> Bool
 fn only_waiting_challenges_change(before: State, after: State) -> Bool {
   after.challenges.all_changes(before.challenges, ((stretch_id, round, _), _, _) => {
     after.stretches.get(stretch_id)?.rulings_made == round
+  })
+}
+
+// ## Rulings
+
+fn only_own_rulings_are_added(
+  before: State,
+  after: State,
+  user_id: Str,
+  time: Moment,
+  role: Role,
+) -> Bool {
+  after.rulings.all_changes(before.rulings, (_, was, now) => {
+    role is :committee and was is none and now?.member == user_id and now?.made_at == time
+  })
+}
+
+fn stretches_follow_rulings(before: State, after: State) -> Bool {
+  rulings_take_effect = after.rulings.all_changes(before.rulings, ((id, number), _, now) => {
+    after.stretches.get(id) is some(stretch)
+      and stretch.rulings_made == number
+      and now?.walkers == stretch.walkers
+  })
+
+  nothing_else_does = after.stretches.all_changes(
+    before.stretches,
+    (id, was, now) => match (was, now) {
+      (_, none) => true
+      (none, some(added)) => added.walkers is :any_age and added.rulings_made == 0
+      (some(a), some(b)) if a.rulings_made == b.rulings_made => a.walkers == b.walkers
+      (some(a), some(b)) => b.rulings_made > a.rulings_made
+        and b.rulings_made - 1 == a.rulings_made
+        and not before.rulings.has((id, b.rulings_made))
+        and after.rulings.has((id, b.rulings_made))
+    },
+  )
+
+  rulings_take_effect and nothing_else_does
+}
+
+fn no_own_challenge_is_answered(before: State, after: State, user_id: Str) -> Bool {
+  after.rulings.all_changes(before.rulings, ((id, _), _, _) => {
+    before.stretches.get(id) is some(stretch)
+      and not before.challenges.has((id, stretch.rulings_made, user_id))
   })
 }

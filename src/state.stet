@@ -11,7 +11,7 @@ import ../share/measures { Name }
 import ./roles
 import ./roles { Role }
 import ./rows
-import ./rows { Challenge, ChallengeKey, Corner, Pupil, School, Stretch }
+import ./rows { Challenge, ChallengeKey, Corner, Pupil, Ruling, RulingKey, School, Stretch }
 import ./spelling
 
 pub type State {
@@ -27,6 +27,7 @@ pub type State {
   pub stretches: store.Table<Int, Stretch, store.InMemory, StretchIndexes> = store.Table(),
   pub schools: store.Table<Int, School> = store.Table(),
   pub limits: Limits = usual_limits,
+  pub rulings: store.Table<RulingKey, Ruling> = store.Table(),
 
   // Only access.stet can look inside these. A pupil may have two parents, so is their own owner.
   pub pupils: store.Table<Text, Private<Pupil>, store.InMemory, PupilIndexes> = store.Table(),

@@ -3,7 +3,7 @@
 
 fn sample_state() -> State {
   var sample = State {}
-  for id in 1..=5 {
+  for id in 1..=6 {
     sample.corners.insert(id, Corner { name: "Corner {id}", x: 0, y: 0 })
   }
 
@@ -12,7 +12,24 @@ fn sample_state() -> State {
   sample.pupils.insert("ada", pupil_at(5, 20))
   sample.addresses.insert("ann", "ann@example.com")
   sample.challenges.insert((10, 0, "bo"), challenge_by("bo"))
+  sample.stretches.insert(12, Stretch { id: 12, road: "High Road", from: 1, to: 6, meters: 80 })
+  add_ruling(edit sample, 12, "mo")
   sample
+}
+
+// Rules a stretch unsafe, without any of the mutation's checks.
+fn add_ruling(edit db: State, id: Int, member: Str, made_at: Moment = Moment.epoch()) {
+  var stretch = db.stretches.get(id) else panic("it's in the sample")
+  stretch.rulings_made += 1
+  stretch.walkers = :nobody
+  db.rulings.put((id, stretch.rulings_made), Ruling {
+    walkers: :nobody,
+    reason: "Unsafe.",
+    member,
+    made_at,
+  })
+
+  db.stretches.put(id, stretch)
 }
 
 fn challenge_by(author: Str) -> Private<Challenge> {
@@ -27,10 +44,10 @@ fn main_street() -> Stretch {
   Stretch { id: 10, road: "Main Street", from: 1, to: 2, meters: 500 }
 }
 
-// Returns whether the rules let Ann make this edit to the sample, if she has this role.
-fn is_allowed(role: Role, make_edit: fn(edit State)) -> Bool {
+// Returns whether the rules let someone who has this role make this edit to the sample.
+fn is_allowed(role: Role, user_id: Str = "ann", make_edit: fn(edit State)) -> Bool {
   before = sample_state()
-  var after = copy before, tx = saved_state.fake_tx("ann", Moment.epoch(), role.rank())
+  var after = copy before, tx = saved_state.fake_tx(user_id, Moment.epoch(), role.rank())
   make_edit(edit after)
   saved_state.run_rules(before, after, edit tx)
   tx.broken_rule is none
@@ -88,10 +105,44 @@ test "only its author makes or withdraws a challenge" (role: Role) {
   expect not is_allowed(role, db => db.challenges.remove((10, 0, "bo")))
 }
 
-test "a challenge is only made in a stretch's current round" {
-  expect not is_allowed(:parent, db => db.challenges.put((10, 1, "ann"), challenge_by("ann")))
+test "a challenge that has been answered never changes" {
+  expect is_allowed(:parent, db => db.challenges.put((12, 1, "ann"), challenge_by("ann")))
+  expect not is_allowed(
+    :parent,
+    db => db.challenges.put((12, each(0, 2), "ann"), challenge_by("ann")),
+  )
 }
 
-test "a stretch that's been challenged isn't removed" {
-  expect not is_allowed(:officer, db => db.stretches.remove(10))
+test "a stretch that's been challenged or ruled on isn't removed" {
+  expect not is_allowed(:officer, db => db.stretches.remove(each(10, 12)))
+}
+
+test "rulings are only added, by a committee member in their own name" (role: Role) {
+  expect is_allowed(role, db => add_ruling(edit db, 10, "ann")) == (role is :committee)
+  expect not is_allowed(role, db => add_ruling(edit db, 10, "mo"))
+  expect not is_allowed(role, db => add_ruling(edit db, 10, "ann", made_at: Moment.epoch() + 1h))
+  expect not is_allowed(role, user_id: "mo", db => db.rulings.remove((12, 1)))
+  expect not is_allowed(role, user_id: "mo", db => _ =
+    db.rulings.update((12, 1), it => { it.reason = "Oops." }))
+}
+
+test "who may walk a stretch changes just as a new ruling says" (role: Role) {
+  expect not is_allowed(role, db => _ = db.stretches.update(12, it => { it.walkers = :any_age }))
+  expect not is_allowed(role, db => _ =
+    db.stretches.update(12, it => { it.rulings_made = each(0, 2) }))
+  expect not is_allowed(role, db => db.stretches.put(11, Stretch {
+    ..main_street(),
+    id: 11,
+    to: 3,
+    walkers: :nobody,
+  }))
+
+  expect not is_allowed(role, db => {
+    add_ruling(edit db, 10, "ann")
+    _ = db.stretches.update(10, it => { it.walkers = :from_age(9) })
+  })
+}
+
+test "nobody rules on their own challenge" {
+  expect not is_allowed(:committee, user_id: "bo", db => add_ruling(edit db, 10, "bo"))
 }

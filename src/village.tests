@@ -2,15 +2,17 @@
 //
 //   Farm ──900── Mill ─────700 (Mill Lane)───── Gate, where the school is
 //                  └──600── Church ──────800──────┘
-import calls { Edit, Seen }
+import calls { Edit, ExportCall, Seen }
 import email { Email }
 import server/scenarios { TestClient }
-import ../share/measures { Age, Meters, Name, Reason }
+import ../share/measures { Age, Meters, Name, Reason, Walkers }
 import ./account { joined, signed_in }
+import ./appeals
 import ./challenges
 import ./corners { CornerDetails }
 import ./pupils { PupilDetails }
 import ./road_map
+import ./rulings
 import ./schools { SchoolDetails }
 import ./stretches { StretchDetails }
 
@@ -99,4 +101,14 @@ pub fn parent_of(office: TestClient, name: Str, child: Name, age: Age, home: Str
 pub fn challenge(parent: TestClient, stretch: Int, reason: Reason = "It has no sidewalk.") {
   seen = Seen.of(parent.send(Server.road_map.one_stretch(stretch)).rulings_made)
   parent.send(Server.challenges.make(stretch, seen, :no_sidewalk, reason))
+}
+
+// Reads the case now, and returns a ruling on it that can be sent later.
+pub fn ruling_call(reader: TestClient, stretch: Int, walkers: Walkers) -> ExportCall<()> {
+  seen = Seen.of(reader.send(Server.appeals.case_for(stretch)).fingerprint)
+  Server.rulings.make(stretch, seen, walkers, "We walked it ourselves.")
+}
+
+pub fn rule(member: TestClient, stretch: Int, walkers: Walkers) {
+  member.send(ruling_call(member, stretch, walkers))
 }

@@ -1,0 +1,161 @@
+import calls { Edit }
+import tasks
+import server/scenarios { TestClient, kill, start }
+import ../share/outcomes { Outcome }
+import ./challenges
+import ./main { play }
+import ./people { invited }
+import ./results
+import ./village { Village, add_pupil, challenge, close, parent_of, rule, ruling_call }
+import ./schools
+
+with scenarios
+
+fn outcomes(office: TestClient) -> List<Outcome> {
+  office.send(Server.results.everyone()).map(it => it.outcome)
+}
+
+test "a ruling applies to every pupil under the age, whoever challenged, and outlasts a restart" {
+  play(() => {
+    Village { office, mill_lane, .. } = village.build()
+    ann = parent_of(office, "ann", "Ada", 7, "Mill")
+    _ = add_pupil(office, "Ben", 7, "Farm")
+    _ = add_pupil(office, "Cal", 8, "Farm")
+    challenge(ann, mill_lane)
+    (member, _) = invited("mo", :committee)
+    rule(member, mill_lane, :from_age(8))
+    kill()
+    start([])
+    expect outcomes(office) == [:walks(1400), :too_far(2300), :walks(1600)]
+    expect office.send(Server.appeals.waiting()).is_empty()
+    expect ann.send(Server.challenges.mine()).made[0].answer?.walkers == some(:from_age(8))
+
+    // A pupil who's added afterward is covered too.
+    _ = add_pupil(office, "Dee", 5, "Farm")
+    expect outcomes(office)[3] == :too_far(2300)
+  })
+}
+
+test "a later ruling replaces an earlier one, and both stay on record" {
+  play(() => {
+    Village { office, farm_track, .. } = village.build()
+    (ann, (member, _)) = (parent_of(office, "ann", "Ada", 7, "Farm"), invited("mo", :committee))
+    challenge(ann, farm_track)
+    rule(member, farm_track, :nobody)
+    expect outcomes(office) == [:no_safe_walk]
+    expect challenge(ann, farm_track) fails e and e.message.contains("already ruled unsafe")
+    expect ann.send(Server.challenges.withdraw(farm_track, 0)) fails e
+      and e.message.contains("already ruled")
+
+    rule(member, farm_track, :any_age)
+    expect outcomes(office) == [:walks(1600)]
+    expect ann.send(Server.rulings.on_stretch(farm_track)).map(it => it.walkers)
+      == [:any_age, :nobody]
+    expect ann.send(Server.challenges.make(farm_track, Seen.of(1), :other, "Late.")) fails e
+      and e.message.starts_with("The committee has just ruled")
+    challenge(ann, farm_track)
+    expect ann.send(Server.challenges.mine()).made.map(it => it.answer?.walkers)
+      == [none, some(:nobody)]
+  })
+}
+
+test "the office can't undo a ruling by editing, reopening or removing its stretch" {
+  play(() => {
+    Village { office, farm_track, .. } = village.build()
+    _ = add_pupil(office, "Ada", 7, "Farm")
+    rule(invited("mo", :committee).0, farm_track, :nobody)
+    opened = office.send(Server.stretches.details(farm_track))
+    close(office, farm_track)
+    closed = office.send(Server.stretches.details(farm_track))
+    _ = office.send(Server.stretches.update(farm_track, Edit.of(closed, opened)))
+    expect office.send(Server.stretches.remove(farm_track, Seen.of(opened))) fails e
+      and e.kind is :invalid
+    expect outcomes(office) == [:no_safe_walk]
+  })
+}
+
+test "only a committee member rules, and not on their own challenge" {
+  play(() => {
+    Village { office, mill_lane, farm_track, .. } = village.build()
+    (member, _) = invited("mo", :committee)
+    for other in [invited("ann").0, invited("olly", :officer).0, copy office] {
+      expect other.send(ruling_call(member, mill_lane, :nobody)) fails e and e.kind is :forbidden
+    }
+
+    _ = add_pupil(office, "Max", 7, "Farm", parent: "mo")
+    challenge(member, mill_lane)
+    expect rule(member, mill_lane, :nobody) fails e
+      and e.message.contains("another member has to rule")
+    rule(member, farm_track, :from_age(6))
+    rule(invited("nell", :committee).0, mill_lane, :nobody)
+  })
+}
+
+type Meanwhile =
+  | new_pupil
+  | detour_closed
+  | limit_raised
+  | new_challenge
+  | other_ruling
+  | same_ruling
+
+test "a ruling is refused if its effects or its challenges have changed since they were read" {
+  play(() => {
+    Village { office, mill_lane, high_street, .. } = village.build()
+    (ann, (member, _)) = (parent_of(office, "ann", "Ada", 7, "Farm"), invited("mo", :committee))
+    prepared = ruling_call(member, mill_lane, :nobody)
+    match Meanwhile.all[each(0..Meanwhile.all.size)] {
+      :new_pupil => _ = add_pupil(office, "Ben", 7, "Farm")
+      :detour_closed => close(office, high_street)
+      :limit_raised => {
+        was = office.send(Server.schools.walking_limits())
+        var raised = copy was
+        raised.younger = 2500
+        _ = office.send(Server.schools.set_limits(Edit.of(was, raised)))
+      }
+      :new_challenge => challenge(ann, mill_lane)
+      :other_ruling => rule(member, high_street, :nobody)
+      :same_ruling => rule(member, mill_lane, :any_age)
+    }
+
+    expect member.send(prepared) fails e and e.message.starts_with("This case has changed")
+    rule(member, mill_lane, :nobody)
+  })
+}
+
+test "a change that makes no difference to a case doesn't hold up its ruling" {
+  play(() => {
+    Village { office, mill_lane, .. } = village.build()
+    (member, _) = invited("mo", :committee)
+    prepared = ruling_call(member, mill_lane, :nobody)
+    _ = add_pupil(office, "Cal", 7, "Church")
+    member.send(prepared)
+  })
+}
+
+test "when three members rule at once, just one ruling is made" {
+  play(() => {
+    Village { office, mill_lane, .. } = village.build()
+    members = ["mo", "nell", "otto"].map(name => invited(name, :committee).0)
+    prepared = [6, 8, 10].map(age => ruling_call(office, mill_lane, :from_age(age)))
+    replies = simulate(only: [], () => tasks.map_index(3, i => members[i].post_call(prepared[i])))
+    winner = replies.find_where(reply => reply.status() == 200) else panic("one succeeds")
+    expect replies.count(reply => reply.status() == 200) == 1
+    expect office.send(Server.rulings.on_stretch(mill_lane)).map(it => it.walkers)
+      == [:from_age(6 + 2 * winner)]
+  })
+}
+
+test "a ruling is saved once and whole, even if the server crashes or its disk fails" {
+  set_time_limit(2m)
+  play(() => {
+    Village { office, mill_lane, .. } = village.build()
+    _ = add_pupil(office, "Ada", 7, "Farm")
+    member = invited("mo", :committee).0.with_header("idempotency-key", "the-ruling")
+    prepared = ruling_call(office, mill_lane, :nobody)
+    _ = simulate(() => member.post_call(prepared))
+    member.send(prepared)
+    expect office.send(Server.rulings.on_stretch(mill_lane)).size == 1
+    expect outcomes(office) == [:too_far(2300)]
+  })
+}
