@@ -6,7 +6,7 @@ import server/backend { User }
 import server/private_rows { Private }
 import ./roles
 import ./roles { Power }
-import ./rows { Challenge, ChallengeKey, Pupil, Stretch }
+import ./rows { Challenge, ChallengeKey, Pupil }
 import ./state { State }
 
 pub fn has_power(user: User, power: Power) -> Bool { roles.with_rank(user.role).may(power) }
@@ -76,9 +76,10 @@ pub fn challenge(db: State, user: User, key: ChallengeKey) -> Challenge {
 // ## Rulings
 
 // Returns why this user may not rule on the stretch, or none if they may.
-pub fn ruling_refusal(db: State, user: User, stretch: Stretch) -> Str? {
+pub fn ruling_refusal(db: State, user: User, stretch_id: Int) -> Str? {
   if not has_power(user, :rule) { return refusal(:rule) }
-  if db.challenges.has((stretch.id, stretch.rulings_made, user.id)) {
+  round = try db.stretches.get(stretch_id)?.rulings_made
+  if db.challenges.has((stretch_id, round, user.id)) {
     return "You challenged this stretch, so another member has to rule on it."
   }
 

@@ -83,7 +83,7 @@ pub fn build_case(db: State, user: User, stretch_id: Int) -> Case {
   saved = stretches.find(db, stretch_id)
   (challenges, dependents) = (submissions(db, user, saved), dependents_on(db, user, saved))
   fingerprint = fingerprint_of(saved, challenges, dependents)
-  refusal = access.ruling_refusal(db, user, saved).map(it => Text(it))
+  refusal = access.ruling_refusal(db, user, stretch_id).map(it => Text(it))
   Case { stretch: road_map.stretch(db, saved), challenges, dependents, fingerprint, refusal }
 }
 

@@ -22,9 +22,8 @@ export mutation make(
   walkers: Walkers,
   reason: Reason,
 ) {
-  access.permit(user, :rule)  // first, so that a stranger gets the same answer for any id
+  if access.ruling_refusal(db, user, stretch_id) is some(refusal) { fail calls.forbidden(refusal) }
   saved = stretches.find(db, stretch_id)
-  if access.ruling_refusal(db, user, saved) is some(refusal) { fail calls.forbidden(refusal) }
   case = appeals.build_case(db, user, stretch_id)
   seen.check_unchanged(
     case.fingerprint,

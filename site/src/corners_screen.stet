@@ -105,6 +105,7 @@ view CornerEditor(roads: RoadMap, id: Int?, saved: CornerDetails?, on.done) {
 }
 
 view PlacingMap(roads: RoadMap, edit x: Draft<measures.Across>, edit y: Draft<measures.Down>) {
+  // allow(a11y): The fields beside the map do the same for someone who has no pointer.
   <svg
     class="placing"
     viewBox="0 0 {map_width} {map_height}"

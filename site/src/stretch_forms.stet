@@ -12,6 +12,7 @@ import ./parts { Field }
 // This stays open after a save, since roads are listed many at a time.
 pub view NewStretchDialog(corners: List<MapCorner>, on.close) {
   <dialog.Dialog aria-label="Add a stretch" on.close={on.close()}>
+    // allow(unchecked-edit): This only adds, and its fields start blank.
     <form
       on.submit={
         _ = await Server.stretches.add(form)
