@@ -39,7 +39,6 @@
 .challenge { align-content: start }
 .challenge > .link { justify-self: start; align-self: start }
 .form-card { max-width: 30rem }
-.overview-map { width: 100%; max-width: 56rem; margin-inline: auto }
 footer > .start { margin-inline-end: auto }
 label [role=combobox] { width: 100% }
 .list select { width: auto }
@@ -72,3 +71,11 @@ fieldset[name=code] { display: contents }
 .placing { width: 100%; cursor: crosshair; background: var(--land); border-radius: var(--radius) }
 .placed { fill: var(--route); stroke: var(--card); stroke-width: 4 }
 .pair { display: grid; grid-template-columns: repeat(2, minmax(0, 1fr)); gap: 1rem }
+
+/* Appeals and rulings */
+.appeal > :last-child { margin-top: auto }
+.excerpt { display: -webkit-box; -webkit-box-orient: vertical; -webkit-line-clamp: 2; overflow: hidden }
+.on-foot { font-weight: 600 }
+.ruling { margin: 0; padding: .1rem 0 .1rem .9rem; border-inline-start: 3px solid var(--primary); color: inherit }
+.ruling p { margin: .2rem 0 }
+.ruling.replaced { border-color: var(--border); color: var(--muted-foreground) }

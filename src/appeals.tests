@@ -1,3 +1,4 @@
+import test_tabs { css }
 import server/scenarios { wait }
 import ./main { play }
 import ./people { invited }
@@ -40,5 +41,35 @@ test "the queue starts with the longest wait, and counts only the children who a
       == [("High Street", 1, 0), ("Mill Lane", 2, 1)]
     expect ann.send(Server.appeals.waiting()) fails e and e.kind is :forbidden
     expect ann.send(Server.appeals.case_for(mill_lane)) fails e and e.kind is :forbidden
+  })
+}
+
+test "the queue shows what's waiting, and a parent then reads the answer" with test_tabs {
+  play(() => {
+    Village { office, mill_lane, .. } = village.build()
+    (ann, bo) =
+      (parent_of(office, "ann", "Ada", 7, "Farm"), parent_of(office, "bo", "Ben", 9, "Church"))
+    challenge(ann, mill_lane)
+    challenge(bo, mill_lane)
+    (member, _) = invited("mo", :committee)
+    tab = member.open_tab("/appeals")
+    expect tab.texts(css(".appeal h3")) == ["Mill Lane"]
+    expect tab.is_visible("2 challenges") and tab.is_visible("1 child walks it today")
+
+    village.rule(member, mill_lane, :from_age(8))
+    expect scenarios.becomes_true(
+      15s,
+      () => tab.is_visible("No challenge is waiting for a ruling."),
+    )
+    expect tab.texts(css(".rulings .badge")) == ["Age 8 and up"]
+    home = ann.open_tab("/")
+    expect home.texts(css(".challenge .ruling strong")) == ["Unsafe under age 8"]
+    expect not home.is_visible("Waiting for a ruling")
+      and not home.has_text(css(".challenge"), "Withdraw")
+
+    village.rule(member, mill_lane, :any_age)
+    home.visit("/roads/{mill_lane}")
+    expect home.texts(css(".history .ruling strong"))
+      == ["Safe at any age", "Unsafe under age 8 (since replaced)"]
   })
 }

@@ -3,6 +3,7 @@ import calls { CallError }
 import site
 import ./layout { Layout }
 import ./account_screen
+import ./appeals_screen
 import ./corners_screen
 import ./district_screen
 import ./home_screen

@@ -7,9 +7,10 @@ import widgets/toasts
 import ../../share/hazards { Hazard }
 import ../../src/challenges { OwnChallenge, OwnChallenges }
 import ../../src/road_map { MapStretch }
+import ./ruling_parts { RulingText }
 import ./wording
 
-fn is_waiting(challenge: OwnChallenge) -> Bool { challenge.round == challenge.stretch.rulings_made }
+fn is_waiting(challenge: OwnChallenge) -> Bool { challenge.answer is none }
 
 // Draws nothing for someone who can't challenge this stretch.
 pub view ChallengeButton(stretch: MapStretch, own: OwnChallenges, is_small: Bool = false) {
@@ -84,7 +85,9 @@ pub view ChallengeCard(challenge: OwnChallenge) {
       }
     </div>
     <p class="written"><strong>"{challenge.hazard.label}. "</strong>{challenge.reason}</p>
-    if is_waiting(challenge) {
+    if challenge.answer is some(answer) {
+      <RulingText ruling={answer}/>
+    } else {
       <button
         class="link"
         aria-label="Withdraw the challenge to {wording.stretch(@stretch)}"

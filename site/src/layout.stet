@@ -39,6 +39,7 @@ pub view Shell(children: view()) in Layout {
       <nav>
         <NavLink section="" href="/"><Icon name={icons.house}/>"Home"</NavLink>
         if @me.powers.has(:review) {
+          <NavLink section="appeals" href="/appeals"><Icon name={icons.scale}/>"Appeals"</NavLink>
           <NavLink section="pupils" href="/pupils"><Icon name={icons.backpack}/>"Pupils"</NavLink>
         }
         <NavLink section="roads" href="/roads"><Icon name={icons.map}/>"Roads"</NavLink>

@@ -5,16 +5,19 @@ import extra/data_table { DataTable }
 import ../../share/distances
 import ../../src/account
 import ../../src/road_map { MapStretch }
+import ../../src/rulings
 import ./layout { Shell }
 import ./map { DistrictMap }
 import ./map_frame
 import ./parts { WalkersBadge }
+import ./ruling_parts { RulingList }
 import ./stretch_forms { NewStretchDialog }
 import ./wording
 
 view RoadsScreen() at "/roads" in Shell {
   live me = await Server.account.me()
   live roads = await Server.road_map.whole()
+  live in_force = await Server.rulings.in_force()
   var is_adding = false
 
   <title>"Roads"</title>
@@ -34,8 +37,12 @@ view RoadsScreen() at "/roads" in Shell {
   if @roads.corners.is_empty() {
     <p class="empty">"The transportation office hasn't put any corners on the map yet."</p>
   } else {
-    <div class="overview-map">
+    <div class="beside">
       <DistrictMap map={@roads} frame={map_frame.around(@roads.corners)}/>
+      <div class="card stack">
+        <h2>"Latest rulings"</h2>
+        <RulingList listed={@in_force[..min(@in_force.size, 6)]}/>
+      </div>
     </div>
     <StretchTable stretches={@roads.stretches}/>
   }

@@ -4,11 +4,13 @@ import ../../share/distances
 import ../../src/account
 import ../../src/challenges
 import ../../src/road_map
+import ../../src/rulings
 import ./challenge_parts { ChallengeButton, ChallengeCard }
 import ./layout { Shell }
 import ./map { DistrictMap }
 import ./map_frame
 import ./parts { WalkersBadge }
+import ./ruling_parts { RulingText }
 import ./stretch_forms { EditStretchDialog }
 import ./wording
 
@@ -17,6 +19,7 @@ view StretchScreen(id: Int) at "/roads/{id}" in Shell {
   live roads = await Server.road_map.whole()
   live stretch = await Server.road_map.one_stretch(id)
   live own = await Server.challenges.mine()
+  live history = await Server.rulings.on_stretch(id)
   var is_editing = false
 
   <title>{@stretch.road}</title>
@@ -29,6 +32,7 @@ view StretchScreen(id: Int) at "/roads/{id}" in Shell {
     if @me.powers.has(:keep_records) {
       <button on.click={@is_editing = true}><Icon name={icons.pencil}/>"Edit"</button>
     }
+    if @me.powers.has(:review) { <a class="button primary" href="/appeals/{id}">"Open the case"</a> }
   </header>
   <div class="beside">
     <DistrictMap
@@ -37,9 +41,10 @@ view StretchScreen(id: Int) at "/roads/{id}" in Shell {
       highlighted={[id]}
     />
     <div class="stack">
-      <div class="card stack">
-        <h2>"Who may walk it"</h2>
-        <p><WalkersBadge stretch={@stretch}/></p>
+      <div class="card stack history">
+        <div class="row"><h2>"Who may walk it"</h2><span class="end"><WalkersBadge stretch={@stretch}/></span></div>
+        if @history.is_empty() { <p class="muted">"The committee hasn't ruled on this stretch, so it counts as safe."</p> }
+        for ruling in @history key ruling.number { <RulingText ruling={ruling}/> }
       </div>
       for challenge in @own.made if challenge.stretch.id == id key challenge.round {
         <ChallengeCard challenge={challenge}/>

@@ -33,3 +33,11 @@ pub table outcome(decided: Outcome) -> Str {
   :too_far(_)   => "Bus: too far"
   :no_safe_walk => "Bus: no safe walk"
 }
+
+pub fn ruling(allowed: Walkers) -> Text {
+  match allowed {
+    :any_age => "Safe at any age"
+    :from_age(age) => "Unsafe under age {age}"
+    :nobody => "Unsafe at every age"
+  }
+}
