@@ -10,7 +10,10 @@ pub type Down = Int where 0 <= it <= map_height, "Enter a number from 0 to 700."
 pub type Name = Text
   where not it.is_blank() and it.char_count() <= 100, "Enter a name of up to 100 characters."
 
-pub type Age = Int where 3 <= it <= 21, "Enter an age from 3 to 21."
+pub const youngest_age = 3
+pub const oldest_age = 21
+
+pub type Age = Int where youngest_age <= it <= oldest_age, "Enter an age from 3 to 21."
 pub type Meters = Int where 1 <= it <= 50_000, "Enter a whole number of meters, from 1 to 50,000."
 
 // Who may walk a stretch of road.

@@ -79,3 +79,4 @@ fieldset[name=code] { display: contents }
 .ruling { margin: 0; padding: .1rem 0 .1rem .9rem; border-inline-start: 3px solid var(--primary); color: inherit }
 .ruling p { margin: .2rem 0 }
 .ruling.replaced { border-color: var(--border); color: var(--muted-foreground) }
+.ruling-form { max-width: 46rem }

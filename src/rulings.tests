@@ -1,5 +1,6 @@
 import calls { Edit }
 import tasks
+import test_tabs { BrowserTab, css }
 import server/scenarios { TestClient, kill, start }
 import ../share/outcomes { Outcome }
 import ./challenges
@@ -157,5 +158,99 @@ test "a ruling is saved once and whole, even if the server crashes or its disk f
     member.send(prepared)
     expect office.send(Server.rulings.on_stretch(mill_lane)).size == 1
     expect outcomes(office) == [:too_far(2300)]
+  })
+}
+
+// ## Through the page
+
+// Without Mill Lane, Farm is 2,300 m from school and Mill is 1,400 m. Eve never uses it.
+fn add_five_pupils(office: TestClient) {
+  _ = add_pupil(office, "Ada", 6, "Farm")
+  _ = add_pupil(office, "Ben", 8, "Farm")
+  _ = add_pupil(office, "Cal", 7, "Mill")
+  _ = add_pupil(office, "Dee", 10, "Farm")
+  _ = add_pupil(office, "Eve", 6, "Church")
+}
+
+fn table_rows(tab: BrowserTab) -> List<Text> {
+  tab.texts(css("tbody td")).chunks(6).map(cells => cells.join(" | "))
+}
+
+fn choose(tab: BrowserTab, label: Str) { tab.click(css(".rung strong", text: label)) }
+
+test "a member sees who each age would give a ride, and then rules" with test_tabs {
+  play(() => {
+    Village { office, mill_lane, .. } = village.build()
+    add_five_pupils(office)
+    tab = invited("mo", :committee).0.open_tab("/appeals/{mill_lane}")
+    bars = tab.texts(css(".rung .column"))
+    expect bars[..4].all(it => it == "")
+      and bars[4..6] == ["+1", "+1"]
+      and bars[6..].all(it => it == "+2")
+
+    choose(tab, "8")
+    expect tab.texts(css(".stats dd")) == ["1", "0", "1", "0"]
+    expect tab.texts(css(".home-count")) == ["+1"]
+    expect table_rows(tab) == [
+      "Ada | 6 | Farm | Walks 1,600 m | Bus, 2,300 m is too far | Gains a ride",
+      "Cal | 7 | Mill | Walks 700 m | Walks 1,400 m | Walks farther",
+      "Ben | 8 | Farm | Walks 1,600 m | Walks 1,600 m | No change",
+      "Dee | 10 | Farm | Walks 1,600 m | Walks 1,600 m | No change",
+    ]
+
+    tab.type("Your reasons", "There's no verge.")
+    tab.click("Rule")
+    expect tab.is_visible("Rule Mill Lane unsafe under age 8?")
+    expect tab.has_text(css("dialog"), "1 pupil gains a ride, and 0 lose one.")
+    tab.click("Make the ruling")
+    expect tab.address() == "/roads/{mill_lane}" and tab.texts(css(".sign text")) == ["8+"]
+    expect outcomes(office)
+      == [:too_far(2300), :walks(1600), :walks(1400), :walks(1600), :walks(800)]
+  })
+}
+
+test "a member sees who would lose a ride if a ruling were eased" with test_tabs {
+  play(() => {
+    Village { office, mill_lane, .. } = village.build()
+    add_five_pupils(office)
+    (member, _) = invited("mo", :committee)
+    rule(member, mill_lane, :nobody)
+    tab = member.open_tab("/appeals/{mill_lane}")
+    choose(tab, "7")
+    expect tab.texts(css(".stats dd")) == ["0", "1", "0", "2"]
+    expect tab.texts(css(".home-count.loses")) == ["−1"]
+      and tab.texts(css(".rung .column"))[0] == "−2"
+    expect table_rows(tab)[0]
+      == "Ben | 8 | Farm | Bus, 2,300 m is too far | Walks 1,600 m | Loses a ride"
+  })
+}
+
+test "a member is stopped once if the case changes while they confirm" with test_tabs {
+  play(() => {
+    Village { office, mill_lane, .. } = village.build()
+    tab = invited("mo", :committee).0.open_tab("/appeals/{mill_lane}")
+    expect tab.is_visible("No pupil's walk depends on this stretch.")
+    choose(tab, "None")
+    tab.type("Your reasons", "There's no verge.")
+    tab.click("Rule")
+    _ = add_pupil(office, "Ada", 6, "Farm")
+    scenarios.wait(each(0s, 20s))  // The page may or may not have heard of her.
+    tab.click("Make the ruling")
+    expect tab.has_text(css("body"), "changed since") and outcomes(office) == [:walks(1600)]
+    expect tab.is_visible("1 pupil gains a ride, and 0 lose one.")
+    tab.click("Rule")
+    tab.click("Make the ruling")
+    expect outcomes(office) == [:too_far(2300)]
+  })
+}
+
+test "the office can try each age, but is offered no ruling" with test_tabs {
+  play(() => {
+    Village { office, mill_lane, .. } = village.build()
+    challenge(parent_of(office, "ann", "Ada", 7, "Farm"), mill_lane, reason: "Trucks pass close.")
+    tab = office.open_tab("/appeals/{mill_lane}")
+    expect tab.texts(css(".submission .written")) == ["Trucks pass close."]
+    expect tab.is_visible("Only a committee member can rule on a stretch.")
+      and not tab.is_visible("Rule")
   })
 }

@@ -4,6 +4,7 @@ import site
 import ./layout { Layout }
 import ./account_screen
 import ./appeals_screen
+import ./case_screen
 import ./corners_screen
 import ./district_screen
 import ./home_screen

@@ -30,6 +30,12 @@ a:hover .verge { stroke: color-mix(in srgb, var(--route) 20%, transparent) }
 .pin { fill: var(--route) }
 .pin.school { fill: var(--foreground) }
 .pin text { fill: var(--card); font-size: 17px; font-weight: 600; text-anchor: middle; dominant-baseline: central }
+
+.home-count circle { fill: var(--bus); stroke: var(--card); stroke-width: 3 }
+.home-count text { fill: var(--on-bus); font-size: 17px; font-weight: 700; text-anchor: middle; dominant-baseline: central }
+.home-count.loses circle { fill: var(--barred) }
+.home-count.loses text { fill: #fff }
+
 @media (max-width: 40rem) { .corner text { font-size: 25px } }
 
 figcaption { display: flex; flex-wrap: wrap; gap: .25rem 1rem; margin: 0; padding: .5rem .75rem; font-size: .8rem; color: var(--muted-foreground) }

@@ -96,3 +96,13 @@ pub view Pin(corner: MapCorner, frame: Frame, label: Str, is_school: Bool = fals
     <text y="-33">{label}</text>
   </g>
 }
+
+// How many rides the pupils who live at a corner would gain or lose.
+pub view HomeCount(corner: MapCorner, frame: Frame, rides: Int) {
+  at = frame.place(corner)
+
+  <g class="home-count" class.loses={rides < 0} transform="translate({at.x} {at.y})">
+    <circle r="19"/>
+    <text>{wording.signed(rides)}</text>
+  </g>
+}

@@ -41,3 +41,5 @@ pub fn ruling(allowed: Walkers) -> Text {
     :nobody => "Unsafe at every age"
   }
 }
+
+pub fn signed(number: Int) -> Text { if number < 0 { "−{-number}" } else { "+{number}" } }
