@@ -13,6 +13,7 @@ import ./reset
 import ./results
 import ./road_map
 import ./rulings
+import ./sample
 import ./schools
 import ./state { database }
 import ./stretches
@@ -32,6 +33,7 @@ pub fn add(edit router: backend.Router) {
   corners.add_routes(edit router)
   road_map.add_routes(edit router)
   rulings.add_routes(edit router)
+  sample.add_routes(edit router)
   schools.add_routes(edit router)
   stretches.add_routes(edit router)
   directions.add_routes(edit router)
