@@ -73,6 +73,8 @@ fieldset[name=code] { display: contents }
 .pair { display: grid; grid-template-columns: repeat(2, minmax(0, 1fr)); gap: 1rem }
 
 /* Appeals and rulings */
+.card-head { display: flex; align-items: start; justify-content: space-between; gap: .75rem }
+.card-head .badge { flex: none }
 .appeal > :last-child { margin-top: auto }
 .excerpt { display: -webkit-box; -webkit-box-orient: vertical; -webkit-line-clamp: 2; overflow: hidden }
 .on-foot { font-weight: 600 }

@@ -82,3 +82,12 @@ test "a parent sees every road drawn between its corners, and can't change one" 
     expect add_stretch(ann, "Shortcut", farm, gate, 1) fails e and e.kind is :forbidden
   })
 }
+
+test "a click on a road in the drawing opens its stretch" with test_tabs {
+  play(() => {
+    Village { office, high_street, .. } = village.build()
+    tab = office.open_tab("/roads")
+    tab.click(css("[data-stretch='{high_street}'] .surface"))
+    expect tab.address() == "/roads/{high_street}"
+  })
+}

@@ -39,7 +39,7 @@ pub view AgeLadder(dependents: List<Dependent>, today: Walkers, chosen: Walkers,
           <span class="bar" style.height="{rides.abs() * 56 / @tallest}px"></span>
         </span>
         <strong>{short_label(walkers)}</strong>
-        <small>if walkers == today { "today" }</small>
+        <span class="today">if walkers == today { "today" }</span>
       </label>
     }
   </div>

@@ -32,8 +32,8 @@ pub view AppealList(queue: List<Appeal>) {
 view AppealCard(appeal: Appeal) {
   oldest = appeal.challenges.first() else return
 
-  <article class="card stack appeal">
-    <div class="row">
+  <div class="card stack appeal">
+    <div class="card-head">
       <div>
         <h3>{appeal.stretch.road}</h3>
         <small class="muted">"{wording.ends(appeal.stretch)} · waiting since {locale.moment_date(oldest.made_at)}"</small>
@@ -47,5 +47,5 @@ view AppealCard(appeal: Appeal) {
         "Open the case"
       </a>
     </div>
-  </article>
+  </div>
 }

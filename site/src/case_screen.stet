@@ -39,7 +39,7 @@ view CaseScreen(id: Int) at "/appeals/{id}" in Shell {
   </div>
   <section>
     <h2>"What's the youngest age that may walk it?"</h2>
-    <p class="muted">"Try an age to see who it affects. Nothing changes until the ruling is made."</p>
+    <p class="muted">"Each bar is the rides that age would give or take away. Choose one to see the pupils. Nothing changes until the ruling is made."</p>
     if @stretch.is_closed {
       <p class="alert warning">"This stretch is closed, so a ruling affects nobody until it reopens."</p>
     }

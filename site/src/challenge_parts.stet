@@ -72,8 +72,8 @@ view ChallengeFields() {
 pub view ChallengeCard(challenge: OwnChallenge) {
   live stretch = challenge.stretch
 
-  <article class="card stack challenge">
-    <div class="row">
+  <div class="card stack challenge">
+    <div class="card-head">
       <div>
         <h3><a href="/roads/{@stretch.id}">{@stretch.road}</a></h3>
         <small class="muted">
@@ -100,5 +100,5 @@ pub view ChallengeCard(challenge: OwnChallenge) {
         "Withdraw"
       </button>
     }
-  </article>
+  </div>
 }

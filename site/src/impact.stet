@@ -67,7 +67,7 @@ fn describe(outcome: Outcome) -> Text {
   }
 }
 
-// Every pupil is on one page, so that none is missed.
+// Those who would gain or lose a ride come first.
 pub view ImpactTable(changes: List<Change>) {
   live rows = changes.map(it => Row {
     id: it.pupil.id,
@@ -79,13 +79,12 @@ pub view ImpactTable(changes: List<Change>) {
     effect: it.effect,
   })
 
-  live table = data_table.table(@rows, row => row.id, columns, default_sort: "effect,age", is_paged: false)
+  live table = data_table.table(@rows, row => row.id, columns, default_sort: "effect,age")
 
   <data_table.Table
     table={@table}
     label="Pupils whose walk depends on this stretch"
     empty="No pupil's walk depends on this stretch."
-    style.max-height="26rem"
   >
     view cell(row, field) {
       match field {
@@ -100,4 +99,5 @@ pub view ImpactTable(changes: List<Change>) {
       }
     }
   </data_table.Table>
+  if not changes.is_empty() { <data_table.Footer table={@table}/> }
 }

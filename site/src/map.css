@@ -36,10 +36,14 @@ a:hover .verge { stroke: color-mix(in srgb, var(--route) 20%, transparent) }
 .home-count.loses circle { fill: var(--barred) }
 .home-count.loses text { fill: #fff }
 
-@media (max-width: 40rem) { .corner text { font-size: 25px } }
+@media (max-width: 40rem) {
+  .corner text { font-size: 25px }
+  .sign, .pin, .home-count { scale: 1.45 }
+}
 
 figcaption { display: flex; flex-wrap: wrap; gap: .25rem 1rem; margin: 0; padding: .5rem .75rem; font-size: .8rem; color: var(--muted-foreground) }
 .key { display: inline-block; width: 1.25rem; margin-inline-end: .4rem; vertical-align: middle; border-top: 4px solid var(--road) }
+.key.chosen { border-color: var(--route); border-width: 7px }
 .key.limited { border-color: var(--limited) }
 .key.barred { border-color: var(--barred) }
 .key.closed { border-top-style: dotted }

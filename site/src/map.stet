@@ -7,7 +7,7 @@ import ./map_frame { Frame }
 import ./wording
 
 // A map to zoom in on, where each stretch is a link.
-pub view DistrictMap(map: RoadMap, frame: Frame, highlighted: List<Int> = [], children: view()) {
+pub view DistrictMap(map: RoadMap, frame: Frame, highlighted: List<Int> = [], highlight_label: Str = "This stretch", children: view()) {
   <figure class="map">
     <Zoomable label="Map of the district">
       <svg viewBox="0 0 {map_width} {map_height}">
@@ -29,6 +29,7 @@ pub view DistrictMap(map: RoadMap, frame: Frame, highlighted: List<Int> = [], ch
       </svg>
     </Zoomable>
     <figcaption>
+      if not highlighted.is_empty() { <span><i class="key chosen"></i>{highlight_label}</span> }
       <span><i class="key"></i>"Any age"</span>
       <span><i class="key limited"></i>"From an age"</span>
       <span><i class="key barred"></i>"Unsafe at every age"</span>
@@ -61,7 +62,7 @@ fn kind(stretch: MapStretch) -> Literal {
 view RoadSign(stretch: MapStretch, frame: Frame) {
   at = frame.between(stretch.from, stretch.to)
 
-  <g class="sign" transform="translate({at.x} {at.y})">
+  <g class="sign" style.translate="{at.x}px {at.y}px">
     match stretch.walkers {
       :any_age => {}
       :from_age(age) => {
@@ -90,7 +91,7 @@ pub view Pin(corner: MapCorner, frame: Frame, label: Str, is_school: Bool = fals
   at = frame.place(corner)
   width = 24.0 + 9.5 * F64(label.char_count())
 
-  <g class="pin" class.school={is_school} transform="translate({at.x} {at.y})">
+  <g class="pin" class.school={is_school} style.translate="{at.x}px {at.y}px">
     <rect x={-width / 2.0} y="-48" width={width} height="30" rx="8"/>
     <path d="M -8 -19 L 0 -9 L 8 -19 Z"/>
     <text y="-33">{label}</text>
@@ -101,7 +102,7 @@ pub view Pin(corner: MapCorner, frame: Frame, label: Str, is_school: Bool = fals
 pub view HomeCount(corner: MapCorner, frame: Frame, rides: Int) {
   at = frame.place(corner)
 
-  <g class="home-count" class.loses={rides < 0} transform="translate({at.x} {at.y})">
+  <g class="home-count" class.loses={rides < 0} style.translate="{at.x}px {at.y}px">
     <circle r="19"/>
     <text>{wording.signed(rides)}</text>
   </g>

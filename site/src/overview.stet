@@ -39,7 +39,7 @@ view Totals(pupils: List<PupilResult>) {
 
 view Waiting(map: RoadMap, queue: List<Appeal>) {
   <div class="beside">
-    <DistrictMap map={map} frame={map_frame.around(map.corners)} highlighted={queue.map(it => it.stretch.id)}/>
+    <DistrictMap map={map} frame={map_frame.around(map.corners)} highlighted={queue.map(it => it.stretch.id)} highlight_label="Challenged"/>
     <div class="stack">
       <h2>"Waiting for a ruling"</h2>
       <AppealList queue={queue[..min(queue.size, 3)]}/>

@@ -11,5 +11,5 @@
 .track { position: relative; height: .65rem; border-radius: 1rem; background: var(--border) }
 .walked { height: 100%; border-radius: inherit; background: var(--route) }
 .limit { position: absolute; inset-block: -.3rem; width: 3px; margin-left: -3px; border-radius: 2px; background: var(--foreground) }
-.gauge p { display: flex; justify-content: space-between; margin: .5rem 0 0; color: var(--muted-foreground) }
+.gauge p { display: flex; justify-content: space-between; max-width: none; margin: .5rem 0 0; color: var(--muted-foreground) }
 .gauge strong { color: var(--foreground) }

@@ -4,7 +4,7 @@ import ../../src/results { PupilResult }
 import ./parts { OutcomeIcon }
 
 pub view ResultCard(pupil: PupilResult, children: view()) {
-  <article class="result" class.rides={pupil.outcome.has_ride()}>
+  <div class="result" class.rides={pupil.outcome.has_ride()}>
     <div class="verdict">
       <span class="emblem"><OutcomeIcon outcome={pupil.outcome}/></span>
       <div>
@@ -20,7 +20,7 @@ pub view ResultCard(pupil: PupilResult, children: view()) {
     </div>
     if pupil.outcome.meters() is some(walk) { <Gauge walk={walk} limit={pupil.limit}/> }
     children()
-  </article>
+  </div>
 }
 
 fn reason(pupil: PupilResult) -> Text {

@@ -19,6 +19,7 @@ view StretchScreen(id: Int) at "/roads/{id}" in Shell {
   live roads = await Server.road_map.whole()
   live stretch = await Server.road_map.one_stretch(id)
   live own = await Server.challenges.mine()
+  live challenged = @own.made.filter(it => it.stretch.id == id)
   live history = await Server.rulings.on_stretch(id)
   var is_editing = false
 
@@ -46,9 +47,8 @@ view StretchScreen(id: Int) at "/roads/{id}" in Shell {
         if @history.is_empty() { <p class="muted">"The committee hasn't ruled on this stretch, so it counts as safe."</p> }
         for ruling in @history key ruling.number { <RulingText ruling={ruling}/> }
       </div>
-      for challenge in @own.made if challenge.stretch.id == id key challenge.round {
-        <ChallengeCard challenge={challenge}/>
-      }
+      if not @challenged.is_empty() { <h2>"Your challenges"</h2> }
+      for challenge in @challenged key challenge.round { <ChallengeCard challenge={challenge}/> }
     </div>
   </div>
   if @is_editing {

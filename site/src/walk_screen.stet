@@ -36,7 +36,7 @@ view WalkScreen(id: Text) at "/pupils/{id}" in Shell {
   </header>
   <ResultCard pupil={@pupil}/>
   <div class="beside">
-    <DistrictMap map={@roads} frame={@frame} highlighted={@walk.steps.map(step => step.id)}>
+    <DistrictMap map={@roads} frame={@frame} highlighted={@walk.steps.map(step => step.id)} highlight_label="The route">
       if @pupil.home != @pupil.school.corner {
         <Pin corner={@pupil.home} frame={@frame} label="Home"/>
       }
@@ -85,7 +85,8 @@ view Route(walk: Directions, own: OwnChallenges) {
 
 view Avoided(stretches: List<MapStretch>, age: Int) {
   <div class="card stack">
-    <h2>"Not counted at age {age}"</h2>
+    <h2>"Why not the direct way?"</h2>
+    <p class="muted">"A walk at age {age} can't use this part of it."</p>
     <ul class="list avoided">
       for stretch in stretches {
         <li>
