@@ -27,6 +27,14 @@ pub fn Walkers.include(self, age: Age) -> Bool {
   }
 }
 
+pub fn Walkers.as_ruling(self) -> Text {
+  match self {
+    :any_age => "Safe at any age"
+    :from_age(age) => "Unsafe under age {age}"
+    :nobody => "Unsafe at every age"
+  }
+}
+
 // The age that a ruling names may walk, and anyone younger may not.
 claim every youngest: Age {
   every age: Age {

@@ -7,6 +7,7 @@ import ./appeals
 import ./challenges
 import ./corners
 import ./directions
+import ./letters
 import ./people
 import ./pupils
 import ./reset
@@ -44,6 +45,7 @@ pub fn add(edit router: backend.Router) {
   backend.add_sign_out(edit router, database)
   router.background(() => account_mail.send_codes(database))
   router.background(() => account_mail.send_links(database))
+  router.background(() => letters.send())
 }
 
 // Says who sent each request.

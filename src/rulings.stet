@@ -5,6 +5,7 @@ import ../share/measures { Reason, Walkers }
 import ./access
 import ./account
 import ./appeals
+import ./letters
 import ./road_map
 import ./road_map { MapStretch }
 import ./rows { Ruling, Stretch }
@@ -30,15 +31,12 @@ export mutation make(
     message: "This case has changed since you read it. Check who it affects, and rule again.",
   )
 
-  number = saved.rulings_made + 1
-  db.rulings.insert((stretch_id, number), Ruling {
-    walkers,
-    reason,
-    member: user.id,
-    made_at: tx.now,
-  })
-
-  db.stretches.put(stretch_id, Stretch { ..saved, walkers, rulings_made: number })
+  old_map = db.stretches.all().values()
+  ruled = Stretch { ..saved, walkers, rulings_made: saved.rulings_made + 1 }
+  ruling = Ruling { walkers, reason, member: user.id, made_at: tx.now }
+  db.rulings.insert((stretch_id, ruled.rulings_made), ruling)
+  db.stretches.put(stretch_id, ruled)
+  letters.announce(db, edit tx, user, old_map, ruled)
 }
 
 // A ruling as everyone may read it. It doesn't say who challenged the stretch, or who was affected.

@@ -90,7 +90,7 @@ view RulingForm(case: Case, proposed: Walkers, changes: List<Change>) {
   action rule(reason: Reason, walkers: Walkers) {
     skip if running
 
-    question = "Rule {case.stretch.road} {wording.ruling(walkers).lower_ascii()}?"
+    question = "Rule {case.stretch.road} {walkers.as_ruling().lower_ascii()}?"
     if await dialog.confirm(question, detail: impact.summary(changes), accept: "Make the ruling") {
       await Server.rulings.make(case.stretch.id, @decision.seen, walkers, reason)
       toasts.show("The ruling now applies to every pupil.", kind: :success)
@@ -100,7 +100,7 @@ view RulingForm(case: Case, proposed: Walkers, changes: List<Change>) {
 
   <form class="card ruling-form" on.submit={rule(form, walkers: proposed)}>
     <hgroup>
-      <h2>"Your ruling: {wording.ruling(proposed).lower_ascii()}"</h2>
+      <h2>"Your ruling: {proposed.as_ruling().lower_ascii()}"</h2>
       <p>{impact.summary(changes)}</p>
     </hgroup>
     <div>

@@ -25,7 +25,7 @@ pub view RulingText(ruling: PublicRuling) {
 
   <blockquote class="ruling" class.replaced={is_replaced}>
     <strong>
-      {wording.ruling(ruling.walkers)}
+      {ruling.walkers.as_ruling()}
       if is_replaced { " (since replaced)" }
     </strong>
     <p class="written">{ruling.reason}</p>

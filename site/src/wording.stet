@@ -34,12 +34,4 @@ pub table outcome(decided: Outcome) -> Str {
   :no_safe_walk => "Bus: no safe walk"
 }
 
-pub fn ruling(allowed: Walkers) -> Text {
-  match allowed {
-    :any_age => "Safe at any age"
-    :from_age(age) => "Unsafe under age {age}"
-    :nobody => "Unsafe at every age"
-  }
-}
-
 pub fn signed(number: Int) -> Text { if number < 0 { "−{-number}" } else { "+{number}" } }
