@@ -45,3 +45,4 @@ Families:
 - The next ruling on a stretch answers every challenge that's waiting on it. A parent can withdraw theirs until then, and can challenge again afterward.
 - A stretch that has been challenged or ruled on can be closed, but not removed.
 - A ruling is mailed, once to each address, to those who challenged and to the parents of each child who gains a ride, loses one or has a new route to walk. The mail names no child. Nothing is mailed when the office changes a record.
+- Pasted pupils are added all together or not at all. A row with the same name and home corner as a listed pupil is refused.

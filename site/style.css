@@ -38,6 +38,7 @@
 .written { white-space: pre-line; overflow-wrap: anywhere }
 .challenge { align-content: start }
 .challenge > .link { justify-self: start; align-self: start }
+.pasted { min-height: 9rem; max-height: 40vh }
 .form-card { max-width: 30rem }
 footer > .start { margin-inline-end: auto }
 label [role=combobox] { width: 100% }

@@ -8,6 +8,7 @@ import ./challenges
 import ./corners
 import ./directions
 import ./letters
+import ./pasting
 import ./people
 import ./pupils
 import ./reset
@@ -38,6 +39,7 @@ pub fn add(edit router: backend.Router) {
   schools.add_routes(edit router)
   stretches.add_routes(edit router)
   directions.add_routes(edit router)
+  pasting.add_routes(edit router)
   people.add_routes(edit router)
   pupils.add_routes(edit router)
   results.add_routes(edit router)

@@ -1,4 +1,5 @@
 // The register: every pupil, and whether they ride.
+import browser
 import fields
 import icons { Icon }
 import extra/data_table { DataTable, Query }
@@ -8,6 +9,7 @@ import ../../src/results { PupilResult }
 import ./layout { Shell }
 import ./parts { OutcomeBadge }
 import ./pupil_form { PupilDialog }
+import ./spreadsheets
 import ./wording
 
 data Row {
@@ -51,6 +53,7 @@ view PupilsScreen() at "/pupils" in Shell {
   live everyone = await Server.results.everyone()
   live riders = @everyone.count(pupil => pupil.outcome.has_ride())
   var is_adding = false
+  var is_pasting = false
 
   <title>"Pupils"</title>
   <header>
@@ -58,13 +61,19 @@ view PupilsScreen() at "/pupils" in Shell {
       <h1>"Pupils"</h1>
       <p>"{@riders} of {@everyone.size.with_noun("pupil", "pupils")} on the bus"</p>
     </hgroup>
+    <button disabled={@riders == 0} on.click={Files.download(File([spreadsheets.bus_list(@everyone)], "bus-list.csv"))}>
+      <Icon name={icons.download}/>
+      "Bus list"
+    </button>
     if @me.powers.has(:keep_records) {
+      <button on.click={@is_pasting = true}><Icon name={icons.clipboard_paste}/>"Paste pupils"</button>
       <button class="primary" on.click={@is_adding = true}>
         <Icon name={icons.plus}/>"Add a pupil"
       </button>
     }
   </header>
   <PupilTable pupils={@everyone}/>
+  if @is_pasting { <spreadsheets.PasteDialog on.close={@is_pasting = false}/> }
   if @is_adding {
     <PupilDialog id={none} saved={none} on.close={@is_adding = false}/>
   }

@@ -1,0 +1,48 @@
+// Pupils that come from a spreadsheet, and the bus list that goes to one.
+import csv
+import widgets/dialog
+import widgets/toasts
+import ../../src/pasting
+import ../../src/results { PupilResult }
+import ./wording
+
+pub view PasteDialog(on.close) {
+  <dialog.Dialog aria-label="Paste pupils" on.close={on.close()}>
+    <form
+      on.submit={
+        added = await Server.pasting.add_pupils(form)
+        form.reset()
+        toasts.show("Added {added.with_noun("pupil", "pupils")}.", kind: :success)
+        on.close()
+      }
+    >
+      <h2>"Paste pupils from a spreadsheet"</h2>
+      <p class="muted">
+        "Give each pupil a row with their name, age, home corner and school, and then up to two parents' email addresses."
+      </p>
+      <div>
+        <label>
+          "Rows"
+          <textarea class="pasted" name="pasted" rows="8" required autofocus data-never-store=""
+            placeholder="Rosa Bell, 6, Tannery, Millbrook Primary, dana@example.com"></textarea>
+        </label>
+      </div>
+      <footer>
+        <button type="button" on.click={on.close()}>"Cancel"</button>
+        <button class="primary">"Add them"</button>
+      </footer>
+    </form>
+  </dialog.Dialog>
+}
+
+// The pupils who ride, in an order that suits planning the stops.
+pub fn bus_list(pupils: [PupilResult]) -> Text {
+  var sheet = csv.Writer.for_people(',', [:words, :words, :words])
+  sheet.write_row(["School", "Home corner", "Pupil", "Age", "Reason"])
+  riders = pupils.filter(it => it.outcome.has_ride())
+  for it in riders.sorted_by(it => (it.school.name[..], it.home.name[..], it.name[..])) {
+    sheet.write_row([it.school.name, it.home.name, it.name, "{it.age}", wording.outcome(it.outcome)])
+  }
+
+  "\u{feff}{sheet.take_text()}"  // Excel needs that mark to read accents.
+}

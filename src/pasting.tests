@@ -1,0 +1,55 @@
+import test_tabs
+import server/scenarios
+import ./account { joined }
+import ./main { play }
+import ./results
+import ./village { Village, add_pupil, close }
+
+with scenarios
+
+test "the office pastes pupils in, and downloads those who ride" with test_tabs {
+  play(() => {
+    Village { office, mill_lane, .. } = village.build()
+    close(office, mill_lane)
+    tab = office.open_tab("/pupils")
+    tab.click("Paste pupils")
+    tab.type(
+      "Rows",
+      "Name\tAge\tHome\tSchool\nBell, Zoe\t7\tfarm \tVillage School\t\tann@example.com\nBen\t9\tFarm\tVillage School\nAda\t5\tFarm\tVillage School\n",
+    )
+    tab.click("Add them")
+    expect tab.is_visible("Added 3 pupils.") and tab.is_visible("2 of 3 pupils on the bus")
+    expect joined("ann").send(Server.results.my_children()).map(it => it.name) == ["Bell, Zoe"]
+
+    tab.click("Bus list")
+    expect tab.downloads()[0].text().lines()[1..] == [
+      "Village School,Farm,Ada,5,Bus: too far",
+      `Village School,Farm,"Bell, Zoe",7,Bus: too far`,
+    ]
+  })
+}
+
+test "one bad row stops them all, and is pointed out" {
+  play(() => {
+    office = village.build().office
+    _ = add_pupil(office, "Cal", 7, "Mill")
+    for (row, problem) in [
+      ("Ben, 9", "It needs a name, an age, a home corner and a school."),
+      (" , 9, Farm, Village School", "A name has 1 to 100 characters."),
+      ("Ben, nine, Farm, Village School", "An age is a number from 3 to 21."),
+      ("Ben, 9, Atlantis, Village School", "That home corner isn't on the map."),
+      ("Ben, 9, Farm, Hogwarts", "That isn't one of the district's schools."),
+      ("Ben, 9, Farm, Village School, bo", "A parent's email address isn't valid."),
+      ("Ben, 9, Farm, Village School, , , x@example.com", "It has more than six columns."),
+      ("ada, 7, Farm, Village School", "ada is already listed."),
+      ("Cal, 8, Mill, Village School", "Cal is already listed."),
+    ] {
+      expect office.send(Server.pasting.add_pupils("Ada, 7, Farm, Village School\n{row}")) fails e
+        and e.message == "Nobody was added. Row 2: {problem}"
+    }
+
+    expect office.send(Server.pasting.add_pupils(each("", "\n", `A"da`))) fails e
+      and e.kind is :invalid
+    expect office.send(Server.results.everyone()).size == 1
+  })
+}
