@@ -3,7 +3,7 @@
 ## Open questions
 The brief is silent on each of these. The app does what's written here until the owner says otherwise.
 - **Is a stretch that nobody has ruled on safe?** It counts as safe for every age. So a new stretch beside an unsafe one is walked until it's challenged, even if it's really part of the same road.
-- **How is age counted?** It's the number that the officer enters, and doesn't change on a birthday.
+- **How is age counted?** It's the number that the officer enters, and doesn't change on a birthday. The office adds a year to everyone when a school year starts.
 - **Should a committee member stand aside when their own child is affected?** They only have to when they made the challenge.
 - **Does a family that loses a ride get a period of grace?** No. A ruling applies at once.
 

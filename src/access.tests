@@ -40,7 +40,7 @@ test "only an admin can tell what a member's email address is" with scenarios {
 }
 
 const only_for_staff: List<Text> = [
-  "/_calls/people/*", "/_calls/appeals/*", "/_calls/corners/*", "/_calls/pasting/*", "/_calls/sample/*", "/_calls/rulings/make",
+  "/_calls/people/*", "/_calls/appeals/*", "/_calls/corners/*", "/_calls/school_year/*", "/_calls/pasting/*", "/_calls/sample/*", "/_calls/rulings/make",
   "/_calls/pupils/*", "/_calls/results/everyone", "/_calls/stretches/*", "/_calls/schools/add",
   "/_calls/schools/update", "/_calls/schools/remove", "/_calls/schools/set_limits",
 ]

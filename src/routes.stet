@@ -16,6 +16,7 @@ import ./results
 import ./road_map
 import ./rulings
 import ./sample
+import ./school_year
 import ./schools
 import ./state { database }
 import ./stretches
@@ -36,6 +37,7 @@ pub fn add(edit router: backend.Router) {
   road_map.add_routes(edit router)
   rulings.add_routes(edit router)
   sample.add_routes(edit router)
+  school_year.add_routes(edit router)
   schools.add_routes(edit router)
   stretches.add_routes(edit router)
   directions.add_routes(edit router)

@@ -18,6 +18,7 @@ pub State is saved_state.Stored {
       schools: _,
       limits: _,
       rulings: _,
+      year_started: _,
       pupils: _,
       challenges: _,
     } = after
@@ -120,6 +121,7 @@ fn records_stay(before: State, after: State) -> Bool {
     and after.schools.all_changes(before.schools, (_, _, _) => false)
     and after.pupils.all_changes(before.pupils, (_, _, _) => false)
     and after.limits == before.limits
+    and after.year_started == before.year_started
 }
 
 fn stretches_stay_put(before: State, after: State) -> Bool {

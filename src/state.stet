@@ -28,6 +28,7 @@ pub type State {
   pub schools: store.Table<Int, School> = store.Table(),
   pub limits: Limits = usual_limits,
   pub rulings: store.Table<RulingKey, Ruling> = store.Table(),
+  pub year_started: Moment? = none,  // when every pupil was last made a year older
 
   // Only access.stet can look inside these. A pupil may have two parents, so is their own owner.
   pub pupils: store.Table<Text, Private<Pupil>, store.InMemory, PupilIndexes> = store.Table(),

@@ -65,6 +65,7 @@ test "only the office changes the records" (role: Role) {
   expect is_allowed(role, db => db.corners.remove(3)) == is_office
   expect is_allowed(role, db => db.pupils.put("ada", pupil_at(1, 20))) == is_office
   expect is_allowed(role, db => db.schools.put(21, School { name: "New", corner: 1 })) == is_office
+  expect is_allowed(role, db => { db.year_started = Moment.epoch() }) == is_office
   expect is_allowed(role, db => { db.limits.older = 5000 }) == is_office
   expect is_allowed(role, db => db.stretches.put(10, Stretch { ..main_street(), meters: 9 }))
     == is_office

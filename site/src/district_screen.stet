@@ -1,20 +1,20 @@
-// Where the office sets the limits on walking, and lists the schools.
+// Where the office sets the limits on walking, lists the schools and starts each year.
 import calls
 import editing { Draft }
 import icons { Icon }
+import locale
 import widgets/dialog
 import widgets/toasts
 import ../../share/limits { Limits }
-import ../../src/corners
 import ../../src/road_map { MapCorner }
+import ../../src/school_year { NextYear }
 import ../../src/schools { ListedSchool, SchoolDetails }
 import ./corner_picker { CornerField }
 import ./layout { Shell }
 import ./parts { Field }
 
 view DistrictScreen() at "/district" in Shell {
-  // This is refused for anyone outside the office, who then gets the error page.
-  live office_corners = await Server.corners.list()
+  live next_year = await Server.school_year.preview()
   live roads = await Server.road_map.whole()
   live saved_limits = await Server.schools.walking_limits()
   live listed = await Server.schools.list()
@@ -27,23 +27,24 @@ view DistrictScreen() at "/district" in Shell {
     <div class="card stack">
       <div class="row">
         <h2>"Schools"</h2>
-        <button class="end" disabled={@office_corners.is_empty()} on.click={@is_adding = true}>
+        <button class="end" disabled={@roads.corners.is_empty()} on.click={@is_adding = true}>
           <Icon name={icons.plus}/>
           "Add a school"
         </button>
       </div>
-      if @office_corners.is_empty() {
+      if @roads.corners.is_empty() {
         <p class="empty"><a href="/corners">"Put a school's corner on the map first."</a></p>
       } else if @listed.is_empty() {
         <p class="empty">"There are no schools yet."</p>
       }
       <ul class="list">
-        for school in @listed { <SchoolRow school={school} places={@roads.corners}/> }
+        for school in @listed { <SchoolRow school={school} corners={@roads.corners}/> }
       </ul>
     </div>
+    <NewYear next={@next_year}/>
   </div>
   if @is_adding {
-    <SchoolDialog school={none} places={@roads.corners} on.close={@is_adding = false}/>
+    <SchoolDialog school={none} corners={@roads.corners} on.close={@is_adding = false}/>
   }
 }
 
@@ -76,7 +77,31 @@ view LimitsForm(saved: Limits) {
   </form>
 }
 
-view SchoolRow(school: ListedSchool, places: List<MapCorner>) {
+view NewYear(next: NextYear) {
+  live decision = calls.deciding_on(next)
+  live effect = "{next.gain_rides.with_noun("pupil", "pupils")} would gain a ride, and {next.lose_rides} would lose one."
+
+  <div class="card stack">
+    <h2>"A new school year"</h2>
+    <p class="muted">"This adds a year to every pupil's age. Move those who change school yourself."</p>
+    <p class="next-year">{@effect}</p>
+    if next.last_started is some(started) { <p class="muted">"Last done on {locale.moment_date(started)}."</p> }
+    <div>
+      <button
+        on.click={
+          if await dialog.confirm("Make every pupil a year older?", detail: "{@effect} This can't be undone.", accept: "Add a year") {
+            await Server.school_year.start(@decision.seen)
+            toasts.show("Every pupil is a year older.", kind: :success)
+          }
+        }
+      >
+        "Start a new year"
+      </button>
+    </div>
+  </div>
+}
+
+view SchoolRow(school: ListedSchool, corners: List<MapCorner>) {
   live name = school.details.name
   live decision = calls.deciding_on(school)
   var is_editing = false
@@ -96,13 +121,13 @@ view SchoolRow(school: ListedSchool, places: List<MapCorner>) {
       "Remove"
     </button>
     if @is_editing {
-      <SchoolDialog school={school} places={places} on.close={@is_editing = false}/>
+      <SchoolDialog school={school} corners={corners} on.close={@is_editing = false}/>
     }
   </li>
 }
 
 // This adds a school if it isn't given one.
-view SchoolDialog(school: ListedSchool?, places: List<MapCorner>, on.close) {
+view SchoolDialog(school: ListedSchool?, corners: List<MapCorner>, on.close) {
   var draft = Draft.of(school?.details)
   live title = if school is none { "Add a school" } else { "Edit this school" }
 
@@ -126,7 +151,7 @@ view SchoolDialog(school: ListedSchool?, places: List<MapCorner>, on.close) {
         label="Corner"
         chosen={edit @draft.corner}
         saved={school?.details.corner}
-        corners={places}
+        corners={corners}
       />
       <footer>
         <button type="button" on.click={on.close()}>"Cancel"</button>
