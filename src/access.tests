@@ -1,16 +1,21 @@
+import calls { Seen }
+import email { Email }
 import server/access_test { Customer }
 import server/scenarios { anonymous }
 import server/two_worlds
 import ./account { joined, signed_in }
 import ./main { play }
 import ./people { invited }
-import ./village { add_corner, add_pupil, add_school, add_stretch }
+import ./pupils { PupilDetails }
+import ./village { Village, add_pupil, parent_of }
+import ./challenges
+import ./road_map
 
 // This fails if a user can see or change what's another's, or use what's only for staff. It finds
 // each export by itself. What the app is meant to share is listed here.
 test "each route keeps users apart" with scenarios {
   set_time_limit(5m)
-  access_test.run(play, set_up_users, [
+  access_test.run(in_the_village, set_up_users, [
     :shared("/_calls/account/join"),
     :shared("/_calls/reset/*"),
     :shared("/_calls/road_map/*"),
@@ -39,9 +44,53 @@ test "only an admin can tell what a member's email address is" with scenarios {
   })
 }
 
+test "a parent can't tell that another family has a child on the register" with scenarios {
+  set_time_limit(5m)
+  two_worlds.run(play, worlds => {
+    Village { office, mill_lane, .. } = village.build()
+    (bo, _) = (parent_of(office, "bo", "Ben", 7, "Farm"), joined("ann"))
+    ada = PupilDetails {
+      name: "Ada",
+      age: 6,
+      home: "Farm",
+      school: "Village School",
+      parent: Email.read("ann@example.com"),
+      other_parent: none,
+    }
+
+    _ = worlds.secretly(
+      owner: office,
+      outsiders: [copy bo, anonymous()],
+      () => office.post_call(Server.pupils.add(ada)),
+    )
+
+    // The ruling gives both children a ride, and Bo may only learn of Ben's.
+    village.challenge(bo, mill_lane)
+    village.rule(invited("mo", :committee).0, mill_lane, :nobody)
+  })
+}
+
+test "a parent can't tell that another has challenged a stretch" with scenarios {
+  set_time_limit(5m)
+  two_worlds.run(play, worlds => {
+    Village { office, mill_lane, .. } = village.build()
+    (ann, bo) =
+      (parent_of(office, "ann", "Ada", 7, "Farm"), parent_of(office, "bo", "Ben", 7, "Farm"))
+    challenging = Server.challenges.make(mill_lane, Seen.of(0), :traffic, "Speeding.")
+    _ = worlds.secretly(
+      owner: ann,
+      outsiders: [copy bo, anonymous()],
+      () => ann.post_call(challenging),
+    )
+    bo.send(challenging)
+    bo.send(Server.challenges.withdraw(mill_lane, 0))
+  })
+}
+
 const only_for_staff: List<Text> = [
-  "/_calls/people/*", "/_calls/appeals/*", "/_calls/corners/*", "/_calls/school_year/*", "/_calls/pasting/*", "/_calls/sample/*", "/_calls/rulings/make",
-  "/_calls/pupils/*", "/_calls/results/everyone", "/_calls/stretches/*", "/_calls/schools/add",
+  "/_calls/people/*", "/_calls/appeals/*", "/_calls/corners/*", "/_calls/school_year/*",
+  "/_calls/pasting/*", "/_calls/sample/*", "/_calls/rulings/make", "/_calls/pupils/*",
+  "/_calls/results/everyone", "/_calls/stretches/*", "/_calls/schools/add",
   "/_calls/schools/update", "/_calls/schools/remove", "/_calls/schools/set_limits",
 ]
 
@@ -54,6 +103,14 @@ const not_for_the_committee = """
   /_calls/rulings/*
   """
 
+// Both parents live in one village, since its roads are nobody's own.
+fn in_the_village(scene: fn()) {
+  play(() => {
+    _ = village.build()
+    scene()
+  })
+}
+
 // This is called for each of two parents, on one server.
 fn set_up_users(name: Str) -> Customer {
   (parent, signed_out, admin) = (joined(name), joined("old-{name}"), signed_in("admin"))
@@ -61,21 +118,22 @@ fn set_up_users(name: Str) -> Customer {
   (officer, _) = invited("officer-{name}", :officer)
   (member, _) = invited("member-{name}", :committee)
   (leaver, leaver_id) = invited("left-{name}", :officer)
-  place = "{name[0]}"  // The map is public, so it mustn't have the parent's name in it.
-  (home, gate) = (add_corner(officer, "Home {place}"), add_corner(officer, "Gate {place}"))
-  street = add_stretch(officer, "Main Street", home, gate, 900)
-  _ = add_school(officer, "School {place}", "Gate {place}")
-  _ = add_pupil(
-    officer,
-    "Child of {name}",
-    7,
-    "Home {place}",
-    parent: name,
-    school: "School {place}",
-  )
-  village.challenge(parent, street, reason: "Seen by {name}")
-  village.rule(member, street, :from_age(6))
-  village.challenge(parent, street, reason: "Seen again by {name}")
+
+  // A ruling rightly shows to every family on its road, so the two walk different ones.
+  (home, road) = if name == access_test.names[0] {
+    ("Mill", "Mill Lane")
+  } else {
+    ("Church", "High Street")
+  }
+
+  roads = parent.send(Server.road_map.whole()).stretches
+  stretch = roads.first_where(it => it.road == road)?.id else panic("it's in the village")
+  _ = add_pupil(officer, "Child of {name}", 7, home, parent: name)
+  village.challenge(parent, stretch, reason: "Withdrawn by {name}")
+  parent.send(Server.challenges.withdraw(stretch, 0))
+  village.challenge(parent, stretch, reason: "Seen by {name}")
+  village.rule(member, stretch, :from_age(6))
+  village.challenge(parent, stretch, reason: "Seen again by {name}")
   Customer {
     people: [parent],
     staff: [copy admin, copy officer, copy member],  // They may see every family's data.
