@@ -4,7 +4,7 @@
 The brief is silent on each of these. The app does what's written here until the owner says otherwise.
 - **Is a stretch that nobody has ruled on safe?** It counts as safe for every age. So a new stretch beside an unsafe one is walked until it's challenged, even if it's really part of the same road.
 - **How is age counted?** It's the number that the officer enters, and doesn't change on a birthday. The office adds a year to everyone when a school year starts.
-- **Should a committee member stand aside when their own child is affected?** They only have to when they made the challenge.
+- **Should a committee member stand aside when their own child is affected?** They only have to while a challenge of their own is waiting on that stretch.
 - **Does a family that loses a ride get a period of grace?** No. A ruling applies at once.
 
 ## Rules that always hold
@@ -32,7 +32,7 @@ Rulings:
 - Nobody rules without having been shown who would gain or lose a ride. If that has changed since, the ruling is refused.
 - A ruling is never edited or erased. A later one replaces it, and both stay on record.
 - A stretch that has been ruled on can't be removed, moved to other corners or listed twice.
-- Nobody rules on their own challenge.
+- Nobody rules on a stretch while their own challenge to it is waiting.
 
 Families:
 - A parent sees only their own children's routes and results, and can't tell who else has challenged a stretch.
