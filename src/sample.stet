@@ -101,6 +101,15 @@ fn add_roads(edit db: State) -> List<Int> {
   }
 
   for (road, from, to, meters) in roads {
+    // The sample only adds stretches, and none has a ruling. The store's rules rest on that.
+    invariant every it: Int {
+      db.stretches.row(it) == (old db).stretches.row(it)
+        or ((old db).stretches.row(it) is none
+          and db.stretches.row(it) is some(added)
+          and added.walkers is :any_age
+          and added.rulings_made == 0)
+    }
+
     id = db.new_number()
     db.stretches.insert(id, Stretch {
       id,

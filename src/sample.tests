@@ -2,8 +2,6 @@ import test_tabs { css }
 import server/scenarios
 import ./account { joined, signed_in }
 import ./main { play }
-import ./people { invited }
-import ./village { Village, add_pupil }
 
 with scenarios, test_tabs
 

@@ -19,8 +19,14 @@ fn short_label(walkers: Walkers) -> Text {
   }
 }
 
-pub view AgeLadder(dependents: List<Dependent>, today: Walkers, chosen: Walkers, on.choose: Walkers) {
-  live rungs = choices().map(walkers => (walkers, impact.net_rides(impact.changes(dependents, walkers))))
+pub view AgeLadder(
+  dependents: List<Dependent>,
+  today: Walkers,
+  chosen: Walkers,
+  on.choose: Walkers,
+) {
+  live rungs =
+    choices().map(walkers => (walkers, impact.net_rides(impact.changes(dependents, walkers))))
   live tallest = max(@rungs.map(rung => rung.1.abs()).max() else 0, 1)
 
   <div class="ladder" role="radiogroup" aria-label="Youngest age that may walk it">
@@ -35,11 +41,15 @@ pub view AgeLadder(dependents: List<Dependent>, today: Walkers, chosen: Walkers,
           on.change={on.choose(walkers)}
         />
         <span class="column">
-          <span class="rides">if rides != 0 { {wording.signed(rides)} }</span>
+          <span class="rides">
+            if rides != 0 { {wording.signed(rides)} }
+          </span>
           <span class="bar" style.height="{rides.abs() * 56 / @tallest}px"></span>
         </span>
         <strong>{short_label(walkers)}</strong>
-        <span class="today">if walkers == today { "today" }</span>
+        <span class="today">
+          if walkers == today { "today" }
+        </span>
       </label>
     }
   </div>

@@ -13,7 +13,9 @@ view AppealsScreen() at "/appeals" in Shell {
   <title>"Appeals"</title>
   <hgroup>
     <h1>"Appeals"</h1>
-    <p>"One ruling answers every challenge to a stretch. To look at any other, choose it under Roads."</p>
+    <p>
+      "One ruling answers every challenge to a stretch. To look at any other, choose it under Roads."
+    </p>
   </hgroup>
   <AppealList queue={@queue}/>
   <section>
@@ -36,14 +38,24 @@ view AppealCard(appeal: Appeal) {
     <div class="card-head">
       <div>
         <h3>{appeal.stretch.road}</h3>
-        <small class="muted">"{wording.ends(appeal.stretch)} · waiting since {locale.moment_date(oldest.made_at)}"</small>
+        <small class="muted">
+          "{wording.ends(appeal.stretch)} · waiting since {locale.moment_date(oldest.made_at)}"
+        </small>
       </div>
-      <span class="badge primary end">{appeal.challenges.size.with_noun("challenge", "challenges")}</span>
+      <span class="badge primary end">
+        {appeal.challenges.size.with_noun("challenge", "challenges")}
+      </span>
     </div>
     <p class="excerpt"><strong>"{oldest.hazard.label}. "</strong>{oldest.reason}</p>
     <div class="row">
-      <span class="on-foot">"{appeal.walked_by.with_noun("child walks", "children walk")} it today"</span>
-      <a class="button end" href="/appeals/{appeal.stretch.id}" aria-label="Open the case for {wording.stretch(appeal.stretch)}">
+      <span class="on-foot">
+        "{appeal.walked_by.with_noun("child walks", "children walk")} it today"
+      </span>
+      <a
+        class="button end"
+        href="/appeals/{appeal.stretch.id}"
+        aria-label="Open the case for {wording.stretch(appeal.stretch)}"
+      >
         "Open the case"
       </a>
     </div>

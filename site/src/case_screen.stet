@@ -29,7 +29,9 @@ view CaseScreen(id: Int) at "/appeals/{id}" in Shell {
   <header>
     <hgroup>
       <h1>{@stretch.road}</h1>
-      <p>"{wording.ends(@stretch)} · {distances.meters(@stretch.meters)} · today: {wording.standing(@stretch)}"</p>
+      <p>
+        "{wording.ends(@stretch)} · {distances.meters(@stretch.meters)} · today: {wording.standing(@stretch)}"
+      </p>
     </hgroup>
     <a class="button" href="/roads/{id}">"Earlier rulings"</a>
   </header>
@@ -39,11 +41,20 @@ view CaseScreen(id: Int) at "/appeals/{id}" in Shell {
   </div>
   <section>
     <h2>"What's the youngest age that may walk it?"</h2>
-    <p class="muted">"Each bar is the rides that age would give or take away. Choose one to see the pupils. Nothing changes until the ruling is made."</p>
+    <p class="muted">
+      "Each bar is the rides that age would give or take away. Choose one to see the pupils. Nothing changes until the ruling is made."
+    </p>
     if @stretch.is_closed {
-      <p class="alert warning">"This stretch is closed, so a ruling affects nobody until it reopens."</p>
+      <p class="alert warning">
+        "This stretch is closed, so a ruling affects nobody until it reopens."
+      </p>
     }
-    <AgeLadder dependents={@case.dependents} today={@stretch.walkers} chosen={@proposed} on.choose={@picked = value}/>
+    <AgeLadder
+      dependents={@case.dependents}
+      today={@stretch.walkers}
+      chosen={@proposed}
+      on.choose={@picked = value}
+    />
     <ImpactTotals changes={@changes}/>
     <ImpactTable changes={@changes}/>
   </section>
@@ -56,13 +67,17 @@ view CaseScreen(id: Int) at "/appeals/{id}" in Shell {
 
 view CaseMap(roads: RoadMap, case: Case, changes: List<Change>) {
   homes = case.dependents.map(it => it.pupil.home)
-  frame = map_frame.around(homes + case.dependents.map(it => it.pupil.school.corner) + [case.stretch.from, case.stretch.to])
+  frame = map_frame.around(
+    homes + case.dependents.map(it => it.pupil.school.corner) + [case.stretch.from, case.stretch.to]
+  )
 
   <DistrictMap map={roads} frame={frame} highlighted={[case.stretch.id]}>
     for corner in roads.corners {
       here = changes.filter(change => change.pupil.home.id == corner.id)
       net_rides = impact.net_rides(here)
-      if net_rides != 0 { <HomeCount corner={corner} frame={frame} rides={net_rides}/> }
+      if net_rides != 0 {
+        <HomeCount corner={corner} frame={frame} rides={net_rides}/>
+      }
     }
   </DistrictMap>
 }

@@ -83,13 +83,21 @@ view NewYear(next: NextYear) {
 
   <div class="card stack">
     <h2>"A new school year"</h2>
-    <p class="muted">"This adds a year to every pupil's age. Move those who change school yourself."</p>
+    <p class="muted">
+      "This adds a year to every pupil's age. Move those who change school yourself."
+    </p>
     <p class="next-year">{@effect}</p>
-    if next.last_started is some(started) { <p class="muted">"Last done on {locale.moment_date(started)}."</p> }
+    if next.last_started is some(started) {
+      <p class="muted">"Last done on {locale.moment_date(started)}."</p>
+    }
     <div>
       <button
         on.click={
-          if await dialog.confirm("Make every pupil a year older?", detail: "{@effect} This can't be undone.", accept: "Add a year") {
+          if await dialog.confirm(
+            "Make every pupil a year older?",
+            detail: "{@effect} This can't be undone.",
+            accept: "Add a year",
+          ) {
             await Server.school_year.start(@decision.seen)
             toasts.show("Every pupil is a year older.", kind: :success)
           }

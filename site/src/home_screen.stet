@@ -1,4 +1,5 @@
-// The first screen. A parent gets their children, and the committee and the office get the district.
+// The first screen. A parent gets their children, and the committee and the office get the
+// district.
 import ../../src/account
 import ../../src/challenges { OwnChallenge }
 import ../../src/results { PupilResult }
@@ -14,7 +15,9 @@ view HomeScreen() at "/" in Shell {
 
   if @me.powers.has(:review) {
     <Overview keeps_records={@me.powers.has(:keep_records)}/>
-    if not @own.is_empty() { <section><h2>"Your children"</h2><ChildCards pupils={@own}/></section> }
+    if not @own.is_empty() {
+      <section><h2>"Your children"</h2><ChildCards pupils={@own}/></section>
+    }
   } else {
     <h1>"Your children"</h1>
     if @own.is_empty() {
@@ -24,14 +27,18 @@ view HomeScreen() at "/" in Shell {
     }
     <ChildCards pupils={@own}/>
   }
-  if @challenged.may_challenge or not @challenged.made.is_empty() { <Challenges made={@challenged.made}/> }
+  if @challenged.may_challenge or not @challenged.made.is_empty() {
+    <Challenges made={@challenged.made}/>
+  }
 }
 
 view ChildCards(pupils: List<PupilResult>) {
   <div class="cards">
     for child in pupils {
       <ResultCard pupil={child}>
-        <a class="button" href="/pupils/{child.id}" aria-label="See the route for {child.name}">"See the route"</a>
+        <a class="button" href="/pupils/{child.id}" aria-label="See the route for {child.name}">
+          "See the route"
+        </a>
       </ResultCard>
     }
   </div>
@@ -41,10 +48,14 @@ view Challenges(made: List<OwnChallenge>) {
   <section>
     <h2>"Your challenges"</h2>
     if made.is_empty() {
-      <p class="empty">"If part of a route is dangerous, open the route and challenge that stretch."</p>
+      <p class="empty">
+        "If part of a route is dangerous, open the route and challenge that stretch."
+      </p>
     }
     <div class="cards">
-      for challenge in made key (challenge.stretch.id, challenge.round) { <ChallengeCard challenge={challenge}/> }
+      for challenge in made key (challenge.stretch.id, challenge.round) {
+        <ChallengeCard challenge={challenge}/>
+      }
     </div>
   </section>
 }

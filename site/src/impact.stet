@@ -21,7 +21,9 @@ pub fn changes(dependents: [Dependent], proposed: Walkers) -> List<Change> {
 pub fn count(listed: [Change], effect: Effect) -> Int { listed.count(it => it.effect == effect) }
 
 // One ruling can't both give rides and take them away, so one number says which it does.
-pub fn net_rides(listed: [Change]) -> Int { count(listed, :gains_ride) - count(listed, :loses_ride) }
+pub fn net_rides(listed: [Change]) -> Int {
+  count(listed, :gains_ride) - count(listed, :loses_ride)
+}
 
 pub fn summary(listed: [Change]) -> Text {
   gain = count(listed, :gains_ride).with_noun("pupil gains", "pupils gain")
@@ -90,8 +92,12 @@ pub view ImpactTable(changes: List<Change>) {
       match field {
         "name" => <a href="/pupils/{row.id}">{row.name}</a>
         "effect" => {
-          <span class="badge" class.rides={row.effect is :gains_ride} class.danger={row.effect is :loses_ride}
-            class.primary={row.effect is :walks_farther | :walks_less}>
+          <span
+            class="badge"
+            class.rides={row.effect is :gains_ride}
+            class.danger={row.effect is :loses_ride}
+            class.primary={row.effect is :walks_farther | :walks_less}
+          >
             {label(row.effect)}
           </span>
         }

@@ -7,7 +7,13 @@ import ./map_frame { Frame }
 import ./wording
 
 // A map to zoom in on, where each stretch is a link.
-pub view DistrictMap(map: RoadMap, frame: Frame, highlighted: List<Int> = [], highlight_label: Str = "This stretch", children: view()) {
+pub view DistrictMap(
+  map: RoadMap,
+  frame: Frame,
+  highlighted: List<Int> = [],
+  highlight_label: Str = "This stretch",
+  children: view(),
+) {
   <figure class="map">
     <Zoomable label="Map of the district">
       <svg viewBox="0 0 {map_width} {map_height}">

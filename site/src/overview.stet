@@ -32,14 +32,24 @@ view Totals(pupils: List<PupilResult>) {
   <dl class="stats">
     <div><dt>"Pupils"</dt><dd>{pupils.size.with_commas()}</dd></div>
     <div><dt>"Walk"</dt><dd>{pupils.count(it => it.outcome is :walks(_)).with_commas()}</dd></div>
-    <div><dt>"Bus: too far"</dt><dd>{pupils.count(it => it.outcome is :too_far(_)).with_commas()}</dd></div>
-    <div><dt>"Bus: no safe walk"</dt><dd>{pupils.count(it => it.outcome is :no_safe_walk).with_commas()}</dd></div>
+    <div>
+      <dt>"Bus: too far"</dt><dd>{pupils.count(it => it.outcome is :too_far(_)).with_commas()}</dd>
+    </div>
+    <div>
+      <dt>"Bus: no safe walk"</dt>
+      <dd>{pupils.count(it => it.outcome is :no_safe_walk).with_commas()}</dd>
+    </div>
   </dl>
 }
 
 view Waiting(map: RoadMap, queue: List<Appeal>) {
   <div class="beside">
-    <DistrictMap map={map} frame={map_frame.around(map.corners)} highlighted={queue.map(it => it.stretch.id)} highlight_label="Challenged"/>
+    <DistrictMap
+      map={map}
+      frame={map_frame.around(map.corners)}
+      highlighted={queue.map(it => it.stretch.id)}
+      highlight_label="Challenged"
+    />
     <div class="stack">
       <h2>"Waiting for a ruling"</h2>
       <AppealList queue={queue[..min(queue.size, 3)]}/>
@@ -53,12 +63,18 @@ view FirstSteps(map: RoadMap) {
     <h2>"Set up the district"</h2>
     <ol class="list">
       <Step is_done={map.corners.size >= 2} href="/corners">"Name the corners"</Step>
-      <Step is_done={not map.stretches.is_empty()} href="/roads">"List the stretches between them"</Step>
-      <Step is_done={not map.schools.is_empty()} href="/district">"Add the schools, and check the limits"</Step>
+      <Step is_done={not map.stretches.is_empty()} href="/roads">
+        "List the stretches between them"
+      </Step>
+      <Step is_done={not map.schools.is_empty()} href="/district">
+        "Add the schools, and check the limits"
+      </Step>
       <Step is_done={false} href="/pupils">"Add the pupils"</Step>
     </ol>
     if map.corners.is_empty() {
-      <p class="muted">"Only trying it out? The sample is a made-up town, where three of the pupils are yours. It isn't meant for a desk that will hold real records."</p>
+      <p class="muted">
+        "Only trying it out? The sample is a made-up town, where three of the pupils are yours. It isn't meant for a desk that will hold real records."
+      </p>
       <button on.click={await Server.sample.load()}>"Load a sample district"</button>
     }
   </div>
@@ -66,7 +82,11 @@ view FirstSteps(map: RoadMap) {
 
 view Step(is_done: Bool, children: view(), ...a) {
   <li>
-    if is_done { <Icon name={icons.circle_check} class="success"/> } else { <Icon name={icons.circle} class="muted"/> }
+    if is_done {
+      <Icon name={icons.circle_check} class="success"/>
+    } else {
+      <Icon name={icons.circle} class="muted"/>
+    }
     <div><a ...>children()</a></div>
     if is_done { <span class="muted">"Done"</span> }
   </li>

@@ -61,12 +61,17 @@ view PupilsScreen() at "/pupils" in Shell {
       <h1>"Pupils"</h1>
       <p>"{@riders} of {@everyone.size.with_noun("pupil", "pupils")} on the bus"</p>
     </hgroup>
-    <button disabled={@riders == 0} on.click={Files.download(File([spreadsheets.bus_list(@everyone)], "bus-list.csv"))}>
+    <button
+      disabled={@riders == 0}
+      on.click={Files.download(File([spreadsheets.bus_list(@everyone)], "bus-list.csv"))}
+    >
       <Icon name={icons.download}/>
       "Bus list"
     </button>
     if @me.powers.has(:keep_records) {
-      <button on.click={@is_pasting = true}><Icon name={icons.clipboard_paste}/>"Paste pupils"</button>
+      <button on.click={@is_pasting = true}>
+        <Icon name={icons.clipboard_paste}/>"Paste pupils"
+      </button>
       <button class="primary" on.click={@is_adding = true}>
         <Icon name={icons.plus}/>"Add a pupil"
       </button>

@@ -6,7 +6,9 @@ import ./wording
 
 // Rulings on different stretches.
 pub view RulingList(listed: List<PublicRuling>) {
-  if listed.is_empty() { <p class="empty">"The committee hasn't ruled on any stretch yet."</p> }
+  if listed.is_empty() {
+    <p class="empty">"The committee hasn't ruled on any stretch yet."</p>
+  }
   <ul class="list rulings">
     for ruling in listed key ruling.stretch.id {
       <li>

@@ -23,8 +23,15 @@ pub view PasteDialog(on.close) {
       <div>
         <label>
           "Rows"
-          <textarea class="pasted" name="pasted" rows="8" required autofocus data-never-store=""
-            placeholder="Rosa Bell, 6, Tannery, Millbrook Primary, dana@example.com"></textarea>
+          <textarea
+            class="pasted"
+            name="pasted"
+            rows="8"
+            required
+            autofocus
+            data-never-store=""
+            placeholder="Rosa Bell, 6, Tannery, Millbrook Primary, dana@example.com"
+          ></textarea>
         </label>
       </div>
       <footer>
@@ -41,7 +48,13 @@ pub fn bus_list(pupils: [PupilResult]) -> Text {
   sheet.write_row(["School", "Home corner", "Pupil", "Age", "Reason"])
   riders = pupils.filter(it => it.outcome.has_ride())
   for it in riders.sorted_by(it => (it.school.name[..], it.home.name[..], it.name[..])) {
-    sheet.write_row([it.school.name, it.home.name, it.name, "{it.age}", wording.outcome(it.outcome)])
+    sheet.write_row([
+      it.school.name,
+      it.home.name,
+      it.name,
+      "{it.age}",
+      wording.outcome(it.outcome),
+    ])
   }
 
   "\u{feff}{sheet.take_text()}"  // Excel needs that mark to read accents.

@@ -33,7 +33,9 @@ view StretchScreen(id: Int) at "/roads/{id}" in Shell {
     if @me.powers.has(:keep_records) {
       <button on.click={@is_editing = true}><Icon name={icons.pencil}/>"Edit"</button>
     }
-    if @me.powers.has(:review) { <a class="button primary" href="/appeals/{id}">"Open the case"</a> }
+    if @me.powers.has(:review) {
+      <a class="button primary" href="/appeals/{id}">"Open the case"</a>
+    }
   </header>
   <div class="beside">
     <DistrictMap
@@ -43,8 +45,12 @@ view StretchScreen(id: Int) at "/roads/{id}" in Shell {
     />
     <div class="stack">
       <div class="card stack history">
-        <div class="row"><h2>"Who may walk it"</h2><span class="end"><WalkersBadge stretch={@stretch}/></span></div>
-        if @history.is_empty() { <p class="muted">"The committee hasn't ruled on this stretch, so it counts as safe."</p> }
+        <div class="row">
+          <h2>"Who may walk it"</h2><span class="end"><WalkersBadge stretch={@stretch}/></span>
+        </div>
+        if @history.is_empty() {
+          <p class="muted">"The committee hasn't ruled on this stretch, so it counts as safe."</p>
+        }
         for ruling in @history key ruling.number { <RulingText ruling={ruling}/> }
       </div>
       if not @challenged.is_empty() { <h2>"Your challenges"</h2> }

@@ -36,7 +36,12 @@ view WalkScreen(id: Text) at "/pupils/{id}" in Shell {
   </header>
   <ResultCard pupil={@pupil}/>
   <div class="beside">
-    <DistrictMap map={@roads} frame={@frame} highlighted={@walk.steps.map(step => step.id)} highlight_label="The route">
+    <DistrictMap
+      map={@roads}
+      frame={@frame}
+      highlighted={@walk.steps.map(step => step.id)}
+      highlight_label="The route"
+    >
       if @pupil.home != @pupil.school.corner {
         <Pin corner={@pupil.home} frame={@frame} label="Home"/>
       }

@@ -34,4 +34,6 @@ pub table outcome(decided: Outcome) -> Str {
   :no_safe_walk => "Bus: no safe walk"
 }
 
-pub fn signed(number: Int) -> Text { if number < 0 { "−{-number}" } else { "+{number}" } }
+pub fn signed(number: Int) -> Text {
+  if number < 0 { "−{-number}" } else { "+{number}" }
+}
