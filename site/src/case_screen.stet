@@ -68,7 +68,10 @@ view CaseScreen(id: Int) at "/appeals/{id}" in Shell {
 view CaseMap(roads: RoadMap, case: Case, changes: List<Change>) {
   homes = case.dependents.map(it => it.pupil.home)
   frame = map_frame.around(
-    homes + case.dependents.map(it => it.pupil.school.corner) + [case.stretch.from, case.stretch.to]
+    roads,
+    homes
+      + case.dependents.map(it => it.pupil.school.corner)
+      + [case.stretch.from, case.stretch.to],
   )
 
   <DistrictMap map={roads} frame={frame} highlighted={[case.stretch.id]}>

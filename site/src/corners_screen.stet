@@ -105,10 +105,13 @@ view CornerEditor(roads: RoadMap, id: Int?, saved: CornerDetails?, on.done) {
 }
 
 view PlacingMap(roads: RoadMap, edit x: Draft<measures.Across>, edit y: Draft<measures.Down>) {
+  frame = map_frame.whole(roads)
+
   // allow(a11y): The fields beside the map do the same for someone who has no pointer.
   <svg
     class="placing"
     viewBox="0 0 {map_width} {map_height}"
+    style.--marks={frame.marks}
     role="img"
     aria-label="Where the corner goes"
     on.click={
@@ -116,10 +119,10 @@ view PlacingMap(roads: RoadMap, edit x: Draft<measures.Across>, edit y: Draft<me
       @y.set((event.y / event.height * F64(map_height)).to_int_clamped(0, map_height))
     }
   >
-    for stretch in roads.stretches { <RoadLine stretch={stretch} frame={map_frame.whole}/> }
-    for corner in roads.corners { <CornerDot corner={corner} frame={map_frame.whole}/> }
+    for stretch in roads.stretches { <RoadLine stretch={stretch} frame={frame}/> }
+    for corner in roads.corners { <CornerDot corner={corner} frame={frame}/> }
     if (@x.value(), @y.value()) is (some(across), some(down)) {
-      <circle class="placed" cx={across} cy={down} r="12"/>
+      <circle class="placed" cx={across} cy={down} r={4.0 + 8.0 * frame.marks}/>
     }
   </svg>
 }

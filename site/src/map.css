@@ -2,16 +2,18 @@
 svg { display: block; width: 100%; height: auto; background: var(--land) }
 
 line { stroke-linecap: round }
-.verge { stroke: transparent; stroke-width: 26 }
-.surface { stroke: var(--road); stroke-width: 8 }
+.verge { stroke: transparent; stroke-width: calc(26px * var(--marks)) }
+.surface { stroke: var(--road); stroke-width: calc(8px * var(--marks)) }
 a:hover .verge { stroke: color-mix(in srgb, var(--route) 20%, transparent) }
 .limited .surface { stroke: var(--limited) }
 .barred .surface { stroke: var(--barred) }
-.closed .surface { stroke-width: 5; stroke-dasharray: 1 12 }
-.highlighted .verge, a:hover .highlighted .verge { stroke: var(--route); stroke-width: 18 }
+.closed .surface { stroke-width: calc(5px * var(--marks)); stroke-dasharray: 0 calc(13px * var(--marks)) }
+.highlighted .verge, a:hover .highlighted .verge { stroke: var(--route); stroke-width: calc(18px * var(--marks)) }
 .highlighted.open .surface { stroke: var(--route) }
 
 .sign, .corner, .pin { pointer-events: none }
+.sign, .corner { scale: var(--marks) }
+.pin, .home-count { scale: max(var(--marks), .6) }
 .sign .age { fill: #fff; stroke: var(--limited); stroke-width: 5 }
 .sign text { fill: #1c1917; font-size: 15px; font-weight: 700; text-anchor: middle; dominant-baseline: central }
 .sign .no-entry { fill: var(--barred); stroke: #fff; stroke-width: 2 }
@@ -38,7 +40,7 @@ a:hover .verge { stroke: color-mix(in srgb, var(--route) 20%, transparent) }
 
 @media (max-width: 40rem) {
   .corner text { font-size: 25px }
-  .sign, .pin, .home-count { scale: 1.45 }
+  .sign, .home-count { scale: calc(1.45 * var(--marks)) }
 }
 
 figcaption { display: flex; flex-wrap: wrap; gap: .25rem 1rem; margin: 0; padding: .5rem .75rem; font-size: .8rem; color: var(--muted-foreground) }

@@ -16,7 +16,7 @@ pub view DistrictMap(
 ) {
   <figure class="map">
     <Zoomable label="Map of the district">
-      <svg viewBox="0 0 {map_width} {map_height}">
+      <svg viewBox="0 0 {map_width} {map_height}" style.--marks={frame.marks}>
         for stretch in map.stretches {
           <a
             href="/roads/{stretch.id}"
@@ -86,7 +86,7 @@ view RoadSign(stretch: MapStretch, frame: Frame) {
 pub view CornerDot(corner: MapCorner, frame: Frame) {
   at = frame.place(corner)
 
-  <g class="corner" transform="translate({at.x} {at.y})">
+  <g class="corner" style.translate="{at.x}px {at.y}px">
     <circle r="7"/>
     <text y="34">{corner.name}</text>
   </g>

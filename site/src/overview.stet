@@ -46,7 +46,7 @@ view Waiting(map: RoadMap, queue: List<Appeal>) {
   <div class="beside">
     <DistrictMap
       map={map}
-      frame={map_frame.around(map.corners)}
+      frame={map_frame.around(map, map.corners)}
       highlighted={queue.map(it => it.stretch.id)}
       highlight_label="Challenged"
     />

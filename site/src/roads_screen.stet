@@ -38,7 +38,7 @@ view RoadsScreen() at "/roads" in Shell {
     <p class="empty">"The transportation office hasn't put any corners on the map yet."</p>
   } else {
     <div class="beside">
-      <DistrictMap map={@roads} frame={map_frame.around(@roads.corners)}/>
+      <DistrictMap map={@roads} frame={map_frame.around(@roads, @roads.corners)}/>
       <div class="card stack">
         <h2>"Latest rulings"</h2>
         <RulingList listed={@in_force[..min(@in_force.size, 6)]}/>

@@ -40,7 +40,7 @@ view StretchScreen(id: Int) at "/roads/{id}" in Shell {
   <div class="beside">
     <DistrictMap
       map={@roads}
-      frame={map_frame.around([@stretch.from, @stretch.to])}
+      frame={map_frame.around(@roads, [@stretch.from, @stretch.to])}
       highlighted={[id]}
     />
     <div class="stack">

@@ -21,7 +21,7 @@ view WalkScreen(id: Text) at "/pupils/{id}" in Shell {
   live walk = await Server.directions.for_pupil(id)
   live own = await Server.challenges.mine()
   live pupil = @walk.result
-  live frame = map_frame.around(corners_passed(@walk))
+  live frame = map_frame.around(@roads, corners_passed(@walk))
   var is_editing = false
 
   <title>{@pupil.name}</title>
