@@ -31,6 +31,10 @@ pub table Role.may(self, power: Power) -> Bool {
   _          | _                        => false
 }
 
+// The store's rules and the mutations both ask the table, so only these would notice a slip in it.
+claim every role: Role { role.may(:keep_records) == (role is :officer | :admin) }
+claim every role: Role { role.may(:rule) == (role is :committee) }
+
 // Whoever measures the roads doesn't also judge them.
 claim every role: Role { not (role.may(:rule) and role.may(:keep_records)) }
 claim every power: Power { not Role.parent.may(power) }
