@@ -12,7 +12,7 @@ NOTES.md has the rules, and the questions that the brief left open.
 
     ADMIN_EMAIL=you@example.com ADMIN_PASSWORD=a-long-password stet run --watch
 
-Open http://127.0.0.1:8081 and sign in. Set up your district from the first screen, or load the sample there. An admin can't rule, so invite a committee member under People. Parents join by themselves, with the address that's on their child's record. `stet run` prints the mail that it would send. It needs Node 22.15 or later, as do the tests.
+Open http://127.0.0.1:8081 and sign in. Set up your district from the first screen, or load the sample there. An admin can't rule, so invite a committee member under People. Parents join by themselves, with the address that's on their child's record. `stet run` prints the mail that it would send. It needs Node 22.15 or later, and the tests also need Chromium and Python 3.
 
     stet prove --thorough
     stet test --thorough --scripts
@@ -36,7 +36,8 @@ About privacy (src/access.stet):
 - That each screen and query hands the proved search the saved map and the right pupil, and shows its answer. Nothing about the page is proved, except which changes of result count as gaining or losing a ride.
 - That a preview gives the result that the ruling then does, and that a ruling is refused if its case has changed.
 - That nothing else gives a family away. Tests compare all that a parent is sent, with and without another family's child or challenge.
-- That the search ends, the mail, pasting pupils and starting a new year.
+- That the search ends, which is tried on a district of 900 corners and 5,000 pupils.
+- The mail, pasting pupils and starting a new year.
 
 These are checked on every change, and not proved: only one stretch joins two corners, a corner or a school that's in use stays on the map, and an account's address never changes.
 

@@ -46,7 +46,7 @@ test "the queue starts with the longest wait, and counts only the children who a
 
 test "the queue shows what's waiting, and a parent then reads the answer" with test_tabs {
   play(() => {
-    Village { office, mill_lane, .. } = village.build()
+    Village { office, mill_lane, high_street, .. } = village.build()
     (ann, bo) =
       (parent_of(office, "ann", "Ada", 7, "Farm"), parent_of(office, "bo", "Ben", 9, "Church"))
     challenge(ann, mill_lane)
@@ -66,6 +66,10 @@ test "the queue shows what's waiting, and a parent then reads the answer" with t
     expect home.texts(css(".challenge .ruling strong")) == ["Unsafe under age 8"]
     expect not home.is_visible("Waiting for a ruling")
       and not home.has_text(css(".challenge"), "Withdraw")
+
+    village.rule(member, high_street, :nobody)
+    tab.reload()
+    expect tab.texts(css(".rulings a")) == ["High Street", "Mill Lane"]
 
     village.rule(member, mill_lane, :any_age)
     home.visit("/roads/{mill_lane}")

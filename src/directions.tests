@@ -20,11 +20,14 @@ test "a parent reads their child's result, and each step of the route from home"
     ]
     expect tab.texts(css(".gauge strong")) == ["1,600 m", "1,600 m", "800 m", "3,200 m"]
     expect tab.count(css(".walked[style*='25%']")) == 1
+    expect tab.count(css(".limit[style*='100%']")) == 2
 
     tab.click("See the route for Ada")
     expect tab.texts(css(".stop")) == ["Farm", "Mill", "Gate"]
     expect tab.texts(css(".step a")) == ["Farm Track", "Mill Lane"]
     expect tab.texts(css(".step small")) == ["900 m", "700 m"]
+    expect tab.attribute(css(".pin", text: "Home"), "style")
+      == tab.attribute(css(".corner", text: "Farm"), "style")
     expect tab.count(css(".highlighted")) == 2
     for id in [farm_track, mill_lane] {
       expect tab.count(css(".highlighted[data-stretch='{id}']")) == 1
@@ -43,6 +46,7 @@ test "an open screen shows the detour when a stretch is closed, and then that th
     expect scenarios.becomes_true(15s, () => tab.is_visible("Ada gets the bus"))
     expect tab.is_visible("The shortest safe walk is 700 m over the limit at age 7.")
     expect tab.texts(css(".stop")) == ["Farm", "Mill", "Church", "Gate"]
+    expect tab.count(css(".limit[style*='69%']")) == 1  // 1,600 of 2,300
     expect tab.texts(css(".avoided a")) == ["Mill Lane"]
 
     close(office, high_street)

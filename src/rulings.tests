@@ -188,7 +188,11 @@ test "a member sees who each age would give a ride, and then rules" with test_ta
       and bars[4..6] == ["+1", "+1"]
       and bars[6..].all(it => it == "+2")
 
+    expect tab.count(css(".bar[style*='28px']")) == 2
+      and tab.count(css(".bar[style*='56px']")) == 14
+
     choose(tab, "8")
+    expect tab.texts(css(".rung:has(.today:not(:empty)) strong")) == ["Any"]
     expect tab.texts(css(".stats dd")) == ["1", "0", "1", "0"]
     expect tab.texts(css(".home-count")) == ["+1"]
     expect table_rows(tab) == [
