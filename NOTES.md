@@ -46,3 +46,6 @@ Families:
 - A stretch that has been challenged or ruled on can be closed, but not removed.
 - A ruling is mailed, once to each address, to those who challenged and to the parents of each child who gains a ride, loses one or has a new route to walk. The mail names no child. Nothing is mailed when the office changes a record.
 - Pasted pupils are added all together or not at all. A row with the same name and home corner as a listed pupil is refused.
+- There's one limit for younger children and one for older. A new district starts with 1,600 m under age 9, and 3,200 m from then on.
+- Lengths are whole meters, and ages run from 3 to 21. A new year can't start while a pupil is 21.
+- The committee may rule on a stretch that nobody has challenged, as when a sidewalk has been built.

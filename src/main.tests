@@ -1,8 +1,8 @@
-// Scenes run the real main on a simulated network, disk and clock. items.tests has examples.
+// Scenes run the real main on a simulated network, disk and clock. Most start from village.tests.
 import server/scenarios
 import ./account { joined }  // These are here so that stet eval has them.
 
-// Starts the server and runs a scene. Put any settings that the server needs here, as in "LIMIT=5".
+// Starts the server and runs a scene.
 pub fn play(scene: fn()) {
   settings: [Str] = [
     "ADMIN_EMAIL=admin@example.com",

@@ -61,8 +61,9 @@ test "every corner that a frame is put around is in the picture" (
   spots: List<(measures.Across, measures.Down)>,
 ) {
   corners = spots.map(((x, y)) => MapCorner { id: 0, name: "", x, y })
+  frame = around(RoadMap { corners, stretches: [], schools: [] }, corners)
   for corner in corners {
-    point = around(RoadMap { corners, stretches: [], schools: [] }, corners).place(corner)
+    point = frame.place(corner)
     expect 89.0 < point.x < 911.0 and 89.0 < point.y < 611.0
   }
 }
