@@ -1,10 +1,12 @@
 import test_tabs { open_tab }
 import server/scenarios { TestClient, anonymous, checkpoint }
-import ./account { mailed_code, signed_in }
+import ./account { joined, mailed_code, signed_in }
 import ./main { play }
 import ./people
 import ./reset
+import ./results
 import ./roles { Role }
+import ./village
 
 // Returns someone whom the admin has invited, and their account's id.
 pub fn invited(name: Str, role: Role = :parent) -> (TestClient, Text) {
@@ -58,5 +60,21 @@ test "an admin can disable another, even the first, but not themselves" with sce
     ann.send(Server.people.set_disabled(id_of(ann, "admin"), true))
     expect first.send(Server.people.list()) fails e and e.kind is :signed_out
     expect ann.send(Server.people.set_disabled(ann_id, true)) fails e and e.kind is :forbidden
+  })
+}
+
+test "a withdrawn invitation leaves its address, and its child, to whoever shows that it's theirs"
+    with scenarios {
+  play(() => {
+    (admin, since) = (village.build().office, checkpoint())
+    _ = village.add_pupil(admin, "Ada", 7, "Farm", parent: "ann")
+    admin.send(Server.people.invite("Ann", "ann@example.com", :parent))
+    admin.send(Server.people.invite("Ann Again", "ANN@example.com", :parent))
+    scenarios.wait(1m)
+    code = mailed_code("ann", since)
+    admin.send(Server.people.withdraw(id_of(admin, "ann")))
+    expect anonymous().send(Server.reset.set_password(code, "a-password")) fails _
+    expect joined("ann").send(Server.results.my_children()).map(it => it.name) == ["Ada"]
+    expect admin.send(Server.people.withdraw(id_of(admin, "ann"))) fails e and e.code == "in_use"
   })
 }

@@ -30,6 +30,10 @@ pub State is saved_state.Stored {
       role.may(:manage_people) or only_own_account_changes(before, after, user_id),
     )
     tx.guard_rule("an account's address never changes", addresses_stay(before, after))
+    tx.guard_rule(
+      "an account has just the address that it has shown is its own",
+      addresses_follow_accounts(before, after, tx.members),
+    )
 
     by_office = role.may(:keep_records) or records_stay(before, after)
     kept_by_office = tx.keeps_rule("only the office changes the records", by_office)
@@ -107,6 +111,17 @@ fn only_own_account_changes(before: State, after: State, user_id: Str) -> Bool {
 // Changing one would show someone another family's children.
 fn addresses_stay(before: State, after: State) -> Bool {
   after.addresses.all_changes(before.addresses, (_, was, now) => was is none or now is none)
+}
+
+// An address only goes when its account does, so it can't be taken away and then put back as
+// another family's.
+fn addresses_follow_accounts(before: State, after: State, accounts: members.Members) -> Bool {
+  after.addresses.all_changes(before.addresses, (id, _, now) => is_own(now, accounts.get(id)))
+}
+
+fn is_own(address: Text?, account: members.Member?) -> Bool {
+  member = account else return address is none
+  not member.unconfirmed and address == spelling.address(member.name)
 }
 
 // ## The office's records

@@ -46,15 +46,21 @@ fn main_street() -> Stretch {
 
 // Returns whether the rules let someone who has this role make this edit to the sample.
 fn is_allowed(role: Role, user_id: Str = "ann", make_edit: fn(edit State)) -> Bool {
+  broken_by(role, user_id: user_id, make_edit) is none
+}
+
+// Returns the name of the first rule that the edit breaks.
+fn broken_by(role: Role, user_id: Str = "ann", make_edit: fn(edit State)) -> Text? {
   before = sample_state()
   var after = copy before, tx = saved_state.fake_tx(user_id, Moment.epoch(), role.rank())
   make_edit(edit after)
   saved_state.run_rules(before, after, edit tx)
-  tx.broken_rule is none
+  tx.broken_rule.map(it => "{it}")
 }
 
 test "only an admin can set someone else's name or address" {
-  expect not is_allowed(:officer, db => db.addresses.put("bo", "bo@example.com"))
+  expect broken_by(:officer, db => db.addresses.put("bo", "bo@example.com"))
+    == "only an admin can set someone else's name or address"
   expect is_allowed(:parent, db => db.names.put("ann", "Ann"))
   expect is_allowed(:admin, db => db.names.put("bo", "Bo"))
   expect not is_allowed(each(:parent, :committee, :officer), db => db.names.put("bo", "Bo"))
@@ -90,7 +96,35 @@ test "every corner that's in use is on the map" {
 }
 
 test "an account's address never changes" {
-  expect not is_allowed(each(:parent, :admin), db => db.addresses.put("ann", "bo@example.com"))
+  expect broken_by(each(:parent, :admin), db => db.addresses.put("ann", "bo@example.com"))
+    == "an account's address never changes"
+}
+
+// Like `is_allowed`, for an admin's change to the account of Cy@example.com, who has been invited.
+fn may_set_address(was: Text?, now: Text?) -> Bool {
+  var tx = saved_state.fake_tx("admin", Moment.epoch(), Role.admin.rank())
+  cy = members.add_account(edit tx, "Cy@example.com", members.no_password(), database).id
+  var before = sample_state()
+  if was is some(address) { before.addresses.put(cy, address) }
+  var after = copy before
+  if now is some(address) { after.addresses.put(cy, address) } else { after.addresses.remove(cy) }
+  saved_state.run_rules(before, after, edit tx)
+  tx.broken_rule is none
+}
+
+test "an account has just the address that it has shown is its own" {
+  expect may_set_address(none, "cy@example.com")
+
+  // These two changes together would show Cy another family's child, and each is refused.
+  expect not may_set_address("cy@example.com", none)
+  expect not may_set_address(none, "ann@example.com")
+
+  // Nobody in the sample has an account, as after an invitation is withdrawn.
+  expect is_allowed(:admin, db => db.addresses.remove("ann"))
+  expect not is_allowed(:admin, db => db.addresses.put("bo", "bo@example.com"))
+
+  only_typed = members.Member { id: "cy", name: "ann@example.com", role: 0, unconfirmed: true }
+  expect not is_own("ann@example.com", only_typed)
 }
 
 test "a pupil's home and school are on the map" {
