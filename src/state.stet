@@ -36,6 +36,11 @@ pub type State {
     store.Table(),
 }
 
+// What a private row holds. Only a claim can call this.
+pub spec fn inside<T: Copy>(stored: Private<T>) -> T? {
+  stored.read(private_rows.read_as(stored.owner))
+}
+
 pub data StretchIndexes { ends: store.Index<(Int, Int)>, corner: store.Index<Int> }
 
 pub StretchIndexes is store.Indexes<Int, Stretch> {
@@ -55,6 +60,11 @@ pub data PupilIndexes {
 
 pub PupilIndexes is store.Indexes<Text, Private<Pupil>> {
   fn add_keys(edit self, _id: Text, stored: Private<Pupil>) {
+    claim every address: Text {
+      @parent.has(address)
+        == (old @parent.has(address) or inside(stored)?.parents.has(address) == true)
+    }
+
     for address in stored.read_for_index(@parent).parents { @parent.add(address) }
     @home.add(stored.read_for_index(@home).home)
     @school.add(stored.read_for_index(@school).school)
