@@ -7,10 +7,10 @@ import ../share/measures { Reason }
 import ./access
 import ./road_map
 import ./road_map { MapStretch }
-import ./rows { Challenge }
+import ./rows { Challenge, ChallengeKey }
 import ./rulings
 import ./rulings { PublicRuling }
-import ./state { State }
+import ./state { State, inside }
 import ./stretches
 
 // `round` is how many rulings the stretch had when it was challenged.
@@ -27,6 +27,11 @@ pub data OwnChallenges { may_challenge: Bool, made: List<OwnChallenge> }
 
 // Gives the newest first.
 export query mine(user: User, db: State) -> OwnChallenges {
+  // This holds for staff too, whom `access.challenge` would give anyone's.
+  claim if succeeds {
+    every it in result.made { is_own(db, user, it) }
+  }
+
   var made = List<OwnChallenge>()
   for key in db.challenges.all_with_key(it => it.author, user.id).keys() {
     Challenge { hazard, reason, made_at } = access.challenge(db, user, key)
@@ -41,6 +46,16 @@ export query mine(user: User, db: State) -> OwnChallenges {
   }
 }
 
+spec fn is_own(db: State, user: User, shown: OwnChallenge) -> Bool {
+  any key: ChallengeKey {
+    db.challenges.row(key) is some(saved)
+      and saved.owner == user.id
+      and inside(saved) is some(challenge)
+      and (key.1, challenge.hazard, challenge.reason, challenge.made_at)
+        == (shown.round, shown.hazard, shown.reason, shown.made_at)
+  }
+}
+
 // A parent who hasn't seen the latest ruling is shown it first, since it may be all that they want.
 export mutation make(
   user: User,
@@ -51,6 +66,19 @@ export mutation make(
   hazard: Hazard,
   reason: Reason,
 ) {
+  spec slot = (stretch_id, seen_rulings.value, user.id)
+  claim succeeds
+    == ((any id: Text { access.is_own_child(old db, user, id) })
+      and (old db).stretches.row(stretch_id) is some(road)
+      and road.rulings_made == seen_rulings.value
+      and road.walkers is not :nobody
+      and (old db).challenges.row(slot) is none)
+
+  claim if succeeds {
+    db.challenges.row(slot) is some(saved)
+      and inside(saved) == Challenge { hazard, reason, made_at: tx.now }
+  }
+
   if not access.may_challenge(db, user) {
     fail calls.forbidden("Only the parent of a pupil on the register can challenge a stretch.")
   }
@@ -73,6 +101,12 @@ export mutation make(
 }
 
 export mutation withdraw(user: User, edit db: State, stretch_id: Int, round: Int) {
+  claim succeeds
+    == ((old db).challenges.row((stretch_id, round, user.id)) is not none
+      and db.stretches.row(stretch_id)?.rulings_made == round)
+
+  claim if succeeds { db.challenges.row((stretch_id, round, user.id)) is none }
+
   key = (stretch_id, round, user.id)
   if not db.challenges.has(key) { fail calls.not_found("You have no such challenge.") }
   if stretches.find(db, stretch_id).rulings_made != round {

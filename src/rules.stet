@@ -55,6 +55,12 @@ pub State is saved_state.Stored {
     )
     proved require kept_authors
 
+    kept_for_parents = tx.keeps_rule(
+      "only the parent of a pupil makes a challenge",
+      only_parents_challenge(before, after),
+    )
+    proved require kept_for_parents
+
     kept_answered = tx.keeps_rule(
       "a challenge that has been answered never changes",
       only_waiting_challenges_change(before, after),
@@ -168,6 +174,15 @@ fn corners_exist(before: State, after: State) -> Bool {
 fn only_own_challenges_change(before: State, after: State, user_id: Str) -> Bool {
   after.challenges.all_changes(before.challenges, ((_, _, author), _, now) => {
     author == user_id and (now is none or now?.owner == user_id)
+  })
+}
+
+// Someone whose child has left the register can still withdraw theirs.
+fn only_parents_challenge(before: State, after: State) -> Bool {
+  after.challenges.all_changes(before.challenges, ((_, _, author), _, now) => {
+    now is none
+      or (after.addresses.get(author) is some(address)
+        and after.pupils.count_by(it => it.parent, address) > 0)
   })
 }
 

@@ -11,6 +11,7 @@ fn sample_state() -> State {
   sample.schools.insert(20, School { name: "School", corner: 4 })
   sample.pupils.insert("ada", pupil_at(5, 20))
   sample.addresses.insert("ann", "ann@example.com")
+  sample.addresses.insert("di", "di@example.com")
   sample.challenges.insert((10, 0, "bo"), challenge_by("bo"))
   sample.stretches.insert(12, Stretch { id: 12, road: "High Road", from: 1, to: 6, meters: 80 })
   add_ruling(edit sample, 12, "mo")
@@ -135,9 +136,21 @@ test "a pupil's home and school are on the map" {
 
 test "only its author makes or withdraws a challenge" (role: Role) {
   expect is_allowed(role, db => db.challenges.put((10, 0, "ann"), challenge_by("ann")))
-  expect not is_allowed(role, db => db.challenges.put((10, 0, "cy"), challenge_by("cy")))
+  expect broken_by(role, db => db.challenges.put((10, 0, "cy"), challenge_by("cy")))
+    == "only its author makes or withdraws a challenge"
   expect not is_allowed(role, db => db.challenges.put((10, 0, "ann"), challenge_by("cy")))
   expect not is_allowed(role, db => db.challenges.remove((10, 0, "bo")))
+}
+
+test "only the parent of a pupil makes a challenge" (role: Role) {
+  // Di has no child on the register, and Cy has no address.
+  author = each("di", "cy")
+  expect broken_by(
+    role,
+    user_id: author,
+    db => db.challenges.put((10, 0, author), challenge_by(author)),
+  ) == "only the parent of a pupil makes a challenge"
+  expect is_allowed(role, user_id: "bo", db => db.challenges.remove((10, 0, "bo")))
 }
 
 test "a challenge that has been answered never changes" {
