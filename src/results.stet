@@ -2,7 +2,8 @@
 import server/backend { User }
 import ../share/outcomes { Outcome }
 import ./access
-import ./rides { Planner, Trip }
+import ./access { is_own_child, is_staff, registered }
+import ./rides { Planner, Trip, is_due }
 import ./road_map
 import ./road_map { MapCorner, MapSchool }
 import ./rows { Pupil }
@@ -18,15 +19,52 @@ pub data PupilResult {
   outcome: Outcome,
 }
 
+// Whether `shown` is true of the pupil who has its id, on the map as it's saved.
+pub spec fn is_right(db: State, shown: PupilResult) -> Bool {
+  registered(db, shown.id) is some(pupil)
+    and describes(db, pupil, shown)
+    and trip_for(db, pupil) is some(trip)
+    and is_due(db.roads(), db.limits, trip, shown.outcome)
+}
+
+spec fn describes(db: State, pupil: Pupil, shown: PupilResult) -> Bool {
+  (shown.name, shown.age, shown.limit) == (pupil.name, pupil.age, db.limits.at(pupil.age))
+    and (shown.home.id, shown.school.id) == (pupil.home, pupil.school)
+    and db.schools.row(pupil.school)?.corner == shown.school.corner.id
+}
+
+pub spec fn trip_for(db: State, pupil: Pupil) -> Trip? {
+  Trip { age: pupil.age, home: pupil.home, school: (try db.schools.row(pupil.school)).corner }
+}
+
 export query everyone(user: User, db: State) -> List<PupilResult> {
+  claim succeeds == is_staff(user)
+  claim if succeeds {
+    result.map(it => it.id) == db.pupils.entries().map(it => it.0)
+  }
+
+  claim if succeeds {
+    every shown in result { is_right(db, shown) }
+  }
+
   of_each(db, access.all_pupils(db, user))
 }
 
 export query my_children(user: User, db: State) -> List<PupilResult> {
+  claim succeeds
+    and every shown in result { is_own_child(db, user, shown.id) and is_right(db, shown) }
+  claim succeeds and every id: Text {
+    if is_own_child(db, user, id) { result.any(it => it.id == id) }
+  }
+
   of_each(db, access.own_children(db, user))
 }
 
 pub fn of_each(db: State, pupils: [(Text, Pupil)]) -> List<PupilResult> {
+  proved require every (id, pupil) in pupils { registered(db, id) == pupil }
+  claim result.map(it => it.id) == pupils.map(it => it.0)
+  claim every shown in result { is_right(db, shown) }
+
   map = db.stretches.all().values()
   var planner = Planner(map, db.limits), found = List<PupilResult>()
   for (id, pupil) in pupils {
@@ -37,11 +75,15 @@ pub fn of_each(db: State, pupils: [(Text, Pupil)]) -> List<PupilResult> {
 }
 
 pub fn trip_of(db: State, pupil: Pupil) -> Trip {
+  claim trip_for(db, pupil) == result
+
   school = db.schools.get(pupil.school) else panic("a school that has pupils is on the map")
   Trip { age: pupil.age, home: pupil.home, school: school.corner }
 }
 
 pub fn describe(db: State, id: Str, pupil: Pupil, outcome: Outcome) -> PupilResult {
+  claim result.id == id and result.outcome == outcome and describes(db, pupil, result)
+
   PupilResult {
     id,
     name: pupil.name,

@@ -24,6 +24,7 @@ pub type Planner {
 
 pub fn Planner.new(map: [Stretch], limits: Limits) -> Planner {
   from map
+  claim result.map == map and result.limits == limits
 
   Planner { map, limits }
 }
@@ -47,6 +48,10 @@ pub fn Planner.plan(edit self, trip: Trip) -> Plan {
     if can_walk(@map, trip, other) { length(other) > @limits.at(trip.age) }
   })
 
+  // All of that in one line, for the code that passes the outcome on.
+  claim is_due(@map, @limits, trip, result.outcome)
+  claim if result.outcome is :no_safe_walk { result.steps.is_empty() }
+
   // The harms: a child is sent down an unsafe road, or is left with no walk and no bus.
   claim every step in result.steps {
     @map.has(step) and step.walkers.include(trip.age) and not step.is_closed
@@ -64,6 +69,23 @@ pub fn Planner.plan(edit self, trip: Trip) -> Plan {
   }
 }
 
-spec fn can_walk(map: [Stretch], trip: Trip, steps: [Stretch]) -> Bool {
+pub spec fn can_walk(map: [Stretch], trip: Trip, steps: [Stretch]) -> Bool {
   is_safe_walk(map, trip.age, trip.home, trip.school, steps)
+}
+
+// Whether this is the outcome that the district's rules give the trip.
+pub spec fn is_due(map: [Stretch], limits: Limits, trip: Trip, outcome: Outcome) -> Bool {
+  opaque
+  match outcome {
+    :walks(meters) => is_shortest(map, trip, meters) and meters <= limits.at(trip.age)
+    :too_far(meters) => is_shortest(map, trip, meters) and meters > limits.at(trip.age)
+    :no_safe_walk => every steps: [Stretch] { not can_walk(map, trip, steps) }
+  }
+}
+
+pub spec fn is_shortest(map: [Stretch], trip: Trip, meters: Int) -> Bool {
+  (any steps: [Stretch] { can_walk(map, trip, steps) and length(steps) == meters })
+    and (every steps: [Stretch] {
+      if can_walk(map, trip, steps) { length(steps) >= meters }
+    })
 }

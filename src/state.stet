@@ -103,6 +103,9 @@ pub const store_options: saved_state.Options = saved_state.Options {
   },
 }
 
+// The stretches that every walk is planned on.
+pub spec fn State.roads(self) -> [Stretch] { @stretches.entries().map(entry => entry.1) }
+
 pub fn State.uses_corner(self, id: Int) -> Bool {
   @stretches.count_by(it => it.corner, id) > 0
     or @pupils.count_by(it => it.home, id) > 0
