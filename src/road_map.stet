@@ -43,7 +43,18 @@ pub fn school(db: State, id: Int) -> MapSchool {
   MapSchool { id, name: saved.name, corner: corner(db, saved.corner) }
 }
 
+// Whether `shown` is this stretch, with its corners in either order.
+pub spec fn shows(shown: MapStretch, saved: Stretch) -> Bool {
+  (shown.id, shown.road, shown.meters) == (saved.id, saved.road, saved.meters)
+    and (shown.is_closed, shown.walkers) == (saved.is_closed, saved.walkers)
+    and saved.touches(shown.from.id)
+    and saved.other_end(shown.from.id) == shown.to.id
+}
+
 pub fn stretch(db: State, saved: Stretch) -> MapStretch {
+  claim shows(result, saved) and result.from.id == saved.from
+  claim result.rulings_made == saved.rulings_made
+
   Stretch { id, road, from, to, meters, is_closed, walkers, rulings_made } = saved
   MapStretch {
     id,
