@@ -7,6 +7,12 @@ import ./outcomes { Outcome }
 pub data Stake { age: Age, if_allowed: Outcome, if_barred: Outcome }
 
 pub fn Stake.under(self, walkers: Walkers) -> Outcome {
+  claim if walkers is :any_age { result == @if_allowed }
+  claim if walkers is :nobody { result == @if_barred }
+  claim if walkers is :from_age(youngest) {
+    result == if @age < youngest { @if_barred } else { @if_allowed }
+  }
+
   if walkers.include(@age) { @if_allowed } else { @if_barred }
 }
 

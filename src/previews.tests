@@ -1,12 +1,21 @@
 type CornerNumber = Int where 0 <= it <= 4
 type Length = Int where 1 <= it <= 9
-data Drawn { from: CornerNumber, to: CornerNumber, meters: Length, walkers: Walkers }
 
-test "a preview gives the result that the ruling then does" (
+data Drawn {
+  from: CornerNumber,
+  to: CornerNumber,
+  meters: Length,
+  walkers: Walkers,
+  is_closed: Bool,
+}
+
+data DrawnTrip { age: measures.Age, home: CornerNumber, school: CornerNumber }
+
+test "a preview gives each pupil the result that the ruling then does" (
   drawn: [Drawn; 6],
+  has_closures: Bool,
   ruling: Walkers,
-  age: measures.Age,
-  home: CornerNumber,
+  drawn_trips: [DrawnTrip; 4],
 ) {
   var map = List<Stretch>()
   for id, it in drawn {
@@ -17,15 +26,20 @@ test "a preview gives the result that the ruling then does" (
       from: it.from,
       to,
       meters: it.meters,
+      is_closed: has_closures and it.is_closed,
       walkers: it.walkers,
     })
   }
 
-  (small_limits, trip) =
-    (Limits { younger: 6, older_from: 10, older: 12 }, Trip { age, home, school: 0 })
+  small_limits = Limits { younger: 6, older_from: 10, older: 12 }
+  trips = drawn_trips.map(it => Trip { age: it.age, home: it.home, school: it.school })
   ruled_on = each(0..6)
-  stake = copy stakes_in(map, small_limits, ruled_on, [trip])[0]
+  stakes = stakes_in(map, small_limits, ruled_on, trips)
+  if map[ruled_on].is_closed { expect stakes.all(it => it.if_allowed == it.if_barred) }
+
   map[ruled_on].walkers = ruling
-  var planner = Planner(map, small_limits)
-  expect stake.under(ruling) == planner.plan(trip).outcome
+  for at, trip in trips {
+    var planner = Planner(map, small_limits)
+    expect stakes[at].under(ruling) == planner.plan(trip).outcome
+  }
 }

@@ -4,7 +4,7 @@ import ../share/limits { Limits }
 import ../share/measures { Age }
 import ../share/outcomes { Outcome }
 import ./rows { Stretch }
-import ./walks { Search, is_safe_walk, length }
+import ./walks { Search, are_alike, is_safe_walk, length }
 
 // All that a ride depends on, about one child. `home` and `school` are corners.
 pub data Trip { age: Age, home: Int, school: Int }
@@ -88,4 +88,28 @@ pub spec fn is_shortest(map: [Stretch], trip: Trip, meters: Int) -> Bool {
     and (every steps: [Stretch] {
       if can_walk(map, trip, steps) { length(steps) >= meters }
     })
+}
+
+// A child's outcome depends only on where they may walk.
+pub proof fn same_outcome(one: [Stretch], other: [Stretch], limits: Limits, trip: Trip) {
+  require are_alike(one, other, trip.age)
+  claim every outcome: Outcome {
+    is_due(one, limits, trip, outcome) == is_due(other, limits, trip, outcome)
+  }
+
+  same_lengths(one, other, trip)
+  same_lengths(other, one, trip)
+}
+
+proof fn same_lengths(one: [Stretch], other: [Stretch], trip: Trip) {
+  require are_alike(one, other, trip.age)
+  claim every steps: [Stretch] {
+    if can_walk(one, trip, steps) {
+      any same: [Stretch] {
+        can_walk(other, trip, same) and length(same) == length(steps)
+      }
+    }
+  } by {
+    walks.same_walk(one, other, trip.age, trip.home, trip.school, steps)
+  }
 }

@@ -198,3 +198,35 @@ proof fn one_more_step(
     one_more_step(map, age, steps[0].other_end(from), to, steps[1..], step)
   }
 }
+
+// ## Two maps that are the same to one age
+
+pub spec fn are_alike(one: [Stretch], other: [Stretch], age: Age) -> Bool {
+  one.size == other.size and every i in 0..one.size {
+    (one[i].from, one[i].to, one[i].meters) == (other[i].from, other[i].to, other[i].meters)
+      and is_safe(one[i], age) == is_safe(other[i], age)
+  }
+}
+
+// The stretches that stand on the other map where these stand on the first.
+pub spec fn carried(steps: [Stretch], one: [Stretch], other: [Stretch]) -> [Stretch] {
+  steps.map(step => other.get(one.find(step) else 0) else step)
+}
+
+pub proof fn same_walk(
+  one: [Stretch],
+  other: [Stretch],
+  age: Age,
+  from: Int,
+  to: Int,
+  steps: [Stretch],
+) {
+  require are_alike(one, other, age) and is_safe_walk(one, age, from, to, steps)
+  claim is_safe_walk(other, age, from, to, carried(steps, one, other))
+  claim length(carried(steps, one, other)) == length(steps)
+
+  if steps.size > 0 {
+    same_walk(one, other, age, steps[0].other_end(from), to, steps[1..])
+    prove carried(steps, one, other)[1..] == carried(steps[1..], one, other)
+  }
+}
