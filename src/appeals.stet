@@ -4,13 +4,17 @@ import json { Json }
 import sha256
 import server/backend { User }
 import ../share/hazards { Hazard }
+import ../share/measures { Walkers }
+import ../share/outcomes { Outcome }
 import ../share/stakes { Stake }
 import ./access
+import ./access { registered }
 import ./account
 import ./previews
+import ./previews { after_ruling, foretells }
 import ./results
 import ./results { PupilResult }
-import ./rides { Planner }
+import ./rides { Planner, is_due }
 import ./road_map
 import ./road_map { MapStretch }
 import ./rows { Challenge, Stretch }
@@ -74,7 +78,33 @@ pub data Case {
   refusal: Text?,  // why this reader may not rule
 }
 
+// Whether the list has everyone whose result any ruling on the stretch could change, each with
+// their result today and the one that each ruling would give them.
+pub spec fn is_whole_story(db: State, stretch_id: Int, listed: [Dependent]) -> Bool {
+  (every it in listed { is_foretold(db, stretch_id, it) }) and every id: Text {
+    listed.any(it => it.pupil.id == id) or is_unaffected(db, stretch_id, id)
+  }
+}
+
+pub spec fn is_foretold(db: State, stretch_id: Int, listed: Dependent) -> Bool {
+  results.is_right(db, listed.pupil)
+    and results.trip_by_id(db, listed.pupil.id) is some(trip)
+    and foretells(listed.stake, db.roads(), db.limits, stretch_id, trip)
+}
+
+pub spec fn is_unaffected(db: State, stretch_id: Int, id: Str) -> Bool {
+  trip = results.trip_by_id(db, id) else return true
+  any today: Outcome {
+    is_due(db.roads(), db.limits, trip, today) and every walkers: Walkers {
+      is_due(after_ruling(db.roads(), stretch_id, walkers), db.limits, trip, today)
+    }
+  }
+}
+
 export query case_for(user: User, db: State, stretch_id: Int) -> Case {
+  claim succeeds == (access.is_staff(user) and db.stretches.row(stretch_id) is not none)
+  claim if succeeds and db.is_valid() { is_whole_story(db, stretch_id, result.dependents) }
+
   build_case(db, user, stretch_id)
 }
 
@@ -106,16 +136,36 @@ fn submissions(db: State, user: User, stretch: Stretch) -> List<Submission> {
 }
 
 fn dependents_on(db: State, user: User, stretch: Stretch) -> List<Dependent> {
+  claim succeeds == access.is_staff(user)
+  claim if succeeds and db.is_valid() and db.stretches.row(stretch.id) == stretch {
+    is_whole_story(db, stretch.id, result)
+  }
+
   pupils = access.all_pupils(db, user)
   trips = pupils.map(((_, pupil)) => results.trip_of(db, pupil))
+  spec is_saved = db.is_valid() and db.stretches.row(stretch.id) == stretch
+  prove if is_saved {
+    after_ruling(db.roads(), stretch.id, stretch.walkers) == db.roads()
+  }
+
   var found = List<Dependent>()
   for at, stake in previews.stakes_in(db.stretches.all().values(), db.limits, stretch.id, trips) {
-    if stake.if_allowed == stake.if_barred { continue }
+    invariant if is_saved {
+      every it in found { is_foretold(db, stretch.id, it) }
+    }
+
+    invariant if is_saved {
+      every (id, _) in pupils[..at] {
+        found.any(it => it.pupil.id == id) or is_unaffected(db, stretch.id, id)
+      }
+    }
+
     (id, pupil) = pupils[at]
-    found.push(Dependent {
-      pupil: results.describe(db, id, pupil, stake.under(stretch.walkers)),
-      stake,
-    })
+    today = stake.under(stretch.walkers)
+    prove results.trip_by_id(db, id) == trips[at]
+    prove if is_saved { is_due(db.roads(), db.limits, trips[at], today) }
+    if stake.if_allowed == stake.if_barred { continue }
+    found.push(Dependent { pupil: results.describe(db, id, pupil, today), stake })
   }
 
   found

@@ -37,6 +37,8 @@ pub spec fn trip_for(db: State, pupil: Pupil) -> Trip? {
   Trip { age: pupil.age, home: pupil.home, school: (try db.schools.row(pupil.school)).corner }
 }
 
+pub spec fn trip_by_id(db: State, id: Str) -> Trip? { trip_for(db, try registered(db, id)) }
+
 export query everyone(user: User, db: State) -> List<PupilResult> {
   claim succeeds == is_staff(user)
   claim if succeeds {

@@ -83,6 +83,10 @@ pub State is saved_state.Stored {
       no_own_challenge_is_answered(before, after, user_id),
     )
     proved require kept_impartial
+
+    if not tx.skips_proof {
+      proved require if before.is_valid() { after.is_valid() }
+    }
   }
 
   // A release also tests these on the rows that it starts with.

@@ -106,6 +106,15 @@ pub const store_options: saved_state.Options = saved_state.Options {
 // The stretches that every walk is planned on.
 pub spec fn State.roads(self) -> [Stretch] { @stretches.entries().map(entry => entry.1) }
 
+// Every change is proved to keep this true, and `State.invariants` tests it on the saved rows.
+pub spec fn State.is_valid(self) -> Bool {
+  every id: Int {
+    if @stretches.row(id) is some(stretch) { stretch.id == id }
+  }
+}
+
+pub proof fn new_state_is_valid() { claim State {}.is_valid() }
+
 pub fn State.uses_corner(self, id: Int) -> Bool {
   @stretches.count_by(it => it.corner, id) > 0
     or @pupils.count_by(it => it.home, id) > 0
