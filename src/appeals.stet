@@ -105,10 +105,22 @@ export query case_for(user: User, db: State, stretch_id: Int) -> Case {
   claim succeeds == (access.is_staff(user) and db.stretches.row(stretch_id) is not none)
   claim if succeeds and db.is_valid() { is_whole_story(db, stretch_id, result.dependents) }
 
+  // The fingerprint is a hash of what's sent with it, and leaves out no pupil's stake.
+  claim if succeeds {
+    result.fingerprint == digest(Evidence {
+      stretch: result.stretch.id,
+      rulings_made: result.stretch.rulings_made,
+      challenges: result.challenges,
+      stakes: result.dependents.map(it => (it.pupil.id, it.stake)),
+    })
+  }
+
   build_case(db, user, stretch_id)
 }
 
 pub fn build_case(db: State, user: User, stretch_id: Int) -> Case {
+  claim if succeeds and db.is_valid() { is_whole_story(db, stretch_id, result.dependents) }
+
   access.permit(user, :review)
   saved = stretches.find(db, stretch_id)
   (challenges, dependents) = (submissions(db, user, saved), dependents_on(db, user, saved))
@@ -182,12 +194,12 @@ data Evidence {
 Evidence is Json
 
 fn fingerprint_of(stretch: Stretch, challenges: [Submission], dependents: [Dependent]) -> Text {
-  evidence = Evidence {
+  digest(Evidence {
     stretch: stretch.id,
     rulings_made: stretch.rulings_made,
     challenges,
     stakes: dependents.map(it => (it.pupil.id, it.stake)),
-  }
-
-  codec.hex(sha256.sha256(json.encode(evidence)))
+  })
 }
+
+fn digest(evidence: Evidence) -> Text { codec.hex(sha256.sha256(json.encode(evidence))) }

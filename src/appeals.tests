@@ -77,3 +77,16 @@ test "the queue shows what's waiting, and a parent then reads the answer" with t
       == ["Safe at any age", "Unsafe under age 8 (since replaced)"]
   })
 }
+
+test "evidence that differs in any one part has another fingerprint" (
+  one: Evidence,
+  other: Evidence,
+) {
+  mixed = each(
+    Evidence { ..one, stretch: other.stretch },
+    Evidence { ..one, rulings_made: other.rulings_made },
+    Evidence { ..one, challenges: other.challenges },
+    Evidence { ..one, stakes: other.stakes },
+  )
+  expect (digest(mixed) == digest(one)) == (mixed == one)
+}

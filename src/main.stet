@@ -1,6 +1,7 @@
 // Starts the server, which embeds the built page. Its settings are HOST, PORT, HOSTS, DATA,
 // STET_BEHIND_PROXY, ADMIN_EMAIL, ADMIN_PASSWORD and those in mail_settings.stet.
 
+import calls
 import cores
 import settings
 import system
@@ -15,6 +16,7 @@ import server/saved_state
 import ./access
 import ./people
 import ./routes
+import ./rulings
 import ./state { database }
 
 // Only these can look inside a private row. This doesn't cover a copy of what they return.
@@ -23,6 +25,11 @@ claim never uses private_rows.read_as except [
   access.challenge,
   state.State.invariants,
 ]
+
+// Every ruling is made by the one export that checks what the member was shown, and the server
+// never vouches for that itself.
+claim never uses state.State.add_ruling except [rulings.make]
+claim never uses calls.Seen.of
 
 fn main() {
   system.private_file_modes()  // so that this machine's other users can't read what it saves

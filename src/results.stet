@@ -23,8 +23,7 @@ pub data PupilResult {
 pub spec fn is_right(db: State, shown: PupilResult) -> Bool {
   registered(db, shown.id) is some(pupil)
     and describes(db, pupil, shown)
-    and trip_for(db, pupil) is some(trip)
-    and is_due(db.roads(), db.limits, trip, shown.outcome)
+    and is_due_to(db, shown.id, shown.outcome)
 }
 
 spec fn describes(db: State, pupil: Pupil, shown: PupilResult) -> Bool {
@@ -38,6 +37,11 @@ pub spec fn trip_for(db: State, pupil: Pupil) -> Trip? {
 }
 
 pub spec fn trip_by_id(db: State, id: Str) -> Trip? { trip_for(db, try registered(db, id)) }
+
+// Whether the district's rules give this outcome to the pupil who has this id.
+pub spec fn is_due_to(db: State, id: Str, outcome: Outcome) -> Bool {
+  trip_by_id(db, id) is some(trip) and is_due(db.roads(), db.limits, trip, outcome)
+}
 
 export query everyone(user: User, db: State) -> List<PupilResult> {
   claim succeeds == is_staff(user)

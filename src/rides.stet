@@ -90,6 +90,14 @@ pub spec fn is_shortest(map: [Stretch], trip: Trip, meters: Int) -> Bool {
     })
 }
 
+pub proof fn only_one_is_due(map: [Stretch], limits: Limits, trip: Trip) {
+  claim every one: Outcome {
+    every other: Outcome {
+      if is_due(map, limits, trip, one) and is_due(map, limits, trip, other) { one == other }
+    }
+  }
+}
+
 // A child's outcome depends only on where they may walk.
 pub proof fn same_outcome(one: [Stretch], other: [Stretch], limits: Limits, trip: Trip) {
   require are_alike(one, other, trip.age)

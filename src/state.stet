@@ -27,7 +27,7 @@ pub type State {
   pub stretches: store.Table<Int, Stretch, store.InMemory, StretchIndexes> = store.Table(),
   pub schools: store.Table<Int, School> = store.Table(),
   pub limits: Limits = usual_limits,
-  pub rulings: store.Table<RulingKey, Ruling> = store.Table(),
+  pub readonly rulings: store.Table<RulingKey, Ruling> = store.Table(),
   pub year_started: Moment? = none,  // when every pupil was last made a year older
 
   // Only access.stet can look inside these. A pupil may have two parents, so is their own owner.
@@ -83,6 +83,9 @@ pub fn State.add_person(edit self, id: Str, name: Name, address: Str) {
   @names.put(id, name)
   @addresses.put(id, spelling.address(address))
 }
+
+// No other module can write to `rulings`, and main.stet claims that only `rulings.make` calls this.
+pub fn State.add_ruling(edit self, key: RulingKey, ruling: Ruling) { @rulings.insert(key, ruling) }
 
 pub fn State.new_number(edit self) -> Int {
   @last_number += 1
