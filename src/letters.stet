@@ -6,11 +6,12 @@ import server/backend { Tx, User }
 import server/jobs
 import server/mail
 import ./access
+import ./access { registered }
 import ./mail_settings
 import ./results
-import ./rides { Plan, Planner }
+import ./rides { Plan, Planner, is_owed_ride }
 import ./road_map
-import ./rows { Stretch }
+import ./rows { ChallengeKey, Pupil, Stretch }
 import ./state { database, State }
 
 // Why someone is told. If there are several reasons, the first of these is given.
@@ -49,22 +50,134 @@ pub fn announce(db: State, edit tx: Tx, user: User, old_map: [Stretch], ruled: S
 
 // Returns each address that should be told, once.
 fn concerned(db: State, user: User, old_map: [Stretch], ruled: Stretch) -> Map<Text, Concern> {
-  var found = Map<Text, Concern>()
-  for (_, _, parent) in db.challenges.all().under((ruled.id, ruled.rulings_made - 1)).keys() {
-    if db.addresses.get(parent) is some(address) { found[address] = :challenged }
-  }
-
-  new_map = db.stretches.all().values()
-  var before = Planner(old_map, db.limits), after = Planner(new_map, db.limits)
-  for (_, pupil) in access.all_pupils(db, user) {
-    trip = results.trip_of(db, pupil)
-    concern = concern_for(before.plan(trip), after.plan(trip)) else continue
-    for address in pupil.parents {
-      if Int(concern) <= Int(found.get(address) else :challenged) { found[address] = concern }
+  // Both parents hear of a ride that's lost or gained, and so does everyone who challenged.
+  claim if succeeds {
+    every id: Text {
+      if registered(db, id) is some(child) { is_told_of(result, db, old_map, child) }
     }
   }
 
+  claim if succeeds {
+    every address: Text {
+      if has_challenged(db, ruled, address) { result.has(address) }
+    }
+  }
+
+  // The harm: someone is told that a child of theirs has gained or lost a ride, and none has.
+  claim if succeeds {
+    every address, concern in result { is_true(concern, db, old_map, ruled, address) }
+  }
+
+  var found = challengers(db, ruled)
+  (new_map, pupils) = (db.stretches.all().values(), access.all_pupils(db, user))
+  var before = Planner(old_map, db.limits), after = Planner(new_map, db.limits)
+  for done, (id, pupil) in pupils {
+    invariant every (_, child) in pupils[..done] { is_told_of(found, db, old_map, child) }
+    invariant every address: Text {
+      if has_challenged(db, ruled, address) { found.has(address) }
+    }
+
+    invariant every address, concern in found { is_true(concern, db, old_map, ruled, address) }
+
+    trip = results.trip_of(db, pupil)
+    concern = concern_for(before.plan(trip), after.plan(trip)) else continue
+    prove registered(db, id) == pupil
+    prove every address in pupil.parents { is_true(concern, db, old_map, ruled, address) }
+    tell(edit found, pupil.parents, concern)
+  }
+
   found
+}
+
+fn challengers(db: State, ruled: Stretch) -> Map<Text, Concern> {
+  claim every address: Text { result.has(address) == has_challenged(db, ruled, address) }
+  claim every _, concern in result { concern is :challenged }
+
+  answered = db.challenges.all().under((ruled.id, ruled.rulings_made - 1)).keys()
+  prove every key in answered { key.0 == ruled.id and key.1 == ruled.rulings_made - 1 }
+  prove every key in answered { db.challenges.row(key) is not none }
+  prove every key: ChallengeKey {
+    if key.0 == ruled.id
+        and key.1 == ruled.rulings_made - 1
+        and db.challenges.row(key) is not none {
+      answered.has(key)
+    }
+  }
+
+  var found = Map<Text, Concern>()
+  for done, (_, _, parent) in answered {
+    invariant every address: Text {
+      found.has(address) == answered[..done].any(key => db.addresses.row(key.2) == address)
+    }
+
+    if db.addresses.get(parent) is some(address) { found[address] = :challenged }
+  }
+
+  found
+}
+
+// An address that has a weightier concern already keeps it.
+fn tell(edit found: Map<Text, Concern>, addresses: [Text], concern: Concern) {
+  claim every address: Text {
+    was = (old found).get(address)
+    if addresses.has(address) and Int(concern) <= Int(was else :challenged) {
+      found.get(address) == concern
+    } else {
+      found.get(address) == was
+    }
+  }
+
+  for address in addresses {
+    if Int(concern) <= Int(found.get(address) else :challenged) { found[address] = concern }
+  }
+}
+
+// Whether the child had a ride, and whether they have one now.
+spec fn rides_of(db: State, old_map: [Stretch], child: Pupil) -> (Bool, Bool)? {
+  trip = try results.trip_for(db, child)
+  (is_owed_ride(old_map, db.limits, trip), is_owed_ride(db.roads(), db.limits, trip))
+}
+
+spec fn is_told_of(told: Map<Text, Concern>, db: State, old_map: [Stretch], child: Pupil) -> Bool {
+  every address in child.parents {
+    match rides_of(db, old_map, child) {
+      some((true, false)) => told.get(address) is some(:ride_lost)
+      some((false, true)) => told.get(address) is some(:ride_gained | :ride_lost)
+      else => true
+    }
+  }
+}
+
+spec fn has_challenged(db: State, ruled: Stretch, address: Str) -> Bool {
+  any key: ChallengeKey {
+    key.0 == ruled.id
+      and key.1 == ruled.rulings_made - 1
+      and db.challenges.row(key) is not none
+      and db.addresses.row(key.2) == address
+  }
+}
+
+spec fn is_true(
+  concern: Concern,
+  db: State,
+  old_map: [Stretch],
+  ruled: Stretch,
+  address: Str,
+) -> Bool {
+  match concern {
+    :ride_lost => has_child(db, old_map, address, (true, false))
+    :ride_gained => has_child(db, old_map, address, (false, true))
+    :new_route => has_child(db, old_map, address, (false, false))
+    :challenged => has_challenged(db, ruled, address)
+  }
+}
+
+spec fn has_child(db: State, old_map: [Stretch], address: Str, rides: (Bool, Bool)) -> Bool {
+  any id: Text {
+    registered(db, id) is some(child)
+      and child.parents.has(address)
+      and rides_of(db, old_map, child) == rides
+  }
 }
 
 fn concern_for(before: Plan, after: Plan) -> Concern? {

@@ -44,9 +44,7 @@ pub fn Planner.plan(edit self, trip: Trip) -> Plan {
   }
 
   // A child rides just when there's no safe walk that's within their limit.
-  claim result.outcome.has_ride() == (every other: [Stretch] {
-    if can_walk(@map, trip, other) { length(other) > @limits.at(trip.age) }
-  })
+  claim result.outcome.has_ride() == is_owed_ride(@map, @limits, trip)
 
   // All of that in one line, for the code that passes the outcome on.
   claim is_due(@map, @limits, trip, result.outcome)
@@ -71,6 +69,14 @@ pub fn Planner.plan(edit self, trip: Trip) -> Plan {
 
 pub spec fn can_walk(map: [Stretch], trip: Trip, steps: [Stretch]) -> Bool {
   is_safe_walk(map, trip.age, trip.home, trip.school, steps)
+}
+
+pub spec fn is_owed_ride(map: [Stretch], limits: Limits, trip: Trip) -> Bool {
+  opaque
+
+  every steps: [Stretch] {
+    if can_walk(map, trip, steps) { length(steps) > limits.at(trip.age) }
+  }
 }
 
 // Whether this is the outcome that the district's rules give the trip.
