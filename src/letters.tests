@@ -1,17 +1,26 @@
-import server/scenarios { Checkpoint, checkpoint, last_as_reply, wait }
+import calls { Edit }
+import email { Email }
+import server/scenarios {
+  Checkpoint, TestClient, checkpoint, kill, last_as_reply, set_peer, start, wait,
+}
+import ../share/measures { Walkers }
+import ./challenges
+import ./directions
 import ./main { play }
 import ./people { invited }
-import ./village { Village, add_pupil, challenge, parent_of, rule }
+import ./pupils { PupilDetails }
+import ./village { Village, add_pupil, challenge, close, parent_of, rule, ruling_call }
+
+with scenarios
 
 // The one letter that they've been sent, or "" if there's none.
-fn letter_to(name: Str, since: Checkpoint) -> Text {
+pub fn letter_to(name: Str, since: Checkpoint) -> Text {
   sent = since.outgoing_calls("MAIL {name}@example.com")
   expect sent.size <= 1
   if sent.is_empty() { "" } else { copy last_as_reply(sent).body }
 }
 
-test "a ruling is mailed to those who challenged, and to each family whose way changes"
-    with scenarios {
+test "a ruling is mailed to those who challenged, and to each family whose way changes" {
   play(() => {
     Village { office, mill_lane, .. } = village.build()
     _ = add_pupil(office, "Ada", 7, "Farm", parent: "ann")
@@ -38,5 +47,99 @@ test "a ruling is mailed to those who challenged, and to each family whose way c
     wait(1m)
     expect letter_to("ann", later).contains("no longer gets the bus")
       and letter_to("cy", later) == ""
+  })
+}
+
+fn add_other_parent(office: TestClient, pupil: Str, name: Str) {
+  was = office.send(Server.pupils.details(pupil))
+  both = PupilDetails { ..was, other_parent: Email.read("{name}@example.com") }
+  _ = office.send(Server.pupils.update(pupil, Edit.of(was, both)))
+}
+
+test "both of a child's parents are told, each once, and of what matters most to them" {
+  play(() => {
+    Village { office, mill_lane, .. } = village.build()
+
+    // Bo challenged, and has a child with a new route both before and after the one who gains a
+    // ride.
+    challenge(parent_of(office, "bo", "Ben", 7, "Mill"), mill_lane)
+    add_other_parent(office, add_pupil(office, "Ada", 7, "Farm", parent: "ann"), "bo")
+    add_other_parent(office, add_pupil(office, "Cal", 7, "Mill", parent: "cy"), "bo")
+    add_other_parent(office, add_pupil(office, "Dee", 7, "Farm", parent: "di"), "DI")
+    (member, _) = invited("mo", :committee)
+
+    for (walkers, news) in [
+      (Walkers.nobody, "now gets the bus"),
+      (:any_age, "no longer gets the bus"),
+    ] {
+      since = checkpoint()
+      rule(member, mill_lane, walkers)
+      wait(1m)
+      for name in ["ann", "bo", "di"] { expect letter_to(name, since).contains(news) }
+      expect letter_to("cy", since).contains("a different route")
+      expect since.outgoing_calls("MAIL").size == 4
+    }
+  })
+}
+
+test "a family is told of a new route that's just as long as the old one" {
+  play(() => {
+    Village { office, mill, gate, mill_lane, .. } = village.build()
+    pond = village.add_corner(office, "Pond")
+    pond_path = village.add_stretch(office, "Pond Path", mill, pond, 300)
+    _ = village.add_stretch(office, "Pond Road", pond, gate, 400)
+    ada = add_pupil(office, "Ada", 7, "Mill", parent: "ann")
+    (member, _) = invited("mo", :committee)
+    was = office.send(Server.directions.for_pupil(ada))
+    (walked, unwalked) = if was.steps[0].id == mill_lane {
+      (mill_lane, pond_path)
+    } else {
+      (pond_path, mill_lane)
+    }
+
+    since = checkpoint()
+    rule(member, unwalked, :nobody)
+    rule(member, unwalked, :any_age)
+    wait(1m)
+    expect letter_to("ann", since) == ""
+
+    rule(member, walked, :nobody)
+    wait(1m)
+    now = office.send(Server.directions.for_pupil(ada))
+    expect now.steps[0].id == unwalked and now.result == was.result
+    expect letter_to("ann", since).contains("a different route")
+  })
+}
+
+test "nothing is mailed for an edit, a refused ruling, a withdrawn challenge or a child who still rides" {
+  play(() => {
+    Village { office, farm_track, mill_lane, .. } = village.build()
+    (ann, (member, _)) = (parent_of(office, "ann", "Ada", 7, "Farm"), invited("mo", :committee))
+    since = checkpoint()
+    stale = ruling_call(member, farm_track, :nobody)
+    close(office, mill_lane)  // This gives Ada a ride.
+    expect member.send(stale) fails e and e.message.starts_with("This case has changed")
+    challenge(ann, farm_track)
+    ann.send(Server.challenges.withdraw(farm_track, 0))
+    rule(member, farm_track, :nobody)
+    wait(1m)
+    expect since.outgoing_calls("MAIL").is_empty()
+  })
+}
+
+test "a letter waits out a relay that's down, and a restart" {
+  play(() => {
+    Village { office, mill_lane, .. } = village.build()
+    _ = add_pupil(office, "Ada", 7, "Farm", parent: "ann")
+    (member, _) = invited("mo", :committee)
+    set_peer("smtp", :down)
+    rule(member, mill_lane, :nobody)
+    wait(1h)
+    kill()
+    set_peer("smtp", :ok)
+    since = checkpoint()
+    start([])
+    wait(1h)
+    expect letter_to("ann", since).contains("now gets the bus")
   })
 }
