@@ -1,0 +1,81 @@
+// A slow and obvious district, which history.tests compares the server with. It's written from
+// SPEC.md and NOTES.md, and calls none of the server's code, so that no slip can be in both.
+import ../share/measures { Walkers }
+import ../share/outcomes { Outcome }
+
+pub type Person = ann | bo | mo | nell
+
+// `rulings` has the oldest first.
+pub data Road {
+  id: Int,
+  ends: (Int, Int),
+  meters: Int,
+  is_closed: Bool = false,
+  rulings: List<Walkers> = [],
+}
+
+// `home` is a corner's number, and `school` is a position in `District.schools`.
+pub data Child { id: Text, age: Int, home: Int, school: Int, parents: List<Person> }
+
+pub data District {
+  roads: List<Road> = [],
+  children: List<Child> = [],
+  schools: List<Int> = [],  // each one's corner
+  younger_limit: Int = 1600,
+  older_from: Int = 9,
+  older_limit: Int = 3200,
+}
+
+pub fn Road.joins(self, one: Int, other: Int) -> Bool {
+  @ends == (one, other) or @ends == (other, one)
+}
+
+pub fn Road.is_open_to(self, age: Int) -> Bool {
+  if @is_closed { return false }
+  match @rulings.last() {
+    none | some(:any_age) => true
+    some(:from_age(youngest)) => youngest <= age
+    some(:nobody) => false
+  }
+}
+
+pub fn District.limit_for(self, child: Child) -> Int {
+  if child.age < @older_from { @younger_limit } else { @older_limit }
+}
+
+pub fn District.outcome_for(self, child: Child) -> Outcome {
+  meters = @shortest_walk(child, child.home, []) else return :no_safe_walk
+  if meters <= @limit_for(child) { :walks(meters) } else { :too_far(meters) }
+}
+
+// Tries every walk that doesn't come back to a corner.
+fn District.shortest_walk(self, child: Child, at: Int, visited: [Int]) -> Int? {
+  if at == @schools[child.school] { return 0 }
+  var lengths = List<Int>()
+  for road in @roads {
+    for (from, to) in [road.ends, (road.ends.1, road.ends.0)] {
+      if from != at or visited.has(to) or not road.is_open_to(child.age) { continue }
+      if @shortest_walk(child, to, visited + [at]) is some(rest) {
+        lengths.push(road.meters + rest)
+      }
+    }
+  }
+
+  lengths.min()
+}
+
+test "the plain district gives the answers that were worked out by hand for the village" {
+  village = District {
+    roads: [
+      Road { id: 1, ends: (0, 1), meters: 900, rulings: [:nobody, :from_age(7)] },
+      Road { id: 2, ends: (3, 1), meters: 700, rulings: [:from_age(8)] },
+      Road { id: 3, ends: (1, 2), meters: 600 },
+      Road { id: 4, ends: (2, 3), meters: 800 },
+    ],
+    schools: [3],
+  }
+
+  children = [6, 7, 8].map(age => Child { id: "", age, home: 0, school: 0, parents: [] })
+  expect children.map(it => village.outcome_for(it))
+    == [:no_safe_walk, :too_far(2300), :walks(1600)]
+}
