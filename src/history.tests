@@ -1,16 +1,21 @@
 // Plays a drawn history through the real server, and through plain_district.tests. After each step,
 // what each person is sent has to agree with the plain district.
-import calls { CallError, Edit, Seen }
+import calls { Edit, Seen }
 import email { Email }
-import server/scenarios { TestClient, kill, start }
+import server/scenarios { Checkpoint, TestClient, checkpoint, kill, start, wait }
 import ../share/limits { Limits }
+import ../share/measures { Walkers }
 import ./account { joined, signed_in }
+import ./appeals { Case }
+import ./challenges
 import ./directions { Directions }
+import ./letters { letter_to }
 import ./main { play }
 import ./people { invited }
-import ./plain_district { Child, District, Person, Road }
+import ./plain_district { Challenge, Child, District, Person, Road }
 import ./pupils { PupilDetails }
 import ./results { PupilResult }
+import ./rulings
 import ./school_year
 import ./schools { SchoolDetails }
 import ./stretches { StretchDetails }
@@ -46,6 +51,24 @@ type Step =
   | set_limits(younger: Blocks, older_from: NearNine, older: Blocks)
   | new_year
   | restart
+  | challenge(Person, Pick)
+  | withdraw(Person, Pick)
+  | read_case(Pick)
+  | rule(Ruler, Pick, Verdict)
+  | rule_on_case_read(Ruler, Verdict)
+
+type Ruler = mo | nell | ann
+
+table Verdict    | walkers: Walkers {
+  unsafe_for_all | :nobody
+  from_eight     | :from_age(8)
+  from_nine      | :from_age(9)
+  from_ten       | :from_age(10)
+  safe           | :any_age
+}
+
+// A case that someone has open, and the district as it was when they opened it.
+data Reading { road_id: Int, case: Case, plain: District }
 
 data Desk {
   office: TestClient,
@@ -53,12 +76,13 @@ data Desk {
   corner_ids: List<Int>,
   school_ids: List<Int>,
   plain: District,
+  reading: Reading? = none,
 }
 
 test "after any history, everyone is sent what a plain district would send them" (
   roads: [DrawnRoad; 7],
   children: [DrawnChild; 4],
-  steps: [Step; 11],
+  steps: [Step; 16],
 ) with scenarios {
   set_time_limit(5m)
   play(() => {
@@ -66,9 +90,12 @@ test "after any history, everyone is sent what a plain district would send them"
     for road in roads { desk.add_road(road) }
     for child in children { desk.add_child(child) }
     desk.check_results()
+    desk.take_step(:read_case(0))
     for step in steps {
       desk.take_step(step)
       desk.check_results()
+      desk.check_challenges()
+      desk.check_cases()
     }
   })
 }
@@ -101,6 +128,15 @@ fn Desk.take_step(edit self, step: Step) {
       kill()
       start([])
     }
+    :challenge(person, pick) => if roads > 0 { @challenge(person, pick % roads) }
+    :withdraw(person, pick) => if roads > 0 { @withdraw(person, pick % roads) }
+    :read_case(pick) => if roads > 0 { @reading = @read_case(pick % roads) }
+    :rule(ruler, pick, verdict) => if roads > 0 {
+      @rule(ruler, @read_case(pick % roads), verdict.walkers)
+    }
+    :rule_on_case_read(ruler, verdict) => if copy @reading is some(reading) {
+      @rule(ruler, reading, verdict.walkers)
+    }
   }
 }
 
@@ -124,9 +160,14 @@ fn Desk.edit_road(edit self, at: Int, blocks: Blocks, is_closed: Bool) {
 }
 
 fn Desk.remove_road(edit self, at: Int) {
-  id = @plain.roads[at].id
-  @office.send(Server.stretches.remove(id, Seen.of(@office.send(Server.stretches.details(id)))))
-  _ = @plain.roads.remove(at)
+  road = copy @plain.roads[at]
+  seen = Seen.of(@office.send(Server.stretches.details(road.id)))
+  if road.rulings.is_empty() and road.challenges.is_empty() {
+    @office.send(Server.stretches.remove(road.id, seen))
+    _ = @plain.roads.remove(at)
+  } else {
+    expect @office.send(Server.stretches.remove(road.id, seen)) fails e and e.kind is :invalid
+  }
 }
 
 fn DrawnChild.details(self) -> PupilDetails {
@@ -181,7 +222,13 @@ fn Desk.set_limits(edit self, younger: Blocks, older_from: NearNine, older: Bloc
 
 fn Desk.start_year(edit self) {
   shown = @office.send(Server.school_year.preview())
-  @office.send(Server.school_year.start(Seen.of(shown)))
+  starting = Server.school_year.start(Seen.of(shown))
+  if @plain.children.any(child => child.age == 21) {
+    expect @office.send(starting) fails e and e.kind is :invalid
+    return
+  }
+
+  @office.send(starting)
   had_rides = rides_in(@plain)
   for edit child in @plain.children { child.age += 1 }
   changes = List.filled_by(had_rides.size, i => (had_rides[i], rides_in(@plain)[i]))
@@ -191,6 +238,87 @@ fn Desk.start_year(edit self) {
 
 fn rides_in(plain: District) -> List<Bool> {
   plain.children.map(child => plain.outcome_for(child) is not :walks(_))
+}
+
+fn Desk.challenge(edit self, author: Person, at: Int) {
+  edit road = @plain.roads[at]
+  round = road.rulings.size
+  call = Server.challenges.make(road.id, Seen.of(round), :traffic, "{author.name}")
+  if not @plain.children.any(child => child.parents.has(author)) {
+    expect @people[Int(author)].send(call) fails e and e.kind is :forbidden
+  } else if road.rulings.last() is some(:nobody) or road.waiting().has(author) {
+    expect @people[Int(author)].send(call) fails e and e.kind is :invalid
+  } else {
+    @people[Int(author)].send(call)
+    road.challenges.push(Challenge { author, round })
+    wait(1s)  // The lists go by time, so no two challenges share one.
+  }
+}
+
+// Withdraws one of their own, even if it has been answered, or else one that they never made.
+fn Desk.withdraw(edit self, author: Person, pick: Int) {
+  at = @plain.roads.find_where(it => it.challenges.any(made => made.author == author)) else pick
+  edit road = @plain.roads[at]
+  own = copy road.challenges.last_where(it => it.author == author)
+  call = Server.challenges.withdraw(road.id, own?.round else 0)
+  if road.waiting().has(author) {
+    @people[Int(author)].send(call)
+    road.challenges.retain(it => it != own)
+  } else {
+    expect @people[Int(author)].send(call) fails e
+      and e.kind == if own is none { :not_found } else { :invalid }
+  }
+}
+
+fn Desk.read_case(self, at: Int) -> Reading {
+  road_id = @plain.roads[at].id
+  Reading { road_id, case: @office.send(Server.appeals.case_for(road_id)), plain: @plain }
+}
+
+fn Desk.rule(edit self, ruler: Ruler, reading: Reading, walkers: Walkers) {
+  person = Person.from_name(ruler.name) else panic("a ruler is one of the people")
+  client = copy @people[Int(person)]
+  call = Server.rulings.make(reading.road_id, Seen.of(reading.case.fingerprint), walkers, "Why.")
+  found = @plain.roads.find_where(it => it.id == reading.road_id)
+  if not person.is_member() or (found is some(it) and @plain.roads[it].waiting().has(person)) {
+    expect client.send(call) fails e and e.kind is :forbidden
+    return
+  }
+
+  at = found else {
+    expect client.send(call) fails e and e.kind is :not_found
+    return
+  }
+
+  if @has_changed(reading, at) {
+    expect client.send(call) fails e and e.message.starts_with("This case has changed")
+    return
+  }
+
+  (before, challengers, since) = (@walks(), @plain.roads[at].waiting(), checkpoint())
+  client.send(call)
+  wait(1m)
+  @plain = @plain.after_ruling(at, walkers)
+  after = @walks()
+  for i, walk in after {
+    listed = reading.case.dependents.first_where(it => it.pupil.id == walk.result.id)
+    expect walk.result.outcome == (listed?.stake.under(walkers) else before[i].result.outcome)
+  }
+
+  @check_mail(since, before, after, challengers)
+}
+
+// A challenge that was withdrawn and made again is a new one, so those are compared as they're
+// sent.
+fn Desk.has_changed(self, reading: Reading, at: Int) -> Bool {
+  was = reading.plain.roads.find_where(it => it.id == reading.road_id) else panic("it was read")
+  reading.plain.at_stake(was) != @plain.at_stake(at)
+    or reading.plain.roads[was].rulings != @plain.roads[at].rulings
+    or reading.case.challenges != @read_case(at).case.challenges
+}
+
+fn Desk.walks(self) -> List<Directions> {
+  @plain.children.map(child => @office.send(Server.directions.for_pupil(child.id)))
 }
 
 // ## What each person is sent
@@ -256,4 +384,92 @@ fn Desk.check_route(self, child: Child, walk: Directions) {
 
 fn Desk.road_with(self, id: Int) -> Road {
   @plain.roads.first_where(road => road.id == id) else panic("a road that was never added")
+}
+
+fn Desk.check_challenges(self) {
+  for person in Person.all {
+    var own = List<(Int, Int, Walkers?)>()
+    for road in @plain.roads {
+      for it in road.challenges.filter(made => made.author == person) {
+        own.push((road.id, it.round, road.rulings.get(it.round)))
+      }
+    }
+
+    sent = @people[Int(person)].send(Server.challenges.mine())
+    expect sent.may_challenge == @plain.children.any(child => child.parents.has(person))
+    expect sent.made.all(it => it.reason == person.name)
+    expect sent.made
+        .map(it => (it.stretch.id, it.round, it.answer?.walkers))
+        .sorted_by(it => (it.0, it.1))
+      == own
+  }
+
+  on_foot = @walks().filter(walk => walk.result.outcome is :walks(_))
+  queue = @office.send(Server.appeals.waiting()).sorted_by(it => it.stretch.id)
+  expect queue.map(it => it.stretch.id)
+    == @plain.roads.filter(it => not it.waiting().is_empty()).map(it => it.id)
+  for appeal in queue {
+    id = appeal.stretch.id
+    expect appeal.challenges.map(it => it.parent)
+      == @road_with(id).waiting().map(it => Text(it.name))
+    expect appeal.walked_by == on_foot.count(walk => walk.steps.any(step => step.id == id))
+  }
+}
+
+fn Desk.check_cases(self) {
+  for at, road in @plain.roads {
+    case = @people[Int(Person.mo)].send(Server.appeals.case_for(road.id))
+    stakes = case.dependents.map(
+      it => (copy it.pupil.id, Int(it.stake.age), it.stake.if_allowed, it.stake.if_barred)
+    )
+    expect stakes == @plain.at_stake(at)
+    listed = @plain.children.filter(child => stakes.any(it => it.0 == child.id))
+    @check_list(case.dependents.map(it => it.pupil), listed)
+    expect case.challenges.map(it => (it.parent, it.is_waiting))
+      == road.challenges.map(it => (Text(it.author.name), it.round == road.rulings.size))
+    expect (case.refusal is none) == not road.waiting().has(:mo)
+
+    on_record = @people[Int(Person.ann)].send(Server.rulings.on_stretch(road.id))
+    expect on_record.map(it => it.walkers) == road.rulings.reversed()
+  }
+}
+
+// The mail has to tell each family what they'd find by looking before the ruling and after it.
+fn Desk.check_mail(
+  self,
+  since: Checkpoint,
+  before: [Directions],
+  after: [Directions],
+  challengers: [Person],
+) {
+  for person in Person.all {
+    var news = List<Text>()
+    for i, child in @plain.children {
+      if child.parents.has(person) { news.push(news_of(before[i], after[i])) }
+    }
+
+    if challengers.has(person) { news.push("answers your challenge") }
+    by_weight = [
+      "no longer gets the bus",
+      "now gets the bus",
+      "a different route",
+      "answers your challenge",
+    ]
+    letter = letter_to(person.name, since)
+    if by_weight.first_where(it => news.has(it)) is some(weightiest) {
+      expect letter.contains(weightiest) and not letter.contains("Pupil")
+    } else {
+      expect letter == ""
+    }
+  }
+}
+
+fn news_of(before: Directions, after: Directions) -> Text {
+  (did_walk, walks) = (before.result.outcome is :walks(_), after.result.outcome is :walks(_))
+  if did_walk != walks {
+    return if walks { "no longer gets the bus" } else { "now gets the bus" }
+  }
+
+  has_moved = before.steps.map(it => it.to.id) != after.steps.map(it => it.to.id)
+  if walks and has_moved { "a different route" } else { "" }
 }

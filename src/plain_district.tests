@@ -5,13 +5,19 @@ import ../share/outcomes { Outcome }
 
 pub type Person = ann | bo | mo | nell
 
-// `rulings` has the oldest first.
+pub fn Person.is_member(self) -> Bool { self is :mo | :nell }
+
+// `round` is how many rulings the road had when it was challenged.
+pub data Challenge { author: Person, round: Int }
+
+// Both lists have the oldest first.
 pub data Road {
   id: Int,
   ends: (Int, Int),
   meters: Int,
   is_closed: Bool = false,
   rulings: List<Walkers> = [],
+  challenges: List<Challenge> = [],
 }
 
 // `home` is a corner's number, and `school` is a position in `District.schools`.
@@ -37,6 +43,25 @@ pub fn Road.is_open_to(self, age: Int) -> Bool {
     some(:from_age(youngest)) => youngest <= age
     some(:nobody) => false
   }
+}
+
+// Those whose challenge is waiting for a ruling.
+pub fn Road.waiting(self) -> List<Person> {
+  @challenges.filter(it => it.round == @rulings.size).map(it => it.author)
+}
+
+pub fn District.after_ruling(self, at: Int, walkers: Walkers) -> District {
+  var ruled = copy self
+  ruled.roads[at].rulings.push(walkers)
+  ruled
+}
+
+// Each child whose outcome a ruling on this road could change: their id and their age, and their
+// outcome if they may walk it and if they may not.
+pub fn District.at_stake(self, at: Int) -> List<(Text, Int, Outcome, Outcome)> {
+  (open, barred) = (@after_ruling(at, :any_age), @after_ruling(at, :nobody))
+  both = @children.map(it => (copy it.id, it.age, open.outcome_for(it), barred.outcome_for(it)))
+  both.filter(it => it.2 != it.3)
 }
 
 pub fn District.limit_for(self, child: Child) -> Int {
