@@ -32,6 +32,15 @@ export query mine(user: User, db: State) -> OwnChallenges {
     every it in result.made { is_own(db, user, it) }
   }
 
+  // None is left out, so long as its stretch is on the map, as the store's rules see to.
+  claim succeeds or any key: ChallengeKey {
+    db.challenges.row(key) is not none and db.stretches.row(key.0) is none
+  }
+
+  claim if succeeds {
+    result.made.size == db.challenges.rows_with(it => it.author, user.id).size()
+  }
+
   var made = List<OwnChallenge>()
   for key in db.challenges.all_with_key(it => it.author, user.id).keys() {
     Challenge { hazard, reason, made_at } = access.challenge(db, user, key)
