@@ -1,15 +1,21 @@
-import calls { Seen }
+import calls { Edit, Seen }
 import email { Email }
 import server/access_test { Customer }
-import server/scenarios { anonymous }
+import server/scenarios { TestClient, anonymous }
 import server/two_worlds
+import ../share/limits { usual_limits }
 import ./account { joined, signed_in }
 import ./main { play }
 import ./people { invited }
 import ./pupils { PupilDetails }
 import ./village { Village, add_pupil, parent_of }
 import ./challenges
+import ./pasting
 import ./road_map
+import ./rulings
+import ./sample
+import ./schools { SchoolDetails }
+import ./stretches
 
 // This fails if a user can see or change what's another's, or use what's only for staff. It finds
 // each export by itself. What the app is meant to share is listed here.
@@ -41,6 +47,7 @@ test "only an admin can tell what a member's email address is" with scenarios {
       () => admin.post_call(Server.people.invite("Ann", "ann@example.com", :parent)),
       () => admin.post_call(Server.people.invite("Ann", "amy@example.com", :parent)),
     )
+    try_staff_writes(bo, stretch: 1, pupil: "ada")
   })
 }
 
@@ -49,20 +56,15 @@ test "a parent can't tell that another family has a child on the register" with 
   two_worlds.run(play, worlds => {
     Village { office, mill_lane, .. } = village.build()
     (bo, _) = (parent_of(office, "bo", "Ben", 7, "Farm"), joined("ann"))
-    ada = PupilDetails {
-      name: "Ada",
-      age: 6,
-      home: "Farm",
-      school: "Village School",
-      parent: Email.read("ann@example.com"),
-      other_parent: none,
-    }
-
-    _ = worlds.secretly(
+    added = worlds.secretly(
       owner: office,
       outsiders: [copy bo, anonymous()],
-      () => office.post_call(Server.pupils.add(ada)),
+      () => office.post_call(Server.pupils.add(ada())),
     )
+
+    // A child's id mustn't count the pupils who were added before them.
+    _ = add_pupil(office, "Bea", 9, "Mill", parent: "bo")
+    try_staff_writes(bo, stretch: mill_lane, pupil: added.text_at(""))
 
     // The ruling gives both children a ride, and Bo may only learn of Ben's.
     village.challenge(bo, mill_lane)
@@ -84,7 +86,65 @@ test "a parent can't tell that another has challenged a stretch" with scenarios 
     )
     bo.send(challenging)
     bo.send(Server.challenges.withdraw(mill_lane, 0))
+    try_staff_writes(bo, stretch: mill_lane, pupil: "ada")
   })
+}
+
+test "a parent can't tell whose challenge a ruling answered, even if they share a child"
+    with scenarios {
+  set_time_limit(5m)
+  two_worlds.run(play, worlds => {
+    Village { office, mill_lane, .. } = village.build()
+    _ = office.send(Server.pupils.add(PupilDetails {
+      ..ada(),
+      other_parent: Email.read("bo@example.com"),
+    }))
+
+    (ann, bo, (member, _)) = (joined("ann"), joined("bo"), invited("mo", :committee))
+    _ = worlds.secretly(
+      owner: ann,
+      outsiders: [copy bo],
+      () => ann.post_call(Server.challenges.make(mill_lane, Seen.of(0), :traffic, "Speeding.")),
+    )
+    village.challenge(bo, mill_lane)
+    village.rule(member, mill_lane, :from_age(8))
+    village.challenge(bo, mill_lane)
+    try_staff_writes(bo, stretch: mill_lane, pupil: "ada")
+  })
+}
+
+fn ada() -> PupilDetails {
+  PupilDetails {
+    name: "Ada",
+    age: 6,
+    home: "Farm",
+    school: "Village School",
+    parent: Email.read("ann@example.com"),
+    other_parent: none,
+  }
+}
+
+// `two_worlds` can't make up arguments for these. Each is aimed at the secret, so that a check that
+// came before the one of the caller's role would give it away.
+fn try_staff_writes(outsider: TestClient, stretch: Int, pupil: Str) {
+  replies = [
+    outsider.post_call(Server.rulings.make(stretch, Seen.of(""), :nobody, "A guess.")),
+    outsider.post_call(Server.pupils.add(ada())),
+    outsider.post_call(Server.pupils.update(pupil, Edit.of(ada(), PupilDetails {
+      ..ada(),
+      age: 7,
+    }))),
+    outsider.post_call(Server.pasting.add_pupils("Ada,6,Farm,Village School,ann@example.com")),
+    outsider.post_call(Server.sample.load()),
+    outsider.post_call(Server.schools.add(SchoolDetails {
+      name: "Village School",
+      corner: "Farm",
+    })),
+    outsider.post_call(Server.schools.set_limits(Edit.of(usual_limits, usual_limits))),
+    outsider.post_call(Server.stretches.add("Road", 1, 2, 100)),
+  ]
+
+  expect replies.all(reply => reply.status() == 403)
 }
 
 const only_for_staff: List<Text> = [
@@ -129,6 +189,14 @@ fn set_up_users(name: Str) -> Customer {
   roads = parent.send(Server.road_map.whole()).stretches
   stretch = roads.first_where(it => it.road == road)?.id else panic("it's in the village")
   _ = add_pupil(officer, "Child of {name}", 7, home, parent: name)
+  _ = officer.send(Server.pupils.add(PupilDetails {
+    ..ada(),
+    name: "Stepchild of {name}",
+    home,
+    parent: Email.read("partner-of-{name}@example.com"),
+    other_parent: Email.read("{name}@example.com"),
+  }))
+
   village.challenge(parent, stretch, reason: "Withdrawn by {name}")
   parent.send(Server.challenges.withdraw(stretch, 0))
   village.challenge(parent, stretch, reason: "Seen by {name}")
