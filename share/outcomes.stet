@@ -3,7 +3,11 @@
 // The numbers are the length of the child's shortest safe walk, in meters.
 pub type Outcome = walks(Int) | too_far(Int) | no_safe_walk
 
-pub fn Outcome.has_ride(self) -> Bool { self is not :walks(_) }
+pub fn Outcome.has_ride(self) -> Bool {
+  claim result == (self is :too_far(_) | :no_safe_walk)
+
+  self is not :walks(_)
+}
 
 pub fn Outcome.meters(self) -> Int? {
   match self {

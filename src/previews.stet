@@ -28,6 +28,9 @@ pub fn stakes_in(map: [Stretch], limits: Limits, stretch_id: Int, trips: [Trip])
   claim result.size == trips.size
   claim every i in 0..trips.size { foretells(result[i], map, limits, stretch_id, trips[i]) }
 
+  // The harm: ruling a stretch unsafe takes a child's ride away.
+  claim every it in result { it.if_barred.has_ride() or not it.if_allowed.has_ride() }
+
   (open_map, barred_map) =
     (as_if_ruled(map, stretch_id, :any_age), as_if_ruled(map, stretch_id, :nobody))
   var allowed = Planner(open_map, limits), barred = Planner(barred_map, limits)
@@ -40,6 +43,7 @@ pub fn stakes_in(map: [Stretch], limits: Limits, stretch_id: Int, trips: [Trip])
     }
 
     proof two_maps_cover_every_ruling(stake, map, limits, stretch_id, trip)
+    proof rides.same_lengths(barred_map, open_map, trip)
     found.push(stake)
   }
 

@@ -4,7 +4,7 @@ import ../share/limits { Limits }
 import ../share/measures { Age }
 import ../share/outcomes { Outcome }
 import ./rows { Stretch }
-import ./walks { Search, are_alike, is_safe_walk, length }
+import ./walks { Search, allows_as_much, are_alike, is_safe_walk, length }
 
 // All that a ride depends on, about one child. `home` and `school` are corners.
 pub data Trip { age: Age, home: Int, school: Int }
@@ -115,8 +115,8 @@ pub proof fn same_outcome(one: [Stretch], other: [Stretch], limits: Limits, trip
   same_lengths(other, one, trip)
 }
 
-proof fn same_lengths(one: [Stretch], other: [Stretch], trip: Trip) {
-  require are_alike(one, other, trip.age)
+pub proof fn same_lengths(one: [Stretch], other: [Stretch], trip: Trip) {
+  require allows_as_much(one, other, trip.age)
   claim every steps: [Stretch] {
     if can_walk(one, trip, steps) {
       any same: [Stretch] {

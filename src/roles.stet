@@ -20,6 +20,10 @@ pub table with_rank(rank: Int) -> Role {
 
 claim every role: Role { with_rank(role.rank()) == role }
 
+// Whoever joins by themselves has the rank 0, and a rank that isn't listed gives no power either.
+claim with_rank(0) is :parent
+claim every rank: Int { with_rank(rank) is :parent or with_rank(rank).rank() == rank }
+
 // To review is to see every pupil and challenge. The records are the roads, the schools, the limits
 // and the pupils.
 pub type Power = review | keep_records | rule | manage_people
@@ -33,6 +37,7 @@ pub table Role.may(self, power: Power) -> Bool {
 
 // The store's rules and the mutations both ask the table, so only these would notice a slip in it.
 claim every role: Role { role.may(:keep_records) == (role is :officer | :admin) }
+claim every role: Role { role.may(:manage_people) == (role is :admin) }
 claim every role: Role { role.may(:rule) == (role is :committee) }
 
 // Whoever measures the roads doesn't also judge them.

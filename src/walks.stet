@@ -199,13 +199,18 @@ proof fn one_more_step(
   }
 }
 
-// ## Two maps that are the same to one age
+// ## Comparing two maps
 
-pub spec fn are_alike(one: [Stretch], other: [Stretch], age: Age) -> Bool {
+// Whether the maps have the same roads, and `other` lets this age walk all that `one` does.
+pub spec fn allows_as_much(one: [Stretch], other: [Stretch], age: Age) -> Bool {
   one.size == other.size and every i in 0..one.size {
     (one[i].from, one[i].to, one[i].meters) == (other[i].from, other[i].to, other[i].meters)
-      and is_safe(one[i], age) == is_safe(other[i], age)
+      and (is_safe(other[i], age) or not is_safe(one[i], age))
   }
+}
+
+pub spec fn are_alike(one: [Stretch], other: [Stretch], age: Age) -> Bool {
+  allows_as_much(one, other, age) and allows_as_much(other, one, age)
 }
 
 // The stretches that stand on the other map where these stand on the first.
@@ -221,7 +226,7 @@ pub proof fn same_walk(
   to: Int,
   steps: [Stretch],
 ) {
-  require are_alike(one, other, age) and is_safe_walk(one, age, from, to, steps)
+  require allows_as_much(one, other, age) and is_safe_walk(one, age, from, to, steps)
   claim is_safe_walk(other, age, from, to, carried(steps, one, other))
   claim length(carried(steps, one, other)) == length(steps)
 

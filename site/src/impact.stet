@@ -12,6 +12,16 @@ import ../../src/results { PupilResult }
 pub data Change { pupil: PupilResult, after: Outcome, effect: Effect }
 
 pub fn changes(dependents: [Dependent], proposed: Walkers) -> List<Change> {
+  claim result.size == dependents.size
+  claim every i, it in dependents {
+    after = it.stake.under(proposed)
+    (result[i].pupil, result[i].after) == (it.pupil, after)
+      and (result[i].effect is :gains_ride)
+        == (after.has_ride() and not it.pupil.outcome.has_ride())
+      and (result[i].effect is :loses_ride)
+        == (it.pupil.outcome.has_ride() and not after.has_ride())
+  }
+
   dependents.map(it => {
     after = it.stake.under(proposed)
     Change { pupil: it.pupil, after, effect: stakes.effect(it.pupil.outcome, after) }
