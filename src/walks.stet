@@ -71,16 +71,21 @@ spec fn is_no_shortcut(stretch: Stretch, age: Age, ways: Map<Int, Way>, corner: 
 pub fn Search.new(map: [Stretch], age: Age, school: Int) -> Search {
   from map
   claim result.map == map and result.age == age and result.school == school
+  claim terminates
 
   exits = exits_by_corner(map)
   var ways = Map<Int, Way>(), waiting: List<Int> = [school]
   ways[school] = Way { meters: 0, first: 0 }
   loop {
+    // A turn reaches a new corner, or shortens a way, or else leaves fewer corners waiting.
+    decreases (unreached(map, ways), total(ways), waiting.size)
     invariant ways.get(school)?.meters == 0
     invariant every it in waiting { ways.has(it) }
     invariant every it, _ in ways { leads_closer(map, age, school, ways, it) }
     invariant every it, _ in ways { waiting.has(it) or has_no_shortcut(map, age, ways, it) }
 
+    spec (unreached_before, total_before, waiting_before) =
+      (unreached(map, ways), total(ways), waiting.size)
     corner = waiting.min_by(it => ways[it].meters) else break
     waiting.retain(it => it != corner)
     so_far = ways[corner].meters
@@ -94,6 +99,10 @@ pub fn Search.new(map: [Stretch], age: Age, school: Int) -> Search {
       }
 
       invariant every i in 0..done { is_no_shortcut(map[positions[i]], age, ways, corner) }
+      invariant unreached(map, ways) < unreached_before
+        or (unreached(map, ways) == unreached_before
+          and (total(ways) < total_before
+            or (total(ways) == total_before and waiting.size < waiting_before)))
 
       stretch = map[at]
       if not is_safe(stretch, age) { continue }
@@ -106,6 +115,12 @@ pub fn Search.new(map: [Stretch], age: Age, school: Int) -> Search {
 
   Search { map, age, school, ways }
 }
+
+spec fn unreached(map: [Stretch], ways: Map<Int, Way>) -> Int {
+  map.count(it => not ways.has(it.from)) + map.count(it => not ways.has(it.to))
+}
+
+spec fn total(ways: Map<Int, Way>) -> Int { ways.values().sum(way => way.meters) }
 
 // The positions of the stretches that meet at each corner.
 fn exits_by_corner(map: [Stretch]) -> Map<Int, List<Size>> {
@@ -141,6 +156,8 @@ pub fn Search.walk_from(self, home: Int) -> List<Stretch>? {
     }
   }
 
+  claim terminates
+
   // The harm that must never happen, said without `is_safe_walk`.
   claim if result is some(steps) {
     every step in steps {
@@ -159,6 +176,7 @@ pub fn Search.walk_from(self, home: Int) -> List<Stretch>? {
   if not @ways.has(home) { return none }
   var steps = List<Stretch>(), corner = home
   while corner != @school {
+    decreases @ways[corner].meters
     invariant @ways.has(corner) and length(steps) + @ways[corner].meters <= @ways[home].meters
     invariant is_safe_walk(@map, @age, home, corner, steps)
     invariant every step in steps { @map.has(step) and is_safe(step, @age) }
