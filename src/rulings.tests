@@ -1,10 +1,11 @@
 import calls { Edit }
 import tasks
 import test_tabs { BrowserTab, css }
-import server/scenarios { TestClient, kill, start }
+import server/scenarios { TestClient, checkpoint, kill, start, wait }
 import ../share/outcomes { Outcome }
 import ./challenges
 import ./main { play }
+import ./pasting
 import ./people { invited }
 import ./results
 import ./village { Village, add_pupil, challenge, close, parent_of, rule, ruling_call }
@@ -144,6 +145,36 @@ test "when three members rule at once, just one ruling is made" {
     expect replies.count(reply => reply.status() == 200) == 1
     expect office.send(Server.rulings.on_stretch(mill_lane)).map(it => it.walkers)
       == [:from_age(6 + 2 * winner)]
+  })
+}
+
+test "a ruling that races a challenge and a new pupil is made before both, or not at all" {
+  set_time_limit(2m)
+  play(() => {
+    Village { office, mill_lane, .. } = village.build()
+    (ann, (member, _)) = (parent_of(office, "ann", "Ada", 7, "Church"), invited("mo", :committee))
+    racing = [
+      member.new_call(ruling_call(member, mill_lane, :from_age(8))),
+      ann.new_call(Server.challenges.make(mill_lane, Seen.of(0), :traffic, "Speeding.")),
+      office.new_call(Server.pasting.add_pupils("Ben,7,Farm,Village School,bo@example.com")),
+    ]
+
+    since = checkpoint()
+    replies = simulate(only: [], () => tasks.map_index(3, i => racing[i].send()))
+    statuses = replies.map(reply => reply.status())
+    wait(1m)
+    if statuses[0] == 200 {
+      expect statuses == [200, 400, 200] and replies[1].contains("The committee has just ruled")
+      expect outcomes(office) == [:walks(800), :too_far(2300)]
+      expect ann.send(Server.challenges.mine()).made.is_empty()
+    } else {
+      expect statuses == [400, 200, 200] and replies[0].contains("This case has changed")
+      expect outcomes(office) == [:walks(800), :walks(1600)]
+      expect ann.send(Server.challenges.mine()).made.map(it => it.answer is none) == [true]
+    }
+
+    // A letter would mean that the ruling had reached a challenge or a pupil that it wasn't shown.
+    expect since.outgoing_calls("MAIL").is_empty()
   })
 }
 
