@@ -34,6 +34,8 @@ Letters is jobs.Queue {
 
 // Call this in the change that makes a ruling, with the map as it was before.
 pub fn announce(db: State, edit tx: Tx, user: User, old_map: [Stretch], ruled: Stretch) {
+  claim succeeds == access.is_staff(user)
+
   stretch = road_map.stretch(db, ruled)
   verdict = ruled.walkers.as_ruling().lower_ascii()
   news = "The committee has ruled {stretch.road}, from {stretch.from.name} to {stretch.to.name}, {verdict}."
@@ -50,6 +52,8 @@ pub fn announce(db: State, edit tx: Tx, user: User, old_map: [Stretch], ruled: S
 
 // Returns each address that should be told, once.
 fn concerned(db: State, user: User, old_map: [Stretch], ruled: Stretch) -> Map<Text, Concern> {
+  claim succeeds == access.is_staff(user)
+
   // Both parents hear of a ride that's lost or gained, and so does everyone who challenged.
   claim if succeeds {
     every id: Text {
