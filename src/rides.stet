@@ -96,6 +96,7 @@ pub spec fn is_shortest(map: [Stretch], trip: Trip, meters: Int) -> Bool {
     })
 }
 
+// So a claim that an outcome is due leaves no choice of outcome.
 pub proof fn only_one_is_due(map: [Stretch], limits: Limits, trip: Trip) {
   claim every one: Outcome {
     every other: Outcome {

@@ -123,11 +123,6 @@ proof fn the_case_comes_true(
         is_due_to(after, id, outcome) == is_due_to(before, id, outcome)
       }
     }
-  } by {
-    if results.trip_by_id(before, id) is some(trip) {
-      rides.only_one_is_due(before.roads(), before.limits, trip)
-      rides.only_one_is_due(foreseen, before.limits, trip)
-    }
   }
 }
 
