@@ -36,6 +36,7 @@ Rulings:
 
 Families:
 - A parent sees only their own children's routes and results, and can't tell who else has challenged a stretch.
+- An account is only ever matched to pupils by the address that it has shown is its own.
 - Nobody challenges in someone else's name, and only its author withdraws a challenge.
 
 ## Other rules
@@ -45,6 +46,8 @@ Families:
 - The next ruling on a stretch answers every challenge that's waiting on it. A parent can withdraw theirs until then, and can challenge again afterward.
 - A stretch that has been challenged or ruled on can be closed, but not removed.
 - A ruling is mailed, once to each address, to those who challenged and to the parents of each child who gains a ride, loses one or has a new route to walk. The mail names no child. Nothing is mailed when the office changes a record.
+- A letter that can't be sent is tried again for three days, so letters may come out of order. One may come twice if the server stops while sending it.
+- A case lists the pupils whose ride or length of walk depends on the stretch. A child who has another route of the same length isn't listed, though their parents are mailed if the route moves.
 - Pasted pupils are added all together or not at all. A row with the same name and home corner as a listed pupil is refused.
 - There's one limit for younger children and one for older. A new district starts with 1,600 m under age 9, and 3,200 m from then on.
 - Lengths are whole meters, and ages run from 3 to 21. A new year can't start while a pupil is 21.

@@ -18,28 +18,53 @@ Open http://127.0.0.1:8081 and sign in. Set up your district from the first scre
     stet test --thorough --scripts
 
 ## What's proved
-For any map, limits, age, home and school (src/walks.stet, src/rides.stet):
+Walks and rides, for any map, limits, age, home and school (src/walks.stet, src/rides.stet):
 - The walk that's found joins home to school, and uses no stretch that's closed or ruled unsafe at that age.
-- No safe walk is shorter, and the length that's given is that walk's.
+- No safe walk is shorter, the length that's given is that walk's, and the search always ends.
 - A child gets a ride just when no safe walk is within their limit. So a child with no safe walk always gets one.
+
+What the server sends (src/results.stet, src/directions.stet):
+- The register has every pupil, and a parent's list has all of their children and no others. Each has the result that's due on the saved map, for their own age, home and school.
+- A child's route leads step by step from home to school, by saved stretches that are open and safe at their age, and adds up to the length in their result.
+
+Rulings (src/previews.stet, src/appeals.stet, src/rulings.stet):
+- A case lists every pupil whose result any ruling on the stretch could change, with their result today and under each ruling. Ruling a stretch unsafe takes nobody's ride away.
+- A ruling is accepted just when it's from a committee member with no challenge waiting on the stretch, and brings the fingerprint of the case as it stands. That's a hash of the case's challenges and of each listed pupil's results. No other code can add a ruling.
+- After a ruling, each pupil in its case has the result that the case gave for that ruling, and nobody else's has changed.
+- Given the maps from before and after, the list of addresses to mail has every parent of a child who gains or loses a ride, and everyone whose challenge was answered. Nobody is listed to hear of a ride that no child of theirs gained or lost (src/letters.stet).
 
 For every change that the server can make (src/rules.stet):
 - Who may walk a stretch changes only with a new ruling, and just as that says.
 - Only a committee member adds a ruling, in their own name, and never on a challenge of theirs that's waiting. No ruling is edited or erased.
 - Only the office changes the roads, schools, limits and pupils. It can't move a stretch to other corners, or remove one that has a challenge or a ruling.
-- Only its author makes or withdraws a challenge, and not once it has been answered.
+- Only the parent of a pupil makes a challenge. Only its author makes or withdraws it, and not once it has been answered. A challenge or a withdrawal that NOTES.md allows is accepted (src/challenges.stet).
 
-About privacy (src/access.stet):
-- Apart from the store's own check of each change, one function opens a pupil's record and one opens a challenge. They give a parent only a pupil who has their address, and only their own challenge.
+Privacy (src/access.stet, src/privacy.stet):
+- Apart from the store's own checks and indexes, one function opens a pupil's record and one opens a challenge. They give staff any, and a parent just the pupils who have their address and the challenges that they made.
+- Another family's child or challenge makes no difference to what a parent is sent for a route, the map, the schools, the limits, the rulings or their own account, or to the answer when they challenge or withdraw. That includes each refusal. Nor does another's challenge make any to their list of children.
+
+### Where the proofs stop
+- They end at what an export returns. Of the page, only its list of who would gain or lose a ride under a ruling is proved, and not how that's counted or drawn.
+- They're about calls that return, and say nothing of a panic or of how long a reply takes.
+- They take Stet's store and sign-in on trust, and that two cases never have the same hash.
+- A fingerprint shows that the case was fetched, and not that anyone read it.
+- The claims about a case need each stretch to be saved under its own id. Every change is proved to keep that, and rows that another release saved are checked at the start.
+
+## What's checked on every change
+These aren't proved, but a change that broke one wouldn't be saved:
+- An account's address is the one that it has shown is its own. It never changes, and only goes when the account does.
+- Only an admin sets someone else's name or address.
+- Only one stretch joins two corners, and a corner or a school that's in use stays on the map.
 
 ## What's only tested
-- That each screen and query hands the proved search the saved map and the right pupil, and shows its answer. Nothing about the page is proved, except which changes of result count as gaining or losing a ride.
-- That a preview gives the result that the ruling then does, and that a ruling is refused if its case has changed.
-- That nothing else gives a family away. Tests compare all that a parent is sent, with and without another family's child or challenge.
-- That the search ends, which is tried on a district of 900 corners and 5,000 pupils.
-- The mail, pasting pupils and starting a new year.
-
-These are checked on every change, and not proved: only one stretch joins two corners, a corner or a school that's in use stays on the map, and an account's address never changes.
+src/history.tests plays drawn histories of edits, challenges, rulings and restarts through the server. After each step, it compares what the office, the committee and each parent are sent, and the mail, with a slow and plain district. It and the scenes cover these:
+- Every screen, and the bus list.
+- That the office's edits save what was typed, pasting pupils, and starting a new year.
+- The queue of appeals, the challenges that a case lists, the answer that a parent reads, and the reason that's given for a detour.
+- That each letter is worded and sent, and who is told of a new route.
+- That nothing else gives a family away, such as a parent's list of their own challenges, or the order of their children. Tests compare all that a parent is sent, with and without another family's child or challenge.
+- Rulings that race each other, a challenge or a new pupil, in about ten orders each, and a ruling that meets a crash.
+- That it's quick enough, which is tried on a district of 900 corners and 5,000 pupils.
 
 ## Reading it
 Start with src/rows.stet and src/rules.stet, and then src/walks.stet and src/rides.stet. The other files in src/ export what the screens in site/src/ call, and share/ has what both sides use. Most tests start from the village in src/village.tests, which is small enough to work out by hand.
