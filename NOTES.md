@@ -42,7 +42,7 @@ Families:
 ## Other rules
 - A pupil's parents are whoever signs in with an email address that the officer put on the pupil's record.
 - A stretch is walked both ways, and only one stretch joins any two corners.
-- A parent may challenge any stretch, even one that isn't on their child's route, unless it's already ruled unsafe at every age. They have one challenge waiting on it at a time.
+- A parent may challenge any stretch, even one that isn't on their child's route, unless it's already ruled unsafe at every age. They have one challenge waiting on it at a time. A challenge is refused if the stretch has a ruling that their screen hadn't shown yet.
 - The next ruling on a stretch answers every challenge that's waiting on it. A parent can withdraw theirs until then, and can challenge again afterward.
 - A stretch that has been challenged or ruled on can be closed, but not removed.
 - A ruling is mailed, once to each address, to those who challenged and to the parents of each child who gains a ride, loses one or has a new route to walk. The mail names no child. Nothing is mailed when the office changes a record.
