@@ -111,6 +111,30 @@ test "a family is told of a new route that's just as long as the old one" {
   })
 }
 
+test "a ruling on a stretch that a child never walks leaves their route alone, and isn't mailed" {
+  play(() => {
+    Village { office, gate, .. } = village.build()
+    corners = ["Pond", "Barn", "Well", "Hill"].map(name => village.add_corner(office, name))
+    [pond, barn, well, hill] = corners else panic("there are four")
+
+    // Hill is 500 m from school, both by Barn and by Pond and Well. Nobody takes the bypass.
+    bypass = village.add_stretch(office, "Bypass", gate, pond, 900)
+    _ = village.add_stretch(office, "Barn Road", gate, barn, 300)
+    _ = village.add_stretch(office, "Well Road", gate, well, 100)
+    _ = village.add_stretch(office, "Pond Path", well, pond, 200)
+    _ = village.add_stretch(office, "North Hill", hill, pond, 200)
+    _ = village.add_stretch(office, "South Hill", hill, barn, 200)
+    ada = add_pupil(office, "Ada", 7, "Hill", parent: "ann")
+    (member, _) = invited("mo", :committee)
+
+    (was, since) = (office.send(Server.directions.for_pupil(ada)), checkpoint())
+    rule(member, bypass, :nobody)
+    wait(1m)
+    expect letter_to("ann", since) == ""
+    expect office.send(Server.directions.for_pupil(ada)) == was
+  })
+}
+
 test "nothing is mailed for an edit, a refused ruling, a withdrawn challenge or a child who still rides" {
   play(() => {
     Village { office, farm_track, mill_lane, .. } = village.build()
