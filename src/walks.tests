@@ -1,3 +1,4 @@
+import random
 import ../share/measures { Meters, Walkers }
 
 fn road(id: Int, from: Int, to: Int, meters: Meters, walkers: Walkers = :any_age) -> Stretch {
@@ -56,4 +57,35 @@ test "the search agrees with trying every walk" (drawn: [Drawn; 9], age: Age, ho
     .map(it => road(0, it.from, it.to, it.meters, it.walkers))
   found = Search(map, age, 0).walk_from(home).map(steps => steps.sum(step => Int(step.meters)))
   expect found == shortest_by_trying_all(map, age, home, [])
+}
+
+// About half of the pairs of corners are joined. There are few lengths, so that walks often tie.
+fn tangle(corners: Int, seed: u64) -> List<Stretch> {
+  var rng = random.new(seed), map = List<Stretch>()
+  for from in 0..corners {
+    for to in 0..from {
+      if rng.below(2) == 0 { map.push(road(map.size, from, to, 1 + rng.below(4))) }
+    }
+  }
+
+  rng.shuffle(edit map)
+  map
+}
+
+fn walks_from_each(corners: Int, map: [Stretch]) -> List<List<Int>> {
+  search = Search(map, 7, 0)
+  List.filled_by(corners, home => (search.walk_from(home) else []).map(step => step.id))
+}
+
+// Read backward, this also says that opening a stretch only moves the walks that then use it.
+test "a walk stays just as it is when a stretch that it doesn't use is barred" (seed: u64) {
+  map = tangle(20, seed)
+  before = walks_from_each(20, map)
+  for at, stretch in map {
+    var ruled = copy map
+    ruled[at].walkers = :nobody
+    for home, walk in walks_from_each(20, ruled) {
+      if not before[home].has(stretch.id) { expect walk == before[home] }
+    }
+  }
 }
