@@ -42,6 +42,7 @@ Families:
 ## Other rules
 - A pupil's parents are whoever signs in with an email address that the officer put on the pupil's record.
 - A stretch is walked both ways, and only one stretch joins any two corners.
+- Where two walks are equally short, a ruling only moves a child from one to the other if one of them uses its stretch.
 - A parent may challenge any stretch, even one that isn't on their child's route, unless it's already ruled unsafe at every age. They have one challenge waiting on it at a time. A challenge is refused if the stretch has a ruling that their screen hadn't shown yet.
 - The next ruling on a stretch answers every challenge that's waiting on it. A parent can withdraw theirs until then, and can challenge again afterward.
 - A stretch that has been challenged or ruled on can be closed, but not removed.

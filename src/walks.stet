@@ -67,7 +67,8 @@ spec fn is_no_shortcut(stretch: Stretch, age: Age, ways: Map<Int, Way>, corner: 
   }
 }
 
-// This is Dijkstra's algorithm, outward from the school.
+// This is Dijkstra's algorithm, outward from the school. Corners that are equally far are taken by
+// their numbers, so that the choice between two equal walks never depends on some other stretch.
 pub fn Search.new(map: [Stretch], age: Age, school: Int) -> Search {
   from map
   claim result.map == map and result.age == age and result.school == school
@@ -86,7 +87,7 @@ pub fn Search.new(map: [Stretch], age: Age, school: Int) -> Search {
 
     spec (unreached_before, total_before, waiting_before) =
       (unreached(map, ways), total(ways), waiting.size)
-    corner = waiting.min_by(it => ways[it].meters) else break
+    corner = waiting.min_by(it => (ways[it].meters, it)) else break
     waiting.retain(it => it != corner)
     so_far = ways[corner].meters
     positions = exits.get(corner) else continue
