@@ -167,3 +167,31 @@ test "a letter waits out a relay that's down, and a restart" {
     expect letter_to("ann", since).contains("now gets the bus")
   })
 }
+
+// What they've been told of their children, in the order that they'd read it.
+fn news_for(name: Str, since: Checkpoint) -> List<Text> {
+  var news = List<Text>()
+  for letter in since.outgoing_calls("MAIL {name}@example.com") {
+    for line in letter.body.lines() {
+      if line.strip_prefix("Because of this, a child of yours ") is some(it) { news.push(it) }
+    }
+  }
+
+  news
+}
+
+test "a family isn't left believing in a ride that was taken back while the relay was down" {
+  play(() => {
+    Village { office, mill_lane, .. } = village.build()
+    _ = add_pupil(office, "Ada", 7, "Farm", parent: "ann")
+    (member, _) = invited("mo", :committee)
+    set_peer("smtp", :down)
+    rule(member, mill_lane, :nobody)
+    wait(1h)
+    rule(member, mill_lane, :any_age)
+    since = checkpoint()
+    set_peer("smtp", :ok)
+    wait(1h)
+    expect news_for("ann", since) == ["now gets the bus.", "no longer gets the bus."]
+  })
+}
