@@ -195,3 +195,46 @@ test "a family isn't left believing in a ride that was taken back while the rela
     expect news_for("ann", since) == ["now gets the bus.", "no longer gets the bus."]
   })
 }
+
+type NearSeven = Int where 6 <= it <= 8
+type Minutes = Int where 0 <= it <= 30
+
+// The relay is down for each ruling and restart, since news that's on its way then may come twice.
+data Round { youngest: NearSeven, restarts: Bool, relay_recovers: Bool, pause: Minutes }
+
+test "whatever the relay does, each family hears all of its news, in the order of the rulings" (
+  rounds: [Round; 6],
+) {
+  set_time_limit(2m)
+  play(() => {
+    Village { office, mill_lane, .. } = village.build()
+    families = [("ann", 6), ("bo", 7)]
+    for (parent, age) in families { _ = add_pupil(office, "Pupil", age, "Farm", parent: parent) }
+    ((member, _), since) = (invited("mo", :committee), checkpoint())
+    for round in rounds {
+      set_peer("smtp", :down)
+      wait(5s)
+      rule(member, mill_lane, :from_age(round.youngest))
+      if round.restarts {
+        kill()
+        start([])
+      }
+
+      if round.relay_recovers { set_peer("smtp", :ok) }
+      wait(1m * round.pause + 30s)
+    }
+
+    set_peer("smtp", :ok)
+    wait(1h)
+    for (parent, age) in families {
+      var due = List<Text>(), has_ride = false
+      for round in rounds {
+        if has_ride == (age < round.youngest) { continue }
+        has_ride = not has_ride
+        due.push(if has_ride { "now gets the bus." } else { "no longer gets the bus." })
+      }
+
+      expect news_for(parent, since) == due
+    }
+  })
+}
