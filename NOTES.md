@@ -47,7 +47,7 @@ Families:
 - The next ruling on a stretch answers every challenge that's waiting on it. A parent can withdraw theirs until then, and can challenge again afterward.
 - A stretch that has been challenged or ruled on can be closed, but not removed.
 - A ruling is mailed, once to each address, to those who challenged and to the parents of each child who gains a ride, loses one or has a new route to walk. The mail names no child. Nothing is mailed when the office changes a record.
-- A letter that can't be sent is tried again for three days, so letters may come out of order. One may come twice if the server stops while sending it.
+- If an address's last letter hasn't gone yet, later news is added to its end, so a family reads the rulings in order. News may come twice if the server stops, or there's another ruling, while it's being sent.
 - A case lists the pupils whose ride or length of walk depends on the stretch. A child who has another route of the same length isn't listed, though their parents are mailed if the route moves.
 - Pasted pupils are added all together or not at all. A row with the same name and home corner as a listed pupil is refused.
 - There's one limit for younger children and one for older. A new district starts with 1,600 m under age 9, and 3,200 m from then on.

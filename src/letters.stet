@@ -25,6 +25,7 @@ table Concern | sentence: Str {
 data Letter { to: Text, subject: Text, text: Text }
 Letter is Json { is_saved = true }
 
+// A job's owner is the address that it's for.
 data Letters {}
 
 Letters is jobs.Queue {
@@ -40,14 +41,20 @@ pub fn announce(db: State, edit tx: Tx, user: User, old_map: [Stretch], ruled: S
   verdict = ruled.walkers.as_ruling().lower_ascii()
   news = "The committee has ruled {stretch.road}, from {stretch.from.name} to {stretch.to.name}, {verdict}."
   for address, concern in concerned(db, user, old_map, ruled) {
-    letter = Letter {
-      to: address,
-      subject: "A ruling on a walk to school",
-      text: "{news}\n\n{concern.sentence}",
-    }
-
-    Letters {}.add(edit tx, "rulings", letter)
+    post(edit tx, address, "{news}\n\n{concern.sentence}")
   }
+}
+
+// A queue runs its jobs in any order, and a family will go by the last thing that it reads. So an
+// address has one letter waiting at most, and later news is added to its end.
+fn post(edit tx: Tx, to: Str, take text: Text) {
+  // One that can't be read was left by a newer release, and waits for that.
+  if (Letters {}.first_for(tx, to) catch _ { none }) is some(waiting) {
+    Letters {}.cancel(edit tx, waiting)
+    text = "{waiting.value.text}\n\nSince then:\n\n{text}"
+  }
+
+  Letters {}.add(edit tx, to, Letter { to, subject: "A ruling on a walk to school", text })
 }
 
 // Returns each address that should be told, once.
@@ -197,7 +204,8 @@ fn concern_for(before: Plan, after: Plan) -> Concern? {
 // settings.
 pub fn send() {
   (mailer, site_url) = (mail_settings.mailer(), mail_settings.site_url()) catch _ { return }
-  Letters {}.run_calls(database, :one_peer, job => {
+  in_turn = jobs.Options { max_concurrent_per_owner: 1 }
+  Letters {}.run_calls(database, :one_peer, options: in_turn, job => {
     Letter { to, subject, text } = job.value
     address = smtp.Address.parse(to) else fail jobs.give_up(error.other("bad address"))
     message = smtp.Mail {

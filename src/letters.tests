@@ -238,3 +238,22 @@ test "whatever the relay does, each family hears all of its news, in the order o
     }
   })
 }
+
+test "later news doesn't overtake a letter that a slow relay is still taking" {
+  play(() => {
+    Village { office, mill_lane, .. } = village.build()
+    _ = add_pupil(office, "Ada", 7, "Farm", parent: "ann")
+    ((member, _), since) = (invited("mo", :committee), checkpoint())
+    set_peer("smtp", :slow(20s))
+    rule(member, mill_lane, :nobody)
+    wait(5s)
+    set_peer("smtp", :ok)
+    rule(member, mill_lane, :any_age)
+    wait(10s)
+    expect news_for("ann", since) == ["now gets the bus."]
+
+    // Nobody knew yet that the first letter would arrive, so the second repeats it.
+    wait(5m)
+    expect news_for("ann", since)[1..] == ["now gets the bus.", "no longer gets the bus."]
+  })
+}
