@@ -1,6 +1,6 @@
 """Loads a large district into the built server, and checks its results against arithmetic.
 
-The district is a grid of 900 corners, with 5,000 pupils and a school in one corner of it.
+The district is a grid of 4,900 corners, with 20,000 pupils of 13 ages at 30 schools.
 """
 import json
 import os
@@ -12,7 +12,10 @@ import urllib.error
 import urllib.request
 import uuid
 
-SIDE, PUPILS, ACROSS, DOWN = 30, 5000, 100, 70
+SIDE, PUPILS, ACROSS, DOWN = 70, 20_000, 100, 70
+
+# Only the first is on the top row.
+SCHOOLS = [(0, 0)] + [(n * 17 % SIDE, 2 * n) for n in range(1, 30)]
 
 
 class Client:
@@ -59,35 +62,36 @@ def wait_for(port):
 
 
 def add_grid(office):
-    """Returns the id of the first stretch, which leads across from the school."""
+    """Returns the id of the first stretch, which leads across from the first school."""
     corners, stretches = {}, []
     for y in range(SIDE):
         for x in range(SIDE):
-            corner = {"name": f"{x} {y}", "x": x * 33, "y": y * 23}
+            corner = {"name": f"{x} {y}", "x": x * 14, "y": y * 10}
             corners[x, y] = office.call("corners/add", corner=corner)
             for neighbor, meters in [((x - 1, y), ACROSS), ((x, y - 1), DOWN)]:
                 if neighbor in corners:
                     ends = {"from": corners[neighbor], "to": corners[x, y]}
                     stretches.append(office.call("stretches/add", road="Road", meters=meters, **ends))
-    office.call("schools/add", school={"name": "School", "corner": "0 0"})
+    for n, (x, y) in enumerate(SCHOOLS):
+        office.call("schools/add", school={"name": f"School {n}", "corner": f"{x} {y}"})
     return stretches[0]
 
 
 def check(office):
     first_stretch = add_grid(office)
-    pupils = [(n % SIDE, n // SIDE % SIDE, 5 + n % 13) for n in range(PUPILS)]
-    rows = [f"Pupil {n},{age},{x} {y},School" for n, (x, y, age) in enumerate(pupils)]
+    pupils = [(n % SIDE, n // SIDE % SIDE, 5 + n % 13, n // 13 % len(SCHOOLS)) for n in range(PUPILS)]
+    rows = [f"Pupil {n},{age},{x} {y},School {school}" for n, (x, y, age, school) in enumerate(pupils)]
     assert office.timed("pasting/add_pupils", pasted="\n".join(rows)) == PUPILS
 
     results = {it["name"]: it["outcome"] for it in office.timed("results/everyone")}
-    for n, (x, y, age) in enumerate(pupils):
-        meters = x * ACROSS + y * DOWN
+    for n, (x, y, age, school) in enumerate(pupils):
+        meters = abs(x - SCHOOLS[school][0]) * ACROSS + abs(y - SCHOOLS[school][1]) * DOWN
         verdict = "too_far" if meters > (1600 if age < 9 else 3200) else "walks"
         assert results[f"Pupil {n}"] == {verdict: meters}, n
 
     # Everyone else has another way that's just as short.
     case = office.timed("appeals/case_for", stretch_id=first_stretch)
-    assert len(case["dependents"]) == sum(1 for x, y, _ in pupils if y == 0 and x > 0)
+    assert len(case["dependents"]) == sum(1 for x, y, _, school in pupils if x > 0 and y == school == 0)
 
 
 def main():

@@ -1,3 +1,3 @@
 #!/bin/sh
-# Runs a district of 900 corners and 5,000 pupils through the built server.
+# Runs a district of 4,900 corners, 30 schools and 20,000 pupils through the built server.
 exec python3 "$(dirname "$0")/large_district.py"
