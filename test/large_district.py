@@ -4,6 +4,7 @@ The district is a grid of 4,900 corners, with 20,000 pupils of 13 ages at 30 sch
 """
 import json
 import os
+import re
 import socket
 import subprocess
 import tempfile
@@ -11,11 +12,15 @@ import time
 import urllib.error
 import urllib.request
 import uuid
+from collections import namedtuple
+from pathlib import Path
 
 SIDE, PUPILS, ACROSS, DOWN = 70, 20_000, 100, 70
 
 # Only the first is on the top row.
 SCHOOLS = [(0, 0)] + [(n * 17 % SIDE, 2 * n) for n in range(1, 30)]
+
+Pupil = namedtuple("Pupil", "x y age school")
 
 
 class Client:
@@ -77,21 +82,63 @@ def add_grid(office):
     return stretches[0]
 
 
-def check(office):
-    first_stretch = add_grid(office)
-    pupils = [(n % SIDE, n // SIDE % SIDE, 5 + n % 13, n // 13 % len(SCHOOLS)) for n in range(PUPILS)]
-    rows = [f"Pupil {n},{age},{x} {y},School {school}" for n, (x, y, age, school) in enumerate(pupils)]
-    assert office.timed("pasting/add_pupils", pasted="\n".join(rows)) == PUPILS
+def invite_member(office, port, log):
+    """The server prints its mail, so the link to choose a password is in its log."""
+    office.call("people/invite", name="Mo", email="mo@example.com", role="committee")
+    for _ in range(300):
+        if link := re.search(r"/reset#(\w+)", log.read_text()):
+            member = Client(port)
+            member.call("reset/set_password", code=link[1], password="a-long-password")
+            member.call("account/sign_in", email="mo@example.com", password="a-long-password")
+            return member
+        time.sleep(0.1)
+    raise SystemExit("no invitation was mailed")
 
+
+def needs_first_stretch(pupil):
+    """Everyone else has another way that's just as short."""
+    return pupil.x > 0 and pupil.y == pupil.school == 0
+
+
+def due(pupil, is_barred=False, years=0):
+    x, y = SCHOOLS[pupil.school]
+    meters = abs(pupil.x - x) * ACROSS + abs(pupil.y - y) * DOWN
+    if is_barred and needs_first_stretch(pupil):
+        meters += 2 * DOWN
+    limit = 1600 if pupil.age + years < 9 else 3200
+    return {"too_far" if meters > limit else "walks": meters}
+
+
+def check_register(office, expected):
     results = {it["name"]: it["outcome"] for it in office.timed("results/everyone")}
-    for n, (x, y, age, school) in enumerate(pupils):
-        meters = abs(x - SCHOOLS[school][0]) * ACROSS + abs(y - SCHOOLS[school][1]) * DOWN
-        verdict = "too_far" if meters > (1600 if age < 9 else 3200) else "walks"
-        assert results[f"Pupil {n}"] == {verdict: meters}, n
+    for n, outcome in enumerate(expected):
+        assert results[f"Pupil {n}"] == outcome, n
 
-    # Everyone else has another way that's just as short.
-    case = office.timed("appeals/case_for", stretch_id=first_stretch)
-    assert len(case["dependents"]) == sum(1 for x, y, _, school in pupils if x > 0 and y == school == 0)
+
+def check(office, member):
+    """Calls every export that plans the whole register."""
+    first_stretch = add_grid(office)
+    pupils = [
+        Pupil(n % SIDE, n // SIDE % SIDE, 5 + n % 13, n // 13 % len(SCHOOLS)) for n in range(PUPILS)
+    ]
+    rows = [
+        f"Pupil {n},{it.age},{it.x} {it.y},School {it.school},{n}@example.com"
+        for n, it in enumerate(pupils)
+    ]
+    assert office.timed("pasting/add_pupils", pasted="\n".join(rows)) == PUPILS
+    check_register(office, [due(it) for it in pupils])
+    assert member.timed("appeals/waiting") == []
+
+    case = member.timed("appeals/case_for", stretch_id=first_stretch)
+    assert len(case["dependents"]) == sum(map(needs_first_stretch, pupils))
+    ruling = {"seen": case["fingerprint"], "walkers": "nobody", "reason": "No verge."}
+    member.timed("rulings/make", stretch_id=first_stretch, **ruling)
+
+    now, then = ([due(it, is_barred=True, years=years) for it in pupils] for years in (0, 1))
+    year = office.timed("school_year/preview")
+    assert year["lose_rides"] == sum("too_far" in a and "walks" in b for a, b in zip(now, then))
+    office.timed("school_year/start", seen=year)
+    check_register(office, then)
 
 
 def main():
@@ -102,15 +149,16 @@ def main():
             "DATA": f"{folder}/data",
             "ADMIN_EMAIL": "admin@example.com",
             "ADMIN_PASSWORD": "a-long-password",
+            "SMTP": "log",
         }
-        server = subprocess.Popen(
-            [os.environ["PROGRAM"]], env=os.environ | settings, stderr=subprocess.DEVNULL
-        )
+        log = Path(folder, "log")
+        with log.open("w") as output:
+            server = subprocess.Popen([os.environ["PROGRAM"]], env=os.environ | settings, stderr=output)
         try:
             wait_for(port)
             office = Client(port)
             office.call("account/sign_in", email="admin@example.com", password="a-long-password")
-            check(office)
+            check(office, invite_member(office, port, log))
         finally:
             server.terminate()
             server.wait()
