@@ -64,7 +64,7 @@ src/history.tests plays drawn histories of edits, challenges, rulings and restar
 - That each letter is worded and sent, and who is told of a new route.
 - That nothing else gives a family away, such as a parent's list of their own challenges, or the order of their children. Tests compare all that a parent is sent, with and without another family's child or challenge.
 - Rulings that race each other, a challenge or a new pupil, in about ten orders each, and a ruling that meets a crash.
-- That it's quick enough, which is tried on a district of 900 corners and 5,000 pupils.
+- That it's quick enough, which is tried on a district of 4,900 corners, 30 schools and 20,000 pupils.
 
 ## Reading it
 Start with src/rows.stet and src/rules.stet, and then src/walks.stet and src/rides.stet. The other files in src/ export what the screens in site/src/ call, and share/ has what both sides use. Most tests start from the village in src/village.tests, which is small enough to work out by hand.

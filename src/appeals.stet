@@ -14,7 +14,8 @@ import ./previews
 import ./previews { after_ruling, foretells }
 import ./results
 import ./results { PupilResult }
-import ./rides { Planner, is_due }
+import ./rides
+import ./rides { is_due }
 import ./road_map
 import ./road_map { MapStretch }
 import ./rows { Challenge, Stretch }
@@ -44,12 +45,10 @@ export query waiting(user: User, db: State) -> List<Appeal> {
 }
 
 fn walkers_by_stretch(db: State, user: User) -> Map<Int, Int> {
-  map = db.stretches.all().values()
-  var planner = Planner(map, db.limits), counts = Map<Int, Int>()
-  for (_, pupil) in access.all_pupils(db, user) {
-    plan = planner.plan(results.trip_of(db, pupil))
-    if plan.outcome.has_ride() { continue }
-    for step in plan.steps { counts.get_or_insert(step.id, 0) += 1 }
+  trips = results.trips_of(db, access.all_pupils(db, user))
+  var counts = Map<Int, Int>()
+  for plan in rides.plan_all(db.stretches.all().values(), db.limits, trips) {
+    for id in plan.walked { counts.get_or_insert(id, 0) += 1 }
   }
 
   counts
@@ -155,7 +154,7 @@ fn dependents_on(db: State, user: User, stretch: Stretch) -> List<Dependent> {
   }
 
   pupils = access.all_pupils(db, user)
-  trips = pupils.map(((_, pupil)) => results.trip_of(db, pupil))
+  trips = results.trips_of(db, pupils)
   spec is_saved = db.is_valid() and db.stretches.row(stretch.id) == stretch
   prove if is_saved {
     after_ruling(db.roads(), stretch.id, stretch.walkers) == db.roads()

@@ -3,7 +3,8 @@ import server/backend { User }
 import ./access
 import ./results
 import ./results { PupilResult }
-import ./rides { Planner, Trip, can_walk }
+import ./rides
+import ./rides { Trip, can_walk }
 import ./road_map
 import ./road_map { MapStretch, shows }
 import ./rows { Stretch }
@@ -48,8 +49,7 @@ export query for_pupil(user: User, db: State, id: Text) -> Directions {
 
   pupil = access.pupil(db, user, id)
   (map, trip) = (db.stretches.all().values(), results.trip_of(db, pupil))
-  var planner = Planner(map, db.limits)
-  plan = planner.plan(trip)
+  plan = rides.plan(Search(map, trip.age, trip.school), db.limits, trip.home)
   Directions {
     result: results.describe(db, id, pupil, plan.outcome),
     steps: in_walking_order(db, trip, plan.steps),

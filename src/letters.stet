@@ -9,7 +9,8 @@ import ./access
 import ./access { registered }
 import ./mail_settings
 import ./results
-import ./rides { Plan, Planner, is_owed_ride }
+import ./rides
+import ./rides { Summary, is_owed_ride }
 import ./road_map
 import ./rows { ChallengeKey, Pupil, Stretch }
 import ./state { database, State }
@@ -81,7 +82,9 @@ fn concerned(db: State, user: User, old_map: [Stretch], ruled: Stretch) -> Map<T
 
   var found = challengers(db, ruled)
   (new_map, pupils) = (db.stretches.all().values(), access.all_pupils(db, user))
-  var before = Planner(old_map, db.limits), after = Planner(new_map, db.limits)
+  trips = results.trips_of(db, pupils)
+  before = rides.plan_all(old_map, db.limits, trips)
+  after = rides.plan_all(new_map, db.limits, trips)
   for done, (id, pupil) in pupils {
     invariant every (_, child) in pupils[..done] { is_told_of(found, db, old_map, child) }
     invariant every address: Text {
@@ -90,8 +93,7 @@ fn concerned(db: State, user: User, old_map: [Stretch], ruled: Stretch) -> Map<T
 
     invariant every address, concern in found { is_true(concern, db, old_map, ruled, address) }
 
-    trip = results.trip_of(db, pupil)
-    concern = concern_for(before.plan(trip), after.plan(trip)) else continue
+    concern = concern_for(before[done], after[done]) else continue
     prove registered(db, id) == pupil
     prove every address in pupil.parents { is_true(concern, db, old_map, ruled, address) }
     tell(edit found, pupil.parents, concern)
@@ -191,11 +193,11 @@ spec fn has_child(db: State, old_map: [Stretch], address: Str, rides: (Bool, Boo
   }
 }
 
-fn concern_for(before: Plan, after: Plan) -> Concern? {
+fn concern_for(before: Summary, after: Summary) -> Concern? {
   match (before.outcome.has_ride(), after.outcome.has_ride()) {
     (true, false) => :ride_lost
     (false, true) => :ride_gained
-    (false, false) if before.steps.map(it => it.id) != after.steps.map(it => it.id) => :new_route
+    (false, false) if before.walked != after.walked => :new_route
     else => none
   }
 }

@@ -2,7 +2,8 @@
 import ../share/limits { Limits }
 import ../share/measures { Walkers }
 import ../share/stakes { Stake }
-import ./rides { Planner, Trip, is_due }
+import ./rides
+import ./rides { Trip, is_due }
 import ./rows { Stretch }
 
 // The map as a ruling leaves it.
@@ -33,14 +34,11 @@ pub fn stakes_in(map: [Stretch], limits: Limits, stretch_id: Int, trips: [Trip])
 
   (open_map, barred_map) =
     (as_if_ruled(map, stretch_id, :any_age), as_if_ruled(map, stretch_id, :nobody))
-  var allowed = Planner(open_map, limits), barred = Planner(barred_map, limits)
+  allowed = rides.plan_all(open_map, limits, trips)
+  barred = rides.plan_all(barred_map, limits, trips)
   var found = List<Stake>()
-  for trip in trips {
-    stake = Stake {
-      age: trip.age,
-      if_allowed: allowed.plan(trip).outcome,
-      if_barred: barred.plan(trip).outcome,
-    }
+  for at, trip in trips {
+    stake = Stake { age: trip.age, if_allowed: allowed[at].outcome, if_barred: barred[at].outcome }
 
     proof two_maps_cover_every_ruling(stake, map, limits, stretch_id, trip)
     proof rides.same_lengths(barred_map, open_map, trip)

@@ -1,3 +1,5 @@
+import ./walks { Search }
+
 type CornerNumber = Int where 0 <= it <= 4
 type Length = Int where 1 <= it <= 9
 
@@ -39,7 +41,7 @@ test "a preview gives each pupil the result that the ruling then does" (
 
   map[ruled_on].walkers = ruling
   for at, trip in trips {
-    var planner = Planner(map, small_limits)
-    expect stakes[at].under(ruling) == planner.plan(trip).outcome
+    plan = rides.plan(Search(map, trip.age, trip.school), small_limits, trip.home)
+    expect stakes[at].under(ruling) == plan.outcome
   }
 }

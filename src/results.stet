@@ -3,7 +3,8 @@ import server/backend { User }
 import ../share/outcomes { Outcome }
 import ./access
 import ./access { is_own_child, is_staff, registered }
-import ./rides { Planner, Trip, is_due }
+import ./rides
+import ./rides { Trip, is_due }
 import ./road_map
 import ./road_map { MapCorner, MapSchool }
 import ./rows { Pupil }
@@ -71,13 +72,17 @@ pub fn of_each(db: State, pupils: [(Text, Pupil)]) -> List<PupilResult> {
   claim result.map(it => it.id) == pupils.map(it => it.0)
   claim every shown in result { is_right(db, shown) }
 
-  map = db.stretches.all().values()
-  var planner = Planner(map, db.limits), found = List<PupilResult>()
-  for (id, pupil) in pupils {
-    found.push(describe(db, id, pupil, planner.plan(trip_of(db, pupil)).outcome))
-  }
-
+  plans = rides.plan_all(db.stretches.all().values(), db.limits, trips_of(db, pupils))
+  var found = List<PupilResult>()
+  for at, (id, pupil) in pupils { found.push(describe(db, id, pupil, plans[at].outcome)) }
   found
+}
+
+pub fn trips_of(db: State, pupils: [(Text, Pupil)]) -> List<Trip> {
+  claim result.size == pupils.size
+  claim every i in 0..pupils.size { trip_for(db, pupils[i].1) == result[i] }
+
+  pupils.map(((_, pupil)) => trip_of(db, pupil))
 }
 
 pub fn trip_of(db: State, pupil: Pupil) -> Trip {

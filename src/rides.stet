@@ -12,59 +12,77 @@ pub data Trip { age: Age, home: Int, school: Int }
 // `steps` is empty if there's no safe walk.
 pub data Plan { steps: List<Stretch>, outcome: Outcome }
 
-// Plans many trips on one map. Children of the same age at the same school share a search.
-pub type Planner {
-  pub readonly map: [Stretch],
-  pub readonly limits: Limits,
-  searches: Map<(Int, Int), Search> = Map(),
-}
-  claim every key, search in @searches {
-    search.map == @map and search.age == key.0 and search.school == key.1
-  }
-
-pub fn Planner.new(map: [Stretch], limits: Limits) -> Planner {
-  from map
-  claim result.map == map and result.limits == limits
-
-  Planner { map, limits }
-}
-
-pub fn Planner.plan(edit self, trip: Trip) -> Plan {
-  claim @map == old @map and @limits == old @limits
+// Plans the trip from one home, at the search's age and to its school.
+pub fn plan(search: Search, limits: Limits, home: Int) -> Plan {
+  spec map = search.map
+  spec trip = Trip { age: search.age, home, school: search.school }
 
   // The walk that's given is safe, its length is the one that's reported, and none is shorter.
   claim if result.outcome.meters() is some(meters) {
-    can_walk(@map, trip, result.steps) and meters == length(result.steps)
+    can_walk(map, trip, result.steps) and meters == length(result.steps)
   }
 
   claim every other: [Stretch] {
-    if can_walk(@map, trip, other) {
+    if can_walk(map, trip, other) {
       result.outcome.meters() is some(meters) and meters <= length(other)
     }
   }
 
   // A child rides just when there's no safe walk that's within their limit.
-  claim result.outcome.has_ride() == is_owed_ride(@map, @limits, trip)
+  claim result.outcome.has_ride() == is_owed_ride(map, limits, trip)
 
   // All of that in one line, for the code that passes the outcome on.
-  claim is_due(@map, @limits, trip, result.outcome)
+  claim is_due(map, limits, trip, result.outcome)
   claim if result.outcome is :no_safe_walk { result.steps.is_empty() }
 
   // The harms: a child is sent down an unsafe road, or is left with no walk and no bus.
   claim every step in result.steps {
-    @map.has(step) and step.walkers.include(trip.age) and not step.is_closed
+    map.has(step) and step.walkers.include(trip.age) and not step.is_closed
   }
 
   claim if result.steps.is_empty() and trip.home != trip.school { result.outcome.has_ride() }
 
-  key: (Int, Int) = (trip.age, trip.school)
-  if not @searches.has(key) { @searches[key] = Search(@map, trip.age, trip.school) }
-  steps = @searches[key].walk_from(trip.home) else return Plan { steps: [], outcome: :no_safe_walk }
+  steps = search.walk_from(home) else return Plan { steps: [], outcome: :no_safe_walk }
   meters: Int = steps.sum(step => step.meters)
   Plan {
     steps,
-    outcome: if meters > @limits.at(trip.age) { :too_far(meters) } else { :walks(meters) },
+    outcome: if meters > limits.at(search.age) { :too_far(meters) } else { :walks(meters) },
   }
+}
+
+// As much of a plan as is kept for each of many pupils. `walked` has the ids of the stretches in
+// order, and is empty for a child who rides.
+pub data Summary { outcome: Outcome, walked: List<Int> }
+
+// Children of one age at one school share a search. Each is as large as the map, so only one is
+// held at a time.
+pub fn plan_all(map: [Stretch], limits: Limits, trips: [Trip]) -> List<Summary> {
+  claim result.size == trips.size
+  claim every i in 0..trips.size { is_right(map, limits, trips[i], result[i].outcome) }
+
+  var homes = Map<(Age, Int), Set<Int>>(), found = Map<Trip, Summary>()
+  for trip in trips {
+    _ = homes.get_or_insert((trip.age, trip.school), Set()).add(trip.home)
+  }
+
+  for (age, school), corners in homes {
+    invariant every trip, it in found { is_right(map, limits, trip, it.outcome) }
+
+    search = Search(map, age, school)
+    for home in corners {
+      invariant every trip, it in found { is_right(map, limits, trip, it.outcome) }
+
+      Plan { steps, outcome } = plan(search, limits, home)
+      walked: List<Int> = if outcome.has_ride() { [] } else { steps.map(step => step.id) }
+      found[Trip { age, home, school }] = Summary { outcome, walked }
+    }
+  }
+
+  trips.map(trip => found[trip])
+}
+
+spec fn is_right(map: [Stretch], limits: Limits, trip: Trip, outcome: Outcome) -> Bool {
+  is_due(map, limits, trip, outcome) and outcome.has_ride() == is_owed_ride(map, limits, trip)
 }
 
 pub spec fn can_walk(map: [Stretch], trip: Trip, steps: [Stretch]) -> Bool {

@@ -4,8 +4,7 @@ const some_limits = Limits { younger: 1000, older_from: 9, older: 2000 }
 
 fn outcome_on_one_road(meters: Meters, age: Age, walkers: Walkers = :any_age) -> Outcome {
   map = [Stretch { id: 1, road: "Road", from: 1, to: 0, meters, walkers }]
-  var planner = Planner(map, some_limits)
-  planner.plan(Trip { age, home: 1, school: 0 }).outcome
+  plan(Search(map, age, 0), some_limits, 1).outcome
 }
 
 test "a walk of exactly the limit gets no ride, and a meter more does" {
@@ -33,11 +32,11 @@ test "a district of 2,500 corners is planned for 5,000 pupils at five schools" {
     }
   }
 
-  var planner = Planner(map, some_limits)
-  for pupil in 0..5000 {
-    trip = Trip { age: 5 + pupil % 7, home: pupil / 2, school: pupil % 5 * 510 }
+  trips = List.filled_by(5000, n => Trip { age: 5 + n % 7, home: n / 2, school: n % 5 * 510 })
+  plans = plan_all(map, some_limits, trips)
+  for at, trip in trips {
     by_the_grid = (trip.home % 50 - trip.school % 50).abs() * 100
       + (trip.home / 50 - trip.school / 50).abs() * 70
-    expect planner.plan(trip).outcome.meters() == by_the_grid
+    expect plans[at].outcome.meters() == by_the_grid
   }
 }

@@ -6,7 +6,8 @@ import ../share/measures { Age, oldest_age }
 import ../share/stakes
 import ./access
 import ./results
-import ./rides { Planner, Trip }
+import ./rides
+import ./rides { Trip }
 import ./rows { Pupil }
 import ./state { State }
 
@@ -31,13 +32,14 @@ export mutation start(user: User, edit db: State, edit tx: Tx, seen: Seen<NextYe
 }
 
 fn next_year(db: State, user: User) -> NextYear {
-  map = db.stretches.all().values()
-  var planner = Planner(map, db.limits), next = NextYear { last_started: db.year_started }
-  for (_, pupil) in access.all_pupils(db, user) {
-    trip = results.trip_of(db, pupil)
-    older = Trip { ..trip, age: Age.of(pupil.age + 1) else continue }
-    (now, then) = (planner.plan(trip).outcome, planner.plan(older).outcome)
-    match stakes.effect(now, then) {
+  staying = results.trips_of(db, access.all_pupils(db, user)).filter(it => it.age < oldest_age)
+  older = staying.map(it => Trip { ..it, age: it.age + 1 })
+
+  // They're planned together, since most searches serve both years.
+  plans = rides.plan_all(db.stretches.all().values(), db.limits, staying + older)
+  var next = NextYear { last_started: db.year_started }
+  for at in 0..staying.size {
+    match stakes.effect(plans[at].outcome, plans[staying.size + at].outcome) {
       :gains_ride => next.gain_rides += 1
       :loses_ride => next.lose_rides += 1
       else => {}
