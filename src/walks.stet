@@ -75,28 +75,30 @@ pub fn Search.new(map: [Stretch], age: Age, school: Int) -> Search {
   claim terminates
 
   exits = exits_by_corner(map)
-  var ways = Map<Int, Way>(), waiting: List<Int> = [school]
+  var ways = Map<Int, Way>(), waiting = Heap<(Size, Int)>()
   ways[school] = Way { meters: 0, first: 0 }
+  waiting.push((0, school), (a, b) => a < b)
   loop {
     // A turn reaches a new corner, or shortens a way, or else leaves fewer corners waiting.
     decreases (unreached(map, ways), total(ways), waiting.size)
     invariant ways.get(school)?.meters == 0
-    invariant every it in waiting { ways.has(it) }
+    invariant every it in waiting.items() { ways.has(it.1) }
     invariant every it, _ in ways { leads_closer(map, age, school, ways, it) }
-    invariant every it, _ in ways { waiting.has(it) or has_no_shortcut(map, age, ways, it) }
+    invariant every it, _ in ways {
+      is_waiting(waiting.items(), it) or has_no_shortcut(map, age, ways, it)
+    }
 
     spec (unreached_before, total_before, waiting_before) =
       (unreached(map, ways), total(ways), waiting.size)
-    corner = waiting.min_by(it => (ways[it].meters, it)) else break
-    waiting.retain(it => it != corner)
+    (_, corner) = waiting.pop((a, b) => a < b) else break
     so_far = ways[corner].meters
     positions = exits.get(corner) else continue
     for done, at in positions {
       invariant ways.get(school)?.meters == 0 and ways.get(corner)?.meters == so_far
-      invariant every it in waiting { ways.has(it) }
+      invariant every it in waiting.items() { ways.has(it.1) }
       invariant every it, _ in ways { leads_closer(map, age, school, ways, it) }
       invariant every it, _ in ways {
-        it == corner or waiting.has(it) or has_no_shortcut(map, age, ways, it)
+        it == corner or is_waiting(waiting.items(), it) or has_no_shortcut(map, age, ways, it)
       }
 
       invariant every i in 0..done { is_no_shortcut(map[positions[i]], age, ways, corner) }
@@ -110,11 +112,16 @@ pub fn Search.new(map: [Stretch], age: Age, school: Int) -> Search {
       (neighbor, meters) = (stretch.other_end(corner), so_far + stretch.meters)
       if ways.get(neighbor) is some(known) and known.meters <= meters { continue }
       ways[neighbor] = Way { meters, first: at }
-      waiting.push(neighbor)
+      waiting.push((meters, neighbor), (a, b) => a < b)
     }
   }
 
   Search { map, age, school, ways }
+}
+
+// A corner whose way was shortened waits twice, and its second turn changes nothing.
+spec fn is_waiting(waiting: [(Size, Int)], corner: Int) -> Bool {
+  waiting.any(it => it.1 == corner)
 }
 
 spec fn unreached(map: [Stretch], ways: Map<Int, Way>) -> Int {
