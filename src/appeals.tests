@@ -2,6 +2,7 @@ import test_tabs { css }
 import server/scenarios { wait }
 import ./main { play }
 import ./people { invited }
+import ./road_map
 import ./village { Village, add_pupil, challenge, parent_of }
 
 with scenarios
@@ -89,4 +90,16 @@ test "evidence that differs in any one part has another fingerprint" (
     Evidence { ..one, stakes: other.stakes },
   )
   expect (digest(mixed) == digest(one)) == (mixed == one)
+}
+
+test "a parent who writes all they can against every stretch doesn't swell the queue" {
+  play(() => {
+    office = village.build().office
+    ann = parent_of(office, "ann", "Ada", 7, "Farm")
+    for stretch in ann.send(Server.road_map.whole()).stretches {
+      challenge(ann, stretch.id, reason: "🚸".repeat(2000))
+    }
+
+    expect office.post_call(Server.appeals.waiting()).body.size < 8000
+  })
 }
