@@ -103,3 +103,25 @@ test "a parent who writes all they can against every stretch doesn't swell the q
     expect office.post_call(Server.appeals.waiting()).body.size < 8000
   })
 }
+
+type Parents = Int where 1 <= it <= 12
+type Length = Int where 1 <= it <= 2000
+
+test "a stretch takes under 2 KB of the queue, however many challenge it and whatever they write" (
+  parents: Parents,
+  letter: Char,
+  length: Length,
+) {
+  set_time_limit(2m)
+  play(() => {
+    Village { office, mill_lane, .. } = village.build()
+    reason: Text = "!" + "{letter}".repeat(length - 1)
+    for n in 0..parents {
+      challenge(parent_of(office, "parent{n}", "Pupil", 7, "Farm"), mill_lane, reason: reason)
+    }
+
+    expect office.post_call(Server.appeals.waiting()).body.size < 2000
+    expect office.send(Server.appeals.case_for(mill_lane)).challenges.map(it => it.reason)
+      == List.filled(parents, reason)
+  })
+}
