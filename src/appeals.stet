@@ -24,8 +24,21 @@ import ./stretches
 
 // ## The queue
 
-// `walked_by` counts the pupils who have no ride, and whose route uses the stretch.
-pub data Appeal { stretch: MapStretch, challenges: List<Submission>, walked_by: Int }
+// Any parent can challenge every stretch, so the queue leaves what they wrote to the case.
+pub data Appeal {
+  stretch: MapStretch,
+  challenges: Int,
+  oldest: Excerpt,
+  walked_by: Int,  // the pupils who have no ride, and whose route uses the stretch
+}
+
+pub data Excerpt { hazard: Hazard, opening: Text, made_at: Moment }
+
+fn excerpt(whole: Submission) -> Excerpt {
+  var opening = Text(whole.reason.first_chars(200))
+  if opening != whole.reason { opening.add("…") }
+  Excerpt { hazard: whole.hazard, opening, made_at: whole.made_at }
+}
 
 // The stretches that have a challenge waiting, starting with the one that has waited longest.
 export query waiting(user: User, db: State) -> List<Appeal> {
@@ -33,15 +46,16 @@ export query waiting(user: User, db: State) -> List<Appeal> {
   var queue = List<Appeal>()
   for saved in db.stretches.all().values() {
     challenges = submissions(db, user, saved).filter(it => it.is_waiting)
-    if challenges.is_empty() { continue }
+    oldest = challenges.first() else continue
     queue.push(Appeal {
       stretch: road_map.stretch(db, saved),
-      challenges,
+      challenges: challenges.size,
+      oldest: excerpt(oldest),
       walked_by: on_foot.get(saved.id) else 0,
     })
   }
 
-  queue.sorted_by(appeal => appeal.challenges[0].made_at)
+  queue.sorted_by(appeal => appeal.oldest.made_at)
 }
 
 fn walkers_by_stretch(db: State, user: User) -> Map<Int, Int> {

@@ -38,7 +38,7 @@ test "the queue starts with the longest wait, and counts only the children who a
     challenge(bo, mill_lane)
 
     queue = office.send(Server.appeals.waiting())
-    expect queue.map(it => (it.stretch.road, it.challenges.size, it.walked_by))
+    expect queue.map(it => (it.stretch.road, it.challenges, it.walked_by))
       == [("High Street", 1, 0), ("Mill Lane", 2, 1)]
     expect ann.send(Server.appeals.waiting()) fails e and e.kind is :forbidden
     expect ann.send(Server.appeals.case_for(mill_lane)) fails e and e.kind is :forbidden
@@ -55,6 +55,7 @@ test "the queue shows what's waiting, and a parent then reads the answer" with t
     (member, _) = invited("mo", :committee)
     tab = member.open_tab("/appeals")
     expect tab.texts(css(".appeal h3")) == ["Mill Lane"]
+    expect tab.texts(css(".excerpt")) == ["No sidewalk. It has no sidewalk."]
     expect tab.is_visible("2 challenges") and tab.is_visible("1 child walks it today")
 
     village.rule(member, mill_lane, :from_age(8))
@@ -101,6 +102,7 @@ test "a parent who writes all they can against every stretch doesn't swell the q
     }
 
     expect office.post_call(Server.appeals.waiting()).body.size < 8000
+    expect office.send(Server.appeals.waiting())[0].oldest.opening == "🚸".repeat(200) + "…"
   })
 }
 

@@ -410,8 +410,8 @@ fn Desk.check_challenges(self) {
     == @plain.roads.filter(it => not it.waiting().is_empty()).map(it => it.id)
   for appeal in queue {
     id = appeal.stretch.id
-    expect appeal.challenges.map(it => it.parent)
-      == @road_with(id).waiting().map(it => Text(it.name))
+    waiting = @road_with(id).waiting()
+    expect appeal.challenges == waiting.size and appeal.oldest.opening == waiting[0].name
     expect appeal.walked_by == on_foot.count(walk => walk.steps.any(step => step.id == id))
   }
 }

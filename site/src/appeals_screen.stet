@@ -32,7 +32,7 @@ pub view AppealList(queue: List<Appeal>) {
 }
 
 view AppealCard(appeal: Appeal) {
-  oldest = appeal.challenges.first() else return
+  oldest = appeal.oldest
 
   <div class="card stack appeal">
     <div class="card-head">
@@ -43,10 +43,10 @@ view AppealCard(appeal: Appeal) {
         </small>
       </div>
       <span class="badge primary end">
-        {appeal.challenges.size.with_noun("challenge", "challenges")}
+        {appeal.challenges.with_noun("challenge", "challenges")}
       </span>
     </div>
-    <p class="excerpt"><strong>"{oldest.hazard.label}. "</strong>{oldest.reason}</p>
+    <p class="excerpt"><strong>"{oldest.hazard.label}. "</strong>{oldest.opening}</p>
     <div class="row">
       <span class="on-foot">
         "{appeal.walked_by.with_noun("child walks", "children walk")} it today"
