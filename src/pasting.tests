@@ -53,3 +53,21 @@ test "one bad row stops them all, and is pointed out" {
     expect office.send(Server.results.everyone()).size == 1
   })
 }
+
+test "a bad row is given the number that the spreadsheet shows, counting blank ones" {
+  play(() => {
+    office = village.build().office
+    blank = each("", "\t\t\t")
+    rows = [
+      copy blank,
+      "Name\tAge\tHome\tSchool",
+      "Ada\t7\tFarm\tVillage School",
+      copy blank,
+      "Ben\tnine\tFarm\tVillage School",
+      "Cal\t7\tFarm\tVillage School",
+    ]
+
+    expect office.send(Server.pasting.add_pupils(rows.join("\n"))) fails e
+      and e.message == "Nobody was added. Row 5: An age is a number from 3 to 21."
+  })
+}
