@@ -17,13 +17,13 @@ export mutation add_pupils(user: User, edit db: State, edit tx: Tx, pasted: Text
   access.permit(user, :keep_records)
   places = Places(db)
   var known = Set.of(access.all_pupils(db, user).map(((_, pupil)) => identity(pupil))), added = 0
-  for index, cells in read_rows(pasted) {
-    if cells.all(cell => cell.is_blank()) or (index == 0 and is_heading(cells)) { continue }
+  for (number, cells) in read_rows(pasted) {
+    if cells.all(cell => cell.is_blank()) or (added == 0 and is_heading(cells)) { continue }
     pupil = places.pupil_from(details_from(cells)) catch problem {
-      fail refusal(index, problem.message)
+      fail refusal(number, problem.message)
     }
 
-    if not known.add(identity(pupil)) { fail refusal(index, "{pupil.name} is already listed.") }
+    if not known.add(identity(pupil)) { fail refusal(number, "{pupil.name} is already listed.") }
     id = tx.new_id()
     db.pupils.insert(id, Private(id, pupil))
     added += 1
@@ -39,18 +39,25 @@ export mutation add_pupils(user: User, edit db: State, edit tx: Tx, pasted: Text
 // This keeps a list that's pasted twice from putting everyone on the register twice.
 fn identity(pupil: Pupil) -> (Text, Int) { (spelling.key(pupil.name), pupil.home) }
 
-fn refusal(index: Int, problem: Str) -> calls.CallError {
-  calls.invalid("Nobody was added. Row {index + 1}: {problem}", field: "pasted")
+fn refusal(number: Int, problem: Str) -> calls.CallError {
+  calls.invalid("Nobody was added. Row {number}: {problem}", field: "pasted")
 }
 
-// A spreadsheet puts tabs between the cells that are copied from it.
-fn read_rows(pasted: Str) -> List<List<Text>> {
-  csv.rows(pasted, if pasted.has('\t') { '\t' } else { ',' }) catch problem {
+// Gives each row's number and cells. A spreadsheet puts tabs between the cells that are copied from
+// it.
+fn read_rows(pasted: Str) -> List<(Int, List<Text>)> {
+  var reader = csv.reader(pasted, if pasted.has('\t') { '\t' } else { ',' })
+  var rows = List<(Int, List<Text>)>()
+  {
+    while reader.next() { rows.push((reader.row_number, reader.row)) }
+  } catch problem {
     fail calls.invalid(
       "Nobody was added. Line {problem.line} has a stray quotation mark or line break.",
       field: "pasted",
     )
   }
+
+  rows
 }
 
 fn is_heading(cells: [Text]) -> Bool { spelling.key(cells.get(1) else "") == "age" }
