@@ -71,3 +71,23 @@ test "a bad row is given the number that the spreadsheet shows, counting blank o
       and e.message == "Nobody was added. Row 5: An age is a number from 3 to 21."
   })
 }
+
+test "a name is pasted as it's written, quotation marks and all" {
+  play(() => {
+    office = village.build().office
+    copied = [`Robert "Bobby" Smith`, `"Bo" Lee`, `Al "Ace"`]
+    rows = copied.map(name => "{name}\t7\tFarm\tVillage School\t\tann@example.com")
+    _ = office.send(Server.pasting.add_pupils(rows.join("\n")))
+
+    // A row that's typed has spaces after its commas, as the form's example does.
+    _ = office.send(Server.pasting.add_pupils(`"Bell, Zoe", 7, "Farm", Village School`))
+    _ = office.send(Server.pasting.add_pupils("\"Cy, Jr\"\t7\t\"Farm\"\t\"Village School\""))
+    expect office.send(Server.results.everyone()).map(it => it.name)
+      == [`Robert "Bobby" Smith`, `"Bo" Lee`, `Al "Ace"`, "Bell, Zoe", "Cy, Jr"]
+
+    // A quotation mark that's never closed would swallow the rows below it.
+    unclosed = "\"Di\t7\tFarm\tVillage School\nEd \"E\"\t7\tFarm\tVillage School"
+    expect office.send(Server.pasting.add_pupils(unclosed)) fails e
+      and e.message.contains("stray quotation mark")
+  })
+}
