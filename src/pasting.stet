@@ -46,8 +46,10 @@ fn refusal(number: Int, problem: Str) -> calls.CallError {
 // Gives each row's number and cells. A spreadsheet puts tabs between the cells that are copied from
 // it.
 fn read_rows(pasted: Str) -> List<(Int, List<Text>)> {
-  var reader = csv.reader(pasted, if pasted.has('\t') { '\t' } else { ',' })
-  var rows = List<(Int, List<Text>)>()
+  separator: csv.Separator = if pasted.has('\t') { '\t' } else { ',' }
+  text =
+    csv.repair(pasted, separator, csv.Leniency { quotes: :allow_stray, trim_around_quotes: true })
+  var reader = csv.reader(text, separator), rows = List<(Int, List<Text>)>()
   {
     while reader.next() { rows.push((reader.row_number, reader.row)) }
   } catch problem {
