@@ -103,7 +103,7 @@ test "a parent can't tell whose challenge a ruling answered, even if they share 
     (ann, bo, (member, _)) = (joined("ann"), joined("bo"), invited("mo", :committee))
     _ = worlds.secretly(
       owner: ann,
-      outsiders: [copy bo],
+      outsiders: [copy bo, anonymous()],
       () => ann.post_call(Server.challenges.make(mill_lane, Seen.of(0), :traffic, "Speeding.")),
     )
     village.challenge(bo, mill_lane)
