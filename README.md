@@ -47,6 +47,8 @@ Privacy (src/access.stet, src/privacy.stet):
 - They end at what an export returns. Of the page, only its list of who would gain or lose a ride under a ruling is proved, and not how that's counted or drawn.
 - They're about calls that return, and say nothing of a panic or of how long a reply takes.
 - They take Stet's store and sign-in on trust, and that two cases never have the same hash.
+- A ruling covers one listed stretch, and not the road itself. If the office lists the same road again through a new corner, that counts as safe (NOTES.md).
+- A case is about the map as it is. It doesn't show what a ruling will do once a closed stretch reopens, or the pupils are older.
 - A fingerprint shows that the case was fetched, and not that anyone read it.
 - The claims about a case need each stretch to be saved under its own id. Every change is proved to keep that, and rows that another release saved are checked at the start.
 
@@ -61,10 +63,11 @@ src/history.tests plays drawn histories of edits, challenges, rulings and restar
 - Every screen, and the bus list.
 - That the office's edits save what was typed, pasting pupils, and starting a new year.
 - The queue of appeals, the challenges that a case lists, the answer that a parent reads, and the reason that's given for a detour.
-- That each letter is worded and sent, and who is told of a new route.
+- That each letter is worded and sent, that a family's news comes in order, and who is told of a new route.
+- That a ruling moves no child between two equal walks unless one of them uses its stretch.
 - That nothing else gives a family away, such as a parent's list of their own challenges, or the order of their children. Tests compare all that a parent is sent, with and without another family's child or challenge.
 - Rulings that race each other, a challenge or a new pupil, in about ten orders each, and a ruling that meets a crash.
-- That it's quick enough, which is tried on a district of 4,900 corners, 30 schools and 20,000 pupils.
+- That it's quick enough, which is tried on a district of 4,900 corners, 30 schools and 20,000 pupils. A ruling there takes about a second, and other changes wait for it. That grows with the corners times the schools, and a request is stopped after 10 seconds.
 
 ## Reading it
 Start with src/rows.stet and src/rules.stet, and then src/walks.stet and src/rides.stet. The other files in src/ export what the screens in site/src/ call, and share/ has what both sides use. Most tests start from the village in src/village.tests, which is small enough to work out by hand.
