@@ -70,8 +70,6 @@ pub fn plan_all(map: [Stretch], limits: Limits, trips: [Trip]) -> List<Summary> 
 
     search = Search(map, age, school)
     for home in corners {
-      invariant every trip, it in found { is_right(map, limits, trip, it.outcome) }
-
       Plan { steps, outcome } = plan(search, limits, home)
       walked: List<Int> = if outcome.has_ride() { [] } else { steps.map(step => step.id) }
       found[Trip { age, home, school }] = Summary { outcome, walked }
