@@ -11,6 +11,7 @@ import ./pupils { PupilDetails }
 import ./village { Village, add_pupil, parent_of }
 import ./challenges
 import ./pasting
+import ./reset
 import ./road_map
 import ./rulings
 import ./sample
@@ -86,6 +87,11 @@ test "a parent can't tell that another has challenged a stretch" with scenarios 
     )
     bo.send(challenging)
     bo.send(Server.challenges.withdraw(mill_lane, 0))
+
+    // `two_worlds` can't make up a mailed code.
+    since = scenarios.checkpoint()
+    office.send(Server.people.invite("Cy", "cy@example.com", :parent))
+    bo.send(Server.reset.set_password(account.mailed_code("cy", since), "a-password"))
     try_staff_writes(bo, stretch: mill_lane, pupil: "ada")
   })
 }
