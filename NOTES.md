@@ -4,13 +4,7 @@
 The brief is silent on each of these. The app does what's written here until the owner says otherwise. The first two can put a child on a dangerous road or take a bus away unseen, so they need an answer before it's used.
 - **Is a stretch that nobody has ruled on safe?** It counts as safe for every age. So if the office puts a new corner partway along an unsafe road, and lists the two halves, children are sent down it again and lose their bus, with no ruling and no mail. Swapping two corners' names can misplace a ruling too. Instead, the office could split a stretch so that both halves keep its ruling, or a new stretch could wait for the committee.
 - **May the committee rule on a closed stretch?** It may, and the case says that nobody is affected until it reopens. If it eases a ruling then, children lose their bus when the office reopens it, and nobody has seen who they are. Instead, the case could show the effects as if it were open, or the ruling could be refused.
-- **Should a family be told when the office's change costs it a ride?** It isn't, whether that's a road, a limit or a new year. Only rulings are mailed.
 - **Should a letter give all of a family's news?** It gives the weightiest: a ride lost, a ride gained, a new route, and last an answered challenge. So if one child gains a ride and another has to walk a different way, only the ride is mentioned.
-- **What if a letter can't be delivered?** It's given up after three days, or at once if the relay refuses it, and only the server's log says so. Instead, it could be tried for ever, or the office could be shown a list.
-- **Should a new or withdrawn challenge hold up a ruling?** It does, so that none is answered unread. A parent who keeps withdrawing and challenging can therefore block a ruling until an admin disables them. Instead, a withdrawal could be final until the next ruling.
-- **How is age counted?** It's the number that the officer enters, and doesn't change on a birthday. The office adds a year to everyone when a school year starts.
-- **Should a committee member stand aside when their own child is affected?** They only have to while a challenge of their own is waiting on that stretch, so they can withdraw it and then rule.
-- **Does a family that loses a ride get a period of grace?** No. A ruling applies at once.
 
 ## Rules that always hold
 Who may see and do what:
@@ -50,11 +44,17 @@ Families:
 - Where two walks are equally short, a ruling only moves a child from one to the other if one of them uses its stretch.
 - A parent may challenge any stretch, even one that isn't on their child's route, unless it's already ruled unsafe at every age. They have one challenge waiting on it at a time. A challenge is refused if the stretch has a ruling that their screen hadn't shown yet.
 - The next ruling on a stretch answers every challenge that's waiting on it. A parent can withdraw theirs until then, and can challenge again afterward.
+- A new or withdrawn challenge holds up a ruling until the member has read the case again, so that none is answered unread. An admin deals with a parent who abuses that, and can disable their account.
+- A member stands aside only while a challenge of their own is waiting on the stretch. They may rule once they've withdrawn it, and when their own child is affected.
 - A stretch that has been challenged or ruled on can be closed, but not removed.
 - A ruling is mailed, once to each address, to those who challenged and to the parents of each child who gains a ride, loses one or has a new route to walk. The mail names no child.
 - If an address's last letter hasn't gone yet, later news is added to its end, so a family reads the rulings in order. News may come twice if the server stops, or there's another ruling, while it's being sent.
+- For now, a ruling applies at once, so a lost ride has no period of grace.
+- For now, the office's changes aren't mailed, even when a road, a limit or a new year costs a child their ride.
+- For now, a letter that's given up is only logged. That happens after three days, or at once if the relay refuses it.
 - A case lists the pupils whose ride or length of walk depends on the stretch. A child who has another route of the same length isn't listed, though their parents are mailed if the route moves.
 - Pasted pupils are added all together or not at all. Rows are numbered as in the spreadsheet, blank ones included. A row with the same name and home corner as a listed pupil is refused.
 - There's one limit for younger children and one for older. A new district starts with 1,600 m under age 9, and 3,200 m from then on.
+- A pupil's age is the number that the office enters, and doesn't change on a birthday. The office adds a year to everyone when a school year starts.
 - Lengths are whole meters, and ages run from 3 to 21. A new year can't start while a pupil is 21.
 - The committee may rule on a stretch that nobody has challenged, as when a sidewalk has been built.
