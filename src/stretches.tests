@@ -2,7 +2,9 @@ import test_tabs { css }
 import server/scenarios
 import ./account { joined }
 import ./main { play }
-import ./village { Village, add_stretch }
+import ./town { Town, outcomes }
+import ./village { Village, add_corner, add_stretch }
+import ./road_map
 
 with scenarios
 
@@ -16,6 +18,21 @@ test "a stretch joins two different corners that nothing else joins" {
     (from, to) = each((mill, gate), (gate, mill))
     expect add_stretch(office, "Again", from, to, 5) fails e
       and e.message.starts_with("Mill Lane already joins those corners.")
+  })
+}
+
+test "an unsafe stretch can't be listed again as two halves, though its road may go on" {
+  play(() => {
+    Town { office, home, gate, .. } = town.build()
+    mill = add_corner(office, "Mill")
+    _ = add_stretch(office, "Highway", home, mill, 400)
+    expect add_stretch(office, "highway", mill, gate, 600) fails e
+      and e.message.starts_with("Highway, from Home to Gate, is ruled unsafe under age 12.")
+      and e.message.contains("split that stretch")
+    expect outcomes(office) == [:too_far(1800), :walks(1800)]
+
+    onward = add_stretch(office, "Highway", gate, add_corner(office, "Farm"), 500)
+    expect office.send(Server.road_map.one_stretch(onward)).walkers is :any_age
   })
 }
 

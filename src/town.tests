@@ -1,0 +1,43 @@
+// A town whose highway has been ruled unsafe under 12, in answer to Ann's challenge. So her Ada,
+// who is 6, gets the bus, and her Ben, who is 10, walks 1,800 m.
+//
+//   Home ─────────────1,000 (Highway)───────────── Gate, where the school is
+//     └──900 (Back Lane)── Park ──900 (Park Road)───┘
+import server/scenarios { TestClient, wait }
+import ../share/outcomes { Outcome }
+import ./account { joined, signed_in }
+import ./people { invited }
+import ./results
+import ./village { add_corner, add_pupil, add_school, add_stretch, challenge, rule }
+
+pub data Town {
+  office: TestClient,
+  ann: TestClient,
+  member: TestClient,
+  home: Int,
+  gate: Int,
+  park: Int,
+  highway: Int,
+}
+
+pub fn build() -> Town {
+  office = signed_in("admin")
+  (home, gate) = (add_corner(office, "Home", 100, 100), add_corner(office, "Gate", 900, 300))
+  park = add_corner(office, "Park", 500, 600)
+  highway = add_stretch(office, "Highway", home, gate, 1000)
+  _ = add_stretch(office, "Back Lane", home, park, 900)
+  _ = add_stretch(office, "Park Road", park, gate, 900)
+  _ = add_school(office, "Hill School", "Gate")
+  _ = add_pupil(office, "Ada Bell", 6, "Home", parent: "ann", school: "Hill School")
+  _ = add_pupil(office, "Ben Bell", 10, "Home", parent: "ann", school: "Hill School")
+  (ann, (member, _)) = (joined("ann"), invited("mo", :committee))
+  challenge(ann, highway)
+  rule(member, highway, :from_age(12))
+  wait(1m)  // Ann's letter goes.
+  Town { office, ann, member, home, gate, park, highway }
+}
+
+// Each pupil's, in the order that they were listed.
+pub fn outcomes(office: TestClient) -> List<Outcome> {
+  office.send(Server.results.everyone()).map(it => it.outcome)
+}
