@@ -4,7 +4,7 @@ import calls { Edit, Seen }
 import email { Email }
 import server/scenarios { Checkpoint, TestClient, checkpoint, kill, start, wait }
 import ../share/limits { Limits }
-import ../share/measures { Walkers }
+import ../share/measures { Name, Walkers }
 import ./account { joined, signed_in }
 import ./appeals { Case }
 import ./challenges
@@ -30,7 +30,14 @@ type Pick = Int where 0 <= it <= 9  // one of the roads or the children, countin
 
 const meters_per_block = 400
 
-data DrawnRoad { from: Corner, to: Corner, blocks: Blocks }
+table Spelling | typed: Name      | meant: Str {
+  usual        | "High Road"      | "High Road"
+  careless     | " high  ROAD"    | "High Road"
+  unbroken     | "High\u{a0}Road" | "High Road"
+  other_road   | "Low Road"       | "Low Road"
+}
+
+data DrawnRoad { from: Corner, to: Corner, blocks: Blocks, name: Spelling }
 
 data DrawnChild {
   age: NearNine,
@@ -61,6 +68,7 @@ type Ruler = mo | nell | ann
 
 table Verdict    | walkers: Walkers {
   unsafe_for_all | :nobody
+  from_three     | :from_age(3)
   from_eight     | :from_age(8)
   from_nine      | :from_age(9)
   from_ten       | :from_age(10)
@@ -96,6 +104,33 @@ test "after any history, everyone is sent what a plain district would send them"
       desk.check_results()
       desk.check_challenges()
       desk.check_cases()
+    }
+  })
+}
+
+// Three roads of one name seldom meet in a history, so this tries every road that could be added to
+// a ring that has one road across it.
+test "a new road is refused just where it would double an unsafe one" (
+  roads: [(Spelling, Verdict, Bool); 6],
+  name: Spelling,
+) with scenarios {
+  set_time_limit(5m)
+  play(() => {
+    var desk = open_desk()
+    for at, (from, to) in [(0, 1), (2, 1), (2, 3), (3, 4), (0, 4), (2, 0)] {
+      desk.add_road(DrawnRoad { from, to, blocks: 1, name: roads[at].0 })
+    }
+
+    for at, (_, verdict, is_closed) in roads {
+      desk.rule(:mo, desk.read_case(at), verdict.walkers)
+      desk.edit_road(at, 1, is_closed)
+    }
+
+    for from in 0..5 {
+      for to in 0..5 {
+        desk.add_road(DrawnRoad { from, to, blocks: 1, name })
+        if desk.plain.roads.size > roads.size { desk.remove_road(roads.size) }
+      }
     }
   })
 }
@@ -142,11 +177,14 @@ fn Desk.take_step(edit self, step: Step) {
 
 fn Desk.add_road(edit self, drawn: DrawnRoad) {
   (from, to, meters) = (drawn.from, drawn.to, drawn.blocks * meters_per_block)
-  adding = Server.stretches.add("Road", @corner_ids[from], @corner_ids[to], meters)
+  adding = Server.stretches.add(drawn.name.typed, @corner_ids[from], @corner_ids[to], meters)
+  added = Road { id: 0, name: drawn.name.meant, ends: (from, to), meters }
   if from == to or @plain.roads.any(road => road.joins(from, to)) {
     expect @office.send(adding) fails e and e.kind is :invalid
+  } else if @plain.would_double(added) {
+    expect @office.send(adding) fails e and e.message.contains("split that stretch")
   } else {
-    @plain.roads.push(Road { id: @office.send(adding), ends: (from, to), meters })
+    @plain.roads.push(Road { ..added, id: @office.send(adding) })
   }
 }
 

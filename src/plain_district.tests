@@ -10,9 +10,10 @@ pub fn Person.is_member(self) -> Bool { self is :mo | :nell }
 // `round` is how many rulings the road had when it was challenged.
 pub data Challenge { author: Person, round: Int }
 
-// Both lists have the oldest first.
+// Both lists have the oldest first. `name` is spelled the same way, however it was typed.
 pub data Road {
   id: Int,
+  name: Text = "",
   ends: (Int, Int),
   meters: Int,
   is_closed: Bool = false,
@@ -48,6 +49,21 @@ pub fn Road.is_open_to(self, age: Int) -> Bool {
 // Those whose challenge is waiting for a ruling.
 pub fn Road.waiting(self) -> List<Person> {
   @challenges.filter(it => it.round == @rulings.size).map(it => it.author)
+}
+
+// Whether this road and a listed one would join the ends of an unsafe road, all under one name.
+pub fn District.would_double(self, added: Road) -> Bool {
+  namesakes = @roads.filter(it => it.name == added.name)
+  for ruled in namesakes {
+    if not (ruled.rulings.last() is some(:nobody | :from_age(4..=21))) { continue }
+    for (start, end) in [ruled.ends, (ruled.ends.1, ruled.ends.0)] {
+      for middle in [added.ends.0, added.ends.1] {
+        if added.joins(start, middle) and namesakes.any(it => it.joins(middle, end)) { return true }
+      }
+    }
+  }
+
+  false
 }
 
 pub fn District.after_ruling(self, at: Int, walkers: Walkers) -> District {
