@@ -41,6 +41,8 @@ Families:
 ## Other rules
 - A pupil's parents are whoever signs in with an email address that the officer put on the pupil's record. A record only takes plain ASCII, so someone whose domain has an accent has to join with its xn-- form.
 - A stretch is walked both ways, and only one stretch joins any two corners.
+- A stretch is safe for every age until it's ruled on.
+- A new stretch is refused, with the advice to split, if it and one listed stretch would join the two ends of a stretch that's ruled unsafe for some age, and all three have the same road name. Closed stretches count too. Case and the kind or number of spaces are ignored, but "High Way" isn't "Highway".
 - Where two walks are equally short, a ruling only moves a child from one to the other if one of them uses its stretch.
 - A parent may challenge any stretch, even one that isn't on their child's route, unless it's already ruled unsafe at every age. They have one challenge waiting on it at a time. A challenge is refused if the stretch has a ruling that their screen hadn't shown yet.
 - The next ruling on a stretch answers every challenge that's waiting on it. A parent can withdraw theirs until then, and can challenge again afterward.

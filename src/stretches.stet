@@ -1,11 +1,13 @@
 // How the office lists the stretches of road.
 import calls { Edit, Seen }
 import server/backend { User }
-import ../share/measures { Meters, Name }
+import ../share/measures { Meters, Name, youngest_age }
 import ./access
 import ./corners
+import ./road_map
 import ./rows
 import ./rows { Stretch }
+import ./spelling
 import ./state { State }
 
 // What can be corrected later. A stretch's corners can't, or a ruling could be moved to another
@@ -34,9 +36,32 @@ export mutation add(
     )
   }
 
+  if (doubled(db, road, from, to) else doubled(db, road, to, from)) is some(unsafe) {
+    shown = road_map.stretch(db, unsafe)
+    verdict = unsafe.walkers.as_ruling().lower_ascii()
+    fail calls.invalid(
+      "{shown.road}, from {shown.from.name} to {shown.to.name}, is ruled {verdict}. To put a corner along it, split that stretch."
+    )
+  }
+
   id = db.new_number()
   db.stretches.insert(id, Stretch { id, road, from, to, meters })
   id
+}
+
+// Finds an unsafe stretch of this road whose ends would also be joined by a new one from `start` to
+// `middle`, and a listed one from there. That would be the same road again, without its ruling.
+fn doubled(db: State, road: Str, start: Int, middle: Int) -> Stretch? {
+  name = spelling.loose_key(road)
+  for listed in db.stretches.all_with_key(it => it.corner, middle).values() {
+    ends = rows.ends(start, listed.other_end(middle))
+    (_, direct) = db.stretches.find(it => it.ends, ends) else continue
+    is_one_road =
+      spelling.loose_key(listed.road) == name and spelling.loose_key(direct.road) == name
+    if is_one_road and not direct.walkers.include(youngest_age) { return direct }
+  }
+
+  none
 }
 
 export mutation update(
