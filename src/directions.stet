@@ -85,7 +85,7 @@ fn in_walking_order(db: State, trip: Trip, steps: [Stretch]) -> List<MapStretch>
     }
 
     next = step.other_end(corner)
-    ordered.push(road_map.stretch(db, Stretch { ..step, from: corner, to: next }))
+    ordered.push(road_map.stretch(db, Stretch { ..copy step, from: corner, to: next }))
     corner = next
   }
 

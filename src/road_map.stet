@@ -55,7 +55,7 @@ pub fn stretch(db: State, saved: Stretch) -> MapStretch {
   claim shows(result, saved) and result.from.id == saved.from
   claim result.rulings_made == saved.rulings_made
 
-  Stretch { id, road, from, to, meters, is_closed, walkers, rulings_made } = saved
+  Stretch { id, road, from, to, meters, is_closed, walkers, rulings_made, inherited: _ } = saved
   MapStretch {
     id,
     road,

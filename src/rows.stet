@@ -17,7 +17,9 @@ pub data Stretch {
   meters: Meters,
   is_closed: Bool = false,
   walkers: Walkers = :any_age,  // as the latest ruling says
-  rulings_made: Int = 0,
+  rulings_made: Int = 0,        // including those that it inherited
+  // the rulings of the stretch that it was split from, oldest first
+  inherited: List<RulingKey> = [],
 } where from != to
 
 pub fn Stretch.touches(self, corner: Int) -> Bool { @from == corner or @to == corner }
@@ -27,6 +29,34 @@ pub fn Stretch.other_end(self, corner: Int) -> Int {
   claim if corner == @to { result == @from }
 
   if corner == @from { @to } else { @from }
+}
+
+// A ruling stays saved under the stretch that it was made on, even once that has been split.
+pub fn Stretch.ruling_key(self, number: Int) -> RulingKey {
+  @inherited.get(number - 1) else (@id, number)
+}
+
+// Gives the oldest first.
+pub fn Stretch.ruling_keys(self) -> List<RulingKey> {
+  List.filled_by(@rulings_made, at => @ruling_key(at + 1))
+}
+
+// A stretch that's no longer on the map, as it was, and the ids of the two that took its place.
+pub data Split { whole: Stretch, halves: (Int, Int) }
+
+// Whether the two run end to end between this stretch's corners, and are otherwise just like it.
+pub fn Stretch.is_split_into(self, first: Stretch, second: Stretch) -> Bool {
+  (first.from, first.to, second.to) == (@from, second.from, @to)
+    and first.meters + second.meters == @meters
+    and first.takes_after(self)
+    and second.takes_after(self)
+}
+
+fn Stretch.takes_after(self, whole: Stretch) -> Bool {
+  @road == whole.road
+    and (@is_closed, @walkers) == (whole.is_closed, whole.walkers)
+    and @rulings_made == whole.rulings_made
+    and @inherited == whole.ruling_keys()
 }
 
 // A pair of corners, which is the same whichever comes first.

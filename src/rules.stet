@@ -15,6 +15,7 @@ pub State is saved_state.Stored {
       last_number: _,
       corners: _,
       stretches: _,
+      splits: _,
       schools: _,
       limits: _,
       rulings: _,
@@ -42,6 +43,12 @@ pub State is saved_state.Stored {
     kept_in_place =
       tx.keeps_rule("a stretch is never moved to other corners", stretches_stay_put(before, after))
     proved require kept_in_place
+
+    kept_whole = tx.keeps_rule(
+      "a split puts two halves in a stretch's place, and stays on record",
+      splits_keep_the_road(before, after),
+    )
+    proved require kept_whole
 
     kept_history = tx.keeps_rule(
       "a stretch that's been challenged or ruled on isn't removed",
@@ -143,6 +150,7 @@ fn records_stay(before: State, after: State) -> Bool {
       (some(a), some(b)) => b == Stretch { ..a, walkers: b.walkers, rulings_made: b.rulings_made }
       else => false
     })
+    and after.splits.all_changes(before.splits, (_, _, _) => false)
     and after.schools.all_changes(before.schools, (_, _, _) => false)
     and after.pupils.all_changes(before.pupils, (_, _, _) => false)
     and after.limits == before.limits
@@ -156,9 +164,25 @@ fn stretches_stay_put(before: State, after: State) -> Bool {
   })
 }
 
+// A challenge that was waiting on the whole could never be answered.
+fn splits_keep_the_road(before: State, after: State) -> Bool {
+  after.splits.all_changes(before.splits, (id, was, now) => {
+    (none, some(split)) = (was, now) else return false
+    first = after.stretches.get(split.halves.0) else return false
+    second = after.stretches.get(split.halves.1) else return false
+    before.stretches.get(id) == split.whole
+      and not after.stretches.has(id)
+      and split.whole.is_split_into(first, second)
+      and not before.corners.has(first.to)
+      and after.challenges.count_under((id, split.whole.rulings_made)) == 0
+  })
+}
+
 fn only_fresh_stretches_go(before: State, after: State) -> Bool {
   after.stretches.all_changes(before.stretches, (id, was, now) => {
-    now is not none or (was?.rulings_made == 0 and after.challenges.count_under(id) == 0)
+    now is not none
+      or (was?.rulings_made == 0 and after.challenges.count_under(id) == 0)
+      or (after.splits.has(id) and not before.splits.has(id))
   })
 }
 
@@ -221,7 +245,8 @@ fn stretches_follow_rulings(before: State, after: State) -> Bool {
     before.stretches,
     (id, was, now) => match (was, now) {
       (_, none) => true
-      (none, some(added)) => added.walkers is :any_age and added.rulings_made == 0
+      (none, some(added)) => is_unruled(added) or is_new_half(before, after, id)
+      (some(a), some(b)) if a.inherited != b.inherited => false
       (some(a), some(b)) if a.rulings_made == b.rulings_made => a.walkers == b.walkers
       (some(a), some(b)) => b.rulings_made > a.rulings_made
         and b.rulings_made - 1 == a.rulings_made
@@ -231,6 +256,17 @@ fn stretches_follow_rulings(before: State, after: State) -> Bool {
   )
 
   rulings_take_effect and nothing_else_does
+}
+
+fn is_unruled(stretch: Stretch) -> Bool {
+  stretch.walkers is :any_age and stretch.rulings_made == 0 and stretch.inherited.is_empty()
+}
+
+// `splits_keep_the_road` sees to it that such a stretch has the rulings of its whole.
+fn is_new_half(before: State, after: State, id: Int) -> Bool {
+  not after.splits.all_changes(before.splits, (_, _, now) => {
+    now?.halves.0 != id and now?.halves.1 != id
+  })
 }
 
 fn no_own_challenge_is_answered(before: State, after: State, user_id: Str) -> Bool {

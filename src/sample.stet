@@ -107,7 +107,8 @@ fn add_roads(edit db: State) -> List<Int> {
         or ((old db).stretches.row(it) is none
           and db.stretches.row(it) is some(added)
           and added.walkers is :any_age
-          and added.rulings_made == 0)
+          and added.rulings_made == 0
+          and added.inherited.is_empty())
     }
 
     id = db.new_number()

@@ -11,7 +11,7 @@ import ../share/measures { Name }
 import ./roles
 import ./roles { Role }
 import ./rows
-import ./rows { Challenge, ChallengeKey, Corner, Pupil, Ruling, RulingKey, School, Stretch }
+import ./rows { Challenge, ChallengeKey, Corner, Pupil, Ruling, RulingKey, School, Split, Stretch }
 import ./spelling
 
 pub type State {
@@ -25,6 +25,7 @@ pub type State {
   last_number: Int = 0,
   pub corners: store.Table<Int, Corner> = store.Table(),
   pub stretches: store.Table<Int, Stretch, store.InMemory, StretchIndexes> = store.Table(),
+  pub splits: store.Table<Int, Split> = store.Table(),  // by the id that the whole had
   pub schools: store.Table<Int, School> = store.Table(),
   pub limits: Limits = usual_limits,
   pub readonly rulings: store.Table<RulingKey, Ruling> = store.Table(),

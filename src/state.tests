@@ -82,6 +82,81 @@ test "a stretch is never moved to other corners" {
   expect not is_allowed(:officer, db => db.stretches.put(10, Stretch { ..main_street(), to: 3 }))
 }
 
+// Splits a stretch at corner 7, into 30 and 31, without any of the mutation's checks.
+fn split(edit db: State, id: Int) {
+  whole = db.stretches.get(id) else panic("it's in the sample")
+  half = Stretch { ..whole, meters: whole.meters / 2, inherited: whole.ruling_keys() }
+  db.corners.insert(7, Corner { name: "Halfway", x: 0, y: 0 })
+  db.stretches.remove(id)
+  db.stretches.insert(30, Stretch { ..half, id: 30, to: 7 })
+  db.stretches.insert(31, Stretch { ..half, id: 31, from: 7 })
+  db.splits.insert(id, Split { whole, halves: (30, 31) })
+}
+
+const split_rule = "a split puts two halves in a stretch's place, and stays on record"
+
+test "only the office splits a stretch, and not while a challenge waits on it" (role: Role) {
+  expect is_allowed(role, db => split(edit db, 12)) == (role is :officer | :admin)
+  expect broken_by(:officer, db => split(edit db, 10)) == split_rule
+}
+
+test "each half keeps its road, its rulings and its share of the length" {
+  id = each(30, 31)
+  expect broken_by(:officer, db => {
+    split(edit db, 12)
+    half = db.stretches.get(id) else panic("it was just added")
+    db.stretches.put(
+      id,
+      each(
+        Stretch { ..half, road: "Low Road" },
+        Stretch { ..half, meters: 41 },
+        Stretch { ..half, is_closed: true },
+        Stretch { ..half, walkers: :any_age },
+        Stretch { ..half, rulings_made: 0 },
+        Stretch { ..half, inherited: [] },
+        Stretch { ..half, from: 3 },
+        Stretch { ..half, to: 3 },
+      ),
+    )
+  }) == split_rule
+}
+
+test "a split is made at a new corner, and takes the whole off the map as it was" {
+  slip = each(0..4)
+  expect broken_by(:officer, db => {
+    whole = db.stretches.get(12) else panic("it's in the sample")
+    if slip == 0 {
+      _ = db.stretches.update(12, it => { it.walkers = :any_age })
+    }
+
+    split(edit db, 12)
+    if slip == 1 { db.stretches.put(12, whole) }
+    if slip == 2 { db.stretches.remove(31) }
+    if slip == 3 {
+      _ = db.stretches.update(30, it => { it.to = 3 })
+      _ = db.stretches.update(31, it => { it.from = 3 })
+    }
+  }) == split_rule
+}
+
+test "a split stays on record" {
+  var before = sample_state(), tx = saved_state.fake_tx("ann", Moment.epoch(), Role.admin.rank())
+  split(edit before, 12)
+  var after = copy before
+  after.splits.remove(12)
+  saved_state.run_rules(before, after, edit tx)
+  expect tx.broken_rule.map(it => "{it}") == split_rule
+}
+
+test "only the halves of a split inherit a ruling" {
+  expect not is_allowed(:officer, db => _ =
+    db.stretches.update(10, it => { it.inherited = [(12, 1)] }))
+  expect not is_allowed(:officer, db => {
+    split(edit db, 12)
+    db.stretches.put(11, Stretch { ..main_street(), id: 11, to: 3, inherited: [(12, 1)] })
+  })
+}
+
 test "a stretch is saved under its own id" {
   expect not is_allowed(:officer, db => db.stretches.put(10, Stretch { ..main_street(), id: 11 }))
 }
