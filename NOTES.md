@@ -1,8 +1,7 @@
 # Notes
 
 ## Open questions
-The brief is silent on each of these. The app does what's written here until the owner says otherwise. The first two can put a child on a dangerous road or take a bus away unseen, so they need an answer before it's used.
-- **Is a stretch that nobody has ruled on safe?** It counts as safe for every age. So if the office puts a new corner partway along an unsafe road, and lists the two halves, children are sent down it again and lose their bus, with no ruling and no mail. Swapping two corners' names can misplace a ruling too. Instead, the office could split a stretch so that both halves keep its ruling, or a new stretch could wait for the committee.
+The brief is silent on each of these. The app does what's written here until the owner says otherwise.
 - **May the committee rule on a closed stretch?** It may, and the case says that nobody is affected until it reopens. If it eases a ruling then, children lose their bus when the office reopens it, and nobody has seen who they are. Instead, the case could show the effects as if it were open, or the ruling could be refused.
 - **Should a letter give all of a family's news?** It gives the weightiest: a ride lost, a ride gained, a new route, and last an answered challenge. So if one child gains a ride and another has to walk a different way, only the ride is mentioned.
 
@@ -30,7 +29,8 @@ Rulings:
 - Only a committee member's ruling changes who may walk a stretch.
 - Nobody rules without having been shown who would gain or lose a ride. If that has changed since, the ruling is refused.
 - A ruling is never edited or erased. A later one replaces it, and both stay on record.
-- A stretch that has been ruled on can't be removed, moved to other corners or listed twice.
+- A stretch that has been ruled on can't be removed, moved to other corners or listed twice. It only leaves the map by being split.
+- Splitting a stretch changes nobody's ride or length of walk, and lets no age walk a part of it that they couldn't walk before.
 - Nobody rules on a stretch while their own challenge to it is waiting.
 
 Families:
@@ -42,13 +42,18 @@ Families:
 - A pupil's parents are whoever signs in with an email address that the officer put on the pupil's record. A record only takes plain ASCII, so someone whose domain has an accent has to join with its xn-- form.
 - A stretch is walked both ways, and only one stretch joins any two corners.
 - A stretch is safe for every age until it's ruled on.
+- An officer or an admin splits a stretch by giving a new corner's name and its distance from one end. The corner is drawn that far along it. Two stretches take its place, with its road name, and lengths of at least 1 m that add up to its own.
+- Both halves keep its ruling, count as ruled on if it did, and are closed if it was. From then on, each is challenged, ruled on, closed or split by itself.
+- A split stretch's rulings are read from either half, and each half's case lists the challenges that they answered. A parent still reads their answer, beside the stretches that now stand in its place.
+- A split sends no mail, though it can move a child between two walks that are equally short.
+- A split is refused while a challenge waits on the stretch. A ruling or a challenge that was meant for the whole is refused afterward.
 - A new stretch is refused, with the advice to split, if it and one listed stretch would join the two ends of a stretch that's ruled unsafe for some age, and all three have the same road name. Closed stretches count too. Case and the kind or number of spaces are ignored, but "High Way" isn't "Highway".
 - Where two walks are equally short, a ruling only moves a child from one to the other if one of them uses its stretch.
 - A parent may challenge any stretch, even one that isn't on their child's route, unless it's already ruled unsafe at every age. They have one challenge waiting on it at a time. A challenge is refused if the stretch has a ruling that their screen hadn't shown yet.
 - The next ruling on a stretch answers every challenge that's waiting on it. A parent can withdraw theirs until then, and can challenge again afterward.
 - A new or withdrawn challenge holds up a ruling until the member has read the case again, so that none is answered unread. An admin deals with a parent who abuses that, and can disable their account.
 - A member stands aside only while a challenge of their own is waiting on the stretch. They may rule once they've withdrawn it, and when their own child is affected.
-- A stretch that has been challenged or ruled on can be closed, but not removed.
+- A stretch that has been challenged or ruled on can be closed or split, but not removed.
 - A ruling is mailed, once to each address, to those who challenged and to the parents of each child who gains a ride, loses one or has a new route to walk. The mail names no child.
 - If an address's last letter hasn't gone yet, later news is added to its end, so a family reads the rulings in order. News may come twice if the server stops, or there's another ruling, while it's being sent.
 - For now, a ruling applies at once, so a lost ride has no period of grace.

@@ -16,7 +16,8 @@ import ./road_map
 import ./rulings
 import ./sample
 import ./schools { SchoolDetails }
-import ./stretches
+import ./splitting
+import ./stretches { StretchDetails }
 
 // This fails if a user can see or change what's another's, or use what's only for staff. It finds
 // each export by itself. What the app is meant to share is listed here.
@@ -133,6 +134,7 @@ fn ada() -> PupilDetails {
 // `two_worlds` can't make up arguments for these. Each is aimed at the secret, so that a check that
 // came before the one of the caller's role would give it away.
 fn try_staff_writes(outsider: TestClient, stretch: Int, pupil: Str) {
+  mill_lane = StretchDetails { road: "Mill Lane", meters: 700, is_closed: false }
   replies = [
     outsider.post_call(Server.rulings.make(stretch, Seen.of(""), :nobody, "A guess.")),
     outsider.post_call(Server.pupils.add(ada())),
@@ -148,6 +150,7 @@ fn try_staff_writes(outsider: TestClient, stretch: Int, pupil: Str) {
     })),
     outsider.post_call(Server.schools.set_limits(Edit.of(usual_limits, usual_limits))),
     outsider.post_call(Server.stretches.add("Road", 1, 2, 100)),
+    outsider.post_call(Server.splitting.split(stretch, Seen.of(mill_lane), "Pond", 2, 100)),
   ]
 
   expect replies.all(reply => reply.status() == 403)
@@ -158,6 +161,7 @@ const only_for_staff: List<Text> = [
   "/_calls/pasting/*", "/_calls/sample/*", "/_calls/rulings/make", "/_calls/pupils/*",
   "/_calls/results/everyone", "/_calls/stretches/*", "/_calls/schools/add",
   "/_calls/schools/update", "/_calls/schools/remove", "/_calls/schools/set_limits",
+  "/_calls/splitting/*",
 ]
 
 // These list what a role may use after `except`, so that a route that's added later is refused too.

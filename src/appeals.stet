@@ -143,19 +143,22 @@ pub fn build_case(db: State, user: User, stretch_id: Int) -> Case {
   Case { stretch: road_map.stretch(db, saved), challenges, dependents, fingerprint, refusal }
 }
 
-// Gives the oldest first.
+// Gives the oldest first, including those that its inherited rulings answered.
 fn submissions(db: State, user: User, stretch: Stretch) -> List<Submission> {
   var found = List<Submission>()
-  for key in db.challenges.all().under(stretch.id).keys() {
-    Challenge { hazard, reason, made_at } = access.challenge(db, user, key)
-    parent = account.name_of(db, key.2)
-    found.push(Submission {
-      parent,
-      hazard,
-      reason,
-      made_at,
-      is_waiting: key.1 == stretch.rulings_made,
-    })
+  for round in 0..=stretch.rulings_made {
+    (challenged, _) = stretch.ruling_key(round + 1)
+    for key in db.challenges.all().under((challenged, round)).keys() {
+      Challenge { hazard, reason, made_at } = access.challenge(db, user, key)
+      parent = account.name_of(db, key.2)
+      found.push(Submission {
+        parent,
+        hazard,
+        reason,
+        made_at,
+        is_waiting: round == stretch.rulings_made,
+      })
+    }
   }
 
   found.sorted_by(it => it.made_at)

@@ -16,6 +16,7 @@ import ./stretches
 // `round` is how many rulings the stretch had when it was challenged.
 pub data OwnChallenge {
   stretch: MapStretch,
+  parts: List<MapStretch>,  // those that stand in its place, if it has since been split
   round: Int,
   hazard: Hazard,
   reason: Text,
@@ -32,9 +33,12 @@ export query mine(user: User, db: State) -> OwnChallenges {
     every it in result.made { is_own(db, user, it) }
   }
 
-  // None is left out, so long as its stretch is on the map, as the store's rules see to.
+  // None is left out, so long as its stretch is on the map or was split, as the store's rules see
+  // to.
   claim succeeds or any key: ChallengeKey {
-    db.challenges.row(key) is not none and db.stretches.row(key.0) is none
+    db.challenges.row(key) is not none
+      and db.stretches.row(key.0) is none
+      and db.splits.row(key.0) is none
   }
 
   claim if succeeds {
@@ -44,15 +48,22 @@ export query mine(user: User, db: State) -> OwnChallenges {
   var made = List<OwnChallenge>()
   for key in db.challenges.all_with_key(it => it.author, user.id).keys() {
     Challenge { hazard, reason, made_at } = access.challenge(db, user, key)
-    stretch = road_map.stretch(db, stretches.find(db, key.0))
-    answer = rulings.find(db, key.0, key.1 + 1)
-    made.push(OwnChallenge { stretch, round: key.1, hazard, reason, made_at, answer })
+    saved = db.splits.get(key.0)?.whole else stretches.find(db, key.0)
+    (stretch, parts) = (road_map.stretch(db, saved), parts_of(db, key.0))
+    answer = rulings.find(db, saved, key.1 + 1)
+    made.push(OwnChallenge { stretch, parts, round: key.1, hazard, reason, made_at, answer })
   }
 
   OwnChallenges {
     may_challenge: access.may_challenge(db, user),
     made: made.sorted_by(it => it.made_at).reversed(),
   }
+}
+
+// A stretch isn't split while a challenge waits, so every part has inherited the answer.
+fn parts_of(db: State, challenged: Int) -> List<MapStretch> {
+  parts = db.stretches.all_with_key(it => it.split_from, challenged).values()
+  parts.map(part => road_map.stretch(db, part))
 }
 
 spec fn is_own(db: State, user: User, shown: OwnChallenge) -> Bool {
@@ -118,7 +129,7 @@ export mutation withdraw(user: User, edit db: State, stretch_id: Int, round: Int
 
   key = (stretch_id, round, user.id)
   if not db.challenges.has(key) { fail calls.not_found("You have no such challenge.") }
-  if stretches.find(db, stretch_id).rulings_made != round {
+  if db.stretches.get(stretch_id)?.rulings_made != round {
     fail calls.invalid("The committee has already ruled on that challenge.")
   }
 

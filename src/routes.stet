@@ -18,6 +18,7 @@ import ./rulings
 import ./sample
 import ./school_year
 import ./schools
+import ./splitting
 import ./state { database }
 import ./stretches
 
@@ -39,6 +40,7 @@ pub fn add(edit router: backend.Router) {
   sample.add_routes(edit router)
   school_year.add_routes(edit router)
   schools.add_routes(edit router)
+  splitting.add_routes(edit router)
   stretches.add_routes(edit router)
   directions.add_routes(edit router)
   pasting.add_routes(edit router)

@@ -138,21 +138,18 @@ pub data PublicRuling {
 
 // Gives the newest first.
 export query on_stretch(_user: User, db: State, stretch_id: Int) -> List<PublicRuling> {
-  db.rulings.all()
-    .under(stretch_id)
-    .reversed()
-    .keys()
-    .filter_map(((_, number)) => find(db, stretch_id, number))
+  saved = db.stretches.get(stretch_id) else return []
+  saved.ruling_keys().reversed().filter_map(((_, number)) => find(db, saved, number))
 }
 
 // Gives each stretch's latest ruling, with the newest first.
 export query in_force(_user: User, db: State) -> List<PublicRuling> {
-  latest = db.stretches.all().values().filter_map(it => find(db, it.id, it.rulings_made))
+  latest = db.stretches.all().values().filter_map(it => find(db, it, it.rulings_made))
   latest.sorted_by(ruling => ruling.made_at).reversed()
 }
 
-pub fn find(db: State, stretch_id: Int, number: Int) -> PublicRuling? {
-  Ruling { walkers, reason, member, made_at } = try db.rulings.get((stretch_id, number))
-  stretch = road_map.stretch(db, try db.stretches.get(stretch_id))
+pub fn find(db: State, saved: Stretch, number: Int) -> PublicRuling? {
+  Ruling { walkers, reason, member, made_at } = try db.rulings.get(saved.ruling_key(number))
+  stretch = road_map.stretch(db, saved)
   PublicRuling { stretch, number, walkers, reason, member: account.name_of(db, member), made_at }
 }

@@ -42,7 +42,11 @@ pub spec fn inside<T: Copy>(stored: Private<T>) -> T? {
   stored.read(private_rows.read_as(stored.owner))
 }
 
-pub data StretchIndexes { ends: store.Index<(Int, Int)>, corner: store.Index<Int> }
+pub data StretchIndexes {
+  ends: store.Index<(Int, Int)>,
+  corner: store.Index<Int>,
+  split_from: store.Index<Int>,  // each earlier stretch that it inherited a ruling from
+}
 
 pub StretchIndexes is store.Indexes<Int, Stretch> {
   fn add_keys(edit self, _id: Int, stretch: Stretch) {
@@ -50,6 +54,7 @@ pub StretchIndexes is store.Indexes<Int, Stretch> {
     @ends.add_unique(rows.ends(stretch.from, stretch.to))
     @corner.add(stretch.from)
     @corner.add(stretch.to)
+    for (whole, _) in stretch.inherited { @split_from.add(whole) }
   }
 }
 

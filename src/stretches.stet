@@ -96,9 +96,14 @@ export mutation remove(user: User, edit db: State, id: Int, seen: Seen<StretchDe
 }
 
 pub fn find(db: State, id: Int) -> Stretch {
-  db.stretches.get(id) else fail calls.not_found("That stretch isn't on the map.")
+  if db.stretches.get(id) is some(found) { return found }
+  if db.splits.has(id) {
+    fail calls.not_found("That stretch has been split in two. Its parts are listed under Roads.")
+  }
+
+  fail calls.not_found("That stretch isn't on the map.")
 }
 
-fn details_of(saved: Stretch) -> StretchDetails {
+pub fn details_of(saved: Stretch) -> StretchDetails {
   StretchDetails { road: saved.road, meters: saved.meters, is_closed: saved.is_closed }
 }

@@ -14,6 +14,7 @@ import ./pupils { PupilDetails }
 import ./road_map
 import ./rulings
 import ./schools { SchoolDetails }
+import ./splitting
 import ./stretches { StretchDetails }
 
 pub data Village {
@@ -90,6 +91,18 @@ pub fn close(office: TestClient, stretch: Int) {
     ..was,
     is_closed: true,
   })))
+}
+
+// Reads the stretch now, and returns a split of it that can be sent later.
+pub fn split_call(
+  reader: TestClient,
+  stretch: Int,
+  name: Name,
+  end: Int,
+  distance: Int,
+) -> ExportCall<(Int, Int)> {
+  seen = Seen.of(reader.send(Server.stretches.details(stretch)))
+  Server.splitting.split(stretch, seen, name, end, distance)
 }
 
 // Puts a child on the register, and has their parent join.
