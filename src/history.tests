@@ -20,6 +20,8 @@ import ./school_year
 import ./schools { SchoolDetails }
 import ./stretches { StretchDetails }
 import ./village
+import ./corners
+import ./road_map
 
 // There are few of each, so that walks often tie, and are often exactly as long as a limit.
 type Corner = Int where 0 <= it <= 4
@@ -37,6 +39,16 @@ table Spelling | typed: Name      | meant: Str {
   other_road   | "Low Road"       | "Low Road"
 }
 
+table Distance   | meters: Int {
+  a_block        | 400
+  a_step         | 1
+  nearly_a_block | 399
+  two_blocks     | 800
+  zero           | 0
+}
+
+data DrawnSplit { road: Pick, is_from_far_end: Bool, distance: Distance, moves_in: Pick }
+
 data DrawnRoad { from: Corner, to: Corner, blocks: Blocks, name: Spelling }
 
 data DrawnChild {
@@ -51,6 +63,7 @@ type Step =
   | add_road(DrawnRoad)
   | edit_road(Pick, Blocks, is_closed: Bool)
   | remove_road(Pick)
+  | split_road(DrawnSplit)
   | add_child(DrawnChild)
   | edit_child(Pick, DrawnChild)
   | remove_child(Pick)
@@ -101,9 +114,31 @@ test "after any history, everyone is sent what a plain district would send them"
     desk.take_step(:read_case(0))
     for step in steps {
       desk.take_step(step)
-      desk.check_results()
-      desk.check_challenges()
-      desk.check_cases()
+      desk.check_all()
+    }
+  })
+}
+
+// A history seldom splits a road that has been challenged and ruled on, and then splits a half.
+test "however often roads are split, their rulings and challenges stay with every part" (
+  children: [DrawnChild; 3],
+  rounds: [(Person, Pick, Verdict?, DrawnSplit); 5],
+) with scenarios {
+  set_time_limit(5m)
+  play(() => {
+    var desk = open_desk()
+    for (from, to) in [(2, 0), (1, 2), (0, 1)] {
+      desk.add_road(DrawnRoad { from, to, blocks: 3, name: :usual })
+    }
+
+    for child in children { desk.add_child(child) }
+    for (parent, pick, verdict, split) in rounds {
+      desk.take_step(:challenge(parent, pick))
+      if verdict is some(it) { desk.take_step(:rule(:nell, pick, it)) }
+      desk.take_step(:read_case(split.road))
+      desk.take_step(:split_road(split))
+      desk.check_all()
+      desk.take_step(:rule_on_case_read(:mo, :from_nine))
     }
   })
 }
@@ -153,6 +188,7 @@ fn Desk.take_step(edit self, step: Step) {
       @edit_road(pick % roads, blocks, is_closed)
     }
     :remove_road(pick) => if roads > 0 { @remove_road(pick % roads) }
+    :split_road(drawn) => if roads > 0 { @split_road(drawn.road % roads, drawn) }
     :add_child(drawn) => @add_child(drawn)
     :edit_child(pick, drawn) => if children > 0 { @edit_child(pick % children, drawn) }
     :remove_child(pick) => if children > 0 { @remove_child(pick % children) }
@@ -206,6 +242,38 @@ fn Desk.remove_road(edit self, at: Int) {
   } else {
     expect @office.send(Server.stretches.remove(road.id, seen)) fails e and e.kind is :invalid
   }
+}
+
+// If it's split, one of the children then moves to the new corner.
+fn Desk.split_road(edit self, at: Int, drawn: DrawnSplit) {
+  (road, corner, distance) = (copy @plain.roads[at], @corner_ids.size, drawn.distance.meters)
+  (end, meters) = if drawn.is_from_far_end {
+    (road.ends.1, road.meters - distance)
+  } else {
+    (road.ends.0, distance)
+  }
+
+  call = village.split_call(@office, road.id, "{corner}", @corner_ids[end], distance)
+  if meters < 1 or meters >= road.meters or not road.waiting().is_empty() {
+    expect @office.send(call) fails e and e.kind is :invalid
+    expect @office.send(Server.corners.list()).size == corner
+    return
+  }
+
+  (register, since) = (@office.send(Server.results.everyone()), checkpoint())
+  halves = @office.send(call)
+  wait(1m)
+  expect @office.send(Server.results.everyone()) == register
+  expect since.outgoing_calls("MAIL").is_empty()
+  @corner_ids.push(@office.send(Server.road_map.one_stretch(halves.0)).to.id)
+  @plain.split(at, corner, meters, halves)
+
+  if @plain.children.is_empty() { return }
+  edit child = @plain.children[drawn.moves_in % register.size]
+  was = @office.send(Server.pupils.details(child.id))
+  moving = Edit.of(was, PupilDetails { ..was, home: "{corner}" })
+  _ = @office.send(Server.pupils.update(child.id, moving))
+  child.home = corner
 }
 
 fn DrawnChild.details(self) -> PupilDetails {
@@ -288,7 +356,7 @@ fn Desk.challenge(edit self, author: Person, at: Int) {
     expect @people[Int(author)].send(call) fails e and e.kind is :invalid
   } else {
     @people[Int(author)].send(call)
-    road.challenges.push(Challenge { author, round })
+    road.challenges.push(Challenge { author, road_id: road.id, round })
     wait(1s)  // The lists go by time, so no two challenges share one.
   }
 }
@@ -298,7 +366,7 @@ fn Desk.withdraw(edit self, author: Person, pick: Int) {
   at = @plain.roads.find_where(it => it.challenges.any(made => made.author == author)) else pick
   edit road = @plain.roads[at]
   own = copy road.challenges.last_where(it => it.author == author)
-  call = Server.challenges.withdraw(road.id, own?.round else 0)
+  call = Server.challenges.withdraw(own?.road_id else road.id, own?.round else 0)
   if road.waiting().has(author) {
     @people[Int(author)].send(call)
     road.challenges.retain(it => it != own)
@@ -360,6 +428,12 @@ fn Desk.walks(self) -> List<Directions> {
 }
 
 // ## What each person is sent
+
+fn Desk.check_all(self) {
+  @check_results()
+  @check_challenges()
+  @check_cases()
+}
 
 fn Desk.check_results(self) {
   register = @office.send(Server.results.everyone())
@@ -426,20 +500,28 @@ fn Desk.road_with(self, id: Int) -> Road {
 
 fn Desk.check_challenges(self) {
   for person in Person.all {
-    var own = List<(Int, Int, Walkers?)>()
+    // Each challenge, once for each road on the map that it's about.
+    var own = List<(Int, Int, Int, Walkers?)>()
     for road in @plain.roads {
       for it in road.challenges.filter(made => made.author == person) {
-        own.push((road.id, it.round, road.rulings.get(it.round)))
+        own.push((road.id, it.round, it.road_id, road.rulings.get(it.round)))
       }
     }
 
     sent = @people[Int(person)].send(Server.challenges.mine())
     expect sent.may_challenge == @plain.children.any(child => child.parents.has(person))
     expect sent.made.all(it => it.reason == person.name)
-    expect sent.made
-        .map(it => (it.stretch.id, it.round, it.answer?.walkers))
-        .sorted_by(it => (it.0, it.1))
-      == own
+    shown = sent.made.flat_map(it => {
+      on_map: List<Int> = if it.parts.is_empty() {
+        [it.stretch.id]
+      } else {
+        it.parts.map(part => part.id)
+      }
+
+      on_map.map(id => (id, it.round, it.stretch.id, it.answer?.walkers))
+    })
+
+    expect shown.sorted_by(it => (it.0, it.1)) == own
   }
 
   on_foot = @walks().filter(walk => walk.result.outcome is :walks(_))
@@ -470,6 +552,10 @@ fn Desk.check_cases(self) {
     on_record = @people[Int(Person.ann)].send(Server.rulings.on_stretch(road.id))
     expect on_record.map(it => it.walkers) == road.rulings.reversed()
   }
+
+  in_force = @people[Int(Person.ann)].send(Server.rulings.in_force())
+  expect in_force.map(it => (it.stretch.id, it.walkers)).sorted_by(it => it.0)
+    == @plain.roads.filter_map(it => (it.id, try it.rulings.last()))
 }
 
 // The mail has to tell each family what they'd find by looking before the ruling and after it.

@@ -7,8 +7,9 @@ pub type Person = ann | bo | mo | nell
 
 pub fn Person.is_member(self) -> Bool { self is :mo | :nell }
 
-// `round` is how many rulings the road had when it was challenged.
-pub data Challenge { author: Person, round: Int }
+// `round` is how many rulings the road had when it was challenged. Both halves of a road that's split
+// keep its challenges, so `road_id` says which was challenged.
+pub data Challenge { author: Person, road_id: Int, round: Int }
 
 // Both lists have the oldest first. `name` is spelled the same way, however it was typed.
 pub data Road {
@@ -64,6 +65,13 @@ pub fn District.would_double(self, added: Road) -> Bool {
   }
 
   false
+}
+
+// The new corner is `meters` from the road's first end.
+pub fn District.split(edit self, at: Int, corner: Int, meters: Int, ids: (Int, Int)) {
+  road = @roads.remove(at)
+  @roads.push(Road { ..road, id: ids.0, ends: (road.ends.0, corner), meters })
+  @roads.push(Road { ..road, id: ids.1, ends: (corner, road.ends.1), meters: road.meters - meters })
 }
 
 pub fn District.after_ruling(self, at: Int, walkers: Walkers) -> District {
