@@ -7,8 +7,8 @@ pub type Person = ann | bo | mo | nell
 
 pub fn Person.is_member(self) -> Bool { self is :mo | :nell }
 
-// `round` is how many rulings the road had when it was challenged. Both halves of a road that's split
-// keep its challenges, so `road_id` says which was challenged.
+// `round` is how many rulings the road had when it was challenged. Both halves of a road that's
+// split keep its challenges, so `road_id` says which was challenged.
 pub data Challenge { author: Person, road_id: Int, round: Int }
 
 // Both lists have the oldest first. `name` is spelled the same way, however it was typed.

@@ -1,4 +1,5 @@
 import tasks
+import test_tabs { css }
 import server/scenarios { TestClient, checkpoint, kill, start, wait }
 import ../share/measures { Walkers }
 import ./appeals
@@ -175,5 +176,62 @@ test "when a split, a ruling and a challenge race, none is lost or lands on a ha
     expect office.send(Server.appeals.waiting()).size == if is_challenged { 1 } else { 0 }
     walkers: Walkers = if is_ruled { :nobody } else { :from_age(12) }
     expect highways(ann).map(it => it.2) == List.filled(if is_split { 2 } else { 1 }, walkers)
+  })
+}
+
+// ## Through the page
+
+test "the office is told to split a stretch, and does so from its screen" with test_tabs {
+  play(() => {
+    Town { office, ann, member, home, gate, highway, .. } = town.build()
+    _ = add_stretch(office, "Highway", home, add_corner(office, "Pond"), 400)
+    tab = office.open_tab("/roads")
+    tab.click("Add a stretch")
+    tab.type("Road", "highway")
+    tab.type("From", "Pond")
+    tab.type("To", "Gate")
+    tab.type("Length in meters", "600")
+    tab.click("Add")
+    expect tab.has_text(css("dialog"), "To put a corner along it, split that stretch.")
+    for other in [ann, member] {
+      expect not other.open_tab("/roads/{highway}").is_visible("Split")
+    }
+
+    tab.visit("/roads/{highway}")
+    tab.click("Split")
+    tab.type("New corner's name", "Mill")
+    tab.type("Distance in meters", "1000")
+    tab.type("Measured from", "{gate}")
+    tab.click("Split it")
+    expect tab.is_visible("This stretch is 1,000 m long, and each part has to be at least 1 m.")
+    tab.type("Distance in meters", "600")
+    tab.click("Split it")
+    expect tab.is_visible("Home to Mill · 400 m") and tab.count(css("dialog")) == 0
+    expect tab.texts(css(".sign text")) == ["12+", "12+"]
+    expect tab.texts(css(".history .ruling strong")) == ["Unsafe under age 12"]
+    expect tab.texts(css(".history .ruling .written")) == ["We walked it ourselves."]
+    expect tab.texts(css(".history .ruling small")) == ["mo · Mar 1, 2027"]
+  })
+}
+
+test "a parent still reads their answer, and sees how each part stands now" with test_tabs {
+  play(() => {
+    Town { office, ann, member, home, highway, .. } = town.build()
+    (first, second) = office.send(split_call(office, highway, "Mill", home, 400))
+    tab = ann.open_tab("/")
+    answer = css(".challenge .ruling strong")
+    expect tab.texts(answer) == ["Unsafe under age 12"]
+    expect tab.texts(css(".challenge a")) == ["Highway, Home to Mill", "Highway, Mill to Gate"]
+
+    rule(member, second, :any_age)
+    tab.reload()
+    expect tab.texts(answer) == ["Unsafe under age 12 (since replaced in part)"]
+    expect tab.texts(css(".parts .badge")) == ["Age 12 and up", "Any age"]
+
+    rule(member, first, :nobody)
+    tab.click("Highway, Mill to Gate")
+    expect tab.address() == "/roads/{second}"
+    expect tab.texts(answer) == ["Unsafe under age 12 (since replaced)"]
+    expect tab.is_visible("Challenge Highway, Mill to Gate")
   })
 }

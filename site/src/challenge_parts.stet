@@ -7,6 +7,7 @@ import widgets/toasts
 import ../../share/hazards { Hazard }
 import ../../src/challenges { OwnChallenge, OwnChallenges }
 import ../../src/road_map { MapStretch }
+import ./parts { WalkersBadge }
 import ./ruling_parts { RulingText }
 import ./wording
 
@@ -75,7 +76,13 @@ pub view ChallengeCard(challenge: OwnChallenge) {
   <div class="card stack challenge">
     <div class="card-head">
       <div>
-        <h3><a href="/roads/{@stretch.id}">{@stretch.road}</a></h3>
+        <h3>
+          if challenge.parts.is_empty() {
+            <a href="/roads/{@stretch.id}">{@stretch.road}</a>
+          } else {
+            {@stretch.road}
+          }
+        </h3>
         <small class="muted">
           "{wording.ends(@stretch)} · sent {locale.moment_date(challenge.made_at)}"
         </small>
@@ -86,7 +93,8 @@ pub view ChallengeCard(challenge: OwnChallenge) {
     </div>
     <p class="written"><strong>"{challenge.hazard.label}. "</strong>{challenge.reason}</p>
     if challenge.answer is some(answer) {
-      <RulingText ruling={answer}/>
+      <RulingText ruling={answer} parts={challenge.parts}/>
+      if not challenge.parts.is_empty() { <StretchParts listed={challenge.parts}/> }
     } else {
       <button
         class="link"
@@ -101,4 +109,16 @@ pub view ChallengeCard(challenge: OwnChallenge) {
       </button>
     }
   </div>
+}
+
+view StretchParts(listed: List<MapStretch>) {
+  <small class="muted">"This stretch has since been split into:"</small>
+  <ul class="list parts">
+    for part in listed {
+      <li>
+        <div><a href="/roads/{part.id}">{wording.stretch(part)}</a></div>
+        <WalkersBadge stretch={part}/>
+      </li>
+    }
+  </ul>
 }

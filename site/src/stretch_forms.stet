@@ -4,10 +4,13 @@ import editing { Draft }
 import router
 import widgets/dialog
 import widgets/toasts
-import ../../src/road_map { MapCorner }
+import ../../share/distances
+import ../../src/road_map { MapCorner, MapStretch }
+import ../../src/splitting
 import ../../src/stretches { StretchDetails }
 import ./corner_picker { CornerPicker }
 import ./parts { Field }
+import ./wording
 
 // This stays open after a save, since roads are listed many at a time.
 pub view NewStretchDialog(corners: List<MapCorner>, on.close) {
@@ -32,6 +35,47 @@ pub view NewStretchDialog(corners: List<MapCorner>, on.close) {
       </footer>
     </form>
   </dialog.Dialog>
+}
+
+pub view SplitStretchDialog(stretch: MapStretch, on.close) {
+  live details = Server.stretches.details(stretch.id)
+
+  if @details is some(saved) {
+    <dialog.Dialog aria-label="Split this stretch" on.close={on.close()}>
+      <SplitForm stretch={stretch} saved={saved} on.close={on.close()}/>
+    </dialog.Dialog>
+  }
+}
+
+view SplitForm(stretch: MapStretch, saved: StretchDetails, on.close) {
+  live decision = calls.deciding_on(saved)
+
+  <form
+    key={stretch.id}
+    on.submit={
+      (first, _) = await Server.splitting.split(stretch.id, @decision.seen, form)
+      toasts.show("The stretch is split in two.", kind: :success)
+      router.replace("/roads/{first}")
+    }
+  >
+    <hgroup>
+      <h2>"Split {saved.road}"</h2>
+      <p>"{wording.ends(stretch)} · {distances.meters(saved.meters)}"</p>
+    </hgroup>
+    <Field label="New corner's name" name="name" required autofocus/>
+    <Field label="Distance in meters" name="distance" inputmode="numeric" required/>
+    <label>
+      "Measured from"
+      <select name="end">
+        for end in [stretch.from, stretch.to] { <option value="{end.id}">{end.name}</option> }
+      </select>
+    </label>
+    <p class="muted">"Both parts keep any ruling, and nobody's ride or length of walk changes."</p>
+    <footer>
+      <button type="button" on.click={on.close()}>"Cancel"</button>
+      <button class="primary">"Split it"</button>
+    </footer>
+  </form>
 }
 
 pub view EditStretchDialog(id: Int, on.close) {

@@ -11,7 +11,7 @@ import ./map { DistrictMap }
 import ./map_frame
 import ./parts { WalkersBadge }
 import ./ruling_parts { RulingText }
-import ./stretch_forms { EditStretchDialog }
+import ./stretch_forms { EditStretchDialog, SplitStretchDialog }
 import ./wording
 
 view StretchScreen(id: Int) at "/roads/{id}" in Shell {
@@ -19,9 +19,11 @@ view StretchScreen(id: Int) at "/roads/{id}" in Shell {
   live roads = await Server.road_map.whole()
   live stretch = await Server.road_map.one_stretch(id)
   live own = await Server.challenges.mine()
-  live challenged = @own.made.filter(it => it.stretch.id == id)
+  live challenged =
+    @own.made.filter(it => it.stretch.id == id or it.parts.any(part => part.id == id))
   live history = await Server.rulings.on_stretch(id)
   var is_editing = false
+  var is_splitting = false
 
   <title>{@stretch.road}</title>
   <header>
@@ -32,6 +34,7 @@ view StretchScreen(id: Int) at "/roads/{id}" in Shell {
     <ChallengeButton stretch={@stretch} own={@own}/>
     if @me.powers.has(:keep_records) {
       <button on.click={@is_editing = true}><Icon name={icons.pencil}/>"Edit"</button>
+      <button on.click={@is_splitting = true}><Icon name={icons.scissors}/>"Split"</button>
     }
     if @me.powers.has(:review) {
       <a class="button primary" href="/appeals/{id}">"Open the case"</a>
@@ -59,5 +62,8 @@ view StretchScreen(id: Int) at "/roads/{id}" in Shell {
   </div>
   if @is_editing {
     <EditStretchDialog id={id} on.close={@is_editing = false}/>
+  }
+  if @is_splitting {
+    <SplitStretchDialog stretch={@stretch} on.close={@is_splitting = false}/>
   }
 }
