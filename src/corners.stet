@@ -17,9 +17,13 @@ export query list(user: User, db: State) -> List<ListedCorner> {
 }
 
 export mutation add(user: User, edit db: State, corner: CornerDetails) -> Int {
+  claim if succeeds {
+    (old db).corners.row(result) is none and db.corners.row(result)?.name == corner.name
+  }
+
   access.permit(user, :keep_records)
   id = db.new_number()
-  save(edit db, id, corner)
+  db.corners.insert(id, checked(db, id, corner))
   id
 }
 
@@ -31,7 +35,7 @@ export mutation update(
 ) -> CornerDetails {
   access.permit(user, :keep_records)
   corner = change.over(details_of(db, id))
-  save(edit db, id, corner)
+  db.corners.put(id, checked(db, id, corner))
   corner
 }
 
@@ -53,12 +57,12 @@ fn details_of(db: State, id: Int) -> CornerDetails {
   CornerDetails { name, x, y }
 }
 
-fn save(edit db: State, id: Int, corner: CornerDetails) {
+fn checked(db: State, id: Int, corner: CornerDetails) -> Corner {
   if ids_by_name(db).get(spelling.key(corner.name)) is some(other) and other != id {
     fail calls.invalid("Another corner has that name.", field: "name")
   }
 
-  db.corners.put(id, Corner { name: corner.name, x: corner.x, y: corner.y })
+  Corner { name: corner.name, x: corner.x, y: corner.y }
 }
 
 // Each corner's id, under its name's `spelling.key`.

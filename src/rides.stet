@@ -4,7 +4,7 @@ import ../share/limits { Limits }
 import ../share/measures { Age }
 import ../share/outcomes { Outcome }
 import ./rows { Stretch }
-import ./walks { Search, allows_as_much, are_alike, is_safe_walk, length }
+import ./walks { Search, Walk, allows_as_much, are_alike, is_safe_walk, length }
 
 // All that a ride depends on, about one child. `home` and `school` are corners.
 pub data Trip { age: Age, home: Int, school: Int }
@@ -22,9 +22,9 @@ pub fn plan(search: Search, limits: Limits, home: Int) -> Plan {
     can_walk(map, trip, result.steps) and meters == length(result.steps)
   }
 
-  claim every other: [Stretch] {
-    if can_walk(map, trip, other) {
-      result.outcome.meters() is some(meters) and meters <= length(other)
+  claim every other: Walk {
+    if can_walk(map, trip, other.steps) {
+      result.outcome.meters() is some(meters) and meters <= length(other.steps)
     }
   }
 
@@ -90,8 +90,8 @@ pub spec fn can_walk(map: [Stretch], trip: Trip, steps: [Stretch]) -> Bool {
 pub spec fn is_owed_ride(map: [Stretch], limits: Limits, trip: Trip) -> Bool {
   opaque
 
-  every steps: [Stretch] {
-    if can_walk(map, trip, steps) { length(steps) > limits.at(trip.age) }
+  every walk: Walk {
+    if can_walk(map, trip, walk.steps) { length(walk.steps) > limits.at(trip.age) }
   }
 }
 
@@ -101,14 +101,16 @@ pub spec fn is_due(map: [Stretch], limits: Limits, trip: Trip, outcome: Outcome)
   match outcome {
     :walks(meters) => is_shortest(map, trip, meters) and meters <= limits.at(trip.age)
     :too_far(meters) => is_shortest(map, trip, meters) and meters > limits.at(trip.age)
-    :no_safe_walk => every steps: [Stretch] { not can_walk(map, trip, steps) }
+    :no_safe_walk => every walk: Walk { not can_walk(map, trip, walk.steps) }
   }
 }
 
 pub spec fn is_shortest(map: [Stretch], trip: Trip, meters: Int) -> Bool {
-  (any steps: [Stretch] { can_walk(map, trip, steps) and length(steps) == meters })
-    and (every steps: [Stretch] {
-      if can_walk(map, trip, steps) { length(steps) >= meters }
+  (any walk: Walk {
+    can_walk(map, trip, walk.steps) and length(walk.steps) == meters
+  })
+    and (every walk: Walk {
+      if can_walk(map, trip, walk.steps) { length(walk.steps) >= meters }
     })
 }
 
@@ -134,13 +136,13 @@ pub proof fn same_outcome(one: [Stretch], other: [Stretch], limits: Limits, trip
 
 pub proof fn same_lengths(one: [Stretch], other: [Stretch], trip: Trip) {
   require allows_as_much(one, other, trip.age)
-  claim every steps: [Stretch] {
-    if can_walk(one, trip, steps) {
-      any same: [Stretch] {
-        can_walk(other, trip, same) and length(same) == length(steps)
+  claim every walk: Walk {
+    if can_walk(one, trip, walk.steps) {
+      any same: Walk {
+        can_walk(other, trip, same.steps) and length(same.steps) == length(walk.steps)
       }
     }
   } by {
-    walks.same_walk(one, other, trip.age, trip.home, trip.school, steps)
+    walks.same_walk(one, other, trip.age, trip.home, trip.school, walk.steps)
   }
 }

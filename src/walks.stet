@@ -20,6 +20,10 @@ pub spec fn is_safe_walk(map: [Stretch], age: Age, from: Int, to: Int, steps: [S
     and is_safe_walk(map, age, first.other_end(from), to, steps[1..])
 }
 
+// A claim about every list stops at the longest that a program could hold, and splitting a stretch
+// adds steps to a walk. A claim about every Walk has no such limit.
+pub spec data Walk { steps: [Stretch] }
+
 pub spec fn length(steps: [Stretch]) -> Int { steps.sum(step => step.meters) }
 
 // ## The search
@@ -158,9 +162,9 @@ spec fn lists(exits: Map<Int, List<Size>>, corner: Int, at: Int) -> Bool {
 // Returns the stretches from `home` to the school, or none if there's no safe way.
 pub fn Search.walk_from(self, home: Int) -> List<Stretch>? {
   claim if result is some(steps) { is_safe_walk(@map, @age, home, @school, steps) }
-  claim every other: [Stretch] {
-    if is_safe_walk(@map, @age, home, @school, other) {
-      result is some(steps) and length(steps) <= length(other)
+  claim every other: Walk {
+    if is_safe_walk(@map, @age, home, @school, other.steps) {
+      result is some(steps) and length(steps) <= length(other.steps)
     }
   }
 
@@ -173,12 +177,12 @@ pub fn Search.walk_from(self, home: Int) -> List<Stretch>? {
     }
   }
 
-  prove every other: [Stretch] {
-    if is_safe_walk(@map, @age, home, @school, other) {
-      @ways.get(home) is some(way) and way.meters <= length(other)
+  prove every other: Walk {
+    if is_safe_walk(@map, @age, home, @school, other.steps) {
+      @ways.get(home) is some(way) and way.meters <= length(other.steps)
     }
   } by {
-    no_walk_is_shorter(self, home, other)
+    no_walk_is_shorter(self, home, other.steps)
   }
 
   if not @ways.has(home) { return none }
