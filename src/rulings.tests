@@ -2,20 +2,15 @@ import calls { Edit }
 import tasks
 import test_tabs { BrowserTab, css }
 import server/scenarios { TestClient, checkpoint, kill, start, wait }
-import ../share/outcomes { Outcome }
 import ./challenges
 import ./main { play }
 import ./pasting
 import ./people { invited }
-import ./results
-import ./village { Village, add_pupil, challenge, close, parent_of, rule, ruling_call }
+import ./town { Town, outcomes }
+import ./village { Village, add_pupil, challenge, close, parent_of, reopen, rule, ruling_call }
 import ./schools
 
 with scenarios
-
-fn outcomes(office: TestClient) -> List<Outcome> {
-  office.send(Server.results.everyone()).map(it => it.outcome)
-}
 
 test "a ruling applies to every pupil under the age, whoever challenged, and outlasts a restart" {
   play(() => {
@@ -73,6 +68,26 @@ test "the office can't undo a ruling by editing, reopening or removing its stret
     expect office.send(Server.stretches.remove(farm_track, Seen.of(opened))) fails e
       and e.kind is :invalid
     expect outcomes(office) == [:no_safe_walk]
+  })
+}
+
+test "a ruling on a closed stretch isn't eased until it reopens, and the case shows who'd lose" {
+  play(() => {
+    Town { office, member, highway, .. } = town.build()
+    close(office, highway)
+    for eased in [Walkers.any_age, :from_age(11)] {
+      expect rule(member, highway, eased) fails e and e.message.contains("has to reopen it")
+    }
+
+    rule(member, highway, :from_age(12))
+    rule(member, highway, :from_age(14))
+    reopen(office, highway)
+    expect outcomes(office) == [:too_far(1800), :walks(1800)]
+
+    ada = member.send(Server.appeals.case_for(highway)).dependents[0]
+    expect ada.pupil.name == "Ada Bell" and ada.stake.under(:any_age) == :walks(1000)
+    rule(member, highway, :any_age)
+    expect outcomes(office) == [:walks(1000), :walks(1000)]
   })
 }
 

@@ -85,11 +85,15 @@ pub fn add_pupil(
   }))
 }
 
-pub fn close(office: TestClient, stretch: Int) {
+pub fn close(office: TestClient, stretch: Int) { set_closed(office, stretch, true) }
+
+pub fn reopen(office: TestClient, stretch: Int) { set_closed(office, stretch, false) }
+
+fn set_closed(office: TestClient, stretch: Int, is_closed: Bool) {
   was = office.send(Server.stretches.details(stretch))
   _ = office.send(Server.stretches.update(stretch, Edit.of(was, StretchDetails {
     ..was,
-    is_closed: true,
+    is_closed,
   })))
 }
 
