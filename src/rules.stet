@@ -85,6 +85,12 @@ pub State is saved_state.Stored {
     )
     proved require kept_in_step
 
+    kept_while_closed = tx.keeps_rule(
+      "no more ages are let onto a stretch while it's closed",
+      closed_stretches_are_not_eased(before, after),
+    )
+    proved require kept_while_closed
+
     kept_impartial = tx.keeps_rule(
       "nobody rules on their own challenge",
       no_own_challenge_is_answered(before, after, user_id),
@@ -266,6 +272,16 @@ fn is_unruled(stretch: Stretch) -> Bool {
 fn is_new_half(before: State, after: State, id: Int) -> Bool {
   not after.splits.all_changes(before.splits, (_, _, now) => {
     now?.halves.0 != id and now?.halves.1 != id
+  })
+}
+
+// No walk uses a closed stretch, so its case can't show who would lose a ride once it reopens.
+fn closed_stretches_are_not_eased(before: State, after: State) -> Bool {
+  after.stretches.all_changes(before.stretches, (_, was, now) => match (was, now) {
+    (some(a), some(b)) if a.is_closed or b.is_closed => every age in youngest_age..=oldest_age {
+      a.walkers.include(age) or not b.walkers.include(age)
+    }
+    else => true
   })
 }
 

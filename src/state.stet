@@ -7,7 +7,7 @@ import server/private_rows { Private }
 import server/saved_state
 import server/store
 import ../share/limits { Limits, usual_limits }
-import ../share/measures { Name }
+import ../share/measures { Name, oldest_age, youngest_age }
 import ./roles
 import ./roles { Role }
 import ./rows

@@ -1,5 +1,6 @@
 // These tests break each rule in `State.rules` on purpose. The mutations never do, so nothing else
 // would notice if a rule were weakened or removed.
+import ../share/measures { Age, Walkers }
 
 fn sample_state() -> State {
   var sample = State {}
@@ -18,17 +19,18 @@ fn sample_state() -> State {
   sample
 }
 
-// Rules a stretch unsafe, without any of the mutation's checks.
-fn add_ruling(edit db: State, id: Int, member: Str, made_at: Moment = Moment.epoch()) {
+// Rules on a stretch, without any of the mutation's checks.
+fn add_ruling(
+  edit db: State,
+  id: Int,
+  member: Str,
+  made_at: Moment = Moment.epoch(),
+  walkers: Walkers = :nobody,
+) {
   var stretch = db.stretches.get(id) else panic("it's in the sample")
   stretch.rulings_made += 1
-  stretch.walkers = :nobody
-  db.rulings.put((id, stretch.rulings_made), Ruling {
-    walkers: :nobody,
-    reason: "Unsafe.",
-    member,
-    made_at,
-  })
+  stretch.walkers = walkers
+  db.rulings.put((id, stretch.rulings_made), Ruling { walkers, reason: "Unsafe.", member, made_at })
 
   db.stretches.put(id, stretch)
 }
@@ -264,6 +266,24 @@ test "who may walk a stretch changes just as a new ruling says" (role: Role) {
     add_ruling(edit db, 10, "ann")
     _ = db.stretches.update(10, it => { it.walkers = :from_age(9) })
   })
+}
+
+test "no more ages are let onto a stretch while it's closed" (
+  was: Walkers,
+  now: Walkers,
+  age: Age,
+) {
+  var before = sample_state(), tx = saved_state.fake_tx("mo", Moment.epoch(), Role.committee.rank())
+  before.stretches.put(10, Stretch { ..main_street(), is_closed: true, walkers: was })
+  var after = copy before
+  add_ruling(edit after, 10, "mo", walkers: now)
+  saved_state.run_rules(before, after, edit tx)
+  if now.include(age) and not was.include(age) {
+    expect tx.broken_rule.map(it => "{it}")
+      == "no more ages are let onto a stretch while it's closed"
+  } else if now == was or now is :nobody {
+    expect tx.broken_rule is none
+  }
 }
 
 test "nobody rules on their own challenge" {
