@@ -2,7 +2,6 @@
 
 ## Open questions
 The brief is silent on each of these. The app does what's written here until the owner says otherwise.
-- **May the committee rule on a closed stretch?** It may, and the case says that nobody is affected until it reopens. If it eases a ruling then, children lose their bus when the office reopens it, and nobody has seen who they are. Instead, the case could show the effects as if it were open, or the ruling could be refused.
 - **Should a letter give all of a family's news?** It gives the weightiest: a ride lost, a ride gained, a new route, and last an answered challenge. So if one child gains a ride and another has to walk a different way, only the ride is mentioned.
 
 ## Rules that always hold
@@ -28,6 +27,7 @@ Walks and rides:
 Rulings:
 - Only a committee member's ruling changes who may walk a stretch.
 - Nobody rules without having been shown who would gain or lose a ride. If that has changed since, the ruling is refused.
+- No ruling lets more ages walk a stretch while it's closed.
 - A ruling is never edited or erased. A later one replaces it, and both stay on record.
 - A stretch that has been ruled on can't be removed, moved to other corners or listed twice. It only leaves the map by being split.
 - Splitting a stretch changes nobody's ride or length of walk, and lets no age walk a part of it that they couldn't walk before.
@@ -54,6 +54,7 @@ Families:
 - A new or withdrawn challenge holds up a ruling until the member has read the case again, so that none is answered unread. An admin deals with a parent who abuses that, and can disable their account.
 - A member stands aside only while a challenge of their own is waiting on the stretch. They may rule once they've withdrawn it, and when their own child is affected.
 - A stretch that has been challenged or ruled on can be closed or split, but not removed.
+- The case for a closed stretch says that the office has to reopen it before it's eased. A ruling on it that's the same or stricter is accepted.
 - A ruling is mailed, once to each address, to those who challenged and to the parents of each child who gains a ride, loses one or has a new route to walk. The mail names no child.
 - If an address's last letter hasn't gone yet, later news is added to its end, so a family reads the rulings in order. News may come twice if the server stops, or there's another ruling, while it's being sent.
 - For now, a ruling applies at once, so a lost ride has no period of grace.

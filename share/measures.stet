@@ -27,6 +27,17 @@ pub fn Walkers.include(self, age: Age) -> Bool {
   }
 }
 
+// Whether this lets any age walk that `other` doesn't.
+pub fn Walkers.is_looser_than(self, other: Walkers) -> Bool {
+  claim result == (any age: Age { @include(age) and not other.include(age) })
+
+  match self {
+    :any_age => not other.include(youngest_age)
+    :from_age(youngest) => not other.include(youngest)
+    :nobody => false
+  }
+}
+
 pub fn Walkers.as_ruling(self) -> Text {
   match self {
     :any_age => "Safe at any age"

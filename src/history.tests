@@ -396,6 +396,11 @@ fn Desk.rule(edit self, ruler: Ruler, reading: Reading, walkers: Walkers) {
     return
   }
 
+  if @plain.roads[at].is_closed and @plain.roads[at].is_eased_by(walkers) {
+    expect client.send(call) fails e and e.message.contains("has to reopen it")
+    return
+  }
+
   if @has_changed(reading, at) {
     expect client.send(call) fails e and e.message.starts_with("This case has changed")
     return

@@ -47,6 +47,13 @@ pub fn Road.is_open_to(self, age: Int) -> Bool {
   }
 }
 
+// Whether this ruling would let some age walk it who couldn't, if it were open.
+pub fn Road.is_eased_by(self, walkers: Walkers) -> Bool {
+  was = Road { ..self, is_closed: false }
+  now = Road { ..was, rulings: [walkers] }
+  any age in 3..=21 { now.is_open_to(age) and not was.is_open_to(age) }
+}
+
 // Those whose challenge is waiting for a ruling.
 pub fn Road.waiting(self) -> List<Person> {
   @challenges.filter(it => it.round == @rulings.size).map(it => it.author)

@@ -33,7 +33,7 @@ export mutation make(
   reason: Reason,
 ) {
   claim if appeals.case_for(user, old db, stretch_id) returns shown {
-    succeeds == (seen.value == shown.fingerprint and may_rule(old db, user, stretch_id))
+    succeeds == (seen.value == shown.fingerprint and may_rule(old db, user, stretch_id, walkers))
   }
 
   claim if succeeds { appeals.case_for(user, old db, stretch_id) returns _ }
@@ -53,6 +53,12 @@ export mutation make(
 
   if access.ruling_refusal(db, user, stretch_id) is some(refusal) { fail calls.forbidden(refusal) }
   saved = stretches.find(db, stretch_id)
+  if saved.is_closed and walkers.is_looser_than(saved.walkers) {
+    fail calls.invalid(
+      "This stretch is closed. The office has to reopen it before more ages are allowed to walk it."
+    )
+  }
+
   case = appeals.build_case(db, user, stretch_id)
   seen.check_unchanged(
     case.fingerprint,
@@ -75,10 +81,11 @@ export mutation make(
   letters.announce(db, edit tx, user, old_map, ruled)
 }
 
-spec fn may_rule(db: State, user: User, stretch_id: Int) -> Bool {
+spec fn may_rule(db: State, user: User, stretch_id: Int, walkers: Walkers) -> Bool {
   roles.with_rank(user.role) is :committee
     and db.stretches.row(stretch_id) is some(stretch)
     and db.challenges.row((stretch_id, stretch.rulings_made, user.id)) is none
+    and not (stretch.is_closed and walkers.is_looser_than(stretch.walkers))
 }
 
 // Each pupil who was listed gets the result that was shown for this ruling, and the rest keep

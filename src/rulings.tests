@@ -294,6 +294,25 @@ test "a member is stopped once if the case changes while they confirm" with test
   })
 }
 
+test "the case for a closed stretch says that it has to reopen before it's eased" with test_tabs {
+  play(() => {
+    Town { office, member, highway, .. } = town.build()
+    close(office, highway)
+    tab = member.open_tab("/appeals/{highway}")
+    expect tab.has_text(css(".alert"), "The office has to reopen it before more ages are allowed")
+    for (label, is_eased) in [("Any", true), ("12", false), ("None", false), ("11", true)] {
+      choose(tab, label)
+      expect tab.is_disabled("Rule") == is_eased
+      expect tab.has_text(css(".ruling-form"), "the office has to reopen it first") == is_eased
+    }
+
+    reopen(office, highway)
+    expect scenarios.becomes_true(15s, () => not tab.is_disabled("Rule"))
+    choose(tab, "Any")
+    expect tab.is_visible("0 pupils gain a ride, and 1 loses one.")
+  })
+}
+
 test "the office can try each age, but is offered no ruling" with test_tabs {
   play(() => {
     Village { office, mill_lane, .. } = village.build()

@@ -46,7 +46,7 @@ view CaseScreen(id: Int) at "/appeals/{id}" in Shell {
     </p>
     if @stretch.is_closed {
       <p class="alert warning">
-        "This stretch is closed, so a ruling affects nobody until it reopens."
+        "This stretch is closed, so a ruling affects nobody until it reopens. The office has to reopen it before more ages are allowed to walk it."
       </p>
     }
     <AgeLadder
@@ -104,6 +104,7 @@ view Submissions(listed: List<Submission>) {
 
 view RulingForm(case: Case, proposed: Walkers, changes: List<Change>) {
   live decision = calls.deciding_on(case.fingerprint)
+  live needs_reopening = case.stretch.is_closed and proposed.is_looser_than(case.stretch.walkers)
 
   action rule(reason: Reason, walkers: Walkers) {
     skip if running
@@ -119,12 +120,16 @@ view RulingForm(case: Case, proposed: Walkers, changes: List<Change>) {
   <form class="card ruling-form" on.submit={rule(form, walkers: proposed)}>
     <hgroup>
       <h2>"Your ruling: {proposed.as_ruling().lower_ascii()}"</h2>
-      <p>{impact.summary(changes)}</p>
+      if @needs_reopening {
+        <p>"That would let more ages walk it, so the office has to reopen it first."</p>
+      } else {
+        <p>{impact.summary(changes)}</p>
+      }
     </hgroup>
     <div>
       <label>"Your reasons" <textarea name="reason" rows="3" required></textarea></label>
     </div>
     <p class="muted">"Every parent can read your reasons, so don't name a child or a family."</p>
-    <button class="primary">"Rule"</button>
+    <button class="primary" disabled={@needs_reopening}>"Rule"</button>
   </form>
 }
