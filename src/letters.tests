@@ -9,6 +9,7 @@ import ./directions
 import ./main { play }
 import ./people { invited }
 import ./pupils { PupilDetails }
+import ./town
 import ./village { Village, add_pupil, challenge, close, parent_of, rule, ruling_call }
 
 with scenarios
@@ -47,6 +48,22 @@ test "a ruling is mailed to those who challenged, and to each family whose way c
     wait(1m)
     expect letter_to("ann", later).contains("no longer gets the bus")
       and letter_to("cy", later) == ""
+  })
+}
+
+test "one letter tells of one child's ride, another's new route, and the answer to a challenge" {
+  play(() => {
+    since = checkpoint()
+    _ = town.build()
+    letters = since.outgoing_calls("MAIL ann@example.com").filter(it => it.body.contains("ruled"))
+    expect letters.size == 1
+    expect letters[0].body.lines().filter(line => not line.is_empty()) == [
+      "The committee has ruled Highway, from Home to Gate, unsafe under age 12.",
+      "Because of this, a child of yours now gets the bus.",
+      "Because of this, a child of yours has a different route to walk.",
+      "This answers your challenge.",
+      "To see each of your children's results, sign in with this address at https://app.example",
+    ]
   })
 }
 
