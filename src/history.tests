@@ -143,6 +143,27 @@ test "however often roads are split, their rulings and challenges stay with ever
   })
 }
 
+// A history seldom has several kinds of news for one family. Here most walks are by road 0, and the
+// way round it is too far for some.
+test "whoever lives where, each family's letter has just its news" (
+  children: [DrawnChild; 8],
+  rounds: [(Person, Verdict); 4],
+) with scenarios {
+  set_time_limit(5m)
+  play(() => {
+    var desk = open_desk()
+    for (from, to, blocks) in [(0, 1, 1), (0, 2, 2), (2, 1, 2), (3, 1, 1), (4, 0, 1)] {
+      desk.add_road(DrawnRoad { from, to, blocks, name: :usual })
+    }
+
+    for child in children { desk.add_child(child) }
+    for (parent, verdict) in rounds {
+      desk.take_step(:challenge(parent, 0))
+      desk.take_step(:rule(if parent is :mo { :nell } else { :mo }, 0, verdict))
+    }
+  })
+}
+
 // Three roads of one name seldom meet in a history, so this tries every road that could be added to
 // a ring that has one road across it.
 test "a new road is refused just where it would double an unsafe one" (
@@ -578,18 +599,17 @@ fn Desk.check_mail(
     }
 
     if challengers.has(person) { news.push("answers your challenge") }
-    by_weight = [
+    in_order = [
       "no longer gets the bus",
       "now gets the bus",
       "a different route",
       "answers your challenge",
     ]
+
     letter = letter_to(person.name, since)
-    if by_weight.first_where(it => news.has(it)) is some(weightiest) {
-      expect letter.contains(weightiest) and not letter.contains("Pupil")
-    } else {
-      expect letter == ""
-    }
+    due = in_order.filter(it => news.has(it))
+    expect letter.lines().flat_map(line => in_order.filter(it => line.contains(it))) == due
+    expect letter.is_empty() == due.is_empty() and not letter.contains("Pupil")
   }
 }
 
