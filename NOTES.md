@@ -2,7 +2,6 @@
 
 ## Open questions
 The brief is silent on each of these. The app does what's written here until the owner says otherwise.
-- **Should a letter give all of a family's news?** It gives the weightiest: a ride lost, a ride gained, a new route, and last an answered challenge. So if one child gains a ride and another has to walk a different way, only the ride is mentioned.
 
 ## Rules that always hold
 Who may see and do what:
@@ -35,6 +34,7 @@ Rulings:
 
 Families:
 - A parent sees only their own children's routes and results, and can't tell who else has challenged a stretch.
+- A family is told every kind of news that a ruling has for it, and none that it hasn't.
 - An account is only ever matched to pupils by the address that it has shown is its own.
 - Nobody challenges in someone else's name, and only its author withdraws a challenge.
 
@@ -55,7 +55,7 @@ Families:
 - A member stands aside only while a challenge of their own is waiting on the stretch. They may rule once they've withdrawn it, and when their own child is affected.
 - A stretch that has been challenged or ruled on can be closed or split, but not removed.
 - The case for a closed stretch says that the office has to reopen it before it's eased. A ruling on it that's the same or stricter is accepted.
-- A ruling is mailed, once to each address, to those who challenged and to the parents of each child who gains a ride, loses one or has a new route to walk. The mail names no child.
+- A ruling is mailed, once to each address, to those who challenged and to the parents of each child who gains a ride, loses one or has a new route to walk. The letter gives each kind of news that applies, once, in this order: a ride lost, a ride gained, a new route, an answered challenge. It names no child.
 - If an address's last letter hasn't gone yet, later news is added to its end, so a family reads the rulings in order. News may come twice if the server stops, or there's another ruling, while it's being sent.
 - For now, a ruling applies at once, so a lost ride has no period of grace.
 - For now, the office's changes aren't mailed, even when a road, a limit or a new year costs a child their ride.

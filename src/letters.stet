@@ -5,17 +5,18 @@ import smtp
 import server/backend { Tx, User }
 import server/jobs
 import server/mail
+import ../share/outcomes { Outcome }
 import ./access
 import ./access { registered }
 import ./mail_settings
 import ./results
 import ./rides
-import ./rides { Summary, is_owed_ride }
+import ./rides { Summary, is_due, is_owed_ride }
 import ./road_map
 import ./rows { ChallengeKey, Pupil, Stretch }
 import ./state { database, State }
 
-// Why someone is told. If there are several reasons, the first of these is given.
+// Why someone is told. A letter gives each that applies, in this order.
 table Concern | sentence: Str {
   ride_lost   | "Because of this, a child of yours no longer gets the bus."
   ride_gained | "Because of this, a child of yours now gets the bus."
@@ -40,9 +41,10 @@ pub fn announce(db: State, edit tx: Tx, user: User, old_map: [Stretch], ruled: S
 
   stretch = road_map.stretch(db, ruled)
   verdict = ruled.walkers.as_ruling().lower_ascii()
-  news = "The committee has ruled {stretch.road}, from {stretch.from.name} to {stretch.to.name}, {verdict}."
-  for address, concern in concerned(db, user, old_map, ruled) {
-    post(edit tx, address, "{news}\n\n{concern.sentence}")
+  opening = "The committee has ruled {stretch.road}, from {stretch.from.name} to {stretch.to.name}, {verdict}."
+  for address, concerns in concerned(db, user, old_map, ruled) {
+    sentences = Concern.all.filter(it => concerns.has(it)).map(it => it.sentence)
+    post(edit tx, address, "{opening}\n\n{sentences.join("\n\n")}")
   }
 }
 
@@ -58,11 +60,17 @@ fn post(edit tx: Tx, to: Str, take text: Text) {
   Letters {}.add(edit tx, to, Letter { to, subject: "A ruling on a walk to school", text })
 }
 
-// Returns each address that should be told, once.
-fn concerned(db: State, user: User, old_map: [Stretch], ruled: Stretch) -> Map<Text, Concern> {
+// The news for each address that has any.
+type News = Map<Text, Set<Concern>>
+
+spec fn hears(news: News, address: Str, concern: Concern) -> Bool {
+  news.get(address) is some(concerns) and concerns.has(concern)
+}
+
+fn concerned(db: State, user: User, old_map: [Stretch], ruled: Stretch) -> News {
   claim succeeds == access.is_staff(user)
 
-  // Both parents hear of a ride that's lost or gained, and so does everyone who challenged.
+  // Both parents hear of each child's news, and everyone who challenged hears that it's answered.
   claim if succeeds {
     every id: Text {
       if registered(db, id) is some(child) { is_told_of(result, db, old_map, child) }
@@ -71,14 +79,12 @@ fn concerned(db: State, user: User, old_map: [Stretch], ruled: Stretch) -> Map<T
 
   claim if succeeds {
     every address: Text {
-      if has_challenged(db, ruled, address) { result.has(address) }
+      hears(result, address, :challenged) == has_challenged(db, ruled, address)
     }
   }
 
   // The harm: someone is told that a child of theirs has gained or lost a ride, and none has.
-  claim if succeeds {
-    every address, concern in result { is_true(concern, db, old_map, ruled, address) }
-  }
+  claim if succeeds { is_all_true(result, db, old_map, ruled) }
 
   var found = challengers(db, ruled)
   (new_map, pupils) = (db.stretches.all().values(), access.all_pupils(db, user))
@@ -88,10 +94,10 @@ fn concerned(db: State, user: User, old_map: [Stretch], ruled: Stretch) -> Map<T
   for done, (id, pupil) in pupils {
     invariant every (_, child) in pupils[..done] { is_told_of(found, db, old_map, child) }
     invariant every address: Text {
-      if has_challenged(db, ruled, address) { found.has(address) }
+      if has_challenged(db, ruled, address) { hears(found, address, :challenged) }
     }
 
-    invariant every address, concern in found { is_true(concern, db, old_map, ruled, address) }
+    invariant is_all_true(found, db, old_map, ruled)
 
     concern = concern_for(before[done], after[done]) else continue
     prove registered(db, id) == pupil
@@ -102,9 +108,13 @@ fn concerned(db: State, user: User, old_map: [Stretch], ruled: Stretch) -> Map<T
   found
 }
 
-fn challengers(db: State, ruled: Stretch) -> Map<Text, Concern> {
-  claim every address: Text { result.has(address) == has_challenged(db, ruled, address) }
-  claim every _, concern in result { concern is :challenged }
+fn challengers(db: State, ruled: Stretch) -> News {
+  claim every address: Text {
+    every concern: Concern {
+      hears(result, address, concern)
+        == (concern is :challenged and has_challenged(db, ruled, address))
+    }
+  }
 
   answered = db.challenges.all().under((ruled.id, ruled.rulings_made - 1)).keys()
   prove every key in answered { key.0 == ruled.id and key.1 == ruled.rulings_made - 1 }
@@ -117,32 +127,20 @@ fn challengers(db: State, ruled: Stretch) -> Map<Text, Concern> {
     }
   }
 
-  var found = Map<Text, Concern>()
-  for done, (_, _, parent) in answered {
-    invariant every address: Text {
-      found.has(address) == answered[..done].any(key => db.addresses.row(key.2) == address)
-    }
-
-    if db.addresses.get(parent) is some(address) { found[address] = :challenged }
-  }
-
+  var found: News = Map()
+  tell(edit found, answered.filter_map(key => db.addresses.get(key.2)), :challenged)
   found
 }
 
-// An address that has a weightier concern already keeps it.
-fn tell(edit found: Map<Text, Concern>, addresses: [Text], concern: Concern) {
+fn tell(edit news: News, addresses: [Text], concern: Concern) {
   claim every address: Text {
-    was = (old found).get(address)
-    if addresses.has(address) and Int(concern) <= Int(was else :challenged) {
-      found.get(address) == concern
-    } else {
-      found.get(address) == was
+    every it: Concern {
+      hears(news, address, it)
+        == (hears(old news, address, it) or (it == concern and addresses.has(address)))
     }
   }
 
-  for address in addresses {
-    if Int(concern) <= Int(found.get(address) else :challenged) { found[address] = concern }
-  }
+  for address in addresses { _ = news.get_or_insert(address, Set()).add(concern) }
 }
 
 // Whether the child had a ride, and whether they have one now.
@@ -151,12 +149,27 @@ spec fn rides_of(db: State, old_map: [Stretch], child: Pupil) -> (Bool, Bool)? {
   (is_owed_ride(old_map, db.limits, trip), is_owed_ride(db.roads(), db.limits, trip))
 }
 
-spec fn is_told_of(told: Map<Text, Concern>, db: State, old_map: [Stretch], child: Pupil) -> Bool {
+spec fn has_new_length(db: State, old_map: [Stretch], child: Pupil) -> Bool {
+  results.trip_for(db, child) is some(trip) and every outcome: Outcome {
+    not (is_due(old_map, db.limits, trip, outcome) and is_due(db.roads(), db.limits, trip, outcome))
+  }
+}
+
+spec fn is_told_of(news: News, db: State, old_map: [Stretch], child: Pupil) -> Bool {
   every address in child.parents {
     match rides_of(db, old_map, child) {
-      some((true, false)) => told.get(address) is some(:ride_lost)
-      some((false, true)) => told.get(address) is some(:ride_gained | :ride_lost)
+      some((true, false)) => hears(news, address, :ride_lost)
+      some((false, true)) => hears(news, address, :ride_gained)
+      some((false, false)) if has_new_length(db, old_map, child) => hears(news, address, :new_route)
       else => true
+    }
+  }
+}
+
+spec fn is_all_true(news: News, db: State, old_map: [Stretch], ruled: Stretch) -> Bool {
+  every address: Text {
+    every concern: Concern {
+      if hears(news, address, concern) { is_true(concern, db, old_map, ruled, address) }
     }
   }
 }
@@ -197,7 +210,7 @@ fn concern_for(before: Summary, after: Summary) -> Concern? {
   match (before.outcome.has_ride(), after.outcome.has_ride()) {
     (true, false) => :ride_lost
     (false, true) => :ride_gained
-    (false, false) if before.walked != after.walked => :new_route
+    (false, false) if before != after => :new_route
     else => none
   }
 }

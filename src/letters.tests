@@ -73,7 +73,7 @@ fn add_other_parent(office: TestClient, pupil: Str, name: Str) {
   _ = office.send(Server.pupils.update(pupil, Edit.of(was, both)))
 }
 
-test "both of a child's parents are told, each once, and of what matters most to them" {
+test "both of a child's parents are told, each once, and of all their news" {
   play(() => {
     Village { office, mill_lane, .. } = village.build()
 
@@ -94,6 +94,7 @@ test "both of a child's parents are told, each once, and of what matters most to
       wait(1m)
       for name in ["ann", "bo", "di"] { expect letter_to(name, since).contains(news) }
       expect letter_to("cy", since).contains("a different route")
+      expect news_for("bo", since) == ["{news}.", "has a different route to walk."]
       expect since.outgoing_calls("MAIL").size == 4
     }
   })
