@@ -3,6 +3,7 @@ import server/scenarios
 import ./account { joined }
 import ./main { play }
 import ./results
+import ./town
 import ./village { Village, add_pupil, close }
 
 with scenarios
@@ -51,6 +52,29 @@ test "one bad row stops them all, and is pointed out" {
     expect office.send(Server.pasting.add_pupils(each("", "\n", `A"da`))) fails e
       and e.kind is :invalid
     expect office.send(Server.results.everyone()).size == 1
+  })
+}
+
+test "a no-break space in a pupil's name counts as a space" {
+  play(() => {
+    office = town.build().office
+    space = each("\u{a0}", "\u{202f}", "\u{2007}", " \u{a0}")
+    expect office.send(Server.pasting.add_pupils("Ada{space}Bell,6,Home,Hill School")) fails e
+      and e.message == "Nobody was added. Row 1: Ada{space}Bell is already listed."
+    expect office.send(Server.pasting.add_pupils("Ada{space}Bell,6,Park,Hill School")) == 1
+    expect office.send(Server.pasting.add_pupils("Ada Bell,6,Park,Hill School")) fails e
+      and e.message.ends_with("is already listed.")
+  })
+}
+
+test "a no-break space still tells two corners or two schools apart" {
+  play(() => {
+    office = village.build().office
+    corners = ["Old Mill", "Old\u{a0}Mill"].map(name => village.add_corner(office, name))
+    school = village.add_school(office, "Village\u{a0}School", "Gate")
+    _ = office.send(Server.pasting.add_pupils("Ada,6,Old\u{a0}Mill,Village\u{a0}School"))
+    ada = office.send(Server.results.everyone())[0]
+    expect (ada.home.id, ada.school.id) == (corners[1], school)
   })
 }
 
