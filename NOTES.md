@@ -61,7 +61,7 @@ Families:
 - For now, the office's changes aren't mailed, even when a road, a limit or a new year costs a child their ride.
 - For now, a letter that's given up is only logged. That happens after three days, or at once if the relay refuses it.
 - A case lists the pupils whose ride or length of walk depends on the stretch. A child who has another route of the same length isn't listed, though their parents are mailed if the route moves.
-- Pasted pupils are added all together or not at all. Rows are numbered as in the spreadsheet, blank ones included. A row with the same name and home corner as a listed pupil is refused.
+- Pasted pupils are added all together or not at all. Rows are numbered as in the spreadsheet, blank ones included. A row with the same name and home corner as a listed pupil is refused. In a pupil's name, a no-break space or any other kind counts as a space, but in a corner's or a school's it doesn't.
 - There's one limit for younger children and one for older. A new district starts with 1,600 m under age 9, and 3,200 m from then on.
 - A pupil's age is the number that the office enters, and doesn't change on a birthday. The office adds a year to everyone when a school year starts.
 - Lengths are whole meters, and ages run from 3 to 21. A new year can't start while a pupil is 21.

@@ -37,7 +37,7 @@ export mutation add_pupils(user: User, edit db: State, edit tx: Tx, pasted: Text
 }
 
 // This keeps a list that's pasted twice from putting everyone on the register twice.
-fn identity(pupil: Pupil) -> (Text, Int) { (spelling.key(pupil.name), pupil.home) }
+fn identity(pupil: Pupil) -> (Text, Int) { (spelling.loose_key(pupil.name), pupil.home) }
 
 fn refusal(number: Int, problem: Str) -> calls.CallError {
   calls.invalid("Nobody was added. Row {number}: {problem}", field: "pasted")
