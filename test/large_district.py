@@ -115,6 +115,16 @@ def check_register(office, expected):
         assert results[f"Pupil {n}"] == outcome, n
 
 
+def split(office, stretch):
+    """Splits the first stretch into pieces of 1 m, each of which has to keep its ruling."""
+    for n in range(1, ACROSS):
+        start = office.call("road_map/one_stretch", id=stretch)["from"]["id"]
+        seen = office.call("stretches/details", id=stretch)
+        call = office.timed if n == ACROSS - 1 else office.call
+        _, stretch = call("splitting/split", id=stretch, seen=seen, name=f"Post {n}", end=start, distance=1)
+    assert [it["walkers"] for it in office.timed("rulings/in_force")] == ["nobody"] * ACROSS
+
+
 def check(office, member):
     """Calls every export that plans the whole register."""
     first_stretch = add_grid(office)
@@ -133,6 +143,7 @@ def check(office, member):
     assert len(case["dependents"]) == sum(map(needs_first_stretch, pupils))
     ruling = {"seen": case["fingerprint"], "walkers": "nobody", "reason": "No verge."}
     member.timed("rulings/make", stretch_id=first_stretch, **ruling)
+    split(office, first_stretch)
 
     now, then = ([due(it, is_barred=True, years=years) for it in pupils] for years in (0, 1))
     year = office.timed("school_year/preview")
