@@ -60,10 +60,7 @@ proof fn no_walk_is_lost(cut: Cut, age: Age, from: Int, to: Int, steps: [Stretch
   require is_clean(cut) and is_safe_walk(cut.before, age, from, to, steps)
   claim is_within(cut.after, age, from, to, length(steps))
 
-  if steps.size == 0 {
-    prove is_safe_walk(cut.after, age, from, to, steps)
-    return
-  }
+  if steps.size == 0 { return }
 
   (step, rest) = (steps[0], steps[1..])
   no_walk_is_lost(cut, age, step.other_end(from), to, rest)
@@ -87,10 +84,7 @@ proof fn no_walk_is_gained(cut: Cut, age: Age, from: Int, to: Int, steps: [Stret
     is_within(cut.before, age, from, to, length(steps))
   }
 
-  if steps.size == 0 {
-    prove is_safe_walk(cut.before, age, from, to, steps)
-    return
-  }
+  if steps.size == 0 { return }
 
   (step, rest) = (steps[0], steps[1..])
   no_walk_is_gained(cut, age, step.other_end(from), to, rest)
@@ -114,7 +108,6 @@ proof fn step_first(map: [Stretch], age: Age, from: Int, to: Int, step: Stretch,
       is_within(map, age, from, to, meters + step.meters)
     }
   } by {
-    prove ([step] + walk.steps)[1..] == walk.steps
     prove is_safe_walk(map, age, from, to, [step] + walk.steps)
   }
 }
