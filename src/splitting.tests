@@ -159,6 +159,20 @@ test "the office takes back a half that it listed by hand, and then splits" {
   })
 }
 
+test "a stretch that was ruled on isn't listed again, however often it has been split" {
+  play(() => {
+    Town { office, home, gate, highway, .. } = town.build()
+    (_, second) = office.send(split_call(office, highway, "Mill", home, 400))
+    _ = office.send(split_call(office, second, "Pond", gate, 100))
+    expect add_stretch(office, "highway", gate, home, 1000) fails e
+      and e.message.contains("is still on the map in parts")
+    expect outcomes(office) == [:too_far(1800), :walks(1800)]
+
+    _ = add_stretch(office, "Footpath", home, gate, 1100)
+    expect outcomes(office) == [:walks(1100), :walks(1100)]
+  })
+}
+
 test "when a split, a ruling and a challenge race, none is lost or lands on a half" {
   set_time_limit(2m)
   play(() => {
