@@ -123,11 +123,13 @@ test "after any history, everyone is sent what a plain district would send them"
 test "however often roads are split, their rulings and challenges stay with every part" (
   children: [DrawnChild; 3],
   rounds: [(Person, Pick, Verdict?, DrawnSplit); 5],
+  name_again: Spelling,
 ) with scenarios {
   set_time_limit(5m)
   play(() => {
     var desk = open_desk()
-    for (from, to) in [(2, 0), (1, 2), (0, 1)] {
+    ends = [(2, 0), (1, 2), (0, 1)]
+    for (from, to) in ends {
       desk.add_road(DrawnRoad { from, to, blocks: 3, name: :usual })
     }
 
@@ -139,6 +141,10 @@ test "however often roads are split, their rulings and challenges stay with ever
       desk.take_step(:split_road(split))
       desk.check_all()
       desk.take_step(:rule_on_case_read(:mo, :from_nine))
+    }
+
+    for (from, to) in ends {
+      desk.add_road(DrawnRoad { from, to, blocks: 3, name: name_again })
     }
   })
 }
@@ -240,6 +246,8 @@ fn Desk.add_road(edit self, drawn: DrawnRoad) {
     expect @office.send(adding) fails e and e.kind is :invalid
   } else if @plain.would_double(added) {
     expect @office.send(adding) fails e and e.message.contains("split that stretch")
+  } else if @plain.would_relist(added) {
+    expect @office.send(adding) fails e and e.message.contains("on the map in parts")
   } else {
     @plain.roads.push(Road { ..added, id: @office.send(adding) })
   }

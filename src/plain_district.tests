@@ -27,6 +27,7 @@ pub data Child { id: Text, age: Int, home: Int, school: Int, parents: List<Perso
 
 pub data District {
   roads: List<Road> = [],
+  split_roads: List<Road> = [],  // as each was when it was split
   children: List<Child> = [],
   schools: List<Int> = [],  // each one's corner
   younger_limit: Int = 1600,
@@ -74,11 +75,19 @@ pub fn District.would_double(self, added: Road) -> Bool {
   false
 }
 
+// Whether this is a road that was ruled on, and has since been split.
+pub fn District.would_relist(self, added: Road) -> Bool {
+  @split_roads.any(it => {
+    it.name == added.name and it.joins(added.ends.0, added.ends.1) and not it.rulings.is_empty()
+  })
+}
+
 // The new corner is `meters` from the road's first end.
 pub fn District.split(edit self, at: Int, corner: Int, meters: Int, ids: (Int, Int)) {
   road = @roads.remove(at)
   @roads.push(Road { ..road, id: ids.0, ends: (road.ends.0, corner), meters })
   @roads.push(Road { ..road, id: ids.1, ends: (corner, road.ends.1), meters: road.meters - meters })
+  @split_roads.push(road)
 }
 
 pub fn District.after_ruling(self, at: Int, walkers: Walkers) -> District {
