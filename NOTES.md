@@ -48,6 +48,7 @@ Families:
 - A split sends no mail, though it can move a child between two walks that are equally short.
 - A split is refused while a challenge waits on the stretch. A ruling or a challenge that was meant for the whole is refused afterward.
 - A new stretch is refused, with the advice to split, if it and one listed stretch would join the two ends of a stretch that's ruled unsafe for some age, and all three have the same road name. Closed stretches count too. Case and the kind or number of spaces are ignored, but "High Way" isn't "Highway".
+- A stretch that was ruled on and then split can't be listed again, between the same corners under the same road name. Another road may join those corners.
 - Where two walks are equally short, a ruling only moves a child from one to the other if one of them uses its stretch.
 - A parent may challenge any stretch, even one that isn't on their child's route, unless it's already ruled unsafe at every age. They have one challenge waiting on it at a time. A challenge is refused if the stretch has a ruling that their screen hadn't shown yet.
 - The next ruling on a stretch answers every challenge that's waiting on it. A parent can withdraw theirs until then, and can challenge again afterward.

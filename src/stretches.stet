@@ -44,6 +44,12 @@ export mutation add(
     )
   }
 
+  if is_ruled_and_split(db, road, from, to) {
+    fail calls.invalid(
+      "{road} between those corners has been ruled on, and is still on the map in parts."
+    )
+  }
+
   id = db.new_number()
   db.stretches.insert(id, Stretch { id, road, from, to, meters })
   id
@@ -62,6 +68,15 @@ fn doubled(db: State, road: Str, start: Int, middle: Int) -> Stretch? {
   }
 
   none
+}
+
+// A split frees the pair of corners, but a stretch that has been ruled on is never listed twice.
+fn is_ruled_and_split(db: State, road: Str, from: Int, to: Int) -> Bool {
+  db.splits.all().values().any(split => {
+    rows.ends(split.whole.from, split.whole.to) == rows.ends(from, to)
+      and split.whole.rulings_made > 0
+      and spelling.loose_key(split.whole.road) == spelling.loose_key(road)
+  })
 }
 
 export mutation update(
