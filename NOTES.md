@@ -1,7 +1,8 @@
 # Notes
 
 ## Open questions
-The brief is silent on each of these. The app does what's written here until the owner says otherwise.
+The app does what's written here until the owner says otherwise.
+- **May a stretch be eased while another on the same walk is closed?** It may, and its case shows only today's map. Say that Home to Mill is safe but closed, and the committee eases Mill to Gate. The case shows nobody, and Ada loses her bus when Home to Mill reopens. Instead, a case could also show its effects with every closed stretch open.
 
 ## Rules that always hold
 Who may see and do what:

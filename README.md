@@ -2,11 +2,13 @@
 
 A school bus appeal desk. Children get the bus when their shortest safe walk is longer than the district allows, or when they have none.
 
-- **The transportation office** lists the corners, the stretches of road, the schools and the pupils, sets the limits, and downloads the bus list.
+- **The transportation office** lists the corners, the stretches of road, the schools and the pupils, sets the limits, and downloads the bus list. To put a new corner along a stretch, it splits the stretch, and both halves keep its ruling.
 - **Parents** see their own children's routes, and challenge a stretch that's dangerous.
 - **The committee** sees who each age would give a ride or take one from, and rules on the youngest that may walk the stretch. That applies to every pupil at once, and is mailed to the families that it concerns.
 
-NOTES.md has the rules, and the questions that the brief left open.
+**A ruling covers the stretch that's listed, and the parts that it's split into.** A new stretch is refused if it and one other would double an unsafe stretch under the same road name, or if it's a ruled stretch that was split, listed again. Any other new stretch is safe until it's ruled on. So the office can still undo a ruling by listing the road again under another name, even one that it later corrects, or in three or more pieces. Swapping two corners' names can misplace a ruling too.
+
+NOTES.md has the rules, and any question that's still open.
 
 ## Starting it
 
@@ -29,14 +31,19 @@ What the server sends (src/results.stet, src/directions.stet):
 
 Rulings (src/previews.stet, src/appeals.stet, src/rulings.stet):
 - A case lists every pupil whose result any ruling on the stretch could change, with their result today and under each ruling. Ruling a stretch unsafe takes nobody's ride away.
-- A ruling is accepted just when it's from a committee member with no challenge waiting on the stretch, and brings the fingerprint of the case as it stands. That's a hash of the case's challenges and of each listed pupil's results. No other code can add a ruling.
+- A ruling is accepted just when it's from a committee member with no challenge waiting on the stretch, doesn't let more ages walk a closed stretch, and brings the fingerprint of the case as it stands. That's a hash of the case's challenges and of each listed pupil's results. No other code can add a ruling.
 - After a ruling, each pupil in its case has the result that the case gave for that ruling, and nobody else's has changed.
-- Given the maps from before and after, the list of addresses to mail has every parent of a child who gains or loses a ride, and everyone whose challenge was answered. Nobody is listed to hear of a ride that no child of theirs gained or lost (src/letters.stet).
+- Given the maps from before and after, an address is listed to hear of a lost ride, a gained ride or an answered challenge just when that's true of it, whatever other news it has. It's listed to hear of a new route whenever a child's walk on foot changes in length, and only if it has a child who's on foot both before and after (src/letters.stet).
+
+Splits (src/splitting.stet, src/split_walks.stet):
+- A split that's accepted replaces the stretch with two that meet at the new corner, at the distance that was given, and add up to its length. Both have its road name and its rulings, and are closed if it was. So no age may walk a part that they couldn't before.
+- No pupil's ride or length of walk changes.
 
 For every change that the server can make (src/rules.stet):
-- Who may walk a stretch changes only with a new ruling, and just as that says.
+- Who may walk a stretch changes only with a new ruling, and just as that says. No more ages are let onto one while it's closed.
+- A new stretch starts with no ruling, unless it's half of a split, which starts with those of its whole. No stretch is split while a challenge waits on it.
 - Only a committee member adds a ruling, in their own name, and never on a challenge of theirs that's waiting. No ruling is edited or erased.
-- Only the office changes the roads, schools, limits and pupils. It can't move a stretch to other corners, or remove one that has a challenge or a ruling.
+- Only the office changes the roads, schools, limits and pupils. It can't move a stretch to other corners, or take one that has a challenge or a ruling off the map, except by splitting it.
 - Only the parent of a pupil makes a challenge. Only its author makes or withdraws it, and not once it has been answered. A challenge or a withdrawal that NOTES.md allows is accepted (src/challenges.stet).
 
 Privacy (src/access.stet, src/privacy.stet):
@@ -47,10 +54,11 @@ Privacy (src/access.stet, src/privacy.stet):
 - They end at what an export returns. Of the page, only its list of who would gain or lose a ride under a ruling is proved, and not how that's counted or drawn.
 - They're about calls that return, and say nothing of a panic or of how long a reply takes.
 - They take Stet's store and sign-in on trust, and that two cases never have the same hash.
-- A ruling covers one listed stretch, and not the road itself. If the office lists the same road again through a new corner, that counts as safe (NOTES.md).
-- A case is about the map as it is. It doesn't show what a ruling will do once a closed stretch reopens, or the pupils are older.
+- They're about listed stretches, and not the road itself. Refusing a road that's listed again is only tested.
+- A case is about the map as it is. It doesn't show what a ruling will do once a closed stretch reopens, or the pupils are older (NOTES.md).
 - A fingerprint shows that the case was fetched, and not that anyone read it.
 - The claims about a case need each stretch to be saved under its own id. Every change is proved to keep that, and rows that another release saved are checked at the start.
+- The claim that a split changes no result needs every corner that's in use to be on the map, which is checked on every change.
 
 ## What's checked on every change
 These aren't proved, but a change that broke one wouldn't be saved:
@@ -59,18 +67,19 @@ These aren't proved, but a change that broke one wouldn't be saved:
 - Only one stretch joins two corners, and a corner or a school that's in use stays on the map.
 
 ## What's only tested
-src/history.tests plays drawn histories of edits, challenges, rulings and restarts through the server. After each step, it compares what the office, the committee and each parent are sent, and the mail, with a slow and plain district. It and the scenes cover these:
+src/history.tests plays drawn histories of edits, splits, challenges, rulings and restarts through the server. After each step, it compares what the office, the committee and each parent are sent, and the mail, with a slow and plain district. It and the scenes cover these:
 - Every screen, and the bus list.
 - That the office's edits save what was typed, pasting pupils, and starting a new year.
 - The queue of appeals, the challenges that a case lists, the answer that a parent reads, and the reason that's given for a detour.
-- That each letter is worded and sent, that a family's news comes in order, and who is told of a new route.
+- That a split which NOTES.md allows is accepted, where its corner is drawn, and that it sends no mail. That earlier rulings and challenges are still read from every part, and that a case from before it can't be ruled on.
+- That each letter is worded and sent with its news in order, that a family's letters come in order, and just who is told of a new route.
 - That a ruling moves no child between two equal walks unless one of them uses its stretch.
 - That nothing else gives a family away, such as a parent's list of their own challenges, or the order of their children. Tests compare all that a parent is sent, with and without another family's child or challenge.
-- Rulings that race each other, a challenge or a new pupil, in about ten orders each, and a ruling that meets a crash.
+- Rulings that race each other, a challenge, a split or a new pupil, in about ten orders each, and a ruling that meets a crash.
 - That it's quick enough, which is tried on a district of 4,900 corners, 30 schools and 20,000 pupils. A ruling there takes about a second, and other changes wait for it. That grows with the corners times the schools, and a request is stopped after 10 seconds.
 
 ## Reading it
-Start with src/rows.stet and src/rules.stet, and then src/walks.stet and src/rides.stet. The other files in src/ export what the screens in site/src/ call, and share/ has what both sides use. Most tests start from the village in src/village.tests, which is small enough to work out by hand.
+Start with src/rows.stet and src/rules.stet, and then src/walks.stet and src/rides.stet. The other files in src/ export what the screens in site/src/ call, and share/ has what both sides use. Most tests start from the village in src/village.tests, or the town in src/town.tests, which are small enough to work out by hand.
 
 The page uses Stet's look, data tables, zoomable, dialogs, toasts and comboboxes. Pupils are pasted and not uploaded, since that takes rows from any spreadsheet with no file to export, so it leaves `uploads`. The row of ages is radio buttons and not `tabs`, since it's the value that a ruling sends.
 
