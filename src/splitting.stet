@@ -35,11 +35,13 @@ export mutation split(
       and db.stretches.row(id) is none
   }
 
-  // The harms: a child may walk a part of it that they couldn't, or their result changes.
+  // The harms: a child may walk a part of it that they couldn't, a ruling is lost, or a result
+  // changes.
   claim if succeeds and (old db).stretches.row(id) is some(was) {
     every half in [result.0, result.1] {
       db.stretches.row(half) is some(part)
-        and every age: Age { is_safe(part, age) == is_safe(was, age) }
+        and (every age: Age { is_safe(part, age) == is_safe(was, age) })
+        and every n in 1..=was.rulings_made { part.ruling_key(n) == was.ruling_key(n) }
     }
   }
 
