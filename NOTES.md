@@ -1,8 +1,7 @@
 # Notes
 
 ## Open questions
-The app does what's written here until the owner says otherwise.
-- **May a stretch be eased while another on the same walk is closed?** It may, and its case shows only today's map. Say that Home to Mill is safe but closed, and the committee eases Mill to Gate. The case shows nobody, and Ada loses her bus when Home to Mill reopens. Instead, a case could also show its effects with every closed stretch open.
+None.
 
 ## Rules that always hold
 Who may see and do what:
@@ -15,14 +14,21 @@ Who may see and do what:
 | Challenge a stretch | if they have a child on the register | the same | the same | the same |
 | Rule on a stretch | no | yes | no | no |
 | Change the roads, schools, limits and pupils, and see parents' addresses | no | no | yes | yes |
+| Set the period of notice, see the list of notices, and record telling a family | no | no | yes | yes |
 | Invite people, give roles and disable accounts | no | no | no | yes |
 
 Walks and rides:
 - A child's walk never uses a stretch that's ruled unsafe for their age, or one that's closed.
 - A child's walk is the shortest safe one from their home corner to their school.
 - A child with no safe walk always gets a ride.
-- Any other child gets a ride just when their walk is longer than the limit for their age. A walk of exactly the limit gets none.
+- Any other child qualifies for a ride just when their walk is longer than the limit for their age. A walk of exactly the limit doesn't.
+- A child gets the bus just when they qualify, or are on notice.
 - A ruling applies to every pupil, whether or not their parent challenged the stretch.
+
+Notice:
+- No child on the register loses the bus until their family has been told, and the last day has passed.
+- No office change makes a listed pupil start or stop qualifying unless the officer was shown that pupil.
+- A running notice's last day never moves earlier.
 
 Rulings:
 - Only a committee member's ruling changes who may walk a stretch.
@@ -35,6 +41,7 @@ Rulings:
 
 Families:
 - A parent sees only their own children's routes and results, and can't tell who else has challenged a stretch.
+- A parent learns nothing of another family's notice.
 - A family is told every kind of news that a ruling has for it, and none that it hasn't.
 - An account is only ever matched to pupils by the address that it has shown is its own.
 - Nobody challenges in someone else's name, and only its author withdraws a challenge.
@@ -59,9 +66,20 @@ Families:
 - The case for a closed stretch says that the office has to reopen it before it's eased. A ruling on it that's the same or stricter is accepted.
 - A ruling is mailed, once to each address, to those who challenged and to the parents of each child who gains a ride, loses one or has a new route to walk. The letter gives each kind of news that applies, once, in this order: a ride lost, a ride gained, a new route, an answered challenge. It names no child.
 - If an address's last letter hasn't gone yet, later news is added to its end, so a family reads the rulings in order. News may come twice if the server stops, or there's another ruling, while it's being sent.
-- For now, a ruling applies at once, so a lost ride has no period of grace.
-- For now, the office's changes aren't mailed, even when a road, a limit or a new year costs a child their ride.
-- For now, a letter that's given up is only logged. That happens after three days, or at once if the relay refuses it.
+- The office's changes are mailed in the same way, but only for rides lost and gained. The letter says what kind of change it was. Adding or removing a pupil sends nothing.
+- Any letter about a lost ride gives the last day. A notice that's cancelled by qualifying is a ride gained.
+- A letter is given up after three days, or at once if the relay refuses it.
+- A child who stops qualifying, by any change and however briefly they had qualified, keeps the bus on notice. The last day is the day of the change plus the period, in the server's time zone. They ride through that day, and then walk, with no further mail.
+- The office sets the period, from 7 to 90 days. It starts at 14. A new period moves no running notice.
+- Qualifying again cancels a notice, and a later loss starts a new one. Removing the pupil ends it.
+- Adding, removing or replacing a parent's address gives a running notice afresh, to every address that's then on the record, with the later of the two last days. The family is untold again. Swapping the two addresses isn't a change.
+- A family is told once the relay accepts the notice for either address, within three days (72 hours) of its being given. Until then the child rides on, and no last day is shown. A letter that goes later than that doesn't count.
+- An officer or an admin can record that they told an untold family, having seen the last day that results. That's the day of recording plus the period, if that's later. It sends no mail, but a letter that's still waiting gives the new day.
+- If a notice hasn't gone yet when its address is taken off the child's record, or the child is removed, that letter leaves out all of its news about the child.
+- The list of notices has the untold first, by name, since they show no last day. The rest go by last day, and then by name. A family is "not delivered in time" once the relay has refused every address, or the three days are up.
+- Before an office change makes a listed pupil start or stop qualifying, the officer is shown those pupils, their results before and after, and the last day if anyone stops. If any of that has changed by the time they confirm, it's refused and shown again, even if nobody is left on it.
+- The register, the totals and the bus list count a child on notice as a rider, and the queue of appeals doesn't count them as walking. A case and the new year's forecast go by who qualifies.
+- A stretch may be eased while another on the same walk is closed. Its case shows only today's map, and reopening the other shows who loses a ride, and gives notice.
 - A case lists the pupils whose ride or length of walk depends on the stretch. A child who has another route of the same length isn't listed, though their parents are mailed if the route moves.
 - Pasted pupils are added all together or not at all. Rows are numbered as in the spreadsheet, blank ones included. A row with the same name and home corner as a listed pupil is refused. In a pupil's name, a no-break space or any other kind counts as a space, but in a corner's or a school's it doesn't.
 - There's one limit for younger children and one for older. A new district starts with 1,600 m under age 9, and 3,200 m from then on.
