@@ -15,6 +15,7 @@ pub const oldest_age = 21
 
 pub type Age = Int where youngest_age <= it <= oldest_age, "Enter an age from 3 to 21."
 pub type Meters = Int where 1 <= it <= 50_000, "Enter a whole number of meters, from 1 to 50,000."
+pub type NoticeDays = Int where 7 <= it <= 90, "Enter a number of days from 7 to 90."
 
 // Who may walk a stretch of road.
 pub type Walkers = any_age | from_age(Age) | nobody

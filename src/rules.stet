@@ -18,6 +18,7 @@ pub State is saved_state.Stored {
       splits: _,
       schools: _,
       limits: _,
+      notice_days: _,
       rulings: _,
       year_started: _,
       pupils: _,
@@ -160,6 +161,7 @@ fn records_stay(before: State, after: State) -> Bool {
     and after.schools.all_changes(before.schools, (_, _, _) => false)
     and after.pupils.all_changes(before.pupils, (_, _, _) => false)
     and after.limits == before.limits
+    and after.notice_days == before.notice_days
     and after.year_started == before.year_started
 }
 

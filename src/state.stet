@@ -7,7 +7,7 @@ import server/private_rows { Private }
 import server/saved_state
 import server/store
 import ../share/limits { Limits, usual_limits }
-import ../share/measures { Name, oldest_age, youngest_age }
+import ../share/measures { Name, NoticeDays, oldest_age, youngest_age }
 import ./roles
 import ./roles { Role }
 import ./rows
@@ -28,6 +28,7 @@ pub type State {
   pub splits: store.Table<Int, Split> = store.Table(),  // by the id that the whole had
   pub schools: store.Table<Int, School> = store.Table(),
   pub limits: Limits = usual_limits,
+  pub notice_days: NoticeDays = 14,
   pub readonly rulings: store.Table<RulingKey, Ruling> = store.Table(),
   pub year_started: Moment? = none,  // when every pupil was last made a year older
 

@@ -76,6 +76,7 @@ test "only the office changes the records" (role: Role) {
   expect is_allowed(role, db => db.schools.put(21, School { name: "New", corner: 1 })) == is_office
   expect is_allowed(role, db => { db.year_started = Moment.epoch() }) == is_office
   expect is_allowed(role, db => { db.limits.older = 5000 }) == is_office
+  expect is_allowed(role, db => { db.notice_days = 7 }) == is_office
   expect is_allowed(role, db => db.stretches.put(10, Stretch { ..main_street(), meters: 9 }))
     == is_office
 }

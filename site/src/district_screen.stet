@@ -1,4 +1,5 @@
-// Where the office sets the limits on walking, lists the schools and starts each year.
+// Where the office sets the limits on walking and the period of notice, lists the schools and
+// starts each year.
 import calls
 import editing { Draft }
 import icons { Icon }
@@ -6,6 +7,8 @@ import locale
 import widgets/dialog
 import widgets/toasts
 import ../../share/limits { Limits }
+import ../../share/measures { NoticeDays }
+import ../../src/notices
 import ../../src/road_map { MapCorner }
 import ../../src/school_year { NextYear }
 import ../../src/schools { ListedSchool, SchoolDetails }
@@ -17,6 +20,7 @@ view DistrictScreen() at "/district" in Shell {
   live next_year = await Server.school_year.preview()
   live roads = await Server.road_map.whole()
   live saved_limits = await Server.schools.walking_limits()
+  live period = await Server.notices.period()
   live listed = await Server.schools.list()
   var is_adding = false
 
@@ -41,6 +45,7 @@ view DistrictScreen() at "/district" in Shell {
         for school in @listed { <SchoolRow school={school} corners={@roads.corners}/> }
       </ul>
     </div>
+    <PeriodForm saved={@period}/>
     <NewYear next={@next_year}/>
   </div>
   if @is_adding {
@@ -74,6 +79,27 @@ view LimitsForm(saved: Limits) {
     />
     <Field label="Older children may walk (meters)" value={edit @draft.older} inputmode="numeric"/>
     <button class="primary">"Save the limits"</button>
+  </form>
+}
+
+view PeriodForm(saved: NoticeDays) {
+  var draft = Draft.of(saved)
+
+  <form
+    class="card"
+    edits={edit @draft}
+    key={1}
+    on.submit={
+      await Server.notices.set_period(form)
+      toasts.show("The period applies to notices from now on.", kind: :success)
+    }
+  >
+    <h2>"Notice before a bus stops"</h2>
+    <p class="muted">
+      "A child who stops qualifying keeps the bus for this long. A new period doesn't move a notice that has been given."
+    </p>
+    <Field label="Days of notice" value={edit @draft} inputmode="numeric"/>
+    <button class="primary">"Save the period"</button>
   </form>
 }
 
