@@ -5,6 +5,8 @@ limits src/main.stet
   may listen on ($HOST or 127.0.0.1):($PORT or 8080)
   may connect to $SMTP
   may read $BACKUP_SENT
+  // A last day is a day in the server's time zone.
+  may read /etc/localtime, /usr/share/zoneinfo
   // `including` lets an operator link a subfolder to another disk, which they name in MORE_DATA.
   may edit ($DATA or data) including $MORE_DATA
   // A change that called this wouldn't have to be proved to keep the rules in src/rules.stet.

@@ -1,6 +1,7 @@
 // Whether a child gets the bus, and why.
+import time { Date }
 
-// The numbers are the length of the child's shortest safe walk, in meters.
+// Whether they qualify. The numbers are the length of the child's shortest safe walk, in meters.
 pub type Outcome = walks(Int) | too_far(Int) | no_safe_walk
 
 pub fn Outcome.has_ride(self) -> Bool {
@@ -15,3 +16,6 @@ pub fn Outcome.meters(self) -> Int? {
     :no_safe_walk => none
   }
 }
+
+// A child who no longer qualifies rides on. They have no last day until their family has been told.
+pub data OnNotice { last_day: Date? }

@@ -1,9 +1,22 @@
 // The notice that a family gets before their child's bus stops.
 import calls { Edit }
-import server/backend { User }
+import time { Date }
+import server/backend { ServerZone, Tx, User }
 import ../share/measures { NoticeDays }
+import ../share/outcomes { OnNotice }
 import ./access
+import ./rows { Notice }
+import ./shifts { Shift }
 import ./state { State }
+
+// ## Days
+
+pub fn day_of(now: Moment, zone: ServerZone) -> Date { zone.to_local(now).date }
+
+// The last day of a notice that's given today.
+pub fn last_day_from(db: State, today: Date) -> Date {
+  today.plus_days(db.notice_days) else panic("the clock is past the year 9999")
+}
 
 export query period(user: User, db: State) -> NoticeDays {
   access.permit(user, :keep_records)
@@ -14,4 +27,40 @@ export mutation set_period(user: User, edit db: State, change: Edit<NoticeDays>)
   access.permit(user, :keep_records)
   db.notice_days = change.over(db.notice_days)
   db.notice_days
+}
+
+// ## Who is on notice
+
+pub fn running_for(db: State, id: Str, today: Date) -> Notice? {
+  notice = try db.notices.get(id)
+  if notice.is_told() and today > notice.last_day { none } else { notice }
+}
+
+// As much of a pupil's notice as goes with their result.
+pub fn shown_for(db: State, id: Str, today: Date) -> OnNotice? {
+  notice = try running_for(db, id, today)
+  OnNotice { last_day: if notice.is_told() { notice.last_day } else { none } }
+}
+
+// ## Giving notice
+
+// Gives notice to those who stop qualifying, and cancels it for those who start.
+pub fn follow(edit db: State, edit tx: Tx, shifts: [Shift], today: Date) {
+  notice_id = tx.new_id()
+  for shift in shifts {
+    if shift.stops() {
+      give(edit db, shift.id, shift.pupil.parents, notice_id, tx.now, today)
+    }
+
+    if shift.starts() { db.notices.remove(shift.id) }
+  }
+}
+
+fn give(edit db: State, id: Str, parents: [Text], notice_id: Str, now: Moment, today: Date) {
+  var last_day = last_day_from(db, today)
+  if db.notices.get(id) is some(earlier) and earlier.last_day > last_day {
+    last_day = earlier.last_day
+  }
+
+  db.notices.put(id, Notice { id: notice_id, given_at: now, last_day, telling: :untold(parents) })
 }

@@ -1,7 +1,10 @@
 import test_tabs
-import server/scenarios
+import server/scenarios { set_peer, wait }
+import ./appeals
 import ./main { play }
-import ./town { Town }
+import ./results
+import ./town { Town, notices_in, outcomes }
+import ./village { challenge, rule }
 
 with scenarios
 
@@ -25,5 +28,21 @@ test "the period starts at 14 days, and the office sets it from 7 to 90" with te
     for other in [ann, member] {
       expect other.send(Server.notices.set_period(Edit.of(90, 7))) fails e and e.kind is :forbidden
     }
+  })
+}
+
+test "a child whose ride a ruling takes rides on while their family is untold, or until they qualify" {
+  play(() => {
+    Town { office, ann, member, highway, .. } = town.build()
+    set_peer("smtp", :down)
+    rule(member, highway, :any_age)
+    wait(24h * 20)
+    expect outcomes(office) == [:walks(1000), :walks(1000)] and notices_in(office) == ["untold", ""]
+    expect ann.send(Server.results.my_children()) == office.send(Server.results.everyone())
+
+    challenge(ann, highway)
+    expect member.send(Server.appeals.waiting())[0].walked_by == 1
+    rule(member, highway, :from_age(12))
+    expect notices_in(office) == ["", ""]
   })
 }

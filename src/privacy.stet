@@ -1,8 +1,9 @@
-// Proves that what a parent is sent doesn't depend on another family's child or challenge. Nothing
-// calls this code. Each `pub` function makes one call twice, with a secret changed in between.
+// Proves that what a parent is sent doesn't depend on another family's child, notice or challenge.
+// Nothing calls this code. Each `pub` function makes one call twice, with a secret changed in
+// between.
 import calls { CallError, Seen }
 import error
-import server/backend { Tx, User }
+import server/backend { Now, ServerZone, Tx, User }
 import server/private_rows { Private }
 import ../share/hazards { Hazard }
 import ../share/limits { Limits }
@@ -15,7 +16,7 @@ import ./directions
 import ./results
 import ./road_map
 import ./road_map { MapStretch, RoadMap }
-import ./rows { Challenge, ChallengeKey, Pupil }
+import ./rows { Challenge, ChallengeKey, Notice, Pupil }
 import ./rulings
 import ./rulings { PublicRuling }
 import ./schools
@@ -35,13 +36,18 @@ fn answer<T>(query: fn() -> T fails CallError | error.Error) -> Answer<T> {
 }
 
 // A row is added, replaced or, if it's none, removed.
-pub type Secret = pupil(Text, Private<Pupil>?) | challenge(ChallengeKey, Private<Challenge>?)
+pub type Secret =
+  | pupil(Text, Private<Pupil>?)
+  | notice(Text, Notice?)
+  | challenge(ChallengeKey, Private<Challenge>?)
 
 fn changed(db: State, secret: Secret) -> State {
   var other = copy db
   match secret {
     :pupil(id, some(stored)) => other.pupils.put(id, stored)
     :pupil(id, none) => other.pupils.remove(id)
+    :notice(id, some(notice)) => other.notices.put(id, notice)
+    :notice(id, none) => other.notices.remove(id)
     :challenge(key, some(stored)) => other.challenges.put(key, stored)
     :challenge(key, none) => other.challenges.remove(key)
   }
@@ -52,7 +58,7 @@ fn changed(db: State, secret: Secret) -> State {
 // Whether the row is someone else's, both before the change and after it.
 spec fn is_kept_from(user: User, db: State, other: State, secret: Secret) -> Bool {
   match secret {
-    :pupil(id, _) => not may_see(db, user, id) and not may_see(other, user, id)
+    :pupil(id, _) | :notice(id, _) => not may_see(db, user, id) and not may_see(other, user, id)
     :challenge(key, stored) =>
       key.2 != user.id and db.challenges.row(key)?.owner != user.id and stored?.owner != user.id
   }
@@ -94,26 +100,38 @@ pub fn public_record_hides(
   proof_only(identical(before, after))
 }
 
-pub fn directions_hide(secret: Secret, user: User, db: State, id: Text) -> ProofOnly<Bool>
-    fails nothing {
+pub fn directions_hide(
+  secret: Secret,
+  user: User,
+  db: State,
+  now: Now,
+  zone: ServerZone,
+  id: Text,
+) -> ProofOnly<Bool> fails nothing {
   claim result
 
   other = changed(db, secret)
-  before = answer(() => directions.for_pupil(user, db, id))
-  after = answer(() => directions.for_pupil(user, other, id))
+  before = answer(() => directions.for_pupil(user, db, now, zone, id))
+  after = answer(() => directions.for_pupil(user, other, now, zone, id))
   proof_only(if is_kept_from(user, db, other, secret) { identical(before, after) })
 }
 
 // A proof can't compare two walks of a table that has changed. So this leaves out another family's
 // child, and `challenges.mine` has no proof here. Those two queries claim just which rows they
 // send, and access.tests looks for any other difference.
-pub fn own_children_hide(secret: Secret, user: User, db: State) -> ProofOnly<Bool> fails nothing {
+pub fn own_children_hide(
+  secret: Secret,
+  user: User,
+  db: State,
+  now: Now,
+  zone: ServerZone,
+) -> ProofOnly<Bool> fails nothing {
   claim result
 
   if secret is :pupil(_, _) { return proof_only(true) }
   other = changed(db, secret)
-  before = answer(() => results.my_children(user, db))
-  after = answer(() => results.my_children(user, other))
+  before = answer(() => results.my_children(user, db, now, zone))
+  after = answer(() => results.my_children(user, other, now, zone))
   proof_only(if is_kept_from(user, db, other, secret) { identical(before, after) })
 }
 

@@ -50,6 +50,7 @@ export mutation remove(user: User, edit db: State, id: Text, seen: Seen<PupilDet
   access.permit(user, :keep_records)
   seen.check_unchanged(details_of(db, access.pupil(db, user, id)))
   db.pupils.remove(id)
+  db.notices.remove(id)
 }
 
 fn details_of(db: State, pupil: Pupil) -> PupilDetails {

@@ -1,10 +1,12 @@
 // Each pupil's result, for those who may see it.
-import server/backend { User }
-import ../share/outcomes { Outcome }
+import time { Date }
+import server/backend { Now, ServerZone, User }
+import ../share/outcomes { OnNotice, Outcome }
 import ./access
 import ./access { is_own_child, is_staff, registered }
+import ./notices { day_of }
 import ./rides
-import ./rides { Trip, is_due }
+import ./rides { Trip, is_due, is_owed_ride }
 import ./road_map
 import ./road_map { MapCorner, MapSchool }
 import ./rows { Pupil }
@@ -18,13 +20,15 @@ pub data PupilResult {
   school: MapSchool,
   limit: Int,
   outcome: Outcome,
+  notice: OnNotice?,
 }
 
 // Whether `shown` is true of the pupil who has its id, on the map as it's saved.
-pub spec fn is_right(db: State, shown: PupilResult) -> Bool {
+pub spec fn is_right(db: State, today: Date, shown: PupilResult) -> Bool {
   registered(db, shown.id) is some(pupil)
     and describes(db, pupil, shown)
     and is_due_to(db, shown.id, shown.outcome)
+    and shown.notice == notices.shown_for(db, shown.id, today)
 }
 
 spec fn describes(db: State, pupil: Pupil, shown: PupilResult) -> Bool {
@@ -44,37 +48,47 @@ pub spec fn is_due_to(db: State, id: Str, outcome: Outcome) -> Bool {
   trip_by_id(db, id) is some(trip) and is_due(db.roads(), db.limits, trip, outcome)
 }
 
-export query everyone(user: User, db: State) -> List<PupilResult> {
+// This is none if no pupil has the id.
+pub spec fn qualifies(db: State, id: Str) -> Bool? {
+  is_owed_ride(db.roads(), db.limits, try trip_by_id(db, id))
+}
+
+export query everyone(user: User, db: State, now: Now, zone: ServerZone) -> List<PupilResult> {
   claim succeeds == is_staff(user)
   claim if succeeds {
     result.map(it => it.id) == db.pupils.entries().map(it => it.0)
   }
 
   claim if succeeds {
-    every shown in result { is_right(db, shown) }
+    every shown in result { is_right(db, day_of(now, zone), shown) }
   }
 
-  of_each(db, access.all_pupils(db, user))
+  of_each(db, day_of(now, zone), access.all_pupils(db, user))
 }
 
-export query my_children(user: User, db: State) -> List<PupilResult> {
-  claim succeeds
-    and every shown in result { is_own_child(db, user, shown.id) and is_right(db, shown) }
+export query my_children(user: User, db: State, now: Now, zone: ServerZone) -> List<PupilResult> {
+  claim succeeds and every shown in result {
+    is_own_child(db, user, shown.id) and is_right(db, day_of(now, zone), shown)
+  }
+
   claim succeeds and every id: Text {
     if is_own_child(db, user, id) { result.any(it => it.id == id) }
   }
 
-  of_each(db, access.own_children(db, user))
+  of_each(db, day_of(now, zone), access.own_children(db, user))
 }
 
-pub fn of_each(db: State, pupils: [(Text, Pupil)]) -> List<PupilResult> {
+pub fn of_each(db: State, today: Date, pupils: [(Text, Pupil)]) -> List<PupilResult> {
   proved require every (id, pupil) in pupils { registered(db, id) == pupil }
   claim result.map(it => it.id) == pupils.map(it => it.0)
-  claim every shown in result { is_right(db, shown) }
+  claim every shown in result { is_right(db, today, shown) }
 
   plans = rides.plan_all(db.stretches.all().values(), db.limits, trips_of(db, pupils))
   var found = List<PupilResult>()
-  for at, (id, pupil) in pupils { found.push(describe(db, id, pupil, plans[at].outcome)) }
+  for at, (id, pupil) in pupils {
+    found.push(describe(db, today, id, pupil, plans[at].outcome))
+  }
+
   found
 }
 
@@ -92,8 +106,9 @@ pub fn trip_of(db: State, pupil: Pupil) -> Trip {
   Trip { age: pupil.age, home: pupil.home, school: school.corner }
 }
 
-pub fn describe(db: State, id: Str, pupil: Pupil, outcome: Outcome) -> PupilResult {
+pub fn describe(db: State, today: Date, id: Str, pupil: Pupil, outcome: Outcome) -> PupilResult {
   claim result.id == id and result.outcome == outcome and describes(db, pupil, result)
+  claim result.notice == notices.shown_for(db, id, today)
 
   PupilResult {
     id,
@@ -103,5 +118,6 @@ pub fn describe(db: State, id: Str, pupil: Pupil, outcome: Outcome) -> PupilResu
     school: road_map.school(db, pupil.school),
     limit: db.limits.at(pupil.age),
     outcome,
+    notice: notices.shown_for(db, id, today),
   }
 }

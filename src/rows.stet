@@ -1,5 +1,6 @@
 // The kinds of row that the server saves. state.stet has the tables, and the rules for changing
 // them.
+import time { Date }
 import ../share/hazards { Hazard }
 import ../share/measures { Across, Age, Down, Meters, Name, Reason, Walkers }
 
@@ -64,6 +65,15 @@ pub fn ends(from: Int, to: Int) -> (Int, Int) { (min(from, to), max(from, to)) }
 
 // `home` is a corner, and `parents` are email addresses.
 pub data Pupil { name: Name, age: Age, home: Int, school: Int, parents: List<Text> }
+
+// A child who has stopped qualifying keeps the bus on one of these. It gets a new `id` whenever
+// it's given, so that a letter about an earlier one can't count as telling the family.
+pub data Notice { id: Text, given_at: Moment, last_day: Date, telling: Telling }
+
+// `awaited` has the addresses that the relay hasn't refused, and `officer` is a user's id.
+pub type Telling = untold(awaited: List<Text>) | by_letter | in_person(officer: Text)
+
+pub fn Notice.is_told(self) -> Bool { @telling is not :untold(_) }
 
 // The stretch, and the ruling's number among those on it, from 1.
 pub type RulingKey = (Int, Int)

@@ -21,6 +21,7 @@ pub State is saved_state.Stored {
       notice_days: _,
       rulings: _,
       year_started: _,
+      notices: _,
       pupils: _,
       challenges: _,
     } = after
@@ -98,6 +99,12 @@ pub State is saved_state.Stored {
     )
     proved require kept_impartial
 
+    kept_notice = tx.keeps_rule(
+      "a notice is given by staff, starts untold and is never shortened",
+      notices_are_given_in_full(before, after, tx.now, role),
+    )
+    proved require kept_notice
+
     if not tx.skips_proof {
       proved require if before.is_valid() { after.is_valid() }
     }
@@ -105,7 +112,7 @@ pub State is saved_state.Stored {
 
   // A release also tests these on the rows that it starts with.
   fn invariants(before: State, after: State, edit checks: saved_state.Checks) {
-    State { corners, stretches, schools, pupils, .. } = after
+    State { corners, stretches, schools, pupils, notices, .. } = after
 
     has_own_id = stretches.all_changes(before.stretches, (id, _, now) => (now?.id else id) == id)
     checks.guard_rule("a stretch is saved under its own id", has_own_id)
@@ -122,6 +129,10 @@ pub State is saved_state.Stored {
       (id, _, _) => schools.has(id) or not after.has_pupils_at(id),
     )
     checks.guard_rule("a pupil's home and school are on the map", places_exist and schools_stay)
+
+    are_listed = notices.all_changes(before.notices, (id, _, now) => now is none or pupils.has(id))
+      and pupils.all_changes(before.pupils, (id, _, now) => now is not none or not notices.has(id))
+    checks.guard_rule("a notice is for a pupil on the register", are_listed)
   }
 }
 
@@ -291,5 +302,20 @@ fn no_own_challenge_is_answered(before: State, after: State, user_id: Str) -> Bo
   after.rulings.all_changes(before.rulings, ((id, _), _, _) => {
     before.stretches.get(id) is some(stretch)
       and not before.challenges.has((id, stretch.rulings_made, user_id))
+  })
+}
+
+// ## Notices
+
+// A job may tidy away a notice once its family has been told, but never one that's untold.
+fn notices_are_given_in_full(before: State, after: State, time: Moment, role: Role) -> Bool {
+  after.notices.all_changes(before.notices, (_, was, now) => {
+    notice = now else return role.may(:review) or was?.is_told() == true
+    if was is some(earlier) {
+      if notice.last_day < earlier.last_day { return false }
+      if (notice.id, notice.given_at) == (earlier.id, earlier.given_at) { return true }
+    }
+
+    role.may(:review) and notice.given_at == time and not notice.is_told()
   })
 }

@@ -1,6 +1,7 @@
 // Making a ruling, and the public record of them.
 import calls { Seen }
-import server/backend { Tx, User }
+import time { Date }
+import server/backend { ServerZone, Tx, User }
 import ../share/measures { Age, Reason, Walkers }
 import ../share/outcomes { Outcome }
 import ./access
@@ -8,6 +9,7 @@ import ./account
 import ./appeals
 import ./appeals { Dependent }
 import ./letters
+import ./notices { day_of }
 import ./previews { after_ruling }
 import ./results
 import ./results { is_due_to }
@@ -17,6 +19,7 @@ import ./road_map
 import ./road_map { MapStretch }
 import ./roles
 import ./rows { Ruling, Stretch }
+import ./shifts
 import ./state { State }
 import ./stretches
 import ./walks { are_alike }
@@ -27,21 +30,24 @@ export mutation make(
   user: User,
   edit db: State,
   edit tx: Tx,
+  zone: ServerZone,
   stretch_id: Int,
   seen: Seen<Text>,
   walkers: Walkers,
   reason: Reason,
 ) {
-  claim if appeals.case_for(user, old db, stretch_id) returns shown {
+  claim if appeals.case_for(user, old db, tx.now, zone, stretch_id) returns shown {
     succeeds == (seen.value == shown.fingerprint and may_rule(old db, user, stretch_id, walkers))
   }
 
-  claim if succeeds { appeals.case_for(user, old db, stretch_id) returns _ }
+  claim if succeeds {
+    appeals.case_for(user, old db, tx.now, zone, stretch_id) returns _
+  }
 
   // The harm: a ruling changes a child's result in a way that the case didn't show.
   claim if succeeds
       and (old db).is_valid()
-      and appeals.case_for(user, old db, stretch_id) returns shown {
+      and appeals.case_for(user, old db, tx.now, zone, stretch_id) returns shown {
     went_as_shown(old db, db, shown.dependents, walkers)
   }
 
@@ -59,13 +65,14 @@ export mutation make(
     )
   }
 
-  case = appeals.build_case(db, user, stretch_id)
+  today = day_of(tx.now, zone)
+  case = appeals.build_case(db, user, today, stretch_id)
   seen.check_unchanged(
     case.fingerprint,
     message: "This case has changed since you read it. Check who it affects, and rule again.",
   )
 
-  old_map = db.stretches.all().values()
+  (before, old_map) = (copy db, db.stretches.all().values())
   ruled = Stretch { ..saved, walkers, rulings_made: saved.rulings_made + 1 }
   ruling = Ruling { walkers, reason, member: user.id, made_at: tx.now }
   db.add_ruling((stretch_id, ruled.rulings_made), ruling)
@@ -75,9 +82,11 @@ export mutation make(
       are_alike(after_ruling(old_map, stretch_id, walkers), db.roads(), age)
     }
 
-    the_case_comes_true(old db, db, stretch_id, case.dependents, walkers)
+    the_case_comes_true(old db, db, today, stretch_id, case.dependents, walkers)
   }
 
+  changed = shifts.between(before, db, user)
+  notices.follow(edit db, edit tx, changed, today)
   letters.announce(db, edit tx, user, old_map, ruled)
 }
 
@@ -102,13 +111,14 @@ spec fn went_as_shown(before: State, after: State, listed: [Dependent], walkers:
 proof fn the_case_comes_true(
   before: State,
   after: State,
+  today: Date,
   stretch_id: Int,
   listed: [Dependent],
   walkers: Walkers,
 ) {
   spec foreseen = after_ruling(before.roads(), stretch_id, walkers)
 
-  require appeals.is_whole_story(before, stretch_id, listed)
+  require appeals.is_whole_story(before, today, stretch_id, listed)
   require identical(after.pupils, before.pupils) and identical(after.schools, before.schools)
   require after.limits == before.limits
   require every age: Age { are_alike(foreseen, after.roads(), age) }

@@ -11,7 +11,9 @@ import ../share/measures { Name, NoticeDays, oldest_age, youngest_age }
 import ./roles
 import ./roles { Role }
 import ./rows
-import ./rows { Challenge, ChallengeKey, Corner, Pupil, Ruling, RulingKey, School, Split, Stretch }
+import ./rows {
+  Challenge, ChallengeKey, Corner, Notice, Pupil, Ruling, RulingKey, School, Split, Stretch,
+}
 import ./spelling
 
 pub type State {
@@ -31,6 +33,9 @@ pub type State {
   pub notice_days: NoticeDays = 14,
   pub readonly rulings: store.Table<RulingKey, Ruling> = store.Table(),
   pub year_started: Moment? = none,  // when every pupil was last made a year older
+
+  // By the pupil's id. One that has run out may still be here, so ask `notices.running_for`.
+  pub notices: store.Table<Text, Notice> = store.Table(),
 
   // Only access.stet can look inside these. A pupil may have two parents, so is their own owner.
   pub pupils: store.Table<Text, Private<Pupil>, store.InMemory, PupilIndexes> = store.Table(),

@@ -1,5 +1,6 @@
 // These tests break each rule in `State.rules` on purpose. The mutations never do, so nothing else
 // would notice if a rule were weakened or removed.
+import time
 import ../share/measures { Age, Walkers }
 
 fn sample_state() -> State {
@@ -11,6 +12,8 @@ fn sample_state() -> State {
   sample.stretches.insert(10, main_street())
   sample.schools.insert(20, School { name: "School", corner: 4 })
   sample.pupils.insert("ada", pupil_at(5, 20))
+  sample.pupils.insert("ben", pupil_at(5, 20))
+  sample.notices.insert("ben", notice_until(15))
   sample.addresses.insert("ann", "ann@example.com")
   sample.addresses.insert("di", "di@example.com")
   sample.challenges.insert((10, 0, "bo"), challenge_by("bo"))
@@ -41,6 +44,15 @@ fn challenge_by(author: Str) -> Private<Challenge> {
 
 fn pupil_at(home: Int, school: Int) -> Private<Pupil> {
   Private("ada", Pupil { name: "Ada", age: 7, home, school, parents: ["ann@example.com"] })
+}
+
+fn notice_until(day: time.Day) -> Notice {
+  Notice {
+    id: "first",
+    given_at: Moment.epoch(),
+    last_day: time.Date { year: 1970, month: 1, day },
+    telling: :untold([]),
+  }
 }
 
 fn main_street() -> Stretch {
@@ -289,4 +301,21 @@ test "no more ages are let onto a stretch while it's closed" (
 
 test "nobody rules on their own challenge" {
   expect not is_allowed(:committee, user_id: "bo", db => add_ruling(edit db, 10, "bo"))
+}
+
+test "a notice is given by staff, starts untold and is never shortened" (role: Role) {
+  (is_staff, fresh) = (role is not :parent, Notice { ..notice_until(15), id: "second" })
+  id = each("ada", "ben")
+  expect is_allowed(role, db => db.notices.put(id, fresh)) == is_staff
+  expect not is_allowed(role, db => db.notices.put(id, Notice { ..fresh, telling: :by_letter }))
+  backdated = Notice { ..fresh, given_at: Moment.epoch() - 1h }
+  expect not is_allowed(role, db => db.notices.put(id, backdated))
+  expect broken_by(role, db => db.notices.put("ben", notice_until(14)))
+    == "a notice is given by staff, starts untold and is never shortened"
+  expect is_allowed(role, db => db.notices.remove("ben")) == is_staff
+}
+
+test "a notice is for a pupil on the register" {
+  expect not is_allowed(:officer, db => db.notices.put("cy", notice_until(15)))
+  expect not is_allowed(:officer, db => db.pupils.remove("ben"))
 }

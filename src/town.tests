@@ -4,7 +4,7 @@
 //   Home ─────────────1,000 (Highway)───────────── Gate, where the school is
 //     └──900 (Back Lane)── Park ──900 (Park Road)───┘
 import server/scenarios { TestClient, wait }
-import ../share/outcomes { Outcome }
+import ../share/outcomes { OnNotice, Outcome }
 import ./account { joined, signed_in }
 import ./people { invited }
 import ./results
@@ -40,4 +40,13 @@ pub fn build() -> Town {
 // Each pupil's, in the order that they were listed.
 pub fn outcomes(office: TestClient) -> List<Outcome> {
   office.send(Server.results.everyone()).map(it => it.outcome)
+}
+
+// Each pupil's too, as "untold", a last day, or "" if they aren't on notice.
+pub fn notices_in(office: TestClient) -> List<Text> {
+  office.send(Server.results.everyone()).map(it => match it.notice {
+    none => ""
+    some(OnNotice { last_day: none }) => "untold"
+    some(OnNotice { last_day: some(day) }) => "{day}"
+  })
 }

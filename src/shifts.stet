@@ -1,0 +1,47 @@
+// Finding whose ride or route a change has altered, by planning the register before and after it.
+import server/backend { User }
+import ../share/outcomes { Outcome }
+import ./access
+import ./access { registered }
+import ./results
+import ./results { is_due_to, qualifies }
+import ./rides
+import ./rides { Summary }
+import ./rows { Pupil }
+import ./state { State }
+
+// A pupil who starts or stops qualifying, or has a new route to walk. `pupil` is their new record.
+pub data Shift { id: Text, pupil: Pupil, before: Outcome, after: Outcome }
+
+pub fn Shift.stops(self) -> Bool { @before.has_ride() and not @after.has_ride() }
+
+pub fn Shift.starts(self) -> Bool { @after.has_ride() and not @before.has_ride() }
+
+// Leaves out a pupil whom the change added or removed.
+pub fn between(before: State, after: State, user: User) -> List<Shift> {
+  var pupils = List<(Text, Pupil)>(), old_trips = List<rides.Trip>()
+  for (id, pupil) in access.all_pupils(after, user) {
+    if not before.pupils.has(id) { continue }
+    old_trips.push(results.trip_of(before, access.pupil(before, user, id)))
+    pupils.push((id, pupil))
+  }
+
+  was = rides.plan_all(before.stretches.all().values(), before.limits, old_trips)
+  now = rides.plan_all(
+    after.stretches.all().values(),
+    after.limits,
+    results.trips_of(after, pupils),
+  )
+  var found = List<Shift>()
+  for at, (id, pupil) in pupils {
+    if is_news(was[at], now[at]) {
+      found.push(Shift { id, pupil, before: was[at].outcome, after: now[at].outcome })
+    }
+  }
+
+  found
+}
+
+fn is_news(was: Summary, now: Summary) -> Bool {
+  was != now and not (was.outcome.has_ride() and now.outcome.has_ride())
+}
