@@ -608,7 +608,7 @@ fn Desk.check_mail(
 
     if challengers.has(person) { news.push("answers your challenge") }
     in_order = [
-      "no longer gets the bus",
+      "no longer qualifies",
       "now gets the bus",
       "a different route",
       "answers your challenge",
@@ -624,7 +624,7 @@ fn Desk.check_mail(
 fn news_of(before: Directions, after: Directions) -> Text {
   (did_walk, walks) = (before.result.outcome is :walks(_), after.result.outcome is :walks(_))
   if did_walk != walks {
-    return if walks { "no longer gets the bus" } else { "now gets the bus" }
+    return if walks { "no longer qualifies" } else { "now gets the bus" }
   }
 
   has_moved = before.steps.map(it => it.to.id) != after.steps.map(it => it.to.id)

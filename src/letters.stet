@@ -1,31 +1,31 @@
-// The mail that tells families of a ruling. It names no child, since an address may be mistyped.
+// The mail that tells families of a change. It names no child, since an address may be mistyped.
 import error
 import json { Json }
 import smtp
-import server/backend { Tx, User }
+import time { Date }
+import server/backend { Tx }
 import server/jobs
 import server/mail
-import ../share/outcomes { Outcome }
-import ./access
-import ./access { registered }
+import server/rules
 import ./mail_settings
-import ./results
-import ./rides
-import ./rides { Summary, is_due, is_owed_ride }
+import ./news
+import ./news { Concern, Item, News }
+import ./notices
 import ./road_map
-import ./rows { ChallengeKey, Pupil, Stretch }
+import ./rows { Stretch }
+import ./shifts { Shift }
 import ./state { database, State }
 
-// Why someone is told. A letter gives each that applies, in this order.
-table Concern | sentence: Str {
-  ride_lost   | "Because of this, a child of yours no longer gets the bus."
-  ride_gained | "Because of this, a child of yours now gets the bus."
-  new_route   | "Because of this, a child of yours has a different route to walk."
-  challenged  | "This answers your challenge."
-}
-
-data Letter { to: Text, subject: Text, text: Text }
+// `text` is what a release from before notices left waiting, and `reports` has the oldest first.
+data Letter { to: Text, subject: Text, text: Text = "", reports: List<Report> = [] }
 Letter is Json { is_saved = true }
+
+// What one change has for one address.
+data Report { opening: Text, items: List<Item>, notices: List<GivenNotice> }
+
+data GivenNotice { pupil: Text, id: Text, last_day: Date }
+
+fn Letter.carried(self) -> List<GivenNotice> { @reports.flat_map(report => report.notices) }
 
 // A job's owner is the address that it's for.
 data Letters {}
@@ -35,185 +35,89 @@ Letters is jobs.Queue {
   Value = Letter
 }
 
-// Call this in the change that makes a ruling, with the map as it was before.
-pub fn announce(db: State, edit tx: Tx, user: User, old_map: [Stretch], ruled: Stretch) {
-  claim succeeds == access.is_staff(user)
+// ## Posting
 
-  stretch = road_map.stretch(db, ruled)
+// Call this in the change that makes a ruling, once its notices have been given.
+pub fn announce_ruling(db: State, edit tx: Tx, changed: [Shift], ruled: Stretch) {
   verdict = ruled.walkers.as_ruling().lower_ascii()
-  opening = "The committee has ruled {stretch.road}, from {stretch.from.name} to {stretch.to.name}, {verdict}."
-  for address, concerns in concerned(db, user, old_map, ruled) {
-    sentences = Concern.all.filter(it => concerns.has(it)).map(it => it.sentence)
-    post(edit tx, address, "{opening}\n\n{sentences.join("\n\n")}")
+  opening = "The committee has ruled {road_map.name_of(db, ruled)}, {verdict}."
+  post_all(db, edit tx, "A ruling on a walk to school", opening, news.of_ruling(db, changed, ruled))
+}
+
+fn post_all(db: State, edit tx: Tx, subject: Str, opening: Str, due: News) {
+  for address, heard in due {
+    var report = Report { opening, items: [], notices: [] }
+    for item in heard {
+      report.items.push(item)
+      if item.concern.gives_notice and item.pupil is some(pupil) {
+        notice = db.notices.get(pupil) else panic("a child who stops qualifying is on notice")
+        report.notices.push(GivenNotice { pupil, id: notice.id, last_day: notice.last_day })
+      }
+    }
+
+    post(edit tx, Letter { to: address, subject, reports: [report] })
   }
 }
 
 // A queue runs its jobs in any order, and a family will go by the last thing that it reads. So an
 // address has one letter waiting at most, and later news is added to its end.
-fn post(edit tx: Tx, to: Str, take text: Text) {
+fn post(edit tx: Tx, take letter: Letter) {
   // One that can't be read was left by a newer release, and waits for that.
-  if (Letters {}.first_for(tx, to) catch _ { none }) is some(waiting) {
+  if (Letters {}.first_for(tx, letter.to) catch _ { none }) is some(waiting) {
     Letters {}.cancel(edit tx, waiting)
-    text = "{waiting.value.text}\n\nSince then:\n\n{text}"
+    letter.text = waiting.value.text
+    letter.reports = waiting.value.reports + letter.reports
   }
 
-  Letters {}.add(edit tx, to, Letter { to, subject: "A ruling on a walk to school", text })
+  Letters {}.add(edit tx, letter.to, letter)
 }
 
-// The news for each address that has any.
-type News = Map<Text, Set<Concern>>
+// ## Wording
 
-spec fn hears(news: News, address: Str, concern: Concern) -> Bool {
-  news.get(address) is some(concerns) and concerns.has(concern)
-}
-
-fn concerned(db: State, user: User, old_map: [Stretch], ruled: Stretch) -> News {
-  claim succeeds == access.is_staff(user)
-
-  // Both parents hear of each child's news, and everyone who challenged hears that it's answered.
-  claim if succeeds {
-    every id: Text {
-      if registered(db, id) is some(child) { is_told_of(result, db, old_map, child) }
+// While a letter waits, a child on notice may be taken from its address, or get a later last day.
+fn up_to_date(db: State, take letter: Letter) -> Letter {
+  children = Set.of(db.pupils.all_with_key(it => it.parent, letter.to).keys())
+  carried = Set.of(letter.carried().map(it => it.pupil))
+  named = letter.reports.flat_map(report => report.items.filter_map(it => it.pupil))
+  gone =
+    Set.of(named.filter(id => not children.has(id) and (carried.has(id) or db.notices.has(id))))
+  for edit report in letter.reports {
+    report.items.retain(it => not (it.pupil is some(pupil) and gone.has(pupil)))
+    report.notices.retain(it => not gone.has(it.pupil))
+    for edit given in report.notices {
+      if db.notices.get(given.pupil) is some(notice) and notice.id == given.id {
+        given.last_day = notice.last_day
+      }
     }
   }
 
-  claim if succeeds {
-    every address: Text {
-      hears(result, address, :challenged) == has_challenged(db, ruled, address)
+  letter.reports.retain(report => not report.items.is_empty())
+  letter
+}
+
+fn Letter.body(self) -> Text {
+  parts = @reports.map(report => report.paragraphs().join("\n\n"))
+  (if @text.is_empty() { parts } else { [copy @text] + parts }).join("\n\nSince then:\n\n")
+}
+
+fn Report.paragraphs(self) -> List<Text> {
+  var written: List<Text> = [@opening]
+  for concern in Concern.all.filter(it => @items.any(item => item.concern == it)) {
+    if not concern.gives_notice {
+      written.push(concern.sentence)
+      continue
+    }
+
+    for day in Set.of(@notices.map(it => it.last_day).sorted()) {
+      month = time.month_names[day.month - 1]
+      written.push("{concern.sentence} Their bus ends after {month} {day.day}, {day.year}.")
     }
   }
 
-  // The harm: someone is told that a child of theirs has gained or lost a ride, and none has.
-  claim if succeeds { is_all_true(result, db, old_map, ruled) }
-
-  var found = challengers(db, ruled)
-  (new_map, pupils) = (db.stretches.all().values(), access.all_pupils(db, user))
-  trips = results.trips_of(db, pupils)
-  before = rides.plan_all(old_map, db.limits, trips)
-  after = rides.plan_all(new_map, db.limits, trips)
-  for done, (id, pupil) in pupils {
-    invariant every (_, child) in pupils[..done] { is_told_of(found, db, old_map, child) }
-    invariant every address: Text {
-      if has_challenged(db, ruled, address) { hears(found, address, :challenged) }
-    }
-
-    invariant is_all_true(found, db, old_map, ruled)
-
-    concern = concern_for(before[done], after[done]) else continue
-    prove registered(db, id) == pupil
-    prove every address in pupil.parents { is_true(concern, db, old_map, ruled, address) }
-    tell(edit found, pupil.parents, concern)
-  }
-
-  found
+  written
 }
 
-fn challengers(db: State, ruled: Stretch) -> News {
-  claim every address: Text {
-    every concern: Concern {
-      hears(result, address, concern)
-        == (concern is :challenged and has_challenged(db, ruled, address))
-    }
-  }
-
-  answered = db.challenges.all().under((ruled.id, ruled.rulings_made - 1)).keys()
-  prove every key in answered { key.0 == ruled.id and key.1 == ruled.rulings_made - 1 }
-  prove every key in answered { db.challenges.row(key) is not none }
-  prove every key: ChallengeKey {
-    if key.0 == ruled.id
-        and key.1 == ruled.rulings_made - 1
-        and db.challenges.row(key) is not none {
-      answered.has(key)
-    }
-  }
-
-  var found: News = Map()
-  tell(edit found, answered.filter_map(key => db.addresses.get(key.2)), :challenged)
-  found
-}
-
-fn tell(edit news: News, addresses: [Text], concern: Concern) {
-  claim every address: Text {
-    every it: Concern {
-      hears(news, address, it)
-        == (hears(old news, address, it) or (it == concern and addresses.has(address)))
-    }
-  }
-
-  for address in addresses { _ = news.get_or_insert(address, Set()).add(concern) }
-}
-
-// Whether the child had a ride, and whether they have one now.
-spec fn rides_of(db: State, old_map: [Stretch], child: Pupil) -> (Bool, Bool)? {
-  trip = try results.trip_for(db, child)
-  (is_owed_ride(old_map, db.limits, trip), is_owed_ride(db.roads(), db.limits, trip))
-}
-
-spec fn has_new_length(db: State, old_map: [Stretch], child: Pupil) -> Bool {
-  results.trip_for(db, child) is some(trip) and every outcome: Outcome {
-    not (is_due(old_map, db.limits, trip, outcome) and is_due(db.roads(), db.limits, trip, outcome))
-  }
-}
-
-spec fn is_told_of(news: News, db: State, old_map: [Stretch], child: Pupil) -> Bool {
-  every address in child.parents {
-    match rides_of(db, old_map, child) {
-      some((true, false)) => hears(news, address, :ride_lost)
-      some((false, true)) => hears(news, address, :ride_gained)
-      some((false, false)) if has_new_length(db, old_map, child) => hears(news, address, :new_route)
-      else => true
-    }
-  }
-}
-
-spec fn is_all_true(news: News, db: State, old_map: [Stretch], ruled: Stretch) -> Bool {
-  every address: Text {
-    every concern: Concern {
-      if hears(news, address, concern) { is_true(concern, db, old_map, ruled, address) }
-    }
-  }
-}
-
-spec fn has_challenged(db: State, ruled: Stretch, address: Str) -> Bool {
-  any key: ChallengeKey {
-    key.0 == ruled.id
-      and key.1 == ruled.rulings_made - 1
-      and db.challenges.row(key) is not none
-      and db.addresses.row(key.2) == address
-  }
-}
-
-spec fn is_true(
-  concern: Concern,
-  db: State,
-  old_map: [Stretch],
-  ruled: Stretch,
-  address: Str,
-) -> Bool {
-  match concern {
-    :ride_lost => has_child(db, old_map, address, (true, false))
-    :ride_gained => has_child(db, old_map, address, (false, true))
-    :new_route => has_child(db, old_map, address, (false, false))
-    :challenged => has_challenged(db, ruled, address)
-  }
-}
-
-spec fn has_child(db: State, old_map: [Stretch], address: Str, rides: (Bool, Bool)) -> Bool {
-  any id: Text {
-    registered(db, id) is some(child)
-      and child.parents.has(address)
-      and rides_of(db, old_map, child) == rides
-  }
-}
-
-fn concern_for(before: Summary, after: Summary) -> Concern? {
-  match (before.outcome.has_ride(), after.outcome.has_ride()) {
-    (true, false) => :ride_lost
-    (false, true) => :ride_gained
-    (false, false) if before != after => :new_route
-    else => none
-  }
-}
+// ## Sending
 
 // Sends the letters until the server stops. `account_mail.send_links` logs what's wrong with the
 // settings.
@@ -221,15 +125,37 @@ pub fn send() {
   (mailer, site_url) = (mail_settings.mailer(), mail_settings.site_url()) catch _ { return }
   in_turn = jobs.Options { max_concurrent_per_owner: 1 }
   Letters {}.run_calls(database, :one_peer, options: in_turn, job => {
-    Letter { to, subject, text } = job.value
-    address = smtp.Address.parse(to) else fail jobs.give_up(error.other("bad address"))
+    letter = up_to_date(database.state(), job.value)
+    body = letter.body()
+    if body.is_empty() { return }
+    address = smtp.Address.parse(letter.to) else {
+      record(letter, is_accepted: false)
+      fail jobs.give_up(error.other("bad address"))
+    }
+
     message = smtp.Mail {
       sender: smtp.Mailbox { name: "", address: mailer.sender },
       to: [smtp.Mailbox { name: "", address }],
-      subject,
-      text: "{text}\n\nTo see each of your children's results, sign in with this address at {site_url}\n",
+      subject: letter.subject,
+      text: "{body}\n\nTo see each of your children's results, sign in with this address at {site_url}\n",
     }
 
-    jobs.require_sent(mail.try_send_smtp(mailer.relay, job.idempotency_key, message))
+    // A mailbox may hide a mail whose key it has seen, even if the words are different.
+    key = if letter == job.value { job.idempotency_key[..] } else { "" }
+    verdict = mail.try_send_smtp(mailer.relay, key, message)
+    if verdict is :done(_) | :give_up(_, _) { record(letter, is_accepted: verdict is :done(_)) }
+    jobs.require_sent(verdict)
+  })
+}
+
+// This isn't left to the queue, which drops the answer if later news has replaced the job
+// meanwhile.
+fn record(letter: Letter, is_accepted: Bool) {
+  carried = letter.carried()
+  if carried.is_empty() { return }
+  database.change(rules.no_caller(), (db, tx) => {
+    for given in carried {
+      notices.note_delivery(edit db, given.pupil, given.id, letter.to, is_accepted, tx.now)
+    }
   })
 }

@@ -46,7 +46,7 @@ test "a ruling is mailed to those who challenged, and to each family whose way c
     later = checkpoint()
     rule(member, mill_lane, :any_age)
     wait(1m)
-    expect letter_to("ann", later).contains("no longer gets the bus")
+    expect letter_to("ann", later).contains("no longer qualifies for the bus")
       and letter_to("cy", later) == ""
   })
 }
@@ -87,14 +87,14 @@ test "both of a child's parents are told, each once, and of all their news" {
 
     for (walkers, news) in [
       (Walkers.nobody, "now gets the bus"),
-      (:any_age, "no longer gets the bus"),
+      (:any_age, "no longer qualifies for the bus"),
     ] {
       since = checkpoint()
       rule(member, mill_lane, walkers)
       wait(1m)
       for name in ["ann", "bo", "di"] { expect letter_to(name, since).contains(news) }
       expect letter_to("cy", since).contains("a different route")
-      expect news_for("bo", since) == ["{news}.", "has a different route to walk."]
+      expect news_for("bo", since) == [copy news, "has a different route to walk"]
       expect since.outgoing_calls("MAIL").size == 4
     }
   })
@@ -191,7 +191,9 @@ fn news_for(name: Str, since: Checkpoint) -> List<Text> {
   var news = List<Text>()
   for letter in since.outgoing_calls("MAIL {name}@example.com") {
     for line in letter.body.lines() {
-      if line.strip_prefix("Because of this, a child of yours ") is some(it) { news.push(it) }
+      if line.strip_prefix("Because of this, a child of yours ") is some(it) {
+        news.push(it.cut('.').0)
+      }
     }
   }
 
@@ -210,7 +212,7 @@ test "a family isn't left believing in a ride that was taken back while the rela
     since = checkpoint()
     set_peer("smtp", :ok)
     wait(1h)
-    expect news_for("ann", since) == ["now gets the bus.", "no longer gets the bus."]
+    expect news_for("ann", since) == ["now gets the bus", "no longer qualifies for the bus"]
   })
 }
 
@@ -249,7 +251,7 @@ test "whatever the relay does, each family hears all of its news, in the order o
       for round in rounds {
         if has_ride == (age < round.youngest) { continue }
         has_ride = not has_ride
-        due.push(if has_ride { "now gets the bus." } else { "no longer gets the bus." })
+        due.push(if has_ride { "now gets the bus" } else { "no longer qualifies for the bus" })
       }
 
       expect news_for(parent, since) == due
@@ -268,10 +270,23 @@ test "later news doesn't overtake a letter that a slow relay is still taking" {
     set_peer("smtp", :ok)
     rule(member, mill_lane, :any_age)
     wait(10s)
-    expect news_for("ann", since) == ["now gets the bus."]
+    expect news_for("ann", since) == ["now gets the bus"]
 
     // Nobody knew yet that the first letter would arrive, so the second repeats it.
     wait(5m)
-    expect news_for("ann", since)[1..] == ["now gets the bus.", "no longer gets the bus."]
+    expect news_for("ann", since)[1..] == ["now gets the bus", "no longer qualifies for the bus"]
   })
+}
+
+test "news is added to a letter that the release before notices left waiting" {
+  saved = json.decode<Letter>(`{"to": "ann@example.com", "subject": "A ruling", "text": "Old."}`)
+  later = Report {
+    opening: "New.",
+    items: [Item { concern: :challenged, pupil: none }],
+    notices: [],
+  }
+
+  expect saved.body() == "Old."
+  expect Letter { ..saved, reports: [later] }.body()
+    == "Old.\n\nSince then:\n\nNew.\n\nThis answers your challenge."
 }

@@ -5,7 +5,7 @@ import server/backend { ServerZone, Tx, User }
 import ../share/measures { NoticeDays }
 import ../share/outcomes { OnNotice }
 import ./access
-import ./rows { Notice }
+import ./rows { Notice, Telling }
 import ./shifts { Shift }
 import ./state { State }
 
@@ -63,4 +63,30 @@ fn give(edit db: State, id: Str, parents: [Text], notice_id: Str, now: Moment, t
   }
 
   db.notices.put(id, Notice { id: notice_id, given_at: now, last_day, telling: :untold(parents) })
+}
+
+// ## Telling the family
+
+// A letter that goes later than this would leave the family too little of their notice.
+const time_to_deliver = 72h
+
+// Records that the relay has accepted or refused a notice for one address.
+pub fn note_delivery(
+  edit db: State,
+  id: Str,
+  notice_id: Str,
+  address: Str,
+  is_accepted: Bool,
+  now: Moment,
+) {
+  notice = db.notices.get(id) else return
+  :untold(awaited) = notice.telling else return
+  if notice.id != notice_id or now > notice.given_at + time_to_deliver { return }
+  telling: Telling = if is_accepted {
+    :by_letter
+  } else {
+    :untold(awaited.filter(it => it != address))
+  }
+
+  db.notices.put(id, Notice { ..notice, telling })
 }

@@ -1,9 +1,10 @@
 import test_tabs
-import server/scenarios { set_peer, wait }
+import server/scenarios { checkpoint, kill, set_peer, start, wait }
 import ./appeals
+import ./letters { letter_to }
 import ./main { play }
 import ./results
-import ./town { Town, notices_in, outcomes }
+import ./town { Town, notices_in, outcomes, wait_until }
 import ./village { challenge, rule }
 
 with scenarios
@@ -44,5 +45,72 @@ test "a child whose ride a ruling takes rides on while their family is untold, o
     expect member.send(Server.appeals.waiting())[0].walked_by == 1
     rule(member, highway, :from_age(12))
     expect notices_in(office) == ["", ""]
+  })
+}
+
+test "a ruling's letter gives the last day, and the child rides through that day" {
+  play(() => {
+    (zone, offset) = each(("UTC", "Z"), ("EST5", "-05:00"))
+    start(["TZ={zone}"])
+    Town { office, member, highway, .. } = town.build()
+    wait_until("2027-03-01T{each("10:00", "23:55")}:00{offset}")
+    since = checkpoint()
+    rule(member, highway, :any_age)
+    wait(1m)
+    expect letter_to("ann", since).lines().filter(line => not line.is_empty())[..3] == [
+      "The committee has ruled Highway, from Home to Gate, safe at any age.",
+      "Because of this, a child of yours no longer qualifies for the bus. Their bus ends after March 15, 2027.",
+      "Because of this, a child of yours has a different route to walk.",
+    ]
+
+    wait_until("2027-03-15T23:59:00{offset}")
+    expect outcomes(office) == [:walks(1000), :walks(1000)]
+    expect notices_in(office) == ["2027-03-15", ""]
+    is_stopped = each(false, true)
+    if is_stopped { kill() }
+    wait_until("2027-03-16T00:00:00{offset}")
+    if is_stopped { start([]) }
+    expect notices_in(office) == ["", ""]
+    wait(24h)
+    expect since.outgoing_calls("MAIL").size == 1
+  })
+}
+
+test "a family is told when its letter goes, but only if that's within three days" {
+  play(() => {
+    Town { office, member, highway, .. } = town.build()
+    set_peer("smtp", :down)
+    rule(member, highway, :any_age)
+    (outage, due) = each((24h, "2027-03-15"), (71h + 58m, "2027-03-15"), (72h + 1m, "untold"))
+    wait(1m)
+    expect notices_in(office) == ["untold", ""]
+    kill()
+    wait(outage - 1m)
+    set_peer("smtp", :ok)
+    since = checkpoint()
+    start([])
+    wait(1m)
+    expect letter_to("ann", since).contains("March 15") and notices_in(office) == [copy due, ""]
+  })
+}
+
+test "a letter that a slow relay accepts tells of its own notice, and not of a later one" {
+  play(() => {
+    Town { office, ann, member, highway, .. } = town.build()
+    set_peer("smtp", :slow(20s))
+    rule(member, highway, :any_age)
+    wait(5s)
+    set_peer("smtp", :stall)
+    is_given_again = each(false, true)
+    if is_given_again {
+      rule(member, highway, :from_age(12))
+      rule(member, highway, :any_age)
+    } else {
+      challenge(ann, highway)
+      rule(member, highway, :any_age)
+    }
+
+    wait(1m)
+    expect notices_in(office)[0] == if is_given_again { "untold" } else { "2027-03-15" }
   })
 }

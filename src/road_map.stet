@@ -67,3 +67,8 @@ pub fn stretch(db: State, saved: Stretch) -> MapStretch {
     rulings_made,
   }
 }
+
+// A road may have many stretches, so this gives the corners too.
+pub fn name_of(db: State, saved: Stretch) -> Text {
+  "{saved.road}, from {corner(db, saved.from).name} to {corner(db, saved.to).name}"
+}

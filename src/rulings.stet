@@ -72,14 +72,14 @@ export mutation make(
     message: "This case has changed since you read it. Check who it affects, and rule again.",
   )
 
-  (before, old_map) = (copy db, db.stretches.all().values())
+  before = copy db
   ruled = Stretch { ..saved, walkers, rulings_made: saved.rulings_made + 1 }
   ruling = Ruling { walkers, reason, member: user.id, made_at: tx.now }
   db.add_ruling((stretch_id, ruled.rulings_made), ruling)
   db.stretches.put(stretch_id, ruled)
   prove if (old db).is_valid() { went_as_shown(old db, db, case.dependents, walkers) } by {
     prove every age: Age {
-      are_alike(after_ruling(old_map, stretch_id, walkers), db.roads(), age)
+      are_alike(after_ruling(before.roads(), stretch_id, walkers), db.roads(), age)
     }
 
     the_case_comes_true(old db, db, today, stretch_id, case.dependents, walkers)
@@ -87,7 +87,7 @@ export mutation make(
 
   changed = shifts.between(before, db, user)
   notices.follow(edit db, edit tx, changed, today)
-  letters.announce(db, edit tx, user, old_map, ruled)
+  letters.announce_ruling(db, edit tx, changed, ruled)
 }
 
 spec fn may_rule(db: State, user: User, stretch_id: Int, walkers: Walkers) -> Bool {

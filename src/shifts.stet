@@ -17,8 +17,37 @@ pub fn Shift.stops(self) -> Bool { @before.has_ride() and not @after.has_ride() 
 
 pub fn Shift.starts(self) -> Bool { @after.has_ride() and not @before.has_ride() }
 
-// Leaves out a pupil whom the change added or removed.
+// Whether the list has just the pupils that it should, each with what's true of them. A pupil whom
+// the change added or removed has no place in it.
+pub spec fn is_whole_list(before: State, after: State, listed: [Shift]) -> Bool {
+  (every it in listed { is_true(before, after, it) }) and every id: Text {
+    if must_be_listed(before, after, id) { listed.any(it => it.id == id) }
+  }
+}
+
+pub spec fn is_true(before: State, after: State, shift: Shift) -> Bool {
+  registered(after, shift.id) == shift.pupil
+    and is_due_to(before, shift.id, shift.before)
+    and is_due_to(after, shift.id, shift.after)
+    and qualifies(before, shift.id) == shift.before.has_ride()
+    and qualifies(after, shift.id) == shift.after.has_ride()
+    and not (shift.before.has_ride() and shift.after.has_ride())
+}
+
+pub spec fn must_be_listed(before: State, after: State, id: Str) -> Bool {
+  match (qualifies(before, id), qualifies(after, id)) {
+    (some(false), some(false)) => every outcome: Outcome {
+      not (is_due_to(before, id, outcome) and is_due_to(after, id, outcome))
+    }
+    (some(did), some(does)) => did != does
+    else => false
+  }
+}
+
 pub fn between(before: State, after: State, user: User) -> List<Shift> {
+  claim succeeds == access.is_staff(user)
+  claim if succeeds { is_whole_list(before, after, result) }
+
   var pupils = List<(Text, Pupil)>(), old_trips = List<rides.Trip>()
   for (id, pupil) in access.all_pupils(after, user) {
     if not before.pupils.has(id) { continue }

@@ -3,7 +3,8 @@
 //
 //   Home ─────────────1,000 (Highway)───────────── Gate, where the school is
 //     └──900 (Back Lane)── Park ──900 (Park Road)───┘
-import server/scenarios { TestClient, wait }
+import time
+import server/scenarios { TestClient, checkpoint, wait }
 import ../share/outcomes { OnNotice, Outcome }
 import ./account { joined, signed_in }
 import ./people { invited }
@@ -49,4 +50,9 @@ pub fn notices_in(office: TestClient) -> List<Text> {
     some(OnNotice { last_day: none }) => "untold"
     some(OnNotice { last_day: some(day) }) => "{day}"
   })
+}
+
+// Takes a time such as "2027-03-15T23:59:00Z".
+pub fn wait_until(moment: Str) {
+  wait(Duration.from_ms((time.parse(moment) else panic("that's no time")).ms() - checkpoint().at))
 }
