@@ -1,4 +1,4 @@
-import test_tabs
+import test_tabs { css }
 import server/scenarios { checkpoint, kill, set_peer, start, wait }
 import ./appeals
 import ./letters { letter_to }
@@ -112,5 +112,61 @@ test "a letter that a slow relay accepts tells of its own notice, and not of a l
 
     wait(1m)
     expect notices_in(office)[0] == if is_given_again { "untold" } else { "2027-03-15" }
+  })
+}
+
+// ## Screens
+
+test "a parent sees until when their child rides, and can challenge the walk that follows"
+    with test_tabs {
+  play(() => {
+    Town { ann, member, highway, .. } = town.build()
+    set_peer("smtp", :down)
+    rule(member, highway, :any_age)
+    tab = ann.open_tab("/")
+    expect tab.texts(css(".verdict h2")) == ["Ada Bell gets the bus", "Ben Bell walks to school"]
+    expect tab.has_text(css(".notice"), "until the family has been given a last day")
+    expect not tab.received_text().contains("2027-03-15")
+
+    set_peer("smtp", :ok)
+    wait(1m)
+    tab.click("See the route for Ada Bell")
+    expect tab.texts(css(".verdict h2")) == ["Ada Bell gets the bus until March 15, 2027"]
+    expect tab.has_text(css(".notice"), "After that day, they walk to school.")
+    expect tab.texts(css(".step a")) == ["Highway"] and tab.texts(css(".step small")) == ["1,000 m"]
+    tab.click("Challenge Highway, Home to Gate")
+    tab.type("Main danger", "traffic")
+    tab.type("What have you seen there?", "Trucks.")
+    tab.click("Send to the committee")
+    expect tab.is_visible("Challenged")
+  })
+}
+
+test "staff count a child on notice as a rider, and a case goes by who qualifies" with test_tabs {
+  play(() => {
+    Town { member, highway, .. } = town.build()
+    is_told = each(true, false)
+    if not is_told { set_peer("smtp", :down) }
+    rule(member, highway, :any_age)
+    wait(1m)
+    tab = member.open_tab("/")
+    expect tab.texts(css(".stats dd")) == ["2", "1", "0", "0", "1"]
+
+    tab.click("Pupils")
+    expect tab.is_visible("1 of 2 pupils on the bus")
+    expect tab.texts(css("tbody .badge")) == ["Bus: on notice", "Walks"]
+    tab.click("Bus list")
+    expect tab.downloads()[0].text().replace("\u{feff}", "").lines() == [
+      "School,Home corner,Pupil,Age,Reason,Last day",
+      "Hill School,Home,Ada Bell,6,Bus: on notice,{if is_told { "2027-03-15" } else { "" }}",
+    ]
+
+    tab.visit("/appeals/{highway}")
+    tab.click(css(".rung strong", text: "12"))
+    expect tab.texts(css("tbody td")).chunks(6).map(cells => cells[3..].join(" | ")) == [
+      "Walks 1,000 m On notice | Bus, 1,800 m is too far | Gains a ride",
+      "Walks 1,000 m | Walks 1,800 m | Walks farther",
+    ]
+    expect tab.has_text(css("main"), "A child who loses a ride gets notice")
   })
 }

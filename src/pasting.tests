@@ -24,8 +24,8 @@ test "the office pastes pupils in, and downloads those who ride" with test_tabs 
 
     tab.click("Bus list")
     expect tab.downloads()[0].text().lines()[1..] == [
-      "Village School,Farm,Ada,5,Bus: too far",
-      `Village School,Farm,"Bell, Zoe",7,Bus: too far`,
+      "Village School,Farm,Ada,5,Bus: too far,",
+      `Village School,Farm,"Bell, Zoe",7,Bus: too far,`,
     ]
   })
 }

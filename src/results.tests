@@ -18,7 +18,7 @@ test "the overview counts each kind of result, and marks what's been challenged"
     village.rule(member, mill_lane, :from_age(9))
     village.challenge(ann, mill_lane)
     tab.reload()
-    expect tab.texts(css(".stats dd")) == ["7", "1", "2", "4"]
+    expect tab.texts(css(".stats dd")) == ["7", "1", "2", "4", "0"]
     expect tab.count(css(".highlighted")) == 1
       and tab.count(css(".highlighted[data-stretch='{mill_lane}']")) == 1
     expect not tab.is_visible("Your children")

@@ -56,6 +56,9 @@ view CaseScreen(id: Int) at "/appeals/{id}" in Shell {
       on.choose={@picked = value}
     />
     <ImpactTotals changes={@changes}/>
+    <p class="muted">
+      "This goes by who qualifies. A child who loses a ride gets notice, and keeps the bus until its last day."
+    </p>
     <ImpactTable changes={@changes}/>
   </section>
   if @case.refusal is some(refusal) {

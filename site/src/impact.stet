@@ -1,13 +1,14 @@
 // Who a proposed ruling would affect.
 import fields
 import extra/data_table
-import ../../share/distances
 import ../../share/measures { Walkers }
 import ../../share/outcomes { Outcome }
 import ../../share/stakes
 import ../../share/stakes { Effect }
 import ../../src/appeals { Dependent }
 import ../../src/results { PupilResult }
+import ./parts { OutcomeCell }
+import ./wording
 
 pub data Change { pupil: PupilResult, after: Outcome, effect: Effect }
 
@@ -59,7 +60,17 @@ pub view ImpactTotals(changes: List<Change>) {
   </dl>
 }
 
-data Row { id: Text, name: Text, age: Int, home: Text, today: Text, after: Text, effect: Effect }
+data Row {
+  id: Text,
+  name: Text,
+  age: Int,
+  home: Text,
+  today: Text,
+  is_on_notice: Bool,
+  after: Text,
+  effect: Effect,
+}
+
 Row is fields.Fields
 
 const columns: List<data_table.Column> = [
@@ -71,14 +82,6 @@ const columns: List<data_table.Column> = [
   data_table.column("effect", "Effect"),
 ]
 
-fn describe(outcome: Outcome) -> Text {
-  match outcome {
-    :walks(meters) => "Walks {distances.meters(meters)}"
-    :too_far(meters) => "Bus, {distances.meters(meters)} is too far"
-    :no_safe_walk => "Bus, no safe walk"
-  }
-}
-
 // Those who would gain or lose a ride come first.
 pub view ImpactTable(changes: List<Change>) {
   live rows = changes.map(it => Row {
@@ -86,8 +89,9 @@ pub view ImpactTable(changes: List<Change>) {
     name: it.pupil.name,
     age: it.pupil.age,
     home: it.pupil.home.name,
-    today: describe(it.pupil.outcome),
-    after: describe(it.after),
+    today: wording.outcome(it.pupil.outcome),
+    is_on_notice: it.pupil.notice is not none,
+    after: wording.outcome(it.after),
     effect: it.effect,
   })
 
@@ -101,6 +105,7 @@ pub view ImpactTable(changes: List<Change>) {
     view cell(row, field) {
       match field {
         "name" => <a href="/pupils/{row.id}">{row.name}</a>
+        "today" => <OutcomeCell outcome={row.today} is_on_notice={row.is_on_notice}/>
         "effect" => {
           <span
             class="badge"

@@ -7,6 +7,7 @@ import ../../src/sample
 import ./appeals_screen { AppealList }
 import ./map { DistrictMap }
 import ./map_frame
+import ./parts { gets_bus }
 
 pub view Overview(keeps_records: Bool) {
   live roads = Server.road_map.whole()
@@ -31,13 +32,16 @@ pub view Overview(keeps_records: Bool) {
 view Totals(pupils: List<PupilResult>) {
   <dl class="stats">
     <div><dt>"Pupils"</dt><dd>{pupils.size.with_commas()}</dd></div>
-    <div><dt>"Walk"</dt><dd>{pupils.count(it => it.outcome is :walks(_)).with_commas()}</dd></div>
+    <div><dt>"Walk"</dt><dd>{pupils.count(it => not gets_bus(it)).with_commas()}</dd></div>
     <div>
       <dt>"Bus: too far"</dt><dd>{pupils.count(it => it.outcome is :too_far(_)).with_commas()}</dd>
     </div>
     <div>
       <dt>"Bus: no safe walk"</dt>
       <dd>{pupils.count(it => it.outcome is :no_safe_walk).with_commas()}</dd>
+    </div>
+    <div>
+      <dt>"Bus: on notice"</dt><dd>{pupils.count(it => it.notice is not none).with_commas()}</dd>
     </div>
   </dl>
 }

@@ -1,6 +1,6 @@
 // Small views that several screens use.
 import icons { Icon }
-import ../../share/outcomes { Outcome }
+import ../../src/results { PupilResult }
 import ../../src/road_map { MapStretch }
 import ./wording
 
@@ -18,13 +18,21 @@ pub view WalkersBadge(stretch: MapStretch) {
   </span>
 }
 
-pub view OutcomeBadge(outcome: Outcome) {
-  <span class="badge" class.rides={outcome.has_ride()}>
-    <OutcomeIcon outcome={outcome}/>
-    {wording.outcome(outcome)}
+pub fn gets_bus(pupil: PupilResult) -> Bool { pupil.outcome.has_ride() or pupil.notice is not none }
+
+pub view ResultBadge(pupil: PupilResult) {
+  <span class="badge" class.rides={gets_bus(pupil)}>
+    <ResultIcon pupil={pupil}/>
+    {wording.result(pupil)}
   </span>
 }
 
-pub view OutcomeIcon(outcome: Outcome) {
-  if outcome.has_ride() { <Icon name={icons.bus}/> } else { <Icon name={icons.footprints}/> }
+pub view ResultIcon(pupil: PupilResult) {
+  if gets_bus(pupil) { <Icon name={icons.bus}/> } else { <Icon name={icons.footprints}/> }
+}
+
+// For a list that goes by who qualifies, where a child on notice would seem to be walking already.
+pub view OutcomeCell(outcome: Str, is_on_notice: Bool) {
+  {outcome}
+  if is_on_notice { " " <span class="badge rides">"On notice"</span> }
 }

@@ -7,7 +7,7 @@ import ../../share/distances
 import ../../src/account
 import ../../src/results { PupilResult }
 import ./layout { Shell }
-import ./parts { OutcomeBadge }
+import ./parts { ResultBadge, gets_bus }
 import ./pupil_form { PupilDialog }
 import ./spreadsheets
 import ./wording
@@ -44,14 +44,14 @@ fn row_for(pupil: PupilResult) -> Row {
     school: pupil.school.name,
     walk: pupil.outcome.meters(),
     limit: pupil.limit,
-    result: wording.outcome(pupil.outcome),
+    result: wording.result(pupil),
   }
 }
 
 view PupilsScreen() at "/pupils" in Shell {
   live me = await Server.account.me()
   live everyone = await Server.results.everyone()
-  live riders = @everyone.count(pupil => pupil.outcome.has_ride())
+  live riders = @everyone.count(gets_bus)
   var is_adding = false
   var is_pasting = false
 
@@ -85,7 +85,7 @@ view PupilsScreen() at "/pupils" in Shell {
 }
 
 view PupilTable(pupils: List<PupilResult>) {
-  live outcome_by_id = Map.of(pupils, pupil => (pupil.id, pupil.outcome))
+  live by_id = Map.of(pupils, pupil => (pupil.id, pupil))
   live table = data_table.table(pupils.map(row_for), row => row.id, columns, default_sort: "name")
 
   <DataTable table={@table} label="Pupils" empty="There are no pupils on the register yet.">
@@ -95,7 +95,7 @@ view PupilTable(pupils: List<PupilResult>) {
         "walk" => "{row.walk.map(distances.meters) else "None"}"
         "limit" => "{distances.meters(row.limit)}"
         "result" => {
-          if @outcome_by_id.get(row.id) is some(outcome) { <OutcomeBadge outcome={outcome}/> }
+          if @by_id.get(row.id) is some(pupil) { <ResultBadge pupil={pupil}/> }
         }
         else => "{@table.cell_text(row, field)}"
       }

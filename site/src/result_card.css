@@ -7,6 +7,7 @@
 .emblem { display: grid; place-items: center; flex: none; width: 3.25rem; height: 3.25rem; border-radius: 50%; background: var(--primary); color: var(--primary-foreground) }
 .emblem :global(svg) { width: 1.6rem; height: 1.6rem }
 .rides .emblem { background: var(--bus); color: var(--on-bus) }
+.notice { margin: 0; max-width: none }
 
 .track { position: relative; height: .65rem; border-radius: 1rem; background: var(--border) }
 .walked { height: 100%; border-radius: inherit; background: var(--route) }

@@ -1,15 +1,18 @@
 // A pupil's result, in words and as a bar beside their limit.
+import locale
 import ../../share/distances { meters }
 import ../../src/results { PupilResult }
-import ./parts { OutcomeIcon }
+import ./parts { ResultIcon, gets_bus }
 
 pub view ResultCard(pupil: PupilResult, children: view()) {
-  <div class="result" class.rides={pupil.outcome.has_ride()}>
+  <div class="result" class.rides={gets_bus(pupil)}>
     <div class="verdict">
-      <span class="emblem"><OutcomeIcon outcome={pupil.outcome}/></span>
+      <span class="emblem"><ResultIcon pupil={pupil}/></span>
       <div>
         <h2>
-          if pupil.outcome.has_ride() {
+          if pupil.notice?.last_day is some(day) {
+            "{pupil.name} gets the bus until {locale.date(day, :long)}"
+          } else if gets_bus(pupil) {
             "{pupil.name} gets the bus"
           } else {
             "{pupil.name} walks to school"
@@ -18,6 +21,15 @@ pub view ResultCard(pupil: PupilResult, children: view()) {
         <p>{reason(pupil)}</p>
       </div>
     </div>
+    if pupil.notice is some(notice) {
+      <p class="notice">
+        if notice.last_day is none {
+          "{pupil.name} no longer qualifies, and is on notice. The bus keeps coming until the family has been given a last day."
+        } else {
+          "{pupil.name} no longer qualifies, and is on notice. After that day, they walk to school."
+        }
+      </p>
+    }
     if pupil.outcome.meters() is some(walk) { <Gauge walk={walk} limit={pupil.limit}/> }
     children()
   </div>

@@ -4,6 +4,7 @@ import widgets/dialog
 import widgets/toasts
 import ../../src/pasting
 import ../../src/results { PupilResult }
+import ./parts { gets_bus }
 import ./wording
 
 pub view PasteDialog(on.close) {
@@ -45,15 +46,16 @@ pub view PasteDialog(on.close) {
 // The pupils who ride, in an order that suits planning the stops.
 pub fn bus_list(pupils: [PupilResult]) -> Text {
   var sheet = csv.Writer.for_people(',', [:words, :words, :words])
-  sheet.write_row(["School", "Home corner", "Pupil", "Age", "Reason"])
-  riders = pupils.filter(it => it.outcome.has_ride())
+  sheet.write_row(["School", "Home corner", "Pupil", "Age", "Reason", "Last day"])
+  riders = pupils.filter(gets_bus)
   for it in riders.sorted_by(it => (it.school.name[..], it.home.name[..], it.name[..])) {
     sheet.write_row([
       it.school.name,
       it.home.name,
       it.name,
       "{it.age}",
-      wording.outcome(it.outcome),
+      wording.result(it),
+      if it.notice?.last_day is some(day) { "{day}" } else { "" },
     ])
   }
 

@@ -1,6 +1,8 @@
 // The words for things that several screens show.
+import ../../share/distances
 import ../../share/measures { Walkers }
 import ../../share/outcomes { Outcome }
+import ../../src/results { PupilResult }
 import ../../src/road_map { MapStretch }
 import ../../src/roles { Role }
 
@@ -28,10 +30,22 @@ pub fn standing(it: MapStretch) -> Text {
   if it.is_closed { "Closed" } else { walkers(it.walkers) }
 }
 
-pub table outcome(decided: Outcome) -> Str {
-  :walks(_)     => "Walks"
-  :too_far(_)   => "Bus: too far"
-  :no_safe_walk => "Bus: no safe walk"
+// A child on notice counts as a rider, though they no longer qualify.
+pub fn result(pupil: PupilResult) -> Str {
+  if pupil.notice is not none { return "Bus: on notice" }
+  match pupil.outcome {
+    :walks(_) => "Walks"
+    :too_far(_) => "Bus: too far"
+    :no_safe_walk => "Bus: no safe walk"
+  }
+}
+
+pub fn outcome(decided: Outcome) -> Text {
+  match decided {
+    :walks(meters) => "Walks {distances.meters(meters)}"
+    :too_far(meters) => "Bus, {distances.meters(meters)} is too far"
+    :no_safe_walk => "Bus, no safe walk"
+  }
 }
 
 pub fn signed(number: Int) -> Text {
