@@ -114,6 +114,7 @@ test "after any history, everyone is sent what a plain district would send them"
     desk.take_step(:read_case(0))
     for step in steps {
       desk.take_step(step)
+      wait(1m)  // Its letters go.
       desk.check_all()
     }
   })
@@ -303,6 +304,7 @@ fn Desk.split_road(edit self, at: Int, drawn: DrawnSplit) {
   moving = Edit.of(was, PupilDetails { ..was, home: "{corner}" })
   _ = @office.send(Server.pupils.update(child.id, moving))
   child.home = corner
+  wait(1m)
 }
 
 fn DrawnChild.details(self) -> PupilDetails {
@@ -558,7 +560,7 @@ fn Desk.check_challenges(self) {
     expect shown.sorted_by(it => (it.0, it.1)) == own
   }
 
-  on_foot = @walks().filter(walk => walk.result.outcome is :walks(_))
+  on_foot = @walks().filter(it => it.result.outcome is :walks(_) and it.result.notice is none)
   queue = @office.send(Server.appeals.waiting()).sorted_by(it => it.stretch.id)
   expect queue.map(it => it.stretch.id)
     == @plain.roads.filter(it => not it.waiting().is_empty()).map(it => it.id)

@@ -44,6 +44,12 @@ pub fn announce_ruling(db: State, edit tx: Tx, changed: [Shift], ruled: Stretch)
   post_all(db, edit tx, "A ruling on a walk to school", opening, news.of_ruling(db, changed, ruled))
 }
 
+// Likewise for a change by the office.
+pub fn announce_change(db: State, edit tx: Tx, done: Str, due: News) {
+  opening = "The transportation office has {done}."
+  post_all(db, edit tx, "A change to a ride to school", opening, due)
+}
+
 fn post_all(db: State, edit tx: Tx, subject: Str, opening: Str, due: News) {
   for address, heard in due {
     var report = Report { opening, items: [], notices: [] }

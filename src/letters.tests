@@ -153,13 +153,14 @@ test "a ruling on a stretch that a child never walks leaves their route alone, a
   })
 }
 
-test "nothing is mailed for an edit, a refused ruling, a withdrawn challenge or a child who still rides" {
+test "nothing is mailed for a refused ruling, a withdrawn challenge or a child who still rides" {
   play(() => {
     Village { office, farm_track, mill_lane, .. } = village.build()
     (ann, (member, _)) = (parent_of(office, "ann", "Ada", 7, "Farm"), invited("mo", :committee))
-    since = checkpoint()
     stale = ruling_call(member, farm_track, :nobody)
-    close(office, mill_lane)  // This gives Ada a ride.
+    close(office, mill_lane)  // This gives Ada a ride, and that's mailed.
+    wait(1m)
+    since = checkpoint()
     expect member.send(stale) fails e and e.message.starts_with("This case has changed")
     challenge(ann, farm_track)
     ann.send(Server.challenges.withdraw(farm_track, 0))

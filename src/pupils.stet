@@ -1,11 +1,13 @@
 // How the office keeps the register of pupils.
 import calls { Edit, Seen }
 import email { Email }
-import server/backend { Tx, User }
+import server/backend { ServerZone, Tx, User }
 import server/private_rows { Private }
 import ../share/measures { Age, Name }
 import ./access
 import ./corners
+import ./notices { day_of }
+import ./office_changes { settle }
 import ./spelling
 import ./road_map
 import ./rows { Pupil }
@@ -37,12 +39,16 @@ export mutation add(user: User, edit db: State, edit tx: Tx, pupil: PupilDetails
 export mutation update(
   user: User,
   edit db: State,
+  edit tx: Tx,
+  zone: ServerZone,
   id: Text,
   change: Edit<PupilDetails>,
 ) -> PupilDetails {
   access.permit(user, :keep_records)
   pupil = Places(db).pupil_from(change.over(details_of(db, access.pupil(db, user, id))))
+  before = copy db
   db.pupils.put(id, Private(id, pupil))
+  settle(before, edit db, edit tx, user, day_of(tx.now, zone), "changed a pupil's record")
   details_of(db, pupil)
 }
 

@@ -1,10 +1,12 @@
 // Making every pupil a year older, which the office does once a year.
 import calls { Seen }
-import server/backend { Tx, User }
+import server/backend { ServerZone, Tx, User }
 import server/private_rows { Private }
 import ../share/measures { Age, oldest_age }
 import ../share/stakes
 import ./access
+import ./notices { day_of }
+import ./office_changes { settle }
 import ./results
 import ./rides
 import ./rides { Trip }
@@ -19,9 +21,16 @@ export query preview(user: User, db: State) -> NextYear {
   next_year(db, user)
 }
 
-export mutation start(user: User, edit db: State, edit tx: Tx, seen: Seen<NextYear>) {
+export mutation start(
+  user: User,
+  edit db: State,
+  edit tx: Tx,
+  zone: ServerZone,
+  seen: Seen<NextYear>,
+) {
   access.permit(user, :keep_records)
   seen.check_unchanged(next_year(db, user))
+  before = copy db
   for (id, pupil) in access.all_pupils(db, user) {
     age = Age.of(pupil.age + 1)
       else fail calls.invalid("{pupil.name} is {oldest_age}, so take them off the register first.")
@@ -29,6 +38,7 @@ export mutation start(user: User, edit db: State, edit tx: Tx, seen: Seen<NextYe
   }
 
   db.year_started = tx.now
+  settle(before, edit db, edit tx, user, day_of(tx.now, zone), "started a new school year")
 }
 
 fn next_year(db: State, user: User) -> NextYear {

@@ -1,10 +1,12 @@
 // The district's schools, and its limits on walking.
 import calls { Edit, Seen }
-import server/backend { User }
+import server/backend { ServerZone, Tx, User }
 import ../share/limits { Limits }
 import ../share/measures { Name }
 import ./access
 import ./corners
+import ./notices { day_of }
+import ./office_changes { settle }
 import ./spelling
 import ./road_map
 import ./rows { School }
@@ -13,9 +15,17 @@ import ./state { State }
 export query walking_limits(_user: User, db: State) -> Limits { db.limits }
 
 // allow(mass-assignment): The office may set every part of the limits.
-export mutation set_limits(user: User, edit db: State, change: Edit<Limits>) -> Limits {
+export mutation set_limits(
+  user: User,
+  edit db: State,
+  edit tx: Tx,
+  zone: ServerZone,
+  change: Edit<Limits>,
+) -> Limits {
   access.permit(user, :keep_records)
+  before = copy db
   db.limits = change.over(db.limits)
+  settle(before, edit db, edit tx, user, day_of(tx.now, zone), "changed the limits on walking")
   db.limits
 }
 
@@ -37,11 +47,15 @@ export mutation add(user: User, edit db: State, school: SchoolDetails) -> Int {
 export mutation update(
   user: User,
   edit db: State,
+  edit tx: Tx,
+  zone: ServerZone,
   id: Int,
   change: Edit<SchoolDetails>,
 ) -> SchoolDetails {
   access.permit(user, :keep_records)
-  save(edit db, id, change.over(details_of(db, id)))
+  (before, school) = (copy db, change.over(details_of(db, id)))
+  save(edit db, id, school)
+  settle(before, edit db, edit tx, user, day_of(tx.now, zone), "moved {school.name}")
   details_of(db, id)
 }
 

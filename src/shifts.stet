@@ -9,6 +9,7 @@ import ./rides
 import ./rides { Summary }
 import ./rows { Pupil }
 import ./state { State }
+import ./walks
 
 // A pupil who starts or stops qualifying, or has a new route to walk. `pupil` is their new record.
 pub data Shift { id: Text, pupil: Pupil, before: Outcome, after: Outcome }
@@ -48,19 +49,22 @@ pub fn between(before: State, after: State, user: User) -> List<Shift> {
   claim succeeds == access.is_staff(user)
   claim if succeeds { is_whole_list(before, after, result) }
 
+  register = access.all_pupils(after, user)
+  if register.is_empty() { return [] }  // A district lists thousands of roads before any pupil.
+
+  (old_map, new_map) = (before.stretches.all().values(), after.stretches.all().values())
+  has_same_rules = before.limits == after.limits and walks.have_same_ways(old_map, new_map)
   var pupils = List<(Text, Pupil)>(), old_trips = List<rides.Trip>()
-  for (id, pupil) in access.all_pupils(after, user) {
+  for (id, pupil) in register {
     if not before.pupils.has(id) { continue }
-    old_trips.push(results.trip_of(before, access.pupil(before, user, id)))
+    old_trip = results.trip_of(before, access.pupil(before, user, id))
+    if has_same_rules and old_trip == results.trip_of(after, pupil) { continue }
+    old_trips.push(old_trip)
     pupils.push((id, pupil))
   }
 
-  was = rides.plan_all(before.stretches.all().values(), before.limits, old_trips)
-  now = rides.plan_all(
-    after.stretches.all().values(),
-    after.limits,
-    results.trips_of(after, pupils),
-  )
+  was = rides.plan_all(old_map, before.limits, old_trips)
+  now = rides.plan_all(new_map, after.limits, results.trips_of(after, pupils))
   var found = List<Shift>()
   for at, (id, pupil) in pupils {
     if is_news(was[at], now[at]) {

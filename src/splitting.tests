@@ -95,7 +95,7 @@ test "each half is then challenged, ruled on, closed and split by itself" {
 
 test "a split that's refused leaves no corner behind" {
   play(() => {
-    Town { office, ann, member, home, gate, park, highway } = town.build()
+    Town { office, ann, member, home, gate, park, highway, .. } = town.build()
     was = office.send(Server.road_map.whole())
     for distance in [0, 1000, -1, Int.max_value()] {
       expect office.send(split_call(office, highway, "Mill", home, distance)) fails e

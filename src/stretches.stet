@@ -1,9 +1,11 @@
 // How the office lists the stretches of road.
 import calls { Edit, Seen }
-import server/backend { User }
+import server/backend { ServerZone, Tx, User }
 import ../share/measures { Meters, Name, youngest_age }
 import ./access
 import ./corners
+import ./notices { day_of }
+import ./office_changes { settle }
 import ./road_map
 import ./rows
 import ./rows { Stretch }
@@ -17,6 +19,8 @@ pub data StretchDetails { road: Name, meters: Meters, is_closed: Bool }
 export mutation add(
   user: User,
   edit db: State,
+  edit tx: Tx,
+  zone: ServerZone,
   road: Name,
   from: Int,
   to: Int,
@@ -50,8 +54,11 @@ export mutation add(
     )
   }
 
+  before = copy db
   id = db.new_number()
   db.stretches.insert(id, Stretch { id, road, from, to, meters })
+  done = "added a stretch: {road_map.name_of(db, find(db, id))}"
+  settle(before, edit db, edit tx, user, day_of(tx.now, zone), done)
   id
 }
 
@@ -82,14 +89,27 @@ fn is_ruled_and_split(db: State, road: Str, from: Int, to: Int) -> Bool {
 export mutation update(
   user: User,
   edit db: State,
+  edit tx: Tx,
+  zone: ServerZone,
   id: Int,
   change: Edit<StretchDetails>,
 ) -> StretchDetails {
   access.permit(user, :keep_records)
   saved = find(db, id)
   StretchDetails { road, meters, is_closed } = change.over(details_of(saved))
+  before = copy db
   db.stretches.put(id, Stretch { ..saved, road, meters, is_closed })
+  done =
+    "{kind_of_edit(saved.is_closed, is_closed)} a stretch: {road_map.name_of(db, find(db, id))}"
+  settle(before, edit db, edit tx, user, day_of(tx.now, zone), done)
   StretchDetails { road, meters, is_closed }
+}
+
+// A new name changes nobody's ride, so it's never mailed.
+table kind_of_edit(was_closed: Bool, is_closed: Bool) -> Str {
+  false | true  => "closed"
+  true  | false => "reopened"
+  _     | _     => "changed the length of"
 }
 
 export query details(user: User, db: State, id: Int) -> StretchDetails {
@@ -97,7 +117,14 @@ export query details(user: User, db: State, id: Int) -> StretchDetails {
   details_of(find(db, id))
 }
 
-export mutation remove(user: User, edit db: State, id: Int, seen: Seen<StretchDetails>) {
+export mutation remove(
+  user: User,
+  edit db: State,
+  edit tx: Tx,
+  zone: ServerZone,
+  id: Int,
+  seen: Seen<StretchDetails>,
+) {
   access.permit(user, :keep_records)
   saved = find(db, id)
   seen.check_unchanged(details_of(saved))
@@ -107,7 +134,10 @@ export mutation remove(user: User, edit db: State, id: Int, seen: Seen<StretchDe
     )
   }
 
+  before = copy db
   db.stretches.remove(id)
+  done = "removed a stretch: {road_map.name_of(db, saved)}"
+  settle(before, edit db, edit tx, user, day_of(tx.now, zone), done)
 }
 
 pub fn find(db: State, id: Int) -> Stretch {

@@ -19,6 +19,10 @@ pub data Town {
   gate: Int,
   park: Int,
   highway: Int,
+  back_lane: Int,
+  park_road: Int,
+  ada: Text,
+  ben: Text,
 }
 
 pub fn build() -> Town {
@@ -26,16 +30,16 @@ pub fn build() -> Town {
   (home, gate) = (add_corner(office, "Home", 100, 100), add_corner(office, "Gate", 900, 300))
   park = add_corner(office, "Park", 500, 600)
   highway = add_stretch(office, "Highway", home, gate, 1000)
-  _ = add_stretch(office, "Back Lane", home, park, 900)
-  _ = add_stretch(office, "Park Road", park, gate, 900)
+  back_lane = add_stretch(office, "Back Lane", home, park, 900)
+  park_road = add_stretch(office, "Park Road", park, gate, 900)
   _ = add_school(office, "Hill School", "Gate")
-  _ = add_pupil(office, "Ada Bell", 6, "Home", parent: "ann", school: "Hill School")
-  _ = add_pupil(office, "Ben Bell", 10, "Home", parent: "ann", school: "Hill School")
+  ada = add_pupil(office, "Ada Bell", 6, "Home", parent: "ann", school: "Hill School")
+  ben = add_pupil(office, "Ben Bell", 10, "Home", parent: "ann", school: "Hill School")
   (ann, (member, _)) = (joined("ann"), invited("mo", :committee))
   challenge(ann, highway)
   rule(member, highway, :from_age(12))
   wait(1m)  // Ann's letter goes.
-  Town { office, ann, member, home, gate, park, highway }
+  Town { office, ann, member, home, gate, park, highway, back_lane, park_road, ada, ben }
 }
 
 // Each pupil's, in the order that they were listed.

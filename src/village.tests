@@ -5,14 +5,17 @@
 import calls { Edit, ExportCall, Seen }
 import email { Email }
 import server/scenarios { TestClient }
-import ../share/measures { Age, Meters, Name, Reason, Walkers }
+import ../share/limits { Limits }
+import ../share/measures { Age, Meters, Name, NoticeDays, Reason, Walkers }
 import ./account { joined, signed_in }
 import ./appeals
 import ./challenges
 import ./corners { CornerDetails }
+import ./notices
 import ./pupils { PupilDetails }
 import ./road_map
 import ./rulings
+import ./school_year
 import ./schools { SchoolDetails }
 import ./splitting
 import ./stretches { StretchDetails }
@@ -85,16 +88,58 @@ pub fn add_pupil(
   }))
 }
 
-pub fn close(office: TestClient, stretch: Int) { set_closed(office, stretch, true) }
+pub fn edit_pupil(office: TestClient, id: Str, make_edit: fn(edit PupilDetails)) {
+  was = office.send(Server.pupils.details(id))
+  var now = copy was
+  make_edit(edit now)
+  _ = office.send(Server.pupils.update(id, Edit.of(was, now)))
+}
 
-pub fn reopen(office: TestClient, stretch: Int) { set_closed(office, stretch, false) }
+pub fn close(office: TestClient, stretch: Int) {
+  edit_stretch(office, stretch, it => { it.is_closed = true })
+}
 
-fn set_closed(office: TestClient, stretch: Int, is_closed: Bool) {
-  was = office.send(Server.stretches.details(stretch))
-  _ = office.send(Server.stretches.update(stretch, Edit.of(was, StretchDetails {
-    ..was,
-    is_closed,
-  })))
+pub fn reopen(office: TestClient, stretch: Int) {
+  edit_stretch(office, stretch, it => { it.is_closed = false })
+}
+
+pub fn set_length(office: TestClient, stretch: Int, meters: Meters) {
+  edit_stretch(office, stretch, it => { it.meters = meters })
+}
+
+fn edit_stretch(office: TestClient, id: Int, make_edit: fn(edit StretchDetails)) {
+  was = office.send(Server.stretches.details(id))
+  var now = copy was
+  make_edit(edit now)
+  _ = office.send(Server.stretches.update(id, Edit.of(was, now)))
+}
+
+pub fn remove_stretch(office: TestClient, id: Int) {
+  seen = Seen.of(office.send(Server.stretches.details(id)))
+  office.send(Server.stretches.remove(id, seen))
+}
+
+pub fn set_younger_limit(office: TestClient, younger: Meters) {
+  was = office.send(Server.schools.walking_limits())
+  now = Limits { ..was, younger }
+  _ = office.send(Server.schools.set_limits(Edit.of(was, now)))
+}
+
+// Moves the first one that was listed.
+pub fn move_school(office: TestClient, corner: Str) {
+  was = copy office.send(Server.schools.list())[0]
+  now = SchoolDetails { name: was.details.name, corner }
+  _ = office.send(Server.schools.update(was.id, Edit.of(was.details, now)))
+}
+
+pub fn start_year(office: TestClient) {
+  seen = Seen.of(office.send(Server.school_year.preview()))
+  office.send(Server.school_year.start(seen))
+}
+
+pub fn set_period(office: TestClient, days: NoticeDays) {
+  was = office.send(Server.notices.period())
+  _ = office.send(Server.notices.set_period(Edit.of(was, days)))
 }
 
 // Reads the stretch now, and returns a split of it that can be sent later.

@@ -243,6 +243,18 @@ pub spec fn are_alike(one: [Stretch], other: [Stretch], age: Age) -> Bool {
   allows_as_much(one, other, age) and allows_as_much(other, one, age)
 }
 
+// Whether the maps differ only in what no walk depends on, such as a road's name.
+pub fn have_same_ways(one: [Stretch], other: [Stretch]) -> Bool {
+  claim if result {
+    every age: Age { are_alike(one, other, age) }
+  }
+
+  one.size == other.size and every i in 0..one.size {
+    (one[i].from, one[i].to, one[i].meters) == (other[i].from, other[i].to, other[i].meters)
+      and (one[i].is_closed, one[i].walkers) == (other[i].is_closed, other[i].walkers)
+  }
+}
+
 // The stretches that stand on the other map where these stand on the first.
 pub spec fn carried(steps: [Stretch], one: [Stretch], other: [Stretch]) -> [Stretch] {
   steps.map(step => other.get(one.find(step) else 0) else step)

@@ -1,0 +1,131 @@
+import calls { Seen }
+import server/scenarios { checkpoint, wait }
+import ./letters { letter_to }
+import ./main { play }
+import ./pupils
+import ./town { Town, notices_in, wait_until }
+import ./village { add_corner, add_pupil, add_stretch, close, edit_pupil, reopen }
+
+with scenarios
+
+const until_march_15 = "Because of this, a child of yours no longer qualifies for the bus. Their bus ends after March 15, 2027."
+
+// Without the last, which says where to sign in.
+fn paragraphs(letter: Str) -> List<Text> {
+  var found = letter.lines().filter(line => not line.is_empty()).map(line => Text(line))
+  _ = found.pop()
+  found
+}
+
+test "closing a road gives a ride, reopening it gives notice, and removing the pupil ends that" {
+  play(() => {
+    Town { office, park_road, ben, .. } = town.build()
+    since = checkpoint()
+    close(office, park_road)
+    wait(1h)
+    expect paragraphs(letter_to("ann", since)) == [
+      "The transportation office has closed a stretch: Park Road, from Park to Gate.",
+      "Because of this, a child of yours now gets the bus.",
+    ]
+
+    later = checkpoint()
+    reopen(office, park_road)
+    wait(1m)
+    expect paragraphs(letter_to("ann", later)) == [
+      "The transportation office has reopened a stretch: Park Road, from Park to Gate.",
+      until_march_15,
+    ]
+    expect notices_in(office) == ["", "2027-03-15"]
+
+    office.send(Server.pupils.remove(ben, Seen.of(office.send(Server.pupils.details(ben)))))
+    wait(1m)
+    expect notices_in(office) == [""] and since.outgoing_calls("MAIL").size == 2
+  })
+}
+
+table Loss | done: Str {
+  new_road | "added a stretch: Cut, from Pond to Gate"
+  length   | "changed the length of a stretch: Back Lane, from Home to Park"
+  limits   | "changed the limits on walking"
+  school   | "moved Hill School"
+  home     | "changed a pupil's record"
+}
+
+test "each kind of change gives notice, and its letter says which it was, but not of new routes" {
+  play(() => {
+    Town { office, home, gate, back_lane, ada, .. } = town.build()
+    (loss, since) = (Loss.all[each(0..Loss.all.size)], checkpoint())
+    match loss {
+      :new_road => {
+        pond = add_corner(office, "Pond")
+        _ = add_stretch(office, "Path", home, pond, 500)
+        _ = add_stretch(office, "Cut", pond, gate, 500)
+      }
+      :length => village.set_length(office, back_lane, 700)
+      :limits => village.set_younger_limit(office, 1800)
+      :school => village.move_school(office, "Park")
+      :home => edit_pupil(office, ada, it => { it.home = "Park" })
+    }
+
+    wait(1m)
+    expect notices_in(office) == ["2027-03-15", ""]
+    expect paragraphs(letter_to("ann", since))
+      == ["The transportation office has {loss.done}.", until_march_15]
+  })
+}
+
+test "a new year and a removed stretch are mailed too, and a pupil who's added isn't" {
+  play(() => {
+    Town { office, park_road, .. } = town.build()
+    since = checkpoint()
+    _ = add_pupil(office, "Cy", 8, "Home", parent: "bo", school: "Hill School")
+    wait(1m)
+    expect since.outgoing_calls("MAIL").is_empty()
+    village.start_year(office)
+    wait(1m)
+    expect paragraphs(letter_to("bo", since))
+      == ["The transportation office has started a new school year.", until_march_15]
+
+    later = checkpoint()
+    village.remove_stretch(office, park_road)
+    wait(1m)
+    expect notices_in(office) == ["", "", ""]
+    for name in ["ann", "bo"] {
+      expect paragraphs(letter_to(name, later)) == [
+        "The transportation office has removed a stretch: Park Road, from Park to Gate.",
+        "Because of this, a child of yours now gets the bus.",
+      ]
+    }
+  })
+}
+
+test "other changes leave a notice alone, qualifying cancels it, and a later loss starts another" {
+  play(() => {
+    Town { office, member, home, highway, ada, .. } = town.build()
+    village.rule(member, highway, :any_age)
+    wait_until("2027-03-03T10:00:00Z")
+    since = checkpoint()
+    village.set_length(office, highway, 950)
+    village.set_period(office, 7)
+    edit_pupil(office, ada, it => {
+      (it.name, it.parent, it.other_parent) = ("Addy", none, it.parent)
+    })
+
+    is_split = each(false, true)
+    road = if is_split {
+      office.send(village.split_call(office, highway, "Mill", home, 400)).0
+    } else {
+      highway
+    }
+
+    wait_until("2027-03-05T10:00:00Z")
+    expect notices_in(office) == ["2027-03-15", ""] and since.outgoing_calls("MAIL").is_empty()
+
+    village.rule(member, road, :from_age(12))
+    wait(1h)
+    expect notices_in(office) == ["", ""] and letter_to("ann", since).contains("now gets the bus")
+    village.rule(member, road, :any_age)
+    wait(1m)
+    expect notices_in(office) == ["2027-03-12", ""]
+  })
+}
