@@ -8,6 +8,7 @@ import ./state { State }
 // Why someone is told. A letter gives each that applies, in this order.
 pub table Concern | gives_notice: Bool | sentence: Str {
   ride_lost       | true               | "Because of this, a child of yours no longer qualifies for the bus."
+  fresh_notice    | true               | "This is a fresh notice that a child of yours no longer qualifies for the bus."
   ride_gained     | false              | "Because of this, a child of yours now gets the bus."
   new_route       | false              | "Because of this, a child of yours has a different route to walk."
   challenged      | false              | "This answers your challenge."
@@ -61,6 +62,19 @@ pub fn of_children(changed: [Shift]) -> News {
 
   var found: News = Map()
   for shift in changed { tell(edit found, shift.pupil.parents, item_for(shift)) }
+  found
+}
+
+pub fn of_fresh_notice(id: Str, parents: [Text]) -> News {
+  claim every address: Text {
+    every item: Item {
+      hears(result, address, item)
+        == (parents.has(address) and item == Item { concern: :fresh_notice, pupil: id })
+    }
+  }
+
+  var found: News = Map()
+  tell(edit found, parents, Item { concern: :fresh_notice, pupil: id })
   found
 }
 

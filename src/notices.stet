@@ -56,7 +56,8 @@ pub fn follow(edit db: State, edit tx: Tx, shifts: [Shift], today: Date) {
   }
 }
 
-fn give(edit db: State, id: Str, parents: [Text], notice_id: Str, now: Moment, today: Date) {
+// One that's given afresh never has an earlier last day.
+pub fn give(edit db: State, id: Str, parents: [Text], notice_id: Str, now: Moment, today: Date) {
   var last_day = last_day_from(db, today)
   if db.notices.get(id) is some(earlier) and earlier.last_day > last_day {
     last_day = earlier.last_day

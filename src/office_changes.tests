@@ -1,8 +1,12 @@
 import calls { Seen }
-import server/scenarios { checkpoint, wait }
+import email { Email }
+import server/scenarios { checkpoint, set_peer, wait }
+import ./account { joined }
+import ./directions
 import ./letters { letter_to }
 import ./main { play }
 import ./pupils
+import ./results
 import ./town { Town, notices_in, wait_until }
 import ./village { add_corner, add_pupil, add_stretch, close, edit_pupil, reopen }
 
@@ -127,5 +131,89 @@ test "other changes leave a notice alone, qualifying cancels it, and a later los
     village.rule(member, road, :any_age)
     wait(1m)
     expect notices_in(office) == ["2027-03-12", ""]
+  })
+}
+
+// ## A change of address
+
+test "a new address is given the notice afresh, never with an earlier last day" {
+  play(() => {
+    Town { office, ann, ada, .. } = town.build()
+    village.set_period(office, 30)
+    edit_pupil(office, ada, it => { it.home = "Park" })
+    wait_until("2027-03-05T10:00:00Z")
+    expect notices_in(office) == ["2027-03-31", ""]
+
+    (days, last_day, in_words) = each((7, "2027-03-31", "March 31"), (30, "2027-04-04", "April 4"))
+    village.set_period(office, days)
+    set_peer("smtp", :down)
+    since = checkpoint()
+    edit_pupil(office, ada, it => { it.parent = Email.read("bob@example.com") })
+    expect notices_in(office) == ["untold", ""]
+    set_peer("smtp", :ok)
+    wait(1m)
+    expect paragraphs(letter_to("bob", since)) == [
+      "The transportation office has changed a pupil's record.",
+      "This is a fresh notice that a child of yours no longer qualifies for the bus. Their bus ends after {in_words}, 2027.",
+    ]
+    expect notices_in(office) == [copy last_day, ""] and letter_to("ann", since) == ""
+    expect ann.send(Server.results.my_children()).map(it => it.name) == ["Ben Bell"]
+    expect ann.send(Server.directions.for_pupil(ada)) fails e and e.kind is :not_found
+    expect joined("bob").send(Server.results.my_children())[0].notice is not none
+  })
+}
+
+test "a letter that's waiting says nothing of a child on notice who has since left its address" {
+  play(() => {
+    Town { office, member, highway, ada, .. } = town.build()
+    set_peer("smtp", :down)
+    has_other_news = each(false, true)
+    if has_other_news {
+      village.rule(member, highway, :any_age)
+    } else {
+      village.set_younger_limit(office, 1800)
+    }
+
+    if each(false, true) {
+      edit_pupil(office, ada, it => { it.parent = none })
+    } else {
+      office.send(Server.pupils.remove(ada, Seen.of(office.send(Server.pupils.details(ada)))))
+    }
+
+    since = checkpoint()
+    set_peer("smtp", :ok)
+    wait(1h)
+    if has_other_news {
+      expect paragraphs(letter_to("ann", since))[1..]
+        == ["Because of this, a child of yours has a different route to walk."]
+    } else {
+      expect since.outgoing_calls("MAIL").is_empty()
+    }
+  })
+}
+
+test "a new address hears once of a ride that the same edit takes or gives, and not of an ended notice" {
+  play(() => {
+    Town { office, ada, .. } = town.build()
+    for (name, home, news) in [
+      ("bob", "Park", until_march_15[..]),
+      ("cy", "Home", "Because of this, a child of yours now gets the bus."),
+      ("di", "Park", until_march_15),
+    ] {
+      since = checkpoint()
+      edit_pupil(office, ada, it => {
+        (it.home, it.parent) = (home, Email.read("{name}@example.com"))
+      })
+
+      wait(1m)
+      expect paragraphs(letter_to(name, since))[1..] == [news]
+      expect since.outgoing_calls("MAIL").size == 1
+    }
+
+    wait_until("2027-03-16T00:00:00Z")
+    since = checkpoint()
+    edit_pupil(office, ada, it => { it.parent = Email.read("eve@example.com") })
+    wait(1m)
+    expect notices_in(office) == ["", ""] and since.outgoing_calls("MAIL").is_empty()
   })
 }

@@ -6,6 +6,8 @@ import server/private_rows { Private }
 import ../share/measures { Age, Name }
 import ./access
 import ./corners
+import ./letters
+import ./news
 import ./notices { day_of }
 import ./office_changes { settle }
 import ./spelling
@@ -45,10 +47,19 @@ export mutation update(
   change: Edit<PupilDetails>,
 ) -> PupilDetails {
   access.permit(user, :keep_records)
-  pupil = Places(db).pupil_from(change.over(details_of(db, access.pupil(db, user, id))))
-  before = copy db
+  was = access.pupil(db, user, id)
+  pupil = Places(db).pupil_from(change.over(details_of(db, was)))
+  (before, today, done) = (copy db, day_of(tx.now, zone), "changed a pupil's record")
   db.pupils.put(id, Private(id, pupil))
-  settle(before, edit db, edit tx, user, day_of(tx.now, zone), "changed a pupil's record")
+  settle(before, edit db, edit tx, user, today, done)
+
+  // Whoever was told may not be the family now.
+  stays_on_notice = notices.running_for(before, id, today) is not none and db.notices.has(id)
+  if stays_on_notice and was.parents.sorted() != pupil.parents.sorted() {
+    notices.give(edit db, id, pupil.parents, tx.new_id(), tx.now, today)
+    letters.announce_change(db, edit tx, done, news.of_fresh_notice(id, pupil.parents))
+  }
+
   details_of(db, pupil)
 }
 
