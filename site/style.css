@@ -40,6 +40,7 @@
 .challenge > .link { justify-self: start; align-self: start }
 .pasted { min-height: 9rem; max-height: 40vh }
 .form-card { max-width: 30rem }
+dialog.look { width: 44rem }
 footer > .start { margin-inline-end: auto }
 label [role=combobox] { width: 100% }
 .list select { width: auto }

@@ -16,6 +16,7 @@ import ./reset
 import ./road_map
 import ./rulings
 import ./sample
+import ./school_year
 import ./schools { SchoolDetails }
 import ./splitting
 import ./stretches { StretchDetails }
@@ -150,6 +151,7 @@ fn try_staff_writes(outsider: TestClient, stretch: Int, pupil: Str) {
       corner: "Farm",
     })),
     outsider.post_call(Server.schools.set_limits(Edit.of(usual_limits, usual_limits))),
+    outsider.post_call(Server.school_year.start(Seen.of(none))),
     outsider.post_call(Server.notices.set_period(Edit.of(14, 7))),
     outsider.post_call(Server.stretches.add("Road", 1, 2, 100)),
     outsider.post_call(Server.splitting.split(stretch, Seen.of(mill_lane), "Pond", 2, 100)),
@@ -163,7 +165,7 @@ const only_for_staff: List<Text> = [
   "/_calls/pasting/*", "/_calls/sample/*", "/_calls/rulings/make", "/_calls/pupils/*",
   "/_calls/results/everyone", "/_calls/stretches/*", "/_calls/schools/add",
   "/_calls/schools/update", "/_calls/schools/remove", "/_calls/schools/set_limits",
-  "/_calls/splitting/*", "/_calls/notices/*",
+  "/_calls/splitting/*", "/_calls/notices/*", "/_calls/proposals/*",
 ]
 
 // These list what a role may use after `except`, so that a route that's added later is refused too.

@@ -19,7 +19,7 @@ import ./rulings
 import ./school_year
 import ./schools { SchoolDetails }
 import ./stretches { StretchDetails }
-import ./village
+import ./village { look }
 import ./corners
 import ./road_map
 
@@ -250,7 +250,16 @@ fn Desk.add_road(edit self, drawn: DrawnRoad) {
   } else if @plain.would_relist(added) {
     expect @office.send(adding) fails e and e.message.contains("on the map in parts")
   } else {
-    @plain.roads.push(Road { ..added, id: @office.send(adding) })
+    @plain.roads.push(Road {
+      ..added,
+      id: village.add_stretch(
+        @office,
+        drawn.name.typed,
+        @corner_ids[from],
+        @corner_ids[to],
+        meters,
+      ),
+    })
   }
 }
 
@@ -258,7 +267,9 @@ fn Desk.edit_road(edit self, at: Int, blocks: Blocks, is_closed: Bool) {
   edit road = @plain.roads[at]
   was = @office.send(Server.stretches.details(road.id))
   now = StretchDetails { ..was, meters: blocks * meters_per_block, is_closed }
-  _ = @office.send(Server.stretches.update(road.id, Edit.of(was, now)))
+  _ = @office.send(
+    Server.stretches.update(road.id, Edit.of(was, now), look(@office, :edit_stretch(road.id, now)))
+  )
   road.meters = now.meters
   road.is_closed = is_closed
 }
@@ -267,7 +278,7 @@ fn Desk.remove_road(edit self, at: Int) {
   road = copy @plain.roads[at]
   seen = Seen.of(@office.send(Server.stretches.details(road.id)))
   if road.rulings.is_empty() and road.challenges.is_empty() {
-    @office.send(Server.stretches.remove(road.id, seen))
+    village.remove_stretch(@office, road.id)
     _ = @plain.roads.remove(at)
   } else {
     expect @office.send(Server.stretches.remove(road.id, seen)) fails e and e.kind is :invalid
@@ -300,9 +311,7 @@ fn Desk.split_road(edit self, at: Int, drawn: DrawnSplit) {
 
   if @plain.children.is_empty() { return }
   edit child = @plain.children[drawn.moves_in % register.size]
-  was = @office.send(Server.pupils.details(child.id))
-  moving = Edit.of(was, PupilDetails { ..was, home: "{corner}" })
-  _ = @office.send(Server.pupils.update(child.id, moving))
+  village.edit_pupil(@office, child.id, it => { it.home = "{corner}" })
   child.home = corner
   wait(1m)
 }
@@ -333,8 +342,7 @@ fn Desk.add_child(edit self, drawn: DrawnChild) {
 
 fn Desk.edit_child(edit self, at: Int, drawn: DrawnChild) {
   id = copy @plain.children[at].id
-  was = @office.send(Server.pupils.details(id))
-  _ = @office.send(Server.pupils.update(id, Edit.of(was, drawn.details())))
+  village.edit_pupil(@office, id, it => { it = drawn.details() })
   @plain.children[at] = drawn.with_id(id)
 }
 
@@ -346,26 +354,32 @@ fn Desk.remove_child(edit self, at: Int) {
 fn Desk.move_school(edit self, school: School, corner: Corner) {
   was = SchoolDetails { name: "{school}", corner: "{@plain.schools[school]}" }
   moving = Edit.of(was, SchoolDetails { ..was, corner: "{corner}" })
-  _ = @office.send(Server.schools.update(@school_ids[school], moving))
+  _ = @office.send(
+    Server.schools.update(
+      @school_ids[school],
+      moving,
+      look(@office, :edit_school(@school_ids[school], SchoolDetails { ..was, corner: "{corner}" })),
+    )
+  )
   @plain.schools[school] = corner
 }
 
 fn Desk.set_limits(edit self, younger: Blocks, older_from: NearNine, older: Blocks) {
   now = Limits { younger: younger * meters_per_block, older_from, older: older * meters_per_block }
   was = @office.send(Server.schools.walking_limits())
-  _ = @office.send(Server.schools.set_limits(Edit.of(was, now)))
+  _ = @office.send(Server.schools.set_limits(Edit.of(was, now), look(@office, :set_limits(now))))
   @plain = District { ..@plain, younger_limit: now.younger, older_from, older_limit: now.older }
 }
 
 fn Desk.start_year(edit self) {
   shown = @office.send(Server.school_year.preview())
-  starting = Server.school_year.start(Seen.of(shown))
+  starting = Server.school_year.start(Seen.of(shown.last_started))
   if @plain.children.any(child => child.age == 21) {
     expect @office.send(starting) fails e and e.kind is :invalid
     return
   }
 
-  @office.send(starting)
+  village.start_year(@office)
   had_rides = rides_in(@plain)
   for edit child in @plain.children { child.age += 1 }
   changes = List.filled_by(had_rides.size, i => (had_rides[i], rides_in(@plain)[i]))

@@ -45,13 +45,14 @@ export mutation update(
   zone: ServerZone,
   id: Text,
   change: Edit<PupilDetails>,
+  shown: Text? = none,
 ) -> PupilDetails {
   access.permit(user, :keep_records)
   was = access.pupil(db, user, id)
-  pupil = Places(db).pupil_from(change.over(details_of(db, was)))
   (before, today, done) = (copy db, day_of(tx.now, zone), "changed a pupil's record")
-  db.pupils.put(id, Private(id, pupil))
-  settle(before, edit db, edit tx, user, today, done)
+  save(edit db, id, change.over(details_of(before, was)))
+  pupil = access.pupil(db, user, id)
+  settle(before, edit db, edit tx, user, today, shown, done)
 
   // Whoever was told may not be the family now.
   stays_on_notice = notices.running_for(before, id, today) is not none and db.notices.has(id)
@@ -61,6 +62,11 @@ export mutation update(
   }
 
   details_of(db, pupil)
+}
+
+pub fn save(edit db: State, id: Str, details: PupilDetails) {
+  pupil = Places(db).pupil_from(details)
+  db.pupils.put(id, Private(id, pupil))
 }
 
 export mutation remove(user: User, edit db: State, id: Text, seen: Seen<PupilDetails>) {

@@ -78,10 +78,7 @@ test "each pupil walks to their own school, under the limit for their own age" {
     _ = add_pupil(office, "Ada", 8, "Farm")
     _ = add_pupil(office, "Ben", 8, "Farm", school: "Church School")
     _ = add_pupil(office, "Cal", 9, "Farm")
-    was = office.send(Server.schools.walking_limits())
-    var lowered = copy was
-    lowered.younger = 1500
-    _ = office.send(Server.schools.set_limits(Edit.of(was, lowered)))
+    village.set_younger_limit(office, 1500)
     outcomes = office.send(Server.results.everyone()).map(it => it.outcome)
     expect outcomes == [:too_far(1600), :walks(1500), :walks(1600)]
   })

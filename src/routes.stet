@@ -11,6 +11,7 @@ import ./letters
 import ./notices
 import ./pasting
 import ./people
+import ./proposals
 import ./pupils
 import ./reset
 import ./results
@@ -47,6 +48,7 @@ pub fn add(edit router: backend.Router) {
   notices.add_routes(edit router)
   pasting.add_routes(edit router)
   people.add_routes(edit router)
+  proposals.add_routes(edit router)
   pupils.add_routes(edit router)
   results.add_routes(edit router)
   reset.add_routes(edit router)

@@ -13,7 +13,6 @@ import ./rides { Trip }
 import ./rows { Pupil }
 import ./state { State }
 
-// `last_started` changes each time, so two officers who press at once add just one year.
 pub data NextYear { last_started: Moment?, gain_rides: Int = 0, lose_rides: Int = 0 }
 
 export query preview(user: User, db: State) -> NextYear {
@@ -21,24 +20,29 @@ export query preview(user: User, db: State) -> NextYear {
   next_year(db, user)
 }
 
+// `seen` is `last_started`, so two officers who press at once add just one year.
 export mutation start(
   user: User,
   edit db: State,
   edit tx: Tx,
   zone: ServerZone,
-  seen: Seen<NextYear>,
+  seen: Seen<Moment?>,
+  shown: Text? = none,
 ) {
   access.permit(user, :keep_records)
-  seen.check_unchanged(next_year(db, user))
+  seen.check_unchanged(db.year_started)
   before = copy db
+  age_everyone(edit db, user)
+  db.year_started = tx.now
+  settle(before, edit db, edit tx, user, day_of(tx.now, zone), shown, "started a new school year")
+}
+
+pub fn age_everyone(edit db: State, user: User) {
   for (id, pupil) in access.all_pupils(db, user) {
     age = Age.of(pupil.age + 1)
       else fail calls.invalid("{pupil.name} is {oldest_age}, so take them off the register first.")
     db.pupils.put(id, Private(id, Pupil { ..pupil, age }))
   }
-
-  db.year_started = tx.now
-  settle(before, edit db, edit tx, user, day_of(tx.now, zone), "started a new school year")
 }
 
 fn next_year(db: State, user: User) -> NextYear {

@@ -12,11 +12,12 @@ test "a new year ages everyone once, and a child who outgrows a ruling loses the
     Village { office, mill_lane, .. } = village.build()
     for age in [5, 6, 10] { _ = add_pupil(office, "Pupil", age, "Farm") }
     village.rule(invited("mo", :committee).0, mill_lane, :from_age(7))
-    read_by_another = Seen.of(office.send(Server.school_year.preview()))
+    read_by_another = Seen.of(office.send(Server.school_year.preview()).last_started)
     tab = office.open_tab("/district")
     expect tab.texts(css(".next-year")) == ["0 pupils would gain a ride, and 1 would lose one."]
     tab.click("Start a new year")
     tab.click("Add a year")
+    tab.click("Confirm the change")
     expect office.send(Server.school_year.start(read_by_another)) fails e
       and e.code == "changed_elsewhere"
     expect office.send(Server.results.everyone()).map(it => (it.age, it.outcome.has_ride()))
@@ -29,7 +30,8 @@ test "nobody is aged while one pupil is too old to stay" {
     office = village.build().office
     _ = add_pupil(office, "Ada", 7, "Farm")
     _ = add_pupil(office, "Zed", 21, "Farm")
-    starting = Server.school_year.start(Seen.of(office.send(Server.school_year.preview())))
+    starting =
+      Server.school_year.start(Seen.of(office.send(Server.school_year.preview()).last_started))
     expect office.send(starting) fails e
       and e.message == "Zed is 21, so take them off the register first."
     expect office.send(Server.results.everyone())[0].age == 7

@@ -21,11 +21,20 @@ export mutation set_limits(
   edit tx: Tx,
   zone: ServerZone,
   change: Edit<Limits>,
+  shown: Text? = none,
 ) -> Limits {
   access.permit(user, :keep_records)
   before = copy db
   db.limits = change.over(db.limits)
-  settle(before, edit db, edit tx, user, day_of(tx.now, zone), "changed the limits on walking")
+  settle(
+    before,
+    edit db,
+    edit tx,
+    user,
+    day_of(tx.now, zone),
+    shown,
+    "changed the limits on walking",
+  )
   db.limits
 }
 
@@ -51,11 +60,12 @@ export mutation update(
   zone: ServerZone,
   id: Int,
   change: Edit<SchoolDetails>,
+  shown: Text? = none,
 ) -> SchoolDetails {
   access.permit(user, :keep_records)
   (before, school) = (copy db, change.over(details_of(db, id)))
   save(edit db, id, school)
-  settle(before, edit db, edit tx, user, day_of(tx.now, zone), "moved {school.name}")
+  settle(before, edit db, edit tx, user, day_of(tx.now, zone), shown, "moved {school.name}")
   details_of(db, id)
 }
 
@@ -75,7 +85,7 @@ fn details_of(db: State, id: Int) -> SchoolDetails {
   SchoolDetails { name: school.name, corner: road_map.corner(db, school.corner).name }
 }
 
-fn save(edit db: State, id: Int, school: SchoolDetails) {
+pub fn save(edit db: State, id: Int, school: SchoolDetails) {
   if ids_by_name(db).get(spelling.key(school.name)) is some(other) and other != id {
     fail calls.invalid("Another school has that name.", field: "name")
   }

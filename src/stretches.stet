@@ -16,6 +16,8 @@ import ./state { State }
 // road.
 pub data StretchDetails { road: Name, meters: Meters, is_closed: Bool }
 
+pub data NewStretch { road: Name, from: Int, to: Int, meters: Meters }
+
 export mutation add(
   user: User,
   edit db: State,
@@ -25,8 +27,18 @@ export mutation add(
   from: Int,
   to: Int,
   meters: Meters,
+  shown: Text? = none,
 ) -> Int {
   access.permit(user, :keep_records)
+  before = copy db
+  id = insert(edit db, NewStretch { road, from, to, meters })
+  done = "added a stretch: {road_map.name_of(db, find(db, id))}"
+  settle(before, edit db, edit tx, user, day_of(tx.now, zone), shown, done)
+  id
+}
+
+pub fn insert(edit db: State, added: NewStretch) -> Int {
+  NewStretch { road, from, to, meters } = added
   corners.check_exists(db, from, "from")
   corners.check_exists(db, to, "to")
   if from == to {
@@ -54,11 +66,8 @@ export mutation add(
     )
   }
 
-  before = copy db
   id = db.new_number()
   db.stretches.insert(id, Stretch { id, road, from, to, meters })
-  done = "added a stretch: {road_map.name_of(db, find(db, id))}"
-  settle(before, edit db, edit tx, user, day_of(tx.now, zone), done)
   id
 }
 
@@ -93,16 +102,21 @@ export mutation update(
   zone: ServerZone,
   id: Int,
   change: Edit<StretchDetails>,
+  shown: Text? = none,
 ) -> StretchDetails {
   access.permit(user, :keep_records)
-  saved = find(db, id)
-  StretchDetails { road, meters, is_closed } = change.over(details_of(saved))
-  before = copy db
-  db.stretches.put(id, Stretch { ..saved, road, meters, is_closed })
-  done =
-    "{kind_of_edit(saved.is_closed, is_closed)} a stretch: {road_map.name_of(db, find(db, id))}"
-  settle(before, edit db, edit tx, user, day_of(tx.now, zone), done)
-  StretchDetails { road, meters, is_closed }
+  (before, was) = (copy db, details_of(find(db, id)))
+  now = change.over(was)
+  save(edit db, id, now)
+  kind = kind_of_edit(was.is_closed, now.is_closed)
+  done = "{kind} a stretch: {road_map.name_of(db, find(db, id))}"
+  settle(before, edit db, edit tx, user, day_of(tx.now, zone), shown, done)
+  now
+}
+
+pub fn save(edit db: State, id: Int, details: StretchDetails) {
+  StretchDetails { road, meters, is_closed } = details
+  db.stretches.put(id, Stretch { ..find(db, id), road, meters, is_closed })
 }
 
 // A new name changes nobody's ride, so it's never mailed.
@@ -124,20 +138,24 @@ export mutation remove(
   zone: ServerZone,
   id: Int,
   seen: Seen<StretchDetails>,
+  shown: Text? = none,
 ) {
   access.permit(user, :keep_records)
-  saved = find(db, id)
+  (before, saved) = (copy db, find(db, id))
   seen.check_unchanged(details_of(saved))
-  if saved.rulings_made != 0 or db.challenges.count_under(id) > 0 {
+  delete(edit db, id)
+  done = "removed a stretch: {road_map.name_of(db, saved)}"
+  settle(before, edit db, edit tx, user, day_of(tx.now, zone), shown, done)
+}
+
+pub fn delete(edit db: State, id: Int) {
+  if find(db, id).rulings_made != 0 or db.challenges.count_under(id) > 0 {
     fail calls.invalid(
       "A stretch that has been challenged or ruled on stays on record. Close it instead."
     )
   }
 
-  before = copy db
   db.stretches.remove(id)
-  done = "removed a stretch: {road_map.name_of(db, saved)}"
-  settle(before, edit db, edit tx, user, day_of(tx.now, zone), done)
 }
 
 pub fn find(db: State, id: Int) -> Stretch {

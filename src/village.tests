@@ -12,13 +12,14 @@ import ./appeals
 import ./challenges
 import ./corners { CornerDetails }
 import ./notices
+import ./proposals { Proposal }
 import ./pupils { PupilDetails }
 import ./road_map
 import ./rulings
 import ./school_year
 import ./schools { SchoolDetails }
 import ./splitting
-import ./stretches { StretchDetails }
+import ./stretches { NewStretch, StretchDetails }
 
 pub data Village {
   office: TestClient,
@@ -56,12 +57,21 @@ pub fn build() -> Village {
   }
 }
 
+// Looks at who a change would affect, and returns what confirms it.
+pub fn look(office: TestClient, proposal: Proposal) -> Text? {
+  office.send(Server.proposals.preview(proposal)).fingerprint
+}
+
 pub fn add_corner(office: TestClient, name: Name, x: Int = 0, y: Int = 0) -> Int {
   office.send(Server.corners.add(CornerDetails { name, x, y }))
 }
 
 pub fn add_stretch(office: TestClient, road: Name, from: Int, to: Int, meters: Meters) -> Int {
-  office.send(Server.stretches.add(road, from, to, meters))
+  office.send(Server.stretches.add(road, from, to, meters)) catch refusal {
+    if refusal.code != "look_first" { fail refusal }
+    shown = look(office, :add_stretch(NewStretch { road, from, to, meters }))
+    office.send(Server.stretches.add(road, from, to, meters, shown))
+  }
 }
 
 pub fn add_school(office: TestClient, name: Name, corner: Str) -> Int {
@@ -92,7 +102,7 @@ pub fn edit_pupil(office: TestClient, id: Str, make_edit: fn(edit PupilDetails))
   was = office.send(Server.pupils.details(id))
   var now = copy was
   make_edit(edit now)
-  _ = office.send(Server.pupils.update(id, Edit.of(was, now)))
+  _ = office.send(Server.pupils.update(id, Edit.of(was, now), look(office, :edit_pupil(id, now))))
 }
 
 pub fn close(office: TestClient, stretch: Int) {
@@ -111,30 +121,33 @@ fn edit_stretch(office: TestClient, id: Int, make_edit: fn(edit StretchDetails))
   was = office.send(Server.stretches.details(id))
   var now = copy was
   make_edit(edit now)
-  _ = office.send(Server.stretches.update(id, Edit.of(was, now)))
+  _ = office.send(
+    Server.stretches.update(id, Edit.of(was, now), look(office, :edit_stretch(id, now)))
+  )
 }
 
 pub fn remove_stretch(office: TestClient, id: Int) {
   seen = Seen.of(office.send(Server.stretches.details(id)))
-  office.send(Server.stretches.remove(id, seen))
+  office.send(Server.stretches.remove(id, seen, look(office, :remove_stretch(id))))
 }
 
 pub fn set_younger_limit(office: TestClient, younger: Meters) {
   was = office.send(Server.schools.walking_limits())
   now = Limits { ..was, younger }
-  _ = office.send(Server.schools.set_limits(Edit.of(was, now)))
+  _ = office.send(Server.schools.set_limits(Edit.of(was, now), look(office, :set_limits(now))))
 }
 
 // Moves the first one that was listed.
 pub fn move_school(office: TestClient, corner: Str) {
   was = copy office.send(Server.schools.list())[0]
   now = SchoolDetails { name: was.details.name, corner }
-  _ = office.send(Server.schools.update(was.id, Edit.of(was.details, now)))
+  shown = look(office, :edit_school(was.id, now))
+  _ = office.send(Server.schools.update(was.id, Edit.of(was.details, now), shown))
 }
 
 pub fn start_year(office: TestClient) {
-  seen = Seen.of(office.send(Server.school_year.preview()))
-  office.send(Server.school_year.start(seen))
+  seen = Seen.of(office.send(Server.school_year.preview()).last_started)
+  office.send(Server.school_year.start(seen, look(office, :start_year)))
 }
 
 pub fn set_period(office: TestClient, days: NoticeDays) {

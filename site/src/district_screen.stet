@@ -1,7 +1,8 @@
 // Where the office sets the limits on walking and the period of notice, lists the schools and
 // starts each year.
-import calls
+import calls { Edit, Seen }
 import editing { Draft }
+import form_state
 import icons { Icon }
 import locale
 import widgets/dialog
@@ -9,11 +10,13 @@ import widgets/toasts
 import ../../share/limits { Limits }
 import ../../share/measures { NoticeDays }
 import ../../src/notices
+import ../../src/proposals { Proposal }
 import ../../src/road_map { MapCorner }
 import ../../src/school_year { NextYear }
 import ../../src/schools { ListedSchool, SchoolDetails }
 import ./corner_picker { CornerField }
 import ./layout { Shell }
+import ./looking_first
 import ./parts { Field }
 
 view DistrictScreen() at "/district" in Shell {
@@ -53,6 +56,11 @@ view DistrictScreen() at "/district" in Shell {
   }
 }
 
+fn save_limits(change: Edit<Limits>) -> Bool {
+  proposal = Proposal.set_limits(form_state.typed(change))
+  await looking_first.save(proposal, shown => await Server.schools.set_limits(change, shown))
+}
+
 view LimitsForm(saved: Limits) {
   var draft = Draft.of(saved)
 
@@ -61,8 +69,9 @@ view LimitsForm(saved: Limits) {
     edits={edit @draft}
     key={1}
     on.submit={
-      await Server.schools.set_limits(form)
-      toasts.show("The new limits now apply to every pupil.", kind: :success)
+      if await save_limits(form) {
+        toasts.show("The new limits now apply to every pupil.", kind: :success)
+      }
     }
   >
     <h2>"Limits on walking"</h2>
@@ -103,8 +112,12 @@ view PeriodForm(saved: NoticeDays) {
   </form>
 }
 
+fn start_year(seen: Seen<Moment?>) -> Bool {
+  await looking_first.save(:start_year, shown => await Server.school_year.start(seen, shown))
+}
+
 view NewYear(next: NextYear) {
-  live decision = calls.deciding_on(next)
+  live decision = calls.deciding_on(next.last_started)
   live effect = "{next.gain_rides.with_noun("pupil", "pupils")} would gain a ride, and {next.lose_rides} would lose one."
 
   <div class="card stack">
@@ -124,8 +137,9 @@ view NewYear(next: NextYear) {
             detail: "{@effect} This can't be undone.",
             accept: "Add a year",
           ) {
-            await Server.school_year.start(@decision.seen)
-            toasts.show("Every pupil is a year older.", kind: :success)
+            if await start_year(@decision.seen) {
+              toasts.show("Every pupil is a year older.", kind: :success)
+            }
           }
         }
       >
@@ -160,6 +174,11 @@ view SchoolRow(school: ListedSchool, corners: List<MapCorner>) {
   </li>
 }
 
+fn save_school(id: Int, change: Edit<SchoolDetails>) -> Bool {
+  proposal = Proposal.edit_school(id, form_state.typed(change))
+  await looking_first.save(proposal, shown => await Server.schools.update(id, change, shown))
+}
+
 // This adds a school if it isn't given one.
 view SchoolDialog(school: ListedSchool?, corners: List<MapCorner>, on.close) {
   var draft = Draft.of(school?.details)
@@ -171,7 +190,7 @@ view SchoolDialog(school: ListedSchool?, corners: List<MapCorner>, on.close) {
       key={school?.id}
       on.submit={
         if school is some(saved) {
-          await Server.schools.update(saved.id, form)
+          if not await save_school(saved.id, form) { return }
         } else {
           _ = await Server.schools.add(form)
         }

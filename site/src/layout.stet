@@ -5,6 +5,7 @@ import router
 import widgets/dialog
 import widgets/toasts
 import ../../src/account
+import ./looking_first { LookDialog }
 import ./sign_in { SignInAgain }
 import ./wording
 
@@ -70,6 +71,7 @@ pub view Shell(children: view()) in Layout {
     <main class="flow">children()</main>
   </div>
   <dialog.ConfirmDialog/>
+  <LookDialog/>
   <toasts.ToastList/>
 }
 

@@ -1,12 +1,15 @@
 // The office's form for a pupil.
-import calls
+import calls { Edit }
 import editing { Draft }
+import form_state
 import router
 import widgets/dialog
 import widgets/toasts
+import ../../src/proposals { Proposal }
 import ../../src/pupils { PupilDetails }
 import ../../src/road_map { RoadMap }
 import ./corner_picker { CornerField }
+import ./looking_first
 import ./parts { Field }
 
 // This adds a pupil if it isn't given one.
@@ -24,6 +27,11 @@ pub view PupilDialog(id: Text?, saved: PupilDetails?, on.close) {
   }
 }
 
+fn save_pupil(id: Text, change: Edit<PupilDetails>) -> Bool {
+  proposal = Proposal.edit_pupil(id, form_state.typed(change))
+  await looking_first.save(proposal, shown => await Server.pupils.update(id, change, shown))
+}
+
 view PupilForm(id: Text?, saved: PupilDetails?, roads: RoadMap, on.close) {
   var draft = Draft.of(saved)
 
@@ -32,7 +40,7 @@ view PupilForm(id: Text?, saved: PupilDetails?, roads: RoadMap, on.close) {
     key={id}
     on.submit={
       if id is some(pupil_id) {
-        await Server.pupils.update(pupil_id, form)
+        if not await save_pupil(pupil_id, form) { return }
       } else {
         _ = await Server.pupils.add(form)
         form.reset()

@@ -1,16 +1,37 @@
 // The office's forms for a stretch.
-import calls
+import calls { Edit, Seen }
 import editing { Draft }
+import form_state
 import router
 import widgets/dialog
 import widgets/toasts
 import ../../share/distances
+import ../../src/proposals { Proposal }
 import ../../src/road_map { MapCorner, MapStretch }
 import ../../src/splitting
-import ../../src/stretches { StretchDetails }
+import ../../src/stretches { NewStretch, StretchDetails }
 import ./corner_picker { CornerPicker }
+import ./looking_first
 import ./parts { Field }
 import ./wording
+
+fn add_stretch(added: NewStretch) -> Bool {
+  await looking_first.save(:add_stretch(added), shown => {
+    _ = await Server.stretches.add(added.road, added.from, added.to, added.meters, shown)
+  })
+}
+
+fn save_stretch(id: Int, change: Edit<StretchDetails>) -> Bool {
+  proposal = Proposal.edit_stretch(id, form_state.typed(change))
+  await looking_first.save(proposal, shown => await Server.stretches.update(id, change, shown))
+}
+
+fn remove_stretch(id: Int, seen: Seen<StretchDetails>) -> Bool {
+  await looking_first.save(
+    :remove_stretch(id),
+    shown => await Server.stretches.remove(id, seen, shown),
+  )
+}
 
 // This stays open after a save, since roads are listed many at a time.
 pub view NewStretchDialog(corners: List<MapCorner>, on.close) {
@@ -18,7 +39,7 @@ pub view NewStretchDialog(corners: List<MapCorner>, on.close) {
     // allow(unchecked-edit): This only adds, and its fields start blank.
     <form
       on.submit={
-        _ = await Server.stretches.add(form)
+        if not await add_stretch(form) { return }
         form.reset()
         toasts.show("The stretch is on the map.", kind: :success)
         Window.focus("new-road")
@@ -102,19 +123,11 @@ view StretchEditor(id: Int, saved: StretchDetails, on.close) {
       accept: "Remove it",
       is_destructive: true,
     ) {
-      await Server.stretches.remove(id, @decision.seen)
-      router.push("/roads")
+      if await remove_stretch(id, @decision.seen) { router.push("/roads") }
     }
   }
 
-  <form
-    edits={edit @draft}
-    key={id}
-    on.submit={
-      await Server.stretches.update(id, form)
-      on.close()
-    }
-  >
+  <form edits={edit @draft} key={id} on.submit={if await save_stretch(id, form) { on.close() }}>
     <h2>"Edit this stretch"</h2>
     <Field label="Road" value={edit @draft.road} required/>
     <Field label="Length in meters" value={edit @draft.meters} inputmode="numeric" required/>

@@ -1,0 +1,44 @@
+// Trying an office change on a copy of the district, to show who it would affect.
+import server/backend { Now, ServerZone, User }
+import ../share/limits { Limits }
+import ./access
+import ./notices { day_of }
+import ./office_changes { Preview }
+import ./pupils { PupilDetails }
+import ./school_year
+import ./schools { SchoolDetails }
+import ./state { State }
+import ./stretches { NewStretch, StretchDetails }
+
+// Every change that could make a listed pupil start or stop qualifying.
+pub type Proposal =
+  | add_stretch(NewStretch)
+  | edit_stretch(Int, StretchDetails)
+  | remove_stretch(Int)
+  | set_limits(Limits)
+  | edit_school(Int, SchoolDetails)
+  | edit_pupil(Text, PupilDetails)
+  | start_year
+
+// allow(mass-assignment): Nothing here is saved.
+export query preview(
+  user: User,
+  db: State,
+  now: Now,
+  zone: ServerZone,
+  proposal: Proposal,
+) -> Preview {
+  access.permit(user, :keep_records)
+  var after = copy db
+  match proposal {
+    :add_stretch(added) => _ = stretches.insert(edit after, added)
+    :edit_stretch(id, details) => stretches.save(edit after, id, details)
+    :remove_stretch(id) => stretches.delete(edit after, id)
+    :set_limits(limits) => after.limits = limits
+    :edit_school(id, details) => schools.save(edit after, id, details)
+    :edit_pupil(id, details) => pupils.save(edit after, id, details)
+    :start_year => school_year.age_everyone(edit after, user)
+  }
+
+  office_changes.preview_of(db, office_changes.affected(db, after, user), day_of(now, zone))
+}

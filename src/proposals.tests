@@ -1,0 +1,171 @@
+import calls { Edit, Seen }
+import tasks
+import test_tabs { BrowserTab, css }
+import server/scenarios { checkpoint, wait }
+import ../share/limits { usual_limits }
+import ./main { play }
+import ./people { invited }
+import ./town { Town, notices_in, outcomes, wait_until }
+import ./village { add_pupil, look }
+
+with scenarios
+
+fn listed(tab: BrowserTab) -> List<Text> {
+  tab.texts(css(".look tbody td")).chunks(3).map(cells => cells.join(" | "))
+}
+
+const ada_stops = "Ada Bell | Bus, 1,601 m is too far | Walks 1,600 m"
+
+test "the office is shown who would stop qualifying, and again if that changes" with test_tabs {
+  play(() => {
+    Town { office, back_lane, .. } = town.build()
+    (other_officer, _) = invited("olly", :officer)
+    (tab, since) = (office.open_tab("/roads/{back_lane}"), checkpoint())
+    tab.click("Edit")
+    tab.type("Length in meters", "701")
+    tab.click("Save")
+    expect tab.count(css("dialog")) == 0 and outcomes(office) == [:too_far(1601), :walks(1601)]
+
+    tab.click("Edit")
+    tab.type("Length in meters", "700")
+    tab.click("Save")
+    expect listed(tab) == [ada_stops]
+    expect tab.texts(css(".look .summary")) == [
+      "0 pupils start qualifying for the bus, and 1 stops. Those who stop get notice, with the last day March 15, 2027.",
+    ]
+    tab.click("Cancel the change")
+    wait(1m)
+    expect outcomes(office) == [:too_far(1601), :walks(1601)] and notices_in(office) == ["", ""]
+    expect since.outgoing_calls("MAIL").is_empty()
+
+    tab.click("Save")
+    _ = add_pupil(other_officer, "Cy", 7, "Home", school: "Hill School")
+    wait(each(0s, 20s))  // The page may or may not have heard of him.
+    tab.click("Confirm the change")
+    expect tab.is_visible("Nothing was saved, because this has changed since you looked.")
+    expect listed(tab) == [ada_stops, "Cy | Bus, 1,601 m is too far | Walks 1,600 m"]
+    expect notices_in(office) == ["", "", ""]
+    tab.click("Confirm the change")
+    wait(1m)
+    expect tab.count(css("dialog")) == 0 and notices_in(office) == ["2027-03-15", "", "2027-03-15"]
+  })
+}
+
+type Screen = add_stretch | close_stretch | remove_stretch | limits | school | pupil | new_year
+
+test "every screen that could change a ride asks first, and can cancel" with test_tabs {
+  play(() => {
+    Town { office, home, park_road, ada, .. } = town.build()
+    _ = village.add_stretch(office, "Path", home, village.add_corner(office, "Pond"), 500)
+    screen = Screen.all[each(0..Screen.all.size)]
+    if screen is :new_year {
+      village.edit_pupil(office, ada, it => { it.age = 8 })
+    }
+
+    tab = office.open_tab(match screen {
+      :add_stretch => "/roads"
+      :close_stretch | :remove_stretch => "/roads/{park_road}"
+      :limits | :school | :new_year => "/district"
+      :pupil => "/pupils/{ada}"
+    })
+
+    ben_starts = "Ben Bell | Walks 1,800 m | Bus, no safe walk"
+    due = match screen {
+      :add_stretch => {
+        tab.click("Add a stretch")
+        for (field, text) in [("Road", "Cut"), ("From", "Pond"), ("To", "Gate")] {
+          tab.type(field, text)
+        }
+
+        tab.type("Length in meters", "500")
+        tab.click("Add")
+        "Ada Bell | Bus, 1,800 m is too far | Walks 1,000 m"
+      }
+      :close_stretch => {
+        for label in ["Edit", "Closed, so that no walk uses it", "Save"] { tab.click(label) }
+        ben_starts
+      }
+      :remove_stretch => {
+        for label in ["Edit", "Remove", "Remove it"] { tab.click(label) }
+        ben_starts
+      }
+      :limits => {
+        tab.type("Younger children may walk (meters)", "1800")
+        tab.click("Save the limits")
+        "Ada Bell | Bus, 1,800 m is too far | Walks 1,800 m"
+      }
+      :school | :pupil => {
+        tab.click(if screen is :school { "Edit Hill School" } else { "Edit" })
+        tab.type(if screen is :school { "Corner" } else { "Home corner" }, "Park")
+        tab.click("Save")
+        "Ada Bell | Bus, 1,800 m is too far | Walks 900 m"
+      }
+      :new_year => {
+        for label in ["Start a new year", "Add a year"] { tab.click(label) }
+        "Ada Bell | Bus, 1,800 m is too far | Walks 1,800 m"
+      }
+    }
+
+    expect listed(tab) == [due] and tab.has_text(css(".look"), "March 15") == (due != ben_starts)
+    confirms = each(true, false)
+    tab.click(if confirms { "Confirm the change" } else { "Cancel the change" })
+    expect (outcomes(office) != [:too_far(1800), :walks(1800)]) == confirms
+    expect tab.count(css(".look")) == 0 and tab.count(css(".form-error")) == 0
+  })
+}
+
+test "the list goes if the officer leaves its screen, and nothing is saved" with test_tabs {
+  play(() => {
+    office = town.build().office
+    tab = office.open_tab("/roads")
+    tab.click("District")
+    tab.type("Younger children may walk (meters)", "1800")
+    tab.click("Save the limits")
+    expect listed(tab).size == 1
+    tab.back()
+    expect tab.count(css(".look")) == 0 and notices_in(office) == ["", ""]
+  })
+}
+
+type Meanwhile = midnight | new_period | other_length | pupil_removed
+
+test "a change is refused without a look, or if its list or its last day has changed" {
+  play(() => {
+    Town { office, back_lane, ada, .. } = town.build()
+    raised = Limits { ..usual_limits, younger: 1800 }
+    change = Edit.of(usual_limits, raised)
+    expect office.send(Server.schools.set_limits(change)) fails e and e.code == "look_first"
+
+    shown = look(office, :set_limits(raised))
+    match Meanwhile.all[each(0..Meanwhile.all.size)] {
+      :midnight => wait_until("2027-03-02T00:00:00Z")
+      :new_period => village.set_period(office, 15)
+      :other_length => village.set_length(office, back_lane, 800)
+      :pupil_removed =>
+        office.send(Server.pupils.remove(ada, Seen.of(office.send(Server.pupils.details(ada)))))
+    }
+
+    expect office.send(Server.schools.set_limits(change, shown)) fails e and e.code == "look_first"
+    expect office.send(Server.schools.walking_limits()) == usual_limits
+    expect office.send(Server.schools.set_limits(change, look(office, :set_limits(raised))))
+      == raised
+  })
+}
+
+test "two changes that are harmless apart can't race past a look" {
+  set_time_limit(2m)
+  play(() => {
+    Town { office, back_lane, park_road, .. } = town.build()
+    shorter = [back_lane, park_road].map(id => {
+      was = office.send(Server.stretches.details(id))
+      office.new_call(Server.stretches.update(id, Edit.of(was, StretchDetails {
+        ..was,
+        meters: 750,
+      })))
+    })
+
+    replies = simulate(only: [], () => tasks.map_index(2, i => shorter[i].send()))
+    expect replies.map(reply => reply.status()).sorted() == [200, 400]
+    expect outcomes(office)[0] == :too_far(1650)
+  })
+}
