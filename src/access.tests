@@ -1,5 +1,6 @@
 import calls { Edit, Seen }
 import email { Email }
+import time
 import server/access_test { Customer }
 import server/scenarios { TestClient, anonymous }
 import server/two_worlds
@@ -10,8 +11,10 @@ import ./people { invited }
 import ./pupils { PupilDetails }
 import ./village { Village, add_pupil, parent_of }
 import ./challenges
+import ./notice_list { IfTold }
 import ./notices
 import ./pasting
+import ./proposals
 import ./reset
 import ./road_map
 import ./rulings
@@ -76,6 +79,33 @@ test "a parent can't tell that another family has a child on the register" with 
   })
 }
 
+test "a parent can't tell that another family's child is on notice" with scenarios {
+  set_time_limit(5m)
+  two_worlds.run(play, worlds => {
+    Village { office, mill_lane, .. } = village.build()
+    village.set_younger_limit(office, 1000)
+    (bo, _) = (parent_of(office, "bo", "Ben", 7, "Farm"), joined("ann"))
+    pupil = office.send(Server.pupils.add(ada()))
+    moved = PupilDetails { ..ada(), home: "Mill" }
+    moving = Server.pupils.update(
+      pupil,
+      Edit.of(ada(), moved),
+      village.look(office, :edit_pupil(pupil, moved)),
+    )
+    _ = worlds.secretly(
+      owner: office,
+      outsiders: [copy bo, anonymous()],
+      () => office.post_call(moving),
+    )
+
+    // Ben then gets a notice of his own, and a new corner gets the next public number.
+    village.set_younger_limit(office, 1600)
+    _ = village.add_corner(office, "Pond")
+    scenarios.wait(1m)
+    try_staff_writes(bo, stretch: mill_lane, pupil: pupil)
+  })
+}
+
 test "a parent can't tell that another has challenged a stretch" with scenarios {
   set_time_limit(5m)
   two_worlds.run(play, worlds => {
@@ -137,6 +167,7 @@ fn ada() -> PupilDetails {
 // came before the one of the caller's role would give it away.
 fn try_staff_writes(outsider: TestClient, stretch: Int, pupil: Str) {
   mill_lane = StretchDetails { road: "Mill Lane", meters: 700, is_closed: false }
+  if_told = IfTold { notice: "", last_day: time.Date { year: 2027, month: 3, day: 15 } }
   replies = [
     outsider.post_call(Server.rulings.make(stretch, Seen.of(""), :nobody, "A guess.")),
     outsider.post_call(Server.pupils.add(ada())),
@@ -152,6 +183,8 @@ fn try_staff_writes(outsider: TestClient, stretch: Int, pupil: Str) {
     })),
     outsider.post_call(Server.schools.set_limits(Edit.of(usual_limits, usual_limits))),
     outsider.post_call(Server.school_year.start(Seen.of(none))),
+    outsider.post_call(Server.notice_list.record_told(pupil, Seen.of(if_told))),
+    outsider.post_call(Server.proposals.preview(:edit_pupil(pupil, ada()))),
     outsider.post_call(Server.notices.set_period(Edit.of(14, 7))),
     outsider.post_call(Server.stretches.add("Road", 1, 2, 100)),
     outsider.post_call(Server.splitting.split(stretch, Seen.of(mill_lane), "Pond", 2, 100)),
@@ -165,7 +198,7 @@ const only_for_staff: List<Text> = [
   "/_calls/pasting/*", "/_calls/sample/*", "/_calls/rulings/make", "/_calls/pupils/*",
   "/_calls/results/everyone", "/_calls/stretches/*", "/_calls/schools/add",
   "/_calls/schools/update", "/_calls/schools/remove", "/_calls/schools/set_limits",
-  "/_calls/splitting/*", "/_calls/notices/*", "/_calls/proposals/*",
+  "/_calls/splitting/*", "/_calls/notices/*", "/_calls/notice_list/*", "/_calls/proposals/*",
 ]
 
 // These list what a role may use after `except`, so that a route that's added later is refused too.

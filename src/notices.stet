@@ -18,6 +18,12 @@ pub fn last_day_from(db: State, today: Date) -> Date {
   today.plus_days(db.notice_days) else panic("the clock is past the year 9999")
 }
 
+// A notice that's given again, or told in person, never gets an earlier last day.
+pub fn extended(db: State, last_day: Date, today: Date) -> Date {
+  from_today = last_day_from(db, today)
+  if last_day > from_today { last_day } else { from_today }
+}
+
 export query period(user: User, db: State) -> NoticeDays {
   access.permit(user, :keep_records)
   db.notice_days
@@ -56,20 +62,15 @@ pub fn follow(edit db: State, edit tx: Tx, shifts: [Shift], today: Date) {
   }
 }
 
-// One that's given afresh never has an earlier last day.
 pub fn give(edit db: State, id: Str, parents: [Text], notice_id: Str, now: Moment, today: Date) {
-  var last_day = last_day_from(db, today)
-  if db.notices.get(id) is some(earlier) and earlier.last_day > last_day {
-    last_day = earlier.last_day
-  }
-
+  last_day = extended(db, db.notices.get(id)?.last_day else today, today)
   db.notices.put(id, Notice { id: notice_id, given_at: now, last_day, telling: :untold(parents) })
 }
 
 // ## Telling the family
 
 // A letter that goes later than this would leave the family too little of their notice.
-const time_to_deliver = 72h
+pub fn is_too_late_to_mail(notice: Notice, now: Moment) -> Bool { now > notice.given_at + 72h }
 
 // Records that the relay has accepted or refused a notice for one address.
 pub fn note_delivery(
@@ -82,7 +83,7 @@ pub fn note_delivery(
 ) {
   notice = db.notices.get(id) else return
   :untold(awaited) = notice.telling else return
-  if notice.id != notice_id or now > notice.given_at + time_to_deliver { return }
+  if notice.id != notice_id or is_too_late_to_mail(notice, now) { return }
   telling: Telling = if is_accepted {
     :by_letter
   } else {

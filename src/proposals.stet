@@ -30,6 +30,8 @@ export query preview(
 ) -> Preview {
   access.permit(user, :keep_records)
   var after = copy db
+
+  // allow(lost-edit): This is a dry run.
   match proposal {
     :add_stretch(added) => _ = stretches.insert(edit after, added)
     :edit_stretch(id, details) => stretches.save(edit after, id, details)

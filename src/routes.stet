@@ -8,6 +8,7 @@ import ./challenges
 import ./corners
 import ./directions
 import ./letters
+import ./notice_list
 import ./notices
 import ./pasting
 import ./people
@@ -45,6 +46,7 @@ pub fn add(edit router: backend.Router) {
   splitting.add_routes(edit router)
   stretches.add_routes(edit router)
   directions.add_routes(edit router)
+  notice_list.add_routes(edit router)
   notices.add_routes(edit router)
   pasting.add_routes(edit router)
   people.add_routes(edit router)

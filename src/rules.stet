@@ -105,6 +105,12 @@ pub State is saved_state.Stored {
     )
     proved require kept_notice
 
+    kept_telling = tx.keeps_rule(
+      "a family is told once, by a letter in time or by the office in its own name",
+      families_are_told_once(before, after, user_id, tx.now, role),
+    )
+    proved require kept_telling
+
     if not tx.skips_proof {
       proved require if before.is_valid() { after.is_valid() }
     }
@@ -317,5 +323,23 @@ fn notices_are_given_in_full(before: State, after: State, time: Moment, role: Ro
     }
 
     role.may(:review) and notice.given_at == time and not notice.is_told()
+  })
+}
+
+fn families_are_told_once(
+  before: State,
+  after: State,
+  user_id: Str,
+  time: Moment,
+  role: Role,
+) -> Bool {
+  after.notices.all_changes(before.notices, (_, was, now) => {
+    (some(earlier), some(notice)) = (was, now) else return true
+    notice == earlier or match notice.telling {
+      :untold(_) => not earlier.is_told() or role.may(:review)
+      :by_letter => not earlier.is_told() and time <= notice.given_at + 72h
+      :in_person(officer) =>
+        not earlier.is_told() and role.may(:keep_records) and officer == user_id
+    }
   })
 }

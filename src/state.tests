@@ -315,6 +315,21 @@ test "a notice is given by staff, starts untold and is never shortened" (role: R
   expect is_allowed(role, db => db.notices.remove("ben")) == is_staff
 }
 
+test "a family is told once, by a letter in time or by the office in its own name" (role: Role) {
+  told_by_ann = Notice { ..notice_until(16), telling: :in_person("ann") }
+  expect is_allowed(role, db => db.notices.put("ben", told_by_ann)) == (role is :officer | :admin)
+  expect not is_allowed(role, user_id: "bo", db => db.notices.put("ben", told_by_ann))
+
+  (earlier, hours, is_fair) =
+    each((notice_until(15), 72, true), (notice_until(15), 73, false), (told_by_ann, 1, false))
+  var before = sample_state(), tx = saved_state.fake_tx("", Moment.epoch() + 1h * hours)
+  before.notices.put("ben", earlier)
+  var after = copy before
+  after.notices.put("ben", Notice { ..earlier, telling: :by_letter })
+  saved_state.run_rules(before, after, edit tx)
+  expect (tx.broken_rule is none) == is_fair
+}
+
 test "a notice is for a pupil on the register" {
   expect not is_allowed(:officer, db => db.notices.put("cy", notice_until(15)))
   expect not is_allowed(:officer, db => db.pupils.remove("ben"))

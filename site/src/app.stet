@@ -8,6 +8,7 @@ import ./case_screen
 import ./corners_screen
 import ./district_screen
 import ./home_screen
+import ./notices_screen
 import ./people_screen
 import ./pupils_screen
 import ./reset_screens

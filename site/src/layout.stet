@@ -45,6 +45,7 @@ pub view Shell(children: view()) in Layout {
         }
         <NavLink section="roads" href="/roads"><Icon name={icons.map}/>"Roads"</NavLink>
         if @me.powers.has(:keep_records) {
+          <NavLink section="notices" href="/notices"><Icon name={icons.mail}/>"Notices"</NavLink>
           <NavLink section="district" href="/district">
             <Icon name={icons.school}/>"District"
           </NavLink>

@@ -17,6 +17,7 @@ pub view Overview(keeps_records: Bool) {
   <h1>"The district today"</h1>
   if (@roads, @everyone, @queue) is (some(map), some(pupils), some(waiting)) {
     if not pupils.is_empty() {
+      if keeps_records { <Untold pupils={pupils}/> }
       <Totals pupils={pupils}/>
       <Waiting map={map} queue={waiting}/>
     } else if keeps_records {
@@ -26,6 +27,18 @@ pub view Overview(keeps_records: Bool) {
     }
   } else {
     <div class="skeleton" style.height="24rem"></div>
+  }
+}
+
+view Untold(pupils: List<PupilResult>) {
+  untold = pupils.count(it => it.notice is some(notice) and notice.last_day is none)
+
+  if untold > 0 {
+    <p class="alert warning">
+      <a href="/notices">
+        "{untold.with_noun("child on notice has", "children on notice have")} a family that hasn't been told"
+      </a>
+    </p>
   }
 }
 
