@@ -69,7 +69,7 @@ Families:
 - The office's changes are mailed in the same way, but only for rides lost and gained. The letter says what kind of change it was. Adding or removing a pupil sends nothing.
 - Any letter about a lost ride gives the last day. A notice that's cancelled by qualifying is a ride gained.
 - A letter is given up after three days, or at once if the relay refuses it.
-- A child who stops qualifying, by any change and however briefly they had qualified, keeps the bus on notice. The last day is the day of the change plus the period, in the server's time zone. They ride through that day, and then walk, with no further mail.
+- A child who stops qualifying, by any change and however briefly they had qualified, keeps the bus on notice. The last day is the day of the change plus the period, in the server's time zone. They ride through that day, and then walk, with no further mail. The server ends the notice at midnight, or as it next starts, and the child rides on for as long as that can't be saved.
 - The office sets the period, from 7 to 90 days. It starts at 14. A new period moves no running notice.
 - Qualifying again cancels a notice, and a later loss starts a new one. Removing the pupil ends it.
 - Adding, removing or replacing a parent's address gives a running notice afresh, to every address that's then on the record, with the later of the two last days. The family is untold again. Swapping the two addresses isn't a change.

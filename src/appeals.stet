@@ -2,8 +2,7 @@
 import codec
 import json { Json }
 import sha256
-import time { Date }
-import server/backend { Now, ServerZone, User }
+import server/backend { User }
 import ../share/hazards { Hazard }
 import ../share/measures { Walkers }
 import ../share/outcomes { Outcome }
@@ -11,7 +10,6 @@ import ../share/stakes { Stake }
 import ./access
 import ./access { registered }
 import ./account
-import ./notices { day_of }
 import ./previews
 import ./previews { after_ruling, foretells }
 import ./results
@@ -43,8 +41,8 @@ fn excerpt(whole: Submission) -> Excerpt {
 }
 
 // The stretches that have a challenge waiting, starting with the one that has waited longest.
-export query waiting(user: User, db: State, now: Now, zone: ServerZone) -> List<Appeal> {
-  on_foot = walkers_by_stretch(db, user, day_of(now, zone))
+export query waiting(user: User, db: State) -> List<Appeal> {
+  on_foot = walkers_by_stretch(db, user)
   var queue = List<Appeal>()
   for saved in db.stretches.all().values() {
     challenges = submissions(db, user, saved).filter(it => it.is_waiting)
@@ -60,9 +58,8 @@ export query waiting(user: User, db: State, now: Now, zone: ServerZone) -> List<
   queue.sorted_by(appeal => appeal.oldest.made_at)
 }
 
-fn walkers_by_stretch(db: State, user: User, today: Date) -> Map<Int, Int> {
-  pupils = access.all_pupils(db, user).filter(it => notices.running_for(db, it.0, today) is none)
-  trips = results.trips_of(db, pupils)
+fn walkers_by_stretch(db: State, user: User) -> Map<Int, Int> {
+  trips = results.trips_of(db, access.all_pupils(db, user).filter(it => not db.notices.has(it.0)))
   var counts = Map<Int, Int>()
   for plan in rides.plan_all(db.stretches.all().values(), db.limits, trips) {
     for id in plan.walked { counts.get_or_insert(id, 0) += 1 }
@@ -96,14 +93,14 @@ pub data Case {
 
 // Whether the list has everyone whose result any ruling on the stretch could change, each with
 // their result today and the one that each ruling would give them.
-pub spec fn is_whole_story(db: State, today: Date, stretch_id: Int, listed: [Dependent]) -> Bool {
-  (every it in listed { is_foretold(db, today, stretch_id, it) }) and every id: Text {
+pub spec fn is_whole_story(db: State, stretch_id: Int, listed: [Dependent]) -> Bool {
+  (every it in listed { is_foretold(db, stretch_id, it) }) and every id: Text {
     listed.any(it => it.pupil.id == id) or is_unaffected(db, stretch_id, id)
   }
 }
 
-pub spec fn is_foretold(db: State, today: Date, stretch_id: Int, listed: Dependent) -> Bool {
-  results.is_right(db, today, listed.pupil)
+pub spec fn is_foretold(db: State, stretch_id: Int, listed: Dependent) -> Bool {
+  results.is_right(db, listed.pupil)
     and results.trip_by_id(db, listed.pupil.id) is some(trip)
     and foretells(listed.stake, db.roads(), db.limits, stretch_id, trip)
 }
@@ -117,11 +114,9 @@ pub spec fn is_unaffected(db: State, stretch_id: Int, id: Str) -> Bool {
   }
 }
 
-export query case_for(user: User, db: State, now: Now, zone: ServerZone, stretch_id: Int) -> Case {
+export query case_for(user: User, db: State, stretch_id: Int) -> Case {
   claim succeeds == (access.is_staff(user) and db.stretches.row(stretch_id) is not none)
-  claim if succeeds and db.is_valid() {
-    is_whole_story(db, day_of(now, zone), stretch_id, result.dependents)
-  }
+  claim if succeeds and db.is_valid() { is_whole_story(db, stretch_id, result.dependents) }
 
   // The fingerprint is a hash of what's sent with it, and leaves out no pupil's stake.
   claim if succeeds {
@@ -133,16 +128,16 @@ export query case_for(user: User, db: State, now: Now, zone: ServerZone, stretch
     })
   }
 
-  build_case(db, user, day_of(now, zone), stretch_id)
+  build_case(db, user, stretch_id)
 }
 
-pub fn build_case(db: State, user: User, today: Date, stretch_id: Int) -> Case {
+pub fn build_case(db: State, user: User, stretch_id: Int) -> Case {
   claim succeeds == (access.is_staff(user) and db.stretches.row(stretch_id) is not none)
-  claim if succeeds and db.is_valid() { is_whole_story(db, today, stretch_id, result.dependents) }
+  claim if succeeds and db.is_valid() { is_whole_story(db, stretch_id, result.dependents) }
 
   access.permit(user, :review)
   saved = stretches.find(db, stretch_id)
-  (challenges, dependents) = (submissions(db, user, saved), dependents_on(db, user, today, saved))
+  (challenges, dependents) = (submissions(db, user, saved), dependents_on(db, user, saved))
   fingerprint = fingerprint_of(saved, challenges, dependents)
   refusal = access.ruling_refusal(db, user, stretch_id).map(it => Text(it))
   Case { stretch: road_map.stretch(db, saved), challenges, dependents, fingerprint, refusal }
@@ -169,10 +164,10 @@ fn submissions(db: State, user: User, stretch: Stretch) -> List<Submission> {
   found.sorted_by(it => it.made_at)
 }
 
-fn dependents_on(db: State, user: User, today: Date, stretch: Stretch) -> List<Dependent> {
+fn dependents_on(db: State, user: User, stretch: Stretch) -> List<Dependent> {
   claim succeeds == access.is_staff(user)
   claim if succeeds and db.is_valid() and db.stretches.row(stretch.id) == stretch {
-    is_whole_story(db, today, stretch.id, result)
+    is_whole_story(db, stretch.id, result)
   }
 
   pupils = access.all_pupils(db, user)
@@ -185,7 +180,7 @@ fn dependents_on(db: State, user: User, today: Date, stretch: Stretch) -> List<D
   var found = List<Dependent>()
   for at, stake in previews.stakes_in(db.stretches.all().values(), db.limits, stretch.id, trips) {
     invariant if is_saved {
-      every it in found { is_foretold(db, today, stretch.id, it) }
+      every it in found { is_foretold(db, stretch.id, it) }
     }
 
     invariant if is_saved {
@@ -195,11 +190,11 @@ fn dependents_on(db: State, user: User, today: Date, stretch: Stretch) -> List<D
     }
 
     (id, pupil) = pupils[at]
-    outcome = stake.under(stretch.walkers)
+    today = stake.under(stretch.walkers)
     prove results.trip_by_id(db, id) == trips[at]
-    prove if is_saved { is_due(db.roads(), db.limits, trips[at], outcome) }
+    prove if is_saved { is_due(db.roads(), db.limits, trips[at], today) }
     if stake.if_allowed == stake.if_barred { continue }
-    found.push(Dependent { pupil: results.describe(db, today, id, pupil, outcome), stake })
+    found.push(Dependent { pupil: results.describe(db, id, pupil, today), stake })
   }
 
   found

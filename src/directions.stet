@@ -1,7 +1,6 @@
 // One pupil's walk, step by step, and the reason that it isn't shorter.
-import server/backend { Now, ServerZone, User }
+import server/backend { User }
 import ./access
-import ./notices { day_of }
 import ./results
 import ./results { PupilResult }
 import ./rides
@@ -17,10 +16,10 @@ import ./walks { Search, is_safe_walk, length }
 // most direct way that this pupil may not walk.
 pub data Directions { result: PupilResult, steps: List<MapStretch>, avoided: List<MapStretch> }
 
-export query for_pupil(user: User, db: State, now: Now, zone: ServerZone, id: Text) -> Directions {
+export query for_pupil(user: User, db: State, id: Text) -> Directions {
   claim succeeds == access.may_see(db, user, id)
   claim if succeeds {
-    result.result.id == id and results.is_right(db, day_of(now, zone), result.result)
+    result.result.id == id and results.is_right(db, result.result)
   }
 
   // The steps lead from home to school, and add up to the length that the result gives.
@@ -52,7 +51,7 @@ export query for_pupil(user: User, db: State, now: Now, zone: ServerZone, id: Te
   (map, trip) = (db.stretches.all().values(), results.trip_of(db, pupil))
   plan = rides.plan(Search(map, trip.age, trip.school), db.limits, trip.home)
   Directions {
-    result: results.describe(db, day_of(now, zone), id, pupil, plan.outcome),
+    result: results.describe(db, id, pupil, plan.outcome),
     steps: in_walking_order(db, trip, plan.steps),
     avoided: avoided(db, map, trip, plan.outcome.meters()),
   }

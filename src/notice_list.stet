@@ -25,8 +25,7 @@ export query running(user: User, db: State, now: Now, zone: ServerZone) -> List<
   access.permit(user, :keep_records)
   today = day_of(now, zone)
   var found = List<ListedNotice>()
-  for id in db.notices.all().keys() {
-    notice = notices.running_for(db, id, today) else continue
+  for (id, notice) in db.notices.all().to_list() {
     pupil = access.pupil(db, user, id)
     standing: Standing = match notice.telling {
       :untold(awaited) =>
@@ -67,8 +66,7 @@ export mutation record_told(
 ) {
   access.permit(user, :keep_records)
   today = day_of(tx.now, zone)
-  notice =
-    notices.running_for(db, id, today) else fail calls.not_found("That pupil isn't on notice.")
+  notice = db.notices.get(id) else fail calls.not_found("That pupil isn't on notice.")
   if notice.is_told() { fail calls.invalid("That family has already been told.") }
   due = if_told(db, notice, today)
   seen.check_unchanged(

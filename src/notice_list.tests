@@ -67,7 +67,7 @@ test "a child with no address rides until an officer has told the family" with t
     wait_until("2027-04-03T23:59:00Z")
     admin = signed_in("admin")  // The first session has ended.
     expect notices_in(admin) == ["", "", "2027-04-03"]
-    wait(1m)
+    wait_until("2027-04-04T00:00:00.100Z")
     expect notices_in(admin) == ["", "", ""] and admin.send(Server.notice_list.running()).is_empty()
   })
 }

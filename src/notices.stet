@@ -1,13 +1,16 @@
 // The notice that a family gets before their child's bus stops.
 import calls { Edit }
+import logging
 import time { Date }
 import server/backend { ServerZone, Tx, User }
+import server/jobs
+import server/rules
 import ../share/measures { NoticeDays }
 import ../share/outcomes { OnNotice }
 import ./access
 import ./rows { Notice, Telling }
 import ./shifts { Shift }
-import ./state { State }
+import ./state { database, State }
 
 // ## Days
 
@@ -37,14 +40,9 @@ export mutation set_period(user: User, edit db: State, change: Edit<NoticeDays>)
 
 // ## Who is on notice
 
-pub fn running_for(db: State, id: Str, today: Date) -> Notice? {
-  notice = try db.notices.get(id)
-  if notice.is_told() and today > notice.last_day { none } else { notice }
-}
-
 // As much of a pupil's notice as goes with their result.
-pub fn shown_for(db: State, id: Str, today: Date) -> OnNotice? {
-  notice = try running_for(db, id, today)
+pub fn shown_for(db: State, id: Str) -> OnNotice? {
+  notice = try db.notices.get(id)
   OnNotice { last_day: if notice.is_told() { notice.last_day } else { none } }
 }
 
@@ -91,4 +89,27 @@ pub fn note_delivery(
   }
 
   db.notices.put(id, Notice { ..notice, telling })
+}
+
+// ## Ending notice
+// A result doesn't look at the clock, since every open screen would then have to work its results
+// out again every two seconds. So a notice is removed when its time is up.
+
+pub fn end_each_midnight() {
+  zone = backend.server_zone() catch e { panic("the server started, so it has a zone: {e}") }
+  jobs.daily(database, "end notices", zone, (db, tx) => end_due(edit db, day_of(tx.now, zone)))
+}
+
+// Call this before serving, for any midnight that the server was stopped over.
+pub fn end_overdue() {
+  zone = backend.server_zone()
+  database.change(rules.no_caller(), (db, tx) => end_due(edit db, day_of(tx.now, zone))) catch e {
+    logging.warn("notices that have run out weren't ended yet: {e}")
+  }
+}
+
+fn end_due(edit db: State, today: Date) {
+  for (id, notice) in db.notices.all().to_list() {
+    if notice.is_told() and today > notice.last_day { db.notices.remove(id) }
+  }
 }

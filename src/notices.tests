@@ -63,12 +63,12 @@ test "a ruling's letter gives the last day, and the child rides through that day
       "Because of this, a child of yours has a different route to walk.",
     ]
 
-    wait_until("2027-03-15T23:59:00{offset}")
+    wait_until("2027-03-15T23:59:59{offset}")
     expect outcomes(office) == [:walks(1000), :walks(1000)]
     expect notices_in(office) == ["2027-03-15", ""]
     is_stopped = each(false, true)
     if is_stopped { kill() }
-    wait_until("2027-03-16T00:00:00{offset}")
+    wait_until("2027-03-16T00:00:00.100{offset}")  // Ending it is a save, which takes a moment.
     if is_stopped { start([]) }
     expect notices_in(office) == ["", ""]
     wait(24h)
@@ -168,5 +168,33 @@ test "staff count a child on notice as a rider, and a case goes by who qualifies
       "Walks 1,000 m | Walks 1,800 m | Walks farther",
     ]
     expect tab.has_text(css("main"), "A child who loses a ride gets notice")
+  })
+}
+
+test "a screen that's left open takes the child off the bus at the district's midnight"
+    with test_tabs {
+  play(() => {
+    start(["TZ=EST5"])
+    Town { office, member, highway, .. } = town.build()
+    rule(member, highway, :any_age)
+    wait_until("2027-03-15T23:59:00-05:00")
+    (register, list) = (office.open_tab("/pupils"), office.open_tab("/notices"))
+    expect register.is_visible("1 of 2 pupils on the bus") and list.is_visible("Ada Bell")
+    wait_until("2027-03-16T00:00:15-05:00")
+    expect register.is_visible("0 of 2 pupils on the bus")
+      and list.is_visible("Nobody is on notice.")
+  })
+}
+
+test "a notice that ran out while the disk was full ends once that's mended" {
+  play(() => {
+    Town { office, member, highway, .. } = town.build()
+    rule(member, highway, :any_age)
+    wait_until("2027-03-15T23:59:00Z")
+    scenarios.set_disk_fault(:full)
+    wait(5m)
+    scenarios.set_disk_fault(:ok)
+    wait(2m)
+    expect notices_in(office) == ["", ""]
   })
 }

@@ -33,7 +33,7 @@ pub fn preview_of(before: State, changed: [Shift], today: Date) -> Preview {
   pupils = changed.map(it => Affected {
     id: it.id,
     name: it.pupil.name,
-    is_on_notice: notices.running_for(before, it.id, today) is not none,
+    is_on_notice: before.notices.has(it.id),
     before: it.before,
     after: it.after,
   })

@@ -210,7 +210,7 @@ test "a new address hears once of a ride that the same edit takes or gives, and 
       expect since.outgoing_calls("MAIL").size == 1
     }
 
-    wait_until("2027-03-16T00:00:00Z")
+    wait_until("2027-03-16T00:00:00.100Z")
     since = checkpoint()
     edit_pupil(office, ada, it => { it.parent = Email.read("eve@example.com") })
     wait(1m)

@@ -3,7 +3,7 @@
 // between.
 import calls { CallError, Seen }
 import error
-import server/backend { Now, ServerZone, Tx, User }
+import server/backend { Tx, User }
 import server/private_rows { Private }
 import ../share/hazards { Hazard }
 import ../share/limits { Limits }
@@ -100,38 +100,26 @@ pub fn public_record_hides(
   proof_only(identical(before, after))
 }
 
-pub fn directions_hide(
-  secret: Secret,
-  user: User,
-  db: State,
-  now: Now,
-  zone: ServerZone,
-  id: Text,
-) -> ProofOnly<Bool> fails nothing {
+pub fn directions_hide(secret: Secret, user: User, db: State, id: Text) -> ProofOnly<Bool>
+    fails nothing {
   claim result
 
   other = changed(db, secret)
-  before = answer(() => directions.for_pupil(user, db, now, zone, id))
-  after = answer(() => directions.for_pupil(user, other, now, zone, id))
+  before = answer(() => directions.for_pupil(user, db, id))
+  after = answer(() => directions.for_pupil(user, other, id))
   proof_only(if is_kept_from(user, db, other, secret) { identical(before, after) })
 }
 
 // A proof can't compare two walks of a table that has changed. So this leaves out another family's
 // child, and `challenges.mine` has no proof here. Those two queries claim just which rows they
 // send, and access.tests looks for any other difference.
-pub fn own_children_hide(
-  secret: Secret,
-  user: User,
-  db: State,
-  now: Now,
-  zone: ServerZone,
-) -> ProofOnly<Bool> fails nothing {
+pub fn own_children_hide(secret: Secret, user: User, db: State) -> ProofOnly<Bool> fails nothing {
   claim result
 
   if secret is :pupil(_, _) { return proof_only(true) }
   other = changed(db, secret)
-  before = answer(() => results.my_children(user, db, now, zone))
-  after = answer(() => results.my_children(user, other, now, zone))
+  before = answer(() => results.my_children(user, db))
+  after = answer(() => results.my_children(user, other))
   proof_only(if is_kept_from(user, db, other, secret) { identical(before, after) })
 }
 

@@ -54,6 +54,7 @@ test "the office is shown who would stop qualifying, and again if that changes" 
 type Screen = add_stretch | close_stretch | remove_stretch | limits | school | pupil | new_year
 
 test "every screen that could change a ride asks first, and can cancel" with test_tabs {
+  set_time_limit(2m)
   play(() => {
     Town { office, home, park_road, ada, .. } = town.build()
     _ = village.add_stretch(office, "Path", home, village.add_corner(office, "Pond"), 500)

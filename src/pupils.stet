@@ -55,7 +55,7 @@ export mutation update(
   settle(before, edit db, edit tx, user, today, shown, done)
 
   // Whoever was told may not be the family now.
-  stays_on_notice = notices.running_for(before, id, today) is not none and db.notices.has(id)
+  stays_on_notice = before.notices.has(id) and db.notices.has(id)
   if stays_on_notice and was.parents.sorted() != pupil.parents.sorted() {
     notices.give(edit db, id, pupil.parents, tx.new_id(), tx.now, today)
     letters.announce_change(db, edit tx, done, news.of_fresh_notice(id, pupil.parents))

@@ -1,10 +1,9 @@
 // Each pupil's result, for those who may see it.
-import time { Date }
-import server/backend { Now, ServerZone, User }
+import server/backend { User }
 import ../share/outcomes { OnNotice, Outcome }
 import ./access
 import ./access { is_own_child, is_staff, registered }
-import ./notices { day_of }
+import ./notices
 import ./rides
 import ./rides { Trip, is_due, is_owed_ride }
 import ./road_map
@@ -24,11 +23,11 @@ pub data PupilResult {
 }
 
 // Whether `shown` is true of the pupil who has its id, on the map as it's saved.
-pub spec fn is_right(db: State, today: Date, shown: PupilResult) -> Bool {
+pub spec fn is_right(db: State, shown: PupilResult) -> Bool {
   registered(db, shown.id) is some(pupil)
     and describes(db, pupil, shown)
     and is_due_to(db, shown.id, shown.outcome)
-    and shown.notice == notices.shown_for(db, shown.id, today)
+    and shown.notice == notices.shown_for(db, shown.id)
 }
 
 spec fn describes(db: State, pupil: Pupil, shown: PupilResult) -> Bool {
@@ -53,42 +52,37 @@ pub spec fn qualifies(db: State, id: Str) -> Bool? {
   is_owed_ride(db.roads(), db.limits, try trip_by_id(db, id))
 }
 
-export query everyone(user: User, db: State, now: Now, zone: ServerZone) -> List<PupilResult> {
+export query everyone(user: User, db: State) -> List<PupilResult> {
   claim succeeds == is_staff(user)
   claim if succeeds {
     result.map(it => it.id) == db.pupils.entries().map(it => it.0)
   }
 
   claim if succeeds {
-    every shown in result { is_right(db, day_of(now, zone), shown) }
+    every shown in result { is_right(db, shown) }
   }
 
-  of_each(db, day_of(now, zone), access.all_pupils(db, user))
+  of_each(db, access.all_pupils(db, user))
 }
 
-export query my_children(user: User, db: State, now: Now, zone: ServerZone) -> List<PupilResult> {
-  claim succeeds and every shown in result {
-    is_own_child(db, user, shown.id) and is_right(db, day_of(now, zone), shown)
-  }
-
+export query my_children(user: User, db: State) -> List<PupilResult> {
+  claim succeeds
+    and every shown in result { is_own_child(db, user, shown.id) and is_right(db, shown) }
   claim succeeds and every id: Text {
     if is_own_child(db, user, id) { result.any(it => it.id == id) }
   }
 
-  of_each(db, day_of(now, zone), access.own_children(db, user))
+  of_each(db, access.own_children(db, user))
 }
 
-pub fn of_each(db: State, today: Date, pupils: [(Text, Pupil)]) -> List<PupilResult> {
+pub fn of_each(db: State, pupils: [(Text, Pupil)]) -> List<PupilResult> {
   proved require every (id, pupil) in pupils { registered(db, id) == pupil }
   claim result.map(it => it.id) == pupils.map(it => it.0)
-  claim every shown in result { is_right(db, today, shown) }
+  claim every shown in result { is_right(db, shown) }
 
   plans = rides.plan_all(db.stretches.all().values(), db.limits, trips_of(db, pupils))
   var found = List<PupilResult>()
-  for at, (id, pupil) in pupils {
-    found.push(describe(db, today, id, pupil, plans[at].outcome))
-  }
-
+  for at, (id, pupil) in pupils { found.push(describe(db, id, pupil, plans[at].outcome)) }
   found
 }
 
@@ -106,9 +100,9 @@ pub fn trip_of(db: State, pupil: Pupil) -> Trip {
   Trip { age: pupil.age, home: pupil.home, school: school.corner }
 }
 
-pub fn describe(db: State, today: Date, id: Str, pupil: Pupil, outcome: Outcome) -> PupilResult {
+pub fn describe(db: State, id: Str, pupil: Pupil, outcome: Outcome) -> PupilResult {
   claim result.id == id and result.outcome == outcome and describes(db, pupil, result)
-  claim result.notice == notices.shown_for(db, id, today)
+  claim result.notice == notices.shown_for(db, id)
 
   PupilResult {
     id,
@@ -118,6 +112,6 @@ pub fn describe(db: State, today: Date, id: Str, pupil: Pupil, outcome: Outcome)
     school: road_map.school(db, pupil.school),
     limit: db.limits.at(pupil.age),
     outcome,
-    notice: notices.shown_for(db, id, today),
+    notice: notices.shown_for(db, id),
   }
 }

@@ -58,6 +58,7 @@ pub fn add(edit router: backend.Router) {
   router.background(() => account_mail.send_codes(database))
   router.background(() => account_mail.send_links(database))
   router.background(() => letters.send())
+  router.background(() => notices.end_each_midnight())
 }
 
 // Says who sent each request.

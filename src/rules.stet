@@ -313,7 +313,7 @@ fn no_own_challenge_is_answered(before: State, after: State, user_id: Str) -> Bo
 
 // ## Notices
 
-// A job may tidy away a notice once its family has been told, but never one that's untold.
+// A job may end a notice once its family has been told, but never one that's untold.
 fn notices_are_given_in_full(before: State, after: State, time: Moment, role: Role) -> Bool {
   after.notices.all_changes(before.notices, (_, was, now) => {
     notice = now else return role.may(:review) or was?.is_told() == true

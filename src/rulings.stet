@@ -1,6 +1,5 @@
 // Making a ruling, and the public record of them.
 import calls { Seen }
-import time { Date }
 import server/backend { ServerZone, Tx, User }
 import ../share/measures { Age, Reason, Walkers }
 import ../share/outcomes { Outcome }
@@ -36,18 +35,16 @@ export mutation make(
   walkers: Walkers,
   reason: Reason,
 ) {
-  claim if appeals.case_for(user, old db, tx.now, zone, stretch_id) returns shown {
+  claim if appeals.case_for(user, old db, stretch_id) returns shown {
     succeeds == (seen.value == shown.fingerprint and may_rule(old db, user, stretch_id, walkers))
   }
 
-  claim if succeeds {
-    appeals.case_for(user, old db, tx.now, zone, stretch_id) returns _
-  }
+  claim if succeeds { appeals.case_for(user, old db, stretch_id) returns _ }
 
   // The harm: a ruling changes a child's result in a way that the case didn't show.
   claim if succeeds
       and (old db).is_valid()
-      and appeals.case_for(user, old db, tx.now, zone, stretch_id) returns shown {
+      and appeals.case_for(user, old db, stretch_id) returns shown {
     went_as_shown(old db, db, shown.dependents, walkers)
   }
 
@@ -65,8 +62,7 @@ export mutation make(
     )
   }
 
-  today = day_of(tx.now, zone)
-  case = appeals.build_case(db, user, today, stretch_id)
+  case = appeals.build_case(db, user, stretch_id)
   seen.check_unchanged(
     case.fingerprint,
     message: "This case has changed since you read it. Check who it affects, and rule again.",
@@ -82,11 +78,11 @@ export mutation make(
       are_alike(after_ruling(before.roads(), stretch_id, walkers), db.roads(), age)
     }
 
-    the_case_comes_true(old db, db, today, stretch_id, case.dependents, walkers)
+    the_case_comes_true(old db, db, stretch_id, case.dependents, walkers)
   }
 
   changed = shifts.between(before, db, user)
-  notices.follow(edit db, edit tx, changed, today)
+  notices.follow(edit db, edit tx, changed, day_of(tx.now, zone))
   letters.announce_ruling(db, edit tx, changed, ruled)
 }
 
@@ -111,14 +107,13 @@ spec fn went_as_shown(before: State, after: State, listed: [Dependent], walkers:
 proof fn the_case_comes_true(
   before: State,
   after: State,
-  today: Date,
   stretch_id: Int,
   listed: [Dependent],
   walkers: Walkers,
 ) {
   spec foreseen = after_ruling(before.roads(), stretch_id, walkers)
 
-  require appeals.is_whole_story(before, today, stretch_id, listed)
+  require appeals.is_whole_story(before, stretch_id, listed)
   require identical(after.pupils, before.pupils) and identical(after.schools, before.schools)
   require after.limits == before.limits
   require every age: Age { are_alike(foreseen, after.roads(), age) }

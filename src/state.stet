@@ -34,7 +34,7 @@ pub type State {
   pub readonly rulings: store.Table<RulingKey, Ruling> = store.Table(),
   pub year_started: Moment? = none,  // when every pupil was last made a year older
 
-  // By the pupil's id. One that has run out may still be here, so ask `notices.running_for`.
+  // Those that are running, by the pupil's id.
   pub notices: store.Table<Text, Notice> = store.Table(),
 
   // Only access.stet can look inside these. A pupil may have two parents, so is their own owner.
