@@ -1,25 +1,30 @@
 // Plays a drawn history through the real server, and through plain_district.tests. After each step,
 // what each person is sent has to agree with the plain district.
-import calls { Edit, Seen }
+import calls { CallError, Edit, Seen }
 import email { Email }
-import server/scenarios { Checkpoint, TestClient, checkpoint, kill, start, wait }
+import time { Date }
+import zone
+import server/scenarios { Checkpoint, TestClient, checkpoint, kill, set_peer, start, wait }
 import ../share/limits { Limits }
-import ../share/measures { Name, Walkers }
+import ../share/measures { Name, NoticeDays, Walkers }
+import ../share/outcomes { Outcome }
 import ./account { joined, signed_in }
 import ./appeals { Case }
 import ./challenges
 import ./directions { Directions }
 import ./letters { letter_to }
 import ./main { play }
+import ./notice_list { IfTold }
 import ./people { invited }
-import ./plain_district { Challenge, Child, District, Person, Road }
+import ./plain_district { Challenge, Child, District, Notice, Person, Road }
+import ./proposals { Proposal }
 import ./pupils { PupilDetails }
 import ./results { PupilResult }
 import ./rulings
 import ./school_year
 import ./schools { SchoolDetails }
-import ./stretches { StretchDetails }
-import ./village { look }
+import ./stretches { NewStretch, StretchDetails }
+import ./village
 import ./corners
 import ./road_map
 
@@ -47,6 +52,19 @@ table Distance   | meters: Int {
   zero           | 0
 }
 
+// A notice often ends just before or just after a pause.
+table Period | days: NoticeDays {
+  a_week     | 7
+  eight_days | 8
+  two_weeks  | 14
+}
+
+table Pause  | days: Int {
+  a_week     | 7
+  a_day      | 1
+  eight_days | 8
+}
+
 data DrawnSplit { road: Pick, is_from_far_end: Bool, distance: Distance, moves_in: Pick }
 
 data DrawnRoad { from: Corner, to: Corner, blocks: Blocks, name: Spelling }
@@ -55,7 +73,7 @@ data DrawnChild {
   age: NearNine,
   home: Corner,
   school: School,
-  parent: Person,
+  parent: Person?,
   other_parent: Person?,
 }
 
@@ -71,6 +89,10 @@ type Step =
   | set_limits(younger: Blocks, older_from: NearNine, older: Blocks)
   | new_year
   | restart
+  | set_period(Period)
+  | pause(Pause, is_stopped: Bool)
+  | set_relay(refuses: Bool)
+  | record_told(Pick)
   | challenge(Person, Pick)
   | withdraw(Person, Pick)
   | read_case(Pick)
@@ -114,7 +136,6 @@ test "after any history, everyone is sent what a plain district would send them"
     desk.take_step(:read_case(0))
     for step in steps {
       desk.take_step(step)
-      wait(1m)  // Its letters go.
       desk.check_all()
     }
   })
@@ -169,6 +190,65 @@ test "whoever lives where, each family's letter has just its news" (
       desk.take_step(:rule(if parent is :mo { :nell } else { :mo }, 0, verdict))
     }
   })
+}
+
+type NoticeStep =
+  | set_limits(Blocks)
+  | edit_child(Pick, DrawnChild)
+  | rule(Verdict)
+  | set_period(Period)
+  | pause(Pause, is_stopped: Bool)
+  | set_relay(refuses: Bool)
+  | record_told(Pick)
+
+// A history seldom sees a notice through to its end. Here everyone with a walk starts on notice.
+test "whatever happens during a notice, the bus only stops once a told family's last day has passed" (
+  children: [DrawnChild; 5],
+  relay_refuses: Bool,
+  steps: [NoticeStep; 12],
+) with scenarios {
+  set_time_limit(5m)
+  play(() => {
+    var desk = open_desk()
+    for (from, to, blocks) in [(0, 1, 1), (0, 2, 2), (2, 1, 2), (3, 1, 2), (4, 0, 2)] {
+      desk.add_road(DrawnRoad { from, to, blocks, name: :usual })
+    }
+
+    desk.set_limits(1, 9, 1)
+    for child in children { desk.add_child(child) }
+    desk.take_step(:set_relay(relay_refuses))
+    desk.set_limits(4, 9, 4)
+    for step in steps {
+      register = desk.office.send(Server.results.everyone())
+      desk.take_step(match step {
+        :set_limits(blocks) => :set_limits(blocks, 9, 4)
+        :edit_child(pick, drawn) => :edit_child(pick, drawn)
+        :rule(verdict) => :rule(:mo, 0, verdict)
+        :set_period(period) => :set_period(period)
+        :pause(pause, is_stopped) => :pause(pause, is_stopped)
+        :set_relay(refuses) => :set_relay(refuses)
+        :record_told(pick) => :record_told(pick)
+      })
+
+      desk.check_results()
+      desk.check_notices()
+
+      // The harm, judged only by what the office is sent.
+      for at, now in desk.office.send(Server.results.everyone()) {
+        if gets_bus(register[at]) and not gets_bus(now) {
+          expect register[at].notice?.last_day is some(day) and day < date_of(desk.plain.today)
+        }
+      }
+    }
+  })
+}
+
+fn gets_bus(pupil: PupilResult) -> Bool {
+  pupil.outcome is not :walks(_) or pupil.notice is not none
+}
+
+fn date_of(day: Int) -> Date {
+  Date { year: 2027, month: 3, day: 1 }.plus_days(day) else panic("a history is short")
 }
 
 // Three roads of one name seldom meet in a history, so this tries every road that could be added to
@@ -227,6 +307,16 @@ fn Desk.take_step(edit self, step: Step) {
       kill()
       start([])
     }
+    :set_period(period) => {
+      village.set_period(@office, period.days)
+      @plain.period = period.days
+    }
+    :pause(pause, is_stopped) => @pause(pause.days, is_stopped)
+    :set_relay(refuses) => {
+      set_peer("smtp", if refuses { :status(550) } else { :ok }, optional: true)
+      @plain.relay_refuses = refuses
+    }
+    :record_told(pick) => if children > 0 { @record_told(pick % children) }
     :challenge(person, pick) => if roads > 0 { @challenge(person, pick % roads) }
     :withdraw(person, pick) => if roads > 0 { @withdraw(person, pick % roads) }
     :read_case(pick) => if roads > 0 { @reading = @read_case(pick % roads) }
@@ -236,6 +326,61 @@ fn Desk.take_step(edit self, step: Step) {
     :rule_on_case_read(ruler, verdict) => if copy @reading is some(reading) {
       @rule(ruler, reading, verdict.walkers)
     }
+  }
+}
+
+// Makes a change as the page would, once the plain district has been edited from `before`.
+fn Desk.settle(edit self, before: District, proposal: Proposal, send: fn(Text?) fails CallError) {
+  var affected = List<(Text, Outcome, Outcome, Bool)>()
+  for at, child in @plain.children {
+    was = before.children[at]
+    if before.qualifies(was) != @plain.qualifies(child) {
+      affected.push(
+        (child.id, before.outcome_for(was), @plain.outcome_for(child), was.notice is not none)
+      )
+    }
+  }
+
+  (preview, since) = (@office.send(Server.proposals.preview(proposal)), checkpoint())
+  expect preview.effects.pupils.map(it => (it.id, it.before, it.after, it.is_on_notice)) == affected
+  is_loss = affected.any(it => it.2 is :walks(_))
+  expect preview.effects.last_day
+    == if is_loss { some(date_of(@plain.today + @plain.period)) } else { none }
+  if affected.is_empty() {
+    send(none)
+  } else {
+    expect send(none) fails e and e.code == "look_first"
+    send(preview.fingerprint)
+  }
+
+  wait(1m)
+  news = @plain.follow(before)
+  @check_mail(since, news, [])
+}
+
+fn Desk.pause(edit self, days: Int, is_stopped: Bool) {
+  since = checkpoint()
+  if is_stopped { kill() }
+  wait(24h * days)
+  if is_stopped { start([]) }
+  @plain.pass_days(days)
+  expect since.outgoing_calls("MAIL").is_empty()
+
+  // A session only lasts 30 days.
+  (@office, @people) = (signed_in("admin"), Person.all.map(it => signed_in(it.name)))
+}
+
+fn Desk.record_told(edit self, at: Int) {
+  edit child = @plain.children[at]
+  listed = @office.send(Server.notice_list.running()).first_where(it => it.id == child.id)
+  if child.notice is some(Notice { last_day, is_told: false }) {
+    some(:untold(_, if_told)) = listed?.standing else panic("they should be listed as untold")
+    @office.send(Server.notice_list.record_told(child.id, Seen.of(if_told)))
+    child.notice = Notice { last_day: max(last_day, @plain.today + @plain.period), is_told: true }
+  } else {
+    guess = Seen.of(IfTold { notice: "", last_day: date_of(@plain.today + @plain.period) })
+    expect @office.send(Server.notice_list.record_told(child.id, guess)) fails e
+      and e.kind == if child.notice is none { :not_found } else { :invalid }
   }
 }
 
@@ -250,36 +395,40 @@ fn Desk.add_road(edit self, drawn: DrawnRoad) {
   } else if @plain.would_relist(added) {
     expect @office.send(adding) fails e and e.message.contains("on the map in parts")
   } else {
-    @plain.roads.push(Road {
-      ..added,
-      id: village.add_stretch(
-        @office,
-        drawn.name.typed,
-        @corner_ids[from],
-        @corner_ids[to],
-        meters,
-      ),
-    })
+    (before, office) = (copy @plain, copy @office)
+    (road, start_id, end_id) = (drawn.name.typed, @corner_ids[from], @corner_ids[to])
+    @plain.roads.push(added)
+    var id = 0
+    @settle(
+      before,
+      :add_stretch(NewStretch { road, from: start_id, to: end_id, meters }),
+      shown => {
+        id = office.send(Server.stretches.add(road, start_id, end_id, meters, shown))
+      },
+    )
+    @plain.roads[before.roads.size].id = id
   }
 }
 
 fn Desk.edit_road(edit self, at: Int, blocks: Blocks, is_closed: Bool) {
-  edit road = @plain.roads[at]
-  was = @office.send(Server.stretches.details(road.id))
+  (before, office, id) = (copy @plain, copy @office, @plain.roads[at].id)
+  was = office.send(Server.stretches.details(id))
   now = StretchDetails { ..was, meters: blocks * meters_per_block, is_closed }
-  _ = @office.send(
-    Server.stretches.update(road.id, Edit.of(was, now), look(@office, :edit_stretch(road.id, now)))
-  )
-  road.meters = now.meters
-  road.is_closed = is_closed
+  @plain.roads[at] = Road { ..before.roads[at], meters: now.meters, is_closed }
+  @settle(before, :edit_stretch(id, now), shown => {
+    _ = office.send(Server.stretches.update(id, Edit.of(was, now), shown))
+  })
 }
 
 fn Desk.remove_road(edit self, at: Int) {
   road = copy @plain.roads[at]
   seen = Seen.of(@office.send(Server.stretches.details(road.id)))
   if road.rulings.is_empty() and road.challenges.is_empty() {
-    village.remove_stretch(@office, road.id)
+    (before, office) = (copy @plain, copy @office)
     _ = @plain.roads.remove(at)
+    @settle(before, :remove_stretch(road.id), shown => {
+      office.send(Server.stretches.remove(road.id, seen, shown))
+    })
   } else {
     expect @office.send(Server.stretches.remove(road.id, seen)) fails e and e.kind is :invalid
   }
@@ -310,11 +459,16 @@ fn Desk.split_road(edit self, at: Int, drawn: DrawnSplit) {
   @plain.split(at, corner, meters, halves)
 
   if @plain.children.is_empty() { return }
-  edit child = @plain.children[drawn.moves_in % register.size]
-  village.edit_pupil(@office, child.id, it => { it.home = "{corner}" })
-  child.home = corner
-  wait(1m)
+  mover = drawn.moves_in % register.size
+  details = PupilDetails {
+    ..@office.send(Server.pupils.details(register[mover].id)),
+    home: "{corner}",
+  }
+
+  @replace_child(mover, details, Child { ..@plain.children[mover], home: corner })
 }
+
+fn address_of(parent: Person?) -> Email? { Email.read("{(try parent).name}@example.com") }
 
 fn DrawnChild.details(self) -> PupilDetails {
   PupilDetails {
@@ -322,12 +476,8 @@ fn DrawnChild.details(self) -> PupilDetails {
     age: @age,
     home: "{@home}",
     school: "{@school}",
-    parent: Email.read("{@parent.name}@example.com"),
-    other_parent: if @other_parent is some(other) {
-      Email.read("{other.name}@example.com")
-    } else {
-      none
-    },
+    parent: address_of(@parent),
+    other_parent: address_of(@other_parent),
   }
 }
 
@@ -341,9 +491,17 @@ fn Desk.add_child(edit self, drawn: DrawnChild) {
 }
 
 fn Desk.edit_child(edit self, at: Int, drawn: DrawnChild) {
-  id = copy @plain.children[at].id
-  village.edit_pupil(@office, id, it => { it = drawn.details() })
-  @plain.children[at] = drawn.with_id(id)
+  was = copy @plain.children[at]
+  @replace_child(at, drawn.details(), Child { ..drawn.with_id(was.id), notice: was.notice })
+}
+
+fn Desk.replace_child(edit self, at: Int, details: PupilDetails, take child: Child) {
+  (before, office, id) = (copy @plain, copy @office, copy child.id)
+  change = Edit.of(office.send(Server.pupils.details(id)), details)
+  @plain.children[at] = child
+  @settle(before, :edit_pupil(id, details), shown => {
+    _ = office.send(Server.pupils.update(id, change, shown))
+  })
 }
 
 fn Desk.remove_child(edit self, at: Int) {
@@ -353,42 +511,43 @@ fn Desk.remove_child(edit self, at: Int) {
 
 fn Desk.move_school(edit self, school: School, corner: Corner) {
   was = SchoolDetails { name: "{school}", corner: "{@plain.schools[school]}" }
-  moving = Edit.of(was, SchoolDetails { ..was, corner: "{corner}" })
-  _ = @office.send(
-    Server.schools.update(
-      @school_ids[school],
-      moving,
-      look(@office, :edit_school(@school_ids[school], SchoolDetails { ..was, corner: "{corner}" })),
-    )
-  )
+  now = SchoolDetails { ..was, corner: "{corner}" }
+  (before, office, id) = (copy @plain, copy @office, @school_ids[school])
   @plain.schools[school] = corner
+  @settle(before, :edit_school(id, now), shown => {
+    _ = office.send(Server.schools.update(id, Edit.of(was, now), shown))
+  })
 }
 
 fn Desk.set_limits(edit self, younger: Blocks, older_from: NearNine, older: Blocks) {
   now = Limits { younger: younger * meters_per_block, older_from, older: older * meters_per_block }
-  was = @office.send(Server.schools.walking_limits())
-  _ = @office.send(Server.schools.set_limits(Edit.of(was, now), look(@office, :set_limits(now))))
+  (before, office) = (copy @plain, copy @office)
+  change = Edit.of(office.send(Server.schools.walking_limits()), now)
   @plain = District { ..@plain, younger_limit: now.younger, older_from, older_limit: now.older }
+  @settle(
+    before,
+    :set_limits(now),
+    shown => _ = office.send(Server.schools.set_limits(change, shown)),
+  )
 }
 
 fn Desk.start_year(edit self) {
-  shown = @office.send(Server.school_year.preview())
-  starting = Server.school_year.start(Seen.of(shown.last_started))
+  (before, office) = (copy @plain, copy @office)
+  forecast = office.send(Server.school_year.preview())
+  seen = Seen.of(forecast.last_started)
   if @plain.children.any(child => child.age == 21) {
-    expect @office.send(starting) fails e and e.kind is :invalid
+    expect office.send(Server.school_year.start(seen)) fails e and e.message.contains("is 21")
     return
   }
 
-  village.start_year(@office)
-  had_rides = rides_in(@plain)
   for edit child in @plain.children { child.age += 1 }
-  changes = List.filled_by(had_rides.size, i => (had_rides[i], rides_in(@plain)[i]))
-  expect shown.gain_rides == changes.count(it => it == (false, true))
-  expect shown.lose_rides == changes.count(it => it == (true, false))
-}
+  @settle(before, :start_year, shown => office.send(Server.school_year.start(seen, shown)))
+  changes = List.filled_by(before.children.size, i => {
+    (before.qualifies(before.children[i]), @plain.qualifies(@plain.children[i]))
+  })
 
-fn rides_in(plain: District) -> List<Bool> {
-  plain.children.map(child => plain.outcome_for(child) is not :walks(_))
+  expect forecast.gain_rides == changes.count(it => it == (false, true))
+  expect forecast.lose_rides == changes.count(it => it == (true, false))
 }
 
 fn Desk.challenge(edit self, author: Person, at: Int) {
@@ -454,14 +613,17 @@ fn Desk.rule(edit self, ruler: Ruler, reading: Reading, walkers: Walkers) {
   (before, challengers, since) = (@walks(), @plain.roads[at].waiting(), checkpoint())
   client.send(call)
   wait(1m)
+  unruled = copy @plain
   @plain = @plain.after_ruling(at, walkers)
+  var news = @plain.follow(unruled)
   after = @walks()
   for i, walk in after {
     listed = reading.case.dependents.first_where(it => it.pupil.id == walk.result.id)
     expect walk.result.outcome == (listed?.stake.under(walkers) else before[i].result.outcome)
+    if has_new_route(before[i], walk) { news[i] = "a different route" }
   }
 
-  @check_mail(since, before, after, challengers)
+  @check_mail(since, news, challengers)
 }
 
 // A challenge that was withdrawn and made again is a new one, so those are compared as they're
@@ -481,6 +643,7 @@ fn Desk.walks(self) -> List<Directions> {
 
 fn Desk.check_all(self) {
   @check_results()
+  @check_notices()
   @check_challenges()
   @check_cases()
 }
@@ -511,9 +674,37 @@ fn Desk.check_results(self) {
 fn Desk.check_list(self, shown: [PupilResult], children: [Child]) {
   expect shown.map(it => it.id) == children.map(it => it.id)
   for at, child in children {
-    PupilResult { age, home, school, limit, outcome, .. } = shown[at]
+    PupilResult { age, home, school, limit, outcome, notice, .. } = shown[at]
     expect (age, home.name, school.name) == (child.age, "{child.home}", "{child.school}")
     expect (limit, outcome) == (@plain.limit_for(child), @plain.outcome_for(child))
+    expect notice.map(it => it.last_day)
+      == child.notice.map(it => if it.is_told { some(date_of(it.last_day)) } else { none })
+  }
+}
+
+// Every child has the same name, so those with the same day stay in the order that they were
+// listed.
+fn Desk.check_notices(self) {
+  on_notice = @plain.children.filter(it => it.notice is not none)
+  due = on_notice.sorted_by(it => if it.notice?.is_told == true {
+    it.notice?.last_day else 0
+  } else {
+    0
+  })
+
+  listed = @office.send(Server.notice_list.running())
+  expect listed.map(it => it.id) == due.map(it => it.id)
+  for at, child in due {
+    Notice { last_day, is_told } = child.notice else panic("they're on notice")
+    expect listed[at].addresses.sorted() == child.parents.map(it => "{it.name}@example.com")
+    match listed[at].standing {
+      :told(day, _) => expect is_told and day == date_of(last_day)
+      :untold(why, if_told) => {
+        expect not is_told
+          and why == if child.parents.is_empty() { :no_address } else { :not_delivered }
+        expect if_told.last_day == date_of(max(last_day, @plain.today + @plain.period))
+      }
+    }
   }
 }
 
@@ -574,7 +765,7 @@ fn Desk.check_challenges(self) {
     expect shown.sorted_by(it => (it.0, it.1)) == own
   }
 
-  on_foot = @walks().filter(it => it.result.outcome is :walks(_) and it.result.notice is none)
+  on_foot = @walks().filter(walk => not gets_bus(walk.result))
   queue = @office.send(Server.appeals.waiting()).sorted_by(it => it.stretch.id)
   expect queue.map(it => it.stretch.id)
     == @plain.roads.filter(it => not it.waiting().is_empty()).map(it => it.id)
@@ -608,41 +799,38 @@ fn Desk.check_cases(self) {
     == @plain.roads.filter_map(it => (it.id, try it.rulings.last()))
 }
 
-// The mail has to tell each family what they'd find by looking before the ruling and after it.
-fn Desk.check_mail(
-  self,
-  since: Checkpoint,
-  before: [Directions],
-  after: [Directions],
-  challengers: [Person],
-) {
+// `news` has each child's. The mail has to give each family just theirs, in order.
+fn Desk.check_mail(self, since: Checkpoint, news: [Text], challengers: [Person]) {
+  in_order = [
+    "fresh notice",
+    "no longer qualifies",
+    "now gets the bus",
+    "a different route",
+    "answers your challenge",
+  ]
+
   for person in Person.all {
-    var news = List<Text>()
+    var own = List<Text>(), last_days = Set<Text>()
     for i, child in @plain.children {
-      if child.parents.has(person) { news.push(news_of(before[i], after[i])) }
+      if not child.parents.has(person) or @plain.relay_refuses { continue }
+      own.push(news[i])
+      if in_order[..2].has(news[i]) and child.notice is some(notice) {
+        _ = last_days.add(zone.format("%B %-d, %Y.", date_of(notice.last_day).start_of_day()))
+      }
     }
 
-    if challengers.has(person) { news.push("answers your challenge") }
-    in_order = [
-      "no longer qualifies",
-      "now gets the bus",
-      "a different route",
-      "answers your challenge",
-    ]
-
+    if challengers.has(person) and not @plain.relay_refuses { own.push("answers your challenge") }
     letter = letter_to(person.name, since)
-    due = in_order.filter(it => news.has(it))
-    expect letter.lines().flat_map(line => in_order.filter(it => line.contains(it))) == due
+    due = in_order.filter(it => own.has(it))
+    expect letter.lines().filter_map(line => in_order.first_where(it => line.contains(it))) == due
+    expect Set.of(letter.lines().filter_map(line => Text(try line.cut_text("ends after ").1)))
+      == last_days
     expect letter.is_empty() == due.is_empty() and not letter.contains("Pupil")
   }
 }
 
-fn news_of(before: Directions, after: Directions) -> Text {
-  (did_walk, walks) = (before.result.outcome is :walks(_), after.result.outcome is :walks(_))
-  if did_walk != walks {
-    return if walks { "no longer qualifies" } else { "now gets the bus" }
-  }
-
-  has_moved = before.steps.map(it => it.to.id) != after.steps.map(it => it.to.id)
-  if walks and has_moved { "a different route" } else { "" }
+fn has_new_route(before: Directions, after: Directions) -> Bool {
+  before.result.outcome is :walks(_)
+    and after.result.outcome is :walks(_)
+    and before.steps.map(it => it.to.id) != after.steps.map(it => it.to.id)
 }

@@ -22,8 +22,11 @@ pub data Road {
   challenges: List<Challenge> = [],
 }
 
+// Days are counted from the one that the scene starts on.
+pub data Notice { last_day: Int, is_told: Bool }
+
 // `home` is a corner's number, and `school` is a position in `District.schools`.
-pub data Child { id: Text, age: Int, home: Int, school: Int, parents: List<Person> }
+pub data Child { id: Text, age: Int, home: Int, school: Int, parents: List<Person>, notice: Notice? = none }
 
 pub data District {
   roads: List<Road> = [],
@@ -33,6 +36,9 @@ pub data District {
   younger_limit: Int = 1600,
   older_from: Int = 9,
   older_limit: Int = 3200,
+  today: Int = 0,
+  period: Int = 14,
+  relay_refuses: Bool = false,
 }
 
 pub fn Road.joins(self, one: Int, other: Int) -> Bool {
@@ -111,6 +117,43 @@ pub fn District.limit_for(self, child: Child) -> Int {
 pub fn District.outcome_for(self, child: Child) -> Outcome {
   meters = @shortest_walk(child, child.home, []) else return :no_safe_walk
   if meters <= @limit_for(child) { :walks(meters) } else { :too_far(meters) }
+}
+
+pub fn District.qualifies(self, child: Child) -> Bool { @outcome_for(child) is not :walks(_) }
+
+// Brings the notices up to date after any change, once its letters have been tried. Returns each
+// child's news of their ride.
+pub fn District.follow(edit self, before: District) -> List<Text> {
+  var news = List<Text>()
+  for at in 0..@children.size {
+    (was, child) = (before.children[at], copy @children[at])
+    given = Notice {
+      last_day: @today + @period,
+      is_told: not child.parents.is_empty() and not @relay_refuses,
+    }
+
+    if @qualifies(child) {
+      @children[at].notice = none
+      news.push(if before.qualifies(was) { "" } else { "now gets the bus" })
+    } else if before.qualifies(was) {
+      @children[at].notice = given
+      news.push("no longer qualifies")
+    } else if was.notice is some(running) and was.parents != child.parents {
+      @children[at].notice = Notice { ..given, last_day: max(running.last_day, given.last_day) }
+      news.push("fresh notice")
+    } else {
+      news.push("")
+    }
+  }
+
+  news
+}
+
+pub fn District.pass_days(edit self, days: Int) {
+  @today += days
+  for edit child in @children {
+    if child.notice is some(it) and it.is_told and it.last_day < @today { child.notice = none }
+  }
 }
 
 // Tries every walk that doesn't come back to a corner.
