@@ -125,6 +125,47 @@ def split(office, stretch):
     assert [it["walkers"] for it in office.timed("rulings/in_force")] == ["nobody"] * ACROSS
 
 
+def confirm(office, proposal, export, **arguments):
+    """Makes a change after looking at it, and returns the names of those whom it affects."""
+    preview = office.timed("proposals/preview", proposal=proposal)
+    office.timed(export, shown=preview["fingerprint"], **arguments)
+    return {it["name"] for it in preview["effects"]["pupils"]}
+
+
+def names_of(flags):
+    return {f"Pupil {n}" for n, is_set in enumerate(flags) if is_set}
+
+
+def check_notices(office, expected):
+    """Every family has an address, so each is told once its letter has gone."""
+    for _ in range(300):
+        running = office.call("notice_list/running")
+        assert {it["name"] for it in running} == expected
+        if all("told" in it["standing"] for it in running):
+            return office.timed("notice_list/running")
+        time.sleep(1)
+    raise SystemExit("the notices weren't all mailed")
+
+
+def edit_records(office):
+    """Makes one change of each other kind, none of which takes a ride."""
+    roads = office.call("road_map/whole")
+    last, far = roads["stretches"][-1]["id"], [it["id"] for it in roads["corners"][-3::2]]
+    was = office.call("stretches/details", id=last)
+    office.timed("stretches/update", id=last, change={"was": was, "now": was | {"road": "Lane"}})
+    added = office.timed("stretches/add", road="Loop", meters=5000, to=far[0], **{"from": far[1]})
+    office.timed("stretches/remove", id=added, seen=office.call("stretches/details", id=added))
+
+    pupil = office.call("results/everyone")[0]["id"]
+    was = office.call("pupils/details", id=pupil)
+    change = {"was": was, "now": was | {"other_parent": "other@example.com"}}
+    office.timed("pupils/update", id=pupil, change=change)
+
+    school = office.call("schools/list")[0]
+    change = {"was": school["details"], "now": school["details"] | {"name": "First School"}}
+    office.timed("schools/update", id=school["id"], change=change)
+
+
 def check(office, member):
     """Calls every export that plans the whole register."""
     first_stretch = add_grid(office)
@@ -143,13 +184,27 @@ def check(office, member):
     assert len(case["dependents"]) == sum(map(needs_first_stretch, pupils))
     ruling = {"seen": case["fingerprint"], "walkers": "nobody", "reason": "No verge."}
     member.timed("rulings/make", stretch_id=first_stretch, **ruling)
+    edit_records(office)
     split(office, first_stretch)
 
     now, then = ([due(it, is_barred=True, years=years) for it in pupils] for years in (0, 1))
     year = office.timed("school_year/preview")
     assert year["lose_rides"] == sum("too_far" in a and "walks" in b for a, b in zip(now, then))
-    office.timed("school_year/start", seen=year)
+    shown = confirm(office, "start_year", "school_year/start", seen=year.get("last_started"))
+    outgrown = names_of(a.keys() != b.keys() for a, b in zip(now, then))
+    assert shown == outgrown
     check_register(office, then)
+    check_notices(office, outgrown)
+
+    # The largest change of all puts everyone who still rides on notice.
+    was = office.call("schools/walking_limits")
+    limits = was | {"younger": 50_000, "older": 50_000}
+    change = {"was": was, "now": limits}
+    riders = names_of("too_far" in it for it in then)
+    assert confirm(office, {"set_limits": limits}, "schools/set_limits", change=change) == riders
+    started = time.monotonic()
+    check_notices(office, outgrown | riders)
+    print(f"mailing {len(riders)} notices: {time.monotonic() - started:.0f} s")
 
 
 def main():
