@@ -10,6 +10,7 @@ import ../share/stakes { Stake }
 import ./access
 import ./access { registered }
 import ./account
+import ./notices
 import ./previews
 import ./previews { after_ruling, foretells }
 import ./results
@@ -194,7 +195,10 @@ fn dependents_on(db: State, user: User, stretch: Stretch) -> List<Dependent> {
     prove results.trip_by_id(db, id) == trips[at]
     prove if is_saved { is_due(db.roads(), db.limits, trips[at], today) }
     if stake.if_allowed == stake.if_barred { continue }
-    found.push(Dependent { pupil: results.describe(db, id, pupil, today), stake })
+    found.push(Dependent {
+      pupil: results.describe(db, id, pupil, today, notices.shown_for(db, id)),
+      stake,
+    })
   }
 
   found

@@ -1,6 +1,7 @@
 // One pupil's walk, step by step, and the reason that it isn't shorter.
 import server/backend { User }
 import ./access
+import ./notices
 import ./results
 import ./results { PupilResult }
 import ./rides
@@ -51,7 +52,7 @@ export query for_pupil(user: User, db: State, id: Text) -> Directions {
   (map, trip) = (db.stretches.all().values(), results.trip_of(db, pupil))
   plan = rides.plan(Search(map, trip.age, trip.school), db.limits, trip.home)
   Directions {
-    result: results.describe(db, id, pupil, plan.outcome),
+    result: results.describe(db, id, pupil, plan.outcome, notices.shown_for(db, id)),
     steps: in_walking_order(db, trip, plan.steps),
     avoided: avoided(db, map, trip, plan.outcome.meters()),
   }

@@ -157,11 +157,9 @@ pub fn send() {
 // This isn't left to the queue, which drops the answer if later news has replaced the job
 // meanwhile.
 fn record(letter: Letter, is_accepted: Bool) {
-  carried = letter.carried()
+  carried = letter.carried().map(it => (it.pupil, it.id))
   if carried.is_empty() { return }
   database.change(rules.no_caller(), (db, tx) => {
-    for given in carried {
-      notices.note_delivery(edit db, given.pupil, given.id, letter.to, is_accepted, tx.now)
-    }
+    notices.note_delivery(edit db, carried, letter.to, is_accepted, tx.now)
   })
 }

@@ -64,6 +64,16 @@ export mutation record_told(
   id: Text,
   seen: Seen<IfTold>,
 ) {
+  // It gets the last day that the officer saw, which leaves the family at least a whole period.
+  claim if succeeds {
+    (old db).notices.row(id) is some(was)
+      and not was.is_told()
+      and db.notices.row(id) is some(it)
+      and (was.id, it.last_day) == (seen.value.notice, seen.value.last_day)
+      and it.last_day == notices.extended(db, was.last_day, day_of(tx.now, zone))
+      and it.telling == :in_person(user.id)
+  }
+
   access.permit(user, :keep_records)
   today = day_of(tx.now, zone)
   notice = db.notices.get(id) else fail calls.not_found("That pupil isn't on notice.")

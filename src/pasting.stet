@@ -18,6 +18,11 @@ export mutation add_pupils(user: User, edit db: State, edit tx: Tx, pasted: Text
   places = Places(db)
   var known = Set.of(access.all_pupils(db, user).map(((_, pupil)) => identity(pupil))), added = 0
   for (number, cells) in read_rows(pasted) {
+    // Pasting only adds pupils, so it takes nobody's ride. The store's rules rest on that.
+    invariant every it: Text {
+      (old db).pupils.row(it) is none or identical(db.pupils.row(it), (old db).pupils.row(it))
+    }
+
     if cells.all(cell => cell.is_blank()) or (added == 0 and is_heading(cells)) { continue }
     pupil = places.pupil_from(details_from(cells)) catch problem {
       fail refusal(number, problem.message)

@@ -26,7 +26,14 @@ pub data Road {
 pub data Notice { last_day: Int, is_told: Bool }
 
 // `home` is a corner's number, and `school` is a position in `District.schools`.
-pub data Child { id: Text, age: Int, home: Int, school: Int, parents: List<Person>, notice: Notice? = none }
+pub data Child {
+  id: Text,
+  age: Int,
+  home: Int,
+  school: Int,
+  parents: List<Person>,
+  notice: Notice? = none,
+}
 
 pub data District {
   roads: List<Road> = [],

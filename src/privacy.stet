@@ -118,6 +118,10 @@ pub fn own_children_hide(secret: Secret, user: User, db: State) -> ProofOnly<Boo
 
   if secret is :pupil(_, _) { return proof_only(true) }
   other = changed(db, secret)
+  prove if is_kept_from(user, db, other, secret) and access.own_children(db, user) returns own {
+    identical(results.notices_of(db, own), results.notices_of(other, own))
+  }
+
   before = answer(() => results.my_children(user, db))
   after = answer(() => results.my_children(user, other))
   proof_only(if is_kept_from(user, db, other, secret) { identical(before, after) })

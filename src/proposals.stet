@@ -28,6 +28,10 @@ export query preview(
   zone: ServerZone,
   proposal: Proposal,
 ) -> Preview {
+  claim if succeeds {
+    result.fingerprint == office_changes.fingerprint_of(result.effects)
+  }
+
   access.permit(user, :keep_records)
   var after = copy db
 

@@ -9,7 +9,7 @@ import ./corners
 import ./letters
 import ./news
 import ./notices { day_of }
-import ./office_changes { settle }
+import ./office_changes { settle, was_shown }
 import ./spelling
 import ./road_map
 import ./rows { Pupil }
@@ -47,6 +47,16 @@ export mutation update(
   change: Edit<PupilDetails>,
   shown: Text? = none,
 ) -> PupilDetails {
+  claim if succeeds { was_shown(old db, db, day_of(tx.now, zone), shown) }
+
+  // The harm: the bus stops for a family whose only letter went to an address that was wrong.
+  claim if succeeds
+      and (old db).notices.has(id)
+      and db.notices.has(id)
+      and has_new_address(old db, db, id) {
+    notices.is_fresh(old db, db, id, tx.now, day_of(tx.now, zone))
+  }
+
   access.permit(user, :keep_records)
   was = access.pupil(db, user, id)
   (before, today, done) = (copy db, day_of(tx.now, zone), "changed a pupil's record")
@@ -56,12 +66,19 @@ export mutation update(
 
   // Whoever was told may not be the family now.
   stays_on_notice = before.notices.has(id) and db.notices.has(id)
-  if stays_on_notice and was.parents.sorted() != pupil.parents.sorted() {
+  has_same_parents =
+    was.parents.all(it => pupil.parents.has(it)) and pupil.parents.all(it => was.parents.has(it))
+  if stays_on_notice and not has_same_parents {
     notices.give(edit db, id, pupil.parents, tx.new_id(), tx.now, today)
     letters.announce_change(db, edit tx, done, news.of_fresh_notice(id, pupil.parents))
   }
 
   details_of(db, pupil)
+}
+
+spec fn has_new_address(before: State, after: State, id: Str) -> Bool {
+  (access.registered(before, id), access.registered(after, id)) is (some(was), some(now))
+    and any address: Text { was.parents.has(address) != now.parents.has(address) }
 }
 
 pub fn save(edit db: State, id: Str, details: PupilDetails) {

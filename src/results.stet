@@ -52,6 +52,18 @@ pub spec fn qualifies(db: State, id: Str) -> Bool? {
   is_owed_ride(db.roads(), db.limits, try trip_by_id(db, id))
 }
 
+// `State.invariants` checks this on every change.
+pub spec fn has_every_corner(db: State) -> Bool {
+  (every it in db.roads() {
+    db.corners.row(it.from) is not none and db.corners.row(it.to) is not none
+  })
+    and every pupil: Text {
+      if trip_by_id(db, pupil) is some(trip) {
+        db.corners.row(trip.home) is not none and db.corners.row(trip.school) is not none
+      }
+    }
+}
+
 export query everyone(user: User, db: State) -> List<PupilResult> {
   claim succeeds == is_staff(user)
   claim if succeeds {
@@ -80,10 +92,22 @@ pub fn of_each(db: State, pupils: [(Text, Pupil)]) -> List<PupilResult> {
   claim result.map(it => it.id) == pupils.map(it => it.0)
   claim every shown in result { is_right(db, shown) }
 
+  describe_each(db, pupils, notices_of(db, pupils))
+}
+
+fn describe_each(db: State, pupils: [(Text, Pupil)], on_notice: [OnNotice?]) -> List<PupilResult> {
   plans = rides.plan_all(db.stretches.all().values(), db.limits, trips_of(db, pupils))
   var found = List<PupilResult>()
-  for at, (id, pupil) in pupils { found.push(describe(db, id, pupil, plans[at].outcome)) }
+  for at, (id, pupil) in pupils {
+    found.push(describe(db, id, pupil, plans[at].outcome, on_notice[at]))
+  }
+
   found
+}
+
+// These are read apart from the rest, so that privacy.stet can tell whose they are.
+pub fn notices_of(db: State, pupils: [(Text, Pupil)]) -> List<OnNotice?> {
+  pupils.map(it => notices.shown_for(db, it.0))
 }
 
 pub fn trips_of(db: State, pupils: [(Text, Pupil)]) -> List<Trip> {
@@ -100,9 +124,15 @@ pub fn trip_of(db: State, pupil: Pupil) -> Trip {
   Trip { age: pupil.age, home: pupil.home, school: school.corner }
 }
 
-pub fn describe(db: State, id: Str, pupil: Pupil, outcome: Outcome) -> PupilResult {
+pub fn describe(
+  db: State,
+  id: Str,
+  pupil: Pupil,
+  outcome: Outcome,
+  notice: OnNotice?,
+) -> PupilResult {
   claim result.id == id and result.outcome == outcome and describes(db, pupil, result)
-  claim result.notice == notices.shown_for(db, id)
+  claim result.notice == notice
 
   PupilResult {
     id,
@@ -112,6 +142,6 @@ pub fn describe(db: State, id: Str, pupil: Pupil, outcome: Outcome) -> PupilResu
     school: road_map.school(db, pupil.school),
     limit: db.limits.at(pupil.age),
     outcome,
-    notice: notices.shown_for(db, id),
+    notice,
   }
 }

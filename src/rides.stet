@@ -134,6 +134,14 @@ pub proof fn same_outcome(one: [Stretch], other: [Stretch], limits: Limits, trip
   same_lengths(other, one, trip)
 }
 
+pub proof fn same_ride(one: [Stretch], other: [Stretch], limits: Limits, trip: Trip) {
+  require are_alike(one, other, trip.age)
+  claim is_owed_ride(one, limits, trip) == is_owed_ride(other, limits, trip)
+
+  same_lengths(one, other, trip)
+  same_lengths(other, one, trip)
+}
+
 pub proof fn same_lengths(one: [Stretch], other: [Stretch], trip: Trip) {
   require allows_as_much(one, other, trip.age)
   claim every walk: Walk {

@@ -113,6 +113,7 @@ pub State is saved_state.Stored {
 
     if not tx.skips_proof {
       proved require if before.is_valid() { after.is_valid() }
+      proved require if has_every_corner(before) { keeps_every_bus(before, after, user_id) }
     }
   }
 
@@ -312,6 +313,21 @@ fn no_own_challenge_is_answered(before: State, after: State, user_id: Str) -> Bo
 }
 
 // ## Notices
+
+// The harm: a child on the register is left with no bus, and no warning. One who stops qualifying
+// starts a notice. After that only a job can stop their bus, once their family has been told, and
+// `notices.end_due` claims that it waits for the last day to pass.
+spec fn keeps_every_bus(before: State, after: State, user_id: Str) -> Bool {
+  every id: Text {
+    if qualifies(after, id) == false {
+      if qualifies(before, id) == true {
+        after.notices.row(id)?.is_told() == false
+      } else if before.notices.row(id) is some(notice) {
+        after.notices.row(id) is not none or (notice.is_told() and user_id == "")
+      }
+    }
+  }
+}
 
 // A job may end a notice once its family has been told, but never one that's untold.
 fn notices_are_given_in_full(before: State, after: State, time: Moment, role: Role) -> Bool {

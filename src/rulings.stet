@@ -54,6 +54,12 @@ export mutation make(
       and db.rulings.row((stretch_id, stretch.rulings_made))?.reason == reason
   }
 
+  claim if succeeds {
+    every id: Text {
+      notices.follows_qualifying(old db, db, id, tx.now, day_of(tx.now, zone))
+    }
+  }
+
   if access.ruling_refusal(db, user, stretch_id) is some(refusal) { fail calls.forbidden(refusal) }
   saved = stretches.find(db, stretch_id)
   if saved.is_closed and walkers.is_looser_than(saved.walkers) {

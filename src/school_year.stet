@@ -6,7 +6,7 @@ import ../share/measures { Age, oldest_age }
 import ../share/stakes
 import ./access
 import ./notices { day_of }
-import ./office_changes { settle }
+import ./office_changes { settle, was_shown }
 import ./results
 import ./rides
 import ./rides { Trip }
@@ -29,6 +29,8 @@ export mutation start(
   seen: Seen<Moment?>,
   shown: Text? = none,
 ) {
+  claim if succeeds { was_shown(old db, db, day_of(tx.now, zone), shown) }
+
   access.permit(user, :keep_records)
   seen.check_unchanged(db.year_started)
   before = copy db

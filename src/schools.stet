@@ -6,7 +6,7 @@ import ../share/measures { Name }
 import ./access
 import ./corners
 import ./notices { day_of }
-import ./office_changes { settle }
+import ./office_changes { settle, was_shown }
 import ./spelling
 import ./road_map
 import ./rows { School }
@@ -23,6 +23,8 @@ export mutation set_limits(
   change: Edit<Limits>,
   shown: Text? = none,
 ) -> Limits {
+  claim if succeeds { was_shown(old db, db, day_of(tx.now, zone), shown) }
+
   access.permit(user, :keep_records)
   before = copy db
   db.limits = change.over(db.limits)
@@ -49,6 +51,7 @@ export query list(_user: User, db: State) -> List<ListedSchool> {
 export mutation add(user: User, edit db: State, school: SchoolDetails) -> Int {
   access.permit(user, :keep_records)
   id = db.new_number()
+  if db.schools.has(id) { panic("a new number isn't in use") }
   save(edit db, id, school)
   id
 }
@@ -62,6 +65,8 @@ export mutation update(
   change: Edit<SchoolDetails>,
   shown: Text? = none,
 ) -> SchoolDetails {
+  claim if succeeds { was_shown(old db, db, day_of(tx.now, zone), shown) }
+
   access.permit(user, :keep_records)
   (before, school) = (copy db, change.over(details_of(db, id)))
   save(edit db, id, school)

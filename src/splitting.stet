@@ -6,7 +6,7 @@ import ../share/measures { Age, Meters, Name }
 import ../share/outcomes { Outcome }
 import ./access
 import ./corners { CornerDetails }
-import ./results { is_due_to, trip_by_id }
+import ./results { has_every_corner, is_due_to, qualifies, trip_by_id }
 import ./road_map
 import ./rows { Split, Stretch }
 import ./split_walks { Cut }
@@ -47,7 +47,7 @@ export mutation split(
 
   claim if succeeds and has_every_corner(old db) {
     every pupil: Text {
-      every outcome: Outcome {
+      qualifies(db, pupil) == qualifies(old db, pupil) and every outcome: Outcome {
         is_due_to(db, pupil, outcome) == is_due_to(old db, pupil, outcome)
       }
     }
@@ -84,7 +84,7 @@ export mutation split(
   db.splits.insert(id, Split { whole, halves: (first.id, second.id) })
   prove if has_every_corner(old db) {
     every pupil: Text {
-      every outcome: Outcome {
+      qualifies(db, pupil) == qualifies(old db, pupil) and every outcome: Outcome {
         is_due_to(db, pupil, outcome) == is_due_to(old db, pupil, outcome)
       }
     }
@@ -113,25 +113,13 @@ fn part_of(whole: Stretch, id: Int, from: Int, to: Int, meters: Meters) -> Stret
   Stretch { ..whole, id, from, to, meters, inherited: whole.ruling_keys() }
 }
 
-// So nothing leads to a new corner yet. `State.invariants` checks this on every change.
-spec fn has_every_corner(db: State) -> Bool {
-  (every it in db.roads() {
-    db.corners.row(it.from) is not none and db.corners.row(it.to) is not none
-  })
-    and every pupil: Text {
-      if trip_by_id(db, pupil) is some(trip) {
-        db.corners.row(trip.home) is not none and db.corners.row(trip.school) is not none
-      }
-    }
-}
-
 proof fn no_result_changes(before: State, after: State, cut: Cut) {
   require split_walks.is_clean(cut) and cut.before == before.roads() and cut.after == after.roads()
   require has_every_corner(before) and before.corners.row(cut.first.to) is none
   require identical(after.pupils, before.pupils) and identical(after.schools, before.schools)
   require after.limits == before.limits
   claim every pupil: Text {
-    every outcome: Outcome {
+    qualifies(after, pupil) == qualifies(before, pupil) and every outcome: Outcome {
       is_due_to(after, pupil, outcome) == is_due_to(before, pupil, outcome)
     }
   } by {

@@ -8,6 +8,7 @@ import server/saved_state
 import server/store
 import ../share/limits { Limits, usual_limits }
 import ../share/measures { Name, NoticeDays, oldest_age, youngest_age }
+import ./results { has_every_corner, qualifies }
 import ./roles
 import ./roles { Role }
 import ./rows
@@ -120,6 +121,10 @@ pub const store_options: saved_state.Options = saved_state.Options {
 
 // The stretches that every walk is planned on.
 pub spec fn State.roads(self) -> [Stretch] { @stretches.entries().map(entry => entry.1) }
+
+pub spec fn State.differs_only_in_notices(self, other: State) -> Bool {
+  identical(self, State { ..other, notices: @notices })
+}
 
 // Every change is proved to keep this true, and `State.invariants` tests it on the saved rows.
 pub spec fn State.is_valid(self) -> Bool {

@@ -5,7 +5,7 @@ import ../share/measures { Meters, Name, youngest_age }
 import ./access
 import ./corners
 import ./notices { day_of }
-import ./office_changes { settle }
+import ./office_changes { settle, was_shown }
 import ./road_map
 import ./rows
 import ./rows { Stretch }
@@ -29,6 +29,8 @@ export mutation add(
   meters: Meters,
   shown: Text? = none,
 ) -> Int {
+  claim if succeeds { was_shown(old db, db, day_of(tx.now, zone), shown) }
+
   access.permit(user, :keep_records)
   before = copy db
   id = insert(edit db, NewStretch { road, from, to, meters })
@@ -104,6 +106,8 @@ export mutation update(
   change: Edit<StretchDetails>,
   shown: Text? = none,
 ) -> StretchDetails {
+  claim if succeeds { was_shown(old db, db, day_of(tx.now, zone), shown) }
+
   access.permit(user, :keep_records)
   (before, was) = (copy db, details_of(find(db, id)))
   now = change.over(was)
@@ -140,6 +144,8 @@ export mutation remove(
   seen: Seen<StretchDetails>,
   shown: Text? = none,
 ) {
+  claim if succeeds { was_shown(old db, db, day_of(tx.now, zone), shown) }
+
   access.permit(user, :keep_records)
   (before, saved) = (copy db, find(db, id))
   seen.check_unchanged(details_of(saved))
