@@ -41,6 +41,9 @@
 .pasted { min-height: 9rem; max-height: 40vh }
 .form-card { max-width: 30rem }
 dialog.look { width: 44rem }
+.look footer { display: flex; flex-wrap: wrap; justify-content: end; gap: .5rem }
+.settings { --column-width: 24rem }
+.settings > form { align-content: start }
 footer > .start { margin-inline-end: auto }
 label [role=combobox] { width: 100% }
 .list select { width: auto }

@@ -29,7 +29,7 @@ view DistrictScreen() at "/district" in Shell {
 
   <title>"District"</title>
   <h1>"District"</h1>
-  <div class="columns">
+  <div class="columns settings">
     <LimitsForm saved={@saved_limits}/>
     <div class="card stack">
       <div class="row">

@@ -134,5 +134,5 @@ view AffectedTable(pupils: List<Affected>) {
       }
     }
   </data_table.Table>
-  if @table.page_count > 1 { <data_table.Footer table={@table}/> }
+  if pupils.size > 10 { <data_table.Footer table={@table}/> }
 }

@@ -33,6 +33,6 @@ pub view ResultIcon(pupil: PupilResult) {
 
 // For a list that goes by who qualifies, where a child on notice would seem to be walking already.
 pub view OutcomeCell(outcome: Str, is_on_notice: Bool) {
-  {outcome}
+  <span>{outcome}</span>
   if is_on_notice { " " <span class="badge rides">"On notice"</span> }
 }
