@@ -1,12 +1,14 @@
-import calls { Seen }
+import calls { Edit, Seen }
 import email { Email }
 import server/scenarios { checkpoint, set_peer, wait }
+import ../share/limits { Limits, usual_limits }
 import ./account { joined }
 import ./directions
 import ./letters { letter_to }
 import ./main { play }
 import ./pupils
 import ./results
+import ./schools
 import ./town { Town, notices_in, wait_until }
 import ./village { add_corner, add_pupil, add_stretch, close, edit_pupil, reopen }
 
@@ -131,6 +133,28 @@ test "other changes leave a notice alone, qualifying cancels it, and a later los
     village.rule(member, road, :any_age)
     wait(1m)
     expect notices_in(office) == ["2027-03-12", ""]
+  })
+}
+
+test "a change, its notice and its letter are saved together, even if the server crashes" {
+  set_time_limit(2m)
+  play(() => {
+    office = town.build().office
+    raised = Limits { ..usual_limits, younger: 1800 }
+    shown = village.look(office, :set_limits(raised))
+    change = Server.schools.set_limits(Edit.of(usual_limits, raised), shown)
+    (officer, since) = (office.with_header("idempotency-key", "the-change"), checkpoint())
+    simulate(() => {
+      _ = officer.post_call(change)
+      wait(2s)
+    })
+
+    _ = officer.send(change)
+    wait(1h)
+    expect notices_in(office) == ["2027-03-15", ""]
+    letters = since.outgoing_calls("MAIL ann@example.com")
+    expect not letters.is_empty()
+      and letters.all(it => paragraphs(it.body)[1..] == [until_march_15])
   })
 }
 
