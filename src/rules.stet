@@ -353,7 +353,7 @@ fn families_are_told_once(
     (some(earlier), some(notice)) = (was, now) else return true
     notice == earlier or match notice.telling {
       :untold(_) => not earlier.is_told() or role.may(:review)
-      :by_letter => not earlier.is_told() and time <= notice.given_at + 72h
+      :by_letter => not earlier.is_told() and user_id == "" and time <= notice.given_at + 72h
       :in_person(officer) =>
         not earlier.is_told() and role.may(:keep_records) and officer == user_id
     }

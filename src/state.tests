@@ -319,6 +319,10 @@ test "a family is told once, by a letter in time or by the office in its own nam
   told_by_ann = Notice { ..notice_until(16), telling: :in_person("ann") }
   expect is_allowed(role, db => db.notices.put("ben", told_by_ann)) == (role is :officer | :admin)
   expect not is_allowed(role, user_id: "bo", db => db.notices.put("ben", told_by_ann))
+  expect not is_allowed(role, db => db.notices.put("ben", Notice {
+    ..told_by_ann,
+    telling: :by_letter,
+  }))
 
   (earlier, hours, is_fair) =
     each((notice_until(15), 72, true), (notice_until(15), 73, false), (told_by_ann, 1, false))
