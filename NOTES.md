@@ -20,7 +20,7 @@ Who may see and do what:
 Walks and rides:
 - A child's walk never uses a stretch that's ruled unsafe for their age, or one that's closed.
 - A child's walk is the shortest safe one from their home corner to their school.
-- A child with no safe walk always gets a ride.
+- A child with no safe walk always qualifies for a ride.
 - Any other child qualifies for a ride just when their walk is longer than the limit for their age. A walk of exactly the limit doesn't.
 - A child gets the bus just when they qualify, or are on notice.
 - A ruling applies to every pupil, whether or not their parent challenged the stretch.
@@ -73,9 +73,9 @@ Families:
 - The office sets the period, from 7 to 90 days. It starts at 14. A new period moves no running notice.
 - Qualifying again cancels a notice, and a later loss starts a new one. Removing the pupil ends it.
 - Adding, removing or replacing a parent's address gives a running notice afresh, to every address that's then on the record, with the later of the two last days. The family is untold again. Swapping the two addresses isn't a change.
-- A family is told once the relay accepts the notice for either address, within three days (72 hours) of its being given. Until then the child rides on, and no last day is shown. A letter that goes later than that doesn't count.
+- A family is told once the relay accepts the notice for either address, within three days (72 hours) of its being given. Until then the child rides on, and no last day is shown. A letter that goes later than that still gives its day, but doesn't count.
 - An officer or an admin can record that they told an untold family, having seen the last day that results. That's the day of recording plus the period, if that's later. It sends no mail, but a letter that's still waiting gives the new day.
-- If a notice hasn't gone yet when its address is taken off the child's record, or the child is removed, that letter leaves out all of its news about the child.
+- If a letter hasn't gone yet when its address is taken off the record of a child on notice, it leaves out all of its news about that child. So does a notice that's waiting when the child is removed.
 - The list of notices has the untold first, by name, since they show no last day. The rest go by last day, and then by name. A family is "not delivered in time" once the relay has refused every address, or the three days are up.
 - Before an office change makes a listed pupil start or stop qualifying, the officer is shown those pupils, their results before and after, and the last day if anyone stops. If any of that has changed by the time they confirm, it's refused and shown again, even if nobody is left on it.
 - The register, the totals and the bus list count a child on notice as a rider, and the queue of appeals doesn't count them as walking. A case and the new year's forecast go by who qualifies.

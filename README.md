@@ -2,9 +2,11 @@
 
 A school bus appeal desk. Children get the bus when their shortest safe walk is longer than the district allows, or when they have none.
 
-- **The transportation office** lists the corners, the stretches of road, the schools and the pupils, sets the limits, and downloads the bus list. To put a new corner along a stretch, it splits the stretch, and both halves keep its ruling.
+- **The transportation office** lists the corners, the stretches of road, the schools and the pupils, sets the limits, and downloads the bus list. Before a change gives a ride or takes one, it's shown whose. To put a new corner along a stretch, it splits the stretch, and both halves keep its ruling.
 - **Parents** see their own children's routes, and challenge a stretch that's dangerous.
 - **The committee** sees who each age would give a ride or take one from, and rules on the youngest that may walk the stretch. That applies to every pupil at once, and is mailed to the families that it concerns.
+
+**A child who stops qualifying keeps the bus on notice,** for 14 days unless the office sets another period. Their family is mailed the last day, and until it has been told, the child rides on. Under Notices, the office sees who is untold and why, and records telling a family itself.
 
 **A ruling covers the stretch that's listed, and the parts that it's split into.** A new stretch is refused if it and one other would double an unsafe stretch under the same road name, or if it's a ruled stretch that was split, listed again. Any other new stretch is safe until it's ruled on. So the office can still undo a ruling by listing the road again under another name, even one that it later corrects, or in three or more pieces. Swapping two corners' names can misplace a ruling too.
 
@@ -23,17 +25,30 @@ Open http://127.0.0.1:8081 and sign in. Set up your district from the first scre
 Walks and rides, for any map, limits, age, home and school (src/walks.stet, src/rides.stet):
 - The walk that's found joins home to school, and uses no stretch that's closed or ruled unsafe at that age.
 - No safe walk is shorter, the length that's given is that walk's, and the search always ends.
-- A child gets a ride just when no safe walk is within their limit. So a child with no safe walk always gets one.
+- A child qualifies for a ride just when no safe walk is within their limit. So a child with no safe walk always does.
 
 What the server sends (src/results.stet, src/directions.stet):
-- The register has every pupil, and a parent's list has all of their children and no others. Each has the result that's due on the saved map, for their own age, home and school.
+- The register has every pupil, and a parent's list has all of their children and no others. Each has the result that's due on the saved map, for their own age, home and school, and their own notice, with no last day while it's untold.
 - A child's route leads step by step from home to school, by saved stretches that are open and safe at their age, and adds up to the length in their result.
 
 Rulings (src/previews.stet, src/appeals.stet, src/rulings.stet):
 - A case lists every pupil whose result any ruling on the stretch could change, with their result today and under each ruling. Ruling a stretch unsafe takes nobody's ride away.
 - A ruling is accepted just when it's from a committee member with no challenge waiting on the stretch, doesn't let more ages walk a closed stretch, and brings the fingerprint of the case as it stands. That's a hash of the case's challenges and of each listed pupil's results. No other code can add a ruling.
 - After a ruling, each pupil in its case has the result that the case gave for that ruling, and nobody else's has changed.
-- Given the maps from before and after, an address is listed to hear of a lost ride, a gained ride or an answered challenge just when that's true of it, whatever other news it has. It's listed to hear of a new route whenever a child's walk on foot changes in length, and only if it has a child who's on foot both before and after (src/letters.stet).
+
+Notice (src/notices.stet, src/notice_list.stet, src/pupils.stet):
+- A child who stops qualifying, by any change that the server can make, has an untold notice once that change is saved. After that, nobody's request can end it while they're on the register and don't qualify, and a job can only once their family has been told.
+- The job that ends notices ends just those that are told and whose last day is before the day that it's given. That it runs at the district's midnight, and as the server starts, is only tested.
+- A ruling or an office change gives each child who stops qualifying a last day at least a whole period away, and cancels the notice of each who starts. No running notice's last day ever moves earlier.
+- Given the relay's answer to a letter, a family becomes told just if that accepted this very notice within three days. Getting that answer, and which notices a letter carries, are only tested.
+- Nobody's request marks a family as told by letter, and only the office records telling one, in its own name. The notice then has the last day that the officer saw, which is the later of its own and a whole period from that day.
+- A notice that runs through a change of the parents' addresses is untold again, with at least a whole period to go.
+
+The office's look (src/office_changes.stet, src/shifts.stet):
+- Adding, editing or removing a stretch, setting the limits, editing a school or a pupil, and starting a year are only saved with the fingerprint of a list of just the pupils who start or stop qualifying. That's a hash of their names, their results before and after, and the last day, and is empty if there's nobody. That the preview sends this same list is only tested.
+
+Letters (src/news.stet, src/shifts.stet):
+- Given the district from before and after, an address is listed to hear of a child's lost or gained ride just when that's true of a child of theirs, and of an answered challenge just when it made one. For a ruling, it's listed to hear of a new route whenever a child's walk on foot changes in length, and only for a child of theirs who qualifies neither before nor after.
 
 Splits (src/splitting.stet, src/split_walks.stet):
 - A split that's accepted replaces the stretch with two that meet at the new corner, at the distance that was given, and add up to its length. Both have its road name and its rulings, and are closed if it was. So no age may walk a part that they couldn't before.
@@ -43,43 +58,47 @@ For every change that the server can make (src/rules.stet):
 - Who may walk a stretch changes only with a new ruling, and just as that says. No more ages are let onto one while it's closed.
 - A new stretch starts with no ruling, unless it's half of a split, which starts with those of its whole. No stretch is split while a challenge waits on it.
 - Only a committee member adds a ruling, in their own name, and never on a challenge of theirs that's waiting. No ruling is edited or erased.
-- Only the office changes the roads, schools, limits and pupils. It can't move a stretch to other corners, or take one that has a challenge or a ruling off the map, except by splitting it.
+- Only the office changes the roads, schools, limits, period of notice and pupils. It can't move a stretch to other corners, or take one that has a challenge or a ruling off the map, except by splitting it.
 - Only the parent of a pupil makes a challenge. Only its author makes or withdraws it, and not once it has been answered. A challenge or a withdrawal that NOTES.md allows is accepted (src/challenges.stet).
 
 Privacy (src/access.stet, src/privacy.stet):
 - Apart from the store's own checks and indexes, one function opens a pupil's record and one opens a challenge. They give staff any, and a parent just the pupils who have their address and the challenges that they made.
-- Another family's child or challenge makes no difference to what a parent is sent for a route, the map, the schools, the limits, the rulings or their own account, or to the answer when they challenge or withdraw. That includes each refusal. Nor does another's challenge make any to their list of children.
+- Another family's child, notice or challenge makes no difference to what a parent is sent for a route, the map, the schools, the limits, the rulings or their own account, or to the answer when they challenge or withdraw. That includes each refusal. Nor does another's notice or challenge make any to their list of children.
 
 ### Where the proofs stop
 - They end at what an export returns. Of the page, only its list of who would gain or lose a ride under a ruling is proved, and not how that's counted or drawn.
 - They're about calls that return, and say nothing of a panic or of how long a reply takes.
-- They take Stet's store and sign-in on trust, and that two cases never have the same hash.
+- They take Stet's store and sign-in on trust, and that two cases or lists never have the same hash.
+- A family counts as told once the relay accepts its letter, which may still bounce or go unread.
 - They're about listed stretches, and not the road itself. Refusing a road that's listed again is only tested.
 - A case is about the map as it is. It doesn't show what a ruling will do once a closed stretch reopens, or the pupils are older (NOTES.md).
-- A fingerprint shows that the case was fetched, and not that anyone read it.
+- A fingerprint shows that the case or the list was fetched, and not that anyone read it.
 - The claims about a case need each stretch to be saved under its own id. Every change is proved to keep that, and rows that another release saved are checked at the start.
-- The claim that a split changes no result needs every corner that's in use to be on the map, which is checked on every change.
+- The claims that a split changes no result, and that no change stops a bus without notice, need every corner that's in use to be on the map, which is checked on every change.
 
 ## What's checked on every change
 These aren't proved, but a change that broke one wouldn't be saved:
 - An account's address is the one that it has shown is its own. It never changes, and only goes when the account does.
 - Only an admin sets someone else's name or address.
 - Only one stretch joins two corners, and a corner or a school that's in use stays on the map.
+- A notice is for a pupil on the register.
 
 ## What's only tested
-src/history.tests plays drawn histories of edits, splits, challenges, rulings and restarts through the server. After each step, it compares what the office, the committee and each parent are sent, and the mail, with a slow and plain district. It and the scenes cover these:
+src/history.tests plays drawn histories of edits, splits, challenges, rulings, restarts, passing days and refused mail through the server. After each step, it compares what the office, the committee and each parent are sent, and the mail, with a slow and plain district. It and the scenes cover these:
 - Every screen, and the bus list.
+- The list of notices, its order, and why a family is untold. That a day is the server's local one, and that a new period or any other edit leaves a notice alone.
+- That the office is asked to look just when someone would start or stop qualifying, and is shown the list again if it has changed.
 - That the office's edits save what was typed, pasting pupils, and starting a new year.
 - The queue of appeals, the challenges that a case lists, the answer that a parent reads, and the reason that's given for a detour.
 - That a split which NOTES.md allows is accepted, where its corner is drawn, and that it sends no mail. That earlier rulings and challenges are still read from every part, and that a case from before it can't be ruled on.
-- That each letter is worded and sent with its news in order, that a family's letters come in order, and just who is told of a new route.
+- That each letter is worded and sent with its news in order and its last day, that one which is waiting leaves out a child on notice who has left its address, that a family's letters come in order, and just who is told of a new route.
 - That a ruling moves no child between two equal walks unless one of them uses its stretch.
-- That nothing else gives a family away, such as a parent's list of their own challenges, or the order of their children. Tests compare all that a parent is sent, with and without another family's child or challenge.
-- Rulings that race each other, a challenge, a split or a new pupil, in about ten orders each, and a ruling that meets a crash.
-- That it's quick enough, which is tried on a district of 4,900 corners, 30 schools and 20,000 pupils. A ruling there takes about a second, and other changes wait for it. That grows with the corners times the schools, and a request is stopped after 10 seconds.
+- That nothing else gives a family away, such as a parent's list of their own challenges, or the order of their children. Tests compare all that a parent is sent, with and without another family's child, notice or challenge.
+- Rulings that race each other, a challenge, a split or a new pupil, in about ten orders each, office changes that race each other or a record of telling, and a ruling or an office change that meets a crash.
+- That it's quick enough, which is tried on a district of 4,900 corners, 30 schools and 20,000 pupils. A ruling there takes about a second, and other changes wait for it. An office change that could affect everyone takes about half that, and so does its preview. That grows with the corners times the schools, and a request is stopped after 10 seconds.
 
 ## Reading it
-Start with src/rows.stet and src/rules.stet, and then src/walks.stet and src/rides.stet. The other files in src/ export what the screens in site/src/ call, and share/ has what both sides use. Most tests start from the village in src/village.tests, or the town in src/town.tests, which are small enough to work out by hand.
+Start with src/rows.stet and src/rules.stet, and then src/walks.stet, src/rides.stet and src/notices.stet. The other files in src/ export what the screens in site/src/ call, and share/ has what both sides use. Most tests start from the village in src/village.tests, or the town in src/town.tests, which are small enough to work out by hand.
 
 The page uses Stet's look, data tables, zoomable, dialogs, toasts and comboboxes. Pupils are pasted and not uploaded, since that takes rows from any spreadsheet with no file to export, so it leaves `uploads`. The row of ages is radio buttons and not `tabs`, since it's the value that a ruling sends.
 
@@ -90,5 +109,6 @@ For a hosting service, run `stet release --verify --target x86_64-linux-gnu` and
 - HOST=0.0.0.0 serves other machines, and PORT is 8080 by default. HOSTS lists the names that people call it by, separated by commas, such as notes.example.com or a router's nas.lan or nas.fritz.box. The server refuses any other, apart from an address or a local name such as localhost.
 - STET_BEHIND_PROXY=https says that a proxy in front of it handles TLS. With no proxy, as on a local network, set it to `none`. Passwords and cookies then travel unencrypted.
 - DATA is the folder that it saves in, which has to be on a disk that lasts. After the first start, set DATA_THERE=1, so that it won't start empty if that disk is missing. Back it up with `out/backup --from FOLDER --to NEW_FOLDER`, and never with cp.
+- TZ is the district's time zone, such as America/New_York, which decides when a last day ends. Without it that's the machine's, which in a container is usually UTC. If the machine has no zone files, give a rule, such as EST5EDT,M3.2.0,M11.1.0.
 - ADMIN_EMAIL and ADMIN_PASSWORD add an admin. Use an address that's yours, since its mail can reset the password. If no admin can sign in, a new address adds another.
 - SMTP is the mail relay's HOST:PORT, and SMTP_LOGIN is user:password@HOST if it needs a login. MAIL_FROM is the sender's address, and SITE_URL is where a mail's links lead.
