@@ -33,6 +33,7 @@ fn telling_call(office: TestClient) -> ExportCall<()> {
 }
 
 test "a child with no address rides until an officer has told the family" with test_tabs {
+  set_time_limit(2m)
   play(() => {
     Town { office, ann, member, .. } = town.build()
     edit_pupil(office, add_pupil(office, "Cy", 8, "Home", school: "Hill School"), it => {

@@ -72,24 +72,26 @@ pub view LookDialog() {
 
   if @question is some(asked) {
     <dialog.AlertDialog class="look" aria-label="Who this affects" on.close={@answer = false}>
-      <div class="stack">
-        <h2>{title(asked.proposal)}</h2>
-        if asked.has_changed {
-          <p class="alert warning">
-            "Nothing was saved, because this has changed since you looked."
-          </p>
-        }
-        <Summary effects={asked.effects}/>
-        <AffectedTable pupils={asked.effects.pupils}/>
-        <footer>
-          <button type="button" on.click={@answer = false}>"Cancel the change"</button>
-          <button type="button" class="primary" on.click={@answer = true}>
-            "Confirm the change"
-          </button>
-        </footer>
-      </div>
+      <Look asked={asked}/>
     </dialog.AlertDialog>
   }
+}
+
+// This keeps the table out of every parent's first download. The buttons come with it, so nobody
+// can confirm before the list is drawn.
+lazy view Look(asked: Question) {
+  <div class="stack">
+    <h2>{title(asked.proposal)}</h2>
+    if asked.has_changed {
+      <p class="alert warning">"Nothing was saved, because this has changed since you looked."</p>
+    }
+    <Summary effects={asked.effects}/>
+    <AffectedTable pupils={asked.effects.pupils}/>
+    <footer>
+      <button type="button" on.click={@answer = false}>"Cancel the change"</button>
+      <button type="button" class="primary" on.click={@answer = true}>"Confirm the change"</button>
+    </footer>
+  </div>
 }
 
 view Summary(effects: Effects) {
