@@ -1,7 +1,7 @@
 # Notes
 
 ## Open questions
-None.
+- Should a paste that gives a ride or takes one be saved in one press? The ticket on pasting says that one press saves a paste, but no office change may make a listed pupil start or stop qualifying unless the officer was shown that pupil. That rule is kept, so just those pastes show their list first, and take a second press to confirm it.
 
 ## Rules that always hold
 Who may see and do what:
@@ -29,6 +29,11 @@ Notice:
 - No child on the register loses the bus until their family has been told, and the last day has passed.
 - No office change makes a listed pupil start or stop qualifying unless the officer was shown that pupil.
 - A running notice's last day never moves earlier.
+
+Pasting:
+- A paste is saved whole or not at all.
+- Pasting never changes a listed pupil's name, home or addresses, or the record of a pupil who has no row.
+- Pasting the same rows again changes nothing.
 
 Rulings:
 - Only a committee member's ruling changes who may walk a stretch.
@@ -81,7 +86,12 @@ Families:
 - The register, the totals and the bus list count a child on notice as a rider, and the queue of appeals doesn't count them as walking. A case and the new year's forecast go by who qualifies.
 - A stretch may be eased while another on the same walk is closed. Its case shows only today's map, and reopening the other shows who loses a ride, and gives notice.
 - A case lists the pupils whose ride or length of walk depends on the stretch. A child who has another route of the same length isn't listed, though their parents are mailed if the route moves.
-- Pasted pupils are added all together or not at all. Rows are numbered as in the spreadsheet, blank ones included. A row with the same name and home corner as a listed pupil is refused. In a pupil's name, a no-break space or any other kind counts as a space, but in a corner's or a school's it doesn't.
+- A pasted row with the same name and home corner as a listed pupil gives that pupil its age and school, and any other row adds a pupil. Case and spacing are ignored. In a pupil's name, a no-break space or any other kind counts as a space, but in a corner's or a school's it doesn't.
+- A listed pupil's row may leave the addresses blank, or give any that are on the record, in any order or case. Any other address is refused, with the advice to edit the record.
+- A row that matches two or more listed pupils is refused. So is a second row for the same pupil, whether they're listed or new.
+- A refusal names the first bad row, and says that nothing was saved. Rows are numbered as in the spreadsheet, blank ones included.
+- The officer is told how many of a paste's pupils were added, updated and unchanged. A paste that changes nobody is accepted, but one with no pupil's row at all is refused.
+- A paste that makes a listed pupil start or stop qualifying is shown first, gives notice and is mailed, like any other office change. Its letter is worded as for an edit of one record. Any other paste is saved in one press, and sends nothing.
 - There's one limit for younger children and one for older. A new district starts with 1,600 m under age 9, and 3,200 m from then on.
 - A pupil's age is the number that the office enters, and doesn't change on a birthday. The office adds a year to everyone when a school year starts.
 - Lengths are whole meters, and ages run from 3 to 21. A new year can't start while a pupil is 21.
