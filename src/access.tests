@@ -175,7 +175,7 @@ fn try_staff_writes(outsider: TestClient, stretch: Int, pupil: Str) {
       ..ada(),
       age: 7,
     }))),
-    outsider.post_call(Server.pasting.add_pupils("Ada,6,Farm,Village School,ann@example.com")),
+    outsider.post_call(Server.pasting.save("Ada,6,Farm,Village School,ann@example.com")),
     outsider.post_call(Server.sample.load()),
     outsider.post_call(Server.schools.add(SchoolDetails {
       name: "Village School",

@@ -1,52 +1,111 @@
-// Adding many pupils at once, from rows that were copied out of a spreadsheet.
+// Adding and updating many pupils at once, from rows that were copied out of a spreadsheet.
 import calls
 import csv
 import email { Email }
 import unicode
-import server/backend { Tx, User }
+import server/backend { ServerZone, Tx, User }
 import server/private_rows { Private }
 import ../share/measures { Age, Name }
 import ./access
+import ./notices { day_of }
+import ./office_changes { settle }
 import ./pupils { Places, PupilDetails }
 import ./rows { Pupil }
 import ./spelling
 import ./state { State }
 
-// Adds every row or none, and returns how many that was.
-export mutation add_pupils(user: User, edit db: State, edit tx: Tx, pasted: Text) -> Int {
+pub data Tally { added: Int, updated: Int, unchanged: Int }
+
+// Saves every row or none.
+export mutation save(
+  user: User,
+  edit db: State,
+  edit tx: Tx,
+  zone: ServerZone,
+  pasted: Text,
+  shown: Text? = none,
+) -> Tally {
   access.permit(user, :keep_records)
-  places = Places(db)
-  var known = Set.of(access.all_pupils(db, user).map(((_, pupil)) => identity(pupil))), added = 0
+  (before, changes) = (copy db, changes_in(db, user, pasted))
+  for (id, pupil) in changes.updated { db.pupils.put(id, Private(id, pupil)) }
+  for pupil in changes.added {
+    id = tx.new_id()
+    db.pupils.insert(id, Private(id, pupil))
+  }
+
+  // A family's letter doesn't say that anyone else's record has changed.
+  settle(before, edit db, edit tx, user, day_of(tx.now, zone), shown, "changed a pupil's record")
+  Tally { added: changes.added.size, updated: changes.updated.size, unchanged: changes.unchanged }
+}
+
+// ## Matching rows to pupils
+
+// `updated` has each pupil's id and their new record.
+data Changes { added: List<Pupil> = [], updated: List<(Text, Pupil)> = [], unchanged: Int = 0 }
+
+// A row is for whoever has its identity. The form may have given one to several pupils.
+data Identity { name: Text, home: Int }
+
+fn identity(pupil: Pupil) -> Identity {
+  Identity { name: spelling.loose_key(pupil.name), home: pupil.home }
+}
+
+fn changes_in(db: State, user: User, pasted: Str) -> Changes {
+  (places, listed) = (Places(db), by_identity(access.all_pupils(db, user)))
+  var changes = Changes {}, row_numbers = Map<Identity, Int>()
   for (number, cells) in read_rows(pasted) {
-    // Pasting only adds pupils, so it takes nobody's ride. The store's rules rest on that.
-    invariant every it: Text {
-      (old db).pupils.row(it) is none or identical(db.pupils.row(it), (old db).pupils.row(it))
+    if cells.all(cell => cell.is_blank()) or (row_numbers.is_empty() and is_heading(cells)) {
+      continue
     }
 
-    if cells.all(cell => cell.is_blank()) or (added == 0 and is_heading(cells)) { continue }
-    pupil = places.pupil_from(details_from(cells)) catch problem {
+    row = places.pupil_from(details_from(cells)) catch problem {
       fail refusal(number, problem.message)
     }
 
-    if not known.add(identity(pupil)) { fail refusal(number, "{pupil.name} is already listed.") }
-    id = tx.new_id()
-    db.pupils.insert(id, Private(id, pupil))
-    added += 1
+    who = identity(row)
+    if row_numbers.get(who) is some(earlier) {
+      fail refusal(number, "{row.name} is already in row {earlier}.")
+    }
+
+    row_numbers[who] = number
+    match listed.get(who) {
+      none => changes.added.push(row)
+      some([(id, was)]) => {
+        if not row.parents.all(address => was.parents.has(address)) {
+          fail refusal(
+            number,
+            "Pasting doesn't change addresses. Edit {was.name}'s record instead.",
+          )
+        }
+
+        now = Pupil { ..was, age: row.age, school: row.school }
+        if now == was { changes.unchanged += 1 } else { changes.updated.push((id, now)) }
+      }
+      else => fail refusal(
+        number,
+        "More than one pupil matches {row.name} at that corner. Edit their records instead.",
+      )
+    }
   }
 
-  if added == 0 {
+  if row_numbers.is_empty() {
     fail calls.invalid("Paste at least one pupil's row.", field: "pasted")
   }
 
-  added
+  changes
 }
 
-// This keeps a list that's pasted twice from putting everyone on the register twice.
-fn identity(pupil: Pupil) -> (Text, Int) { (spelling.loose_key(pupil.name), pupil.home) }
+fn by_identity(register: [(Text, Pupil)]) -> Map<Identity, List<(Text, Pupil)>> {
+  var found = Map<Identity, List<(Text, Pupil)>>()
+  for (id, pupil) in register { found.get_or_insert(identity(pupil), []).push((id, pupil)) }
+  found
+}
 
 fn refusal(number: Int, problem: Str) -> calls.CallError {
-  calls.invalid("Nobody was added. Row {number}: {problem}", field: "pasted")
+  calls.invalid("Nothing was saved. Row {number}: {problem}", field: "pasted")
 }
+
+// ## Reading rows
 
 // Gives each row's number and cells. A spreadsheet puts tabs between the cells that are copied from
 // it.
@@ -59,7 +118,7 @@ fn read_rows(pasted: Str) -> List<(Int, List<Text>)> {
     while reader.next() { rows.push((reader.row_number, reader.row)) }
   } catch problem {
     fail calls.invalid(
-      "Nobody was added. Line {problem.line} has a stray quotation mark or line break.",
+      "Nothing was saved. Line {problem.line} has a stray quotation mark or line break.",
       field: "pasted",
     )
   }

@@ -1,12 +1,29 @@
-import test_tabs
-import server/scenarios
+import email { Email }
+import test_tabs { css }
+import server/scenarios { TestClient, checkpoint, kill, start, wait }
 import ./account { joined }
 import ./main { play }
+import ./directions
 import ./results
-import ./town
+import ./town { Town, outcomes }
 import ./village { Village, add_pupil, close }
 
 with scenarios
+
+// Returns how many were added, updated and unchanged.
+fn paste(client: TestClient, rows: Str) -> (Int, Int, Int) {
+  tally = client.send(Server.pasting.save(rows))
+  (tally.added, tally.updated, tally.unchanged)
+}
+
+// Each pupil's record as a row, in the order that they were listed.
+fn records(office: TestClient) -> List<Text> {
+  office.send(Server.results.everyone()).map(pupil => {
+    it = office.send(Server.pupils.details(pupil.id))
+    addresses = [it.parent, it.other_parent].filter_map(address => ", {try address}")
+    "{it.name}, {it.age}, {it.home else ""}, {it.school}{addresses.join("")}"
+  })
+}
 
 test "the office pastes pupils in, and downloads those who ride" with test_tabs {
   play(() => {
@@ -18,8 +35,9 @@ test "the office pastes pupils in, and downloads those who ride" with test_tabs 
       "Rows",
       "Name\tAge\tHome\tSchool\nBell, Zoe\t7\tfarm \tVillage School\t\tann@example.com\nBen\t9\tFarm\tVillage School\nAda\t5\tFarm\tVillage School\n",
     )
-    tab.click("Add them")
-    expect tab.is_visible("Added 3 pupils.") and tab.is_visible("2 of 3 pupils on the bus")
+    tab.click("Save them")
+    expect tab.is_visible("3 added, 0 updated and 0 unchanged.")
+    expect tab.is_visible("2 of 3 pupils on the bus")
     expect joined("ann").send(Server.results.my_children()).map(it => it.name) == ["Bell, Zoe"]
 
     tab.click("Bus list")
@@ -42,15 +60,17 @@ test "one bad row stops them all, and is pointed out" {
       ("Ben, 9, Farm, Hogwarts", "That isn't one of the district's schools."),
       ("Ben, 9, Farm, Village School, bo", "A parent's email address isn't valid."),
       ("Ben, 9, Farm, Village School, , , x@example.com", "It has more than six columns."),
-      ("ada, 7, Farm, Village School", "ada is already listed."),
-      ("Cal, 8, Mill, Village School", "Cal is already listed."),
+      ("ada, 7, Farm, Village School", "ada is already in row 1."),
+      (
+        "cal, 8, Mill, Village School, bo@example.com",
+        "Pasting doesn't change addresses. Edit Cal's record instead.",
+      ),
     ] {
-      expect office.send(Server.pasting.add_pupils("Ada, 7, Farm, Village School\n{row}")) fails e
-        and e.message == "Nobody was added. Row 2: {problem}"
+      expect office.send(Server.pasting.save("Ada, 7, Farm, Village School\n{row}")) fails e
+        and e.message == "Nothing was saved. Row 2: {problem}"
     }
 
-    expect office.send(Server.pasting.add_pupils(each("", "\n", `A"da`))) fails e
-      and e.kind is :invalid
+    expect office.send(Server.pasting.save(each("", "\n", `A"da`))) fails e and e.kind is :invalid
     expect office.send(Server.results.everyone()).size == 1
   })
 }
@@ -59,11 +79,9 @@ test "a no-break space in a pupil's name counts as a space" {
   play(() => {
     office = town.build().office
     space = each("\u{a0}", "\u{202f}", "\u{2007}", " \u{a0}")
-    expect office.send(Server.pasting.add_pupils("Ada{space}Bell,6,Home,Hill School")) fails e
-      and e.message == "Nobody was added. Row 1: Ada{space}Bell is already listed."
-    expect office.send(Server.pasting.add_pupils("Ada{space}Bell,6,Park,Hill School")) == 1
-    expect office.send(Server.pasting.add_pupils("Ada Bell,6,Park,Hill School")) fails e
-      and e.message.ends_with("is already listed.")
+    expect paste(office, "Ada{space}Bell,6,Home,Hill School") == (0, 0, 1)
+    expect paste(office, "Ada{space}Bell,6,Park,Hill School") == (1, 0, 0)
+    expect paste(office, "Ada Bell,6,Park,Hill School") == (0, 0, 1)
   })
 }
 
@@ -72,7 +90,7 @@ test "a no-break space still tells two corners or two schools apart" {
     office = village.build().office
     corners = ["Old Mill", "Old\u{a0}Mill"].map(name => village.add_corner(office, name))
     school = village.add_school(office, "Village\u{a0}School", "Gate")
-    _ = office.send(Server.pasting.add_pupils("Ada,6,Old\u{a0}Mill,Village\u{a0}School"))
+    _ = office.send(Server.pasting.save("Ada,6,Old\u{a0}Mill,Village\u{a0}School"))
     ada = office.send(Server.results.everyone())[0]
     expect (ada.home.id, ada.school.id) == (corners[1], school)
   })
@@ -91,8 +109,8 @@ test "a bad row is given the number that the spreadsheet shows, counting blank o
       "Cal\t7\tFarm\tVillage School",
     ]
 
-    expect office.send(Server.pasting.add_pupils(rows.join("\n"))) fails e
-      and e.message == "Nobody was added. Row 5: An age is a number from 3 to 21."
+    expect office.send(Server.pasting.save(rows.join("\n"))) fails e
+      and e.message == "Nothing was saved. Row 5: An age is a number from 3 to 21."
   })
 }
 
@@ -101,17 +119,173 @@ test "a name is pasted as it's written, quotation marks and all" {
     office = village.build().office
     copied = [`Robert "Bobby" Smith`, `"Bo" Lee`, `Al "Ace"`]
     rows = copied.map(name => "{name}\t7\tFarm\tVillage School\t\tann@example.com")
-    _ = office.send(Server.pasting.add_pupils(rows.join("\n")))
+    _ = office.send(Server.pasting.save(rows.join("\n")))
 
     // A row that's typed has spaces after its commas, as the form's example does.
-    _ = office.send(Server.pasting.add_pupils(`"Bell, Zoe", 7, "Farm", Village School`))
-    _ = office.send(Server.pasting.add_pupils("\"Cy, Jr\"\t7\t\"Farm\"\t\"Village School\""))
+    _ = office.send(Server.pasting.save(`"Bell, Zoe", 7, "Farm", Village School`))
+    _ = office.send(Server.pasting.save("\"Cy, Jr\"\t7\t\"Farm\"\t\"Village School\""))
     expect office.send(Server.results.everyone()).map(it => it.name)
       == [`Robert "Bobby" Smith`, `"Bo" Lee`, `Al "Ace"`, "Bell, Zoe", "Cy, Jr"]
 
     // A quotation mark that's never closed would swallow the rows below it.
     unclosed = "\"Di\t7\tFarm\tVillage School\nEd \"E\"\t7\tFarm\tVillage School"
-    expect office.send(Server.pasting.add_pupils(unclosed)) fails e
+    expect office.send(Server.pasting.save(unclosed)) fails e
       and e.message.contains("stray quotation mark")
+  })
+}
+
+// ## Updating listed pupils
+
+fn town_with_middle_school() -> Town {
+  built = town.build()
+  _ = village.add_school(built.office, "Park Middle", "Park")
+  built
+}
+
+const ada_as_listed = "Ada Bell, 6, Home, Hill School, ann@example.com"
+const ben_as_listed = "Ben Bell, 10, Home, Hill School, ann@example.com"
+const ben_moves_up = "Ben Bell, 11, Home, Park Middle"
+
+const summer_list = """
+  Ada Bell, 7, Home, Hill School
+  Ben Bell, 11, Home, Park Middle
+  Cy Dunn, 5, Park, Hill School, bob@example.com
+  """
+
+test "one press updates the listed pupils and adds the rest, and everyone sees it" with test_tabs {
+  play(() => {
+    Town { office, ann, ada, ben, back_lane, .. } = town_with_middle_school()
+    (tab, bens_route) = (office.open_tab("/pupils"), ann.open_tab("/pupils/{ben}"))
+    since = checkpoint()
+    tab.click("Paste pupils")
+    expect tab.has_text(css("dialog"), "Listed pupils are updated")
+    tab.type("Rows", summer_list)
+    tab.click("Save them")
+    expect tab.is_visible("1 added, 2 updated and 0 unchanged.") and tab.count(css("dialog")) == 0
+    expect tab.texts(css("tbody td")).chunks(7).map(cells => cells.join(" | ")) == [
+      "Ada Bell | 7 | Home | Hill School | 1,800 m | 1,600 m | Bus: too far",
+      "Ben Bell | 11 | Home | Park Middle | 900 m | 3,200 m | Walks",
+      "Cy Dunn | 5 | Park | Hill School | 900 m | 1,600 m | Walks",
+    ]
+
+    tab.click("Bus list")
+    expect tab.downloads()[0].text().lines()[1..] == ["Hill School,Home,Ada Bell,7,Bus: too far,"]
+    wait(5s)
+    expect bens_route.has_text(css("main"), "Park Middle")
+
+    if each(false, true) {
+      kill()
+      start([])
+    }
+
+    wait(1m)
+    expect records(office) == [
+      "Ada Bell, 7, Home, Hill School, ann@example.com",
+      "Ben Bell, 11, Home, Park Middle, ann@example.com",
+      "Cy Dunn, 5, Park, Hill School, bob@example.com",
+    ]
+    expect outcomes(office) == [:too_far(1800), :walks(900), :walks(900)]
+    expect ann.send(Server.results.my_children()).map(it => it.id) == [ada, copy ben]
+    expect ann.send(Server.directions.for_pupil(ben)).steps.map(it => it.id) == [back_lane]
+    expect since.outgoing_calls("MAIL").is_empty()
+  })
+}
+
+test "pasting the same rows again, under headings, changes nothing" {
+  play(() => {
+    office = town_with_middle_school().office
+    _ = paste(office, summer_list)
+    (register, saved) = (office.send(Server.results.everyone()), records(office))
+    expect paste(office, "Name, Age, Home, School\n{summer_list}") == (0, 0, 3)
+    expect office.send(Server.results.everyone()) == register and records(office) == saved
+
+    // Headings only come first, even if nobody has been added yet.
+    expect paste(office, "{summer_list}\nName, Age, Home, School") fails e
+      and e.message == "Nothing was saved. Row 4: An age is a number from 3 to 21."
+  })
+}
+
+test "an updated pupil keeps their own spelling, and one with no row is left alone" {
+  play(() => {
+    office = town_with_middle_school().office
+    expect paste(office, "ben  BELL, 12, home, Hill School, , ANN@example.com") == (0, 1, 0)
+    expect records(office) == [ada_as_listed, "Ben Bell, 12, Home, Hill School, ann@example.com"]
+    expect outcomes(office) == [:too_far(1800), :walks(1000)]
+  })
+}
+
+test "a row may give any of a pupil's addresses, in any order, and they stay as they were" {
+  play(() => {
+    Town { office, ben, .. } = town_with_middle_school()
+    village.edit_pupil(office, ben, it => { it.other_parent = Email.read("Bob@example.com") })
+    given = each("", "bob@example.com", "BOB@example.com, ann@example.com", ", ann@example.com")
+    expect paste(office, "Ben Bell, 10, Home, Hill School, {given}") == (0, 0, 1)
+    expect paste(office, "{ben_moves_up}, {given}") == (0, 1, 0)
+    expect records(office)[1] == "{ben_moves_up}, ann@example.com, bob@example.com"
+  })
+}
+
+test "a bad row leaves the pupils above it as they were" {
+  play(() => {
+    office = town_with_middle_school().office
+    for (row, problem) in [
+      (
+        "Ada Bell, 7, Home, Hill School, ann@example.com, bob@example.com",
+        "Pasting doesn't change addresses. Edit Ada Bell's record instead.",
+      ),
+      ("Ada Bell, 22, Home, Hill School", "An age is a number from 3 to 21."),
+      ("Ada Bell, 7, Home, Vale School", "That isn't one of the district's schools."),
+      (ben_moves_up, "Ben Bell is already in row 1."),
+      ("ben bell, 10, Home, Hill School", "ben bell is already in row 1."),
+    ] {
+      // Only the first bad row is named.
+      expect paste(office, "{ben_moves_up}\n{row}{each("", "\nCy Dunn")}") fails e
+        and e.message == "Nothing was saved. Row 2: {problem}"
+      expect records(office) == [ada_as_listed, ben_as_listed]
+    }
+
+    expect joined("bob").send(Server.results.my_children()).is_empty()
+  })
+}
+
+test "a listed name at another corner is another pupil" {
+  play(() => {
+    Town { office, ann, ada, ben, .. } = town_with_middle_school()
+    namesake = "Ben Bell, 10, Park, Hill School"
+    expect paste(office, namesake) == (1, 0, 0)
+    expect records(office) == [ada_as_listed, ben_as_listed, namesake]
+    expect ann.send(Server.results.my_children()).map(it => it.id) == [ada, ben]
+  })
+}
+
+test "a row that matches two pupils is refused, but they don't hold up anyone else's" {
+  play(() => {
+    office = town_with_middle_school().office
+    _ = add_pupil(office, "Ben Bell", 12, "Home", school: "Hill School")
+    expect paste(office, ben_moves_up) fails e
+      and e.message
+        == "Nothing was saved. Row 1: More than one pupil matches Ben Bell at that corner. Edit their records instead."
+    expect paste(office, "Ada Bell, 7, Home, Hill School") == (0, 1, 0)
+    expect office.send(Server.results.everyone()).map(it => it.age) == [7, 10, 12]
+  })
+}
+
+test "neither a committee member nor a parent can paste" {
+  play(() => {
+    Town { office, member, ann, .. } = town_with_middle_school()
+    for outsider in [member, ann] {
+      expect paste(outsider, summer_list) fails e and e.kind is :forbidden
+    }
+
+    expect records(office) == [ada_as_listed, ben_as_listed]
+  })
+}
+
+test "a paste that would give a ride or take one isn't saved unseen" {
+  play(() => {
+    office = town_with_middle_school().office
+    row = each("Ada Bell, 6, Home, Park Middle", "Ben Bell, 8, Home, Hill School")
+    expect paste(office, "Cy Dunn, 5, Park, Hill School\n{row}") fails e and e.code == "look_first"
+    expect records(office) == [ada_as_listed, ben_as_listed]
   })
 }

@@ -171,7 +171,7 @@ test "a ruling that races a challenge and a new pupil is made before both, or no
     racing = [
       member.new_call(ruling_call(member, mill_lane, :from_age(8))),
       ann.new_call(Server.challenges.make(mill_lane, Seen.of(0), :traffic, "Speeding.")),
-      office.new_call(Server.pasting.add_pupils("Ben,7,Farm,Village School,bo@example.com")),
+      office.new_call(Server.pasting.save("Ben,7,Farm,Village School,bo@example.com")),
     ]
 
     since = checkpoint()

@@ -15,6 +15,7 @@ test "a new year ages everyone once, and a child who outgrows a ruling loses the
     read_by_another = Seen.of(office.send(Server.school_year.preview()).last_started)
     tab = office.open_tab("/district")
     expect tab.texts(css(".next-year")) == ["0 pupils would gain a ride, and 1 would lose one."]
+    expect tab.screen().contains("move those who change school by pasting their rows")
     tab.click("Start a new year")
     tab.click("Add a year")
     tab.click("Confirm the change")

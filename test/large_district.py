@@ -176,7 +176,8 @@ def check(office, member):
         f"Pupil {n},{it.age},{it.x} {it.y},School {it.school},{n}@example.com"
         for n, it in enumerate(pupils)
     ]
-    assert office.timed("pasting/add_pupils", pasted="\n".join(rows)) == PUPILS
+    tally = office.timed("pasting/save", pasted="\n".join(rows))
+    assert tally == {"added": PUPILS, "updated": 0, "unchanged": 0}
     check_register(office, [due(it) for it in pupils])
     assert member.timed("appeals/waiting") == []
 

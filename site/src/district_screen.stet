@@ -123,7 +123,9 @@ view NewYear(next: NextYear) {
   <div class="card stack">
     <h2>"A new school year"</h2>
     <p class="muted">
-      "This adds a year to every pupil's age. Move those who change school yourself."
+      "This adds a year to every pupil's age. Afterward, move those who change school by pasting their rows under "
+      <a href="/pupils">"Pupils"</a>
+      ", with their new ages."
     </p>
     <p class="next-year">{@effect}</p>
     if next.last_started is some(started) {

@@ -2,24 +2,32 @@
 import csv
 import widgets/dialog
 import widgets/toasts
-import ../../src/pasting
+import ../../src/pasting { Tally }
 import ../../src/results { PupilResult }
 import ./parts { gets_bus }
 import ./wording
+
+fn summary(tally: Tally) -> Text {
+  Tally { added, updated, unchanged } = tally
+  "{added.with_commas()} added, {updated.with_commas()} updated and {unchanged.with_commas()} unchanged."
+}
 
 pub view PasteDialog(on.close) {
   <dialog.Dialog aria-label="Paste pupils" on.close={on.close()}>
     <form
       on.submit={
-        added = await Server.pasting.add_pupils(form)
+        tally = await Server.pasting.save(form)
         form.reset()
-        toasts.show("Added {added.with_noun("pupil", "pupils")}.", kind: :success)
+        toasts.show(summary(tally), kind: :success)
         on.close()
       }
     >
       <h2>"Paste pupils from a spreadsheet"</h2>
       <p class="muted">
         "Give each pupil a row with their name, age, home corner and school, and then up to two parents' email addresses."
+      </p>
+      <p class="muted">
+        "Listed pupils are updated: a row with their name and home corner sets their age and school. Any other row adds a pupil."
       </p>
       <div>
         <label>
@@ -37,7 +45,7 @@ pub view PasteDialog(on.close) {
       </div>
       <footer>
         <button type="button" on.click={on.close()}>"Cancel"</button>
-        <button class="primary">"Add them"</button>
+        <button class="primary">"Save them"</button>
       </footer>
     </form>
   </dialog.Dialog>
