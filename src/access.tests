@@ -185,6 +185,7 @@ fn try_staff_writes(outsider: TestClient, stretch: Int, pupil: Str) {
     outsider.post_call(Server.school_year.start(Seen.of(none))),
     outsider.post_call(Server.notice_list.record_told(pupil, Seen.of(if_told))),
     outsider.post_call(Server.proposals.preview(:edit_pupil(pupil, ada()))),
+    outsider.post_call(Server.proposals.preview(:paste("Ada,9,Farm,Village School"))),
     outsider.post_call(Server.notices.set_period(Edit.of(14, 7))),
     outsider.post_call(Server.stretches.add("Road", 1, 2, 100)),
     outsider.post_call(Server.splitting.split(stretch, Seen.of(mill_lane), "Pond", 2, 100)),

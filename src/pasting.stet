@@ -27,7 +27,7 @@ export mutation save(
 ) -> Tally {
   access.permit(user, :keep_records)
   (before, changes) = (copy db, changes_in(db, user, pasted))
-  for (id, pupil) in changes.updated { db.pupils.put(id, Private(id, pupil)) }
+  update_listed(edit db, changes)
   for pupil in changes.added {
     id = tx.new_id()
     db.pupils.insert(id, Private(id, pupil))
@@ -38,10 +38,15 @@ export mutation save(
   Tally { added: changes.added.size, updated: changes.updated.size, unchanged: changes.unchanged }
 }
 
+// This is all of a paste that can give a ride or take one, so it's all that a preview tries.
+pub fn update_listed(edit db: State, changes: Changes) {
+  for (id, pupil) in changes.updated { db.pupils.put(id, Private(id, pupil)) }
+}
+
 // ## Matching rows to pupils
 
 // `updated` has each pupil's id and their new record.
-data Changes { added: List<Pupil> = [], updated: List<(Text, Pupil)> = [], unchanged: Int = 0 }
+pub type Changes { added: List<Pupil> = [], updated: List<(Text, Pupil)> = [], unchanged: Int = 0 }
 
 // A row is for whoever has its identity. The form may have given one to several pupils.
 data Identity { name: Text, home: Int }
@@ -50,7 +55,7 @@ fn identity(pupil: Pupil) -> Identity {
   Identity { name: spelling.loose_key(pupil.name), home: pupil.home }
 }
 
-fn changes_in(db: State, user: User, pasted: Str) -> Changes {
+pub fn changes_in(db: State, user: User, pasted: Str) -> Changes {
   (places, listed) = (Places(db), by_identity(access.all_pupils(db, user)))
   var changes = Changes {}, row_numbers = Map<Identity, Int>()
   for (number, cells) in read_rows(pasted) {

@@ -1,12 +1,14 @@
 import email { Email }
+import tasks
 import test_tabs { css }
 import server/scenarios { TestClient, checkpoint, kill, start, wait }
 import ./account { joined }
+import ./letters { letter_to }
 import ./main { play }
 import ./directions
 import ./results
-import ./town { Town, outcomes }
-import ./village { Village, add_pupil, close }
+import ./town { Town, notices_in, outcomes, wait_until }
+import ./village { Village, add_pupil, close, look }
 
 with scenarios
 
@@ -153,6 +155,7 @@ const summer_list = """
   """
 
 test "one press updates the listed pupils and adds the rest, and everyone sees it" with test_tabs {
+  set_time_limit(2m)
   play(() => {
     Town { office, ann, ada, ben, back_lane, .. } = town_with_middle_school()
     (tab, bens_route) = (office.open_tab("/pupils"), ann.open_tab("/pupils/{ben}"))
@@ -281,11 +284,132 @@ test "neither a committee member nor a parent can paste" {
   })
 }
 
+test "a refusal is shown by the rows, which stay to be corrected" with test_tabs {
+  play(() => {
+    tab = town_with_middle_school().office.open_tab("/pupils")
+    rows = "{ben_moves_up}\nAda Bell, 22, Home, Hill School"
+    tab.click("Paste pupils")
+    tab.type("Rows", rows)
+    tab.click("Save them")
+    expect tab.is_visible("Nothing was saved. Row 2: An age is a number from 3 to 21.")
+    expect tab.value("Rows") == rows and tab.attribute("Rows", "aria-invalid") == "true"
+  })
+}
+
+// ## A paste that gives a ride or takes one
+
+const ada_moves_up = "Ada Bell, 6, Home, Park Middle"
+
 test "a paste that would give a ride or take one isn't saved unseen" {
   play(() => {
     office = town_with_middle_school().office
-    row = each("Ada Bell, 6, Home, Park Middle", "Ben Bell, 8, Home, Hill School")
+    row = each(ada_moves_up, "Ben Bell, 8, Home, Hill School")
     expect paste(office, "Cy Dunn, 5, Park, Hill School\n{row}") fails e and e.code == "look_first"
     expect records(office) == [ada_as_listed, ben_as_listed]
+  })
+}
+
+test "the officer is shown just the listed pupils whose ride it changes, and can cancel"
+    with test_tabs {
+  play(() => {
+    office = town_with_middle_school().office
+    (tab, since) = (office.open_tab("/pupils"), checkpoint())
+    rows =
+      "{ada_moves_up}\nBen Bell, 8, Home, Hill School\nCy, 5, Home, Hill School, bob@example.com"
+    tab.click("Paste pupils")
+    tab.type("Rows", rows)
+    tab.click("Save them")
+    expect tab.texts(css(".look tbody td")).chunks(3).map(cells => cells.join(" | ")) == [
+      "Ada Bell | Bus, 1,800 m is too far | Walks 900 m",
+      "Ben Bell | Walks 1,800 m | Bus, 1,800 m is too far",
+    ]
+
+    tab.click("Cancel the change")
+    expect records(office) == [ada_as_listed, ben_as_listed] and tab.value("Rows") == rows
+
+    tab.click("Save them")
+    tab.click("Confirm the change")
+    expect tab.is_visible("1 added, 2 updated and 0 unchanged.") and tab.count(css("dialog")) == 0
+    expect tab.is_visible("3 of 3 pupils on the bus")
+    expect not tab.screen().contains("may not have been saved")
+    wait(1m)
+    expect notices_in(office) == ["2027-03-15", "", ""]
+    expect since.outgoing_calls("MAIL").size == 1
+    expect letter_to("ann", since).lines().filter(line => not line.is_empty())[..3] == [
+      "The transportation office has changed a pupil's record.",
+      "Because of this, a child of yours no longer qualifies for the bus. Their bus ends after March 15, 2027.",
+      "Because of this, a child of yours now gets the bus.",
+    ]
+  })
+}
+
+test "the list is shown again if it has changed, even if nobody is left on it" with test_tabs {
+  play(() => {
+    office = town_with_middle_school().office
+    tab = office.open_tab("/pupils")
+    tab.click("Paste pupils")
+    tab.type("Rows", ada_moves_up)
+    tab.click("Save them")
+    village.set_younger_limit(office, 800)
+    tab.click("Confirm the change")
+    expect tab.is_visible("Nothing was saved, because this has changed since you looked.")
+    expect tab.is_visible("It now affects nobody.") and records(office)[0] == ada_as_listed
+    tab.click("Confirm the change")
+    expect tab.is_visible("0 added, 1 updated and 0 unchanged.")
+    expect outcomes(office)[0] == :too_far(900)
+  })
+}
+
+test "a later paste leaves a notice alone, unless the child qualifies again" {
+  play(() => {
+    office = town_with_middle_school().office
+    _ = office.send(Server.pasting.save(ada_moves_up, look(office, :paste(ada_moves_up))))
+    wait_until("2027-03-05T10:00:00Z")
+    since = checkpoint()
+    expect paste(office, ada_moves_up) == (0, 0, 1)
+    expect paste(office, "Ada Bell, 7, Home, Park Middle") == (0, 1, 0)
+    wait(1m)
+    expect notices_in(office) == ["2027-03-15", ""] and since.outgoing_calls("MAIL").is_empty()
+
+    _ = office.send(Server.pasting.save(ada_as_listed, look(office, :paste(ada_as_listed))))
+    wait(1m)
+    expect notices_in(office) == ["", ""] and letter_to("ann", since).contains("now gets the bus")
+  })
+}
+
+// ## Races and crashes
+
+test "two pastes of one list that race add and update each pupil once" {
+  set_time_limit(2m)
+  play(() => {
+    office = town_with_middle_school().office
+    racing = List.filled_by(2, _ => office.new_call(Server.pasting.save(summer_list)))
+    replies = simulate(only: [], () => tasks.map_index(2, i => racing[i].send()))
+    expect replies
+        .map(it => (it.int_at("added"), it.int_at("updated"), it.int_at("unchanged")))
+        .sorted()
+      == [(0, 0, 3), (1, 2, 0)]
+    expect records(office).size == 3
+  })
+}
+
+test "a paste and its notice are saved whole or not at all, even if the server crashes" {
+  set_time_limit(2m)
+  play(() => {
+    office = town_with_middle_school().office
+    rows = "{ada_moves_up}\nCy Dunn, 5, Park, Hill School\n{ben_moves_up}"
+    saving = Server.pasting.save(rows, look(office, :paste(rows)))
+    reply = simulate(() => office.post_call(saving))
+    wait(1h)
+    if reply.end is :status(200) or records(office) != [ada_as_listed, ben_as_listed] {
+      expect records(office) == [
+        "{ada_moves_up}, ann@example.com",
+        "{ben_moves_up}, ann@example.com",
+        "Cy Dunn, 5, Park, Hill School",
+      ]
+      expect notices_in(office) == ["2027-03-15", "", ""]
+    } else {
+      expect notices_in(office) == ["", ""]
+    }
   })
 }

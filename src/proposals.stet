@@ -4,6 +4,7 @@ import ../share/limits { Limits }
 import ./access
 import ./notices { day_of }
 import ./office_changes { Preview }
+import ./pasting
 import ./pupils { PupilDetails }
 import ./school_year
 import ./schools { SchoolDetails }
@@ -18,6 +19,7 @@ pub type Proposal =
   | set_limits(Limits)
   | edit_school(Int, SchoolDetails)
   | edit_pupil(Text, PupilDetails)
+  | paste(Text)
   | start_year
 
 // allow(mass-assignment): Nothing here is saved.
@@ -43,6 +45,7 @@ export query preview(
     :set_limits(limits) => after.limits = limits
     :edit_school(id, details) => schools.save(edit after, id, details)
     :edit_pupil(id, details) => pupils.save(edit after, id, details)
+    :paste(pasted) => pasting.update_listed(edit after, pasting.changes_in(db, user, pasted))
     :start_year => school_year.age_everyone(edit after, user)
   }
 

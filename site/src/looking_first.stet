@@ -6,7 +6,7 @@ import router
 import extra/data_table
 import widgets/dialog
 import ../../share/looking { look_first }
-import ../../src/office_changes { Affected, Effects }
+import ../../src/office_changes { Affected, Effects, Preview }
 import ../../src/proposals { Proposal }
 import ./parts { OutcomeCell }
 import ./wording
@@ -19,8 +19,8 @@ var answer: Bool? = none
 
 // `send` makes the change, with the fingerprint of what was shown. The server says whether that
 // needs a look, so most changes go straight through. Returns false if the officer cancels.
-pub fn save(proposal: Proposal, send: fn(Text?) fails CallError) -> Bool {
-  var shown: Text? = none, has_looked = false
+pub fn save(proposal: Proposal, send: fn(Text?) fails CallError, confirmed: Text? = none) -> Bool {
+  var shown = confirmed, has_looked = confirmed is not none
   while not await is_accepted(shown, send) {
     preview = await Server.proposals.preview(proposal)
     if not await ask(Question { proposal, effects: preview.effects, has_changed: has_looked }) {
@@ -31,6 +31,17 @@ pub fn save(proposal: Proposal, send: fn(Text?) fails CallError) -> Bool {
   }
 
   true
+}
+
+// Like `save`, but this doesn't wait for a refusal to learn that a look is needed. After one, the
+// page quotes all that was typed as perhaps unsaved, even if the same press goes on to save it.
+pub fn preview_and_save(proposal: Proposal, send: fn(Text?) fails CallError) -> Bool {
+  Preview { effects, fingerprint } = await Server.proposals.preview(proposal)
+  if fingerprint is not none and not await ask(Question { proposal, effects, has_changed: false }) {
+    return false
+  }
+
+  await save(proposal, send, confirmed: fingerprint)
 }
 
 fn is_accepted(shown: Text?, send: fn(Text?) fails CallError) -> Bool {
@@ -59,6 +70,7 @@ table title(proposal: Proposal) -> Str {
   :set_limits(_)      => "Before you change the limits"
   :edit_school(_, _)  => "Before you move this school"
   :edit_pupil(_, _)   => "Before you change this record"
+  :paste(_)           => "Before you save these rows"
   :start_year         => "Before you start a new year"
 }
 

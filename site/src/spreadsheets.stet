@@ -4,8 +4,16 @@ import widgets/dialog
 import widgets/toasts
 import ../../src/pasting { Tally }
 import ../../src/results { PupilResult }
+import ./looking_first
 import ./parts { gets_bus }
 import ./wording
+
+fn save_rows(pasted: Text) -> Bool {
+  await looking_first.preview_and_save(:paste(pasted), shown => {
+    tally = await Server.pasting.save(pasted, shown)
+    toasts.show(summary(tally), kind: :success)
+  })
+}
 
 fn summary(tally: Tally) -> Text {
   Tally { added, updated, unchanged } = tally
@@ -16,17 +24,14 @@ pub view PasteDialog(on.close) {
   <dialog.Dialog aria-label="Paste pupils" on.close={on.close()}>
     <form
       on.submit={
-        tally = await Server.pasting.save(form)
+        if not await save_rows(form) { return }
         form.reset()
-        toasts.show(summary(tally), kind: :success)
         on.close()
       }
     >
       <h2>"Paste pupils from a spreadsheet"</h2>
       <p class="muted">
-        "Give each pupil a row with their name, age, home corner and school, and then up to two parents' email addresses."
-      </p>
-      <p class="muted">
+        "Give each pupil a row with their name, age, home corner and school, and then up to two parents' email addresses. "
         "Listed pupils are updated: a row with their name and home corner sets their age and school. Any other row adds a pupil."
       </p>
       <div>
