@@ -15,6 +15,7 @@ import ./directions { Directions }
 import ./letters { letter_to }
 import ./main { play }
 import ./notice_list { IfTold }
+import ./pasting { Tally }
 import ./people { invited }
 import ./plain_district { Challenge, Child, District, Notice, Person, Road }
 import ./proposals { Proposal }
@@ -77,6 +78,9 @@ data DrawnChild {
   other_parent: Person?,
 }
 
+data DrawnRow { drawn: DrawnChild, has_other_name: Bool, gives_addresses: Bool }
+type DrawnRows = List<DrawnRow> where 1 <= it.size <= 3
+
 type Step =
   | add_road(DrawnRoad)
   | edit_road(Pick, Blocks, is_closed: Bool)
@@ -85,6 +89,7 @@ type Step =
   | add_child(DrawnChild)
   | edit_child(Pick, DrawnChild)
   | remove_child(Pick)
+  | paste(DrawnRows)
   | move_school(School, Corner)
   | set_limits(younger: Blocks, older_from: NearNine, older: Blocks)
   | new_year
@@ -188,6 +193,28 @@ test "whoever lives where, each family's letter has just its news" (
     for (parent, verdict) in rounds {
       desk.take_step(:challenge(parent, 0))
       desk.take_step(:rule(if parent is :mo { :nell } else { :mo }, 0, verdict))
+    }
+  })
+}
+
+// A history seldom pastes twice. Here a pupil's age or school often decides whether they ride.
+test "whatever is pasted, just the pupils who have a row are updated" (
+  children: [DrawnChild; 4],
+  pastes: [DrawnRows; 6],
+) with scenarios {
+  set_time_limit(5m)
+  play(() => {
+    var desk = open_desk()
+    for (from, to, blocks) in [(0, 1, 2), (0, 2, 2), (2, 1, 3), (3, 1, 1), (4, 0, 1)] {
+      desk.add_road(DrawnRoad { from, to, blocks, name: :usual })
+    }
+
+    desk.set_limits(1, 9, 2)
+    for child in children { desk.add_child(child) }
+    for rows in pastes {
+      desk.paste(rows)
+      desk.check_results()
+      desk.check_notices()
     }
   })
 }
@@ -300,6 +327,7 @@ fn Desk.take_step(edit self, step: Step) {
     :add_child(drawn) => @add_child(drawn)
     :edit_child(pick, drawn) => if children > 0 { @edit_child(pick % children, drawn) }
     :remove_child(pick) => if children > 0 { @remove_child(pick % children) }
+    :paste(rows) => @paste(rows)
     :move_school(school, corner) => @move_school(school, corner)
     :set_limits(younger, older_from, older) => @set_limits(younger, older_from, older)
     :new_year => @start_year()
@@ -509,6 +537,47 @@ fn Desk.remove_child(edit self, at: Int) {
   @office.send(Server.pupils.remove(id, Seen.of(@office.send(Server.pupils.details(id)))))
 }
 
+fn DrawnRow.child(self) -> Child {
+  listed = @drawn.with_id("")
+  Child {
+    ..listed,
+    name: if @has_other_name { "Pupil Two" } else { "Pupil" },
+    parents: if @gives_addresses { listed.parents } else { [] },
+  }
+}
+
+fn as_row(child: Child) -> Text {
+  addresses = child.parents.reversed().map(it => ", {it.name}@EXAMPLE.com")
+  "{child.name}, {child.age}, {child.home}, {child.school}{addresses.join("")}"
+}
+
+// If the rows are accepted, they're pasted a second time.
+fn Desk.paste(edit self, drawn: [DrawnRow]) {
+  (before, office, rows) = (copy @plain, copy @office, drawn.map(it => it.child()))
+  pasted = rows.map(as_row).join("\n")
+  if before.bad_row(rows) is some(number) {
+    expect office.send(Server.pasting.save(pasted)) fails e
+      and e.message.starts_with("Nothing was saved. Row {number}: ")
+    return
+  }
+
+  added = @plain.update_from(rows)
+  updated = @plain.children.count(it => not before.children.has(it))
+  due = Tally { added: added.size, updated, unchanged: rows.size - added.size - updated }
+  @settle(before, :paste(pasted), shown => {
+    tally = office.send(Server.pasting.save(pasted, shown))
+    expect tally == due
+  })
+
+  ids = office.send(Server.results.everyone()).map(it => it.id)
+  for child in added {
+    @plain.children.push(Child { ..child, id: ids[@plain.children.size] })
+  }
+
+  expect office.send(Server.pasting.save(pasted))
+    == Tally { added: 0, updated: 0, unchanged: rows.size }
+}
+
 fn Desk.move_school(edit self, school: School, corner: Corner) {
   was = SchoolDetails { name: "{school}", corner: "{@plain.schools[school]}" }
   now = SchoolDetails { ..was, corner: "{corner}" }
@@ -674,7 +743,8 @@ fn Desk.check_results(self) {
 fn Desk.check_list(self, shown: [PupilResult], children: [Child]) {
   expect shown.map(it => it.id) == children.map(it => it.id)
   for at, child in children {
-    PupilResult { age, home, school, limit, outcome, notice, .. } = shown[at]
+    PupilResult { name, age, home, school, limit, outcome, notice, .. } = shown[at]
+    expect name == child.name
     expect (age, home.name, school.name) == (child.age, "{child.home}", "{child.school}")
     expect (limit, outcome) == (@plain.limit_for(child), @plain.outcome_for(child))
     expect notice.map(it => it.last_day)
@@ -682,10 +752,9 @@ fn Desk.check_list(self, shown: [PupilResult], children: [Child]) {
   }
 }
 
-// Every child has the same name, so those with the same day stay in the order that they were
-// listed.
+// Those with the same day and the same name stay in the order that they were listed.
 fn Desk.check_notices(self) {
-  on_notice = @plain.children.filter(it => it.notice is not none)
+  on_notice = @plain.children.filter(it => it.notice is not none).sorted_by(it => it.name[..])
   due = on_notice.sorted_by(it => if it.notice?.is_told == true {
     it.notice?.last_day else 0
   } else {

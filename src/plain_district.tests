@@ -28,6 +28,7 @@ pub data Notice { last_day: Int, is_told: Bool }
 // `home` is a corner's number, and `school` is a position in `District.schools`.
 pub data Child {
   id: Text,
+  name: Text = "Pupil",
   age: Int,
   home: Int,
   school: Int,
@@ -102,6 +103,32 @@ pub fn District.split(edit self, at: Int, corner: Int, meters: Int, ids: (Int, I
   @roads.push(Road { ..road, id: ids.1, ends: (corner, road.ends.1), meters: road.meters - meters })
   @split_roads.push(road)
 }
+
+// The number of the first pasted row that has to be refused, if any.
+pub fn District.bad_row(self, rows: [Child]) -> Int? {
+  for at, row in rows {
+    matches = @children.filter(it => it.is_same_as(row))
+    has_new_address = matches.any(it => row.parents.any(parent => not it.parents.has(parent)))
+    if matches.size > 1 or has_new_address or rows[..at].any(it => it.is_same_as(row)) {
+      return at + 1
+    }
+  }
+
+  none
+}
+
+// Updates the children who have a row, and returns the rows that match nobody.
+pub fn District.update_from(edit self, rows: [Child]) -> List<Child> {
+  for edit child in @children {
+    if rows.first_where(it => it.is_same_as(child)) is some(row) {
+      (child.age, child.school) = (row.age, row.school)
+    }
+  }
+
+  rows.filter(row => not @children.any(it => it.is_same_as(row)))
+}
+
+fn Child.is_same_as(self, other: Child) -> Bool { @name == other.name and @home == other.home }
 
 pub fn District.after_ruling(self, at: Int, walkers: Walkers) -> District {
   var ruled = copy self
