@@ -166,17 +166,33 @@ def edit_records(office):
     office.timed("schools/update", id=school["id"], change=change)
 
 
+def rows_for(pupils, first_school="School 0"):
+    schools = [first_school] + [f"School {n}" for n in range(1, len(SCHOOLS))]
+    return "\n".join(
+        f"Pupil {n},{it.age},{it.x} {it.y},{schools[it.school]},{n}@example.com"
+        for n, it in enumerate(pupils)
+    )
+
+
+def move_everyone(office, pupils, was, on_notice):
+    """Pastes every pupil into the next school, twice. `was` has their results until then."""
+    moved = [it._replace(age=it.age + 2, school=(it.school + 1) % len(SCHOOLS)) for it in pupils]
+    now, pasted = [due(it, is_barred=True) for it in moved], rows_for(moved, "First School")
+    shown = confirm(office, {"paste": pasted}, "pasting/save", pasted=pasted)
+    assert shown == names_of(a.keys() != b.keys() for a, b in zip(was, now))
+    tally = office.timed("pasting/save", pasted=pasted)
+    assert tally == {"added": 0, "updated": 0, "unchanged": PUPILS}
+    check_register(office, now)
+    check_notices(office, (on_notice | shown) & names_of("walks" in it for it in now))
+
+
 def check(office, member):
     """Calls every export that plans the whole register."""
     first_stretch = add_grid(office)
     pupils = [
         Pupil(n % SIDE, n // SIDE % SIDE, 5 + n % 13, n // 13 % len(SCHOOLS)) for n in range(PUPILS)
     ]
-    rows = [
-        f"Pupil {n},{it.age},{it.x} {it.y},School {it.school},{n}@example.com"
-        for n, it in enumerate(pupils)
-    ]
-    tally = office.timed("pasting/save", pasted="\n".join(rows))
+    tally = office.timed("pasting/save", pasted=rows_for(pupils))
     assert tally == {"added": PUPILS, "updated": 0, "unchanged": 0}
     check_register(office, [due(it) for it in pupils])
     assert member.timed("appeals/waiting") == []
@@ -206,6 +222,9 @@ def check(office, member):
     started = time.monotonic()
     check_notices(office, outgrown | riders)
     print(f"mailing {len(riders)} notices: {time.monotonic() - started:.0f} s")
+
+    confirm(office, {"set_limits": was}, "schools/set_limits", change={"was": limits, "now": was})
+    move_everyone(office, pupils, then, outgrown)
 
 
 def main():
