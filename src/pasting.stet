@@ -7,14 +7,51 @@ import server/backend { ServerZone, Tx, User }
 import server/private_rows { Private }
 import ../share/measures { Age, Name }
 import ./access
+import ./access { registered }
 import ./notices { day_of }
-import ./office_changes { settle }
+import ./office_changes { settle, was_shown }
 import ./pupils { Places, PupilDetails }
 import ./rows { Pupil }
 import ./spelling
 import ./state { State }
 
 pub data Tally { added: Int, updated: Int, unchanged: Int }
+
+// ## What the claims mean
+
+// Whether the paste has a row that gives these details.
+spec fn is_row(db: State, pasted: Str, row: Pupil) -> Bool {
+  opaque
+  pupil_rows(pasted) returns rows and any (_, cells) in rows { reads_as(db, cells) == row }
+}
+
+// This isn't a spec function, so that a proof needn't show that the reading returns.
+fn reads_as(db: State, cells: [Text]) -> Pupil? {
+  pupil_in(Places(db), cells) catch _ { return none }
+}
+
+spec fn has_row(db: State, pasted: Str, pupil: Pupil) -> Bool {
+  any row: Pupil { is_row(db, pasted, row) and identity(row) == identity(pupil) }
+}
+
+// Whether each row is for a pupil on the register, who has its age and school.
+spec fn has_every_row(db: State, pasted: Str) -> Bool {
+  every row: Pupil {
+    if is_row(db, pasted, row) { is_on_register(db, row) }
+  }
+}
+
+spec fn is_on_register(db: State, row: Pupil) -> Bool {
+  any id: Text {
+    registered(db, id) is some(pupil) and agrees_with(row, pupil)
+  }
+}
+
+spec fn agrees_with(row: Pupil, pupil: Pupil) -> Bool {
+  identity(pupil) == identity(row) and pupil.age == row.age and pupil.school == row.school
+}
+
+// ## Saving
 
 // Saves every row or none.
 export mutation save(
@@ -25,84 +62,220 @@ export mutation save(
   pasted: Text,
   shown: Text? = none,
 ) -> Tally {
-  access.permit(user, :keep_records)
-  (before, changes) = (copy db, changes_in(db, user, pasted))
-  update_listed(edit db, changes)
-  for pupil in changes.added {
-    id = tx.new_id()
-    db.pupils.insert(id, Private(id, pupil))
+  claim if succeeds { was_shown(old db, db, day_of(tx.now, zone), shown) }
+
+  // A listed pupil takes their row's age and school.
+  claim if succeeds {
+    every id: Text {
+      every row: Pupil {
+        if is_row(old db, pasted, row)
+            and registered(old db, id) is some(was)
+            and identity(was) == identity(row) {
+          registered(db, id) is some(now) and agrees_with(row, now)
+        }
+      }
+    }
   }
+
+  // The harm: a paste takes a child from their family, or shows them to another.
+  claim if succeeds {
+    every id: Text {
+      if registered(old db, id) is some(was) {
+        registered(db, id) is some(now)
+          and (now.name, now.home, now.parents) == (was.name, was.home, was.parents)
+          and (now == was or has_row(old db, pasted, was))
+      }
+    }
+  }
+
+  // Together, these say that pasting the same rows again changes no record.
+  claim if succeeds { has_every_row(db, pasted) }
+  claim if succeeds and has_every_row(old db, pasted) { identical(db.pupils, (old db).pupils) }
+
+  access.permit(user, :keep_records)
+  (before, rows) = (copy db, match_rows(db, user, pasted))
+  prove every id: Text {
+    if registered(before, id) is some(was) and rows.has(identity(was)) {
+      has_row(before, pasted, was)
+    }
+  }
+
+  prove if has_every_row(before, pasted) { changes_nobody(rows) }
+
+  updated = update_listed(edit db, rows)
+  prove every _, row in rows {
+    if row.listed is some((id, _)) {
+      registered(db, id) is some(now) and agrees_with(row.given, now)
+    }
+  }
+
+  added = add_new(edit db, edit tx, rows)
+  prove every _, row in rows { is_on_register(db, row.given) }
 
   // A family's letter doesn't say that anyone else's record has changed.
   settle(before, edit db, edit tx, user, day_of(tx.now, zone), shown, "changed a pupil's record")
-  Tally { added: changes.added.size, updated: changes.updated.size, unchanged: changes.unchanged }
+  prove every _, row in rows { is_on_register(db, row.given) }
+  prove every row: Pupil {
+    if is_row(before, pasted, row) { is_on_register(db, row) }
+  }
+
+  prove identical(Places(db), Places(before))
+  prove every row: Pupil { is_row(db, pasted, row) == is_row(before, pasted, row) }
+  Tally { added, updated, unchanged: rows.size - added - updated }
 }
 
-// This is all of a paste that can give a ride or take one, so it's all that a preview tries.
-pub fn update_listed(edit db: State, changes: Changes) {
-  for (id, pupil) in changes.updated { db.pupils.put(id, Private(id, pupil)) }
+// Returns how many changed. This is all of a paste that can give a ride or take one, so it's all
+// that a preview tries.
+pub fn update_listed(edit db: State, rows: Rows) -> Int {
+  proved require every who, row in rows { is_matched(db, who, row) }
+  claim every id: Text {
+    registered(db, id) == registered(old db, id).map(was => after_rows(rows, was))
+  }
+
+  claim if changes_nobody(rows) { identical(db.pupils, (old db).pupils) }
+
+  var count = 0
+  for _, row in rows {
+    invariant every it: Text {
+      if registered(old db, it) is some(pupil) and not _rest.has(identity(pupil)) {
+        registered(db, it) == after_rows(rows, pupil)
+      } else {
+        registered(db, it) == registered(old db, it)
+      }
+    }
+
+    invariant if changes_nobody(rows) { identical(db.pupils, (old db).pupils) }
+
+    (id, was) = row.listed else continue
+    now = Pupil { ..was, age: row.given.age, school: row.given.school }
+    if now == was { continue }
+    db.pupils.put(id, Private(id, now))
+    count += 1
+  }
+
+  count
+}
+
+spec fn changes_nobody(rows: Rows) -> Bool {
+  every _, row in rows { row.listed is some((_, was)) and agrees_with(row.given, was) }
+}
+
+spec fn after_rows(rows: Rows, was: Pupil) -> Pupil {
+  row = rows.get(identity(was)) else return was
+  Pupil { ..was, age: row.given.age, school: row.given.school }
+}
+
+fn add_new(edit db: State, edit tx: Tx, rows: Rows) -> Int {
+  added = rows.values().filter(row => row.listed is none)
+  for done, row in added {
+    invariant if done == 0 { identical(db.pupils, (old db).pupils) }
+    invariant every it: Text {
+      (old db).pupils.row(it) is none or identical(db.pupils.row(it), (old db).pupils.row(it))
+    }
+
+    invariant every earlier in added[..done] {
+      any it: Text { registered(db, it) == earlier.given }
+    }
+
+    id = tx.new_id()
+    db.pupils.insert(id, Private(id, row.given))
+  }
+
+  added.size
 }
 
 // ## Matching rows to pupils
 
-// `updated` has each pupil's id and their new record.
-pub type Changes { added: List<Pupil> = [], updated: List<(Text, Pupil)> = [], unchanged: Int = 0 }
-
 // A row is for whoever has its identity. The form may have given one to several pupils.
-data Identity { name: Text, home: Int }
+pub type Identity { name: Text, home: Int }
 
 fn identity(pupil: Pupil) -> Identity {
   Identity { name: spelling.loose_key(pupil.name), home: pupil.home }
 }
 
-pub fn changes_in(db: State, user: User, pasted: Str) -> Changes {
-  (places, listed) = (Places(db), by_identity(access.all_pupils(db, user)))
-  var changes = Changes {}, row_numbers = Map<Identity, Int>()
-  for (number, cells) in read_rows(pasted) {
-    if cells.all(cell => cell.is_blank()) or (row_numbers.is_empty() and is_heading(cells)) {
-      continue
+// `listed` has the id and the record of the pupil whom it's for, unless they're new.
+pub type Row { number: Int, given: Pupil, listed: (Text, Pupil)? }
+pub type Rows = Map<Identity, Row>
+
+spec fn is_matched(db: State, who: Identity, row: Row) -> Bool {
+  identity(row.given) == who
+    and (if row.listed is some((id, was)) { registered(db, id) == was and identity(was) == who })
+    and every id: Text {
+      if registered(db, id) is some(pupil) and identity(pupil) == who { row.listed == (id, pupil) }
     }
-
-    row = places.pupil_from(details_from(cells)) catch problem {
-      fail refusal(number, problem.message)
-    }
-
-    who = identity(row)
-    if row_numbers.get(who) is some(earlier) {
-      fail refusal(number, "{row.name} is already in row {earlier}.")
-    }
-
-    row_numbers[who] = number
-    match listed.get(who) {
-      none => changes.added.push(row)
-      some([(id, was)]) => {
-        if not row.parents.all(address => was.parents.has(address)) {
-          fail refusal(
-            number,
-            "Pasting doesn't change addresses. Edit {was.name}'s record instead.",
-          )
-        }
-
-        now = Pupil { ..was, age: row.age, school: row.school }
-        if now == was { changes.unchanged += 1 } else { changes.updated.push((id, now)) }
-      }
-      else => fail refusal(
-        number,
-        "More than one pupil matches {row.name} at that corner. Edit their records instead.",
-      )
-    }
-  }
-
-  if row_numbers.is_empty() {
-    fail calls.invalid("Paste at least one pupil's row.", field: "pasted")
-  }
-
-  changes
 }
 
-fn by_identity(register: [(Text, Pupil)]) -> Map<Identity, List<(Text, Pupil)>> {
+// Refuses the first row that's bad.
+pub fn match_rows(db: State, user: User, pasted: Str) -> Rows {
+  claim if succeeds {
+    every who, row in result { is_row(db, pasted, row.given) and is_matched(db, who, row) }
+  }
+
+  claim if succeeds {
+    every given: Pupil {
+      if is_row(db, pasted, given) { result.get(identity(given))?.given == given }
+    }
+  }
+
+  (places, register, lines) = (Places(db), by_identity(db, user), pupil_rows(pasted))
+  var rows: Rows = Map()
+  for done, (number, cells) in lines {
+    invariant every _, row in rows { is_row(db, pasted, row.given) }
+    invariant every who, row in rows { is_matched(db, who, row) }
+    invariant every (_, earlier) in lines[..done] {
+      if pupil_in(places, earlier) returns it { rows.get(identity(it))?.given == it }
+    }
+
+    given = pupil_in(places, cells) catch problem { fail refusal(number, problem.message) }
+    prove is_row(db, pasted, given)
+    who = identity(given)
+    if rows.get(who) is some(earlier) {
+      fail refusal(number, "{given.name} is already in row {earlier.number}.")
+    }
+
+    matches = register.get(who) else []
+    if matches.size > 1 {
+      fail refusal(
+        number,
+        "More than one pupil matches {given.name} at that corner. Edit their records instead.",
+      )
+    }
+
+    if matches.first() is some((_, was)) and not given.parents.all(it => was.parents.has(it)) {
+      fail refusal(number, "Pasting doesn't change addresses. Edit {was.name}'s record instead.")
+    }
+
+    rows[who] = Row { number, given, listed: matches.first() }
+  }
+
+  rows
+}
+
+fn by_identity(db: State, user: User) -> Map<Identity, List<(Text, Pupil)>> {
+  claim if succeeds {
+    every who, group in result {
+      every (id, pupil) in group { registered(db, id) == pupil and identity(pupil) == who }
+    }
+  }
+
+  claim if succeeds {
+    every id: Text {
+      if registered(db, id) is some(pupil) { result.get(identity(pupil))?.has((id, pupil)) == true }
+    }
+  }
+
+  register = access.all_pupils(db, user)
+  prove every id: Text {
+    if registered(db, id) is some(pupil) { register.has((id, pupil)) }
+  }
+
   var found = Map<Identity, List<(Text, Pupil)>>()
-  for (id, pupil) in register { found.get_or_insert(identity(pupil), []).push((id, pupil)) }
+  for done, (id, pupil) in register {
+    invariant every it in register[..done] { found.get(identity(it.1))?.has(it) == true }
+
+    found.get_or_insert(identity(pupil), []).push((id, pupil))
+  }
+
   found
 }
 
@@ -111,6 +284,14 @@ fn refusal(number: Int, problem: Str) -> calls.CallError {
 }
 
 // ## Reading rows
+
+// Leaves out blank rows, and any headings at the top.
+fn pupil_rows(pasted: Str) -> List<(Int, List<Text>)> {
+  filled = read_rows(pasted).filter(((_, cells)) => not cells.all(cell => cell.is_blank()))
+  first = filled.find_where(((_, cells)) => not is_heading(cells))
+    else fail calls.invalid("Paste at least one pupil's row.", field: "pasted")
+  filled[first..]
+}
 
 // Gives each row's number and cells. A spreadsheet puts tabs between the cells that are copied from
 // it.
@@ -132,6 +313,8 @@ fn read_rows(pasted: Str) -> List<(Int, List<Text>)> {
 }
 
 fn is_heading(cells: [Text]) -> Bool { spelling.key(cells.get(1) else "") == "age" }
+
+fn pupil_in(places: Places, cells: [Text]) -> Pupil { places.pupil_from(details_from(cells)) }
 
 fn details_from(cells: [Text]) -> PupilDetails {
   trimmed = cells.map(cell => Text(unicode.trim(cell)))

@@ -45,7 +45,7 @@ export query preview(
     :set_limits(limits) => after.limits = limits
     :edit_school(id, details) => schools.save(edit after, id, details)
     :edit_pupil(id, details) => pupils.save(edit after, id, details)
-    :paste(pasted) => pasting.update_listed(edit after, pasting.changes_in(db, user, pasted))
+    :paste(pasted) => _ = pasting.update_listed(edit after, pasting.match_rows(db, user, pasted))
     :start_year => school_year.age_everyone(edit after, user)
   }
 
