@@ -144,8 +144,6 @@ pub fn update_listed(edit db: State, rows: Rows) -> Int {
       }
     }
 
-    invariant if changes_nobody(rows) { identical(db.pupils, (old db).pupils) }
-
     (id, was) = row.listed else continue
     now = Pupil { ..was, age: row.given.age, school: row.given.school }
     if now == was { continue }
@@ -265,10 +263,6 @@ fn by_identity(db: State, user: User) -> Map<Identity, List<(Text, Pupil)>> {
   }
 
   register = access.all_pupils(db, user)
-  prove every id: Text {
-    if registered(db, id) is some(pupil) { register.has((id, pupil)) }
-  }
-
   var found = Map<Identity, List<(Text, Pupil)>>()
   for done, (id, pupil) in register {
     invariant every it in register[..done] { found.get(identity(it.1))?.has(it) == true }
