@@ -8,6 +8,8 @@ A school bus appeal desk. Children get the bus when their shortest safe walk is 
 
 **A child who stops qualifying keeps the bus on notice,** for 14 days unless the office sets another period. Their family is mailed the last day, and until it has been told, the child rides on. Under Notices, the office sees who is untold and why, and records telling a family itself.
 
+**Rows pasted from a spreadsheet add pupils, and update those who are listed.** A row with a listed pupil's name and home corner gives them its age and school. So a child who has moved home, or whose name is spelled differently, is added again, and a new child with a listed pupil's name and corner is taken for that pupil. Use the form for those, and to change an address. One press saves a paste, unless it would give a listed pupil a ride or take one, when the office confirms that first. In summer, start the new year before pasting next year's ages, or those pupils get a year too many.
+
 **A ruling covers the stretch that's listed, and the parts that it's split into.** A new stretch is refused if it and one other would double an unsafe stretch under the same road name, or if it's a ruled stretch that was split, listed again. Any other new stretch is safe until it's ruled on. So the office can still undo a ruling by listing the road again under another name, even one that it later corrects, or in three or more pieces. Swapping two corners' names can misplace a ruling too.
 
 NOTES.md has the rules, and any question that's still open.
@@ -45,7 +47,12 @@ Notice (src/notices.stet, src/notice_list.stet, src/pupils.stet):
 - A notice that runs through a change of the parents' addresses is untold again, with at least a whole period to go.
 
 The office's look (src/office_changes.stet, src/shifts.stet):
-- Adding, editing or removing a stretch, setting the limits, editing a school or a pupil, and starting a year are only saved with the fingerprint of a list of just the pupils who start or stop qualifying. That's a hash of their names, their results before and after, and the last day, and is empty if there's nobody. That the preview sends this same list is only tested.
+- Adding, editing or removing a stretch, setting the limits, editing a school or a pupil, pasting pupils, and starting a year are only saved with the fingerprint of a list of just the pupils who start or stop qualifying. That's a hash of their names, their results before and after, and the last day, and is empty if there's nobody. That the preview sends this same list is only tested.
+
+Pasting, if the paste is accepted (src/pasting.stet):
+- Each listed pupil who has a row takes its age and school. Everyone stays on the register with the same name, home and addresses, and a pupil with no row keeps their whole record.
+- Every row is then for a pupil on the register who has its age and school. Pasting the same rows again changes no record, and adds none.
+- Reading the rows, comparing names, which pastes are refused, the rest of a new pupil's record and the three counts are only tested.
 
 Letters (src/news.stet, src/shifts.stet):
 - Given the district from before and after, an address is listed to hear of a child's lost or gained ride just when that's true of a child of theirs, and of an answered challenge just when it made one. For a ruling, it's listed to hear of a new route whenever a child's walk on foot changes in length, and only for a child of theirs who qualifies neither before nor after.
@@ -84,18 +91,19 @@ These aren't proved, but a change that broke one wouldn't be saved:
 - A notice is for a pupil on the register.
 
 ## What's only tested
-src/history.tests plays drawn histories of edits, splits, challenges, rulings, restarts, passing days and refused mail through the server. After each step, it compares what the office, the committee and each parent are sent, and the mail, with a slow and plain district. It and the scenes cover these:
+src/history.tests plays drawn histories of edits, pastes, splits, challenges, rulings, restarts, passing days and refused mail through the server. After each step, it compares what the office, the committee and each parent are sent, and the mail, with a slow and plain district. It and the scenes cover these:
 - Every screen, and the bus list.
 - The list of notices, its order, and why a family is untold. That a day is the server's local one, and that a new period or any other edit leaves a notice alone.
 - That the office is asked to look just when someone would start or stop qualifying, and is shown the list again if it has changed.
-- That the office's edits save what was typed, pasting pupils, and starting a new year.
+- That the office's edits save what was typed, and starting a new year.
+- That a paste is saved whole or not at all, which is left to Stet's store.
 - The queue of appeals, the challenges that a case lists, the answer that a parent reads, and the reason that's given for a detour.
 - That a split which NOTES.md allows is accepted, where its corner is drawn, and that it sends no mail. That earlier rulings and challenges are still read from every part, and that a case from before it can't be ruled on.
 - That each letter is worded and sent with its news in order and its last day, that one which is waiting leaves out a child on notice who has left its address, that a family's letters come in order, and just who is told of a new route.
 - That a ruling moves no child between two equal walks unless one of them uses its stretch.
 - That nothing else gives a family away, such as a parent's list of their own challenges, or the order of their children. Tests compare all that a parent is sent, with and without another family's child, notice or challenge.
-- Rulings that race each other, a challenge, a split or a new pupil, in about ten orders each, office changes that race each other or a record of telling, and a ruling or an office change that meets a crash.
-- That it's quick enough, which is tried on a district of 4,900 corners, 30 schools and 20,000 pupils. A ruling there takes about a second, and other changes wait for it. An office change that could affect everyone takes about half that, and so does its preview. That grows with the corners times the schools, and a request is stopped after 10 seconds.
+- Rulings that race each other, a challenge, a split or a new pupil, in about ten orders each, office changes that race each other or a record of telling, two pastes that race, and a ruling, an office change or a paste that meets a crash.
+- That it's quick enough, which is tried on a district of 4,900 corners, 30 schools and 20,000 pupils. A ruling there takes about a second, and other changes wait for it. An office change that could affect everyone takes about half that, and so does its preview. A paste that moves every pupil takes nearly a second. That grows with the corners times the schools, and a request is stopped after 10 seconds.
 
 ## Reading it
 Start with src/rows.stet and src/rules.stet, and then src/walks.stet, src/rides.stet and src/notices.stet. The other files in src/ export what the screens in site/src/ call, and share/ has what both sides use. Most tests start from the village in src/village.tests, or the town in src/town.tests, which are small enough to work out by hand.
