@@ -34,28 +34,30 @@ What the server sends (src/results.stet, src/directions.stet):
 - A child's route leads step by step from home to school, by saved stretches that are open and safe at their age, and adds up to the length in their result.
 
 Rulings (src/previews.stet, src/appeals.stet, src/rulings.stet):
-- A case lists every pupil whose result any ruling on the stretch could change, with their result today and under each ruling. Ruling a stretch unsafe takes nobody's ride away.
-- A ruling is accepted just when it's from a committee member with no challenge waiting on the stretch, doesn't let more ages walk a closed stretch, and brings the fingerprint of the case as it stands. That's a hash of the case's challenges and of each listed pupil's results. No other code can add a ruling.
+- A case lists every pupil whose result any ruling on the stretch could change, with their result today and under each ruling. A stricter ruling takes nobody's ride away.
+- A ruling is accepted just when it's from a committee member who has no challenge of their own waiting on the stretch, who confirms the case's challenges and results as they now stand, and who isn't letting more ages walk a closed stretch. No other code can add a ruling.
 - After a ruling, each pupil in its case has the result that the case gave for that ruling, and nobody else's has changed.
 
 Notice (src/notices.stet, src/notice_list.stet, src/pupils.stet):
-- A child who stops qualifying, by any change that the server can make, has an untold notice once that change is saved. After that, nobody's request can end it while they're on the register and don't qualify, and a job can only once their family has been told.
-- The job that ends notices ends just those that are told and whose last day is before the day that it's given. That it runs at the district's midnight, and as the server starts, is only tested.
-- A ruling or an office change gives each child who stops qualifying a last day at least a whole period away, and cancels the notice of each who starts. No running notice's last day ever moves earlier.
-- Given the relay's answer to a letter, a family becomes told just if that accepted this very notice within three days. Getting that answer, and which notices a letter carries, are only tested.
-- Nobody's request marks a family as told by letter, and only the office records telling one, in its own name. The notice then has the last day that the officer saw, which is the later of its own and a whole period from that day.
-- A notice that runs through a change of the parents' addresses is untold again, with at least a whole period to go.
+- Any change that stops a child qualifying puts them on notice, with their family untold. Unless they qualify again or are taken off the register, nobody who is signed in can end that notice, and the server can only end it once the family has been told.
+- The nightly job ends a notice just when the family has been told and the last day has passed. That it runs at the district's midnight and as the server starts, with the right date, is only tested.
+- A ruling or an office change gives each child who stops qualifying a last day at least a whole period after the change, and cancels the notice of each who starts. No running notice's last day ever moves earlier.
+- A family counts as told by letter just when the mail relay accepts a letter with their current notice, within three days. Reading the relay's answer, and which notices a letter has in it, are only tested.
+- Nobody who is signed in can mark a family as told by letter. Only the office can record telling one, in the officer's own name. The last day is then the one that the officer saw: a whole period from that day, unless it was already later.
+- If the parents' addresses change during a notice, the family is untold again, with at least a whole period to go.
 
 The office's look (src/office_changes.stet, src/shifts.stet):
-- Adding, editing or removing a stretch, setting the limits, editing a school or a pupil, pasting pupils, and starting a year are only saved with the fingerprint of a list of just the pupils who start or stop qualifying. That's a hash of their names, their results before and after, and the last day, and is empty if there's nobody. That the preview sends this same list is only tested.
+- A change that makes a listed pupil start or stop qualifying is only saved if it confirms the true list of those pupils, with their results before and after, and the last day. That covers adding, editing or removing a stretch, setting the limits, editing a school or a pupil, pasting pupils, and starting a year. That the officer is shown this same list is only tested.
 
 Pasting, if the paste is accepted (src/pasting.stet):
 - Each listed pupil who has a row takes its age and school. Everyone stays on the register with the same name, home and addresses, and a pupil with no row keeps their whole record.
-- Every row is then for a pupil on the register who has its age and school. Pasting the same rows again changes no record, and adds none.
-- Reading the rows, comparing names, which pastes are refused, the rest of a new pupil's record and the three counts are only tested.
+- Afterward, every row has a pupil on the register with its age and school. Pasting the same rows again changes no record, and adds none.
+- The rest is only tested: reading the rows, matching a row to a pupil by name and home corner, that an updated pupil isn't also added again, a new pupil's addresses, which pastes are refused, and the three counts.
 
 Letters (src/news.stet, src/shifts.stet):
-- Given the district from before and after, an address is listed to hear of a child's lost or gained ride just when that's true of a child of theirs, and of an answered challenge just when it made one. For a ruling, it's listed to hear of a new route whenever a child's walk on foot changes in length, and only for a child of theirs who qualifies neither before nor after.
+- A parent is due news of a lost or gained ride just when that's true of a child of theirs, and of an answered challenge just when they made it.
+- After a ruling, they're due news of a new route if their child walks both before and after, and the length changes. It's never due for a child who qualifies, or who isn't theirs.
+- That a change then mails the news that's due is only tested.
 
 Splits (src/splitting.stet, src/split_walks.stet):
 - A split that's accepted replaces the stretch with two that meet at the new corner, at the distance that was given, and add up to its length. Both have its road name and its rulings, and are closed if it was. So no age may walk a part that they couldn't before.
@@ -69,17 +71,19 @@ For every change that the server can make (src/rules.stet):
 - Only the parent of a pupil makes a challenge. Only its author makes or withdraws it, and not once it has been answered. A challenge or a withdrawal that NOTES.md allows is accepted (src/challenges.stet).
 
 Privacy (src/access.stet, src/privacy.stet):
-- Apart from the store's own checks and indexes, one function opens a pupil's record and one opens a challenge. They give staff any, and a parent just the pupils who have their address and the challenges that they made.
-- Another family's child, notice or challenge makes no difference to what a parent is sent for a route, the map, the schools, the limits, the rulings or their own account, or to the answer when they challenge or withdraw. That includes each refusal. Nor does another's notice or challenge make any to their list of children.
+- A parent can read just the records of pupils who have their address, and the challenges that they made. Staff can read any. Apart from the store's own checks and indexes, no code can open either without that check.
+- Another family's child, notice or challenge makes no difference to what a parent is sent for a route, the map, the schools, the limits, the rulings or their own account, or to the answer when they challenge or withdraw. That includes each refusal. Nor does another family's notice or challenge affect their list of children.
+- Keeping parents' addresses and the list of notices from the committee is only tested.
 
 ### Where the proofs stop
 - They end at what an export returns. Of the page, only its list of who would gain or lose a ride under a ruling is proved, and not how that's counted or drawn.
 - They're about calls that return, and say nothing of a panic or of how long a reply takes.
-- They take Stet's store and sign-in on trust, and that two cases or lists never have the same hash.
+- They take Stet's store and sign-in on trust.
 - A family counts as told once the relay accepts its letter, which may still bounce or go unread.
 - They're about listed stretches, and not the road itself. Refusing a road that's listed again is only tested.
+- They're about a pupil's record, and not the child. One who is added again is a new pupil, and removing their old record stops its bus with no notice.
 - A case is about the map as it is. It doesn't show what a ruling will do once a closed stretch reopens, or the pupils are older (NOTES.md).
-- A fingerprint shows that the case or the list was fetched, and not that anyone read it.
+- A ruling or an office change confirms its case or list by sending back a hash of it. That shows that it was fetched, and not that anyone read it. The proofs take on trust that two cases or lists never have the same hash.
 - The claims about a case need each stretch to be saved under its own id. Every change is proved to keep that, and rows that another release saved are checked at the start.
 - The claims that a split changes no result, and that no change stops a bus without notice, need every corner that's in use to be on the map, which is checked on every change.
 
