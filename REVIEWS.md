@@ -43,3 +43,31 @@ Each was tried, and could hurt someone. README.md or NOTES.md allows the first e
 - A stranger, another parent and a committee member at the staff's calls, an address in another case, and a parent whose address is removed while their page is open.
 - In scenes: a case, a year or a day that changes while its dialog is open, two officers on one record, lost replies, a case's table against the ruling's results, the bus list with a formula for a name, and a last day that ends as the clocks skip midnight.
 - In Chromium, on 4,900 corners and 20,000 pupils: the main screens, a paste that changes 7,000 rides, and a ruling on a case of 10,000 pupils. None took over 3 seconds.
+
+## 2027-01-09, of 87697df
+This second review of the same code looked where the first didn't: accounts, what the letters say, upgrades, other browsers' settings and larger districts. It found one small bug. The first review's two haven't been fixed, and weren't tried again. Each case starts from the same town.
+
+### Bug
+**1. An address that was taken off a child's record is still mailed news of that child, if the notice is cancelled before the letter goes.**
+- Input: remove Ben, and rule Highway safe at any age, so that Ada is on notice and Ann is told. Add a corner Far, 100 m from Home and 1,000 m from Gate. With the relay down, rule Highway unsafe under 12 again, which moves Ada's walk. Replace Ann's address on her record with bob@example.com, set the younger limit to 1,000 m, and bring the relay back.
+- Right answer: no letter to Ann. NOTES.md says that a letter leaves out all its news of a child on notice, if their record loses its address before it has gone.
+- Seen: Ann is mailed the ruling on Highway, with "a child of yours has a different route to walk". She also is if, in place of the new limit, the edit that replaces her address moves Ada to a corner with no road. If Ada stays on notice, Ann rightly gets nothing.
+
+### Gaps for the owner to decide
+Each was tried, and could hurt someone. They're in addition to the first review's.
+1. **A ruling can leave a child on the very road that it calls unsafe.** While Highway is safe, add a corner Middle, and list Highway from Home to Middle and from Middle to Gate, at 500 m each. That's accepted with no advice to split. Ann challenges the whole, its case lists nobody, and it's ruled unsafe at every age. Ann is mailed that, with "a different route to walk", and Ada's new route is Highway and then Highway. It works the other way too: split a road in three, rule the middle unsafe, and the whole can be listed again under the same name. The first review's gap 4 starts from a stretch that's already unsafe, and these start from a safe one.
+2. **A letter about two children can read as if a notice were cancelled.** With the relay down, set the younger limit to 1,800 m and then the older to 1,700 m. Ann reads that a child's bus ends, and "Since then … a child of yours now gets the bus". It's word for word the letter that she gets if the first change is undone. But here it's Ben who gains, and Ada's bus still stops, with the family counted as told.
+3. **Nobody is shown that a letter was lost, unless it gave notice.** Have the relay answer 550 to the letter that says Highway is unsafe and Ada now rides. It's given up, and only the server's log says so. The letter that cancels a notice is also never sent if the relay is down for 80 hours, so the family's last word is that the bus ends.
+4. **One parent can pass for another before the committee.** Eve, who has a child on the register, joins with the name "Ann Bell" and challenges Back Lane. The case shows that name alone, and People has two Ann Bells. So an admin can't tell which to disable, which is NOTES.md's remedy for abuse.
+5. **Closing a road for a moment can cut a notice short.** Give Ada notice with a period of 90 days, and then set it to 7. Close Park Road and reopen it. Her last day moves from May 30 to March 8.
+6. **An outright refusal can be listed as "letter waiting".** That's so for `554 5.7.1 Recipient address rejected`, and for most other 550 and 554 answers that were tried, though not `550 Relay not permitted`. NOTES.md says that a refused family is "not delivered in time", which is the office's cue to tell them itself.
+7. **A very large district can be entered, and then not ruled on.** On 14,400 corners, a ruling took 5 seconds with 100 schools and 50,000 pupils, and 9 with 150 and 70,000. With 200 and 90,000 it was refused, with the advice to "ask for less at once". The pastes that led there gave no warning.
+8. **People has no search or pages.** With 20,000 accounts it takes 13 seconds to open in Chromium, and 4 to show that one is disabled.
+9. **Letters that the first release (26f955f) left waiting can arrive after newer ones.** In the sample district, upgrade with three waiting for Ann, and then take Ada's ride by a ruling. The notice came first, and the last letter said that her child now gets the bus. Those left by 3438b9a came in order.
+
+### What else was tried, and held
+- Accounts: 17 odd addresses on a record and at joining, among them look-alikes of another family's. Inviting an address twice or one that has joined, demoting or disabling an officer whose form is open, and Back after signing out.
+- The server: nine settings of TZ, a second server on the same data, a journal that's cut short, altered or missing, and upgrading the data of two earlier releases, which then refuse to start on it. A notice still counted after the relay had been down or deferring for 70 hours.
+- Scenes: a notice, a corner's name or a challenge that changes under an open dialog, Back from a dialog, a double press on a ruling, lost replies to a ruling, a split and a removal, an offline register, a stretch split three times, and random clicks as an admin, a member and a parent.
+- Chromium: lengths such as "1,000" and "1.000" in four locales, a last day in far time zones, filters on odd school names, placing a corner, and whether twelve screens fit a phone's width. Nine screens stayed up on 50,000 pupils while the letters for 14,000 notices were going out.
+- Backups weren't tried, since this machine's Stet lacks the tool that `stet deploy docker` needs.
