@@ -9,7 +9,7 @@ import ./directions
 import ./main { play }
 import ./people { invited }
 import ./pupils { PupilDetails }
-import ./town
+import ./town { Town, notices_in }
 import ./village { Village, add_pupil, challenge, close, parent_of, rule, ruling_call }
 
 with scenarios
@@ -20,6 +20,16 @@ pub fn letter_to(name: Str, since: Checkpoint) -> Text {
   expect sent.size <= 1
   if sent.is_empty() { "" } else { copy last_as_reply(sent).body }
 }
+
+// Without the last, which says where to sign in.
+pub fn paragraphs(letter: Str) -> List<Text> {
+  var found = letter.lines().filter(line => not line.is_empty()).map(line => Text(line))
+  _ = found.pop()
+  found
+}
+
+pub const until_march_15 = "Because of this, a child of yours no longer qualifies for the bus. Their bus ends after March 15, 2027."
+const ride_gained = "Because of this, a child of yours now gets the bus."
 
 test "a ruling is mailed to those who challenged, and to each family whose way changes" {
   play(() => {
@@ -290,4 +300,76 @@ test "news is added to a letter that the release before notices left waiting" {
   expect saved.body() == "Old."
   expect Letter { ..saved, reports: [later] }.body()
     == "Old.\n\nSince then:\n\nNew.\n\nThis answers your challenge."
+}
+
+// ## A ride gained, while another child is on notice
+
+const new_limits = "The transportation office has changed the limits on walking."
+const reminder = "A child of yours is still on notice, and their bus is still due to end."
+
+test "a family that gains one ride is reminded that another is ending, and no other family is" {
+  play(() => {
+    office = town.build().office
+    _ = add_pupil(office, "Cy Dunn", 10, "Home", parent: "bob", school: "Hill School")
+    since = checkpoint()
+    village.set_younger_limit(office, 1800)
+    wait(1m)
+    expect paragraphs(letter_to("ann", since)) == [new_limits, until_march_15]
+
+    later = checkpoint()
+    village.set_older_limit(office, 1700)
+    wait(1m)
+    expect paragraphs(letter_to("ann", later)) == [new_limits, ride_gained, reminder]
+    expect paragraphs(letter_to("bob", later)) == [new_limits, ride_gained]
+    expect notices_in(office) == ["2027-03-15", "", ""]
+  })
+}
+
+test "a letter that waited tells another child's ride apart from a cancelled notice" {
+  play(() => {
+    (office, since) = (town.build().office, checkpoint())
+    set_peer("smtp", :down)
+    village.set_younger_limit(office, 1800)
+    is_undone = each(false, true)
+    if is_undone {
+      village.set_younger_limit(office, 1600)
+    } else {
+      village.set_older_limit(office, 1700)
+    }
+
+    set_peer("smtp", :ok)
+    wait(1h)
+    news: List<Text> = [new_limits, until_march_15, "Since then:", new_limits, ride_gained]
+    expect paragraphs(letter_to("ann", since)) == if is_undone { news } else { news + [reminder] }
+  })
+}
+
+test "the reminder doesn't count as telling a family whose notice never arrived" {
+  play(() => {
+    office = town.build().office
+    set_peer("smtp", :status(550))
+    village.set_younger_limit(office, 1800)
+    wait(1m)
+    set_peer("smtp", :ok)
+    since = checkpoint()
+    village.set_older_limit(office, 1700)
+    wait(1m)
+    expect paragraphs(letter_to("ann", since)) == [new_limits, ride_gained, reminder]
+    expect notices_in(office) == ["untold", ""]
+  })
+}
+
+test "there's no reminder of a notice that has ended by the time that the letter goes" {
+  play(() => {
+    office = town.build().office
+    village.set_younger_limit(office, 1800)
+    town.wait_until("2027-03-15T23:00:00Z")
+    set_peer("smtp", :down)
+    since = checkpoint()
+    village.set_older_limit(office, 1700)
+    wait(2h)
+    set_peer("smtp", :ok)
+    wait(1h)
+    expect paragraphs(letter_to("ann", since)) == [new_limits, ride_gained]
+  })
 }

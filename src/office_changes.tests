@@ -4,7 +4,7 @@ import server/scenarios { checkpoint, set_peer, wait }
 import ../share/limits { Limits, usual_limits }
 import ./account { joined }
 import ./directions
-import ./letters { letter_to }
+import ./letters { letter_to, paragraphs, until_march_15 }
 import ./main { play }
 import ./pupils
 import ./results
@@ -13,15 +13,6 @@ import ./town { Town, notices_in, wait_until }
 import ./village { add_corner, add_pupil, add_stretch, close, edit_pupil, reopen }
 
 with scenarios
-
-const until_march_15 = "Because of this, a child of yours no longer qualifies for the bus. Their bus ends after March 15, 2027."
-
-// Without the last, which says where to sign in.
-fn paragraphs(letter: Str) -> List<Text> {
-  var found = letter.lines().filter(line => not line.is_empty()).map(line => Text(line))
-  _ = found.pop()
-  found
-}
 
 test "closing a road gives a ride, reopening it gives notice, and removing the pupil ends that" {
   play(() => {

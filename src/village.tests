@@ -132,8 +132,17 @@ pub fn remove_stretch(office: TestClient, id: Int) {
 }
 
 pub fn set_younger_limit(office: TestClient, younger: Meters) {
+  edit_limits(office, it => { it.younger = younger })
+}
+
+pub fn set_older_limit(office: TestClient, older: Meters) {
+  edit_limits(office, it => { it.older = older })
+}
+
+fn edit_limits(office: TestClient, make_edit: fn(edit Limits)) {
   was = office.send(Server.schools.walking_limits())
-  now = Limits { ..was, younger }
+  var now = copy was
+  make_edit(edit now)
   _ = office.send(Server.schools.set_limits(Edit.of(was, now), look(office, :set_limits(now))))
 }
 
