@@ -17,7 +17,7 @@ import ./main { play }
 import ./notice_list { IfTold }
 import ./pasting { Tally }
 import ./people { invited }
-import ./plain_district { Challenge, Child, District, Notice, Person, Road }
+import ./plain_district { Challenge, Child, District, Notice, Person, Road, kinds_of_news }
 import ./proposals { Proposal }
 import ./pupils { PupilDetails }
 import ./results { PupilResult }
@@ -125,6 +125,7 @@ data Desk {
   school_ids: List<Int>,
   plain: District,
   reading: Reading? = none,
+  is_relay_down: Bool = false,
 }
 
 test "after any history, everyone is sent what a plain district would send them" (
@@ -195,6 +196,55 @@ test "whoever lives where, each family's letter has just its news" (
       desk.take_step(:rule(if parent is :mo { :nell } else { :mo }, 0, verdict))
     }
   })
+}
+
+type LetterStep =
+  | set_limits(younger: Blocks, older: Blocks)
+  | rule(challenger: Person, Verdict)
+  | move_child(Pick, Corner)
+
+// Elsewhere each letter goes at once. Here the district changes several times while they wait.
+test "whatever happens while a letter waits, it's true to the register as it goes" (
+  children: [DrawnChild; 6],
+  outages: [[LetterStep; 3]; 3],
+) with scenarios {
+  set_time_limit(5m)
+  play(() => {
+    var desk = open_desk()
+    for (from, to, blocks) in [(0, 1, 1), (0, 2, 2), (2, 1, 2), (3, 1, 2), (4, 0, 2)] {
+      desk.add_road(DrawnRoad { from, to, blocks, name: :usual })
+    }
+
+    desk.set_limits(1, 9, 4)
+    for child in children { desk.add_child(child) }
+    for steps in outages {
+      since = checkpoint()
+      set_peer("smtp", :down, optional: true)
+      desk.is_relay_down = true
+      for step in steps { desk.take_letter_step(step) }
+      set_peer("smtp", :ok, optional: true)
+      desk.is_relay_down = false
+      wait(15m)
+      desk.check_letters(since)
+      desk.check_notices()
+    }
+  })
+}
+
+fn Desk.take_letter_step(edit self, step: LetterStep) {
+  match step {
+    :set_limits(younger, older) => @set_limits(younger, 9, older)
+    :rule(challenger, verdict) => {
+      @take_step(:challenge(challenger, 0))
+      @take_step(:rule(if challenger is :mo { :nell } else { :mo }, 0, verdict))
+    }
+    :move_child(pick, home) => {
+      at = pick % @plain.children.size
+      child = Child { ..@plain.children[at], home }
+      was = @office.send(Server.pupils.details(child.id))
+      @replace_child(at, PupilDetails { ..was, home: "{home}" }, child)
+    }
+  }
 }
 
 // A history seldom pastes twice. Here a pupil's age or school often decides whether they ride.
@@ -868,35 +918,30 @@ fn Desk.check_cases(self) {
     == @plain.roads.filter_map(it => (it.id, try it.rulings.last()))
 }
 
-// `news` has each child's. The mail has to give each family just theirs, in order.
-fn Desk.check_mail(self, since: Checkpoint, news: [Text], challengers: [Person]) {
-  in_order = [
-    "fresh notice",
-    "no longer qualifies",
-    "now gets the bus",
-    "a different route",
-    "answers your challenge",
-  ]
+// `news` has each child's.
+fn Desk.check_mail(edit self, since: Checkpoint, news: [Text], challengers: [Person]) {
+  @plain.post(news, challengers)
+  if not @is_relay_down { @check_letters(since) }
+}
 
+// The mail has to give each family just their news, in order.
+fn Desk.check_letters(edit self, since: Checkpoint) {
   for person in Person.all {
-    var own = List<Text>(), last_days = Set<Text>()
-    for i, child in @plain.children {
-      if not child.parents.has(person) or @plain.relay_refuses { continue }
-      own.push(news[i])
-      if in_order[..2].has(news[i]) and child.notice is some(notice) {
-        _ = last_days.add(zone.format("%B %-d, %Y.", date_of(notice.last_day).start_of_day()))
-      }
-    }
-
-    if challengers.has(person) and not @plain.relay_refuses { own.push("answers your challenge") }
+    due = if @plain.relay_refuses { [] } else { @plain.letter_for(person) }
     letter = letter_to(person.name, since)
-    due = in_order.filter(it => own.has(it))
-    expect letter.lines().filter_map(line => in_order.first_where(it => line.contains(it))) == due
-    expect Set.of(letter.lines().filter_map(line => Text(try line.cut_text("ends after ").1)))
-      == last_days
+    said = letter.lines().filter_map(line => {
+      kind = try kinds_of_news.first_where(it => line.contains(it))
+      (copy kind, line.cut_text("ends after ").1.map(day => Text(day)))
+    })
+
+    expect said == due.map(((kind, last_day)) => (copy kind, last_day.map(in_words)))
     expect letter.is_empty() == due.is_empty() and not letter.contains("Pupil")
   }
+
+  @plain.unsent.clear()
 }
+
+fn in_words(day: Int) -> Text { zone.format("%B %-d, %Y.", date_of(day).start_of_day()) }
 
 fn has_new_route(before: Directions, after: Directions) -> Bool {
   before.result.outcome is :walks(_)

@@ -36,6 +36,11 @@ pub data Child {
   notice: Notice? = none,
 }
 
+// One piece of news for one address. `child` is the id of the one that it's about, if any.
+data Word { to: Person, child: Text?, news: Text, last_day: Int? }
+
+pub data Unsent { words: List<Word> }  // all that one change has to tell
+
 pub data District {
   roads: List<Road> = [],
   split_roads: List<Road> = [],  // as each was when it was split
@@ -47,6 +52,7 @@ pub data District {
   today: Int = 0,
   period: Int = 14,
   relay_refuses: Bool = false,
+  unsent: List<Unsent> = [],  // oldest first
 }
 
 pub fn Road.joins(self, one: Int, other: Int) -> Bool {
@@ -181,6 +187,50 @@ pub fn District.follow(edit self, before: District) -> List<Text> {
   }
 
   news
+}
+
+// Words that tell each of a letter's sentences from the others.
+pub const kinds_of_news: List<Text> = [
+  "fresh notice",
+  "no longer qualifies",
+  "now gets the bus",
+  "a different route",
+  "answers your challenge",
+  "still on notice",
+]
+
+// `news` has each child's, from one change.
+pub fn District.post(edit self, news: [Text], challengers: [Person]) {
+  var words = List<Word>()
+  for at, child in @children {
+    last_day = if kinds_of_news[..2].has(news[at]) { child.notice?.last_day } else { none }
+    for to in child.parents { words.push(Word { to, child: child.id, news: news[at], last_day }) }
+  }
+
+  for to in challengers {
+    words.push(Word { to, child: none, news: "answers your challenge", last_day: none })
+  }
+
+  @unsent.push(Unsent { words })
+}
+
+// What their letter would say if it went now, with the last day that each sentence gives.
+pub fn District.letter_for(self, person: Person) -> List<(Text, Int?)> {
+  own = @children.filter(it => it.parents.has(person))
+  var said = List<(Text, Int?)>()
+  for change in @unsent {
+    for kind in kinds_of_news {
+      if change.words.first_where(it => it.to == person and it.news == kind) is some(word) {
+        said.push((kind, word.last_day))
+      }
+    }
+  }
+
+  if said.any(it => it.0 == "now gets the bus") and own.any(it => it.notice is not none) {
+    said.push(("still on notice", none))
+  }
+
+  said
 }
 
 pub fn District.pass_days(edit self, days: Int) {
