@@ -48,6 +48,7 @@ Families:
 - A parent sees only their own children's routes and results, and can't tell who else has challenged a stretch.
 - A parent learns nothing of another family's notice.
 - A family is told every kind of news that a ruling has for it, and none that it hasn't.
+- A family that's mailed of a ride gained is told if a child of theirs is still on notice.
 - An account is only ever matched to pupils by the address that it has shown is its own.
 - Nobody challenges in someone else's name, and only its author withdraws a challenge.
 
@@ -73,6 +74,7 @@ Families:
 - If an address's last letter hasn't gone yet, later news is added to its end, so a family reads the rulings in order. News may come twice if the server stops, or there's another ruling, while it's being sent.
 - The office's changes are mailed in the same way, but only for rides lost and gained. The letter says what kind of change it was. Adding or removing a pupil sends nothing.
 - Any letter about a lost ride gives the last day. A notice that's cancelled by qualifying is a ride gained.
+- If a letter tells of a ride gained, and as it goes any child with that address is on notice, it says once, after all of its news: "A child of yours is still on notice, and their bus is still due to end." That gives no date, doesn't count as telling the family, and is in no other letter.
 - A letter is given up after three days, or at once if the relay refuses it.
 - A child who stops qualifying, by any change and however briefly they had qualified, keeps the bus on notice. The last day is the day of the change plus the period, in the server's time zone. They ride through that day, and then walk, with no further mail. The server ends the notice at midnight, or as it next starts, and the child rides on for as long as that can't be saved.
 - The office sets the period, from 7 to 90 days. It starts at 14. A new period moves no running notice.

@@ -40,6 +40,10 @@ pub spec fn may_see(db: State, user: User, id: Str) -> Bool {
   registered(db, id) is some(child) and (is_staff(user) or is_parent_of(db, user, child))
 }
 
+pub spec fn has_address(db: State, id: Str, address: Str) -> Bool {
+  registered(db, id) is some(child) and child.parents.has(address)
+}
+
 pub spec fn is_own_child(db: State, user: User, id: Str) -> Bool {
   registered(db, id) is some(child) and is_parent_of(db, user, child)
 }

@@ -7,6 +7,7 @@ import server/backend { Tx }
 import server/jobs
 import server/mail
 import server/rules
+import ./access { has_address }
 import ./mail_settings
 import ./news
 import ./news { Concern, Item, News }
@@ -80,9 +81,15 @@ fn post(edit tx: Tx, take letter: Letter) {
 
 // ## Wording
 
+// Returns what's left of the letter, and its body.
+fn as_it_goes(db: State, waiting: Letter) -> (Letter, Text) {
+  letter = up_to_date(db, waiting)
+  (letter, with_reminder(db, letter))
+}
+
 // While a letter waits, a child on notice may be taken from its address, or get a later last day.
 fn up_to_date(db: State, take letter: Letter) -> Letter {
-  children = Set.of(db.pupils.all_with_key(it => it.parent, letter.to).keys())
+  children = Set.of(children_at(db, letter.to))
   carried = Set.of(letter.carried().map(it => it.pupil))
   named = letter.reports.flat_map(report => report.items.filter_map(it => it.pupil))
   gone =
@@ -99,6 +106,37 @@ fn up_to_date(db: State, take letter: Letter) -> Letter {
 
   letter.reports.retain(report => not report.items.is_empty())
   letter
+}
+
+fn children_at(db: State, address: Str) -> List<Text> {
+  claim every id: Text { result.has(id) == has_address(db, id, address) }
+
+  db.pupils.all_with_key(it => it.parent, address).keys()
+}
+
+const still_on_notice = "A child of yours is still on notice, and their bus is still due to end."
+
+// A letter names no child, so one child's new ride could be taken for the end of another's notice.
+fn with_reminder(db: State, letter: Letter) -> Text {
+  spec is_on_notice = any id: Text {
+    has_address(db, id, letter.to) and db.notices.row(id) is not none
+  }
+
+  claim result
+    == if letter.tells_of(:ride_gained) and is_on_notice {
+      "{letter.body()}\n\n{still_on_notice}"
+    } else {
+      letter.body()
+    }
+
+  is_due =
+    letter.tells_of(:ride_gained) and children_at(db, letter.to).any(id => db.notices.has(id))
+  if is_due { "{letter.body()}\n\n{still_on_notice}" } else { letter.body() }
+}
+
+fn Letter.tells_of(self, concern: Concern) -> Bool {
+  @text.contains(concern.sentence)
+    or @reports.any(report => report.items.any(it => it.concern == concern))
 }
 
 fn Letter.body(self) -> Text {
@@ -131,8 +169,7 @@ pub fn send() {
   (mailer, site_url) = (mail_settings.mailer(), mail_settings.site_url()) catch _ { return }
   in_turn = jobs.Options { max_concurrent_per_owner: 1 }
   Letters {}.run_calls(database, :one_peer, options: in_turn, job => {
-    letter = up_to_date(database.state(), job.value)
-    body = letter.body()
+    (letter, body) = as_it_goes(database.state(), job.value)
     if body.is_empty() { return }
     address = smtp.Address.parse(letter.to) else {
       record(letter, is_accepted: false)
@@ -147,7 +184,7 @@ pub fn send() {
     }
 
     // A mailbox may hide a mail whose key it has seen, even if the words are different.
-    key = if letter == job.value { job.idempotency_key[..] } else { "" }
+    key = if body == job.value.body() { job.idempotency_key[..] } else { "" }
     verdict = mail.try_send_smtp(mailer.relay, key, message)
     if verdict is :done(_) | :give_up(_, _) { record(letter, is_accepted: verdict is :done(_)) }
     jobs.require_sent(verdict)

@@ -373,3 +373,8 @@ test "there's no reminder of a notice that has ended by the time that the letter
     expect paragraphs(letter_to("ann", since)) == [new_limits, ride_gained]
   })
 }
+
+test "a ride gained counts in a letter that the release before notices left waiting" {
+  saved = Letter { to: "ann@example.com", subject: "A ruling", text: "Old.\n\n{ride_gained}" }
+  expect saved.tells_of(:ride_gained) and not saved.tells_of(:new_route)
+}
