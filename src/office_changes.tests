@@ -9,8 +9,10 @@ import ./main { play }
 import ./pupils
 import ./results
 import ./schools
+import ./stretches { StretchDetails }
 import ./town { Town, notices_in, wait_until }
 import ./village { add_corner, add_pupil, add_stretch, close, edit_pupil, reopen }
+import ./proposals
 
 with scenarios
 
@@ -146,6 +148,66 @@ test "a change, its notice and its letter are saved together, even if the server
     letters = since.outgoing_calls("MAIL ann@example.com")
     expect not letters.is_empty()
       and letters.all(it => paragraphs(it.body)[1..] == [until_march_15])
+  })
+}
+
+// ## A stretch that's closed or removed
+
+const new_route = "Because of this, a child of yours has a different route to walk."
+
+test "closing the road that a child walks is mailed, but not reopening it or closing another" {
+  play(() => {
+    Town { office, highway, park_road, ben, .. } = town.build()
+    since = checkpoint()
+    edit_pupil(office, ben, it => { it.age = 12 })
+    was = office.send(Server.stretches.details(highway))
+    closed = StretchDetails { ..was, is_closed: true }
+    _ = office.send(Server.stretches.update(highway, Edit.of(was, closed)))
+    wait(1m)
+    expect paragraphs(letter_to("ann", since))
+      == ["The transportation office has closed a stretch: Highway, from Home to Gate.", new_route]
+
+    later = checkpoint()
+    reopen(office, highway)
+    close(office, park_road)
+    wait(1m)
+    expect later.outgoing_calls("MAIL").is_empty()
+  })
+}
+
+test "removing the road that a child walks is mailed, even if the other way is just as long" {
+  play(() => {
+    Town { office, home, gate, ben, .. } = town.build()
+    (pond, since) = (add_corner(office, "Pond"), checkpoint())
+    (path_meters, cut_meters) = each((500, 1200), (1300, 500))
+    _ = add_stretch(office, "Path", home, pond, path_meters)
+    cut = add_stretch(office, "Cut", pond, gate, cut_meters)
+    wait(1m)
+    expect town.outcomes(office)
+      == [:too_far(path_meters + cut_meters), :walks(path_meters + cut_meters)]
+    expect office.send(Server.directions.for_pupil(ben)).steps.any(it => it.id == cut)
+    expect since.outgoing_calls("MAIL").is_empty()
+
+    office.send(Server.stretches.remove(cut, Seen.of(office.send(Server.stretches.details(cut)))))
+    wait(1m)
+    expect paragraphs(letter_to("ann", since))
+      == ["The transportation office has removed a stretch: Cut, from Pond to Gate.", new_route]
+  })
+}
+
+test "a closure's one letter has a ride and then a route, and the look lists only the ride" {
+  play(() => {
+    Town { office, member, highway, .. } = town.build()
+    village.rule(member, highway, :any_age)
+    wait_until("2027-03-16T10:00:00Z")
+    since = checkpoint()
+    closed = StretchDetails { road: "Highway", meters: 1000, is_closed: true }
+    preview = office.send(Server.proposals.preview(:edit_stretch(highway, closed)))
+    expect preview.effects.pupils.map(it => it.name) == ["Ada Bell"]
+    close(office, highway)
+    wait(1m)
+    expect paragraphs(letter_to("ann", since))[1..]
+      == ["Because of this, a child of yours now gets the bus.", new_route]
   })
 }
 
