@@ -198,6 +198,42 @@ test "whoever lives where, each family's letter has just its news" (
   })
 }
 
+type RoadStep = change(Pick, Blocks, is_closed: Bool) | remove(Pick) | add(DrawnRoad)
+
+// A history seldom shuts a road that's walked and has a way round. Here every corner has several
+// ways to school, which often tie.
+test "whatever the office does to the roads, just those who walked a shut one hear of a new route" (
+  children: [DrawnChild; 6],
+  steps: [RoadStep; 8],
+) with scenarios {
+  set_time_limit(5m)
+  play(() => {
+    var desk = open_desk()
+    for (from, to, blocks) in [
+      (0, 1, 2),
+      (0, 2, 1),
+      (2, 1, 1),
+      (0, 3, 1),
+      (3, 1, 1),
+      (4, 2, 1),
+      (4, 3, 1),
+      (4, 0, 2),
+    ] {
+      desk.add_road(DrawnRoad { from, to, blocks, name: :usual })
+    }
+
+    desk.set_limits(2, 9, 4)
+    for child in children { desk.add_child(child) }
+    for step in steps {
+      desk.take_step(match step {
+        :change(pick, blocks, is_closed) => :edit_road(pick, blocks, is_closed)
+        :remove(pick) => :remove_road(pick)
+        :add(drawn) => :add_road(drawn)
+      })
+    }
+  })
+}
+
 type LetterStep =
   | set_limits(younger: Blocks, older: Blocks)
   | rule(challenger: Person, Verdict)
@@ -409,6 +445,9 @@ fn Desk.take_step(edit self, step: Step) {
 
 // Makes a change as the page would, once the plain district has been edited from `before`.
 fn Desk.settle(edit self, before: District, proposal: Proposal, send: fn(Text?) fails CallError) {
+  shut =
+    before.roads.filter(road => not @plain.roads.any(it => it.id == road.id and not it.is_closed))
+  old_walks = if shut.is_empty() { [] } else { @walks() }
   var affected = List<(Text, Outcome, Outcome, Bool)>()
   for at, child in @plain.children {
     was = before.children[at]
@@ -432,7 +471,13 @@ fn Desk.settle(edit self, before: District, proposal: Proposal, send: fn(Text?) 
   }
 
   wait(1m)
-  news = @plain.follow(before)
+  var news = @plain.follow(before)
+  for at, walk in old_walks {
+    is_cut_off = walk.steps.any(step => shut.any(it => it.id == step.id))
+    rides = before.qualifies(before.children[at]) or @plain.qualifies(@plain.children[at])
+    if is_cut_off and not rides { news[at] = "a different route" }
+  }
+
   @check_mail(since, news, [])
 }
 
