@@ -72,7 +72,8 @@ Families:
 - The case for a closed stretch says that the office has to reopen it before it's eased. A ruling on it that's the same or stricter is accepted.
 - A ruling is mailed, once to each address, to those who challenged and to the parents of each child who gains a ride, loses one or has a new route to walk. The letter gives each kind of news that applies, once, in this order: a ride lost, a ride gained, a new route, an answered challenge. It names no child.
 - If an address's last letter hasn't gone yet, later news is added to its end, so a family reads the rulings in order. News may come twice if the server stops, or there's another ruling, while it's being sent.
-- The office's changes are mailed in the same way, but only for rides lost and gained. The letter says what kind of change it was. Adding or removing a pupil sends nothing.
+- The office's changes are mailed in the same way, for rides lost and gained. The letter says what kind of change it was. Adding or removing a pupil sends nothing.
+- When the office closes or removes a stretch, the parents of each child whose walk used it, and who qualifies neither before nor after, hear of the different route, even if it's equally long. That needs no look, and no other office change mails a new route. An office letter with no news of a ride has the subject "A change to a walk to school".
 - Any letter about a lost ride gives the last day. A notice that's cancelled by qualifying is a ride gained.
 - If a letter tells of a ride gained, and as it goes any child with that address is on notice, it says once, after all of its news: "A child of yours is still on notice, and their bus is still due to end." That gives no date, doesn't count as telling the family, and is in no other letter.
 - A letter is given up after three days, or at once if the relay refuses it.

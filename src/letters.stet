@@ -45,10 +45,12 @@ pub fn announce_ruling(db: State, edit tx: Tx, changed: [Shift], ruled: Stretch)
   post_all(db, edit tx, "A ruling on a walk to school", opening, news.of_ruling(db, changed, ruled))
 }
 
+const about_a_ride = "A change to a ride to school"
+
 // Likewise for a change by the office.
 pub fn announce_change(db: State, edit tx: Tx, done: Str, due: News) {
   opening = "The transportation office has {done}."
-  post_all(db, edit tx, "A change to a ride to school", opening, due)
+  post_all(db, edit tx, about_a_ride, opening, due)
 }
 
 fn post_all(db: State, edit tx: Tx, subject: Str, opening: Str, due: News) {
@@ -139,6 +141,16 @@ fn Letter.tells_of(self, concern: Concern) -> Bool {
     or @reports.any(report => report.items.any(it => it.concern == concern))
 }
 
+// A family whose child walks might not open a letter about a ride.
+fn Letter.true_subject(self) -> Text {
+  has_ride_news = [Concern.ride_lost, :fresh_notice, :ride_gained].any(it => @tells_of(it))
+  if @subject == about_a_ride and not has_ride_news {
+    "A change to a walk to school"
+  } else {
+    @subject
+  }
+}
+
 fn Letter.body(self) -> Text {
   parts = @reports.map(report => report.paragraphs().join("\n\n"))
   (if @text.is_empty() { parts } else { [copy @text] + parts }).join("\n\nSince then:\n\n")
@@ -179,7 +191,7 @@ pub fn send() {
     message = smtp.Mail {
       sender: smtp.Mailbox { name: "", address: mailer.sender },
       to: [smtp.Mailbox { name: "", address }],
-      subject: letter.subject,
+      subject: letter.true_subject(),
       text: "{body}\n\nTo see each of your children's results, sign in with this address at {site_url}\n",
     }
 

@@ -60,21 +60,18 @@ pub spec fn was_shown(before: State, after: State, today: Date, shown: Text?) ->
 
 // ## Looking first
 
-pub fn affected(before: State, after: State, user: User) -> List<Shift> {
-  claim succeeds == is_staff(user)
-  claim if succeeds {
-    every it in result {
-      shifts.is_true(before, after, it) and (it.stops() or it.starts())
-    }
+// Picks out those who start or stop qualifying.
+pub fn affected(before: State, after: State, shifted: [Shift]) -> List<Shift> {
+  proved require shifts.is_whole_list(before, after, shifted)
+  claim every it in result {
+    shifts.is_true(before, after, it) and (it.stops() or it.starts())
   }
 
-  claim if succeeds {
-    every id: Text {
-      result.any(it => it.id == id) == is_affected(before, after, id)
-    }
+  claim every id: Text {
+    result.any(it => it.id == id) == is_affected(before, after, id)
   }
 
-  shifts.between(before, after, user).filter(it => it.stops() or it.starts())
+  shifted.filter(it => it.changes_ride())
 }
 
 pub fn preview_of(before: State, changed: [Shift], today: Date) -> Preview {
@@ -130,8 +127,11 @@ pub fn settle(
     succeeds == (is_staff(user) and every id: Text { not is_affected(before, db, id) })
   }
 
-  changed = affected(before, db, user)
-  if shown != preview_of(before, changed, today).fingerprint {
+  shifted = shifts.between(before, db, user)
+  changed = affected(before, db, shifted)
+  due = preview_of(before, changed, today)
+  prove describes(due.effects, before, db, today)
+  if shown != due.fingerprint {
     fail calls.invalid(
       if shown is none {
         "This would give a ride or take one away. Look at who it affects first."
@@ -142,5 +142,9 @@ pub fn settle(
   }
 
   notices.follow(edit db, edit tx, changed, today)
-  letters.announce_change(db, edit tx, done, news.of_children(changed))
+  prove describes(due.effects, before, db, today)
+
+  // A new route is only worth a letter if the old one can't be walked.
+  mailed = shifted.filter(it => it.changes_ride() or it.is_cut_off)
+  letters.announce_change(db, edit tx, done, news.of_children(mailed))
 }

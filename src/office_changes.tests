@@ -166,6 +166,7 @@ test "closing the road that a child walks is mailed, but not reopening it or clo
     wait(1m)
     expect paragraphs(letter_to("ann", since))
       == ["The transportation office has closed a stretch: Highway, from Home to Gate.", new_route]
+    expect since.outgoing_calls("MAIL")[0].header("subject") == "A change to a walk to school"
 
     later = checkpoint()
     reopen(office, highway)
@@ -208,6 +209,7 @@ test "a closure's one letter has a ride and then a route, and the look lists onl
     wait(1m)
     expect paragraphs(letter_to("ann", since))[1..]
       == ["Because of this, a child of yours now gets the bus.", new_route]
+    expect since.outgoing_calls("MAIL")[0].header("subject") == "A change to a ride to school"
   })
 }
 

@@ -204,7 +204,9 @@ pub fn District.post(edit self, news: [Text], challengers: [Person]) {
   var words = List<Word>()
   for at, child in @children {
     last_day = if kinds_of_news[..2].has(news[at]) { child.notice?.last_day } else { none }
-    for to in child.parents { words.push(Word { to, child: child.id, news: news[at], last_day }) }
+    for to in child.parents {
+      words.push(Word { to, child: child.id, news: news[at], last_day })
+    }
   }
 
   for to in challengers {

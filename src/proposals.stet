@@ -8,6 +8,7 @@ import ./pasting
 import ./pupils { PupilDetails }
 import ./school_year
 import ./schools { SchoolDetails }
+import ./shifts
 import ./state { State }
 import ./stretches { NewStretch, StretchDetails }
 
@@ -49,5 +50,6 @@ export query preview(
     :start_year => school_year.age_everyone(edit after, user)
   }
 
-  office_changes.preview_of(db, office_changes.affected(db, after, user), day_of(now, zone))
+  changed = office_changes.affected(db, after, shifts.between(db, after, user))
+  office_changes.preview_of(db, changed, day_of(now, zone))
 }

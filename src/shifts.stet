@@ -13,11 +13,14 @@ import ./state { State }
 import ./walks { are_alike }
 
 // A pupil who starts or stops qualifying, or has a new route to walk. `pupil` is their new record.
-pub data Shift { id: Text, pupil: Pupil, before: Outcome, after: Outcome }
+// They're cut off if the way that they walked has a stretch that's now closed or off the map.
+pub data Shift { id: Text, pupil: Pupil, before: Outcome, after: Outcome, is_cut_off: Bool }
 
 pub fn Shift.stops(self) -> Bool { @before.has_ride() and not @after.has_ride() }
 
 pub fn Shift.starts(self) -> Bool { @after.has_ride() and not @before.has_ride() }
+
+pub fn Shift.changes_ride(self) -> Bool { @stops() or @starts() }
 
 // Whether the list has just the pupils that it should, each with what's true of them. A pupil whom
 // the change added or removed has no place in it.
@@ -66,6 +69,7 @@ pub fn between(before: State, after: State, user: User) -> List<Shift> {
     }
   }
 
+  still_open = Set.of(new_map.filter(it => not it.is_closed).map(it => it.id))
   var found = List<Shift>()
   for at, Trips { id, pupil, .. } in open {
     invariant every it in found { is_true(before, after, it) }
@@ -75,7 +79,8 @@ pub fn between(before: State, after: State, user: User) -> List<Shift> {
 
     proof rides.only_one_is_due(old_map, before.limits, open[at].old_trip)
     if is_news(was[at], now[at]) {
-      found.push(Shift { id, pupil, before: was[at].outcome, after: now[at].outcome })
+      is_cut_off = was[at].walked.any(stretch => not still_open.has(stretch))
+      found.push(Shift { id, pupil, before: was[at].outcome, after: now[at].outcome, is_cut_off })
     }
   }
 
