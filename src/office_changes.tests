@@ -36,7 +36,7 @@ test "closing a road gives a ride, reopening it gives notice, and removing the p
     ]
     expect notices_in(office) == ["", "2027-03-15"]
 
-    office.send(Server.pupils.remove(ben, Seen.of(office.send(Server.pupils.details(ben)))))
+    village.remove_pupil(office, ben)
     wait(1m)
     expect notices_in(office) == [""] and since.outgoing_calls("MAIL").size == 2
   })
@@ -256,7 +256,7 @@ test "a letter that's waiting says nothing of a child on notice who has since le
     if each(false, true) {
       edit_pupil(office, ada, it => { it.parent = none })
     } else {
-      office.send(Server.pupils.remove(ada, Seen.of(office.send(Server.pupils.details(ada)))))
+      village.remove_pupil(office, ada)
     }
 
     since = checkpoint()
@@ -268,6 +268,61 @@ test "a letter that's waiting says nothing of a child on notice who has since le
     } else {
       expect since.outgoing_calls("MAIL").is_empty()
     }
+  })
+}
+
+test "an address that's taken off a walker's record only hears that its challenge is answered" {
+  play(() => {
+    Town { office, ann, member, highway, ben, .. } = town.build()
+    has_challenged = each(false, true)
+    if has_challenged { village.challenge(ann, highway) }
+    set_peer("smtp", :down, optional: true)
+    village.rule(member, highway, :from_age(10))
+    if each(false, true) {
+      edit_pupil(office, ben, it => { it.parent = Email.read("bob@example.com") })
+    } else {
+      village.remove_pupil(office, ben)
+    }
+
+    since = checkpoint()
+    set_peer("smtp", :ok, optional: true)
+    wait(1h)
+    expect since.outgoing_calls("MAIL").size == if has_challenged { 1 } else { 0 }
+    if has_challenged {
+      expect paragraphs(letter_to("ann", since)) == [
+        "The committee has ruled Highway, from Home to Gate, unsafe under age 10.",
+        "This answers your challenge.",
+      ]
+    }
+  })
+}
+
+test "an address that's replaced hears nothing, though the child's notice is then cancelled" {
+  play(() => {
+    Town { office, member, home, gate, highway, ada, ben, .. } = town.build()
+    village.remove_pupil(office, ben)
+    village.rule(member, highway, :any_age)
+    wait(1m)
+    expect notices_in(office) == ["2027-03-15"]
+    far = add_corner(office, "Far")
+    _ = add_stretch(office, "Far Lane", far, home, 100)
+    _ = add_stretch(office, "Far Road", far, gate, 1000)
+
+    since = checkpoint()
+    set_peer("smtp", :down)
+    village.rule(member, highway, :from_age(12))
+    edit_pupil(office, ada, it => { it.parent = Email.read("bob@example.com") })
+    village.set_younger_limit(office, 1000)
+    set_peer("smtp", :ok)
+    wait(1h)
+    expect letter_to("ann", since) == ""
+    expect paragraphs(letter_to("bob", since)) == [
+      "The transportation office has changed a pupil's record.",
+      "This is a fresh notice that a child of yours no longer qualifies for the bus. Their bus ends after March 15, 2027.",
+      "Since then:",
+      "The transportation office has changed the limits on walking.",
+      "Because of this, a child of yours now gets the bus.",
+    ]
   })
 }
 

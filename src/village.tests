@@ -105,6 +105,10 @@ pub fn edit_pupil(office: TestClient, id: Str, make_edit: fn(edit PupilDetails))
   _ = office.send(Server.pupils.update(id, Edit.of(was, now), look(office, :edit_pupil(id, now))))
 }
 
+pub fn remove_pupil(office: TestClient, id: Str) {
+  office.send(Server.pupils.remove(id, Seen.of(office.send(Server.pupils.details(id)))))
+}
+
 pub fn close(office: TestClient, stretch: Int) {
   edit_stretch(office, stretch, it => { it.is_closed = true })
 }
