@@ -238,11 +238,13 @@ type LetterStep =
   | set_limits(younger: Blocks, older: Blocks)
   | rule(challenger: Person, Verdict)
   | move_child(Pick, Corner)
+  | readdress(Pick, parent: Person?, other_parent: Person?)
+  | replace_child(Pick, DrawnChild)
 
 // Elsewhere each letter goes at once. Here the district changes several times while they wait.
 test "whatever happens while a letter waits, it's true to the register as it goes" (
   children: [DrawnChild; 6],
-  outages: [[LetterStep; 3]; 3],
+  outages: [[LetterStep; 4]; 3],
 ) with scenarios {
   set_time_limit(5m)
   play(() => {
@@ -279,6 +281,21 @@ fn Desk.take_letter_step(edit self, step: LetterStep) {
       child = Child { ..@plain.children[at], home }
       was = @office.send(Server.pupils.details(child.id))
       @replace_child(at, PupilDetails { ..was, home: "{home}" }, child)
+    }
+    :readdress(pick, parent, other_parent) => {
+      at = pick % @plain.children.size
+      was = copy @plain.children[at]
+      @edit_child(at, DrawnChild {
+        age: was.age,
+        home: was.home,
+        school: was.school,
+        parent,
+        other_parent,
+      })
+    }
+    :replace_child(pick, drawn) => {
+      @remove_child(pick % @plain.children.size)
+      @add_child(drawn)
     }
   }
 }

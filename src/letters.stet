@@ -91,6 +91,23 @@ fn as_it_goes(db: State, waiting: Letter) -> (Letter, Text) {
 
 // While a letter waits, a child on notice may be taken from its address, or get a later last day.
 fn up_to_date(db: State, take letter: Letter) -> Letter {
+  claim result.to == (old letter).to
+
+  // The harm: someone reads of a child who is no longer theirs.
+  claim every report in result.reports {
+    not report.items.is_empty()
+      and (every it in report.items { is_for(db, result.to, it) })
+      and every it in report.notices { has_address(db, it.pupil, result.to) }
+  }
+
+  claim every report in (old letter).reports {
+    every item in report.items {
+      if is_for(db, result.to, item) {
+        result.reports.any(it => it.opening == report.opening and it.items.has(item))
+      }
+    }
+  }
+
   children = Set.of(children_at(db, letter.to))
   carried = Set.of(letter.carried().map(it => it.pupil))
   named = letter.reports.flat_map(report => report.items.filter_map(it => it.pupil))
@@ -108,6 +125,10 @@ fn up_to_date(db: State, take letter: Letter) -> Letter {
 
   letter.reports.retain(report => not report.items.is_empty())
   letter
+}
+
+spec fn is_for(db: State, address: Str, item: Item) -> Bool {
+  if item.pupil is some(id) { has_address(db, id, address) }
 }
 
 fn children_at(db: State, address: Str) -> List<Text> {

@@ -221,8 +221,12 @@ pub fn District.letter_for(self, person: Person) -> List<(Text, Int?)> {
   own = @children.filter(it => it.parents.has(person))
   var said = List<(Text, Int?)>()
   for change in @unsent {
+    theirs = change.words.filter(word => {
+      word.to == person and (word.child is none or own.any(it => it.id == word.child))
+    })
+
     for kind in kinds_of_news {
-      if change.words.first_where(it => it.to == person and it.news == kind) is some(word) {
+      if theirs.first_where(it => it.news == kind) is some(word) {
         said.push((kind, word.last_day))
       }
     }
