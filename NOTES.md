@@ -49,6 +49,7 @@ Families:
 - A parent learns nothing of another family's notice.
 - A family is told every kind of news that a ruling has for it, and none that it hasn't.
 - A family that's mailed of a ride gained is told if a child of theirs is still on notice.
+- A letter has news only of children whose records have its address as it goes.
 - An account is only ever matched to pupils by the address that it has shown is its own.
 - Nobody challenges in someone else's name, and only its author withdraws a challenge.
 
@@ -83,7 +84,7 @@ Families:
 - Adding, removing or replacing a parent's address gives a running notice afresh, to every address that's then on the record, with the later of the two last days. The family is untold again. Swapping the two addresses isn't a change.
 - A family is told once the relay accepts the notice for either address, within three days (72 hours) of its being given. Until then the child rides on, and no last day is shown. A letter that goes later than that still gives its day, but doesn't count.
 - An officer or an admin can record that they told an untold family, having seen the last day that results. That's the day of recording plus the period, if that's later. It sends no mail, but a letter that's still waiting gives the new day.
-- If a letter hasn't gone yet when its address is taken off the record of a child on notice, it leaves out all of its news about that child. So does a notice that's waiting when the child is removed.
+- As a letter goes, it leaves out all news of any child whose record no longer has its address, or who has been removed. An answer to a challenge stays, and a letter with nothing left isn't sent. A letter that was left waiting by a release from before notices doesn't say which child it's about, so it goes as it was written.
 - The list of notices has the untold first, by name, since they show no last day. The rest go by last day, and then by name. A family is "not delivered in time" once the relay has refused every address, or the three days are up.
 - Before an office change makes a listed pupil start or stop qualifying, the officer is shown those pupils, their results before and after, and the last day if anyone stops. If any of that has changed by the time they confirm, it's refused and shown again, even if nobody is left on it.
 - The register, the totals and the bus list count a child on notice as a rider, and the queue of appeals doesn't count them as walking. A case and the new year's forecast go by who qualifies.

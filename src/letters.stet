@@ -89,9 +89,9 @@ fn as_it_goes(db: State, waiting: Letter) -> (Letter, Text) {
   (letter, with_reminder(db, letter))
 }
 
-// While a letter waits, a child on notice may be taken from its address, or get a later last day.
-fn up_to_date(db: State, take letter: Letter) -> Letter {
-  claim result.to == (old letter).to
+// While a letter waits, a child may be taken from its address, or get a later last day.
+fn up_to_date(db: State, letter: Letter) -> Letter {
+  claim result.to == letter.to
 
   // The harm: someone reads of a child who is no longer theirs.
   claim every report in result.reports {
@@ -100,7 +100,7 @@ fn up_to_date(db: State, take letter: Letter) -> Letter {
       and every it in report.notices { has_address(db, it.pupil, result.to) }
   }
 
-  claim every report in (old letter).reports {
+  claim every report in letter.reports {
     every item in report.items {
       if is_for(db, result.to, item) {
         result.reports.any(it => it.opening == report.opening and it.items.has(item))
@@ -109,22 +109,21 @@ fn up_to_date(db: State, take letter: Letter) -> Letter {
   }
 
   children = Set.of(children_at(db, letter.to))
-  carried = Set.of(letter.carried().map(it => it.pupil))
-  named = letter.reports.flat_map(report => report.items.filter_map(it => it.pupil))
-  gone =
-    Set.of(named.filter(id => not children.has(id) and (carried.has(id) or db.notices.has(id))))
-  for edit report in letter.reports {
-    report.items.retain(it => not (it.pupil is some(pupil) and gone.has(pupil)))
-    report.notices.retain(it => not gone.has(it.pupil))
-    for edit given in report.notices {
-      if db.notices.get(given.pupil) is some(notice) and notice.id == given.id {
-        given.last_day = notice.last_day
-      }
-    }
+  reports = letter.reports.map(report => Report {
+    opening: report.opening,
+    items: report.items.filter(it => not (it.pupil is some(pupil) and not children.has(pupil))),
+    notices: report.notices.filter(it => children.has(it.pupil)).map(it => with_latest_day(db, it)),
+  })
+
+  Letter { ..letter, reports: reports.filter(report => not report.items.is_empty()) }
+}
+
+fn with_latest_day(db: State, given: GivenNotice) -> GivenNotice {
+  if db.notices.get(given.pupil) is some(notice) and notice.id == given.id {
+    return GivenNotice { ..given, last_day: notice.last_day }
   }
 
-  letter.reports.retain(report => not report.items.is_empty())
-  letter
+  given
 }
 
 spec fn is_for(db: State, address: Str, item: Item) -> Bool {

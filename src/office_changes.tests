@@ -6,7 +6,6 @@ import ./account { joined }
 import ./directions
 import ./letters { letter_to, paragraphs, until_march_15 }
 import ./main { play }
-import ./pupils
 import ./results
 import ./schools
 import ./stretches { StretchDetails }
