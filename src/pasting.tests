@@ -136,6 +136,41 @@ test "a name is pasted as it's written, quotation marks and all" {
   })
 }
 
+// ## One row to a line
+
+const di_unclosed = "\"Di Fox\t7\tHome\tHill School"
+
+test "a quotation mark that isn't closed on its line makes that row bad, and no other" {
+  play(() => {
+    office = town.build().office
+    stray =
+      "It has a stray quotation mark. One that opens a cell has to be closed on the same line."
+    cy_and_bobby = "Cy Dunn\t7\tHome\tHill School\nRobert \"Bobby\" Smith\t7\tHome\tHill School"
+    (rows, problem) = each(
+      ("{di_unclosed}\n{cy_and_bobby}", stray),
+      ("{di_unclosed}\nEd Fox\"\t7\tHome\tHill School", stray),
+      ("Name\tAge\t\"Home\ncorner\"\tSchool\n{cy_and_bobby}", stray),
+      ("Al Fox\t99\tHome\tHill School\n{di_unclosed}", "An age is a number from 3 to 21."),
+    )
+    expect paste(office, rows) fails e and e.message == "Nothing was saved. Row 1: {problem}"
+    expect records(office) == [ada_as_listed, ben_as_listed]
+  })
+}
+
+test "the first row that isn't blank decides between tabs and commas" {
+  play(() => {
+    office = town.build().office
+    above = each("", "\t\t\t\n", ",,,\n")
+    expect paste(office, "{above}Cy Dunn, 5, Park, Hill School\nDi Fox, 7, Home, Hill School\t")
+      == (2, 0, 0)
+    expect paste(office, "{above}Fox, Ed\t7\tHome\tHill School") == (1, 0, 0)
+    quoted = "Robert \"Bobby\" Smith, 7, Home, Hill School\n\"Fox, Flo\", 7, Home, Hill School"
+    expect paste(office, "{above}{quoted}") == (2, 0, 0)
+    expect office.send(Server.results.everyone())[2..].map(it => it.name)
+      == ["Cy Dunn", "Di Fox", "Fox, Ed", `Robert "Bobby" Smith`, "Fox, Flo"]
+  })
+}
+
 // ## Updating listed pupils
 
 fn town_with_middle_school() -> Town {
