@@ -171,6 +171,72 @@ test "the first row that isn't blank decides between tabs and commas" {
   })
 }
 
+// `name` is what a good row gives, and # stands for a number that no other row has.
+table Writing | cells: Str                          | name: Str? {
+  plain       | "Al #|7|Home|Hill School"           | "Al #"
+  quoted      | `"Fox, #"|7|"Home"|Hill School`     | "Fox, #"
+  doubled     | `"Al ""Ace"" #"|7|Home|Hill School` | `Al "Ace" #`
+  nickname    | `"Bo" Lee #|7|Home|Hill School`     | `"Bo" Lee #`
+  mark_at_end | `Ed #"|7|Home|Hill School`          | `Ed #"`
+  tab_at_end  | "Al #|7|Home|Hill School\t"         | "Al #"
+  open_name   | `"Di #|7|Home|Hill School`          | none
+  open_school | `Di #|7|Home| "Hill School`         | none
+  too_old     | "Al #|99|Home|Hill School"          | none
+  too_short   | "Al #|7"                            | none
+}
+
+table Ending | text: Str {
+  lf         | "\n"
+  cr_lf      | "\r\n"
+  cr         | "\r"
+  cr_cr_lf   | "\r\r\n"
+}
+
+type Line = row(Writing) | good_row | other_separator | empty | only_tabs
+type Lines = List<Line> where it.size <= 5
+
+test "however its lines are written, a paste adds a pupil for each, or names the first that's bad" (
+  pastes: [(Lines, Bool, Ending); 12],
+) {
+  set_time_limit(2m)
+  play(() => {
+    office = town.build().office
+    var listed: List<Text> = ["Ada Bell", "Ben Bell"]
+    for round, (lines, is_tabbed, ending) in pastes {
+      var pasted = "", names = List<Text>(), by_tabs: Bool? = none, first_bad: Int? = none
+      for at, line in lines {
+        if line is :empty | :only_tabs {
+          pasted.add("{if line is :empty { "" } else { "\t\t" }}{ending.text}")
+          continue
+        }
+
+        writing = if line is :row(it) { it } else { Writing.plain }
+        (has_tabs, number) = (is_tabbed != (line is :other_separator), "{round}.{at}")
+        row = writing.cells.replace("#", number).replace("|", if has_tabs { "\t" } else { ", " })
+        pasted.add("{row}{ending.text}")
+        if by_tabs is none { by_tabs = row.has('\t') }
+        if writing.name is some(name) and by_tabs == has_tabs {
+          names.push(name.replace("#", number))
+        } else if first_bad is none {
+          first_bad = at + 1
+        }
+      }
+
+      if first_bad is some(number) {
+        expect paste(office, pasted) fails e
+          and e.message.starts_with("Nothing was saved. Row {number}: ")
+      } else if names.is_empty() {
+        expect paste(office, pasted) fails e and e.message == "Paste at least one pupil's row."
+      } else {
+        expect paste(office, pasted) == (names.size, 0, 0)
+        listed.append(names)
+      }
+
+      expect office.send(Server.results.everyone()).map(it => it.name) == listed
+    }
+  })
+}
+
 // ## Updating listed pupils
 
 fn town_with_middle_school() -> Town {
