@@ -1,7 +1,7 @@
 # Notes
 
 ## Open questions
-- Should a paste that gives a ride or takes one be saved in one press? The ticket on pasting says that one press saves a paste, but no office change may make a listed pupil start or stop qualifying unless the officer was shown that pupil. That rule is kept, so just those pastes show their list first, and take a second press to confirm it.
+None.
 
 ## Rules that always hold
 Who may see and do what:
@@ -34,6 +34,7 @@ Pasting:
 - A paste is saved whole or not at all.
 - Pasting never changes a listed pupil's name, home or addresses, or the record of a pupil who has no row.
 - Pasting the same rows again changes nothing.
+- A refused paste names its first bad row.
 
 Rulings:
 - Only a committee member's ruling changes who may walk a stretch.
@@ -93,7 +94,7 @@ Families:
 - A pasted row with the same name and home corner as a listed pupil gives that pupil its age and school, and any other row adds a pupil. Case and spacing are ignored. In a pupil's name, a no-break space or any other kind counts as a space, but in a corner's or a school's it doesn't.
 - A listed pupil's row may leave the addresses blank, or give any that are on the record, in any order or case. Any other address is refused, with the advice to edit the record.
 - A row that matches two or more listed pupils is refused. So is a second row for the same pupil, whether they're listed or new.
-- A refusal names the first bad row, and says that nothing was saved. Rows are numbered as in the spreadsheet, blank ones included.
+- A refusal says that nothing was saved. Rows are numbered as in the spreadsheet, blank ones included.
 - The officer is told how many of a paste's pupils were added, updated and unchanged. A paste that changes nobody is accepted, but one with no pupil's row at all is refused.
 - A paste that makes a listed pupil start or stop qualifying is shown first, gives notice and is mailed, like any other office change. Its letter is worded as for an edit of one record. Any other paste is saved in one press, and sends nothing.
 - There's one limit for younger children and one for older. A new district starts with 1,600 m under age 9, and 3,200 m from then on.

@@ -10,6 +10,8 @@ A school bus appeal desk. Children get the bus when their shortest safe walk is 
 
 **Rows pasted from a spreadsheet add pupils, and update those who are listed.** A row with a listed pupil's name and home corner gives them its age and school. So a child who has moved home, or whose name is spelled differently, is added again, and a new child with a listed pupil's name and corner is taken for that pupil. Use the form for those, and to change an address. One press saves a paste, unless it would give a listed pupil a ride or take one, when the office confirms that first. In summer, start the new year before pasting next year's ages, or those pupils get a year too many.
 
+**Each pasted line is one row,** so a cell can't hold a line break, and a row is refused if a quotation mark opens one of its cells and isn't closed on that line. The first row that isn't blank decides what separates the cells of every row: tabs if it has one, and otherwise commas.
+
 **A ruling covers the stretch that's listed, and the parts that it's split into.** A new stretch is refused if it and one other would double an unsafe stretch under the same road name, or if it's a ruled stretch that was split, listed again. Any other new stretch is safe until it's ruled on. So the office can still undo a ruling by listing the road again under another name, even one that it later corrects, or in three or more pieces. Swapping two corners' names can misplace a ruling too.
 
 NOTES.md has the rules, and any question that's still open.

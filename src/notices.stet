@@ -69,6 +69,7 @@ pub spec fn is_fresh(before: State, after: State, id: Str, now: Moment, today: D
     and notice.given_at == now
     and not notice.is_told()
     and notice.last_day == extended(before, before.notices.row(id)?.last_day else today, today)
+    and if before.notices.row(id) is some(was) { notice.last_day >= was.last_day }
 }
 
 // Whether a change has had just its due effect on this pupil's notice.

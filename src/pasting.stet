@@ -26,7 +26,7 @@ spec fn is_row(db: State, pasted: Str, row: Pupil) -> Bool {
 }
 
 // This isn't a spec function, so that a proof needn't show that the reading returns.
-fn reads_as(db: State, cells: [Text]) -> Pupil? {
+fn reads_as(db: State, cells: Cells) -> Pupil? {
   pupil_in(Places(db), cells) catch _ { return none }
 }
 
@@ -63,6 +63,12 @@ export mutation save(
   shown: Text? = none,
 ) -> Tally {
   claim if succeeds { was_shown(old db, db, day_of(tx.now, zone), shown) }
+  claim if succeeds { access.has_power(user, :keep_records) }
+  claim if succeeds {
+    every id: Text {
+      notices.follows_qualifying(old db, db, id, tx.now, day_of(tx.now, zone))
+    }
+  }
 
   // A listed pupil takes their row's age and school.
   claim if succeeds {
@@ -164,6 +170,14 @@ spec fn after_rows(rows: Rows, was: Pupil) -> Pupil {
 }
 
 fn add_new(edit db: State, edit tx: Tx, rows: Rows) -> Int {
+  proved require every _, row in rows { row.listed is none or is_on_register(db, row.given) }
+  claim every id: Text {
+    registered(old db, id) is none or registered(db, id) == registered(old db, id)
+  }
+
+  claim every _, row in rows { is_on_register(db, row.given) }
+  claim if changes_nobody(rows) { identical(db.pupils, (old db).pupils) }
+
   added = rows.values().filter(row => row.listed is none)
   for done, row in added {
     invariant if done == 0 { identical(db.pupils, (old db).pupils) }
@@ -279,36 +293,50 @@ fn refusal(number: Int, problem: Str) -> calls.CallError {
 
 // ## Reading rows
 
-// Leaves out blank rows, and any headings at the top.
-fn pupil_rows(pasted: Str) -> List<(Int, List<Text>)> {
-  filled = read_rows(pasted).filter(((_, cells)) => not cells.all(cell => cell.is_blank()))
+// These are none if the line can't be read, which is only refused once the rows above it have
+// passed.
+type Cells = List<Text>?
+
+// Leaves out any headings at the top.
+fn pupil_rows(pasted: Str) -> List<(Int, Cells)> {
+  filled = filled_rows(pasted)
   first = filled.find_where(((_, cells)) => not is_heading(cells))
     else fail calls.invalid("Paste at least one pupil's row.", field: "pasted")
   filled[first..]
 }
 
-// Gives each row's number and cells. A spreadsheet puts tabs between the cells that are copied from
-// it.
-fn read_rows(pasted: Str) -> List<(Int, List<Text>)> {
-  separator: csv.Separator = if pasted.has('\t') { '\t' } else { ',' }
-  text =
-    csv.repair(pasted, separator, csv.Leniency { quotes: :allow_stray, trim_around_quotes: true })
-  var reader = csv.reader(text, separator), rows = List<(Int, List<Text>)>()
-  {
-    while reader.next() { rows.push((reader.row_number, reader.row)) }
-  } catch problem {
-    fail calls.invalid(
-      "Nothing was saved. Line {problem.line} has a stray quotation mark or line break.",
-      field: "pasted",
-    )
+// Gives the number and the cells of each line that isn't blank. The first of them decides what
+// separates the cells, which is tabs if they were copied from a spreadsheet.
+fn filled_rows(pasted: Str) -> List<(Int, Cells)> {
+  text = pasted.replace("\r\r\n", "\n").replace("\r\n", "\n").replace("\r", "\n")
+  var rows = List<(Int, Cells)>(), decided: csv.Separator? = none
+  for at, line in text.split('\n') {
+    if line.is_blank() { continue }
+    separator: csv.Separator = decided else (if line.has('\t') { '\t' } else { ',' })
+    cells = cells_in(line, separator)
+    if cells is some(found) and found.all(cell => cell.is_blank()) { continue }
+    decided = separator
+    rows.push((at + 1, cells))
   }
 
   rows
 }
 
-fn is_heading(cells: [Text]) -> Bool { spelling.key(cells.get(1) else "") == "age" }
+// Each line is read by itself, so that no quotation mark reaches into the next.
+fn cells_in(line: Str, separator: csv.Separator) -> Cells {
+  leniency = csv.Leniency { quotes: :allow_stray, trim_around_quotes: true }
+  rows = csv.rows(csv.repair(line, separator, leniency), separator) catch _ { return none }
+  rows.first()
+}
 
-fn pupil_in(places: Places, cells: [Text]) -> Pupil { places.pupil_from(details_from(cells)) }
+fn is_heading(cells: Cells) -> Bool { spelling.key(cells?.get(1) else "") == "age" }
+
+fn pupil_in(places: Places, cells: Cells) -> Pupil {
+  found = cells else fail calls.invalid(
+    "It has a stray quotation mark. One that opens a cell has to be closed on the same line."
+  )
+  places.pupil_from(details_from(found))
+}
 
 fn details_from(cells: [Text]) -> PupilDetails {
   trimmed = cells.map(cell => Text(unicode.trim(cell)))
