@@ -51,67 +51,117 @@ test "the office is shown who would stop qualifying, and again if that changes" 
   })
 }
 
-type Screen = add_stretch | close_stretch | remove_stretch | limits | school | pupil | new_year
+const ben_starts = "Ben Bell | Walks 1,800 m | Bus, no safe walk"
+
+fn ada_walks(meters: Str) -> Text { "Ada Bell | Bus, 1,800 m is too far | Walks {meters} m" }
+
+// Every place where the office can change a ride, and the row that its look then shows.
+table Screen     | row: Text {
+  add_stretch    | ada_walks("1,000")
+  length         | ada_walks("1,600")
+  close_stretch  | ben_starts
+  remove_stretch | ben_starts
+  limits         | ada_walks("1,800")
+  school         | ada_walks("900")
+  home           | ada_walks("900")
+  age            | ada_walks("1,800")
+  paste          | ada_walks("900")
+  new_year       | ada_walks("1,800")
+}
+
+const ada_moves_up = "Ada Bell, 6, Home, Park Middle"
+
+// Opens the screen and enters its change, but doesn't send it.
+fn fill_in(built: Town, screen: Screen) -> BrowserTab {
+  Town { office, home, back_lane, park_road, ada, .. } = built
+  _ = village.add_school(office, "Park Middle", "Park")
+  _ = village.add_stretch(office, "Path", home, village.add_corner(office, "Pond"), 500)
+  if screen is :new_year {
+    village.edit_pupil(office, ada, it => { it.age = 8 })
+  }
+
+  tab = office.open_tab(match screen {
+    :add_stretch => "/roads"
+    :length => "/roads/{back_lane}"
+    :close_stretch | :remove_stretch => "/roads/{park_road}"
+    :limits | :school | :new_year => "/district"
+    :home | :age => "/pupils/{ada}"
+    :paste => "/pupils"
+  })
+
+  match screen {
+    :add_stretch => tab.click("Add a stretch")
+    :school => tab.click("Edit Hill School")
+    :paste => tab.click("Paste pupils")
+    :limits | :new_year => {}
+    else => tab.click("Edit")
+  }
+
+  for (field, text) in typing(screen) { tab.type(field, text) }
+  if screen is :close_stretch { tab.click("Closed, so that no walk uses it") }
+  tab
+}
+
+fn typing(screen: Screen) -> List<(Text, Text)> {
+  match screen {
+    :add_stretch => [("Road", "Cut"), ("From", "Pond"), ("To", "Gate"), ("Length in meters", "500")]
+    :length => [("Length in meters", "700")]
+    :limits => [("Younger children may walk (meters)", "1800")]
+    :school => [("Corner", "Park")]
+    :home => [("Home corner", "Park")]
+    :age => [("Age", "9")]
+    :paste => [("Rows", ada_moves_up)]
+    :close_stretch | :remove_stretch | :new_year => []
+  }
+}
+
+fn send(tab: BrowserTab, screen: Screen) {
+  presses: List<Text> = match screen {
+    :add_stretch => ["Add"]
+    :remove_stretch => ["Remove", "Remove it"]
+    :limits => ["Save the limits"]
+    :paste => ["Save them"]
+    :new_year => ["Start a new year", "Add a year"]
+    else => ["Save"]
+  }
+
+  for label in presses { tab.click(label) }
+}
+
+fn doubts_a_save(tab: BrowserTab) -> Bool { tab.screen().contains("may not have been saved") }
 
 test "every screen that could change a ride asks first, and can cancel" with test_tabs {
   set_time_limit(2m)
   play(() => {
-    Town { office, home, park_road, ada, .. } = town.build()
-    _ = village.add_stretch(office, "Path", home, village.add_corner(office, "Pond"), 500)
-    screen = Screen.all[each(0..Screen.all.size)]
-    if screen is :new_year {
-      village.edit_pupil(office, ada, it => { it.age = 8 })
-    }
-
-    tab = office.open_tab(match screen {
-      :add_stretch => "/roads"
-      :close_stretch | :remove_stretch => "/roads/{park_road}"
-      :limits | :school | :new_year => "/district"
-      :pupil => "/pupils/{ada}"
-    })
-
-    ben_starts = "Ben Bell | Walks 1,800 m | Bus, no safe walk"
-    due = match screen {
-      :add_stretch => {
-        tab.click("Add a stretch")
-        for (field, text) in [("Road", "Cut"), ("From", "Pond"), ("To", "Gate")] {
-          tab.type(field, text)
-        }
-
-        tab.type("Length in meters", "500")
-        tab.click("Add")
-        "Ada Bell | Bus, 1,800 m is too far | Walks 1,000 m"
-      }
-      :close_stretch => {
-        for label in ["Edit", "Closed, so that no walk uses it", "Save"] { tab.click(label) }
-        ben_starts
-      }
-      :remove_stretch => {
-        for label in ["Edit", "Remove", "Remove it"] { tab.click(label) }
-        ben_starts
-      }
-      :limits => {
-        tab.type("Younger children may walk (meters)", "1800")
-        tab.click("Save the limits")
-        "Ada Bell | Bus, 1,800 m is too far | Walks 1,800 m"
-      }
-      :school | :pupil => {
-        tab.click(if screen is :school { "Edit Hill School" } else { "Edit" })
-        tab.type(if screen is :school { "Corner" } else { "Home corner" }, "Park")
-        tab.click("Save")
-        "Ada Bell | Bus, 1,800 m is too far | Walks 900 m"
-      }
-      :new_year => {
-        for label in ["Start a new year", "Add a year"] { tab.click(label) }
-        "Ada Bell | Bus, 1,800 m is too far | Walks 1,800 m"
-      }
-    }
-
-    expect listed(tab) == [due] and tab.has_text(css(".look"), "March 15") == (due != ben_starts)
+    (built, screen) = (town.build(), Screen.all[each(0..Screen.all.size)])
+    tab = fill_in(built, screen)
+    send(tab, screen)
+    expect listed(tab) == [screen.row]
+    expect tab.has_text(css(".look"), "March 15") == (screen.row != ben_starts)
     confirms = each(true, false)
     tab.click(if confirms { "Confirm the change" } else { "Cancel the change" })
-    expect (outcomes(office) != [:too_far(1800), :walks(1800)]) == confirms
+    expect (outcomes(built.office) != [:too_far(1800), :walks(1800)]) == confirms
     expect tab.count(css(".look")) == 0 and tab.count(css(".form-error")) == 0
+    if not confirms {
+      for (field, text) in typing(screen) { expect tab.value(field) == text }
+    }
+
+    expect not doubts_a_save(tab)
+  })
+}
+
+test "a paste that's confirmed twice, since its list changed, isn't said to be unsaved"
+    with test_tabs {
+  play(() => {
+    built = town.build()
+    (other_officer, _) = invited("olly", :officer)
+    tab = fill_in(built, :paste)
+    send(tab, :paste)
+    village.set_length(other_officer, built.back_lane, 950)
+    tab.click("Confirm the change")
+    expect listed(tab) == ["Ada Bell | Bus, 1,850 m is too far | Walks 950 m"]
+    tab.click("Confirm the change")
+    expect tab.is_visible("0 added, 1 updated and 0 unchanged.") and not doubts_a_save(tab)
   })
 }
 
