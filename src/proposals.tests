@@ -150,6 +150,47 @@ test "every screen that could change a ride asks first, and can cancel" with tes
   })
 }
 
+type Detour = list_changes | cancelled_once | reply_lost | double_click
+
+test "however a look goes, on any screen, the change is saved once and nothing says otherwise"
+    with test_tabs {
+  set_time_limit(5m)
+  play(() => {
+    (built, screen) = (town.build(), Screen.all[each(0..Screen.all.size)])
+    (tab, since) = (fill_in(built, screen), checkpoint())
+    send(tab, screen)
+    detour = Detour.all[each(0..Detour.all.size)]
+    match detour {
+      :list_changes => for days in [15, 16] {
+        village.set_period(built.office, days)
+        _ = add_pupil(built.office, "Cy", 10, "Home", school: "Hill School")
+        tab.click("Confirm the change")
+        expect tab.is_visible("Nothing was saved, because this has changed since you looked.")
+      }
+      :cancelled_once => {
+        tab.click("Cancel the change")
+        send(tab, screen)
+        expect not tab.has_text(css(".look"), "Nothing was saved")
+      }
+      :reply_lost => tab.set_network(:lost_reply(1))
+      :double_click => {}
+    }
+
+    if detour is :double_click {
+      tab.double_click("Confirm the change")
+    } else {
+      tab.click("Confirm the change")
+    }
+
+    wait(1m)
+    expect since.outgoing_calls("MAIL ann@example.com").size == 1
+    expect tab.count(css(".look")) == 0 and tab.count(css(".form-error")) == 0
+    expect not doubts_a_save(tab)
+    tab.reload()
+    expect not doubts_a_save(tab)
+  })
+}
+
 test "a paste that's confirmed twice, since its list changed, isn't said to be unsaved"
     with test_tabs {
   play(() => {
