@@ -87,7 +87,7 @@ Families:
 - An officer or an admin can record that they told an untold family, having seen the last day that results. That's the day of recording plus the period, if that's later. It sends no mail, but a letter that's still waiting gives the new day.
 - As a letter goes, it leaves out all news of any child whose record no longer has its address, or who has been removed. An answer to a challenge stays, and a letter with nothing left isn't sent. A letter that was left waiting by a release from before notices doesn't say which child it's about, so it goes as it was written.
 - The list of notices has the untold first, by name, since they show no last day. The rest go by last day, and then by name. A family is "not delivered in time" once the relay has refused every address, or the three days are up.
-- Before an office change makes a listed pupil start or stop qualifying, the officer is shown those pupils, their results before and after, and the last day if anyone stops. If any of that has changed by the time they confirm, it's refused and shown again, even if nobody is left on it.
+- Before an office change makes a listed pupil start or stop qualifying, the officer is shown those pupils, their results before and after, and the last day if anyone stops. If any of that has changed by the time they confirm, it's refused and shown again, even if nobody is left on it. Cancelling leaves what was typed in its form, and no change that was saved is reported as perhaps unsaved.
 - The register, the totals and the bus list count a child on notice as a rider, and the queue of appeals doesn't count them as walking. A case and the new year's forecast go by who qualifies.
 - A stretch may be eased while another on the same walk is closed. Its case shows only today's map, and reopening the other shows who loses a ride, and gives notice.
 - A case lists the pupils whose ride or length of walk depends on the stretch. A child who has another route of the same length isn't listed, though their parents are mailed if the route moves.

@@ -206,6 +206,23 @@ test "a paste that's confirmed twice, since its list changed, isn't said to be u
   })
 }
 
+test "a confirmation doesn't save over another officer's edit of the same record" with test_tabs {
+  play(() => {
+    built = town.build()
+    tab = fill_in(built, :age)
+    send(tab, :age)
+    village.edit_pupil(built.office, built.ada, it => { it.name = "Addy Bell" })
+    wait(each(0s, 20s))  // The page may or may not have heard of that.
+    tab.click("Confirm the change")
+    expect tab.count(css(".look")) == 0 and tab.value("Age") == "9"
+    expect notices_in(built.office) == ["", ""]
+
+    for label in ["Save", "Confirm the change"] { tab.click(label) }
+    saved = built.office.send(Server.pupils.details(built.ada))
+    expect (saved.name, saved.age) == ("Addy Bell", 9) and not doubts_a_save(tab)
+  })
+}
+
 test "the list goes if the officer leaves its screen, and nothing is saved" with test_tabs {
   play(() => {
     office = town.build().office

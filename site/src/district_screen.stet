@@ -56,15 +56,20 @@ view DistrictScreen() at "/district" in Shell {
   }
 }
 
-fn save_limits(change: Edit<Limits>) -> Bool {
+fn save_limits(change: Edit<Limits>, shown: Text?) -> Bool {
   proposal = Proposal.set_limits(form_state.typed(change))
-  await looking_first.save(proposal, shown => await Server.schools.set_limits(change, shown))
+  await looking_first.submit(
+    "limits-form",
+    proposal,
+    () => await Server.schools.set_limits(change, shown),
+  )
 }
 
 view LimitsForm(saved: Limits) {
   var draft = Draft.of(saved)
 
   <form
+    id="limits-form"
     class="card"
     edits={edit @draft}
     key={1}
@@ -176,9 +181,13 @@ view SchoolRow(school: ListedSchool, corners: List<MapCorner>) {
   </li>
 }
 
-fn save_school(id: Int, change: Edit<SchoolDetails>) -> Bool {
+fn save_school(id: Int, change: Edit<SchoolDetails>, shown: Text?) -> Bool {
   proposal = Proposal.edit_school(id, form_state.typed(change))
-  await looking_first.save(proposal, shown => await Server.schools.update(id, change, shown))
+  await looking_first.submit(
+    "school-form",
+    proposal,
+    () => await Server.schools.update(id, change, shown),
+  )
 }
 
 // This adds a school if it isn't given one.
@@ -188,6 +197,7 @@ view SchoolDialog(school: ListedSchool?, corners: List<MapCorner>, on.close) {
 
   <dialog.Dialog aria-label={@title} on.close={on.close()}>
     <form
+      id="school-form"
       edits={edit @draft}
       key={school?.id}
       on.submit={

@@ -11,41 +11,53 @@ import ../../src/proposals { Proposal }
 import ./parts { OutcomeCell }
 import ./wording
 
-data Question { proposal: Proposal, effects: Effects, has_changed: Bool }
+// `form_id` names the form whose change it is, unless a button made it.
+data Question { proposal: Proposal, preview: Preview, has_changed: Bool, form_id: HtmlName? }
 
 var question: Question? = none
 var questions_asked = 0
 var answer: Bool? = none
 
-// `send` makes the change, with the fingerprint of what was shown. The server says whether that
-// needs a look, so most changes go straight through. Returns false if the officer cancels.
-pub fn save(proposal: Proposal, send: fn(Text?) fails CallError, confirmed: Text? = none) -> Bool {
-  var shown = confirmed, has_looked = confirmed is not none
-  while not await is_accepted(shown, send) {
+// For a button. `send` makes the change, with the fingerprint of what was shown. The server says
+// whether that needs a look, so most changes go straight through. Returns whether it was saved.
+pub fn save(proposal: Proposal, send: fn(Text?) fails CallError) -> Bool {
+  var shown: Text? = none, has_changed = false
+  while not await is_accepted(() => await send(shown)) {
     preview = await Server.proposals.preview(proposal)
-    if not await ask(Question { proposal, effects: preview.effects, has_changed: has_looked }) {
-      return false
-    }
-
-    (shown, has_looked) = (preview.fingerprint, true)
+    if not await ask(Question { proposal, preview, has_changed, form_id: none }) { return false }
+    (shown, has_changed) = (preview.fingerprint, true)
   }
 
   true
 }
 
-// Like `save`, but this doesn't wait for a refusal to learn that a look is needed. After one, the
-// page quotes all that was typed as perhaps unsaved, even if the same press goes on to save it.
-pub fn preview_and_save(proposal: Proposal, send: fn(Text?) fails CallError) -> Bool {
-  Preview { effects, fingerprint } = await Server.proposals.preview(proposal)
-  if fingerprint is not none and not await ask(Question { proposal, effects, has_changed: false }) {
-    return false
-  }
-
-  await save(proposal, send, confirmed: fingerprint)
+// For a form. Once a press has met a refusal, the page takes what was typed for unsaved, even if
+// that press goes on to save it. So this doesn't wait for the look, whose button submits the form
+// afresh, with the fingerprint as its field `shown`.
+pub fn submit(form_id: HtmlName, proposal: Proposal, send: fn() fails CallError) -> Bool {
+  has_changed = @question is not none  // A look is still up as its button submits.
+  if await is_accepted(send) { return true }
+  preview = await Server.proposals.preview(proposal)
+  show(Question { proposal, preview, has_changed, form_id })
+  false
 }
 
-fn is_accepted(shown: Text?, send: fn(Text?) fails CallError) -> Bool {
-  await send(shown) catch refusal {
+action show(asked: Question) {
+  overlap if running
+
+  _ = await ask(asked)
+}
+
+// A button that's removed during its click submits nothing.
+action confirm() {
+  skip if running
+
+  await sleep(0s)
+  @answer = true
+}
+
+fn is_accepted(send: fn() fails CallError) -> Bool {
+  await send() catch refusal {
     if refusal.code == look_first { return false }
     fail refusal
   }
@@ -97,11 +109,19 @@ lazy view Look(asked: Question) {
     if asked.has_changed {
       <p class="alert warning">"Nothing was saved, because this has changed since you looked."</p>
     }
-    <Summary effects={asked.effects}/>
-    <AffectedTable pupils={asked.effects.pupils}/>
+    <Summary effects={asked.preview.effects}/>
+    <AffectedTable pupils={asked.preview.effects.pupils}/>
     <footer>
       <button type="button" on.click={@answer = false}>"Cancel the change"</button>
-      <button type="button" class="primary" on.click={@answer = true}>"Confirm the change"</button>
+      <button
+        class="primary"
+        form={asked.form_id}
+        name="shown"
+        value={asked.preview.fingerprint else ""}
+        on.click={confirm()}
+      >
+        "Confirm the change"
+      </button>
     </footer>
   </div>
 }

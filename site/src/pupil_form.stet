@@ -27,15 +27,20 @@ pub view PupilDialog(id: Text?, saved: PupilDetails?, on.close) {
   }
 }
 
-fn save_pupil(id: Text, change: Edit<PupilDetails>) -> Bool {
+fn save_pupil(id: Text, change: Edit<PupilDetails>, shown: Text?) -> Bool {
   proposal = Proposal.edit_pupil(id, form_state.typed(change))
-  await looking_first.save(proposal, shown => await Server.pupils.update(id, change, shown))
+  await looking_first.submit(
+    "pupil-form",
+    proposal,
+    () => await Server.pupils.update(id, change, shown),
+  )
 }
 
 view PupilForm(id: Text?, saved: PupilDetails?, roads: RoadMap, on.close) {
   var draft = Draft.of(saved)
 
   <form
+    id="pupil-form"
     edits={edit @draft}
     key={id}
     on.submit={

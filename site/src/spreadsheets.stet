@@ -8,8 +8,8 @@ import ./looking_first
 import ./parts { gets_bus }
 import ./wording
 
-fn save_rows(pasted: Text) -> Bool {
-  await looking_first.preview_and_save(:paste(pasted), shown => {
+fn save_rows(pasted: Text, shown: Text?) -> Bool {
+  await looking_first.submit("paste-form", :paste(pasted), () => {
     tally = await Server.pasting.save(pasted, shown)
     toasts.show(summary(tally), kind: :success)
   })
@@ -23,6 +23,7 @@ fn summary(tally: Tally) -> Text {
 pub view PasteDialog(on.close) {
   <dialog.Dialog aria-label="Paste pupils" on.close={on.close()}>
     <form
+      id="paste-form"
       on.submit={
         if not await save_rows(form) { return }
         form.reset()

@@ -15,15 +15,19 @@ import ./looking_first
 import ./parts { Field }
 import ./wording
 
-fn add_stretch(added: NewStretch) -> Bool {
-  await looking_first.save(:add_stretch(added), shown => {
+fn add_stretch(added: NewStretch, shown: Text?) -> Bool {
+  await looking_first.submit("new-stretch-form", :add_stretch(added), () => {
     _ = await Server.stretches.add(added.road, added.from, added.to, added.meters, shown)
   })
 }
 
-fn save_stretch(id: Int, change: Edit<StretchDetails>) -> Bool {
+fn save_stretch(id: Int, change: Edit<StretchDetails>, shown: Text?) -> Bool {
   proposal = Proposal.edit_stretch(id, form_state.typed(change))
-  await looking_first.save(proposal, shown => await Server.stretches.update(id, change, shown))
+  await looking_first.submit(
+    "stretch-form",
+    proposal,
+    () => await Server.stretches.update(id, change, shown),
+  )
 }
 
 fn remove_stretch(id: Int, seen: Seen<StretchDetails>) -> Bool {
@@ -38,6 +42,7 @@ pub view NewStretchDialog(corners: List<MapCorner>, on.close) {
   <dialog.Dialog aria-label="Add a stretch" on.close={on.close()}>
     // allow(unchecked-edit): This only adds, and its fields start blank.
     <form
+      id="new-stretch-form"
       on.submit={
         if not await add_stretch(form) { return }
         form.reset()
@@ -127,7 +132,12 @@ view StretchEditor(id: Int, saved: StretchDetails, on.close) {
     }
   }
 
-  <form edits={edit @draft} key={id} on.submit={if await save_stretch(id, form) { on.close() }}>
+  <form
+    id="stretch-form"
+    edits={edit @draft}
+    key={id}
+    on.submit={if await save_stretch(id, form) { on.close() }}
+  >
     <h2>"Edit this stretch"</h2>
     <Field label="Road" value={edit @draft.road} required/>
     <Field label="Length in meters" value={edit @draft.meters} inputmode="numeric" required/>
