@@ -128,7 +128,7 @@ def split(office, stretch):
 def confirm(office, proposal, export, **arguments):
     """Makes a change after looking at it, and returns the names of those whom it affects."""
     preview = office.timed("proposals/preview", proposal=proposal)
-    office.timed(export, shown=preview["fingerprint"], **arguments)
+    office.timed(export, shown=preview.get("fingerprint"), **arguments)
     return {it["name"] for it in preview["effects"]["pupils"]}
 
 
@@ -184,9 +184,46 @@ def move_everyone(office, pupils, was, on_notice):
     assert tally == {"added": 0, "updated": 0, "unchanged": PUPILS}
     check_register(office, now)
     check_notices(office, (on_notice | shown) & names_of("walks" in it for it in now))
+    return moved
 
 
-def check(office, member):
+def may_cross(pupil, x, y):
+    """Whether a shortest walk could go across from this corner."""
+    school_x, school_y = SCHOOLS[pupil.school]
+    (left, right), (top, bottom) = sorted([pupil.x, school_x]), sorted([pupil.y, school_y])
+    return left <= x < right and top <= y <= bottom
+
+
+def close_by_school(office, pupils, log):
+    """Closes the stretch across from the second school, and waits for its walkers' letters."""
+    x, y = SCHOOLS[1]
+    ends = [f"{x} {y}", f"{x + 1} {y}"]
+    stretches = office.call("road_map/whole")["stretches"]
+    stretch = next(it["id"] for it in stretches if [it["from"]["name"], it["to"]["name"]] == ends)
+    ids = {it["name"]: it["id"] for it in office.call("results/everyone")}
+    walkers = {
+        n
+        for n, it in enumerate(pupils)
+        if "walks" in due(it) and may_cross(it, x, y)
+        for step in office.call("directions/for_pupil", id=ids[f"Pupil {n}"])["steps"]
+        if step["id"] == stretch
+    }
+    was = office.call("stretches/details", id=stretch)
+    change = {"was": was, "now": was | {"is_closed": True}}
+    proposal = {"edit_stretch": [stretch, change["now"]]}
+    riders = confirm(office, proposal, "stretches/update", id=stretch, change=change)
+    rerouted = {str(n) for n in walkers if f"Pupil {n}" not in riders}
+    assert rerouted
+    for _ in range(300):
+        letters = log.read_text().split('not sent, to "')
+        told = [it for it in letters if "has closed a stretch" in it and "a different route" in it]
+        if {it.partition("@")[0] for it in told} == rerouted:
+            return
+        time.sleep(1)
+    raise SystemExit("the new routes weren't mailed to just those who walked it")
+
+
+def check(office, member, log):
     """Calls every export that plans the whole register."""
     first_stretch = add_grid(office)
     pupils = [
@@ -224,7 +261,7 @@ def check(office, member):
     print(f"mailing {len(riders)} notices: {time.monotonic() - started:.0f} s")
 
     confirm(office, {"set_limits": was}, "schools/set_limits", change={"was": limits, "now": was})
-    move_everyone(office, pupils, then, outgrown)
+    close_by_school(office, move_everyone(office, pupils, then, outgrown), log)
 
 
 def main():
@@ -244,7 +281,7 @@ def main():
             wait_for(port)
             office = Client(port)
             office.call("account/sign_in", email="admin@example.com", password="a-long-password")
-            check(office, invite_member(office, port, log))
+            check(office, invite_member(office, port, log), log)
         finally:
             server.terminate()
             server.wait()
