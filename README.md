@@ -6,6 +6,8 @@ A school bus appeal desk. Children get the bus when their shortest safe walk is 
 - **Parents** see their own children's routes, and challenge a stretch that's dangerous.
 - **The committee** sees who each age would give a ride or take one from, and rules on the youngest that may walk the stretch. That applies to every pupil at once, and is mailed to the families that it concerns.
 
+When the office closes or removes a stretch, the family of each child who walked it is mailed, whether that child now rides or has a different route.
+
 **A child who stops qualifying keeps the bus on notice,** for 14 days unless the office sets another period. Their family is mailed the last day, and until it has been told, the child rides on. Under Notices, the office sees who is untold and why, and records telling a family itself.
 
 **Rows pasted from a spreadsheet add pupils, and update those who are listed.** A row with a listed pupil's name and home corner gives them its age and school. So a child who has moved home, or whose name is spelled differently, is added again, and a new child with a listed pupil's name and corner is taken for that pupil. Use the form for those, and to change an address. One press saves a paste, unless it would give a listed pupil a ride or take one, when the office confirms that first. In summer, start the new year before pasting next year's ages, or those pupils get a year too many.
@@ -56,10 +58,12 @@ Pasting, if the paste is accepted (src/pasting.stet):
 - Afterward, every row has a pupil on the register with its age and school. Pasting the same rows again changes no record, and adds none.
 - The rest is only tested: reading the rows, matching a row to a pupil by name and home corner, that an updated pupil isn't also added again, a new pupil's addresses, which pastes are refused, and the three counts.
 
-Letters (src/news.stet, src/shifts.stet):
+Letters (src/news.stet, src/shifts.stet, src/letters.stet):
 - A parent is due news of a lost or gained ride just when that's true of a child of theirs, and of an answered challenge just when they made it.
 - After a ruling, they're due news of a new route if their child walks both before and after, and the length changes. It's never due for a child who qualifies, or who isn't theirs.
-- That a change then mails the news that's due is only tested.
+- Bringing a waiting letter up to date keeps just the news of children whose records have its address, and any answer to a challenge. That doesn't cover a letter left waiting by a release from before notices.
+- The reminder is added to a letter's body just when it has news of a ride gained, and a child with its address is on notice.
+- The rest is only tested: who hears of a new route when a stretch is closed or removed, that a change mails the news that's due, and that each letter goes through those two steps as it's sent.
 
 Splits (src/splitting.stet, src/split_walks.stet):
 - A split that's accepted replaces the stretch with two that meet at the new corner, at the distance that was given, and add up to its length. Both have its road name and its rulings, and are closed if it was. So no age may walk a part that they couldn't before.
@@ -97,15 +101,15 @@ These aren't proved, but a change that broke one wouldn't be saved:
 - A notice is for a pupil on the register.
 
 ## What's only tested
-src/history.tests plays drawn histories of edits, pastes, splits, challenges, rulings, restarts, passing days and refused mail through the server. After each step, it compares what the office, the committee and each parent are sent, and the mail, with a slow and plain district. It and the scenes cover these:
+src/history.tests plays drawn histories of edits, pastes, splits, challenges, rulings, restarts, passing days, and refused or delayed mail through the server. After each step, it compares what the office, the committee and each parent are sent, and the mail, with a slow and plain district. It and the scenes cover these:
 - Every screen, and the bus list.
 - The list of notices, its order, and why a family is untold. That a day is the server's local one, and that a new period or any other edit leaves a notice alone.
-- That the office is asked to look just when someone would start or stop qualifying, and is shown the list again if it has changed.
+- That the office is asked to look just when someone would start or stop qualifying, and is shown the list again if it has changed. That a change which is then saved brings no warning, on any screen.
 - That the office's edits save what was typed, and starting a new year.
-- That a paste is saved whole or not at all, which is left to Stet's store.
+- That a paste is saved whole or not at all, which is left to Stet's store, and that a refusal names its first bad row, which is also tried on drawn lines.
 - The queue of appeals, the challenges that a case lists, the answer that a parent reads, and the reason that's given for a detour.
 - That a split which NOTES.md allows is accepted, where its corner is drawn, and that it sends no mail. That earlier rulings and challenges are still read from every part, and that a case from before it can't be ruled on.
-- That each letter is worded and sent with its news in order and its last day, that one which is waiting leaves out a child on notice who has left its address, that a family's letters come in order, and just who is told of a new route.
+- That each letter is worded and sent with its news in order and its last day, that one with nothing left isn't sent, that a family's letters come in order, and just who is told of a new route.
 - That a ruling moves no child between two equal walks unless one of them uses its stretch.
 - That nothing else gives a family away, such as a parent's list of their own challenges, or the order of their children. Tests compare all that a parent is sent, with and without another family's child, notice or challenge.
 - Rulings that race each other, a challenge, a split or a new pupil, in about ten orders each, office changes that race each other or a record of telling, two pastes that race, and a ruling, an office change or a paste that meets a crash.

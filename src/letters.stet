@@ -140,12 +140,17 @@ const still_on_notice = "A child of yours is still on notice, and their bus is s
 
 // A letter names no child, so one child's new ride could be taken for the end of another's notice.
 fn with_reminder(db: State, letter: Letter) -> Text {
+  spec has_gain = letter.text.contains(Concern.ride_gained.sentence)
+    or any report in letter.reports {
+      any item in report.items { item.concern is :ride_gained }
+    }
+
   spec is_on_notice = any id: Text {
     has_address(db, id, letter.to) and db.notices.row(id) is not none
   }
 
   claim result
-    == if letter.tells_of(:ride_gained) and is_on_notice {
+    == if has_gain and is_on_notice {
       "{letter.body()}\n\n{still_on_notice}"
     } else {
       letter.body()
