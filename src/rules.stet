@@ -298,11 +298,17 @@ fn is_new_half(before: State, after: State, id: Int) -> Bool {
 // No walk uses a closed stretch, so its case can't show who would lose a ride once it reopens.
 fn closed_stretches_are_not_eased(before: State, after: State) -> Bool {
   after.stretches.all_changes(before.stretches, (_, was, now) => match (was, now) {
-    (some(a), some(b)) if a.is_closed or b.is_closed => every age in youngest_age..=oldest_age {
-      a.walkers.include(age) or not b.walkers.include(age)
-    }
+    (some(a), some(b)) if a.is_closed or b.is_closed => admits_no_new_age(a, b)
     else => true
   })
+}
+
+fn admits_no_new_age(was: Stretch, now: Stretch) -> Bool {
+  claim if now.walkers == was.walkers { result }
+
+  every age in youngest_age..=oldest_age {
+    was.walkers.include(age) or not now.walkers.include(age)
+  }
 }
 
 fn no_own_challenge_is_answered(before: State, after: State, user_id: Str) -> Bool {
