@@ -12,7 +12,7 @@ import ./account { joined, signed_in }
 import ./appeals { Case }
 import ./challenges
 import ./directions { Directions }
-import ./letters { letter_to }
+import ./mailbox { letter_to }
 import ./main { play }
 import ./notice_list { IfTold }
 import ./pasting { Tally }

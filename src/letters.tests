@@ -1,11 +1,13 @@
 import calls { Edit }
 import email { Email }
-import server/scenarios {
-  Checkpoint, TestClient, checkpoint, kill, last_as_reply, set_peer, start, wait,
-}
+import server/scenarios { TestClient, checkpoint, kill, set_peer, start, wait }
 import ../share/measures { Walkers }
 import ./challenges
 import ./directions
+import ./mailbox {
+  answered, committee_ruled, highway_ruled, letter_to, mail_to, new_limits, new_route, news_for,
+  paragraphs, reminder, ride_gained, since_then, until_march_15,
+}
 import ./main { play }
 import ./people { invited }
 import ./pupils { PupilDetails }
@@ -13,23 +15,6 @@ import ./town { Town, notices_in }
 import ./village { Village, add_pupil, challenge, close, parent_of, rule, ruling_call }
 
 with scenarios
-
-// The one letter that they've been sent, or "" if there's none.
-pub fn letter_to(name: Str, since: Checkpoint) -> Text {
-  sent = since.outgoing_calls("MAIL {name}@example.com")
-  expect sent.size <= 1
-  if sent.is_empty() { "" } else { copy last_as_reply(sent).body }
-}
-
-// Without the last, which says where to sign in.
-pub fn paragraphs(letter: Str) -> List<Text> {
-  var found = letter.lines().filter(line => not line.is_empty()).map(line => Text(line))
-  _ = found.pop()
-  found
-}
-
-pub const until_march_15 = "Because of this, a child of yours no longer qualifies for the bus. Their bus ends after March 15, 2027."
-const ride_gained = "Because of this, a child of yours now gets the bus."
 
 test "a ruling is mailed to those who challenged, and to each family whose way changes" {
   play(() => {
@@ -45,19 +30,16 @@ test "a ruling is mailed to those who challenged, and to each family whose way c
     rule(member, mill_lane, :from_age(8))
     wait(1m)
     to_ann = letter_to("ann", since)
-    expect to_ann.starts_with(
-      "The committee has ruled Mill Lane, from Gate to Mill, unsafe under age 8."
-    )
-    expect to_ann.contains("now gets the bus") and not to_ann.contains("Ada")
-    expect letter_to("bo", since).contains("a different route")
-    expect letter_to("cy", since).contains("This answers your challenge.")
+    expect to_ann.starts_with(committee_ruled("Mill Lane, from Gate to Mill, unsafe under age 8"))
+    expect to_ann.contains(ride_gained) and not to_ann.contains("Ada")
+    expect letter_to("bo", since).contains(new_route)
+    expect letter_to("cy", since).contains(answered)
     expect letter_to("di", since) == ""
 
     later = checkpoint()
     rule(member, mill_lane, :any_age)
     wait(1m)
-    expect letter_to("ann", later).contains("no longer qualifies for the bus")
-      and letter_to("cy", later) == ""
+    expect letter_to("ann", later).contains(until_march_15) and letter_to("cy", later) == ""
   })
 }
 
@@ -65,15 +47,10 @@ test "one letter tells of one child's ride, another's new route, and the answer 
   play(() => {
     since = checkpoint()
     _ = town.build()
-    letters = since.outgoing_calls("MAIL ann@example.com").filter(it => it.body.contains("ruled"))
+    letters = mail_to("ann", since).filter(it => it.body.contains("ruled"))
     expect letters.size == 1
-    expect letters[0].body.lines().filter(line => not line.is_empty()) == [
-      "The committee has ruled Highway, from Home to Gate, unsafe under age 12.",
-      "Because of this, a child of yours now gets the bus.",
-      "Because of this, a child of yours has a different route to walk.",
-      "This answers your challenge.",
-      "To see each of your children's results, sign in with this address at https://app.example",
-    ]
+    expect paragraphs(letters[0].body)
+      == [highway_ruled("unsafe under age 12"), ride_gained, new_route, answered]
   })
 }
 
@@ -95,16 +72,13 @@ test "both of a child's parents are told, each once, and of all their news" {
     add_other_parent(office, add_pupil(office, "Dee", 7, "Farm", parent: "di"), "DI")
     (member, _) = invited("mo", :committee)
 
-    for (walkers, news) in [
-      (Walkers.nobody, "now gets the bus"),
-      (:any_age, "no longer qualifies for the bus"),
-    ] {
+    for (walkers, news) in [(Walkers.nobody, ride_gained), (Walkers.any_age, until_march_15)] {
       since = checkpoint()
       rule(member, mill_lane, walkers)
       wait(1m)
       for name in ["ann", "bo", "di"] { expect letter_to(name, since).contains(news) }
-      expect letter_to("cy", since).contains("a different route")
-      expect news_for("bo", since) == [copy news, "has a different route to walk"]
+      expect letter_to("cy", since).contains(new_route)
+      expect news_for("bo", since) == [copy news, new_route]
       expect since.outgoing_calls("MAIL").size == 4
     }
   })
@@ -135,7 +109,7 @@ test "a family is told of a new route that's just as long as the old one" {
     wait(1m)
     now = office.send(Server.directions.for_pupil(ada))
     expect now.steps[0].id == unwalked and now.result == was.result
-    expect letter_to("ann", since).contains("a different route")
+    expect letter_to("ann", since).contains(new_route)
   })
 }
 
@@ -193,22 +167,8 @@ test "a letter waits out a relay that's down, and a restart" {
     since = checkpoint()
     start([])
     wait(1h)
-    expect letter_to("ann", since).contains("now gets the bus")
+    expect letter_to("ann", since).contains(ride_gained)
   })
-}
-
-// What they've been told of their children, in the order that they'd read it.
-fn news_for(name: Str, since: Checkpoint) -> List<Text> {
-  var news = List<Text>()
-  for letter in since.outgoing_calls("MAIL {name}@example.com") {
-    for line in letter.body.lines() {
-      if line.strip_prefix("Because of this, a child of yours ") is some(it) {
-        news.push(it.cut('.').0)
-      }
-    }
-  }
-
-  news
 }
 
 test "a family isn't left believing in a ride that was taken back while the relay was down" {
@@ -223,7 +183,7 @@ test "a family isn't left believing in a ride that was taken back while the rela
     since = checkpoint()
     set_peer("smtp", :ok)
     wait(1h)
-    expect news_for("ann", since) == ["now gets the bus", "no longer qualifies for the bus"]
+    expect news_for("ann", since) == [ride_gained, until_march_15]
   })
 }
 
@@ -262,7 +222,7 @@ test "whatever the relay does, each family hears all of its news, in the order o
       for round in rounds {
         if has_ride == (age < round.youngest) { continue }
         has_ride = not has_ride
-        due.push(if has_ride { "now gets the bus" } else { "no longer qualifies for the bus" })
+        due.push(if has_ride { ride_gained } else { until_march_15 })
       }
 
       expect news_for(parent, since) == due
@@ -281,11 +241,11 @@ test "later news doesn't overtake a letter that a slow relay is still taking" {
     set_peer("smtp", :ok)
     rule(member, mill_lane, :any_age)
     wait(10s)
-    expect news_for("ann", since) == ["now gets the bus"]
+    expect news_for("ann", since) == [ride_gained]
 
     // Nobody knew yet that the first letter would arrive, so the second repeats it.
     wait(5m)
-    expect news_for("ann", since)[1..] == ["now gets the bus", "no longer qualifies for the bus"]
+    expect news_for("ann", since)[1..] == [ride_gained, until_march_15]
   })
 }
 
@@ -298,14 +258,10 @@ test "news is added to a letter that the release before notices left waiting" {
   }
 
   expect saved.body() == "Old."
-  expect Letter { ..saved, reports: [later] }.body()
-    == "Old.\n\nSince then:\n\nNew.\n\nThis answers your challenge."
+  expect Letter { ..saved, reports: [later] }.body() == "Old.\n\nSince then:\n\nNew.\n\n{answered}"
 }
 
 // ## A ride gained, while another child is on notice
-
-const new_limits = "The transportation office has changed the limits on walking."
-const reminder = "A child of yours is still on notice, and their bus is still due to end."
 
 test "a family that gains one ride is reminded that another is ending, and no other family is" {
   play(() => {
@@ -339,7 +295,7 @@ test "a letter that waited tells another child's ride apart from a cancelled not
 
     set_peer("smtp", :ok)
     wait(1h)
-    news: List<Text> = [new_limits, until_march_15, "Since then:", new_limits, ride_gained]
+    news: List<Text> = [new_limits, until_march_15, since_then, new_limits, ride_gained]
     expect paragraphs(letter_to("ann", since)) == if is_undone { news } else { news + [reminder] }
   })
 }

@@ -4,19 +4,16 @@ import tasks
 import test_tabs { BrowserTab, css }
 import server/scenarios { Behavior, TestClient, checkpoint, set_peer, set_peer_behavior, wait }
 import ./account { signed_in }
-import ./letters { letter_to }
+import ./mailbox { letter_to }
 import ./main { play }
 import ./people { invited }
 import ./proposals
 import ./pupils
+import ./screens { table_rows }
 import ./town { Town, notices_in, wait_until }
 import ./village { add_pupil, edit_pupil }
 
 with scenarios
-
-fn rows_on(tab: BrowserTab) -> List<Text> {
-  tab.texts(css("tbody td")).chunks(5).map(cells => cells[..4].join(" | "))
-}
 
 fn why_untold_in(office: TestClient) -> List<WhyUntold> {
   office.send(Server.notice_list.running()).filter_map(it => match it.standing {
@@ -56,11 +53,11 @@ test "a child with no address rides until an officer has told the family" with t
     members_tab.close()
     tab = invited("olly", :officer).0.open_tab("/")
     tab.click("1 child on notice has a family that hasn't been told")
-    expect rows_on(tab) == ["Cy |  |  | Untold: no address"]
+    expect table_rows(tab, columns: 5, to: 4) == ["Cy |  |  | Untold: no address"]
     tab.click("Record telling the family of Cy")
     expect tab.is_visible("Their last day on the bus will be April 3, 2027.")
     tab.click("I've told them")
-    expect rows_on(tab) == ["Cy | April 3, 2027 |  | Told by olly"]
+    expect table_rows(tab, columns: 5, to: 4) == ["Cy | April 3, 2027 |  | Told by olly"]
     tab.click("Home")
     expect not tab.has_text(css("main"), "been told")
     tab.close()
@@ -172,7 +169,7 @@ test "the list has the untold first, and then goes by last day and by name" with
       wait(1m)
     }
 
-    expect rows_on(tab) == [
+    expect table_rows(tab, columns: 5, to: 4) == [
       "Max |  | max@example.com | Untold: letter waiting",
       "Yan |  | yan@example.com | Untold: letter waiting",
       "eve | March 8, 2027 | eve@example.com | Told by letter",

@@ -1,9 +1,10 @@
 import test_tabs { css }
 import server/scenarios { checkpoint, kill, set_peer, start, wait }
 import ./appeals
-import ./letters { letter_to }
+import ./mailbox { highway_ruled, letter_to, new_route, paragraphs, until_march_15 }
 import ./main { play }
 import ./results
+import ./screens { table_rows }
 import ./town { Town, notices_in, outcomes, wait_until }
 import ./village { challenge, rule }
 
@@ -57,11 +58,8 @@ test "a ruling's letter gives the last day, and the child rides through that day
     since = checkpoint()
     rule(member, highway, :any_age)
     wait(1m)
-    expect letter_to("ann", since).lines().filter(line => not line.is_empty())[..3] == [
-      "The committee has ruled Highway, from Home to Gate, safe at any age.",
-      "Because of this, a child of yours no longer qualifies for the bus. Their bus ends after March 15, 2027.",
-      "Because of this, a child of yours has a different route to walk.",
-    ]
+    expect paragraphs(letter_to("ann", since))
+      == [highway_ruled("safe at any age"), until_march_15, new_route]
 
     wait_until("2027-03-15T23:59:59{offset}")
     expect outcomes(office) == [:walks(1000), :walks(1000)]
@@ -163,7 +161,7 @@ test "staff count a child on notice as a rider, and a case goes by who qualifies
 
     tab.visit("/appeals/{highway}")
     tab.click(css(".rung strong", text: "12"))
-    expect tab.texts(css("tbody td")).chunks(6).map(cells => cells[3..].join(" | ")) == [
+    expect table_rows(tab, columns: 6, from: 3) == [
       "Walks 1,000 m On notice | Bus, 1,800 m is too far | Gains a ride",
       "Walks 1,000 m | Walks 1,800 m | Walks farther",
     ]

@@ -4,7 +4,11 @@ import server/scenarios { checkpoint, set_peer, wait }
 import ../share/limits { Limits, usual_limits }
 import ./account { joined }
 import ./directions
-import ./letters { letter_to, paragraphs, until_march_15 }
+import ./mailbox {
+  about_a_ride, about_a_walk, answered, fresh_notice, highway_closed, highway_ruled, letter_to,
+  mail_to, new_limits, new_record, new_route, office_has, paragraphs, ride_gained, since_then,
+  subject_to, until_march_15,
+}
 import ./main { play }
 import ./results
 import ./schools
@@ -21,18 +25,14 @@ test "closing a road gives a ride, reopening it gives notice, and removing the p
     since = checkpoint()
     close(office, park_road)
     wait(1h)
-    expect paragraphs(letter_to("ann", since)) == [
-      "The transportation office has closed a stretch: Park Road, from Park to Gate.",
-      "Because of this, a child of yours now gets the bus.",
-    ]
+    expect paragraphs(letter_to("ann", since))
+      == [office_has("closed a stretch: Park Road, from Park to Gate"), ride_gained]
 
     later = checkpoint()
     reopen(office, park_road)
     wait(1m)
-    expect paragraphs(letter_to("ann", later)) == [
-      "The transportation office has reopened a stretch: Park Road, from Park to Gate.",
-      until_march_15,
-    ]
+    expect paragraphs(letter_to("ann", later))
+      == [office_has("reopened a stretch: Park Road, from Park to Gate"), until_march_15]
     expect notices_in(office) == ["", "2027-03-15"]
 
     village.remove_pupil(office, ben)
@@ -67,8 +67,7 @@ test "each kind of change gives notice, and its letter says which it was, but no
 
     wait(1m)
     expect notices_in(office) == ["2027-03-15", ""]
-    expect paragraphs(letter_to("ann", since))
-      == ["The transportation office has {loss.done}.", until_march_15]
+    expect paragraphs(letter_to("ann", since)) == [office_has(loss.done), until_march_15]
   })
 }
 
@@ -82,17 +81,15 @@ test "a new year and a removed stretch are mailed too, and a pupil who's added i
     village.start_year(office)
     wait(1m)
     expect paragraphs(letter_to("bo", since))
-      == ["The transportation office has started a new school year.", until_march_15]
+      == [office_has("started a new school year"), until_march_15]
 
     later = checkpoint()
     village.remove_stretch(office, park_road)
     wait(1m)
     expect notices_in(office) == ["", "", ""]
     for name in ["ann", "bo"] {
-      expect paragraphs(letter_to(name, later)) == [
-        "The transportation office has removed a stretch: Park Road, from Park to Gate.",
-        "Because of this, a child of yours now gets the bus.",
-      ]
+      expect paragraphs(letter_to(name, later))
+        == [office_has("removed a stretch: Park Road, from Park to Gate"), ride_gained]
     }
   })
 }
@@ -121,7 +118,7 @@ test "other changes leave a notice alone, qualifying cancels it, and a later los
 
     village.rule(member, road, :from_age(12))
     wait(1h)
-    expect notices_in(office) == ["", ""] and letter_to("ann", since).contains("now gets the bus")
+    expect notices_in(office) == ["", ""] and letter_to("ann", since).contains(ride_gained)
     village.rule(member, road, :any_age)
     wait(1m)
     expect notices_in(office) == ["2027-03-12", ""]
@@ -144,15 +141,13 @@ test "a change, its notice and its letter are saved together, even if the server
     _ = officer.send(change)
     wait(1h)
     expect notices_in(office) == ["2027-03-15", ""]
-    letters = since.outgoing_calls("MAIL ann@example.com")
+    letters = mail_to("ann", since)
     expect not letters.is_empty()
       and letters.all(it => paragraphs(it.body)[1..] == [until_march_15])
   })
 }
 
 // ## A stretch that's closed or removed
-
-const new_route = "Because of this, a child of yours has a different route to walk."
 
 test "closing the road that a child walks is mailed, but not reopening it or closing another" {
   play(() => {
@@ -163,9 +158,8 @@ test "closing the road that a child walks is mailed, but not reopening it or clo
     closed = StretchDetails { ..was, is_closed: true }
     _ = office.send(Server.stretches.update(highway, Edit.of(was, closed)))
     wait(1m)
-    expect paragraphs(letter_to("ann", since))
-      == ["The transportation office has closed a stretch: Highway, from Home to Gate.", new_route]
-    expect since.outgoing_calls("MAIL")[0].header("subject") == "A change to a walk to school"
+    expect paragraphs(letter_to("ann", since)) == [highway_closed, new_route]
+    expect subject_to("ann", since) == about_a_walk
 
     later = checkpoint()
     reopen(office, highway)
@@ -191,7 +185,7 @@ test "removing the road that a child walks is mailed, even if the other way is j
     office.send(Server.stretches.remove(cut, Seen.of(office.send(Server.stretches.details(cut)))))
     wait(1m)
     expect paragraphs(letter_to("ann", since))
-      == ["The transportation office has removed a stretch: Cut, from Pond to Gate.", new_route]
+      == [office_has("removed a stretch: Cut, from Pond to Gate"), new_route]
   })
 }
 
@@ -206,9 +200,8 @@ test "a closure's one letter has a ride and then a route, and the look lists onl
     expect preview.effects.pupils.map(it => it.name) == ["Ada Bell"]
     close(office, highway)
     wait(1m)
-    expect paragraphs(letter_to("ann", since))[1..]
-      == ["Because of this, a child of yours now gets the bus.", new_route]
-    expect since.outgoing_calls("MAIL")[0].header("subject") == "A change to a ride to school"
+    expect paragraphs(letter_to("ann", since))[1..] == [ride_gained, new_route]
+    expect subject_to("ann", since) == about_a_ride
   })
 }
 
@@ -230,10 +223,7 @@ test "a new address is given the notice afresh, never with an earlier last day" 
     expect notices_in(office) == ["untold", ""]
     set_peer("smtp", :ok)
     wait(1m)
-    expect paragraphs(letter_to("bob", since)) == [
-      "The transportation office has changed a pupil's record.",
-      "This is a fresh notice that a child of yours no longer qualifies for the bus. Their bus ends after {in_words}, 2027.",
-    ]
+    expect paragraphs(letter_to("bob", since)) == [new_record, fresh_notice("{in_words}, 2027")]
     expect notices_in(office) == [copy last_day, ""] and letter_to("ann", since) == ""
     expect ann.send(Server.results.my_children()).map(it => it.name) == ["Ben Bell"]
     expect ann.send(Server.directions.for_pupil(ada)) fails e and e.kind is :not_found
@@ -262,8 +252,7 @@ test "a letter that's waiting says nothing of a child on notice who has since le
     set_peer("smtp", :ok)
     wait(1h)
     if has_other_news {
-      expect paragraphs(letter_to("ann", since))[1..]
-        == ["Because of this, a child of yours has a different route to walk."]
+      expect paragraphs(letter_to("ann", since))[1..] == [new_route]
     } else {
       expect since.outgoing_calls("MAIL").is_empty()
     }
@@ -288,10 +277,7 @@ test "an address that's taken off a walker's record only hears that its challeng
     wait(1h)
     expect since.outgoing_calls("MAIL").size == if has_challenged { 1 } else { 0 }
     if has_challenged {
-      expect paragraphs(letter_to("ann", since)) == [
-        "The committee has ruled Highway, from Home to Gate, unsafe under age 10.",
-        "This answers your challenge.",
-      ]
+      expect paragraphs(letter_to("ann", since)) == [highway_ruled("unsafe under age 10"), answered]
     }
   })
 }
@@ -315,13 +301,8 @@ test "an address that's replaced hears nothing, though the child's notice is the
     set_peer("smtp", :ok)
     wait(1h)
     expect letter_to("ann", since) == ""
-    expect paragraphs(letter_to("bob", since)) == [
-      "The transportation office has changed a pupil's record.",
-      "This is a fresh notice that a child of yours no longer qualifies for the bus. Their bus ends after March 15, 2027.",
-      "Since then:",
-      "The transportation office has changed the limits on walking.",
-      "Because of this, a child of yours now gets the bus.",
-    ]
+    expect paragraphs(letter_to("bob", since))
+      == [new_record, fresh_notice("March 15, 2027"), since_then, new_limits, ride_gained]
   })
 }
 
@@ -330,7 +311,7 @@ test "a new address hears once of a ride that the same edit takes or gives, and 
     Town { office, ada, .. } = town.build()
     for (name, home, news) in [
       ("bob", "Park", until_march_15[..]),
-      ("cy", "Home", "Because of this, a child of yours now gets the bus."),
+      ("cy", "Home", ride_gained),
       ("di", "Park", until_march_15),
     ] {
       since = checkpoint()

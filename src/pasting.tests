@@ -3,10 +3,11 @@ import tasks
 import test_tabs { css }
 import server/scenarios { TestClient, checkpoint, kill, start, wait }
 import ./account { joined }
-import ./letters { letter_to }
+import ./mailbox { letter_to, new_record, paragraphs, reminder, ride_gained, until_march_15 }
 import ./main { play }
 import ./directions
 import ./results
+import ./screens { look_rows, table_rows }
 import ./town { Town, notices_in, outcomes, wait_until }
 import ./village { Village, add_pupil, close, look }
 
@@ -266,7 +267,7 @@ test "one press updates the listed pupils and adds the rest, and everyone sees i
     tab.type("Rows", summer_list)
     tab.click("Save them")
     expect tab.is_visible("1 added, 2 updated and 0 unchanged.") and tab.count(css("dialog")) == 0
-    expect tab.texts(css("tbody td")).chunks(7).map(cells => cells.join(" | ")) == [
+    expect table_rows(tab, columns: 7) == [
       "Ada Bell | 7 | Home | Hill School | 1,800 m | 1,600 m | Bus: too far",
       "Ben Bell | 11 | Home | Park Middle | 900 m | 3,200 m | Walks",
       "Cy Dunn | 5 | Park | Hill School | 900 m | 1,600 m | Walks",
@@ -420,7 +421,7 @@ test "the officer is shown just the listed pupils whose ride it changes, and can
     tab.click("Paste pupils")
     tab.type("Rows", rows)
     tab.click("Save them")
-    expect tab.texts(css(".look tbody td")).chunks(3).map(cells => cells.join(" | ")) == [
+    expect look_rows(tab) == [
       "Ada Bell | Bus, 1,800 m is too far | Walks 900 m",
       "Ben Bell | Walks 1,800 m | Bus, 1,800 m is too far",
     ]
@@ -436,11 +437,8 @@ test "the officer is shown just the listed pupils whose ride it changes, and can
     wait(1m)
     expect notices_in(office) == ["2027-03-15", "", ""]
     expect since.outgoing_calls("MAIL").size == 1
-    expect letter_to("ann", since).lines().filter(line => not line.is_empty())[..3] == [
-      "The transportation office has changed a pupil's record.",
-      "Because of this, a child of yours no longer qualifies for the bus. Their bus ends after March 15, 2027.",
-      "Because of this, a child of yours now gets the bus.",
-    ]
+    expect paragraphs(letter_to("ann", since))
+      == [new_record, until_march_15, ride_gained, reminder]
   })
 }
 
@@ -474,7 +472,7 @@ test "a later paste leaves a notice alone, unless the child qualifies again" {
 
     _ = office.send(Server.pasting.save(ada_as_listed, look(office, :paste(ada_as_listed))))
     wait(1m)
-    expect notices_in(office) == ["", ""] and letter_to("ann", since).contains("now gets the bus")
+    expect notices_in(office) == ["", ""] and letter_to("ann", since).contains(ride_gained)
   })
 }
 

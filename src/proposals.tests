@@ -3,16 +3,14 @@ import tasks
 import test_tabs { BrowserTab, css }
 import server/scenarios { checkpoint, wait }
 import ../share/limits { usual_limits }
+import ./mailbox { mail_to }
 import ./main { play }
 import ./people { invited }
+import ./screens { look_rows }
 import ./town { Town, notices_in, outcomes, wait_until }
 import ./village { add_pupil, look }
 
 with scenarios
-
-fn listed(tab: BrowserTab) -> List<Text> {
-  tab.texts(css(".look tbody td")).chunks(3).map(cells => cells.join(" | "))
-}
 
 const ada_stops = "Ada Bell | Bus, 1,601 m is too far | Walks 1,600 m"
 
@@ -29,7 +27,7 @@ test "the office is shown who would stop qualifying, and again if that changes" 
     tab.click("Edit")
     tab.type("Length in meters", "700")
     tab.click("Save")
-    expect listed(tab) == [ada_stops]
+    expect look_rows(tab) == [ada_stops]
     expect tab.texts(css(".look .summary")) == [
       "0 pupils start qualifying for the bus, and 1 stops. Those who stop get notice, with the last day March 15, 2027.",
     ]
@@ -43,7 +41,7 @@ test "the office is shown who would stop qualifying, and again if that changes" 
     wait(each(0s, 20s))  // The page may or may not have heard of him.
     tab.click("Confirm the change")
     expect tab.is_visible("Nothing was saved, because this has changed since you looked.")
-    expect listed(tab) == [ada_stops, "Cy | Bus, 1,601 m is too far | Walks 1,600 m"]
+    expect look_rows(tab) == [ada_stops, "Cy | Bus, 1,601 m is too far | Walks 1,600 m"]
     expect notices_in(office) == ["", "", ""]
     tab.click("Confirm the change")
     wait(1m)
@@ -136,7 +134,7 @@ test "every screen that could change a ride asks first, and can cancel" with tes
     (built, screen) = (town.build(), Screen.all[each(0..Screen.all.size)])
     tab = fill_in(built, screen)
     send(tab, screen)
-    expect listed(tab) == [screen.row]
+    expect look_rows(tab) == [screen.row]
     expect tab.has_text(css(".look"), "March 15") == (screen.row != ben_starts)
     confirms = each(true, false)
     tab.click(if confirms { "Confirm the change" } else { "Cancel the change" })
@@ -183,7 +181,7 @@ test "however a look goes, on any screen, the change is saved once and nothing s
     }
 
     wait(1m)
-    expect since.outgoing_calls("MAIL ann@example.com").size == 1
+    expect mail_to("ann", since).size == 1
     expect tab.count(css(".look")) == 0 and tab.count(css(".form-error")) == 0
     expect not doubts_a_save(tab)
     tab.reload()
@@ -200,7 +198,7 @@ test "a paste that's confirmed twice, since its list changed, isn't said to be u
     send(tab, :paste)
     village.set_length(other_officer, built.back_lane, 950)
     tab.click("Confirm the change")
-    expect listed(tab) == ["Ada Bell | Bus, 1,850 m is too far | Walks 950 m"]
+    expect look_rows(tab) == ["Ada Bell | Bus, 1,850 m is too far | Walks 950 m"]
     tab.click("Confirm the change")
     expect tab.is_visible("0 added, 1 updated and 0 unchanged.") and not doubts_a_save(tab)
   })
@@ -230,7 +228,7 @@ test "the list goes if the officer leaves its screen, and nothing is saved" with
     tab.click("District")
     tab.type("Younger children may walk (meters)", "1800")
     tab.click("Save the limits")
-    expect listed(tab).size == 1
+    expect look_rows(tab).size == 1
     tab.back()
     expect tab.count(css(".look")) == 0 and notices_in(office) == ["", ""]
   })

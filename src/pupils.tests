@@ -5,6 +5,7 @@ import ./main { play }
 import ./people { invited }
 import ./results
 import ./schools { ListedSchool }
+import ./screens { table_rows }
 import ./village { Village, add_pupil }
 
 with scenarios
@@ -103,7 +104,7 @@ test "the office adds a pupil, and the register shows each result" with test_tab
     tab.click("Save")
 
     expect tab.is_visible("1 of 3 pupils on the bus")
-    expect tab.texts(css("tbody td")).chunks(7).map(cells => cells.join(" | ")) == [
+    expect table_rows(tab, columns: 7) == [
       "Ada | 7 | Mill | Village School | 700 m | 1,600 m | Walks",
       "Ben | 9 | Farm | Village School | 1,600 m | 3,200 m | Walks",
       "Cal | 12 | Island | Village School | None | 3,200 m | Bus: no safe walk",

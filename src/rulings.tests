@@ -6,6 +6,7 @@ import ./challenges
 import ./main { play }
 import ./pasting
 import ./people { invited }
+import ./screens { table_rows }
 import ./town { Town, outcomes }
 import ./village { Village, add_pupil, challenge, close, parent_of, reopen, rule, ruling_call }
 import ./schools
@@ -218,10 +219,6 @@ fn add_five_pupils(office: TestClient) {
   _ = add_pupil(office, "Eve", 6, "Church")
 }
 
-fn table_rows(tab: BrowserTab) -> List<Text> {
-  tab.texts(css("tbody td")).chunks(6).map(cells => cells.join(" | "))
-}
-
 fn choose(tab: BrowserTab, label: Str) { tab.click(css(".rung strong", text: label)) }
 
 test "a member sees who each age would give a ride, and then rules" with test_tabs {
@@ -241,7 +238,7 @@ test "a member sees who each age would give a ride, and then rules" with test_ta
     expect tab.texts(css(".rung:has(.today:not(:empty)) strong")) == ["Any"]
     expect tab.texts(css(".stats dd")) == ["1", "0", "1", "0"]
     expect tab.texts(css(".home-count")) == ["+1"]
-    expect table_rows(tab) == [
+    expect table_rows(tab, columns: 6) == [
       "Ada | 6 | Farm | Walks 1,600 m | Bus, 2,300 m is too far | Gains a ride",
       "Cal | 7 | Mill | Walks 700 m | Walks 1,400 m | Walks farther",
       "Ben | 8 | Farm | Walks 1,600 m | Walks 1,600 m | No change",
@@ -270,7 +267,7 @@ test "a member sees who would lose a ride if a ruling were eased" with test_tabs
     expect tab.texts(css(".stats dd")) == ["0", "1", "0", "2"]
     expect tab.texts(css(".home-count.loses")) == ["−1"]
       and tab.texts(css(".rung .column"))[0] == "−2"
-    expect table_rows(tab)[0]
+    expect table_rows(tab, columns: 6)[0]
       == "Ben | 8 | Farm | Bus, 2,300 m is too far | Walks 1,600 m | Loses a ride"
   })
 }
