@@ -6,10 +6,10 @@ import server/scenarios { TestClient, anonymous }
 import server/two_worlds
 import ../share/limits { usual_limits }
 import ./account { joined, signed_in }
+import ./actions { add_pupil, parent_of }
 import ./main { play }
 import ./people { invited }
 import ./pupils { PupilDetails }
-import ./village { Village, add_pupil, parent_of }
 import ./challenges
 import ./notice_list { IfTold }
 import ./notices
@@ -23,6 +23,7 @@ import ./school_year
 import ./schools { SchoolDetails }
 import ./splitting
 import ./stretches { StretchDetails }
+import ./village { Village }
 
 // This fails if a user can see or change what's another's, or use what's only for staff. It finds
 // each export by itself. What the app is meant to share is listed here.
@@ -74,8 +75,8 @@ test "a parent can't tell that another family has a child on the register" with 
     try_staff_writes(bo, stretch: mill_lane, pupil: added.text_at(""))
 
     // The ruling gives both children a ride, and Bo may only learn of Ben's.
-    village.challenge(bo, mill_lane)
-    village.rule(invited("mo", :committee).0, mill_lane, :nobody)
+    actions.challenge(bo, mill_lane)
+    actions.rule(invited("mo", :committee).0, mill_lane, :nobody)
   })
 }
 
@@ -83,14 +84,14 @@ test "a parent can't tell that another family's child is on notice" with scenari
   set_time_limit(5m)
   two_worlds.run(play, worlds => {
     Village { office, mill_lane, .. } = village.build()
-    village.set_younger_limit(office, 1000)
+    actions.set_younger_limit(office, 1000)
     (bo, _) = (parent_of(office, "bo", "Ben", 7, "Farm"), joined("ann"))
     pupil = office.send(Server.pupils.add(ada()))
     moved = PupilDetails { ..ada(), home: "Mill" }
     moving = Server.pupils.update(
       pupil,
       Edit.of(ada(), moved),
-      village.look(office, :edit_pupil(pupil, moved)),
+      actions.look(office, :edit_pupil(pupil, moved)),
     )
     _ = worlds.secretly(
       owner: office,
@@ -99,8 +100,8 @@ test "a parent can't tell that another family's child is on notice" with scenari
     )
 
     // Ben then gets a notice of his own, and a new corner gets the next public number.
-    village.set_younger_limit(office, 1600)
-    _ = village.add_corner(office, "Pond")
+    actions.set_younger_limit(office, 1600)
+    _ = actions.add_corner(office, "Pond")
     scenarios.wait(1m)
     try_staff_writes(bo, stretch: mill_lane, pupil: pupil)
   })
@@ -145,9 +146,9 @@ test "a parent can't tell whose challenge a ruling answered, even if they share 
       outsiders: [copy bo, anonymous()],
       () => ann.post_call(Server.challenges.make(mill_lane, Seen.of(0), :traffic, "Speeding.")),
     )
-    village.challenge(bo, mill_lane)
-    village.rule(member, mill_lane, :from_age(8))
-    village.challenge(bo, mill_lane)
+    actions.challenge(bo, mill_lane)
+    actions.rule(member, mill_lane, :from_age(8))
+    actions.challenge(bo, mill_lane)
     try_staff_writes(bo, stretch: mill_lane, pupil: "ada")
   })
 }
@@ -245,11 +246,11 @@ fn set_up_users(name: Str) -> Customer {
     other_parent: Email.read("{name}@example.com"),
   }))
 
-  village.challenge(parent, stretch, reason: "Withdrawn by {name}")
+  actions.challenge(parent, stretch, reason: "Withdrawn by {name}")
   parent.send(Server.challenges.withdraw(stretch, 0))
-  village.challenge(parent, stretch, reason: "Seen by {name}")
-  village.rule(member, stretch, :from_age(6))
-  village.challenge(parent, stretch, reason: "Seen again by {name}")
+  actions.challenge(parent, stretch, reason: "Seen by {name}")
+  actions.rule(member, stretch, :from_age(6))
+  actions.challenge(parent, stretch, reason: "Seen again by {name}")
   Customer {
     people: [parent],
     staff: [copy admin, copy officer, copy member],  // They may see every family's data.

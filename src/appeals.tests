@@ -1,9 +1,10 @@
 import test_tabs { css }
 import server/scenarios { wait }
+import ./actions { add_pupil, challenge, parent_of }
 import ./main { play }
 import ./people { invited }
 import ./road_map
-import ./village { Village, add_pupil, challenge, parent_of }
+import ./village { Village }
 
 with scenarios
 
@@ -29,7 +30,7 @@ test "a case has just the pupils whose walk depends on the stretch, and both of 
 test "the queue starts with the longest wait, and counts only the children who are on foot" {
   play(() => {
     Village { office, farm, mill_lane, high_street, .. } = village.build()
-    _ = village.add_stretch(office, "Far Road", village.add_corner(office, "Far"), farm, 5000)
+    _ = actions.add_stretch(office, "Far Road", actions.add_corner(office, "Far"), farm, 5000)
     (ann, bo) =
       (parent_of(office, "ann", "Ada", 7, "Farm"), parent_of(office, "bo", "Ben", 9, "Far"))
     challenge(bo, high_street)
@@ -58,7 +59,7 @@ test "the queue shows what's waiting, and a parent then reads the answer" with t
     expect tab.texts(css(".excerpt")) == ["No sidewalk. It has no sidewalk."]
     expect tab.is_visible("2 challenges") and tab.is_visible("1 child walks it today")
 
-    village.rule(member, mill_lane, :from_age(8))
+    actions.rule(member, mill_lane, :from_age(8))
     expect scenarios.becomes_true(
       15s,
       () => tab.is_visible("No challenge is waiting for a ruling."),
@@ -69,11 +70,11 @@ test "the queue shows what's waiting, and a parent then reads the answer" with t
     expect not home.is_visible("Waiting for a ruling")
       and not home.has_text(css(".challenge"), "Withdraw")
 
-    village.rule(member, high_street, :nobody)
+    actions.rule(member, high_street, :nobody)
     tab.reload()
     expect tab.texts(css(".rulings a")) == ["High Street", "Mill Lane"]
 
-    village.rule(member, mill_lane, :any_age)
+    actions.rule(member, mill_lane, :any_age)
     home.visit("/roads/{mill_lane}")
     expect home.texts(css(".history .ruling strong"))
       == ["Safe at any age", "Unsafe under age 8 (since replaced)"]

@@ -1,9 +1,10 @@
 import test_tabs { css }
 import server/scenarios { kill, start, wait }
 import ./account { joined }
+import ./actions { add_pupil, challenge, parent_of }
 import ./main { play }
 import ./stretches
-import ./village { Village, add_pupil, challenge, parent_of }
+import ./village { Village }
 
 with scenarios
 

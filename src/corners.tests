@@ -1,8 +1,9 @@
 import test_tabs { css }
 import server/scenarios { TestClient }
 import ./account { signed_in }
+import ./actions { add_corner }
 import ./main { play }
-import ./village { Village, add_corner }
+import ./village { Village }
 
 with scenarios
 

@@ -1,8 +1,9 @@
 import test_tabs { css }
 import server/scenarios
 import ./account { joined }
+import ./actions { add_pupil, close }
 import ./main { play }
-import ./village { Village, add_pupil, close }
+import ./village { Village }
 
 with scenarios, test_tabs
 

@@ -9,6 +9,7 @@ import ../share/limits { Limits }
 import ../share/measures { Name, NoticeDays, Walkers }
 import ../share/outcomes { Outcome }
 import ./account { joined, signed_in }
+import ./actions
 import ./appeals { Case }
 import ./challenges
 import ./directions { Directions }
@@ -25,7 +26,6 @@ import ./rulings
 import ./school_year
 import ./schools { SchoolDetails }
 import ./stretches { NewStretch, StretchDetails }
-import ./village
 import ./corners
 import ./road_map
 
@@ -410,8 +410,8 @@ test "a new road is refused just where it would double an unsafe one" (
 
 fn open_desk() -> Desk {
   office = signed_in("admin")
-  corner_ids = List.filled_by(5, corner => village.add_corner(office, "{corner}"))
-  school_ids = List.filled_by(2, school => village.add_school(office, "{school}", "{school}"))
+  corner_ids = List.filled_by(5, corner => actions.add_corner(office, "{corner}"))
+  school_ids = List.filled_by(2, school => actions.add_school(office, "{school}", "{school}"))
   people = [joined("ann"), joined("bo"), invited("mo", :committee).0, invited("nell", :committee).0]
   Desk { office, people, corner_ids, school_ids, plain: District { schools: [0, 1] } }
 }
@@ -439,7 +439,7 @@ fn Desk.take_step(edit self, step: Step) {
       start([])
     }
     :set_period(period) => {
-      village.set_period(@office, period.days)
+      actions.set_period(@office, period.days)
       @plain.period = period.days
     }
     :pause(pause, is_stopped) => @pause(pause.days, is_stopped)
@@ -583,7 +583,7 @@ fn Desk.split_road(edit self, at: Int, drawn: DrawnSplit) {
     (road.ends.0, distance)
   }
 
-  call = village.split_call(@office, road.id, "{corner}", @corner_ids[end], distance)
+  call = actions.split_call(@office, road.id, "{corner}", @corner_ids[end], distance)
   if meters < 1 or meters >= road.meters or not road.waiting().is_empty() {
     expect @office.send(call) fails e and e.kind is :invalid
     expect @office.send(Server.corners.list()).size == corner

@@ -2,6 +2,7 @@ import calls { Edit }
 import email { Email }
 import server/scenarios { TestClient, checkpoint, kill, set_peer, start, wait }
 import ../share/measures { Walkers }
+import ./actions { add_pupil, challenge, close, parent_of, rule, ruling_call }
 import ./challenges
 import ./directions
 import ./mailbox {
@@ -12,7 +13,7 @@ import ./main { play }
 import ./people { invited }
 import ./pupils { PupilDetails }
 import ./town { Town, notices_in }
-import ./village { Village, add_pupil, challenge, close, parent_of, rule, ruling_call }
+import ./village { Village }
 
 with scenarios
 
@@ -87,9 +88,9 @@ test "both of a child's parents are told, each once, and of all their news" {
 test "a family is told of a new route that's just as long as the old one" {
   play(() => {
     Village { office, mill, gate, mill_lane, .. } = village.build()
-    pond = village.add_corner(office, "Pond")
-    pond_path = village.add_stretch(office, "Pond Path", mill, pond, 300)
-    _ = village.add_stretch(office, "Pond Road", pond, gate, 400)
+    pond = actions.add_corner(office, "Pond")
+    pond_path = actions.add_stretch(office, "Pond Path", mill, pond, 300)
+    _ = actions.add_stretch(office, "Pond Road", pond, gate, 400)
     ada = add_pupil(office, "Ada", 7, "Mill", parent: "ann")
     (member, _) = invited("mo", :committee)
     was = office.send(Server.directions.for_pupil(ada))
@@ -116,16 +117,16 @@ test "a family is told of a new route that's just as long as the old one" {
 test "a ruling on a stretch that a child never walks leaves their route alone, and isn't mailed" {
   play(() => {
     Village { office, gate, .. } = village.build()
-    corners = ["Pond", "Barn", "Well", "Hill"].map(name => village.add_corner(office, name))
+    corners = ["Pond", "Barn", "Well", "Hill"].map(name => actions.add_corner(office, name))
     [pond, barn, well, hill] = corners else panic("there are four")
 
     // Hill is 500 m from school, both by Barn and by Pond and Well. Nobody takes the bypass.
-    bypass = village.add_stretch(office, "Bypass", gate, pond, 900)
-    _ = village.add_stretch(office, "Barn Road", gate, barn, 300)
-    _ = village.add_stretch(office, "Well Road", gate, well, 100)
-    _ = village.add_stretch(office, "Pond Path", well, pond, 200)
-    _ = village.add_stretch(office, "North Hill", hill, pond, 200)
-    _ = village.add_stretch(office, "South Hill", hill, barn, 200)
+    bypass = actions.add_stretch(office, "Bypass", gate, pond, 900)
+    _ = actions.add_stretch(office, "Barn Road", gate, barn, 300)
+    _ = actions.add_stretch(office, "Well Road", gate, well, 100)
+    _ = actions.add_stretch(office, "Pond Path", well, pond, 200)
+    _ = actions.add_stretch(office, "North Hill", hill, pond, 200)
+    _ = actions.add_stretch(office, "South Hill", hill, barn, 200)
     ada = add_pupil(office, "Ada", 7, "Hill", parent: "ann")
     (member, _) = invited("mo", :committee)
 
@@ -266,14 +267,14 @@ test "news is added to a letter that the release before notices left waiting" {
 test "a family that gains one ride is reminded that another is ending, and no other family is" {
   play(() => {
     office = town.build().office
-    _ = add_pupil(office, "Cy Dunn", 10, "Home", parent: "bob", school: "Hill School")
+    _ = add_pupil(office, "Cy Dunn", 10, "Home", parent: "bob")
     since = checkpoint()
-    village.set_younger_limit(office, 1800)
+    actions.set_younger_limit(office, 1800)
     wait(1m)
     expect paragraphs(letter_to("ann", since)) == [new_limits, until_march_15]
 
     later = checkpoint()
-    village.set_older_limit(office, 1700)
+    actions.set_older_limit(office, 1700)
     wait(1m)
     expect paragraphs(letter_to("ann", later)) == [new_limits, ride_gained, reminder]
     expect paragraphs(letter_to("bob", later)) == [new_limits, ride_gained]
@@ -285,12 +286,12 @@ test "a letter that waited tells another child's ride apart from a cancelled not
   play(() => {
     (office, since) = (town.build().office, checkpoint())
     set_peer("smtp", :down)
-    village.set_younger_limit(office, 1800)
+    actions.set_younger_limit(office, 1800)
     is_undone = each(false, true)
     if is_undone {
-      village.set_younger_limit(office, 1600)
+      actions.set_younger_limit(office, 1600)
     } else {
-      village.set_older_limit(office, 1700)
+      actions.set_older_limit(office, 1700)
     }
 
     set_peer("smtp", :ok)
@@ -304,11 +305,11 @@ test "the reminder doesn't count as telling a family whose notice never arrived"
   play(() => {
     office = town.build().office
     set_peer("smtp", :status(550))
-    village.set_younger_limit(office, 1800)
+    actions.set_younger_limit(office, 1800)
     wait(1m)
     set_peer("smtp", :ok)
     since = checkpoint()
-    village.set_older_limit(office, 1700)
+    actions.set_older_limit(office, 1700)
     wait(1m)
     expect paragraphs(letter_to("ann", since)) == [new_limits, ride_gained, reminder]
     expect notices_in(office) == ["untold", ""]
@@ -318,11 +319,11 @@ test "the reminder doesn't count as telling a family whose notice never arrived"
 test "there's no reminder of a notice that has ended by the time that the letter goes" {
   play(() => {
     office = town.build().office
-    village.set_younger_limit(office, 1800)
+    actions.set_younger_limit(office, 1800)
     town.wait_until("2027-03-15T23:00:00Z")
     set_peer("smtp", :down)
     since = checkpoint()
-    village.set_older_limit(office, 1700)
+    actions.set_older_limit(office, 1700)
     wait(2h)
     set_peer("smtp", :ok)
     wait(1h)

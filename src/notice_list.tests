@@ -4,6 +4,7 @@ import tasks
 import test_tabs { BrowserTab, css }
 import server/scenarios { Behavior, TestClient, checkpoint, set_peer, set_peer_behavior, wait }
 import ./account { signed_in }
+import ./actions { add_pupil, edit_pupil }
 import ./mailbox { letter_to }
 import ./main { play }
 import ./people { invited }
@@ -11,7 +12,6 @@ import ./proposals
 import ./pupils
 import ./screens { table_rows }
 import ./town { Town, notices_in, wait_until }
-import ./village { add_pupil, edit_pupil }
 
 with scenarios
 
@@ -33,14 +33,12 @@ test "a child with no address rides until an officer has told the family" with t
   set_time_limit(2m)
   play(() => {
     Town { office, ann, member, .. } = town.build()
-    edit_pupil(office, add_pupil(office, "Cy", 8, "Home", school: "Hill School"), it => {
-      it.parent = none
-    })
+    edit_pupil(office, add_pupil(office, "Cy", 8, "Home"), it => { it.parent = none })
 
     since = checkpoint()
     expect office.send(Server.proposals.preview(:start_year)).effects.pupils.map(it => it.name)
       == ["Cy"]
-    village.start_year(office)
+    actions.start_year(office)
     wait_until("2027-03-20T10:00:00Z")
     expect notices_in(office) == ["", "", "untold"] and since.outgoing_calls("MAIL").is_empty()
     for other in [copy ann, copy member] {
@@ -74,7 +72,7 @@ test "a refused notice isn't delivered, until the relay accepts it for a second 
   play(() => {
     Town { office, ada, .. } = town.build()
     set_peer_behavior("smtp", Behavior { response: :status(550), path: "ann@example.com" })
-    village.set_younger_limit(office, 1800)
+    actions.set_younger_limit(office, 1800)
     wait(1m)
     expect why_untold_in(office) == [:not_delivered]
     wait_until("2027-03-20T10:00:00Z")
@@ -94,7 +92,7 @@ test "a notice that's refused for one address is still waiting for the other" {
     edit_pupil(office, ada, it => { it.other_parent = Email.read("bob@example.com") })
     set_peer_behavior("smtp", Behavior { response: :status(550), path: "ann@example.com" })
     set_peer_behavior("smtp", Behavior { response: :status(451), path: "bob@example.com" })
-    village.set_younger_limit(office, 1800)
+    actions.set_younger_limit(office, 1800)
     wait(10s)
     expect why_untold_in(office) == [:letter_waiting]
     set_peer_behavior("smtp", Behavior { path: "bob@example.com" }, optional: true)
@@ -107,7 +105,7 @@ test "a letter is waiting for three days, and then wasn't delivered in time" {
   play(() => {
     office = town.build().office
     set_peer("smtp", :down)
-    village.set_younger_limit(office, 1800)
+    actions.set_younger_limit(office, 1800)
     wait(72h - 1m)
     expect why_untold_in(office) == [:letter_waiting]
     wait(2m)
@@ -119,13 +117,13 @@ test "telling a family never shortens its notice, and a letter that's waiting gi
   play(() => {
     office = town.build().office
     set_peer("smtp", :down)
-    village.set_younger_limit(office, 1800)
+    actions.set_younger_limit(office, 1800)
     yesterdays = telling_call(office)
     wait(24h)
     expect office.send(yesterdays) fails e and e.code == "changed_elsewhere"
 
     (days, last_day) = each((7, 15), (14, 16))
-    village.set_period(office, days)
+    actions.set_period(office, days)
     (telling, since) = (telling_call(office), checkpoint())
     office.send(telling)
     expect office.send(telling) fails e and e.message == "That family has already been told."
@@ -142,7 +140,7 @@ test "telling one family doesn't count for another, even if it races the change 
   play(() => {
     Town { office, ada, .. } = town.build()
     set_peer("smtp", :down)
-    village.set_younger_limit(office, 1800)
+    actions.set_younger_limit(office, 1800)
     was = office.send(Server.pupils.details(ada))
     moving = calls.Edit.of(was, pupils.PupilDetails { ..was, parent: none })
     racing = [
@@ -162,9 +160,9 @@ test "the list has the untold first, and then goes by last day and by name" with
     for (name, days, is_told) in [
       ("Abe", 20, true), ("Zoe", 7, true), ("eve", 7, true), ("Yan", 7, false), ("Max", 30, false),
     ] {
-      village.set_period(office, days)
+      actions.set_period(office, days)
       set_peer("smtp", if is_told { :ok } else { :down })
-      id = add_pupil(office, name, 6, "Home", parent: name, school: "Hill School")
+      id = add_pupil(office, name, 6, "Home", parent: name)
       edit_pupil(office, id, it => { it.home = "Park" })
       wait(1m)
     }

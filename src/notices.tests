@@ -1,12 +1,12 @@
 import test_tabs { css }
 import server/scenarios { checkpoint, kill, set_peer, start, wait }
+import ./actions { challenge, rule }
 import ./appeals
 import ./mailbox { highway_ruled, letter_to, new_route, paragraphs, until_march_15 }
 import ./main { play }
 import ./results
 import ./screens { table_rows }
 import ./town { Town, notices_in, outcomes, wait_until }
-import ./village { challenge, rule }
 
 with scenarios
 

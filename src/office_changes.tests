@@ -3,6 +3,7 @@ import email { Email }
 import server/scenarios { checkpoint, set_peer, wait }
 import ../share/limits { Limits, usual_limits }
 import ./account { joined }
+import ./actions { add_corner, add_pupil, add_stretch, close, edit_pupil, reopen }
 import ./directions
 import ./mailbox {
   about_a_ride, about_a_walk, answered, fresh_notice, highway_closed, highway_ruled, letter_to,
@@ -14,7 +15,6 @@ import ./results
 import ./schools
 import ./stretches { StretchDetails }
 import ./town { Town, notices_in, wait_until }
-import ./village { add_corner, add_pupil, add_stretch, close, edit_pupil, reopen }
 import ./proposals
 
 with scenarios
@@ -35,7 +35,7 @@ test "closing a road gives a ride, reopening it gives notice, and removing the p
       == [office_has("reopened a stretch: Park Road, from Park to Gate"), until_march_15]
     expect notices_in(office) == ["", "2027-03-15"]
 
-    village.remove_pupil(office, ben)
+    actions.remove_pupil(office, ben)
     wait(1m)
     expect notices_in(office) == [""] and since.outgoing_calls("MAIL").size == 2
   })
@@ -59,9 +59,9 @@ test "each kind of change gives notice, and its letter says which it was, but no
         _ = add_stretch(office, "Path", home, pond, 500)
         _ = add_stretch(office, "Cut", pond, gate, 500)
       }
-      :length => village.set_length(office, back_lane, 700)
-      :limits => village.set_younger_limit(office, 1800)
-      :school => village.move_school(office, "Park")
+      :length => actions.set_length(office, back_lane, 700)
+      :limits => actions.set_younger_limit(office, 1800)
+      :school => actions.move_school(office, "Park")
       :home => edit_pupil(office, ada, it => { it.home = "Park" })
     }
 
@@ -75,16 +75,16 @@ test "a new year and a removed stretch are mailed too, and a pupil who's added i
   play(() => {
     Town { office, park_road, .. } = town.build()
     since = checkpoint()
-    _ = add_pupil(office, "Cy", 8, "Home", parent: "bo", school: "Hill School")
+    _ = add_pupil(office, "Cy", 8, "Home", parent: "bo")
     wait(1m)
     expect since.outgoing_calls("MAIL").is_empty()
-    village.start_year(office)
+    actions.start_year(office)
     wait(1m)
     expect paragraphs(letter_to("bo", since))
       == [office_has("started a new school year"), until_march_15]
 
     later = checkpoint()
-    village.remove_stretch(office, park_road)
+    actions.remove_stretch(office, park_road)
     wait(1m)
     expect notices_in(office) == ["", "", ""]
     for name in ["ann", "bo"] {
@@ -97,18 +97,18 @@ test "a new year and a removed stretch are mailed too, and a pupil who's added i
 test "other changes leave a notice alone, qualifying cancels it, and a later loss starts another" {
   play(() => {
     Town { office, member, home, highway, ada, .. } = town.build()
-    village.rule(member, highway, :any_age)
+    actions.rule(member, highway, :any_age)
     wait_until("2027-03-03T10:00:00Z")
     since = checkpoint()
-    village.set_length(office, highway, 950)
-    village.set_period(office, 7)
+    actions.set_length(office, highway, 950)
+    actions.set_period(office, 7)
     edit_pupil(office, ada, it => {
       (it.name, it.parent, it.other_parent) = ("Addy", none, it.parent)
     })
 
     is_split = each(false, true)
     road = if is_split {
-      office.send(village.split_call(office, highway, "Mill", home, 400)).0
+      office.send(actions.split_call(office, highway, "Mill", home, 400)).0
     } else {
       highway
     }
@@ -116,10 +116,10 @@ test "other changes leave a notice alone, qualifying cancels it, and a later los
     wait_until("2027-03-05T10:00:00Z")
     expect notices_in(office) == ["2027-03-15", ""] and since.outgoing_calls("MAIL").is_empty()
 
-    village.rule(member, road, :from_age(12))
+    actions.rule(member, road, :from_age(12))
     wait(1h)
     expect notices_in(office) == ["", ""] and letter_to("ann", since).contains(ride_gained)
-    village.rule(member, road, :any_age)
+    actions.rule(member, road, :any_age)
     wait(1m)
     expect notices_in(office) == ["2027-03-12", ""]
   })
@@ -130,7 +130,7 @@ test "a change, its notice and its letter are saved together, even if the server
   play(() => {
     office = town.build().office
     raised = Limits { ..usual_limits, younger: 1800 }
-    shown = village.look(office, :set_limits(raised))
+    shown = actions.look(office, :set_limits(raised))
     change = Server.schools.set_limits(Edit.of(usual_limits, raised), shown)
     (officer, since) = (office.with_header("idempotency-key", "the-change"), checkpoint())
     simulate(() => {
@@ -192,7 +192,7 @@ test "removing the road that a child walks is mailed, even if the other way is j
 test "a closure's one letter has a ride and then a route, and the look lists only the ride" {
   play(() => {
     Town { office, member, highway, .. } = town.build()
-    village.rule(member, highway, :any_age)
+    actions.rule(member, highway, :any_age)
     wait_until("2027-03-16T10:00:00Z")
     since = checkpoint()
     closed = StretchDetails { road: "Highway", meters: 1000, is_closed: true }
@@ -210,13 +210,13 @@ test "a closure's one letter has a ride and then a route, and the look lists onl
 test "a new address is given the notice afresh, never with an earlier last day" {
   play(() => {
     Town { office, ann, ada, .. } = town.build()
-    village.set_period(office, 30)
+    actions.set_period(office, 30)
     edit_pupil(office, ada, it => { it.home = "Park" })
     wait_until("2027-03-05T10:00:00Z")
     expect notices_in(office) == ["2027-03-31", ""]
 
     (days, last_day, in_words) = each((7, "2027-03-31", "March 31"), (30, "2027-04-04", "April 4"))
-    village.set_period(office, days)
+    actions.set_period(office, days)
     set_peer("smtp", :down)
     since = checkpoint()
     edit_pupil(office, ada, it => { it.parent = Email.read("bob@example.com") })
@@ -237,15 +237,15 @@ test "a letter that's waiting says nothing of a child on notice who has since le
     set_peer("smtp", :down)
     has_other_news = each(false, true)
     if has_other_news {
-      village.rule(member, highway, :any_age)
+      actions.rule(member, highway, :any_age)
     } else {
-      village.set_younger_limit(office, 1800)
+      actions.set_younger_limit(office, 1800)
     }
 
     if each(false, true) {
       edit_pupil(office, ada, it => { it.parent = none })
     } else {
-      village.remove_pupil(office, ada)
+      actions.remove_pupil(office, ada)
     }
 
     since = checkpoint()
@@ -263,13 +263,13 @@ test "an address that's taken off a walker's record only hears that its challeng
   play(() => {
     Town { office, ann, member, highway, ben, .. } = town.build()
     has_challenged = each(false, true)
-    if has_challenged { village.challenge(ann, highway) }
+    if has_challenged { actions.challenge(ann, highway) }
     set_peer("smtp", :down, optional: true)
-    village.rule(member, highway, :from_age(10))
+    actions.rule(member, highway, :from_age(10))
     if each(false, true) {
       edit_pupil(office, ben, it => { it.parent = Email.read("bob@example.com") })
     } else {
-      village.remove_pupil(office, ben)
+      actions.remove_pupil(office, ben)
     }
 
     since = checkpoint()
@@ -285,8 +285,8 @@ test "an address that's taken off a walker's record only hears that its challeng
 test "an address that's replaced hears nothing, though the child's notice is then cancelled" {
   play(() => {
     Town { office, member, home, gate, highway, ada, ben, .. } = town.build()
-    village.remove_pupil(office, ben)
-    village.rule(member, highway, :any_age)
+    actions.remove_pupil(office, ben)
+    actions.rule(member, highway, :any_age)
     wait(1m)
     expect notices_in(office) == ["2027-03-15"]
     far = add_corner(office, "Far")
@@ -295,9 +295,9 @@ test "an address that's replaced hears nothing, though the child's notice is the
 
     since = checkpoint()
     set_peer("smtp", :down)
-    village.rule(member, highway, :from_age(12))
+    actions.rule(member, highway, :from_age(12))
     edit_pupil(office, ada, it => { it.parent = Email.read("bob@example.com") })
-    village.set_younger_limit(office, 1000)
+    actions.set_younger_limit(office, 1000)
     set_peer("smtp", :ok)
     wait(1h)
     expect letter_to("ann", since) == ""

@@ -3,13 +3,14 @@ import tasks
 import test_tabs { css }
 import server/scenarios { TestClient, checkpoint, kill, start, wait }
 import ./account { joined }
+import ./actions { add_pupil, close, look }
 import ./mailbox { letter_to, new_record, paragraphs, reminder, ride_gained, until_march_15 }
 import ./main { play }
 import ./directions
 import ./results
 import ./screens { look_rows, table_rows }
 import ./town { Town, notices_in, outcomes, wait_until }
-import ./village { Village, add_pupil, close, look }
+import ./village { Village }
 
 with scenarios
 
@@ -91,8 +92,8 @@ test "a no-break space in a pupil's name counts as a space" {
 test "a no-break space still tells two corners or two schools apart" {
   play(() => {
     office = village.build().office
-    corners = ["Old Mill", "Old\u{a0}Mill"].map(name => village.add_corner(office, name))
-    school = village.add_school(office, "Village\u{a0}School", "Gate")
+    corners = ["Old Mill", "Old\u{a0}Mill"].map(name => actions.add_corner(office, name))
+    school = actions.add_school(office, "Village\u{a0}School", "Gate")
     _ = office.send(Server.pasting.save("Ada,6,Old\u{a0}Mill,Village\u{a0}School"))
     ada = office.send(Server.results.everyone())[0]
     expect (ada.home.id, ada.school.id) == (corners[1], school)
@@ -242,7 +243,7 @@ test "however its lines are written, a paste adds a pupil for each, or names the
 
 fn town_with_middle_school() -> Town {
   built = town.build()
-  _ = village.add_school(built.office, "Park Middle", "Park")
+  _ = actions.add_school(built.office, "Park Middle", "Park")
   built
 }
 
@@ -322,7 +323,7 @@ test "an updated pupil keeps their own spelling, and one with no row is left alo
 test "a row may give any of a pupil's addresses, in any order, and they stay as they were" {
   play(() => {
     Town { office, ben, .. } = town_with_middle_school()
-    village.edit_pupil(office, ben, it => { it.other_parent = Email.read("Bob@example.com") })
+    actions.edit_pupil(office, ben, it => { it.other_parent = Email.read("Bob@example.com") })
     given = each("", "bob@example.com", "BOB@example.com, ann@example.com", ", ann@example.com")
     expect paste(office, "Ben Bell, 10, Home, Hill School, {given}") == (0, 0, 1)
     expect paste(office, "{ben_moves_up}, {given}") == (0, 1, 0)
@@ -366,7 +367,7 @@ test "a listed name at another corner is another pupil" {
 test "a row that matches two pupils is refused, but they don't hold up anyone else's" {
   play(() => {
     office = town_with_middle_school().office
-    _ = add_pupil(office, "Ben Bell", 12, "Home", school: "Hill School")
+    _ = add_pupil(office, "Ben Bell", 12, "Home")
     expect paste(office, ben_moves_up) fails e
       and e.message
         == "Nothing was saved. Row 1: More than one pupil matches Ben Bell at that corner. Edit their records instead."
@@ -449,7 +450,7 @@ test "the list is shown again if it has changed, even if nobody is left on it" w
     tab.click("Paste pupils")
     tab.type("Rows", ada_moves_up)
     tab.click("Save them")
-    village.set_younger_limit(office, 800)
+    actions.set_younger_limit(office, 800)
     tab.click("Confirm the change")
     expect tab.is_visible("Nothing was saved, because this has changed since you looked.")
     expect tab.is_visible("It now affects nobody.") and records(office)[0] == ada_as_listed

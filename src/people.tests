@@ -1,6 +1,7 @@
 import test_tabs { open_tab }
 import server/scenarios { TestClient, anonymous, checkpoint }
 import ./account { joined, mailed_code, signed_in }
+import ./actions
 import ./main { play }
 import ./people
 import ./reset
@@ -67,7 +68,7 @@ test "a withdrawn invitation leaves its address, and its child, to whoever shows
     with scenarios {
   play(() => {
     (admin, since) = (village.build().office, checkpoint())
-    _ = village.add_pupil(admin, "Ada", 7, "Farm", parent: "ann")
+    _ = actions.add_pupil(admin, "Ada", 7, "Farm", parent: "ann")
     admin.send(Server.people.invite("Ann", "ann@example.com", :parent))
     admin.send(Server.people.invite("Ann Again", "ANN@example.com", :parent))
     scenarios.wait(1m)

@@ -3,12 +3,12 @@ import tasks
 import test_tabs { BrowserTab, css }
 import server/scenarios { checkpoint, wait }
 import ../share/limits { usual_limits }
+import ./actions { add_pupil, look }
 import ./mailbox { mail_to }
 import ./main { play }
 import ./people { invited }
 import ./screens { look_rows }
 import ./town { Town, notices_in, outcomes, wait_until }
-import ./village { add_pupil, look }
 
 with scenarios
 
@@ -37,7 +37,7 @@ test "the office is shown who would stop qualifying, and again if that changes" 
     expect since.outgoing_calls("MAIL").is_empty()
 
     tab.click("Save")
-    _ = add_pupil(other_officer, "Cy", 7, "Home", school: "Hill School")
+    _ = add_pupil(other_officer, "Cy", 7, "Home")
     wait(each(0s, 20s))  // The page may or may not have heard of him.
     tab.click("Confirm the change")
     expect tab.is_visible("Nothing was saved, because this has changed since you looked.")
@@ -72,10 +72,10 @@ const ada_moves_up = "Ada Bell, 6, Home, Park Middle"
 // Opens the screen and enters its change, but doesn't send it.
 fn fill_in(built: Town, screen: Screen) -> BrowserTab {
   Town { office, home, back_lane, park_road, ada, .. } = built
-  _ = village.add_school(office, "Park Middle", "Park")
-  _ = village.add_stretch(office, "Path", home, village.add_corner(office, "Pond"), 500)
+  _ = actions.add_school(office, "Park Middle", "Park")
+  _ = actions.add_stretch(office, "Path", home, actions.add_corner(office, "Pond"), 500)
   if screen is :new_year {
-    village.edit_pupil(office, ada, it => { it.age = 8 })
+    actions.edit_pupil(office, ada, it => { it.age = 8 })
   }
 
   tab = office.open_tab(match screen {
@@ -160,8 +160,8 @@ test "however a look goes, on any screen, the change is saved once and nothing s
     detour = Detour.all[each(0..Detour.all.size)]
     match detour {
       :list_changes => for days in [15, 16] {
-        village.set_period(built.office, days)
-        _ = add_pupil(built.office, "Cy", 10, "Home", school: "Hill School")
+        actions.set_period(built.office, days)
+        _ = add_pupil(built.office, "Cy", 10, "Home")
         tab.click("Confirm the change")
         expect tab.is_visible("Nothing was saved, because this has changed since you looked.")
       }
@@ -196,7 +196,7 @@ test "a paste that's confirmed twice, since its list changed, isn't said to be u
     (other_officer, _) = invited("olly", :officer)
     tab = fill_in(built, :paste)
     send(tab, :paste)
-    village.set_length(other_officer, built.back_lane, 950)
+    actions.set_length(other_officer, built.back_lane, 950)
     tab.click("Confirm the change")
     expect look_rows(tab) == ["Ada Bell | Bus, 1,850 m is too far | Walks 950 m"]
     tab.click("Confirm the change")
@@ -209,7 +209,7 @@ test "a confirmation doesn't save over another officer's edit of the same record
     built = town.build()
     tab = fill_in(built, :age)
     send(tab, :age)
-    village.edit_pupil(built.office, built.ada, it => { it.name = "Addy Bell" })
+    actions.edit_pupil(built.office, built.ada, it => { it.name = "Addy Bell" })
     wait(each(0s, 20s))  // The page may or may not have heard of that.
     tab.click("Confirm the change")
     expect tab.count(css(".look")) == 0 and tab.value("Age") == "9"
@@ -246,8 +246,8 @@ test "a change is refused without a look, or if its list or its last day has cha
     shown = look(office, :set_limits(raised))
     match Meanwhile.all[each(0..Meanwhile.all.size)] {
       :midnight => wait_until("2027-03-02T00:00:00Z")
-      :new_period => village.set_period(office, 15)
-      :other_length => village.set_length(office, back_lane, 800)
+      :new_period => actions.set_period(office, 15)
+      :other_length => actions.set_length(office, back_lane, 800)
       :pupil_removed =>
         office.send(Server.pupils.remove(ada, Seen.of(office.send(Server.pupils.details(ada)))))
     }

@@ -1,12 +1,13 @@
 import test_tabs { css }
 import server/scenarios { TestClient, anonymous }
 import ./account { joined }
+import ./actions { add_pupil }
 import ./main { play }
 import ./people { invited }
 import ./results
 import ./schools { ListedSchool }
 import ./screens { table_rows }
-import ./village { Village, add_pupil }
+import ./village
 
 with scenarios
 
@@ -59,7 +60,7 @@ test "a pupil's home and school have to be on the map, and then stay on it" {
     office = village.build().office
     expect add_pupil(office, "Ada", 7, "Atlantis") fails e
       and e.message == "That home corner isn't on the map."
-    island = village.add_corner(office, "Island")
+    island = actions.add_corner(office, "Island")
     _ = add_pupil(office, "Ada", 7, "Island")
     expect office.send(Server.results.everyone())[0].outcome == :no_safe_walk
 
@@ -75,11 +76,11 @@ test "a pupil's home and school have to be on the map, and then stay on it" {
 test "each pupil walks to their own school, under the limit for their own age" {
   play(() => {
     office = village.build().office
-    _ = village.add_school(office, "Church School", "Church")
+    _ = actions.add_school(office, "Church School", "Church")
     _ = add_pupil(office, "Ada", 8, "Farm")
     _ = add_pupil(office, "Ben", 8, "Farm", school: "Church School")
     _ = add_pupil(office, "Cal", 9, "Farm")
-    village.set_younger_limit(office, 1500)
+    actions.set_younger_limit(office, 1500)
     outcomes = office.send(Server.results.everyone()).map(it => it.outcome)
     expect outcomes == [:too_far(1600), :walks(1500), :walks(1600)]
   })
@@ -88,7 +89,7 @@ test "each pupil walks to their own school, under the limit for their own age" {
 test "the office adds a pupil, and the register shows each result" with test_tabs {
   play(() => {
     office = village.build().office
-    _ = village.add_corner(office, "Island")
+    _ = actions.add_corner(office, "Island")
     _ = add_pupil(office, "Cal", 12, "Island")
     _ = add_pupil(office, "Ben", 9, "Farm")
     tab = office.open_tab("/pupils")

@@ -2,14 +2,15 @@ import calls { Edit }
 import tasks
 import test_tabs { BrowserTab, css }
 import server/scenarios { TestClient, checkpoint, kill, start, wait }
+import ./actions { add_pupil, challenge, close, parent_of, reopen, rule, ruling_call }
 import ./challenges
 import ./main { play }
 import ./pasting
 import ./people { invited }
 import ./screens { table_rows }
 import ./town { Town, outcomes }
-import ./village { Village, add_pupil, challenge, close, parent_of, reopen, rule, ruling_call }
 import ./schools
+import ./village { Village }
 
 with scenarios
 

@@ -1,8 +1,9 @@
 import test_tabs { css }
 import server/scenarios
+import ./actions { add_pupil }
 import ./main { play }
 import ./people { invited }
-import ./village { Village, add_pupil }
+import ./village { Village }
 
 with scenarios
 
@@ -11,7 +12,7 @@ test "a new year ages everyone once, and a child who outgrows a ruling loses the
   play(() => {
     Village { office, mill_lane, .. } = village.build()
     for age in [5, 6, 10] { _ = add_pupil(office, "Pupil", age, "Farm") }
-    village.rule(invited("mo", :committee).0, mill_lane, :from_age(7))
+    actions.rule(invited("mo", :committee).0, mill_lane, :from_age(7))
     read_by_another = Seen.of(office.send(Server.school_year.preview()).last_started)
     tab = office.open_tab("/district")
     expect tab.texts(css(".next-year")) == ["0 pupils would gain a ride, and 1 would lose one."]

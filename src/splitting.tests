@@ -2,15 +2,15 @@ import tasks
 import test_tabs { css }
 import server/scenarios { TestClient, checkpoint, kill, start, wait }
 import ../share/measures { Walkers }
+import ./actions {
+  add_corner, add_pupil, add_stretch, challenge, close, rule, ruling_call, split_call,
+}
 import ./appeals
 import ./challenges
 import ./main { play }
 import ./people { invited }
 import ./rulings
 import ./town { Town, outcomes }
-import ./village {
-  add_corner, add_pupil, add_stretch, challenge, close, rule, ruling_call, split_call,
-}
 
 with scenarios
 
@@ -21,8 +21,8 @@ fn highways(client: TestClient) -> List<(Text, Int, Walkers)> {
 }
 
 fn list_cy_and_dee(office: TestClient) {
-  _ = add_pupil(office, "Cy", 6, "Mill", school: "Hill School")
-  _ = add_pupil(office, "Dee", 12, "Mill", school: "Hill School")
+  _ = add_pupil(office, "Cy", 6, "Mill")
+  _ = add_pupil(office, "Dee", 12, "Mill")
 }
 
 test "both halves keep the ruling, nobody's result changes, and it all outlasts a restart" {

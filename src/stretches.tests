@@ -1,10 +1,11 @@
 import test_tabs { css }
 import server/scenarios
 import ./account { joined }
+import ./actions { add_corner, add_stretch }
 import ./main { play }
 import ./town { Town, outcomes }
-import ./village { Village, add_corner, add_stretch }
 import ./road_map
+import ./village { Village }
 
 with scenarios
 

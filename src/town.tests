@@ -7,9 +7,9 @@ import time
 import server/scenarios { TestClient, checkpoint, wait }
 import ../share/outcomes { OnNotice, Outcome }
 import ./account { joined, signed_in }
+import ./actions { add_corner, add_pupil, add_school, add_stretch, challenge, rule }
 import ./people { invited }
 import ./results
-import ./village { add_corner, add_pupil, add_school, add_stretch, challenge, rule }
 
 pub data Town {
   office: TestClient,
@@ -33,8 +33,8 @@ pub fn build() -> Town {
   back_lane = add_stretch(office, "Back Lane", home, park, 900)
   park_road = add_stretch(office, "Park Road", park, gate, 900)
   _ = add_school(office, "Hill School", "Gate")
-  ada = add_pupil(office, "Ada Bell", 6, "Home", parent: "ann", school: "Hill School")
-  ben = add_pupil(office, "Ben Bell", 10, "Home", parent: "ann", school: "Hill School")
+  ada = add_pupil(office, "Ada Bell", 6, "Home", parent: "ann")
+  ben = add_pupil(office, "Ben Bell", 10, "Home", parent: "ann")
   (ann, (member, _)) = (joined("ann"), invited("mo", :committee))
   challenge(ann, highway)
   rule(member, highway, :from_age(12))
