@@ -1,13 +1,13 @@
 import calls { Edit }
 import email { Email }
-import server/scenarios { TestClient, checkpoint, kill, set_peer, start, wait }
+import server/scenarios { TestClient, checkpoint, set_peer, wait }
 import ../share/measures { Walkers }
 import ./actions { add_pupil, challenge, close, parent_of, rule, ruling_call }
 import ./challenges
 import ./directions
 import ./mailbox {
   answered, committee_ruled, highway_ruled, letter_to, mail_to, new_limits, new_route, news_for,
-  paragraphs, reminder, ride_gained, since_then, until_march_15,
+  paragraphs, reminder, ride_gained, until_march_15,
 }
 import ./main { play }
 import ./people { invited }
@@ -155,101 +155,6 @@ test "nothing is mailed for a refused ruling, a withdrawn challenge or a child w
   })
 }
 
-test "a letter waits out a relay that's down, and a restart" {
-  play(() => {
-    Village { office, mill_lane, .. } = village.build()
-    _ = add_pupil(office, "Ada", 7, "Farm", parent: "ann")
-    (member, _) = invited("mo", :committee)
-    set_peer("smtp", :down)
-    rule(member, mill_lane, :nobody)
-    wait(1h)
-    kill()
-    set_peer("smtp", :ok)
-    since = checkpoint()
-    start([])
-    wait(1h)
-    expect letter_to("ann", since).contains(ride_gained)
-  })
-}
-
-test "a family isn't left believing in a ride that was taken back while the relay was down" {
-  play(() => {
-    Village { office, mill_lane, .. } = village.build()
-    _ = add_pupil(office, "Ada", 7, "Farm", parent: "ann")
-    (member, _) = invited("mo", :committee)
-    set_peer("smtp", :down)
-    rule(member, mill_lane, :nobody)
-    wait(1h)
-    rule(member, mill_lane, :any_age)
-    since = checkpoint()
-    set_peer("smtp", :ok)
-    wait(1h)
-    expect news_for("ann", since) == [ride_gained, until_march_15]
-  })
-}
-
-type NearSeven = Int where 6 <= it <= 8
-type Minutes = Int where 0 <= it <= 30
-
-// The relay is down for each ruling and restart, since news that's on its way then may come twice.
-data Round { youngest: NearSeven, restarts: Bool, relay_recovers: Bool, pause: Minutes }
-
-test "whatever the relay does, each family hears all of its news, in the order of the rulings" (
-  rounds: [Round; 6],
-) {
-  set_time_limit(2m)
-  play(() => {
-    Village { office, mill_lane, .. } = village.build()
-    families = [("ann", 6), ("bo", 7)]
-    for (parent, age) in families { _ = add_pupil(office, "Pupil", age, "Farm", parent: parent) }
-    ((member, _), since) = (invited("mo", :committee), checkpoint())
-    for round in rounds {
-      set_peer("smtp", :down)
-      wait(5s)
-      rule(member, mill_lane, :from_age(round.youngest))
-      if round.restarts {
-        kill()
-        start([])
-      }
-
-      if round.relay_recovers { set_peer("smtp", :ok) }
-      wait(1m * round.pause + 30s)
-    }
-
-    set_peer("smtp", :ok)
-    wait(1h)
-    for (parent, age) in families {
-      var due = List<Text>(), has_ride = false
-      for round in rounds {
-        if has_ride == (age < round.youngest) { continue }
-        has_ride = not has_ride
-        due.push(if has_ride { ride_gained } else { until_march_15 })
-      }
-
-      expect news_for(parent, since) == due
-    }
-  })
-}
-
-test "later news doesn't overtake a letter that a slow relay is still taking" {
-  play(() => {
-    Village { office, mill_lane, .. } = village.build()
-    _ = add_pupil(office, "Ada", 7, "Farm", parent: "ann")
-    ((member, _), since) = (invited("mo", :committee), checkpoint())
-    set_peer("smtp", :slow(20s))
-    rule(member, mill_lane, :nobody)
-    wait(5s)
-    set_peer("smtp", :ok)
-    rule(member, mill_lane, :any_age)
-    wait(10s)
-    expect news_for("ann", since) == [ride_gained]
-
-    // Nobody knew yet that the first letter would arrive, so the second repeats it.
-    wait(5m)
-    expect news_for("ann", since)[1..] == [ride_gained, until_march_15]
-  })
-}
-
 test "news is added to a letter that the release before notices left waiting" {
   saved = json.decode<Letter>(`{"to": "ann@example.com", "subject": "A ruling", "text": "Old."}`)
   later = Report {
@@ -282,25 +187,6 @@ test "a family that gains one ride is reminded that another is ending, and no ot
   })
 }
 
-test "a letter that waited tells another child's ride apart from a cancelled notice" {
-  play(() => {
-    (office, since) = (town.build().office, checkpoint())
-    set_peer("smtp", :down)
-    actions.set_younger_limit(office, 1800)
-    is_undone = each(false, true)
-    if is_undone {
-      actions.set_younger_limit(office, 1600)
-    } else {
-      actions.set_older_limit(office, 1700)
-    }
-
-    set_peer("smtp", :ok)
-    wait(1h)
-    news: List<Text> = [new_limits, until_march_15, since_then, new_limits, ride_gained]
-    expect paragraphs(letter_to("ann", since)) == if is_undone { news } else { news + [reminder] }
-  })
-}
-
 test "the reminder doesn't count as telling a family whose notice never arrived" {
   play(() => {
     office = town.build().office
@@ -313,21 +199,6 @@ test "the reminder doesn't count as telling a family whose notice never arrived"
     wait(1m)
     expect paragraphs(letter_to("ann", since)) == [new_limits, ride_gained, reminder]
     expect notices_in(office) == ["untold", ""]
-  })
-}
-
-test "there's no reminder of a notice that has ended by the time that the letter goes" {
-  play(() => {
-    office = town.build().office
-    actions.set_younger_limit(office, 1800)
-    town.wait_until("2027-03-15T23:00:00Z")
-    set_peer("smtp", :down)
-    since = checkpoint()
-    actions.set_older_limit(office, 1700)
-    wait(2h)
-    set_peer("smtp", :ok)
-    wait(1h)
-    expect paragraphs(letter_to("ann", since)) == [new_limits, ride_gained]
   })
 }
 

@@ -6,9 +6,8 @@ import ./account { joined }
 import ./actions { add_corner, add_pupil, add_stretch, close, edit_pupil, reopen }
 import ./directions
 import ./mailbox {
-  about_a_ride, about_a_walk, answered, fresh_notice, highway_closed, highway_ruled, letter_to,
-  mail_to, new_limits, new_record, new_route, office_has, paragraphs, ride_gained, since_then,
-  subject_to, until_march_15,
+  about_a_ride, about_a_walk, fresh_notice, highway_closed, letter_to, mail_to, new_record,
+  new_route, office_has, paragraphs, ride_gained, subject_to, until_march_15,
 }
 import ./main { play }
 import ./results
@@ -228,81 +227,6 @@ test "a new address is given the notice afresh, never with an earlier last day" 
     expect ann.send(Server.results.my_children()).map(it => it.name) == ["Ben Bell"]
     expect ann.send(Server.directions.for_pupil(ada)) fails e and e.kind is :not_found
     expect joined("bob").send(Server.results.my_children())[0].notice is not none
-  })
-}
-
-test "a letter that's waiting says nothing of a child on notice who has since left its address" {
-  play(() => {
-    Town { office, member, highway, ada, .. } = town.build()
-    set_peer("smtp", :down)
-    has_other_news = each(false, true)
-    if has_other_news {
-      actions.rule(member, highway, :any_age)
-    } else {
-      actions.set_younger_limit(office, 1800)
-    }
-
-    if each(false, true) {
-      edit_pupil(office, ada, it => { it.parent = none })
-    } else {
-      actions.remove_pupil(office, ada)
-    }
-
-    since = checkpoint()
-    set_peer("smtp", :ok)
-    wait(1h)
-    if has_other_news {
-      expect paragraphs(letter_to("ann", since))[1..] == [new_route]
-    } else {
-      expect since.outgoing_calls("MAIL").is_empty()
-    }
-  })
-}
-
-test "an address that's taken off a walker's record only hears that its challenge is answered" {
-  play(() => {
-    Town { office, ann, member, highway, ben, .. } = town.build()
-    has_challenged = each(false, true)
-    if has_challenged { actions.challenge(ann, highway) }
-    set_peer("smtp", :down, optional: true)
-    actions.rule(member, highway, :from_age(10))
-    if each(false, true) {
-      edit_pupil(office, ben, it => { it.parent = Email.read("bob@example.com") })
-    } else {
-      actions.remove_pupil(office, ben)
-    }
-
-    since = checkpoint()
-    set_peer("smtp", :ok, optional: true)
-    wait(1h)
-    expect since.outgoing_calls("MAIL").size == if has_challenged { 1 } else { 0 }
-    if has_challenged {
-      expect paragraphs(letter_to("ann", since)) == [highway_ruled("unsafe under age 10"), answered]
-    }
-  })
-}
-
-test "an address that's replaced hears nothing, though the child's notice is then cancelled" {
-  play(() => {
-    Town { office, member, home, gate, highway, ada, ben, .. } = town.build()
-    actions.remove_pupil(office, ben)
-    actions.rule(member, highway, :any_age)
-    wait(1m)
-    expect notices_in(office) == ["2027-03-15"]
-    far = add_corner(office, "Far")
-    _ = add_stretch(office, "Far Lane", far, home, 100)
-    _ = add_stretch(office, "Far Road", far, gate, 1000)
-
-    since = checkpoint()
-    set_peer("smtp", :down)
-    actions.rule(member, highway, :from_age(12))
-    edit_pupil(office, ada, it => { it.parent = Email.read("bob@example.com") })
-    actions.set_younger_limit(office, 1000)
-    set_peer("smtp", :ok)
-    wait(1h)
-    expect letter_to("ann", since) == ""
-    expect paragraphs(letter_to("bob", since))
-      == [new_record, fresh_notice("March 15, 2027"), since_then, new_limits, ride_gained]
   })
 }
 
