@@ -9,6 +9,7 @@ import ./account { joined }
 import ./appeals
 import ./challenges
 import ./corners { CornerDetails }
+import ./notice_list
 import ./notices
 import ./proposals { Proposal }
 import ./pupils { PupilDetails }
@@ -84,7 +85,7 @@ pub fn set_length(office: TestClient, stretch: Int, meters: Meters) {
   edit_stretch(office, stretch, it => { it.meters = meters })
 }
 
-fn edit_stretch(office: TestClient, id: Int, make_edit: fn(edit StretchDetails)) {
+pub fn edit_stretch(office: TestClient, id: Int, make_edit: fn(edit StretchDetails)) {
   was = office.send(Server.stretches.details(id))
   var now = copy was
   make_edit(edit now)
@@ -114,9 +115,9 @@ fn edit_limits(office: TestClient, make_edit: fn(edit Limits)) {
 }
 
 // Moves the first one that was listed.
-pub fn move_school(office: TestClient, corner: Str) {
+pub fn move_school(office: TestClient, corner: Str, renamed: Name? = none) {
   was = copy office.send(Server.schools.list())[0]
-  now = SchoolDetails { name: was.details.name, corner }
+  now = SchoolDetails { name: renamed else was.details.name, corner }
   shown = look(office, :edit_school(was.id, now))
   _ = office.send(Server.schools.update(was.id, Edit.of(was.details, now), shown))
 }
@@ -129,6 +130,13 @@ pub fn start_year(office: TestClient) {
 pub fn set_period(office: TestClient, days: NoticeDays) {
   was = office.send(Server.notices.period())
   _ = office.send(Server.notices.set_period(Edit.of(was, days)))
+}
+
+// Reads the pupil's notice now, and returns a record of telling the family that can be sent later.
+pub fn telling_call(office: TestClient, pupil: Str) -> ExportCall<()> {
+  listed = office.send(Server.notice_list.running()).first_where(it => it.id == pupil)
+  some(:untold(_, if_told)) = listed?.standing else panic("the family is untold")
+  Server.notice_list.record_told(pupil, Seen.of(if_told))
 }
 
 // Reads the stretch now, and returns a split of it that can be sent later.

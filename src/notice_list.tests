@@ -22,11 +22,9 @@ fn why_untold_in(office: TestClient) -> List<WhyUntold> {
   })
 }
 
-// Reads the first notice now, and returns a record of telling its family that can be sent later.
+// For the first notice on the list.
 fn telling_call(office: TestClient) -> ExportCall<()> {
-  first = copy office.send(Server.notice_list.running())[0]
-  :untold(_, if_told) = first.standing else panic("the family is untold")
-  Server.notice_list.record_told(first.id, Seen.of(if_told))
+  actions.telling_call(office, office.send(Server.notice_list.running())[0].id)
 }
 
 test "a child with no address rides until an officer has told the family" with test_tabs {

@@ -70,6 +70,29 @@ test "each kind of change gives notice, and its letter says which it was, but no
   })
 }
 
+test "an edit of several things at once is mailed as a closure or a move, under the new name" {
+  play(() => {
+    Town { office, park_road, .. } = town.build()
+    (is_stretch, since) = (each(true, false), checkpoint())
+    if is_stretch {
+      actions.edit_stretch(office, park_road, it => {
+        (it.road, it.meters, it.is_closed) = ("Park Avenue", 950, true)
+      })
+    } else {
+      actions.move_school(office, "Park", renamed: "Park School")
+    }
+
+    wait(1m)
+    done = if is_stretch {
+      "closed a stretch: Park Avenue, from Park to Gate"
+    } else {
+      "moved Park School"
+    }
+
+    expect paragraphs(letter_to("ann", since))[0] == office_has(done)
+  })
+}
+
 test "a new year and a removed stretch are mailed too, and a pupil who's added isn't" {
   play(() => {
     Town { office, park_road, .. } = town.build()

@@ -173,6 +173,17 @@ test "the first row that isn't blank decides between tabs and commas" {
   })
 }
 
+test "headings alone aren't a paste, and commas aren't blank once tabs have been chosen" {
+  play(() => {
+    office = town.build().office
+    expect paste(office, "Name, Age, Home, School") fails e
+      and e.message == "Paste at least one pupil's row."
+    expect paste(office, "Cy Dunn\t5\tPark\tHill School\n,,,") fails e
+      and e.message
+        == "Nothing was saved. Row 2: It needs a name, an age, a home corner and a school."
+  })
+}
+
 // `name` is what a good row gives, and # stands for a number that no other row has.
 table Writing | cells: Str                          | name: Str? {
   plain       | "Al #|7|Home|Hill School"           | "Al #"

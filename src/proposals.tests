@@ -9,6 +9,7 @@ import ./main { play }
 import ./people { invited }
 import ./screens { look_rows }
 import ./town { Town, notices_in, outcomes, wait_until }
+import ./results
 
 with scenarios
 
@@ -218,6 +219,48 @@ test "a confirmation doesn't save over another officer's edit of the same record
     for label in ["Save", "Confirm the change"] { tab.click(label) }
     saved = built.office.send(Server.pupils.details(built.ada))
     expect (saved.name, saved.age) == ("Addy Bell", 9) and not doubts_a_save(tab)
+  })
+}
+
+test "a cancelled removal leaves nothing behind for the form's own look" with test_tabs {
+  play(() => {
+    built = town.build()
+    tab = fill_in(built, :remove_stretch)
+    send(tab, :remove_stretch)
+    expect tab.texts(css(".look h2")) == ["Before you remove this stretch"]
+    tab.click("Cancel the change")
+    tab.type("Length in meters", "700")
+    tab.click("Save")
+    expect tab.texts(css(".look h2")) == ["Before you change this stretch"]
+    expect look_rows(tab) == [ada_walks("1,600")]
+    expect not tab.has_text(css(".look"), "Nothing was saved")
+    tab.click("Confirm the change")
+    wait(1m)
+    expect built.office.send(Server.stretches.details(built.park_road)).meters == 700
+    expect outcomes(built.office) == [:walks(1600), :walks(1600)]
+    expect notices_in(built.office) == ["2027-03-15", ""]
+  })
+}
+
+test "a confirmation doesn't add a second year, or remove a stretch that has since been edited"
+    with test_tabs {
+  play(() => {
+    (built, screen) = (town.build(), each(Screen.new_year, :remove_stretch))
+    tab = fill_in(built, screen)
+    send(tab, screen)
+    if screen is :new_year {
+      actions.start_year(built.office)
+    } else {
+      actions.set_length(built.office, built.park_road, 950)
+    }
+
+    // The server refuses it, unless the page has heard by then.
+    (pause, refusal) = each((0s, "changed since you saw it"), (20s, "changed since you opened it"))
+    wait(pause)
+    tab.click("Confirm the change")
+    expect tab.count(css(".look")) == 0 and tab.has_text(css("#notices"), refusal)
+    expect built.office.send(Server.results.everyone()).map(it => (it.age, it.outcome.meters()))
+      == if screen is :new_year { [(9, 1800), (11, 1800)] } else { [(6, 1850), (10, 1850)] }
   })
 }
 

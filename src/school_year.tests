@@ -3,6 +3,7 @@ import server/scenarios
 import ./actions { add_pupil }
 import ./main { play }
 import ./people { invited }
+import ./town { Town }
 import ./village { Village }
 
 with scenarios
@@ -37,5 +38,19 @@ test "nobody is aged while one pupil is too old to stay" {
     expect office.send(starting) fails e
       and e.message == "Zed is 21, so take them off the register first."
     expect office.send(Server.results.everyone())[0].age == 7
+  })
+}
+
+test "a pupil who's too old doesn't stop the forecast, and the refusal comes with no look"
+    with test_tabs {
+  play(() => {
+    Town { office, ada, .. } = town.build()
+    actions.edit_pupil(office, ada, it => { it.age = 8 })
+    _ = add_pupil(office, "Zed Fox", 21, "Home")
+    tab = office.open_tab("/district")
+    expect tab.texts(css(".next-year")) == ["0 pupils would gain a ride, and 1 would lose one."]
+    for label in ["Start a new year", "Add a year"] { tab.click(label) }
+    expect tab.has_text(css("#notices"), "Zed Fox is 21, so take them off the register first.")
+    expect tab.count(css(".look")) == 0 and town.notices_in(office) == ["", "", ""]
   })
 }

@@ -3,8 +3,9 @@ import email { Email }
 import server/scenarios { checkpoint, kill, set_peer, start, wait }
 import ./actions { add_corner, add_pupil, add_stretch, edit_pupil, rule }
 import ./mailbox {
-  answered, fresh_notice, highway_ruled, letter_to, new_limits, new_record, new_route, news_for,
-  paragraphs, reminder, ride_gained, since_then, until_march_15,
+  about_a_ride, about_a_ruling, about_a_walk, answered, fresh_notice, highway_closed, highway_ruled,
+  letter_to, new_limits, new_record, new_route, news_for, paragraphs, reminder, ride_gained,
+  ride_lost, since_then, subject_to, until_march_15,
 }
 import ./main { play }
 import ./people { invited }
@@ -110,6 +111,44 @@ test "later news doesn't overtake a letter that a slow relay is still taking" {
   })
 }
 
+test "a letter has an office change and a ruling in their order, and the later gives its subject" {
+  play(() => {
+    Town { office, member, highway, .. } = town.build()
+    (is_ruling_first, since) = (each(false, true), checkpoint())
+    set_peer("smtp", :down)
+    if is_ruling_first { rule(member, highway, :from_age(10)) }
+    actions.set_younger_limit(office, 1800)
+    if not is_ruling_first { rule(member, highway, :from_age(10)) }
+    set_peer("smtp", :ok)
+    wait(1h)
+    (said, ruled) = (paragraphs(letter_to("ann", since)), highway_ruled("unsafe under age 10"))
+    if is_ruling_first {
+      expect said == [ruled, new_route, since_then, new_limits, until_march_15]
+      expect subject_to("ann", since) == about_a_ride
+    } else {
+      expect said == [new_limits, until_march_15, since_then, ruled, new_route]
+      expect subject_to("ann", since) == about_a_ruling
+    }
+  })
+}
+
+test "a letter gives each child's last day, once the office has moved one by telling the family" {
+  play(() => {
+    Town { office, ada, .. } = town.build()
+    _ = add_pupil(office, "Cy Dunn", 7, "Home", parent: "ann")
+    set_peer("smtp", :down)
+    since = checkpoint()
+    actions.set_younger_limit(office, 1800)
+    town.wait_until("2027-03-02T10:00:00Z")
+    office.send(actions.telling_call(office, ada))
+    set_peer("smtp", :ok)
+    wait(1h)
+    expect paragraphs(letter_to("ann", since))
+      == [new_limits, until_march_15, ride_lost("March 16, 2027")]
+    expect notices_in(office) == ["2027-03-16", "", "2027-03-15"]
+  })
+}
+
 // ## The reminder
 
 test "a letter that waited tells another child's ride apart from a cancelled notice" {
@@ -173,6 +212,22 @@ test "a letter that's waiting says nothing of a child on notice who has since le
     } else {
       expect since.outgoing_calls("MAIL").is_empty()
     }
+  })
+}
+
+test "a letter that's left with only a new route is about a walk, and not a ride" {
+  play(() => {
+    Town { office, highway, ada, ben, .. } = town.build()
+    edit_pupil(office, ben, it => { it.age = 12 })
+    set_peer("smtp", :down)
+    since = checkpoint()
+    actions.set_younger_limit(office, 1800)
+    actions.close(office, highway)
+    actions.remove_pupil(office, ada)
+    set_peer("smtp", :ok)
+    wait(1h)
+    expect paragraphs(letter_to("ann", since)) == [highway_closed, new_route]
+    expect subject_to("ann", since) == about_a_walk
   })
 }
 
