@@ -242,6 +242,17 @@ test "a cancelled removal leaves nothing behind for the form's own look" with te
   })
 }
 
+test "a removal that's confirmed doesn't warn of what was typed in the stretch's form"
+    with test_tabs {
+  play(() => {
+    tab = fill_in(town.build(), :remove_stretch)
+    tab.type("Length in meters", "700")
+    send(tab, :remove_stretch)
+    tab.click("Confirm the change")
+    expect tab.address() == "/roads" and not doubts_a_save(tab)
+  })
+}
+
 test "a confirmation doesn't add a second year, or remove a stretch that has since been edited"
     with test_tabs {
   play(() => {

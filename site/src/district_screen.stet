@@ -16,7 +16,7 @@ import ../../src/school_year { NextYear }
 import ../../src/schools { ListedSchool, SchoolDetails }
 import ./corner_picker { CornerField }
 import ./layout { Shell }
-import ./looking_first
+import ./looking_first { Form, submit, submit_for_button }
 import ./parts { Field }
 
 view DistrictScreen() at "/district" in Shell {
@@ -56,29 +56,17 @@ view DistrictScreen() at "/district" in Shell {
   }
 }
 
-fn save_limits(change: Edit<Limits>, shown: Text?) -> Bool {
-  proposal = Proposal.set_limits(form_state.typed(change))
-  await looking_first.submit(
-    "limits-form",
-    proposal,
-    () => await Server.schools.set_limits(change, shown),
-  )
-}
-
 view LimitsForm(saved: Limits) {
   var draft = Draft.of(saved)
 
-  <form
-    id="limits-form"
-    class="card"
-    edits={edit @draft}
-    key={1}
-    on.submit={
-      if await save_limits(form) {
-        toasts.show("The new limits now apply to every pupil.", kind: :success)
-      }
+  fn save(change: Edit<Limits>, shown: Text?) {
+    proposal = Proposal.set_limits(form_state.typed(change))
+    if await submit(proposal, () => await Server.schools.set_limits(change, shown)) {
+      toasts.show("The new limits now apply to every pupil.", kind: :success)
     }
-  >
+  }
+
+  <form id={Form.limits.id} class="card" edits={edit @draft} key={1} on.submit={await save(form)}>
     <h2>"Limits on walking"</h2>
     <p class="muted">"A child whose shortest safe walk is longer than this gets the bus."</p>
     <Field
@@ -117,13 +105,15 @@ view PeriodForm(saved: NoticeDays) {
   </form>
 }
 
-fn start_year(seen: Seen<Moment?>) -> Bool {
-  await looking_first.save(:start_year, shown => await Server.school_year.start(seen, shown))
-}
-
 view NewYear(next: NextYear) {
   live decision = calls.deciding_on(next.last_started)
   live effect = "{next.gain_rides.with_noun("pupil", "pupils")} would gain a ride, and {next.lose_rides} would lose one."
+
+  fn start(seen: Seen<Moment?>) {
+    if await submit_for_button(:start_year, shown => await Server.school_year.start(seen, shown)) {
+      toasts.show("Every pupil is a year older.", kind: :success)
+    }
+  }
 
   <div class="card stack">
     <h2>"A new school year"</h2>
@@ -144,9 +134,7 @@ view NewYear(next: NextYear) {
             detail: "{@effect} This can't be undone.",
             accept: "Add a year",
           ) {
-            if await start_year(@decision.seen) {
-              toasts.show("Every pupil is a year older.", kind: :success)
-            }
+            await start(@decision.seen)
           }
         }
       >
@@ -181,33 +169,28 @@ view SchoolRow(school: ListedSchool, corners: List<MapCorner>) {
   </li>
 }
 
-fn save_school(id: Int, change: Edit<SchoolDetails>, shown: Text?) -> Bool {
-  proposal = Proposal.edit_school(id, form_state.typed(change))
-  await looking_first.submit(
-    "school-form",
-    proposal,
-    () => await Server.schools.update(id, change, shown),
-  )
-}
-
 // This adds a school if it isn't given one.
 view SchoolDialog(school: ListedSchool?, corners: List<MapCorner>, on.close) {
   var draft = Draft.of(school?.details)
   live title = if school is none { "Add a school" } else { "Edit this school" }
 
+  fn save(id: Int, change: Edit<SchoolDetails>, shown: Text?) {
+    proposal = Proposal.edit_school(id, form_state.typed(change))
+    if await submit(proposal, () => await Server.schools.update(id, change, shown)) { on.close() }
+  }
+
   <dialog.Dialog aria-label={@title} on.close={on.close()}>
     <form
-      id="school-form"
+      id={Form.school.id}
       edits={edit @draft}
       key={school?.id}
       on.submit={
         if school is some(saved) {
-          if not await save_school(saved.id, form) { return }
+          await save(saved.id, form)
         } else {
           _ = await Server.schools.add(form)
+          on.close()
         }
-
-        on.close()
       }
     >
       <h2>{@title}</h2>

@@ -1,4 +1,8 @@
 // Showing an officer who a change would give a ride or take one from, before it's saved.
+//
+// Every change goes by `submit`, which sends it once. If the server asks for a look first, that
+// opens, and nothing is saved. Confirming it leads to one more `submit`, with the fingerprint of
+// what was shown.
 import calls { CallError }
 import fields
 import locale
@@ -11,68 +15,57 @@ import ../../src/proposals { Proposal }
 import ./parts { OutcomeCell }
 import ./wording
 
-// `form_id` names the form whose change it is, unless a button made it.
-data Question { proposal: Proposal, preview: Preview, has_changed: Bool, form_id: HtmlName? }
+data Look { proposal: Proposal, preview: Preview, has_changed: Bool, is_confirmed: Bool = false }
 
-var question: Question? = none
-var questions_asked = 0
-var answer: Bool? = none
+var look: Look? = none
 
-// For a button. `send` makes the change, with the fingerprint of what was shown. The server says
-// whether that needs a look, so most changes go straight through. Returns whether it was saved.
-pub fn save(proposal: Proposal, send: fn(Text?) fails CallError) -> Bool {
-  var shown: Text? = none, has_changed = false
-  while not await is_accepted(() => await send(shown)) {
-    preview = await Server.proposals.preview(proposal)
-    if not await ask(Question { proposal, preview, has_changed, form_id: none }) { return false }
-    (shown, has_changed) = (preview.fingerprint, true)
-  }
-
-  true
-}
-
-// For a form. Once a press has met a refusal, the page takes what was typed for unsaved, even if
-// that press goes on to save it. So this doesn't wait for the look, whose button submits the form
-// afresh, with the fingerprint as its field `shown`.
-pub fn submit(form_id: HtmlName, proposal: Proposal, send: fn() fails CallError) -> Bool {
-  has_changed = @question is not none  // A look is still up as its button submits.
-  if await is_accepted(send) { return true }
-  preview = await Server.proposals.preview(proposal)
-  show(Question { proposal, preview, has_changed, form_id })
-  false
-}
-
-action show(asked: Question) {
-  overlap if running
-
-  _ = await ask(asked)
-}
-
-// A button that's removed during its click submits nothing.
-action confirm() {
-  skip if running
-
-  await sleep(0s)
-  @answer = true
-}
-
-fn is_accepted(send: fn() fails CallError) -> Bool {
+// `send` makes the change, and most go straight through. Returns whether it was saved.
+//
+// This doesn't wait for the look, since the page takes what was typed for unsaved once a press has
+// met a refusal. Instead the look submits the form afresh, with the fingerprint as a field `shown`.
+pub fn submit(proposal: Proposal, send: fn() fails CallError) -> Bool {
+  is_confirmation = @look is not none
+  @look = none
   await send() catch refusal {
-    if refusal.code == look_first { return false }
-    fail refusal
+    if refusal.code != look_first { fail refusal }
+    preview = await Server.proposals.preview(proposal)
+    @look = Look { proposal, preview, has_changed: is_confirmation }
+    return false
   }
 
   true
 }
 
-// A newer question cancels this one, so that one press never confirms two changes.
-fn ask(asked: Question) -> Bool {
-  number = @questions_asked + 1
-  (@question, @questions_asked, @answer) = (asked, number, none)
-  await until @answer is not none or @questions_asked != number
-  if @questions_asked != number { return false }
-  @question = none
-  @answer == true
+// A plain button has no form for the look to submit, so this does it for each confirmation.
+pub fn submit_for_button(proposal: Proposal, send: fn(Text?) fails CallError) -> Bool {
+  var shown: Text? = none
+  while not await submit(proposal, () => await send(shown)) {
+    await until @look?.proposal != proposal or @look?.is_confirmed == true
+    if @look?.proposal != proposal { return false }  // It was cancelled, or another took its place.
+    shown = @look?.preview.fingerprint
+  }
+
+  true
+}
+
+// Each form that calls `submit` is drawn with its id from here.
+pub table Form | id: HtmlName {
+  new_stretch  | "new-stretch-form"
+  stretch      | "stretch-form"
+  limits       | "limits-form"
+  school       | "school-form"
+  pupil        | "pupil-form"
+  paste        | "paste-form"
+}
+
+table form_for(proposal: Proposal) -> Form? {
+  :add_stretch(_)                   => :new_stretch
+  :edit_stretch(_, _)               => :stretch
+  :set_limits(_)                    => :limits
+  :edit_school(_, _)                => :school
+  :edit_pupil(_, _)                 => :pupil
+  :paste(_)                         => :paste
+  :remove_stretch(_) or :start_year => none
 }
 
 table title(proposal: Proposal) -> Str {
@@ -91,19 +84,19 @@ pub view LookDialog() {
   task cancel_on_leaving {
     restart on router.segments()
 
-    @answer = false
+    @look = none
   }
 
-  if @question is some(asked) {
-    <dialog.AlertDialog class="look" aria-label="Who this affects" on.close={@answer = false}>
-      <Look asked={asked}/>
+  if @look is some(asked) {
+    <dialog.AlertDialog class="look" aria-label="Who this affects" on.close={@look = none}>
+      <LookContents asked={asked}/>
     </dialog.AlertDialog>
   }
 }
 
 // This keeps the table out of every parent's first download. The buttons come with it, so nobody
 // can confirm before the list is drawn.
-lazy view Look(asked: Question) {
+lazy view LookContents(asked: Look) {
   <div class="stack">
     <h2>{title(asked.proposal)}</h2>
     if asked.has_changed {
@@ -112,18 +105,37 @@ lazy view Look(asked: Question) {
     <Summary effects={asked.preview.effects}/>
     <AffectedTable pupils={asked.preview.effects.pupils}/>
     <footer>
-      <button type="button" on.click={@answer = false}>"Cancel the change"</button>
-      <button
-        class="primary"
-        form={asked.form_id}
-        name="shown"
-        value={asked.preview.fingerprint else ""}
-        on.click={confirm()}
-      >
-        "Confirm the change"
-      </button>
+      <button type="button" on.click={@look = none}>"Cancel the change"</button>
+      <ConfirmButton asked={asked}/>
     </footer>
   </div>
+}
+
+view ConfirmButton(asked: Look) {
+  if form_for(asked.proposal) is some(form) {
+    <button
+      class="primary"
+      form={form.id}
+      name="shown"
+      value={asked.preview.fingerprint else ""}
+      on.click={close_after_click()}
+    >
+      "Confirm the change"
+    </button>
+  } else {
+    <button class="primary" on.click={if edit @look is some(it) { it.is_confirmed = true }}>
+      "Confirm the change"
+    </button>
+  }
+}
+
+// The form may stop short of `submit`, as it does to show another officer's edit. This waits, since
+// a button that's removed during its click submits nothing.
+action close_after_click() {
+  skip if running
+
+  await sleep(0s)
+  @look = none
 }
 
 view Summary(effects: Effects) {

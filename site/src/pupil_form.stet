@@ -9,7 +9,7 @@ import ../../src/proposals { Proposal }
 import ../../src/pupils { PupilDetails }
 import ../../src/road_map { RoadMap }
 import ./corner_picker { CornerField }
-import ./looking_first
+import ./looking_first { Form, submit }
 import ./parts { Field }
 
 // This adds a pupil if it isn't given one.
@@ -27,32 +27,29 @@ pub view PupilDialog(id: Text?, saved: PupilDetails?, on.close) {
   }
 }
 
-fn save_pupil(id: Text, change: Edit<PupilDetails>, shown: Text?) -> Bool {
-  proposal = Proposal.edit_pupil(id, form_state.typed(change))
-  await looking_first.submit(
-    "pupil-form",
-    proposal,
-    () => await Server.pupils.update(id, change, shown),
-  )
-}
-
 view PupilForm(id: Text?, saved: PupilDetails?, roads: RoadMap, on.close) {
   var draft = Draft.of(saved)
 
+  fn save(pupil_id: Text, change: Edit<PupilDetails>, shown: Text?) {
+    proposal = Proposal.edit_pupil(pupil_id, form_state.typed(change))
+    if await submit(proposal, () => await Server.pupils.update(pupil_id, change, shown)) {
+      on.close()
+    }
+  }
+
   <form
-    id="pupil-form"
+    id={Form.pupil.id}
     edits={edit @draft}
     key={id}
     on.submit={
       if id is some(pupil_id) {
-        if not await save_pupil(pupil_id, form) { return }
+        await save(pupil_id, form)
       } else {
         _ = await Server.pupils.add(form)
         form.reset()
         toasts.show("The pupil is on the register.", kind: :success)
+        on.close()
       }
-
-      on.close()
     }
   >
     <h2>

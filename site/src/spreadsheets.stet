@@ -4,12 +4,12 @@ import widgets/dialog
 import widgets/toasts
 import ../../src/pasting { Tally }
 import ../../src/results { PupilResult }
-import ./looking_first
+import ./looking_first { Form, submit }
 import ./parts { gets_bus }
 import ./wording
 
 fn save_rows(pasted: Text, shown: Text?) -> Bool {
-  await looking_first.submit("paste-form", :paste(pasted), () => {
+  await submit(:paste(pasted), () => {
     tally = await Server.pasting.save(pasted, shown)
     toasts.show(summary(tally), kind: :success)
   })
@@ -23,7 +23,7 @@ fn summary(tally: Tally) -> Text {
 pub view PasteDialog(on.close) {
   <dialog.Dialog aria-label="Paste pupils" on.close={on.close()}>
     <form
-      id="paste-form"
+      id={Form.paste.id}
       on.submit={
         if not await save_rows(form) { return }
         form.reset()

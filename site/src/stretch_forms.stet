@@ -1,5 +1,5 @@
 // The office's forms for a stretch.
-import calls { Edit, Seen }
+import calls { Edit }
 import editing { Draft }
 import form_state
 import router
@@ -11,40 +11,24 @@ import ../../src/road_map { MapCorner, MapStretch }
 import ../../src/splitting
 import ../../src/stretches { NewStretch, StretchDetails }
 import ./corner_picker { CornerPicker }
-import ./looking_first
+import ./looking_first { Form, submit, submit_for_button }
 import ./parts { Field }
 import ./wording
 
-fn add_stretch(added: NewStretch, shown: Text?) -> Bool {
-  await looking_first.submit("new-stretch-form", :add_stretch(added), () => {
-    _ = await Server.stretches.add(added.road, added.from, added.to, added.meters, shown)
-  })
-}
-
-fn save_stretch(id: Int, change: Edit<StretchDetails>, shown: Text?) -> Bool {
-  proposal = Proposal.edit_stretch(id, form_state.typed(change))
-  await looking_first.submit(
-    "stretch-form",
-    proposal,
-    () => await Server.stretches.update(id, change, shown),
-  )
-}
-
-fn remove_stretch(id: Int, seen: Seen<StretchDetails>) -> Bool {
-  await looking_first.save(
-    :remove_stretch(id),
-    shown => await Server.stretches.remove(id, seen, shown),
-  )
-}
-
 // This stays open after a save, since roads are listed many at a time.
 pub view NewStretchDialog(corners: List<MapCorner>, on.close) {
+  fn add(added: NewStretch, shown: Text?) -> Bool {
+    await submit(:add_stretch(added), () => {
+      _ = await Server.stretches.add(added.road, added.from, added.to, added.meters, shown)
+    })
+  }
+
   <dialog.Dialog aria-label="Add a stretch" on.close={on.close()}>
     // allow(unchecked-edit): This only adds, and its fields start blank.
     <form
-      id="new-stretch-form"
+      id={Form.new_stretch.id}
       on.submit={
-        if not await add_stretch(form) { return }
+        if not await add(form) { return }
         form.reset()
         toasts.show("The stretch is on the map.", kind: :success)
         Window.focus("new-road")
@@ -118,6 +102,11 @@ view StretchEditor(id: Int, saved: StretchDetails, on.close) {
   var draft = Draft.of(saved)
   live decision = calls.deciding_on(saved)
 
+  fn save(change: Edit<StretchDetails>, shown: Text?) {
+    proposal = Proposal.edit_stretch(id, form_state.typed(change))
+    if await submit(proposal, () => await Server.stretches.update(id, change, shown)) { on.close() }
+  }
+
   action remove() {
     skip if running
 
@@ -128,16 +117,16 @@ view StretchEditor(id: Int, saved: StretchDetails, on.close) {
       accept: "Remove it",
       is_destructive: true,
     ) {
-      if await remove_stretch(id, @decision.seen) { router.push("/roads") }
+      seen = @decision.seen
+      is_removed = await submit_for_button(:remove_stretch(id), shown => {
+        await Server.stretches.remove(id, seen, shown)
+      })
+
+      if is_removed { router.push("/roads") }
     }
   }
 
-  <form
-    id="stretch-form"
-    edits={edit @draft}
-    key={id}
-    on.submit={if await save_stretch(id, form) { on.close() }}
-  >
+  <form id={Form.stretch.id} edits={edit @draft} key={id} on.submit={await save(form)}>
     <h2>"Edit this stretch"</h2>
     <Field label="Road" value={edit @draft.road} required/>
     <Field label="Length in meters" value={edit @draft.meters} inputmode="numeric" required/>
