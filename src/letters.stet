@@ -8,11 +8,11 @@ import server/jobs
 import server/mail
 import server/rules
 import ./access { has_address }
+import ./letter_wording
 import ./mail_settings
 import ./news
 import ./news { Concern, Item, News }
 import ./notices
-import ./road_map
 import ./rows { Stretch }
 import ./shifts { Shift }
 import ./state { database, State }
@@ -40,16 +40,14 @@ Letters is jobs.Queue {
 
 // Call this in the change that makes a ruling, once its notices have been given.
 pub fn announce_ruling(db: State, edit tx: Tx, changed: [Shift], ruled: Stretch) {
-  verdict = ruled.walkers.as_ruling().lower_ascii()
-  opening = "The committee has ruled {road_map.name_of(db, ruled)}, {verdict}."
+  opening = letter_wording.opening_for_ruling(db, ruled)
   post_all(db, edit tx, "A ruling on a walk to school", opening, news.of_ruling(db, changed, ruled))
 }
 
 const about_a_ride = "A change to a ride to school"
 
 // Likewise for a change by the office.
-pub fn announce_change(db: State, edit tx: Tx, done: Str, due: News) {
-  opening = "The transportation office has {done}."
+pub fn announce_change(db: State, edit tx: Tx, opening: Str, due: News) {
   post_all(db, edit tx, about_a_ride, opening, due)
 }
 

@@ -52,8 +52,31 @@ pub fn of_ruling(db: State, changed: [Shift], ruled: Stretch) -> News {
   found
 }
 
+// A pupil whose notice has been given afresh, since `parents` aren't the addresses that it went to.
+pub data Readdressed { id: Text, parents: List<Text> }
+
+// After an office change, a new route is only worth a letter if the old one can't be walked.
+pub fn of_change(shifted: [Shift], readdressed: Readdressed?) -> News {
+  claim every address: Text {
+    every item: Item {
+      hears(result, address, item)
+        == (is_due(shifted.filter(it => it.changes_ride() or it.is_cut_off), address, item)
+          or (readdressed is some(child)
+            and child.parents.has(address)
+            and item == Item { concern: :fresh_notice, pupil: child.id }))
+    }
+  }
+
+  var found = of_children(shifted.filter(it => it.changes_ride() or it.is_cut_off))
+  if readdressed is some(Readdressed { id, parents }) {
+    tell(edit found, parents, Item { concern: :fresh_notice, pupil: id })
+  }
+
+  found
+}
+
 // Both parents hear of each child's news.
-pub fn of_children(changed: [Shift]) -> News {
+fn of_children(changed: [Shift]) -> News {
   claim every address: Text {
     every item: Item {
       hears(result, address, item) == is_due(changed, address, item)
@@ -62,19 +85,6 @@ pub fn of_children(changed: [Shift]) -> News {
 
   var found: News = Map()
   for shift in changed { tell(edit found, shift.pupil.parents, item_for(shift)) }
-  found
-}
-
-pub fn of_fresh_notice(id: Str, parents: [Text]) -> News {
-  claim every address: Text {
-    every item: Item {
-      hears(result, address, item)
-        == (parents.has(address) and item == Item { concern: :fresh_notice, pupil: id })
-    }
-  }
-
-  var found: News = Map()
-  tell(edit found, parents, Item { concern: :fresh_notice, pupil: id })
   found
 }
 

@@ -1,17 +1,19 @@
-// What goes with a change by the office that could give a ride or take one away: a look at who it
-// affects, notice, and letters.
+// Saving a change by the office that could give a ride or take one away, with all that goes with
+// it: a look at who it affects, notice, and letters. proposals.stet lists those changes.
 import calls
 import codec
 import json { Json }
 import sha256
 import time { Date }
-import server/backend { Tx, User }
+import server/backend { ServerZone, Tx, User }
 import ../share/looking { look_first }
 import ../share/outcomes { Outcome }
 import ./access { is_staff, registered }
+import ./letter_wording
 import ./letters
-import ./news
-import ./notices
+import ./news { Readdressed }
+import ./notices { day_of }
+import ./proposals { Proposal }
 import ./results { is_due_to, qualifies }
 import ./shifts { Shift }
 import ./state { State }
@@ -58,10 +60,36 @@ pub spec fn was_shown(before: State, after: State, today: Date, shown: Text?) ->
   }
 }
 
+// Whether the change was to this pupil's record, and gave them other addresses during a notice.
+spec fn is_owed_fresh_notice(before: State, after: State, made: Proposal, id: Str) -> Bool {
+  made is :edit_pupil(edited, _)
+    and edited == id
+    and before.notices.has(id)
+    and after.notices.has(id)
+    and has_new_address(before, after, id)
+}
+
+pub spec fn has_new_address(before: State, after: State, id: Str) -> Bool {
+  (registered(before, id), registered(after, id)) is (some(was), some(now))
+    and any address: Text { was.parents.has(address) != now.parents.has(address) }
+}
+
 // ## Looking first
 
-// Picks out those who start or stop qualifying.
-pub fn affected(before: State, after: State, shifted: [Shift]) -> List<Shift> {
+// `affected` has those of `shifted` who start or stop qualifying, and `preview` shows them.
+pub data Comparison { shifted: List<Shift>, affected: List<Shift>, preview: Preview }
+
+// Both a preview and a save go by this, so the officer is shown just what will be checked.
+pub fn compare(before: State, after: State, user: User, today: Date) -> Comparison {
+  claim succeeds == is_staff(user)
+  claim if succeeds { describes(result.preview.effects, before, after, today) }
+
+  shifted = shifts.between(before, after, user)
+  affected = affected_among(before, after, shifted)
+  Comparison { shifted, affected, preview: preview_of(before, affected, today) }
+}
+
+fn affected_among(before: State, after: State, shifted: [Shift]) -> List<Shift> {
   proved require shifts.is_whole_list(before, after, shifted)
   claim every it in result {
     shifts.is_true(before, after, it) and (it.stops() or it.starts())
@@ -74,7 +102,7 @@ pub fn affected(before: State, after: State, shifted: [Shift]) -> List<Shift> {
   shifted.filter(it => it.changes_ride())
 }
 
-pub fn preview_of(before: State, changed: [Shift], today: Date) -> Preview {
+fn preview_of(before: State, changed: [Shift], today: Date) -> Preview {
   claim result.fingerprint == fingerprint_of(result.effects)
 
   pupils = changed.map(it => Affected {
@@ -103,23 +131,43 @@ pub fn fingerprint_of(effects: Effects) -> Text? {
 
 // ## Saving
 
-// Call this once the records are edited, with the district as it was `before`. `shown` is the
-// fingerprint of the preview that the officer confirmed, if any. `done` is for the letters, and
-// follows the words "The transportation office has".
+// Applies the change, and settles it. `shown` is the fingerprint of the preview that the officer
+// confirmed, if any.
+pub fn make(
+  edit db: State,
+  edit tx: Tx,
+  user: User,
+  zone: ServerZone,
+  proposal: Proposal,
+  shown: Text?,
+) {
+  before = copy db
+  proposals.apply(edit db, user, proposal)
+  settle(before, edit db, edit tx, user, zone, proposal, shown)
+}
+
+// Call this once `made` has been applied to the district as it was `before`. Only a paste doesn't
+// come by `make`, since it also adds pupils and counts them.
 pub fn settle(
   before: State,
   edit db: State,
   edit tx: Tx,
   user: User,
-  today: Date,
+  zone: ServerZone,
+  made: Proposal,
   shown: Text?,
-  done: Str,
 ) {
   proved require identical(db.notices, before.notices) and db.notice_days == before.notice_days
   claim db.differs_only_in_notices(old db)
-  claim if succeeds { was_shown(before, db, today, shown) }
+  claim if succeeds { was_shown(before, db, day_of(tx.now, zone), shown) }
   claim if succeeds {
-    every id: Text { notices.follows_qualifying(before, db, id, tx.now, today) }
+    every id: Text {
+      if is_owed_fresh_notice(before, db, made, id) {
+        notices.is_fresh(before, db, id, tx.now, day_of(tx.now, zone))
+      } else {
+        notices.follows_qualifying(before, db, id, tx.now, day_of(tx.now, zone))
+      }
+    }
   }
 
   // The harm: a ride is given or taken without a look. And no other change needs one.
@@ -127,11 +175,9 @@ pub fn settle(
     succeeds == (is_staff(user) and every id: Text { not is_affected(before, db, id) })
   }
 
-  shifted = shifts.between(before, db, user)
-  changed = affected(before, db, shifted)
-  due = preview_of(before, changed, today)
-  prove describes(due.effects, before, db, today)
-  if shown != due.fingerprint {
+  today = day_of(tx.now, zone)
+  Comparison { shifted, affected, preview } = compare(before, db, user, today)
+  if shown != preview.fingerprint {
     fail calls.invalid(
       if shown is none {
         "This would give a ride or take one away. Look at who it affects first."
@@ -141,10 +187,29 @@ pub fn settle(
     ).with_code(look_first)
   }
 
-  notices.follow(edit db, edit tx, changed, today)
-  prove describes(due.effects, before, db, today)
+  notices.follow(edit db, edit tx, affected, today)
+  readdressed = readdressed_on_notice(before, db, user, made)
+  if readdressed is some(Readdressed { id, parents }) {
+    notices.give(edit db, id, parents, tx.new_id(), tx.now, today)
+  }
 
-  // A new route is only worth a letter if the old one can't be walked.
-  mailed = shifted.filter(it => it.changes_ride() or it.is_cut_off)
-  letters.announce_change(db, edit tx, done, news.of_children(mailed))
+  prove describes(preview.effects, before, db, today)
+  opening = letter_wording.opening_for_change(before, db, made)
+  letters.announce_change(db, edit tx, opening, news.of_change(shifted, readdressed))
+}
+
+// Whoever was told of this pupil's notice may not be their family now. Only an edit of one record
+// can change an address, so the other notices aren't gone through.
+fn readdressed_on_notice(before: State, after: State, user: User, made: Proposal) -> Readdressed? {
+  :edit_pupil(id, _) = made else return none
+  if not (before.notices.has(id) and after.notices.has(id)) { return none }
+  (was, now) = (
+    access.pupil(before, user, id).parents,
+    access.pupil(after, user, id).parents,
+  ) catch _ {
+    panic("a notice is for a pupil on the register, whom staff can read")
+  }
+
+  if was.all(it => now.has(it)) and now.all(it => was.has(it)) { return none }
+  Readdressed { id, parents: now }
 }

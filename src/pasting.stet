@@ -9,7 +9,7 @@ import ../share/measures { Age, Name }
 import ./access
 import ./access { registered }
 import ./notices { day_of }
-import ./office_changes { settle, was_shown }
+import ./office_changes { was_shown }
 import ./pupils { Places, PupilDetails }
 import ./rows { Pupil }
 import ./spelling
@@ -110,9 +110,7 @@ export mutation save(
 
   updated = update_listed(edit db, rows)
   added = add_new(edit db, edit tx, rows)
-
-  // A family's letter doesn't say that anyone else's record has changed.
-  settle(before, edit db, edit tx, user, day_of(tx.now, zone), shown, "changed a pupil's record")
+  office_changes.settle(before, edit db, edit tx, user, zone, :paste(pasted), shown)
   prove every _, row in rows { is_on_register(db, row.given) }
   prove every row: Pupil {
     if is_row(before, pasted, row) { is_on_register(db, row) }

@@ -1,4 +1,5 @@
-// Trying an office change on a copy of the district, to show who it would affect.
+// The office's changes that could give a ride or take one away. The same code applies one whether
+// it's being tried, to show who it would affect, or saved by office_changes.stet.
 import server/backend { Now, ServerZone, User }
 import ../share/limits { Limits }
 import ./access
@@ -8,11 +9,9 @@ import ./pasting
 import ./pupils { PupilDetails }
 import ./school_year
 import ./schools { SchoolDetails }
-import ./shifts
 import ./state { State }
 import ./stretches { NewStretch, StretchDetails }
 
-// Every change that could make a listed pupil start or stop qualifying.
 pub type Proposal =
   | add_stretch(NewStretch)
   | edit_stretch(Int, StretchDetails)
@@ -22,6 +21,20 @@ pub type Proposal =
   | edit_pupil(Text, PupilDetails)
   | paste(Text)
   | start_year
+
+// Only edits the records, as do the functions that it calls. None looks, gives notice or mails.
+pub fn apply(edit db: State, user: User, proposal: Proposal) {
+  match proposal {
+    :add_stretch(added) => stretches.insert(edit db, added)
+    :edit_stretch(id, details) => stretches.put(edit db, id, details)
+    :remove_stretch(id) => stretches.delete(edit db, id)
+    :set_limits(limits) => db.limits = limits
+    :edit_school(id, details) => schools.put(edit db, id, details)
+    :edit_pupil(id, details) => pupils.put(edit db, id, details)
+    :paste(pasted) => _ = pasting.update_listed(edit db, pasting.match_rows(db, user, pasted))
+    :start_year => school_year.age_everyone(edit db, user)
+  }
+}
 
 // allow(mass-assignment): Nothing here is saved.
 export query preview(
@@ -39,17 +52,6 @@ export query preview(
   var after = copy db
 
   // allow(lost-edit): This is a dry run.
-  match proposal {
-    :add_stretch(added) => _ = stretches.insert(edit after, added)
-    :edit_stretch(id, details) => stretches.save(edit after, id, details)
-    :remove_stretch(id) => stretches.delete(edit after, id)
-    :set_limits(limits) => after.limits = limits
-    :edit_school(id, details) => schools.save(edit after, id, details)
-    :edit_pupil(id, details) => pupils.save(edit after, id, details)
-    :paste(pasted) => _ = pasting.update_listed(edit after, pasting.match_rows(db, user, pasted))
-    :start_year => school_year.age_everyone(edit after, user)
-  }
-
-  changed = office_changes.affected(db, after, shifts.between(db, after, user))
-  office_changes.preview_of(db, changed, day_of(now, zone))
+  apply(edit after, user, proposal)
+  office_changes.compare(db, after, user, day_of(now, zone)).preview
 }

@@ -6,10 +6,8 @@ import server/private_rows { Private }
 import ../share/measures { Age, Name }
 import ./access
 import ./corners
-import ./letters
-import ./news
 import ./notices { day_of }
-import ./office_changes { settle, was_shown }
+import ./office_changes { has_new_address, was_shown }
 import ./spelling
 import ./road_map
 import ./rows { Pupil }
@@ -58,30 +56,12 @@ export mutation update(
   }
 
   access.permit(user, :keep_records)
-  was = access.pupil(db, user, id)
-  (before, today, done) = (copy db, day_of(tx.now, zone), "changed a pupil's record")
-  save(edit db, id, change.over(details_of(before, was)))
-  pupil = access.pupil(db, user, id)
-  settle(before, edit db, edit tx, user, today, shown, done)
-
-  // Whoever was told may not be the family now.
-  stays_on_notice = before.notices.has(id) and db.notices.has(id)
-  has_same_parents =
-    was.parents.all(it => pupil.parents.has(it)) and pupil.parents.all(it => was.parents.has(it))
-  if stays_on_notice and not has_same_parents {
-    notices.give(edit db, id, pupil.parents, tx.new_id(), tx.now, today)
-    letters.announce_change(db, edit tx, done, news.of_fresh_notice(id, pupil.parents))
-  }
-
-  details_of(db, pupil)
+  edited = change.over(details_of(db, access.pupil(db, user, id)))
+  office_changes.make(edit db, edit tx, user, zone, :edit_pupil(id, edited), shown)
+  details_of(db, access.pupil(db, user, id))
 }
 
-spec fn has_new_address(before: State, after: State, id: Str) -> Bool {
-  (access.registered(before, id), access.registered(after, id)) is (some(was), some(now))
-    and any address: Text { was.parents.has(address) != now.parents.has(address) }
-}
-
-pub fn save(edit db: State, id: Str, details: PupilDetails) {
+pub fn put(edit db: State, id: Str, details: PupilDetails) {
   pupil = Places(db).pupil_from(details)
   db.pupils.put(id, Private(id, pupil))
 }

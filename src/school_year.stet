@@ -6,7 +6,7 @@ import ../share/measures { Age, oldest_age }
 import ../share/stakes
 import ./access
 import ./notices { day_of }
-import ./office_changes { settle, was_shown }
+import ./office_changes { was_shown }
 import ./results
 import ./rides
 import ./rides { Trip }
@@ -33,10 +33,8 @@ export mutation start(
 
   access.permit(user, :keep_records)
   seen.check_unchanged(db.year_started)
-  before = copy db
-  age_everyone(edit db, user)
+  office_changes.make(edit db, edit tx, user, zone, :start_year, shown)
   db.year_started = tx.now
-  settle(before, edit db, edit tx, user, day_of(tx.now, zone), shown, "started a new school year")
 }
 
 pub fn age_everyone(edit db: State, user: User) {

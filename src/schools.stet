@@ -6,7 +6,7 @@ import ../share/measures { Name }
 import ./access
 import ./corners
 import ./notices { day_of }
-import ./office_changes { settle, was_shown }
+import ./office_changes { was_shown }
 import ./spelling
 import ./road_map
 import ./rows { School }
@@ -26,17 +26,8 @@ export mutation set_limits(
   claim if succeeds { was_shown(old db, db, day_of(tx.now, zone), shown) }
 
   access.permit(user, :keep_records)
-  before = copy db
-  db.limits = change.over(db.limits)
-  settle(
-    before,
-    edit db,
-    edit tx,
-    user,
-    day_of(tx.now, zone),
-    shown,
-    "changed the limits on walking",
-  )
+  limits = change.over(db.limits)
+  office_changes.make(edit db, edit tx, user, zone, :set_limits(limits), shown)
   db.limits
 }
 
@@ -52,7 +43,7 @@ export mutation add(user: User, edit db: State, school: SchoolDetails) -> Int {
   access.permit(user, :keep_records)
   id = db.new_number()
   if db.schools.has(id) { panic("a new number isn't in use") }
-  save(edit db, id, school)
+  put(edit db, id, school)
   id
 }
 
@@ -68,9 +59,8 @@ export mutation update(
   claim if succeeds { was_shown(old db, db, day_of(tx.now, zone), shown) }
 
   access.permit(user, :keep_records)
-  (before, school) = (copy db, change.over(details_of(db, id)))
-  save(edit db, id, school)
-  settle(before, edit db, edit tx, user, day_of(tx.now, zone), shown, "moved {school.name}")
+  school = change.over(details_of(db, id))
+  office_changes.make(edit db, edit tx, user, zone, :edit_school(id, school), shown)
   details_of(db, id)
 }
 
@@ -90,7 +80,7 @@ fn details_of(db: State, id: Int) -> SchoolDetails {
   SchoolDetails { name: school.name, corner: road_map.corner(db, school.corner).name }
 }
 
-pub fn save(edit db: State, id: Int, school: SchoolDetails) {
+pub fn put(edit db: State, id: Int, school: SchoolDetails) {
   if ids_by_name(db).get(spelling.key(school.name)) is some(other) and other != id {
     fail calls.invalid("Another school has that name.", field: "name")
   }

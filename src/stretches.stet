@@ -5,7 +5,7 @@ import ../share/measures { Meters, Name, youngest_age }
 import ./access
 import ./corners
 import ./notices { day_of }
-import ./office_changes { settle, was_shown }
+import ./office_changes { was_shown }
 import ./road_map
 import ./rows
 import ./rows { Stretch }
@@ -32,14 +32,12 @@ export mutation add(
   claim if succeeds { was_shown(old db, db, day_of(tx.now, zone), shown) }
 
   access.permit(user, :keep_records)
-  before = copy db
-  id = insert(edit db, NewStretch { road, from, to, meters })
-  done = "added a stretch: {road_map.name_of(db, find(db, id))}"
-  settle(before, edit db, edit tx, user, day_of(tx.now, zone), shown, done)
-  id
+  added = NewStretch { road, from, to, meters }
+  office_changes.make(edit db, edit tx, user, zone, :add_stretch(added), shown)
+  find_added(db, added).id
 }
 
-pub fn insert(edit db: State, added: NewStretch) -> Int {
+pub fn insert(edit db: State, added: NewStretch) {
   NewStretch { road, from, to, meters } = added
   corners.check_exists(db, from, "from")
   corners.check_exists(db, to, "to")
@@ -70,7 +68,12 @@ pub fn insert(edit db: State, added: NewStretch) -> Int {
 
   id = db.new_number()
   db.stretches.insert(id, Stretch { id, road, from, to, meters })
-  id
+}
+
+pub fn find_added(db: State, added: NewStretch) -> Stretch {
+  (_, stretch) = db.stretches.find(it => it.ends, rows.ends(added.from, added.to))
+    else panic("it has just been added")
+  stretch
 }
 
 // Finds an unsafe stretch of this road whose ends would also be joined by a new one from `start` to
@@ -109,25 +112,14 @@ export mutation update(
   claim if succeeds { was_shown(old db, db, day_of(tx.now, zone), shown) }
 
   access.permit(user, :keep_records)
-  (before, was) = (copy db, details_of(find(db, id)))
-  now = change.over(was)
-  save(edit db, id, now)
-  kind = kind_of_edit(was.is_closed, now.is_closed)
-  done = "{kind} a stretch: {road_map.name_of(db, find(db, id))}"
-  settle(before, edit db, edit tx, user, day_of(tx.now, zone), shown, done)
+  now = change.over(details_of(find(db, id)))
+  office_changes.make(edit db, edit tx, user, zone, :edit_stretch(id, now), shown)
   now
 }
 
-pub fn save(edit db: State, id: Int, details: StretchDetails) {
+pub fn put(edit db: State, id: Int, details: StretchDetails) {
   StretchDetails { road, meters, is_closed } = details
   db.stretches.put(id, Stretch { ..find(db, id), road, meters, is_closed })
-}
-
-// A new name changes nobody's ride, so it's never mailed.
-table kind_of_edit(was_closed: Bool, is_closed: Bool) -> Str {
-  false | true  => "closed"
-  true  | false => "reopened"
-  _     | _     => "changed the length of"
 }
 
 export query details(user: User, db: State, id: Int) -> StretchDetails {
@@ -147,11 +139,8 @@ export mutation remove(
   claim if succeeds { was_shown(old db, db, day_of(tx.now, zone), shown) }
 
   access.permit(user, :keep_records)
-  (before, saved) = (copy db, find(db, id))
-  seen.check_unchanged(details_of(saved))
-  delete(edit db, id)
-  done = "removed a stretch: {road_map.name_of(db, saved)}"
-  settle(before, edit db, edit tx, user, day_of(tx.now, zone), shown, done)
+  seen.check_unchanged(details_of(find(db, id)))
+  office_changes.make(edit db, edit tx, user, zone, :remove_stretch(id), shown)
 }
 
 pub fn delete(edit db: State, id: Int) {
