@@ -123,7 +123,7 @@ pub fn move_school(office: TestClient, corner: Str, renamed: Name? = none) {
 }
 
 pub fn start_year(office: TestClient) {
-  seen = Seen.of(office.send(Server.school_year.preview()).last_started)
+  seen = Seen.of(office.send(Server.school_year.forecast()).last_started)
   office.send(Server.school_year.start(seen, look(office, :start_year)))
 }
 

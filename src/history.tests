@@ -714,7 +714,7 @@ fn Desk.set_limits(edit self, younger: Blocks, older_from: NearNine, older: Bloc
 
 fn Desk.start_year(edit self) {
   (before, office) = (copy @plain, copy @office)
-  forecast = office.send(Server.school_year.preview())
+  forecast = office.send(Server.school_year.forecast())
   seen = Seen.of(forecast.last_started)
   if @plain.children.any(child => child.age == 21) {
     expect office.send(Server.school_year.start(seen)) fails e and e.message.contains("is 21")

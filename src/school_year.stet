@@ -15,7 +15,8 @@ import ./state { State }
 
 pub data NextYear { last_started: Moment?, gain_rides: Int = 0, lose_rides: Int = 0 }
 
-export query preview(user: User, db: State) -> NextYear {
+// Unlike the look that comes before `start`, this only counts, and leaves out anyone who's too old.
+export query forecast(user: User, db: State) -> NextYear {
   access.permit(user, :keep_records)
   next_year(db, user)
 }

@@ -14,7 +14,7 @@ test "a new year ages everyone once, and a child who outgrows a ruling loses the
     Village { office, mill_lane, .. } = village.build()
     for age in [5, 6, 10] { _ = add_pupil(office, "Pupil", age, "Farm") }
     actions.rule(invited("mo", :committee).0, mill_lane, :from_age(7))
-    read_by_another = Seen.of(office.send(Server.school_year.preview()).last_started)
+    read_by_another = Seen.of(office.send(Server.school_year.forecast()).last_started)
     tab = office.open_tab("/district")
     expect tab.texts(css(".next-year")) == ["0 pupils would gain a ride, and 1 would lose one."]
     expect tab.screen().contains("move those who change school by pasting their rows")
@@ -34,7 +34,7 @@ test "nobody is aged while one pupil is too old to stay" {
     _ = add_pupil(office, "Ada", 7, "Farm")
     _ = add_pupil(office, "Zed", 21, "Farm")
     starting =
-      Server.school_year.start(Seen.of(office.send(Server.school_year.preview()).last_started))
+      Server.school_year.start(Seen.of(office.send(Server.school_year.forecast()).last_started))
     expect office.send(starting) fails e
       and e.message == "Zed is 21, so take them off the register first."
     expect office.send(Server.results.everyone())[0].age == 7

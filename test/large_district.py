@@ -242,7 +242,7 @@ def check(office, member, log):
     split(office, first_stretch)
 
     now, then = ([due(it, is_barred=True, years=years) for it in pupils] for years in (0, 1))
-    year = office.timed("school_year/preview")
+    year = office.timed("school_year/forecast")
     assert year["lose_rides"] == sum("too_far" in a and "walks" in b for a, b in zip(now, then))
     shown = confirm(office, "start_year", "school_year/start", seen=year.get("last_started"))
     outgrown = names_of(a.keys() != b.keys() for a, b in zip(now, then))

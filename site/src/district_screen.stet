@@ -20,7 +20,7 @@ import ./looking_first { Form, submit, submit_for_button }
 import ./parts { Field }
 
 view DistrictScreen() at "/district" in Shell {
-  live next_year = await Server.school_year.preview()
+  live next_year = await Server.school_year.forecast()
   live roads = await Server.road_map.whole()
   live saved_limits = await Server.schools.walking_limits()
   live period = await Server.notices.period()
