@@ -155,18 +155,6 @@ test "nothing is mailed for a refused ruling, a withdrawn challenge or a child w
   })
 }
 
-test "news is added to a letter that the release before notices left waiting" {
-  saved = json.decode<Letter>(`{"to": "ann@example.com", "subject": "A ruling", "text": "Old."}`)
-  later = Report {
-    opening: "New.",
-    items: [Item { concern: :challenged, pupil: none }],
-    notices: [],
-  }
-
-  expect saved.body() == "Old."
-  expect Letter { ..saved, reports: [later] }.body() == "Old.\n\nSince then:\n\nNew.\n\n{answered}"
-}
-
 // ## A ride gained, while another child is on notice
 
 test "a family that gains one ride is reminded that another is ending, and no other family is" {
@@ -200,9 +188,4 @@ test "the reminder doesn't count as telling a family whose notice never arrived"
     expect paragraphs(letter_to("ann", since)) == [new_limits, ride_gained, reminder]
     expect notices_in(office) == ["untold", ""]
   })
-}
-
-test "a ride gained counts in a letter that the release before notices left waiting" {
-  saved = Letter { to: "ann@example.com", subject: "A ruling", text: "Old.\n\n{ride_gained}" }
-  expect saved.tells_of(:ride_gained) and not saved.tells_of(:new_route)
 }

@@ -1,4 +1,4 @@
-// Who hears what of a change. letters.stet words it and sends it.
+// Who hears what of a change. letters.stet posts it.
 import ./access { registered }
 import ./results { qualifies }
 import ./rows { ChallengeKey, Stretch }
@@ -6,12 +6,12 @@ import ./shifts { Shift, is_whole_list, must_be_listed }
 import ./state { State }
 
 // Why someone is told. A letter gives each that applies, in this order.
-pub table Concern | gives_notice: Bool | sentence: Str {
-  ride_lost       | true               | "Because of this, a child of yours no longer qualifies for the bus."
-  fresh_notice    | true               | "This is a fresh notice that a child of yours no longer qualifies for the bus."
-  ride_gained     | false              | "Because of this, a child of yours now gets the bus."
-  new_route       | false              | "Because of this, a child of yours has a different route to walk."
-  challenged      | false              | "This answers your challenge."
+pub table Concern | gives_notice: Bool {
+  ride_lost       | true
+  fresh_notice    | true
+  ride_gained     | false
+  new_route       | false
+  challenged      | false
 }
 
 // `pupil` is the id of the child that it's about, if any.

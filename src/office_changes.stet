@@ -9,7 +9,6 @@ import server/backend { ServerZone, Tx, User }
 import ../share/looking { look_first }
 import ../share/outcomes { Outcome }
 import ./access { is_staff, registered }
-import ./letter_wording
 import ./letters
 import ./news { Readdressed }
 import ./notices { day_of }
@@ -194,8 +193,7 @@ pub fn settle(
   }
 
   prove describes(preview.effects, before, db, today)
-  opening = letter_wording.opening_for_change(before, db, made)
-  letters.announce_change(db, edit tx, opening, news.of_change(shifted, readdressed))
+  letters.announce_change(before, db, edit tx, made, news.of_change(shifted, readdressed))
 }
 
 // Whoever was told of this pupil's notice may not be their family now. Only an edit of one record

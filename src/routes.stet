@@ -7,7 +7,7 @@ import ./appeals
 import ./challenges
 import ./corners
 import ./directions
-import ./letters
+import ./letter_sending
 import ./notice_list
 import ./notices
 import ./pasting
@@ -57,7 +57,7 @@ pub fn add(edit router: backend.Router) {
   backend.add_sign_out(edit router, database)
   router.background(() => account_mail.send_codes(database))
   router.background(() => account_mail.send_links(database))
-  router.background(() => letters.send())
+  router.background(() => letter_sending.send())
   router.background(() => notices.end_each_midnight())
 }
 
