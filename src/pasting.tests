@@ -11,6 +11,7 @@ import ./results
 import ./screens { look_rows, table_rows }
 import ./town { Town, notices_in, outcomes, wait_until }
 import ./village { Village }
+import ./pupils
 
 with scenarios
 

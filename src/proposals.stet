@@ -5,6 +5,7 @@ import ../share/limits { Limits }
 import ./access
 import ./notices { day_of }
 import ./office_changes { Preview }
+import ./paste_matching { match_rows }
 import ./pasting
 import ./pupils { PupilDetails }
 import ./school_year
@@ -31,7 +32,7 @@ pub fn apply(edit db: State, user: User, proposal: Proposal) {
     :set_limits(limits) => db.limits = limits
     :edit_school(id, details) => schools.put(edit db, id, details)
     :edit_pupil(id, details) => pupils.put(edit db, id, details)
-    :paste(pasted) => _ = pasting.update_listed(edit db, pasting.match_rows(db, user, pasted))
+    :paste(pasted) => _ = pasting.update_listed(edit db, match_rows(db, user, pasted))
     :start_year => school_year.age_everyone(edit db, user)
   }
 }
