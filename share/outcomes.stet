@@ -1,10 +1,10 @@
-// Whether a child gets the bus, and why.
+// Whether a child qualifies for the bus, and why. One who doesn't may still ride, on notice.
 import time { Date }
 
-// Whether they qualify. The numbers are the length of the child's shortest safe walk, in meters.
+// The numbers are the length of the child's shortest safe walk, in meters.
 pub type Outcome = walks(Int) | too_far(Int) | no_safe_walk
 
-pub fn Outcome.has_ride(self) -> Bool {
+pub fn Outcome.qualifies(self) -> Bool {
   claim result == (self is :too_far(_) | :no_safe_walk)
 
   self is not :walks(_)

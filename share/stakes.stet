@@ -19,8 +19,8 @@ pub fn Stake.under(self, walkers: Walkers) -> Outcome {
 pub type Effect = gains_ride | loses_ride | walks_farther | walks_less | still_rides | unchanged
 
 pub fn effect(before: Outcome, after: Outcome) -> Effect {
-  claim (result is :gains_ride) == (after.has_ride() and not before.has_ride())
-  claim (result is :loses_ride) == (before.has_ride() and not after.has_ride())
+  claim (result is :gains_ride) == (after.qualifies() and not before.qualifies())
+  claim (result is :loses_ride) == (before.qualifies() and not after.qualifies())
   claim (result is :unchanged) == (before == after)
 
   if before == after { return :unchanged }

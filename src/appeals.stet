@@ -129,13 +129,6 @@ export query case_for(user: User, db: State, stretch_id: Int) -> Case {
     })
   }
 
-  build_case(db, user, stretch_id)
-}
-
-pub fn build_case(db: State, user: User, stretch_id: Int) -> Case {
-  claim succeeds == (access.is_staff(user) and db.stretches.row(stretch_id) is not none)
-  claim if succeeds and db.is_valid() { is_whole_story(db, stretch_id, result.dependents) }
-
   access.permit(user, :review)
   saved = stretches.find(db, stretch_id)
   (challenges, dependents) = (submissions(db, user, saved), dependents_on(db, user, saved))

@@ -45,7 +45,7 @@ spec fn describes(effects: Effects, before: State, after: State, today: Date) ->
         and is_due_to(before, it.id, it.before)
         and is_due_to(after, it.id, it.after)
     })
-    and if effects.pupils.any(it => it.before.has_ride()) {
+    and if effects.pupils.any(it => it.before.qualifies()) {
       effects.last_day == notices.last_day_from(before, today)
     } else {
       effects.last_day is none

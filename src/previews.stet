@@ -30,7 +30,7 @@ pub fn stakes_in(map: [Stretch], limits: Limits, stretch_id: Int, trips: [Trip])
   claim every i in 0..trips.size { foretells(result[i], map, limits, stretch_id, trips[i]) }
 
   // The harm: ruling a stretch unsafe takes a child's ride away.
-  claim every it in result { it.if_barred.has_ride() or not it.if_allowed.has_ride() }
+  claim every it in result { it.if_barred.qualifies() or not it.if_allowed.qualifies() }
 
   (open_map, barred_map) =
     (as_if_ruled(map, stretch_id, :any_age), as_if_ruled(map, stretch_id, :nobody))

@@ -5,7 +5,7 @@ import ./access
 import ./access { is_own_child, is_staff, registered }
 import ./notices
 import ./rides
-import ./rides { Trip, is_due, is_owed_ride }
+import ./rides { Trip, is_due, trip_qualifies }
 import ./road_map
 import ./road_map { MapCorner, MapSchool }
 import ./rows { Pupil }
@@ -49,7 +49,7 @@ pub spec fn is_due_to(db: State, id: Str, outcome: Outcome) -> Bool {
 
 // This is none if no pupil has the id.
 pub spec fn qualifies(db: State, id: Str) -> Bool? {
-  is_owed_ride(db.roads(), db.limits, try trip_by_id(db, id))
+  trip_qualifies(db.roads(), db.limits, try trip_by_id(db, id))
 }
 
 // `State.invariants` checks this on every change.

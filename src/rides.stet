@@ -1,12 +1,12 @@
-// Deciding who gets a ride. No result is saved, so none can be out of date: each is worked out from
-// the map as it is when someone asks.
+// Deciding who qualifies for a ride. Notice plays no part here. No result is saved, so none can be
+// out of date: each is worked out from the map as it is when someone asks.
 import ../share/limits { Limits }
 import ../share/measures { Age }
 import ../share/outcomes { Outcome }
 import ./rows { Stretch }
 import ./walks { Search, Walk, allows_as_much, are_alike, is_safe_walk, length }
 
-// All that a ride depends on, about one child. `home` and `school` are corners.
+// All that qualifying depends on, about one child. `home` and `school` are corners.
 pub data Trip { age: Age, home: Int, school: Int }
 
 // `steps` is empty if there's no safe walk.
@@ -28,19 +28,19 @@ pub fn plan(search: Search, limits: Limits, home: Int) -> Plan {
     }
   }
 
-  // A child rides just when there's no safe walk that's within their limit.
-  claim result.outcome.has_ride() == is_owed_ride(map, limits, trip)
+  // A child qualifies just when there's no safe walk that's within their limit.
+  claim result.outcome.qualifies() == trip_qualifies(map, limits, trip)
 
   // All of that in one line, for the code that passes the outcome on.
   claim is_due(map, limits, trip, result.outcome)
   claim if result.outcome is :no_safe_walk { result.steps.is_empty() }
 
-  // The harms: a child is sent down an unsafe road, or is left with no walk and no bus.
+  // The harms: a child is sent down an unsafe road, or has no walk and doesn't qualify.
   claim every step in result.steps {
     map.has(step) and step.walkers.include(trip.age) and not step.is_closed
   }
 
-  claim if result.steps.is_empty() and trip.home != trip.school { result.outcome.has_ride() }
+  claim if result.steps.is_empty() and trip.home != trip.school { result.outcome.qualifies() }
 
   steps = search.walk_from(home) else return Plan { steps: [], outcome: :no_safe_walk }
   meters: Int = steps.sum(step => step.meters)
@@ -51,7 +51,7 @@ pub fn plan(search: Search, limits: Limits, home: Int) -> Plan {
 }
 
 // As much of a plan as is kept for each of many pupils. `walked` has the ids of the stretches in
-// order, and is empty for a child who rides.
+// order, and is empty for a child who qualifies.
 pub data Summary { outcome: Outcome, walked: List<Int> }
 
 // Children of one age at one school share a search. Each is as large as the map, so only one is
@@ -71,7 +71,7 @@ pub fn plan_all(map: [Stretch], limits: Limits, trips: [Trip]) -> List<Summary> 
     search = Search(map, age, school)
     for home in corners {
       Plan { steps, outcome } = plan(search, limits, home)
-      walked: List<Int> = if outcome.has_ride() { [] } else { steps.map(step => step.id) }
+      walked: List<Int> = if outcome.qualifies() { [] } else { steps.map(step => step.id) }
       found[Trip { age, home, school }] = Summary { outcome, walked }
     }
   }
@@ -80,14 +80,14 @@ pub fn plan_all(map: [Stretch], limits: Limits, trips: [Trip]) -> List<Summary> 
 }
 
 spec fn is_right(map: [Stretch], limits: Limits, trip: Trip, outcome: Outcome) -> Bool {
-  is_due(map, limits, trip, outcome) and outcome.has_ride() == is_owed_ride(map, limits, trip)
+  is_due(map, limits, trip, outcome) and outcome.qualifies() == trip_qualifies(map, limits, trip)
 }
 
 pub spec fn can_walk(map: [Stretch], trip: Trip, steps: [Stretch]) -> Bool {
   is_safe_walk(map, trip.age, trip.home, trip.school, steps)
 }
 
-pub spec fn is_owed_ride(map: [Stretch], limits: Limits, trip: Trip) -> Bool {
+pub spec fn trip_qualifies(map: [Stretch], limits: Limits, trip: Trip) -> Bool {
   opaque
 
   every walk: Walk {
@@ -136,7 +136,7 @@ pub proof fn same_outcome(one: [Stretch], other: [Stretch], limits: Limits, trip
 
 pub proof fn same_ride(one: [Stretch], other: [Stretch], limits: Limits, trip: Trip) {
   require are_alike(one, other, trip.age)
-  claim is_owed_ride(one, limits, trip) == is_owed_ride(other, limits, trip)
+  claim trip_qualifies(one, limits, trip) == trip_qualifies(other, limits, trip)
 
   same_lengths(one, other, trip)
   same_lengths(other, one, trip)

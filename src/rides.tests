@@ -16,7 +16,7 @@ test "a walk of exactly the limit gets no ride, and a meter more does" {
 
 test "a child with no safe walk rides, however near the school is" {
   outcome = outcome_on_one_road(1, 8, walkers: :from_age(9))
-  expect outcome == :no_safe_walk and outcome.has_ride()
+  expect outcome == :no_safe_walk and outcome.qualifies()
 }
 
 test "a district of 2,500 corners is planned for 5,000 pupils at five schools" {

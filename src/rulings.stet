@@ -68,7 +68,7 @@ export mutation make(
     )
   }
 
-  case = appeals.build_case(db, user, stretch_id)
+  case = appeals.case_for(user, db, stretch_id)
   seen.check_unchanged(
     case.fingerprint,
     message: "This case has changed since you read it. Check who it affects, and rule again.",

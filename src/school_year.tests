@@ -23,7 +23,7 @@ test "a new year ages everyone once, and a child who outgrows a ruling loses the
     tab.click("Confirm the change")
     expect office.send(Server.school_year.start(read_by_another)) fails e
       and e.code == "changed_elsewhere"
-    expect office.send(Server.results.everyone()).map(it => (it.age, it.outcome.has_ride()))
+    expect office.send(Server.results.everyone()).map(it => (it.age, it.outcome.qualifies()))
       == [(6, true), (7, false), (11, false)]
   })
 }

@@ -16,9 +16,9 @@ import ./walks { are_alike }
 // They're cut off if the way that they walked has a stretch that's now closed or off the map.
 pub data Shift { id: Text, pupil: Pupil, before: Outcome, after: Outcome, is_cut_off: Bool }
 
-pub fn Shift.stops(self) -> Bool { @before.has_ride() and not @after.has_ride() }
+pub fn Shift.stops(self) -> Bool { @before.qualifies() and not @after.qualifies() }
 
-pub fn Shift.starts(self) -> Bool { @after.has_ride() and not @before.has_ride() }
+pub fn Shift.starts(self) -> Bool { @after.qualifies() and not @before.qualifies() }
 
 pub fn Shift.changes_ride(self) -> Bool { @stops() or @starts() }
 
@@ -34,9 +34,9 @@ pub spec fn is_true(before: State, after: State, shift: Shift) -> Bool {
   registered(after, shift.id) == shift.pupil
     and is_due_to(before, shift.id, shift.before)
     and is_due_to(after, shift.id, shift.after)
-    and qualifies(before, shift.id) == shift.before.has_ride()
-    and qualifies(after, shift.id) == shift.after.has_ride()
-    and not (shift.before.has_ride() and shift.after.has_ride())
+    and qualifies(before, shift.id) == shift.before.qualifies()
+    and qualifies(after, shift.id) == shift.after.qualifies()
+    and not (shift.before.qualifies() and shift.after.qualifies())
 }
 
 pub spec fn must_be_listed(before: State, after: State, id: Str) -> Bool {
@@ -58,28 +58,28 @@ pub fn between(before: State, after: State, user: User) -> List<Shift> {
 
   (old_map, new_map) = (before.stretches.all().values(), after.stretches.all().values())
   has_same_rules = before.limits == after.limits and walks.have_same_ways(old_map, new_map)
-  open = in_question(before, after, user, register, has_same_rules)
-  was = rides.plan_all(old_map, before.limits, open.map(it => it.old_trip))
-  now = rides.plan_all(new_map, after.limits, open.map(it => it.new_trip))
+  to_plan = in_question(before, after, user, register, has_same_rules)
+  was = rides.plan_all(old_map, before.limits, to_plan.map(it => it.old_trip))
+  now = rides.plan_all(new_map, after.limits, to_plan.map(it => it.new_trip))
   prove every id: Text {
-    if must_be_listed(before, after, id) { open.any(it => it.id == id) }
+    if must_be_listed(before, after, id) { to_plan.any(it => it.id == id) }
   } by {
     if has_same_rules and trip_by_id(before, id) == trip_by_id(after, id) {
       same_result(before, after, id)
     }
   }
 
-  still_open = Set.of(new_map.filter(it => not it.is_closed).map(it => it.id))
+  open_stretches = Set.of(new_map.filter(it => not it.is_closed).map(it => it.id))
   var found = List<Shift>()
-  for at, Trips { id, pupil, .. } in open {
+  for at, Trips { id, pupil, .. } in to_plan {
     invariant every it in found { is_true(before, after, it) }
-    invariant every it in open[..at] {
+    invariant every it in to_plan[..at] {
       if must_be_listed(before, after, it.id) { found.any(one => one.id == it.id) }
     }
 
-    proof rides.only_one_is_due(old_map, before.limits, open[at].old_trip)
+    proof rides.only_one_is_due(old_map, before.limits, to_plan[at].old_trip)
     if is_news(was[at], now[at]) {
-      is_cut_off = was[at].walked.any(stretch => not still_open.has(stretch))
+      is_cut_off = was[at].walked.any(stretch => not open_stretches.has(stretch))
       found.push(Shift { id, pupil, before: was[at].outcome, after: now[at].outcome, is_cut_off })
     }
   }
@@ -136,5 +136,5 @@ proof fn same_result(before: State, after: State, id: Text) {
 }
 
 fn is_news(was: Summary, now: Summary) -> Bool {
-  was != now and not (was.outcome.has_ride() and now.outcome.has_ride())
+  was != now and not (was.outcome.qualifies() and now.outcome.qualifies())
 }

@@ -2,7 +2,7 @@
 import ../share/limits { Limits }
 import ../share/measures { Age }
 import ../share/outcomes { Outcome }
-import ./rides { Trip, can_walk, is_due, is_owed_ride }
+import ./rides { Trip, can_walk, is_due, trip_qualifies }
 import ./rows { Stretch }
 import ./walks { Walk, is_safe, is_safe_walk, length }
 
@@ -33,7 +33,7 @@ pub proof fn same_outcome(cut: Cut, limits: Limits, trip: Trip) {
     is_due(cut.before, limits, trip, outcome) == is_due(cut.after, limits, trip, outcome)
   }
 
-  claim is_owed_ride(cut.before, limits, trip) == is_owed_ride(cut.after, limits, trip)
+  claim trip_qualifies(cut.before, limits, trip) == trip_qualifies(cut.after, limits, trip)
 
   prove every walk: Walk {
     if can_walk(cut.before, trip, walk.steps) {

@@ -68,7 +68,7 @@ test "each half is then challenged, ruled on, closed and split by itself" {
     challenge(ann, first)
     case = member.send(Server.appeals.case_for(second))
     losers = case.dependents.filter(it => {
-      it.pupil.outcome.has_ride() and not it.stake.under(:any_age).has_ride()
+      it.pupil.outcome.qualifies() and not it.stake.under(:any_age).qualifies()
     })
 
     expect losers.map(it => it.pupil.name) == ["Cy"]

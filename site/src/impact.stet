@@ -18,9 +18,9 @@ pub fn changes(dependents: [Dependent], proposed: Walkers) -> List<Change> {
     after = it.stake.under(proposed)
     (result[i].pupil, result[i].after) == (it.pupil, after)
       and (result[i].effect is :gains_ride)
-        == (after.has_ride() and not it.pupil.outcome.has_ride())
+        == (after.qualifies() and not it.pupil.outcome.qualifies())
       and (result[i].effect is :loses_ride)
-        == (it.pupil.outcome.has_ride() and not after.has_ride())
+        == (it.pupil.outcome.qualifies() and not after.qualifies())
   }
 
   dependents.map(it => {

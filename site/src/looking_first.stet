@@ -139,7 +139,7 @@ action close_after_click() {
 }
 
 view Summary(effects: Effects) {
-  start = effects.pupils.count(it => it.after.has_ride())
+  start = effects.pupils.count(it => it.after.qualifies())
   stop = effects.pupils.size - start
 
   <p class="summary">

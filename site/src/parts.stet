@@ -18,7 +18,9 @@ pub view WalkersBadge(stretch: MapStretch) {
   </span>
 }
 
-pub fn gets_bus(pupil: PupilResult) -> Bool { pupil.outcome.has_ride() or pupil.notice is not none }
+pub fn gets_bus(pupil: PupilResult) -> Bool {
+  pupil.outcome.qualifies() or pupil.notice is not none
+}
 
 pub view ResultBadge(pupil: PupilResult) {
   <span class="badge" class.rides={gets_bus(pupil)}>
