@@ -18,7 +18,7 @@ import ./main { play }
 import ./notice_list { IfTold }
 import ./pasting { Tally }
 import ./people { invited }
-import ./plain_district { Challenge, Child, District, Notice, Person, Road, kinds_of_news }
+import ./plain_district { Challenge, Child, District, News, Notice, Person, Road, Sentence }
 import ./proposals { Proposal }
 import ./pupils { PupilDetails }
 import ./results { PupilResult }
@@ -492,7 +492,7 @@ fn Desk.settle(edit self, before: District, proposal: Proposal, send: fn(Text?) 
   for at, walk in old_walks {
     is_cut_off = walk.steps.any(step => shut.any(it => it.id == step.id))
     rides = before.qualifies(before.children[at]) or @plain.qualifies(@plain.children[at])
-    if is_cut_off and not rides { news[at] = "a different route" }
+    if is_cut_off and not rides { news[at] = :new_route }
   }
 
   @check_mail(since, news, [])
@@ -801,7 +801,7 @@ fn Desk.rule(edit self, ruler: Ruler, reading: Reading, walkers: Walkers) {
   for i, walk in after {
     listed = reading.case.dependents.first_where(it => it.pupil.id == walk.result.id)
     expect walk.result.outcome == (listed?.stake.under(walkers) else before[i].result.outcome)
-    if has_new_route(before[i], walk) { news[i] = "a different route" }
+    if has_new_route(before[i], walk) { news[i] = :new_route }
   }
 
   @check_mail(since, news, challengers)
@@ -981,7 +981,7 @@ fn Desk.check_cases(self) {
 }
 
 // `news` has each child's.
-fn Desk.check_mail(edit self, since: Checkpoint, news: [Text], challengers: [Person]) {
+fn Desk.check_mail(edit self, since: Checkpoint, news: [News?], challengers: [Person]) {
   @plain.post(news, challengers)
   if not @is_relay_down { @check_letters(since) }
 }
@@ -991,19 +991,25 @@ fn Desk.check_letters(edit self, since: Checkpoint) {
   for person in Person.all {
     due = if @plain.relay_refuses { [] } else { @plain.letter_for(person) }
     letter = letter_to(person.name, since)
-    said = letter.lines().filter_map(line => {
-      kind = try kinds_of_news.first_where(it => line.contains(it))
-      (copy kind, line.cut_text("ends after ").1.map(day => Text(day)))
-    })
-
-    expect said == due.map(((kind, last_day)) => (copy kind, last_day.map(in_words)))
+    expect mailbox.news_in(letter) == due.map(in_words)
     expect letter.is_empty() == due.is_empty() and not letter.contains("Pupil")
   }
 
   @plain.unsent.clear()
 }
 
-fn in_words(day: Int) -> Text { zone.format("%B %-d, %Y.", date_of(day).start_of_day()) }
+fn in_words(sentence: Sentence) -> Text {
+  last_day = sentence.last_day.map(day => zone.format("%B %-d, %Y", date_of(day).start_of_day()))
+  match (sentence.news, last_day) {
+    (:ride_lost, some(day)) => mailbox.ride_lost(day)
+    (:fresh_notice, some(day)) => mailbox.fresh_notice(day)
+    (:ride_lost | :fresh_notice, none) => panic("a notice has a last day")
+    (:ride_gained, _) => mailbox.ride_gained
+    (:new_route, _) => mailbox.new_route
+    (:answered, _) => mailbox.answered
+    (:reminder, _) => mailbox.reminder
+  }
+}
 
 fn has_new_route(before: Directions, after: Directions) -> Bool {
   before.result.outcome is :walks(_)

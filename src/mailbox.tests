@@ -28,9 +28,16 @@ pub fn paragraphs(letter: Str) -> List<Text> {
   found
 }
 
+// What it means for the family, without the paragraphs that say what happened.
+pub fn news_in(letter: Str) -> List<Text> {
+  paragraphs(letter).filter(it => {
+    not (it == since_then or it.starts_with("The committee has ruled ") or it.starts_with("The transportation office has "))
+  })
+}
+
 // What they've been told of their children, in all their letters, in the order that they'd read it.
 pub fn news_for(name: Str, since: Checkpoint) -> List<Text> {
-  said = mail_to(name, since).flat_map(letter => paragraphs(letter.body))
+  said = mail_to(name, since).flat_map(letter => news_in(letter.body))
   said.filter(it => it.starts_with("Because of this"))
 }
 

@@ -36,8 +36,20 @@ pub data Child {
   notice: Notice? = none,
 }
 
+// What a letter can tell a family, in the order that it does.
+pub table News | gives_last_day: Bool {
+  ride_lost    | true
+  fresh_notice | true
+  ride_gained  | false
+  new_route    | false
+  answered     | false
+  reminder     | false
+}
+
+pub data Sentence { news: News, last_day: Int? = none }
+
 // One piece of news for one address. `child` is the id of the one that it's about, if any.
-data Word { to: Person, child: Text?, news: Text, last_day: Int? }
+data Word { to: Person, child: Text?, sentence: Sentence }
 
 pub data Unsent { words: List<Word> }  // all that one change has to tell
 
@@ -162,9 +174,9 @@ pub fn District.outcome_for(self, child: Child) -> Outcome {
 pub fn District.qualifies(self, child: Child) -> Bool { @outcome_for(child) is not :walks(_) }
 
 // Brings the notices up to date after any change, once its letters have been tried. Returns each
-// child's news of their ride.
-pub fn District.follow(edit self, before: District) -> List<Text> {
-  var news = List<Text>()
+// child's news of their ride, if any.
+pub fn District.follow(edit self, before: District) -> List<News?> {
+  var news = List<News?>()
   for at in 0..@children.size {
     (was, child) = (before.children[at], copy @children[at])
     given = Notice {
@@ -174,66 +186,57 @@ pub fn District.follow(edit self, before: District) -> List<Text> {
 
     if @qualifies(child) {
       @children[at].notice = none
-      news.push(if before.qualifies(was) { "" } else { "now gets the bus" })
+      news.push(if before.qualifies(was) { none } else { :ride_gained })
     } else if before.qualifies(was) {
       @children[at].notice = given
-      news.push("no longer qualifies")
+      news.push(:ride_lost)
     } else if was.notice is some(running) and was.parents != child.parents {
       @children[at].notice = Notice { ..given, last_day: max(running.last_day, given.last_day) }
-      news.push("fresh notice")
+      news.push(:fresh_notice)
     } else {
-      news.push("")
+      news.push(none)
     }
   }
 
   news
 }
 
-// Words that tell each of a letter's sentences from the others.
-pub const kinds_of_news: List<Text> = [
-  "fresh notice",
-  "no longer qualifies",
-  "now gets the bus",
-  "a different route",
-  "answers your challenge",
-  "still on notice",
-]
-
 // `news` has each child's, from one change.
-pub fn District.post(edit self, news: [Text], challengers: [Person]) {
+pub fn District.post(edit self, news: [News?], challengers: [Person]) {
   var words = List<Word>()
   for at, child in @children {
-    last_day = if kinds_of_news[..2].has(news[at]) { child.notice?.last_day } else { none }
+    due = news[at] else continue
+    last_day = if due.gives_last_day { child.notice?.last_day } else { none }
     for to in child.parents {
-      words.push(Word { to, child: child.id, news: news[at], last_day })
+      words.push(Word { to, child: child.id, sentence: Sentence { news: due, last_day } })
     }
   }
 
   for to in challengers {
-    words.push(Word { to, child: none, news: "answers your challenge", last_day: none })
+    words.push(Word { to, child: none, sentence: Sentence { news: :answered } })
   }
 
   @unsent.push(Unsent { words })
 }
 
-// What their letter would say if it went now, with the last day that each sentence gives.
-pub fn District.letter_for(self, person: Person) -> List<(Text, Int?)> {
+// What their letter would say if it went now.
+pub fn District.letter_for(self, person: Person) -> List<Sentence> {
   own = @children.filter(it => it.parents.has(person))
-  var said = List<(Text, Int?)>()
+  var said = List<Sentence>()
   for change in @unsent {
     theirs = change.words.filter(word => {
       word.to == person and (word.child is none or own.any(it => it.id == word.child))
     })
 
-    for kind in kinds_of_news {
-      if theirs.first_where(it => it.news == kind) is some(word) {
-        said.push((kind, word.last_day))
+    for kind in News.all {
+      if theirs.first_where(it => it.sentence.news == kind) is some(word) {
+        said.push(word.sentence)
       }
     }
   }
 
-  if said.any(it => it.0 == "now gets the bus") and own.any(it => it.notice is not none) {
-    said.push(("still on notice", none))
+  if said.any(it => it.news is :ride_gained) and own.any(it => it.notice is not none) {
+    said.push(Sentence { news: :reminder })
   }
 
   said
