@@ -101,7 +101,7 @@ These aren't proved, but a change that broke one wouldn't be saved:
 - A notice is for a pupil on the register.
 
 ## What's only tested
-src/history.tests plays drawn histories of edits, pastes, splits, challenges, rulings, restarts, passing days, and refused or delayed mail through the server. After each step, it compares what the office, the committee and each parent are sent, and the mail, with a slow and plain district. It and the scenes cover these:
+src/history/ plays drawn histories of edits, pastes, splits, challenges, rulings, restarts, passing days, and refused or delayed mail through the server. After each step, it compares what the office, the committee and each parent are sent, and the mail, with a slow and plain district. It and the scenes cover these:
 - Every screen, and the bus list.
 - The list of notices, its order, and why a family is untold. That a day is the server's local one, and that a new period or any other edit leaves a notice alone.
 - That the office is asked to look just when someone would start or stop qualifying, and is shown the list again if it has changed. That a change which is then saved brings no warning, on any screen.

@@ -31,7 +31,9 @@ pub fn paragraphs(letter: Str) -> List<Text> {
 // What it means for the family, without the paragraphs that say what happened.
 pub fn news_in(letter: Str) -> List<Text> {
   paragraphs(letter).filter(it => {
-    not (it == since_then or it.starts_with("The committee has ruled ") or it.starts_with("The transportation office has "))
+    not (it == since_then
+      or it.starts_with("The committee has ruled ")
+      or it.starts_with("The transportation office has "))
   })
 }
 

@@ -1,7 +1,7 @@
-// A slow and obvious district, which history.tests compares the server with. It's written from
+// A slow and obvious district, which each history compares the server with. It's written from
 // SPEC.md and NOTES.md, and calls none of the server's code, so that no slip can be in both.
-import ../share/measures { Walkers }
-import ../share/outcomes { Outcome }
+import ../../share/measures { Walkers }
+import ../../share/outcomes { Outcome }
 
 pub type Person = ann | bo | mo | nell
 
