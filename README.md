@@ -1,126 +1,84 @@
 # Unsafe Walk Appeals
 
-A school bus appeal desk. Children get the bus when their shortest safe walk is longer than the district allows, or when they have none.
+This is a school district's desk for appeals about dangerous roads. A child qualifies for the bus when their shortest safe walk to school is longer than the district allows, or when they have no safe walk at all.
 
-- **The transportation office** lists the corners, the stretches of road, the schools and the pupils, sets the limits, and downloads the bus list. Before a change gives a ride or takes one, it's shown whose. To put a new corner along a stretch, it splits the stretch, and both halves keep its ruling.
-- **Parents** see their own children's routes, and challenge a stretch that's dangerous.
-- **The committee** sees who each age would give a ride or take one from, and rules on the youngest that may walk the stretch. That applies to every pupil at once, and is mailed to the families that it concerns.
+- **The transportation office** lists the corners, the stretches of road between them, the schools and the pupils. It sets the limits on walking, and downloads the bus list.
+- **A parent** sees their own children's routes, and can challenge a stretch as dangerous.
+- **A committee member** sees who would gain or lose a ride, and rules on the youngest age that may walk the stretch. The ruling applies to every pupil at once, and the families that it concerns are mailed.
 
-When the office closes or removes a stretch, the family of each child who walked it is mailed, whether that child now rides or has a different route.
+A child who stops qualifying keeps the bus on notice, until their family has been told and the last day has passed. NOTES.md has all the rules.
 
-**A child who stops qualifying keeps the bus on notice,** for 14 days unless the office sets another period. Their family is mailed the last day, and until it has been told, the child rides on. Under Notices, the office sees who is untold and why, and records telling a family itself.
+## Try an appeal
+You need Stet, and Node 22.15 or later. Start the server, which prints its mail instead of sending it:
 
-**Rows pasted from a spreadsheet add pupils, and update those who are listed.** A row with a listed pupil's name and home corner gives them its age and school. So a child who has moved home, or whose name is spelled differently, is added again, and a new child with a listed pupil's name and corner is taken for that pupil. Use the form for those, and to change an address. One press saves a paste, unless it would give a listed pupil a ride or take one, when the office confirms that first. In summer, start the new year before pasting next year's ages, or those pupils get a year too many.
+    ADMIN_EMAIL=you@example.com ADMIN_PASSWORD=a-long-password stet run
 
-**Each pasted line is one row,** so a cell can't hold a line break, and a row is refused if a quotation mark opens one of its cells and isn't closed on that line. The first row that isn't blank decides what separates the cells of every row: tabs if it has one, and otherwise commas.
+1. Open http://127.0.0.1:8080, sign in with that address and password, and press **Load a sample district**. You now run its office, and are also the parent of the three Okafor children, who all walk.
+2. Press **See the route** for Maya Okafor, who is 5. She walks 1,310 m, along two stretches of County Highway.
+3. Press **Challenge** beside the first, from Tannery to Old Bridge. Choose "No sidewalk", say what you've seen, and press **Send to the committee**.
+4. An admin can't rule, so go to **People** and invite Mo, at mo@example.com, as a committee member. The server prints a link. Open it in a private window, choose a password, and sign in as Mo.
+5. As Mo, press **Open the case**, and choose the age **9**. The table shows that Maya Okafor, Theo Okafor and Amara Moreau would each gain a ride, since the way round is 1,840 m and their limit is 1,600 m. The Moreaus didn't have to challenge anything.
+6. Give your reasons, and press **Rule** and then **Make the ruling**.
 
-**A ruling covers the stretch that's listed, and the parts that it's split into.** A new stretch is refused if it and one other would double an unsafe stretch under the same road name, or if it's a ruled stretch that was split, listed again. Any other new stretch is safe until it's ruled on. So the office can still undo a ruling by listing the road again under another name, even one that it later corrects, or in three or more pieces. Swapping two corners' names can misplace a ruling too.
+In your first window, **Home** now says that Maya and Theo get the bus. The server prints your letter, with the subject "A ruling on a walk to school":
 
-NOTES.md has the rules, and any question that's still open.
+> The committee has ruled County Highway, from Old Bridge to Tannery, unsafe under age 9.
+>
+> Because of this, a child of yours now gets the bus.
+>
+> This answers your challenge.
+>
+> To see each of your children's results, sign in with this address at http://127.0.0.1:8080
 
-## Starting it
+## Run your own district
+Stop the server, delete the folder data/, and start it again. The first screen then leads you through the corners, roads, schools and pupils. Parents join by themselves, with the address that's on their child's record.
 
-    ADMIN_EMAIL=you@example.com ADMIN_PASSWORD=a-long-password stet run --watch
+You can paste pupils from a spreadsheet, which adds the new ones and updates the age and school of the rest. In summer, start the new year under **District** before you paste next year's ages, or those pupils get a year too many.
 
-Open http://127.0.0.1:8081 and sign in. Set up your district from the first screen, or load the sample there. An admin can't rule, so invite a committee member under People. Parents join by themselves, with the address that's on their child's record. `stet run` prints the mail that it would send. It needs Node 22.15 or later, and the tests also need Chromium and Python 3.
+Before a change of yours gives a ride or takes one, you're shown whose. **Notices** lists the families that haven't been told yet, and lets you record telling one yourself. To put a new corner along a stretch, split the stretch, so that both halves keep its ruling.
+
+## What's proved
+These hold for every input. Each names the files in src/ that have its claims.
+
+- **Walks** (walks, rides, results, directions). A child's route leads from home to school, and uses no stretch that's closed or unsafe at their age. No safe walk is shorter. A child qualifies just when no safe walk is within their limit. The register, and a parent's list of their children, have each pupil with that result.
+- **Rulings** (previews, appeals, rulings, rules). A case lists every pupil whose result a ruling could change, and the ruling gives each the result that was listed. It's accepted just when a committee member confirms the case as it now stands, has no challenge of their own waiting on it, and isn't easing a closed stretch. Nothing else changes who may walk a stretch, and no ruling is edited or erased.
+- **Notice** (notices, notice_list, office_changes, rules). A child who stops qualifying is given at least a whole period, and the last day never moves earlier. Unless they qualify again or leave the register, the notice only ends once the family has been told and that day has passed. A family is only told by a letter that's accepted within three days, or by an officer's record. A change of address gives the notice afresh.
+- **The office's changes** (office_changes, splitting, rules). Only the office changes the records. A change that makes a listed pupil start or stop qualifying is only saved if it confirms the true list of those pupils. That covers changes to a stretch, the limits, a school or a pupil, a paste and a new year. Splitting a stretch keeps its rulings, and changes nobody's ride or length of walk.
+- **Pastes** (pasting). An accepted paste gives each row's pupil its age and school. It changes no listed pupil's name, home or addresses, and pasting it again changes nothing.
+- **Letters** (news, letters, letter_wording). A parent is due news of a lost or gained ride just when that's true of their child. Bringing a waiting letter up to date drops the news of any child who has left its address, unless a release from before notices wrote it. A letter that tells of a ride gained has a reminder just when a child at that address is still on notice.
+- **Privacy** (access, privacy, challenges). A parent can read only their own children's records and their own challenges. Only its author makes or withdraws a challenge. Another family's child, notice or challenge makes no difference to the route, the map or the rulings that a parent is sent, or to the answer when they challenge.
+
+The proofs end at what the server returns, and say nothing of a panic or of speed. They trust Stet's store and sign-in, and that two cases or lists never share a hash. Confirming a list shows that it was fetched, and not that anyone read it.
+
+A few rules are checked on every change instead, and a change that broke one wouldn't be saved. An account keeps the address that it has shown is its own, and only an admin sets someone else's name or address. Only one stretch joins two corners, and a notice is for a pupil on the register. Every corner and school that's in use is on the map, which the proofs about splits and notice rely on.
+
+## What's only tested
+The tests in src/history/ play random histories through the server, and compare what everyone is sent with a slow and plain district. They and the other tests cover the rest:
+
+- Every screen and the bus list are tested, and so is the example above. That includes showing the officer the same list that their change confirms.
+- The tests check that a change mails the news that's due, who hears of a new route, and how each letter is worded and sent. They also check which notices a letter has in it, reading the relay's answer, and ending notices at the district's midnight.
+- They check reading a paste, matching its rows to pupils, which pastes are refused, and that one is saved whole or not at all.
+- They check that edits save what was typed, starting a new year, the queue of appeals, and refusing a road that's listed again.
+- They check that nothing else gives a family away, and that the committee sees no parent's address and no list of notices.
+- They race rulings, edits and pastes against each other, and crash the server during them.
+- They run a district of 4,900 corners, 30 schools and 20,000 pupils. A ruling there takes a second or two, and other changes wait for it.
+
+## Limits
+- **A ruling covers a listed stretch, and not the road itself.** It misses a road that's listed again under another name, or in three or more pieces. It also misses one that's listed again in two pieces under its own name, if the ruled stretch was split, or the pieces were listed while it was safe. Swapping two corners' names can misplace a ruling too.
+- **A paste knows a pupil only by name and home corner.** A child who has moved, or whose name is spelled differently, is added again, and removing their old record stops its bus with no notice. A curly apostrophe or an invisible character makes a name a different one. A new child with a listed pupil's name and corner is taken for that pupil. Use the form for all of those. A paste is limited to 2 MB.
+- **A letter can be lost.** A family counts as told once the relay accepts its letter, which may still bounce or go unread. The office only sees a lost letter if it gave notice, and a relay's refusal can be listed as "letter waiting" for three days.
+- **A parent chooses the name that a case shows,** so one can pass for another.
+- **A very large district is too much.** A request is stopped after 10 seconds, and a ruling was refused on 14,400 corners, 200 schools and 90,000 pupils. With 40,000 riders' letters waiting, undoing the change was refused for memory. People takes 13 seconds to open with 20,000 accounts.
+
+## Work on it
+The server is in src/, the page is in site/src/, and share/ has what both use. Start with src/rows.stet and src/rules.stet, and then read src/walks.stet, src/rides.stet and src/notices.stet. AGENTS.md says what to keep in mind. `stet run --watch` rebuilds as you edit, and serves the page on port 8081. A change has to pass both of these, and the tests need Chromium and Python 3:
 
     stet prove --thorough
     stet test --thorough --scripts
 
-## What's proved
-Walks and rides, for any map, limits, age, home and school (src/walks.stet, src/rides.stet):
-- The walk that's found joins home to school, and uses no stretch that's closed or ruled unsafe at that age.
-- No safe walk is shorter, the length that's given is that walk's, and the search always ends.
-- A child qualifies for a ride just when no safe walk is within their limit. So a child with no safe walk always does.
+The page uses Stet's look, data tables, zoomable, dialogs, toasts and comboboxes. It leaves out `uploads`, since pasting takes rows from any spreadsheet with no file to export. The row of ages is radio buttons and not `tabs`, since it's the value that a ruling sends.
 
-What the server sends (src/results.stet, src/directions.stet):
-- The register has every pupil, and a parent's list has all of their children and no others. Each has the result that's due on the saved map, for their own age, home and school, and their own notice, with no last day while it's untold.
-- A child's route leads step by step from home to school, by saved stretches that are open and safe at their age, and adds up to the length in their result.
-
-Rulings (src/previews.stet, src/appeals.stet, src/rulings.stet):
-- A case lists every pupil whose result any ruling on the stretch could change, with their result today and under each ruling. A stricter ruling takes nobody's ride away.
-- A ruling is accepted just when it's from a committee member who has no challenge of their own waiting on the stretch, who confirms the case's challenges and results as they now stand, and who isn't letting more ages walk a closed stretch. No other code can add a ruling.
-- After a ruling, each pupil in its case has the result that the case gave for that ruling, and nobody else's has changed.
-
-Notice (src/notices.stet, src/notice_list.stet, src/pupils.stet):
-- Any change that stops a child qualifying puts them on notice, with their family untold. Unless they qualify again or are taken off the register, nobody who is signed in can end that notice, and the server can only end it once the family has been told.
-- The nightly job ends a notice just when the family has been told and the last day has passed. That it runs at the district's midnight and as the server starts, with the right date, is only tested.
-- A ruling or an office change gives each child who stops qualifying a last day at least a whole period after the change, and cancels the notice of each who starts. No running notice's last day ever moves earlier.
-- A family counts as told by letter just when the mail relay accepts a letter with their current notice, within three days. Reading the relay's answer, and which notices a letter has in it, are only tested.
-- Nobody who is signed in can mark a family as told by letter. Only the office can record telling one, in the officer's own name. The last day is then the one that the officer saw: a whole period from that day, unless it was already later.
-- If the parents' addresses change during a notice, the family is untold again, with at least a whole period to go.
-
-The office's look (src/office_changes.stet, src/shifts.stet):
-- A change that makes a listed pupil start or stop qualifying is only saved if it confirms the true list of those pupils, with their results before and after, and the last day. That covers adding, editing or removing a stretch, setting the limits, editing a school or a pupil, pasting pupils, and starting a year. That the officer is shown this same list is only tested.
-
-Pasting, if the paste is accepted (src/pasting.stet):
-- Each listed pupil who has a row takes its age and school. Everyone stays on the register with the same name, home and addresses, and a pupil with no row keeps their whole record.
-- Afterward, every row has a pupil on the register with its age and school. Pasting the same rows again changes no record, and adds none.
-- The rest is only tested: reading the rows, matching a row to a pupil by name and home corner, that an updated pupil isn't also added again, a new pupil's addresses, which pastes are refused, and the three counts.
-
-Letters (src/news.stet, src/shifts.stet, src/letters.stet):
-- A parent is due news of a lost or gained ride just when that's true of a child of theirs, and of an answered challenge just when they made it.
-- After a ruling, they're due news of a new route if their child walks both before and after, and the length changes. It's never due for a child who qualifies, or who isn't theirs.
-- Bringing a waiting letter up to date keeps just the news of children whose records have its address, and any answer to a challenge. That doesn't cover a letter left waiting by a release from before notices.
-- The reminder is added to a letter's body just when it has news of a ride gained, and a child with its address is on notice.
-- The rest is only tested: who hears of a new route when a stretch is closed or removed, that a change mails the news that's due, and that each letter goes through those two steps as it's sent.
-
-Splits (src/splitting.stet, src/split_walks.stet):
-- A split that's accepted replaces the stretch with two that meet at the new corner, at the distance that was given, and add up to its length. Both have its road name and its rulings, and are closed if it was. So no age may walk a part that they couldn't before.
-- No pupil's ride or length of walk changes.
-
-For every change that the server can make (src/rules.stet):
-- Who may walk a stretch changes only with a new ruling, and just as that says. No more ages are let onto one while it's closed.
-- A new stretch starts with no ruling, unless it's half of a split, which starts with those of its whole. No stretch is split while a challenge waits on it.
-- Only a committee member adds a ruling, in their own name, and never on a challenge of theirs that's waiting. No ruling is edited or erased.
-- Only the office changes the roads, schools, limits, period of notice and pupils. It can't move a stretch to other corners, or take one that has a challenge or a ruling off the map, except by splitting it.
-- Only the parent of a pupil makes a challenge. Only its author makes or withdraws it, and not once it has been answered. A challenge or a withdrawal that NOTES.md allows is accepted (src/challenges.stet).
-
-Privacy (src/access.stet, src/privacy.stet):
-- A parent can read just the records of pupils who have their address, and the challenges that they made. Staff can read any. Apart from the store's own checks and indexes, no code can open either without that check.
-- Another family's child, notice or challenge makes no difference to what a parent is sent for a route, the map, the schools, the limits, the rulings or their own account, or to the answer when they challenge or withdraw. That includes each refusal. Nor does another family's notice or challenge affect their list of children.
-- Keeping parents' addresses and the list of notices from the committee is only tested.
-
-### Where the proofs stop
-- They end at what an export returns. Of the page, only its list of who would gain or lose a ride under a ruling is proved, and not how that's counted or drawn.
-- They're about calls that return, and say nothing of a panic or of how long a reply takes.
-- They take Stet's store and sign-in on trust.
-- A family counts as told once the relay accepts its letter, which may still bounce or go unread.
-- They're about listed stretches, and not the road itself. Refusing a road that's listed again is only tested.
-- They're about a pupil's record, and not the child. One who is added again is a new pupil, and removing their old record stops its bus with no notice.
-- A case is about the map as it is. It doesn't show what a ruling will do once a closed stretch reopens, or the pupils are older (NOTES.md).
-- A ruling or an office change confirms its case or list by sending back a hash of it. That shows that it was fetched, and not that anyone read it. The proofs take on trust that two cases or lists never have the same hash.
-- The claims about a case need each stretch to be saved under its own id. Every change is proved to keep that, and rows that another release saved are checked at the start.
-- The claims that a split changes no result, and that no change stops a bus without notice, need every corner that's in use to be on the map, which is checked on every change.
-
-## What's checked on every change
-These aren't proved, but a change that broke one wouldn't be saved:
-- An account's address is the one that it has shown is its own. It never changes, and only goes when the account does.
-- Only an admin sets someone else's name or address.
-- Only one stretch joins two corners, and a corner or a school that's in use stays on the map.
-- A notice is for a pupil on the register.
-
-## What's only tested
-src/history/ plays drawn histories of edits, pastes, splits, challenges, rulings, restarts, passing days, and refused or delayed mail through the server. After each step, it compares what the office, the committee and each parent are sent, and the mail, with a slow and plain district. It and the scenes cover these:
-- Every screen, and the bus list.
-- The list of notices, its order, and why a family is untold. That a day is the server's local one, and that a new period or any other edit leaves a notice alone.
-- That the office is asked to look just when someone would start or stop qualifying, and is shown the list again if it has changed. That a change which is then saved brings no warning, on any screen.
-- That the office's edits save what was typed, and starting a new year.
-- That a paste is saved whole or not at all, which is left to Stet's store, and that a refusal names its first bad row, which is also tried on drawn lines.
-- The queue of appeals, the challenges that a case lists, the answer that a parent reads, and the reason that's given for a detour.
-- That a split which NOTES.md allows is accepted, where its corner is drawn, and that it sends no mail. That earlier rulings and challenges are still read from every part, and that a case from before it can't be ruled on.
-- That each letter is worded and sent with its news in order and its last day, that one with nothing left isn't sent, that a family's letters come in order, and just who is told of a new route.
-- That a ruling moves no child between two equal walks unless one of them uses its stretch.
-- That nothing else gives a family away, such as a parent's list of their own challenges, or the order of their children. Tests compare all that a parent is sent, with and without another family's child, notice or challenge.
-- Rulings that race each other, a challenge, a split or a new pupil, in about ten orders each, office changes that race each other or a record of telling, two pastes that race, and a ruling, an office change or a paste that meets a crash.
-- That it's quick enough, which is tried on a district of 4,900 corners, 30 schools and 20,000 pupils. A ruling there takes about a second, and other changes wait for it. An office change that could affect everyone takes about half that, and so does its preview. A paste that moves every pupil takes nearly a second. That grows with the corners times the schools, and a request is stopped after 10 seconds.
-
-## Reading it
-Start with src/rows.stet and src/rules.stet, and then src/walks.stet, src/rides.stet and src/notices.stet. The other files in src/ export what the screens in site/src/ call, and share/ has what both sides use. Most tests start from the village in src/village.tests, or the town in src/town.tests, which are small enough to work out by hand.
-
-The page uses Stet's look, data tables, zoomable, dialogs, toasts and comboboxes. Pupils are pasted and not uploaded, since that takes rows from any spreadsheet with no file to export, so it leaves `uploads`. The row of ages is radio buttons and not `tabs`, since it's the value that a ruling sends.
-
-## Putting it online
+## Put it online
 Stet's pages are experimental. Admins give roles, and can demote or disable each other. Run `stet accept` after changing a saved type.
 
 For a hosting service, run `stet release --verify --target x86_64-linux-gnu` and then `stet deploy docker`, which adds a Dockerfile and out/backup. Ship everything in out/, and give it these settings. `stet doc DEPLOY BACKUPS` has the rest.

@@ -1,4 +1,5 @@
-// Scenes run the real main on a simulated network, disk and clock. Most start from village.tests.
+// Scenes run the real main on a simulated network, disk and clock. Most start from village.tests
+// or town.tests.
 import server/scenarios
 import ./account { joined }  // These are here so that stet eval has them.
 
