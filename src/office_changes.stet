@@ -59,6 +59,23 @@ pub spec fn was_shown(before: State, after: State, today: Date, shown: Text?) ->
   }
 }
 
+// What the store's rules need to know of an edit of a school or a pupil. Their proof doesn't follow
+// code as long as those mutations, and goes by their claims.
+pub spec fn keeps_roads_and_buses(
+  before: State,
+  after: State,
+  user: User,
+  now: Moment,
+  today: Date,
+) -> Bool {
+  access.has_power(user, :keep_records)
+    and identical(after.stretches, before.stretches)
+    and every id: Text {
+      notices.follows_qualifying(before, after, id, now, today)
+        or notices.is_fresh(before, after, id, now, today)
+    }
+}
+
 // Whether the change was to this pupil's record, and gave them other addresses during a notice.
 spec fn is_owed_fresh_notice(before: State, after: State, made: Proposal, id: Str) -> Bool {
   made is :edit_pupil(edited, _)

@@ -46,6 +46,9 @@ export mutation update(
   shown: Text? = none,
 ) -> PupilDetails {
   claim if succeeds { was_shown(old db, db, day_of(tx.now, zone), shown) }
+  claim if succeeds {
+    office_changes.keeps_roads_and_buses(old db, db, user, tx.now, day_of(tx.now, zone))
+  }
 
   // The harm: the bus stops for a family whose only letter went to an address that was wrong.
   claim if succeeds

@@ -57,6 +57,9 @@ export mutation update(
   shown: Text? = none,
 ) -> SchoolDetails {
   claim if succeeds { was_shown(old db, db, day_of(tx.now, zone), shown) }
+  claim if succeeds {
+    office_changes.keeps_roads_and_buses(old db, db, user, tx.now, day_of(tx.now, zone))
+  }
 
   access.permit(user, :keep_records)
   school = change.over(details_of(db, id))
